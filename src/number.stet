@@ -1,0 +1,108 @@
+// Decimal numbers of any length, and how to round them. Floats won't do here: they forget trailing
+// zeros, and put a tie such as 2.675 on the wrong side.
+import big
+
+// `digits` times ten to the power `place`, so the place of tenths is -1. Trailing zeros are kept,
+// which makes 2.5 and 2.50 differ under `==`. To compare their values, use `equals`.
+pub data Number { digits: big.Integer, place: Int }
+
+// Which way a value that's exactly halfway is rounded. `up` is away from zero.
+pub type Ties = up | even
+
+pub fn Number.new(digits: Int, place: Int = 0) -> Number {
+  Number { digits: big.Integer.from_int(digits), place }
+}
+
+fn power_of_ten(exponent: Size) -> big.Integer { big.Integer.from_int(10).pow(exponent) }
+
+pub fn Number.is_zero(self) -> Bool { @digits.is_zero() }
+
+pub fn Number.is_negative(self) -> Bool { @digits.negative }
+
+// Counts the digits from the first that isn't zero, so zero itself has none.
+pub fn Number.figures(self) -> Size {
+  if @is_zero() { 0 } else { @digits.magnitude.decimal().size }
+}
+
+// The place of the first digit. For zero, that's its only digit.
+pub fn Number.first_place(self) -> Int { @place + max(@figures(), 1) - 1 }
+
+// The digits of the same value when it's written out to a finer place.
+fn Number.digits_at(self, place: Int) -> big.Integer {
+  require place <= @place
+
+  if place == @place { @digits } else { @digits.mul(power_of_ten(@place - place)) }
+}
+
+pub fn Number.negated(self) -> Number { Number { digits: @digits.neg(), place: @place } }
+
+pub fn Number.abs(self) -> Number { Number { digits: @digits.abs(), place: @place } }
+
+// Multiplies by ten to the power `places`.
+pub fn Number.shifted(self, places: Int) -> Number { Number { ..self, place: @place + places } }
+
+pub fn Number.plus(self, other: Number) -> Number {
+  place = min(@place, other.place)
+  Number { digits: @digits_at(place).add(other.digits_at(place)), place }
+}
+
+pub fn Number.minus(self, other: Number) -> Number { @plus(other.negated()) }
+
+pub fn Number.times(self, other: Number) -> Number {
+  Number { digits: @digits.mul(other.digits), place: @place + other.place }
+}
+
+pub fn Number.equals(self, other: Number) -> Bool { @minus(other).is_zero() }
+
+pub fn Number.is_below(self, other: Number) -> Bool { @minus(other).is_negative() }
+
+// Rounds so that the last digit is at `place`, adding zeros if the number stops short of it.
+pub fn Number.rounded_at(self, place: Int, ties: Ties) -> Number {
+  if place <= @place { return Number { digits: @digits_at(place), place } }
+
+  rounding: Round = if ties == :up { :half_up } else { :half_even }
+  digits = @digits.div_rounded(power_of_ten(place - @place), rounding)
+    else panic("a power of ten isn't zero")
+  Number { digits, place }
+}
+
+// Rounds to a count of significant figures.
+pub fn Number.rounded_to(self, figures: Int, ties: Ties) -> Number {
+  require figures >= 1
+
+  rounded = @rounded_at(@first_place() - figures + 1, ties)
+
+  // A carry adds a digit at the front: 9.996 to three figures is 10.0, and not 10.00.
+  if rounded.figures() > figures { rounded.rounded_at(rounded.place + 1, ties) } else { rounded }
+}
+
+// The same value with no trailing zeros.
+pub fn Number.trimmed(self) -> Number {
+  if @is_zero() { return Number(0) }
+  digits = @digits.magnitude.decimal()
+  last = digits.bytes.find_last_where(digit => digit != '0') else panic("the number isn't zero")
+  @rounded_at(@place + digits.size - 1 - last, :up)
+}
+
+// Writes every digit in place, as in 1200 or 0.00250.
+pub fn Number.positional(self) -> Text {
+  sign = if @is_negative() { "-" } else { "" }
+  if @place >= 0 { return "{sign}{@digits_at(0).magnitude}" }
+
+  padded = @digits.magnitude.decimal().pad_start(1 - @place, '0')
+  point = padded.size + @place
+  "{sign}{padded[..point]}.{padded[point..]}"
+}
+
+// Writes one digit before the point, as in 1.20e3.
+pub fn Number.scientific(self) -> Text {
+  "{@shifted(-@first_place()).positional()}e{@first_place()}"
+}
+
+// A number prints in a form that shows its figures under any policy on trailing zeros.
+pub Number is Shown {
+  fn text(self) -> Text {
+    is_ambiguous = @place > 0 or (@place == 0 and @trimmed().place > 0)
+    if is_ambiguous or @first_place() < -5 { @scientific() } else { @positional() }
+  }
+}
