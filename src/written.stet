@@ -1,0 +1,144 @@
+// Reads a number as a person wrote it, keeping just its significant digits. Measurements and
+// students' answers both come through here, so one policy on trailing zeros covers them all.
+import big
+import scan
+import unicode
+import ./number { Number }
+
+// These keep a stray 1e999999999 from stalling the marking of a whole class.
+pub const max_figures = 50
+pub const max_place = 999
+
+// Whether the zeros in a number such as 1200, which has no decimal point, are significant.
+pub type ZeroPolicy = significant | not_significant
+
+pub data Written {
+  number: Number,             // its last digit is the last significant one
+  has_ambiguous_zeros: Bool,  // the policy decided that
+  unit: Text,
+}
+
+pub type Unreadable = not_a_number | too_long | out_of_range
+
+pub Unreadable is Shown {
+  fn text(self) -> Text {
+    match self {
+      :not_a_number => "isn't a number"
+      :too_long => "has more than {max_figures} figures"
+      :out_of_range => "has a power of ten beyond {max_place} either way"
+    }
+  }
+}
+
+const digit_set = ascii_set("0123456789")
+const digits_and_commas = ascii_set("0123456789,")
+
+// Counts the zeros at the end of `digits` that only hold places, and aren't significant.
+fn placeholder_zeros(digits: [u8], has_point: Bool, policy: ZeroPolicy) -> Size {
+  if has_point or policy == :significant { return 0 }
+  last = digits.find_last_where(digit => digit != '0') else return 0
+  digits.size - 1 - last
+}
+
+// Commas may only group thousands, so that a decimal comma, as in 2,5, isn't read as 25.
+fn without_commas(whole: Str) -> Text {
+  if whole.has(',') {
+    groups = whole.split(',').list()
+    is_grouped = 1 <= groups[0].size <= 3 and groups[1..].all(group => group.size == 3)
+    if not is_grouped or whole.starts_with("0") { fail Unreadable.not_a_number }
+  }
+
+  whole.replace(",", "")
+}
+
+// Consumes a sign if there is one, and returns whether it's a minus.
+fn read_sign(edit input: scan.Scanner) -> Bool { not input.eat("+") and input.eat("-") }
+
+// Consumes a power of ten, as in e3 or x 10^3. Returns 0 if none comes next.
+fn read_exponent(edit input: scan.Scanner) -> Int {
+  var ahead = copy input
+  if ahead.eat_token("x") or ahead.eat_token("X") or ahead.eat_token("*") {
+    if not (ahead.eat_token("10") and ahead.eat_token("^")) { return 0 }
+  } else if not (ahead.eat_token("e") or ahead.eat_token("E")) {
+    return 0
+  }
+
+  _ = ahead.skip_to_token()
+  is_negative = read_sign(edit ahead)
+  digits = ahead.eat_while(digit_set)
+  if digits.is_empty() { return 0 }
+
+  input = ahead
+  size = digits.to_int() else fail Unreadable.out_of_range
+  if size > max_place { fail Unreadable.out_of_range }
+  if is_negative { -size } else { size }
+}
+
+// Consumes a number with no sign.
+fn read_unsigned(edit input: scan.Scanner, policy: ZeroPolicy) -> Written {
+  whole = without_commas(input.eat_while(digits_and_commas))
+  has_point = input.eat(".")
+  fraction = input.eat_while(digit_set)
+  digits = whole + fraction
+  if digits.is_empty() { fail Unreadable.not_a_number }
+
+  dropped = placeholder_zeros(digits, has_point, policy)
+  number = Number {
+    digits: big.Integer.parse_decimal(digits[..digits.size - dropped])
+      else fail Unreadable.too_long,
+    place: read_exponent(edit input) - fraction.size + dropped,
+  }
+
+  if number.figures() > max_figures { fail Unreadable.too_long }
+  if number.first_place().abs() > max_place { fail Unreadable.out_of_range }
+
+  has_ambiguous_zeros = not has_point and digits.ends_with("0") and not number.is_zero()
+  Written { number, has_ambiguous_zeros, unit: "" }
+}
+
+// Turns what a word processor writes, such as 2.5 × 10⁻³, into what a keyboard does.
+fn keyboard_form(text: Str) -> Text {
+  var plain = "", was_raised = false
+  for character in text.chars {
+    raised = "⁰¹²³⁴⁵⁶⁷⁸⁹⁺⁻".char_list().find(character)
+    if raised is some(index) {
+      if not was_raised { plain.push('^') }
+      plain.push_char("0123456789+-".char_list()[index])
+    } else {
+      plain.push_char(match character {
+        '−' | '–' => '-'
+        '×' | '·' => '*'
+        else => if character.is_space() { ' ' } else { character }
+      })
+    }
+
+    was_raised = raised is not none
+  }
+
+  plain
+}
+
+// Anything that could be more of the number, as in "1/2", "2.5 x 103" or "2.5 or 2.6", isn't a
+// unit.
+fn is_unit(text: Str) -> Bool {
+  starts_well = match text.char_list() {
+    [] => true
+    ['e' | 'E' | 'x' | 'X'] => false
+    ['e' | 'E' | 'x' | 'X', next, ..] => unicode.is_letter(next)
+    [first, ..] => unicode.is_letter(first) or first is '°' | '%'
+  }
+
+  starts_well and text.words().all(word => not word[0].is_digit())
+}
+
+// Reads a number and the unit after it, if there is one.
+pub fn read(text: Str, policy: ZeroPolicy) -> Written {
+  plain = keyboard_form(text)
+  var input = scan.new(plain.trim())
+  is_negative = read_sign(edit input)
+  size = read_unsigned(edit input, policy)
+  unit = input.rest.trim()
+  if not is_unit(unit) { fail Unreadable.not_a_number }
+
+  Written { ..size, number: if is_negative { size.number.negated() } else { size.number }, unit }
+}
