@@ -2,7 +2,7 @@
 // knows nothing about which of them are significant.
 import big
 import ./number { Number }
-import ./written { max_place }
+import ./written { max_figures, max_place }
 
 const working_figures = 100
 
@@ -16,15 +16,24 @@ const max_root_degree = 1000
 
 pub type Operation = add | subtract | multiply | divide | power
 
-pub type Undefined = division_by_zero | root_of_negative | unusual_exponent | out_of_range
+// Why a calculation has no result.
+pub type Undefined =
+  | division_by_zero
+  | root_of_negative
+  | unusual_exponent
+  | measured_exponent
+  | out_of_range
+  | too_precise
 
 pub Undefined is Shown {
   fn text(self) -> Text {
     match self {
-      :division_by_zero => "it divides by zero"
+      :division_by_zero => "it divides by zero, or by a value that rounds to zero"
       :root_of_negative => "it takes an even root of a negative number"
       :unusual_exponent => "an exponent must be a whole number or a simple fraction"
+      :measured_exponent => "an exponent must be exact"
       :out_of_range => "it reaches a power of ten beyond {max_place} either way"
+      :too_precise => "it would have more than {max_figures} significant figures"
     }
   }
 }

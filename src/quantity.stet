@@ -1,0 +1,103 @@
+// The rules of significant figures. A quantity keeps its unrounded value, and beside it how much
+// of that value the measurements justify.
+import ./calculator { Operation, Undefined }
+import ./number { Number, Ties }
+import ./written { max_figures }
+
+pub type Figures = Int where it >= 1
+
+// A product is limited to a count of figures, and a sum to a decimal place.
+pub type Precision = exact | figures(Figures) | place(Int)
+
+pub data Quantity { value: Number, precision: Precision }
+
+pub fn Quantity.exact(take value: Number) -> Quantity { Quantity { value, precision: :exact } }
+
+pub fn Quantity.measured(take value: Number) -> Quantity {
+  Quantity { precision: :place(value.place), value }
+}
+
+pub fn Precision.round(self, value: Number, ties: Ties) -> Number {
+  match self {
+    :exact => value.trimmed()
+    :figures(figures) => value.rounded_to(figures, ties)
+    :place(place) => value.rounded_at(place, ties)
+  }
+}
+
+// The value as it should be reported.
+pub fn Quantity.rounded(self, ties: Ties) -> Number { @precision.round(@value, ties) }
+
+// The place of the last significant digit, or none if the quantity is exact. This and `figures` go
+// by the rounded value, so 9.96 known to tenths has the three figures of 10.0.
+fn Quantity.last_place(self) -> Int? {
+  match @precision {
+    :exact => none
+    :figures(_) => @rounded(:up).place
+    :place(place) => place
+  }
+}
+
+// How many significant figures there are, or none if the quantity is exact.
+fn Quantity.figures(self) -> Int? {
+  match @precision {
+    :exact => none
+    :figures(figures) => figures
+    :place(_) => @rounded(:up).figures()
+  }
+}
+
+fn sum_precision(left: Quantity, right: Quantity) -> Precision {
+  match (left.last_place(), right.last_place()) {
+    (some(first), some(second)) => :place(max(first, second))
+    (some(only), none) | (none, some(only)) => :place(only)
+    (none, none) => :exact
+  }
+}
+
+fn product_precision(left: Quantity, right: Quantity) -> Precision {
+  match (left.figures(), right.figures()) {
+    (some(first), some(second)) => :figures(min(first, second))
+    (some(only), none) | (none, some(only)) => :figures(only)
+    (none, none) => :exact
+  }
+}
+
+// A quantity such as 0.0 has no figures to count, but could be as large as one in its last place.
+fn Quantity.upper_size(self) -> Number {
+  if @figures() == 0 and @last_place() is some(place) { Number(1, place) } else { @value }
+}
+
+// The precision of a product, a quotient or a power that has no figures to go by. It's known to
+// the first place that it could reach, so 0.0 times 53 is 0, and 0.0 times 0.53 is 0.00.
+fn figureless_precision(operation: Operation, left: Quantity, right: Quantity) -> Precision {
+  is_divisor_unknown = operation == :divide and right.figures() == 0
+  if is_divisor_unknown or (operation == :power and right.value.is_negative()) {
+    fail Undefined.division_by_zero
+  }
+
+  :place(calculator.apply(operation, left.upper_size(), right.upper_size()).first_place())
+}
+
+fn Quantity.is_exactly_zero(self) -> Bool { @precision == :exact and @value.is_zero() }
+
+fn precision_of(operation: Operation, left: Quantity, right: Quantity) -> Precision {
+  if operation is :add | :subtract { return sum_precision(left, right) }
+  if operation == :power and right.precision != :exact { fail Undefined.measured_exponent }
+  if left.is_exactly_zero() or right.is_exactly_zero() { return :exact }
+  if left.figures() == 0 or right.figures() == 0 {
+    return figureless_precision(operation, left, right)
+  }
+
+  // An exponent is exact, so by this rule a power has the figures of its base.
+  product_precision(left, right)
+}
+
+pub fn combine(operation: Operation, left: Quantity, right: Quantity) -> Quantity {
+  precision = precision_of(operation, left, right)
+  combined = Quantity { value: calculator.apply(operation, left.value, right.value), precision }
+  if combined.figures() is some(figures) and figures > max_figures { fail Undefined.too_precise }
+  combined
+}
+
+pub fn Quantity.negated(self) -> Quantity { Quantity { ..self, value: @value.negated() } }

@@ -1,0 +1,59 @@
+// A number is a measurement, unless it has the unit "exactly".
+fn given(text: Str) -> Quantity {
+  found = written.read(text, :not_significant)
+  if found.unit == "exactly" {
+    Quantity.exact(found.number)
+  } else {
+    Quantity.measured(found.number)
+  }
+}
+
+fn reported(left: Str, operation: Operation, right: Str) -> Text {
+  "{combine(operation, given(left), given(right)).rounded(:up)}"
+}
+
+test "a sum stops at the coarsest place" {
+  expect reported("12.11", :add, "18.0") == "30.1"
+  expect reported("1200", :add, "34.5") == "1.2e3"
+  expect reported("25.34", :subtract, "25.1") == "0.2"
+  expect reported("9.96", :add, "0.0") == "10.0"
+  expect reported("1.02", :subtract, "1.0") == "0.0"
+}
+
+test "a product has the fewest figures" {
+  expect reported("4.56", :multiply, "1.4") == "6.4"
+  expect reported("5.00", :divide, "2.000") == "2.50"
+  expect reported("3.333", :multiply, "3.00") == "10.0"
+}
+
+test "a power has the figures of its base" {
+  expect reported("2.50", :power, "3 exactly") == "15.6"
+  expect reported("16.0", :power, "0.5 exactly") == "4.00"
+  expect reported("2.50", :power, "2") fails :measured_exponent
+}
+
+test "an exact count limits nothing" {
+  expect reported("2.507", :multiply, "3 exactly") == "7.521"
+  expect reported("100 exactly", :subtract, "0.125") == "99.875"
+  expect combine(:divide, given("1 exactly"), given("8 exactly")).precision == :exact
+  expect combine(:multiply, given("0 exactly"), given("8.1")).precision == :exact
+}
+
+test "figures lost in a difference stay lost, while its value stays unrounded" {
+  difference = combine(:subtract, given("25.34"), given("25.1"))
+  expect "{combine(:multiply, difference, given("3.000")).rounded(:up)}" == "0.7"
+}
+
+test "a measured zero is known to a place" {
+  expect reported("0.0", :multiply, "53") == "0"
+  expect reported("0.0", :multiply, "0.53") == "0.00"
+  expect reported("0.0", :power, "2 exactly") == "0.00"
+
+  nearly_zero = combine(:subtract, given("1.02"), given("1.0"))
+  expect combine(:divide, given("1.0"), nearly_zero) fails :division_by_zero
+  expect combine(:power, nearly_zero, given("-1 exactly")) fails :division_by_zero
+}
+
+test "figures beyond what the calculator can vouch for are refused" {
+  expect reported("1 exactly", :add, "1e-60") fails :too_precise
+}
