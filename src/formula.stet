@@ -1,0 +1,166 @@
+// A step's formula, such as `mass / (pi * radius^2 * height)`.
+import scan
+import ./calculator { Operation }
+import ./number { Number }
+import ./quantity { Quantity }
+import ./written
+
+// What a name in a formula stands for: a value that the problem gives, or an earlier step.
+pub type Meaning = given(Quantity) | step(Size)
+
+pub type Part =
+  | given(Quantity)
+  | input(Size)     // a position in the formula's `inputs`
+  | negation(Size)  // this and the next hold positions of earlier parts
+  | operation(Operation, Size, Size)
+
+pub type Formula {
+  pub readonly inputs: List<Size> = [],  // the earlier steps that it uses, each listed once
+  parts: List<Part> = [],  // each comes after its operands, so the last is the whole formula
+}
+
+pub data BadFormula { message: Text }
+
+const name_set = ascii_set_where(byte => byte.is_letter() or byte.is_digit() or byte == '_')
+const digit_set = ascii_set("0123456789")
+const digits_and_point = ascii_set("0123456789.")
+
+pub fn is_name(text: Str) -> Bool {
+  not text.is_empty() and text[0].is_letter() and text.bytes.all(byte => name_set.has(byte))
+}
+
+pub fn is_built_in(name: Str) -> Bool { name == "pi" or name == "sqrt" }
+
+// Each `read_` method consumes a piece of the formula, and returns the position of its part.
+type Parser { input: scan.Scanner, names: read Map<Text, Meaning>, formula: Formula = Formula {} }
+
+fn Parser.add(edit self, take part: Part) -> Size {
+  @formula.parts.push(part)
+  @formula.parts.size - 1
+}
+
+fn Parser.expected(self, what: Str) -> BadFormula {
+  place = if @input.is_at_end() { "at the end" } else { "before `{@input.rest}`" }
+  BadFormula { message: "expected {what} {place}" }
+}
+
+fn Parser.eat_operator(edit self, choices: [(Str, Operation)]) -> Operation? {
+  for (symbol, operation) in choices {
+    if @input.eat_token(symbol) { return operation }
+  }
+
+  none
+}
+
+fn Parser.read_sum(edit self) -> Size {
+  var sum = @read_product()
+  while @eat_operator([("+", :add), ("-", :subtract)]) is some(operation) {
+    term = @read_product()
+    sum = @add(:operation(operation, sum, term))
+  }
+
+  sum
+}
+
+fn Parser.read_product(edit self) -> Size {
+  var product = @read_power()
+  while @eat_operator([("*", :multiply), ("/", :divide)]) is some(operation) {
+    factor = @read_power()
+    product = @add(:operation(operation, product, factor))
+  }
+
+  product
+}
+
+// As in algebra, -x^2 is -(x^2), and 2^3^2 is 2^(3^2).
+fn Parser.read_power(edit self) -> Size {
+  max_depth 200
+
+  if @input.eat_token("-") {
+    operand = @read_power()
+    return @add(:negation(operand))
+  }
+
+  base = @read_operand()
+  if not @input.eat_token("^") { return base }
+  exponent = @read_power()
+  @add(:operation(:power, base, exponent))
+}
+
+fn Parser.read_operand(edit self) -> Size {
+  match @input.skip_to_token() {
+    some('(') => @read_group()
+    some('0'..='9' | '.') => @read_constant()
+    some('a'..='z' | 'A'..='Z') => @read_name()
+    else => fail @expected("a name or a number")
+  }
+}
+
+fn Parser.read_group(edit self) -> Size {
+  if not @input.eat_token("(") { fail @expected("`(`") }
+  inside = @read_sum()
+  if not @input.eat_token(")") { fail @expected("an operator or `)`") }
+  inside
+}
+
+// A number in a formula, like the 2 in `diameter / 2`, is exact.
+fn Parser.read_constant(edit self) -> Size {
+  start = @input.offset()
+  @input.skip_while(digits_and_point)
+  if @input.eat("e") or @input.eat("E") {
+    _ = @input.eat("-") or @input.eat("+")
+    @input.skip_while(digit_set)
+  }
+
+  text = @input.text_since(start)
+  constant = written.read(text, :significant) catch reason {
+    fail BadFormula { message: "`{text}` {reason}" }
+  }
+
+  @add(:given(Quantity.exact(constant.number)))
+}
+
+fn Parser.read_name(edit self) -> Size {
+  name = @input.eat_while(name_set)
+  if name == "pi" { return @add(:given(Quantity.exact(calculator.pi()))) }
+  if name == "sqrt" {
+    base = @read_group()
+    half = @add(:given(Quantity.exact(Number(5, -1))))
+    return @add(:operation(:power, base, half))
+  }
+
+  match @names.get(name) {
+    none => fail BadFormula { message: "`{name}` isn't defined above this line" }
+    some(:given(value)) => @add(:given(value))
+    some(:step(step)) => {
+      _ = @formula.inputs.push_unique(step)
+      @add(:input(@formula.inputs.find(step) else panic("it was just added")))
+    }
+  }
+}
+
+pub fn parse(text: Str, names: Map<Text, Meaning>) -> Formula {
+  var parser = Parser { input: scan.new(text), names }
+  _ = parser.read_sum() catch TooDeep(_) { fail BadFormula { message: "it's nested too deeply" } }
+  if parser.input.skip_to_token() is not none { fail parser.expected("an operator") }
+  parser.formula
+}
+
+// Works the formula out, given a result for each of its `inputs`.
+pub fn Formula.evaluate(self, results: [Quantity]) -> Quantity {
+  require results.size == @inputs.size
+
+  var values = List<Quantity>()
+  for part in @parts {
+    value = match part {
+      :given(given) => given
+      :input(input) => results[input]
+      :negation(operand) => values[operand].negated()
+      :operation(operation, left, right) => quantity.combine(operation, values[left], values[right])
+    }
+
+    values.push(value)
+  }
+
+  values.pop() else panic("a formula has at least one part")
+}
