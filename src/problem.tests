@@ -1,0 +1,60 @@
+const policy = "trailing zeros: not significant\n"
+
+fn keys(text: Str) -> List<Text> {
+  problem = parse(text)
+  problem.steps.map(step => "{step.key.rounded(problem.ties)}")
+}
+
+// The message for a file whose second line is this one.
+fn complaint(line: Str) -> Text {
+  _ = parse("{policy}{line}\nstep last = 1") catch e { return "{e.line else 0}: {e.message}" }
+  "none"
+}
+
+test "the key goes on from unrounded results" {
+  expect keys(policy + "measured a = 1.5 m\nstep b = a * a [m^2]\nstep c = b * 4") == ["2.3", "9.0"]
+}
+
+test "the policy applies to measurements, and not to exact counts" {
+  steps = "measured a = 1200\nexact n = 100\nstep b = a * 1.01\nstep c = n * 1.01"
+  expect keys("trailing zeros: significant\n{steps}") == ["1212", "101"]
+  expect keys("trailing zeros: not significant\n{steps}") == ["1.2e3", "101"]
+}
+
+test "ties go up unless the teacher says otherwise" {
+  steps = "measured a = 2.5\nstep b = a / 2\n"
+  expect keys(policy + steps) == ["1.3"]
+  expect keys(policy + steps + "ties: even") == ["1.2"]
+}
+
+test "comments, blank lines and a Windows editor's marks are skipped" {
+  text = "\u{feff}# Title\r\n\r\ntrailing zeros: significant # as in class\r\nstep a = 2 [ g ]\r\n"
+  expect parse(text).steps.map(step => (step.name, step.unit)) == [("a", "g")]
+}
+
+test "a policy has to be stated, and only once" {
+  expect parse("measured a = 1200\n{policy}") fails BadInput { line: 1, message: missing_policy }
+  expect parse("step a = 1") fails BadInput { line: none, message: missing_policy }
+  expect complaint("trailing zeros: significant") == "2: `trailing zeros` is stated twice"
+}
+
+test "a bad line is named" {
+  expect complaint("ties: down") == "2: ties go `up` or `even`"
+  expect complaint("marks: 3") == "2: the settings are `trailing zeros` and `ties`"
+  expect complaint("exact n = 1/3") == "2: `1/3` isn't a number"
+  expect complaint("exact pi = 3") == "2: `pi` is already defined"
+  expect complaint("exact last = 3") == "3: `last` is already defined"
+  expect complaint("exact 2a = 3").starts_with("2: a name is a letter")
+  expect complaint("mass = 3").starts_with("2: expected `measured NAME =`")
+  expect complaint("step a = a + 1") == "2: `a` isn't defined above this line"
+  expect complaint("step a = 1 [g") == "2: expected `]` after the unit"
+  expect complaint("step a = 1 / 0").starts_with("2: `a` can't be worked out: it divides by zero")
+  expect parse(policy) fails BadInput { line: none, message: "the problem has no steps" }
+}
+
+test "a damaged file is read or refused" (position: u8, new_byte: u8?) {
+  var bytes = concat([policy, "measured a = 1.20e3 m\nexact n = 3\nstep b = (a - n)^2 / n [m]\n"])
+  index = Int(position) % bytes.size
+  if new_byte is some(byte) { bytes[index] = byte } else { bytes.truncate(index) }
+  _ = parse(bytes.utf8_lossy()) catch _ { return }
+}
