@@ -76,6 +76,13 @@ pub fn Number.rounded_to(self, figures: Int, ties: Ties) -> Number {
   if rounded.figures() > figures { rounded.rounded_at(rounded.place + 1, ties) } else { rounded }
 }
 
+// Keeps the first `figures` digits and drops the rest, without rounding.
+pub fn Number.truncated_to(self, figures: Size) -> Number {
+  dropped = max(@figures() - figures, 0)
+  digits = @digits.div_rounded(power_of_ten(dropped), :down) else panic("a power of ten isn't zero")
+  Number { digits, place: @place + dropped }
+}
+
 // The same value with no trailing zeros.
 pub fn Number.trimmed(self) -> Number {
   if @is_zero() { return Number(0) }
@@ -97,6 +104,11 @@ pub fn Number.positional(self) -> Text {
 // Writes one digit before the point, as in 1.20e3.
 pub fn Number.scientific(self) -> Text {
   "{@shifted(-@first_place()).positional()}e{@first_place()}"
+}
+
+// Writes a value whose figures don't matter, in whichever form is easier to read.
+pub fn Number.plain_text(self) -> Text {
+  if -5 <= @first_place() <= 9 { @positional() } else { @scientific() }
 }
 
 // A number prints in a form that shows its figures under any policy on trailing zeros.

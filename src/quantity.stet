@@ -4,6 +4,9 @@ import ./calculator { Operation, Undefined }
 import ./number { Number, Ties }
 import ./written { max_figures }
 
+// How many figures a school calculator shows.
+pub const display_figures = 10
+
 pub type Figures = Int where it >= 1
 
 // A product is limited to a count of figures, and a sum to a decimal place.
@@ -39,7 +42,7 @@ fn Quantity.last_place(self) -> Int? {
 }
 
 // How many significant figures there are, or none if the quantity is exact.
-fn Quantity.figures(self) -> Int? {
+pub fn Quantity.figures(self) -> Int? {
   match @precision {
     :exact => none
     :figures(figures) => figures
@@ -101,3 +104,18 @@ pub fn combine(operation: Operation, left: Quantity, right: Quantity) -> Quantit
 }
 
 pub fn Quantity.negated(self) -> Quantity { Quantity { ..self, value: @value.negated() } }
+
+// The value as the answer key gives it.
+pub fn Quantity.reported(self, ties: Ties) -> Text {
+  if @precision == :exact { @unrounded() } else { "{@rounded(ties)}" }
+}
+
+// The value to three figures more than are significant, followed by dots if it goes on.
+pub fn Quantity.unrounded(self) -> Text {
+  shown = if @figures() is some(figures) { figures + 3 } else { display_figures }
+  value = @value.trimmed()
+  if value.figures() <= shown { return value.plain_text() }
+
+  (digits, exponent) = value.truncated_to(shown).plain_text().cut('e')
+  if exponent is some(power) { "{digits}...e{power}" } else { "{digits}..." }
+}

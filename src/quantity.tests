@@ -57,3 +57,10 @@ test "a measured zero is known to a place" {
 test "figures beyond what the calculator can vouch for are refused" {
   expect reported("1 exactly", :add, "1e-60") fails :too_precise
 }
+
+test "an unrounded value shows that it goes on" {
+  expect combine(:divide, given("2.0"), given("3.0")).unrounded() == "0.66666..."
+  expect combine(:divide, given("2.0"), given("3.0e9")).unrounded() == "6.6666...e-10"
+  expect combine(:multiply, given("2.50"), given("480")).unrounded() == "1200"
+  expect given("1200 exactly").reported(:up) == "1200"
+}
