@@ -1,0 +1,87 @@
+// Compares one written answer with one expected result. Its value and its figures are judged apart,
+// so that a mistake in one isn't counted against the other.
+import ./number { Number, Ties }
+import ./quantity { Quantity, display_figures }
+
+// An exact result that's too long for a calculator's display may be rounded to this many figures.
+const fewest_figures_when_exact = 3
+
+// How a value is wrong, as far as that can be told.
+pub type Slip =
+  | sign
+  | power_of_ten(Int)  // how many places too large it is
+  | last_digit         // it was rounded the wrong way
+  | other
+
+pub type FigureFault = false_precision | lost_zeros | too_few_figures
+
+pub data Verdict { slip: Slip? = none, fault: FigureFault? = none }
+
+// Whether `answer` is `value`, rounded at some place that leaves at least one of its figures.
+fn is_rounding_of(answer: Number, value: Number, ties: Ties) -> Bool {
+  value.rounded_at(min(answer.place, value.first_place()), ties).equals(answer)
+}
+
+// Whether `answer` is right in all the significant digits. Any that follow them can't make it
+// wrong.
+fn rounds_to_result(answer: Number, expected: Quantity, ties: Ties) -> Bool {
+  expected.precision.round(answer, ties).equals(expected.rounded(ties))
+}
+
+fn has_right_value(answer: Number, expected: Quantity, ties: Ties) -> Bool {
+  rounds_to_result(answer, expected, ties) or is_rounding_of(answer, expected.value, ties)
+}
+
+// Judges the figures of an answer whose value is right.
+fn fault_in_right_value(answer: Number, expected: Quantity, ties: Ties) -> FigureFault? {
+  target = expected.rounded(ties)
+  if expected.precision == :exact {
+    may_be_rounded =
+      target.figures() > display_figures and answer.figures() >= fewest_figures_when_exact
+    return if answer.equals(target) or may_be_rounded { none } else { :too_few_figures }
+  }
+
+  if answer.place == target.place { return none }
+  if answer.place < target.place { return :false_precision }
+  if answer.equals(target) { :lost_zeros } else { :too_few_figures }
+}
+
+// A wrong value has the right figures if it follows the rule for the step's last operation.
+fn fault_in_wrong_value(answer: Number, expected: Quantity) -> FigureFault? {
+  excess = match expected.precision {
+    :exact => 0
+    :figures(figures) => answer.figures() - figures
+    :place(place) => place - answer.place
+  }
+
+  if excess > 0 { :false_precision } else if excess < 0 { :too_few_figures } else { none }
+}
+
+pub fn judge(answer: Number, expected: Quantity, ties: Ties) -> Verdict {
+  if has_right_value(answer, expected, ties) {
+    return Verdict { fault: fault_in_right_value(answer, expected, ties) }
+  }
+
+  if has_right_value(answer.negated(), expected, ties) {
+    return Verdict { slip: :sign, fault: fault_in_right_value(answer.negated(), expected, ties) }
+  }
+
+  // A misplaced point moves the last digit too, so the figures are judged with the point put back.
+  target = expected.rounded(ties)
+  places = answer.first_place() - target.first_place()
+  restored = answer.shifted(-places)
+  if not answer.is_zero() and rounds_to_result(restored, expected, ties) {
+    return Verdict {
+      slip: :power_of_ten(places),
+      fault: fault_in_right_value(restored, expected, ties),
+    }
+  }
+
+  is_neighbor = answer.place == target.place
+    and expected.precision != :exact
+    and answer.minus(expected.value).abs().is_below(Number(1, answer.place))
+  Verdict {
+    slip: if is_neighbor { :last_digit } else { :other },
+    fault: fault_in_wrong_value(answer, expected),
+  }
+}
