@@ -37,3 +37,40 @@ test "a bad problem file is refused, with its name and line" with scenarios {
     expect run_command("key").exit_code == 2
   })
 }
+
+test "each student gets marks and comments" with scenarios {
+  feedback = """
+    Ana: 6/6
+      mass     25.0 g  2/2
+      volume   2.8     2/2
+      density  8.8     2/2
+
+    Ben: 3/6
+      mass     25   1/2  Lost zeros: the result is known to the nearest 0.1, so write 25.0.
+      volume        0/2  No answer.
+      density  8.8  2/2
+
+    """
+  with_tool(() => {
+    write_file("answers", "name,mass,volume,density\nAna,25.0 g,2.8,8.8\nBen,25,,8.8\n")
+    expect run_command("mark problem answers") == CommandResult { stdout: feedback }
+  })
+}
+
+test "an unreadable answer is pointed out, and the rest are still marked" with scenarios {
+  with_tool(() => {
+    write_file("answers", "name,mass,volume,density\nAna,25.0,2..8,8.8\n")
+    run = run_command("mark problem answers")
+    expect (run.exit_code, run.stderr) == (1, "sigfig: check Ana's volume by hand\n")
+    expect run.stdout.starts_with("Ana: 4/6\n")
+    expect run.stdout.contains("2..8  0/2  Check by hand: this isn't a number.\n")
+  })
+}
+
+test "a bad answers file is refused before anything is marked" with scenarios {
+  with_tool(() => {
+    write_file("answers", "name,mass,volume,density\nAna,25.0,2.8,8.8\nBen,25.0\n")
+    expect run_command("mark problem answers")
+      == refusal("answers:3: the header has 4 cells, but this row has 2")
+  })
+}

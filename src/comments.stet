@@ -1,0 +1,71 @@
+// Puts an outcome into words for the student.
+import ./marks { Judgement, Outcome }
+import ./number { Number }
+import ./problem { Problem }
+import ./quantity { Precision }
+import ./verdict { FigureFault, Slip }
+
+fn justified(precision: Precision) -> Text {
+  match precision {
+    :exact => "the result is exact"
+    :figures(figures) =>
+      "the result has {figures.with_noun("significant figure", "significant figures")}"
+    :place(place) => "the result is known to the nearest {Number(1, place).plain_text()}"
+  }
+}
+
+fn on_slip(slip: Slip, judgement: Judgement, problem: Problem) -> Text {
+  expected = judgement.expected.reported(problem.ties)
+  match slip {
+    :sign => "Wrong sign: expected {expected}."
+    :power_of_ten(places) => {
+      factor = Number(1, places.abs()).plain_text()
+      "Wrong value: {factor} times too {if places > 0 { "large" } else { "small" }}, expected {expected}."
+    }
+    :last_digit => "Wrong last digit: {judgement.expected.unrounded()} rounds to {expected}."
+    :other => "Wrong value: expected {expected}."
+  }
+}
+
+table title_of(fault: FigureFault) -> Str {
+  :false_precision => "False precision"
+  :lost_zeros      => "Lost zeros"
+  :too_few_figures => "Too few figures"
+}
+
+fn on_fault(fault: FigureFault, judgement: Judgement, problem: Problem) -> Text {
+  reason = "{title_of(fault)}: {justified(judgement.expected.precision)}"
+  if judgement.verdict.slip is not none { return "{reason}." }
+  "{reason}, so write {judgement.expected.reported(problem.ties)}."
+}
+
+fn on_policy(problem: Problem) -> Text {
+  ruling = match problem.zeros {
+    :significant => "are"
+    :not_significant => "aren't"
+  }
+
+  "Trailing zeros with no decimal point {ruling} significant here."
+}
+
+fn on_judgement(judgement: Judgement, problem: Problem) -> Text {
+  var sentences = List<Text>()
+  if judgement.verdict.slip is some(slip) { sentences.push(on_slip(slip, judgement, problem)) }
+  if judgement.verdict.fault is some(fault) {
+    sentences.push(on_fault(fault, judgement, problem))
+    if judgement.answer.has_ambiguous_zeros and judgement.expected.precision != :exact {
+      sentences.push(on_policy(problem))
+    }
+  }
+
+  sentences.join(" ")
+}
+
+// This is empty if there's nothing to say.
+pub fn comment(outcome: Outcome, problem: Problem) -> Text {
+  match outcome {
+    :blank => "No answer."
+    :unreadable(reason) => "Check by hand: this {reason}."
+    :judged(judgement) => on_judgement(judgement, problem)
+  }
+}

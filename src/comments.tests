@@ -1,0 +1,48 @@
+import ./answers { Answer, Paper }
+import ./marking
+
+// The comment on the last of these answers, which are separated by semicolons.
+fn comment_on(cells: Str, lines: Str, policy: Str = "not significant") -> Text {
+  task = problem.parse("trailing zeros: {policy}\n{lines}")
+  paper = Paper {
+    student: "Jo",
+    answers: cells.split(';').map(cell => Answer.read(cell, task.zeros)),
+  }
+
+  last = marking.mark(task, paper).steps.last() else panic("a problem has steps")
+  comment(last.outcome, task)
+}
+
+const quotient = "measured d = 7.52\nstep x = d / 3"
+const sum = "measured a = 1180.\nmeasured b = 23.4\nstep x = a + b - 3"
+
+test "each fault in the figures is named" {
+  expect comment_on("2.51", quotient) == ""
+  expect comment_on("2.507", quotient)
+    == "False precision: the result has 3 significant figures, so write 2.51."
+  expect comment_on("2.5", quotient)
+    == "Too few figures: the result has 3 significant figures, so write 2.51."
+  expect comment_on("1.2e3", sum)
+    == "Lost zeros: the result is known to the nearest 1, so write 1.200e3."
+  expect comment_on("140", "step x = 12^2") == "Too few figures: the result is exact, so write 144."
+}
+
+test "each kind of wrong value is named" {
+  expect comment_on("22.6", quotient) == "Wrong value: expected 2.51."
+  expect comment_on("-2.51", quotient) == "Wrong sign: expected 2.51."
+  expect comment_on("0.0251", quotient) == "Wrong value: 100 times too small, expected 2.51."
+  expect comment_on("2.50", quotient) == "Wrong last digit: 2.50666... rounds to 2.51."
+  expect comment_on("22.56", quotient)
+    == "Wrong value: expected 2.51. False precision: the result has 3 significant figures."
+}
+
+test "the policy is cited when it decides a mark" {
+  expect comment_on("1200", sum, "significant") == ""
+  expect comment_on("1200", sum).ends_with("with no decimal point aren't significant here.")
+
+  product = "measured a = 4.1e2\nstep x = a * 3"
+  expect comment_on("1200", product) == ""
+  expect comment_on("1200", product, "significant")
+    == "False precision: the result has 2 significant figures, so write 1.2e3."
+      + " Trailing zeros with no decimal point are significant here."
+}
