@@ -4,6 +4,7 @@ import ./number { Number }
 import ./problem { Problem }
 import ./quantity { Precision }
 import ./verdict { FigureFault, Slip }
+import ./working { Substitution }
 
 fn justified(precision: Precision) -> Text {
   match precision {
@@ -48,6 +49,11 @@ fn on_policy(problem: Problem) -> Text {
   "Trailing zeros with no decimal point {ruling} significant here."
 }
 
+fn on_carrying(carried: [Substitution]) -> Text {
+  names = Set.of(carried.map(substitution => substitution.name)).keys()
+  "Judged from your own {names.join(", ")}."
+}
+
 fn on_judgement(judgement: Judgement, problem: Problem) -> Text {
   var sentences = List<Text>()
   if judgement.verdict.slip is some(slip) { sentences.push(on_slip(slip, judgement, problem)) }
@@ -58,6 +64,7 @@ fn on_judgement(judgement: Judgement, problem: Problem) -> Text {
     }
   }
 
+  if not judgement.carried.is_empty() { sentences.push(on_carrying(judgement.carried)) }
   sentences.join(" ")
 }
 
@@ -66,6 +73,7 @@ pub fn comment(outcome: Outcome, problem: Problem) -> Text {
   match outcome {
     :blank => "No answer."
     :unreadable(reason) => "Check by hand: this {reason}."
+    :unworkable => "Check by hand: your earlier results leave this step with no answer."
     :judged(judgement) => on_judgement(judgement, problem)
   }
 }

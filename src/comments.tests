@@ -46,3 +46,11 @@ test "the policy is cited when it decides a mark" {
     == "False precision: the result has 2 significant figures, so write 1.2e3."
       + " Trailing zeros with no decimal point are significant here."
 }
+
+test "a comment says when a step was judged from the student's own value" {
+  doubled = "{quotient}\nstep y = x * 2"
+  expect comment_on("3.51;7.02", doubled) == "Judged from your own x."
+  expect comment_on("3.51;9.02", doubled) == "Wrong value: expected 7.02. Judged from your own x."
+  expect comment_on("3.51;5.01", doubled) == ""
+  expect comment_on("0;5", "{quotient}\nstep y = 1 / x").starts_with("Check by hand: ")
+}

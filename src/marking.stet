@@ -1,8 +1,12 @@
-// Marks a student's paper, a step at a time.
-import ./answers { Answer, Paper }
+// Marks a student's paper, a step at a time, judging each step from their own earlier results.
+import ./answers { Entry, Paper }
+import ./carrying
 import ./marks { Judgement, Outcome }
+import ./number { Ties }
 import ./problem { Problem, Step }
 import ./verdict
+import ./working { Forms, Working }
+import ./written { Written }
 
 pub data MarkedStep { answer: Text, outcome: Outcome }
 
@@ -10,24 +14,52 @@ pub data MarkedPaper { student: Text, steps: List<MarkedStep> }
 
 pub fn MarkedPaper.total(self) -> Int { @steps.sum(step => step.outcome.marks()) }
 
-fn outcome_of(problem: Problem, step: Step, answer: Answer) -> Outcome {
-  match answer.entry {
-    :blank => :blank
-    :unreadable(reason) => :unreadable(reason)
-    :number(found) => :judged(Judgement {
-      answer: found,
-      expected: step.key,
-      verdict: verdict.judge(found.number, step.key, problem.ties),
-    })
+// What's known of a student's work so far.
+type Marker {
+  ties: Ties,
+  results: List<Forms> = [],  // one for each step that's been marked
+}
+
+fn Marker.judge(self, answer: Written, working: Working) -> Judgement {
+  Judgement {
+    answer,
+    expected: working.result,
+    verdict: verdict.judge(answer.number, working.result, @ties),
+    carried: working.substitutions,
+  }
+}
+
+fn Marker.carry_forward(edit self, step: Step, judgement: Judgement, workings: [Working]) {
+  fitting = workings.filter(working => @judge(judgement.answer, working).has_right_value())
+  possible = if fitting.is_empty() { workings } else { fitting }
+  @results.push(carrying.forms_after(step.name, judgement, possible))
+}
+
+fn Marker.mark(edit self, step: Step, entry: Entry) -> Outcome {
+  inputs = step.formula.inputs.map(input => @results[input])
+
+  // The key is always among them, so a right answer is right whatever came before it.
+  workings = working.candidates(step.formula, inputs) + [Working { result: step.key }]
+  :number(answer) = entry else {
+    @results.push(carrying.unseen_forms(workings))
+    return if entry is :unreadable(reason) { :unreadable(reason) } else { :blank }
+  }
+
+  judgement = marks.kindest(workings.map(working => @judge(answer, working)))
+  @carry_forward(step, judgement, workings)
+  if judgement.has_right_value() or working.is_workable(step.formula, inputs) {
+    :judged(judgement)
+  } else {
+    :unworkable
   }
 }
 
 pub fn mark(problem: Problem, paper: Paper) -> MarkedPaper {
   require paper.answers.size == problem.steps.size
 
-  var steps = List<MarkedStep>()
+  var marker = Marker { ties: problem.ties }, steps = List<MarkedStep>()
   for index, answer in paper.answers {
-    outcome = outcome_of(problem, problem.steps[index], answer)
+    outcome = marker.mark(problem.steps[index], answer.entry)
     steps.push(MarkedStep { answer: answer.text, outcome })
   }
 

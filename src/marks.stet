@@ -1,16 +1,29 @@
 // What a step's answer earns: a mark for its value, and a mark for its figures.
 import ./quantity { Quantity }
 import ./verdict { Verdict }
+import ./working { Substitution }
 import ./written { Unreadable, Written }
 
 pub const marks_per_step = 2
 
-pub data Judgement { answer: Written, expected: Quantity, verdict: Verdict }
+// How an answer fares against one way of working its step.
+pub data Judgement {
+  answer: Written,
+  expected: Quantity,
+  verdict: Verdict,
+  carried: List<Substitution>,  // the earlier mistakes that `expected` is built on
+}
 
-pub type Outcome = blank | unreadable(Unreadable) | judged(Judgement)
+pub type Outcome =
+  | blank
+  | unreadable(Unreadable)
+  | unworkable  // an earlier mistake leaves the step with no result, as by dividing by zero
+  | judged(Judgement)
+
+pub fn Judgement.has_right_value(self) -> Bool { @verdict.slip is none }
 
 pub fn Judgement.marks(self) -> Int {
-  value_mark = if @verdict.slip is none { 1 } else { 0 }
+  value_mark = if @has_right_value() { 1 } else { 0 }
   figures_mark = if @verdict.fault is none { 1 } else { 0 }
   value_mark + figures_mark
 }
@@ -18,9 +31,26 @@ pub fn Judgement.marks(self) -> Int {
 pub fn Outcome.marks(self) -> Int {
   match self {
     :blank | :unreadable(_) => 0
+    :unworkable => marks_per_step  // The earlier mistake has already cost its mark.
     :judged(judgement) => judgement.marks()
   }
 }
 
 // Whether the teacher should look at the paper, since the marks may not be what it deserves.
-pub fn Outcome.needs_checking(self) -> Bool { self is :unreadable(_) }
+pub fn Outcome.needs_checking(self) -> Bool { self is :unreadable(_) | :unworkable }
+
+// Among judgements that give the same marks, the simplest account of the answer has the lowest
+// rank. Those that find it wrong all rank alike, so that the likeliest working is the one that's
+// quoted.
+fn Judgement.rank(self) -> (Bool, Int) {
+  if @has_right_value() { (false, @carried.size) } else { (true, 0) }
+}
+
+// The student gets the benefit of the doubt about how they worked.
+pub fn kindest(judgements: [Judgement]) -> Judgement {
+  require judgements.size > 0
+
+  most = judgements.map(judgement => judgement.marks()).max() else panic("the list isn't empty")
+  judgements.filter(judgement => judgement.marks() == most).min_by(judgement => judgement.rank())
+    else panic("one of them has the most marks")
+}

@@ -1,0 +1,65 @@
+import ./answers { Answer }
+
+// `cells` has the answers, separated by semicolons.
+fn outcomes(lines: Str, cells: Str) -> List<Outcome> {
+  task = problem.parse("trailing zeros: not significant\n{lines}")
+  answers = cells.split(';').map(cell => Answer.read(cell, task.zeros))
+  mark(task, Paper { student: "Jo", answers }).steps.map(step => step.outcome)
+}
+
+fn scores(lines: Str, cells: Str) -> List<Int> {
+  outcomes(lines, cells).map(outcome => outcome.marks())
+}
+
+// The key is 2.50 (2.5033…), 20.0 (20.026…) and 22.5 (22.53).
+const chain = "measured d = 7.51\nstep x = d / 3\nstep y = x * 8\nstep z = x + y"
+
+test "a wrong value costs one mark, however far it's carried" {
+  expect scores(chain, "2.50;20.0;22.5") == [2, 2, 2]
+  expect scores(chain, "3.51;28.1;31.6") == [1, 2, 2]
+  expect scores(chain, "-2.50;-20.0;-22.5") == [1, 2, 2]
+}
+
+test "a second mistake costs a second mark" {
+  expect scores(chain, "3.51;38.1;41.6") == [1, 1, 2]
+  expect scores(chain, "3.51;28.08;31.59") == [1, 1, 2]
+  expect scores(chain, "3.51;28.1;51.6") == [1, 2, 1]
+}
+
+test "a miscopied value costs one mark, though the right one went on" {
+  expect scores(chain, "5.20;20.0;22.5") == [1, 2, 2]
+  expect scores(chain, "3.51;82.1;31.6") == [1, 1, 2]
+}
+
+test "after a fault in the figures, either the student's figures or the right ones will do" {
+  expect scores(chain, each("2.5;20.;23", "2.5;20.0;22.5")) == [1, 2, 2]
+  expect scores(chain, each("2.5033;20.026;22.530", "2.5033;20.027;22.530")) == [1, 2, 2]
+  expect scores(chain, "3;2e1;3e1") == [1, 2, 2]
+  expect scores(chain, "2.5;20.027;22.5") == [1, 1, 2]
+}
+
+test "a miscounted exact number still limits nothing" {
+  counted = "measured m = 2.507\nstep n = 3 * 4\nstep total = n * m"
+  expect scores(counted, "13;32.59") == [1, 2]
+  expect scores(counted, "13;33") == [1, 1]
+}
+
+test "a step that's left out doesn't spoil the next" {
+  expect scores(chain, ";?;22.5") == [0, 0, 2]
+  expect scores(chain, "3.51;;31.6") == [1, 0, 2]
+}
+
+test "a step that an earlier mistake makes impossible isn't held against the student" {
+  rooted = "measured a = 2.5\nstep x = a - 1\nstep y = sqrt(x)\nstep z = y * 2"
+  expect outcomes(rooted, "-1.5;3.1;6.2")[1] == :unworkable
+  expect scores(rooted, "-1.5;3.1;6.2") == [1, 2, 2]
+  expect outcomes(rooted, "-1.5;1.2;2.4")[1] is :judged(_)
+  expect scores(rooted, "-1.5;;") == [1, 0, 0]
+}
+
+test "mistakes are carried into a step that has too many inputs to try every mixture" {
+  trials = List.filled_by(12, n => "step t{n} = d * {n + 2}").join("\n")
+  total = List.filled_by(12, n => "t{n}").join(" + ")
+  found = scores("measured d = 1.11\n{trials}\nstep total = {total}", "{"77.7;".repeat(12)}932.4")
+  expect found.last() == 2
+}

@@ -1,0 +1,84 @@
+// The ways in which a student may have worked a step. We only see what they wrote, so an earlier
+// result may have gone on as it was written, or as it stood in their calculator.
+import ./formula { Formula }
+import ./number { Number }
+import ./quantity { Quantity }
+
+// A value that the student used where the key has another.
+pub data Substitution { name: Text, value: Number }
+
+// `substitutions` has all that went into the result, in this step or in those before it.
+pub data Working { result: Quantity, substitutions: List<Substitution> = [] }
+
+// The forms in which one step's result may have gone on to later steps. The first is for a student
+// who relies on their calculator's memory, and the last for one who types in what they wrote.
+pub type Forms = List<Working> where it.size > 0
+
+// Which form each of a formula's inputs takes.
+type Choice = List<Size>
+
+const max_mixtures = 256
+
+// The two habits, each kept up for every input or for all but one.
+fn habitual_choices(inputs: [Forms]) -> List<Choice> {
+  habits: List<Choice> = [inputs.map(_ => 0), inputs.map(forms => forms.size - 1)]
+  var choices = copy habits
+  for habit in habits {
+    for input, forms in inputs {
+      for form in 0..forms.size {
+        var choice = copy habit
+        choice[input] = form
+        choices.push(choice)
+      }
+    }
+  }
+
+  choices
+}
+
+// Every mixture of the inputs' forms, or none of them if there are too many to try.
+fn mixed_choices(inputs: [Forms]) -> List<Choice> {
+  var choices: List<Choice> = [[]]
+  for forms in inputs {
+    var longer = List<Choice>()
+    for choice in choices {
+      for form in 0..forms.size { longer.push(choice + [form]) }
+    }
+
+    if longer.size > max_mixtures { return [] }
+    choices = longer
+  }
+
+  choices
+}
+
+// Fails if these values leave the formula with no result.
+fn work_out(formula: Formula, inputs: [Working]) -> Working {
+  var substitutions = Set<Substitution>()
+  for input in inputs { substitutions.extend(input.substitutions) }
+  Working {
+    result: formula.evaluate(inputs.map(input => input.result)),
+    substitutions: substitutions.keys(),
+  }
+}
+
+fn chosen(inputs: [Forms], choice: Choice) -> List<Working> {
+  List.filled_by(inputs.size, input => inputs[input][choice[input]])
+}
+
+// Whether the student's own values give the formula any result.
+pub fn is_workable(formula: Formula, inputs: [Forms]) -> Bool {
+  _ = work_out(formula, inputs.map(forms => forms[0])) catch _ { return false }
+  true
+}
+
+// Lists the workings to try, with the likeliest first.
+pub fn candidates(formula: Formula, inputs: [Forms]) -> List<Working> {
+  var workings = List<Working>()
+  for choice in Set.of(habitual_choices(inputs) + mixed_choices(inputs)) {
+    // If a choice has no result, the student didn't get their answer that way.
+    workings.push(work_out(formula, chosen(inputs, choice)) catch _ { continue })
+  }
+
+  workings
+}
