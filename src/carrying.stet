@@ -1,8 +1,7 @@
 // Decides what later steps may be built on, once a step has been marked.
 import ./marks { Judgement }
-import ./number { Number }
 import ./quantity { Precision, Quantity }
-import ./verdict { Verdict }
+import ./span { Span }
 import ./working { Forms, Substitution, Working }
 
 // This keeps the number of forms from multiplying with each step.
@@ -19,37 +18,63 @@ pub fn unseen_forms(workings: [Working]) -> List<Working> {
   forms
 }
 
-// A zero has no figures to count, so it can only be known to a place.
-fn with_precision(value: Number, precision: Precision) -> Quantity {
-  if value.is_zero() and precision is :figures(_) { return Quantity.measured(value) }
-  Quantity { value, precision }
+fn working_of(judgement: Judgement) -> Working {
+  Working { result: judgement.expected, substitutions: judgement.carried }
 }
 
-// `workings` are the ones that give the answer's value, or all of them if none does.
-pub fn forms_after(name: Str, judgement: Judgement, workings: [Working]) -> Forms {
-  require workings.size > 0
+// Joins the workings that have one precision into one form. They all round to the same answer, so
+// little is let in between them, and none is left out however many there are.
+fn merged(workings: [Working]) -> List<Working> {
+  var forms = List<Working>()
+  for working in workings {
+    result = working.result
+    if edit forms.first_where(form => form.result.precision == result.precision) is some(form) {
+      if form.result == result { continue }
+      form.result.doubt =
+        form.result.span().including(result.span().low).including(result.span().high)
+    } else {
+      forms.push(working)
+    }
+  }
 
+  forms
+}
+
+// A zero has no figures to count, so it can only be known to a place.
+fn with_precision(quantity: Quantity, precision: Precision) -> Quantity {
+  if quantity.value.is_zero() and precision is :figures(_) { return quantity }
+  Quantity { ..quantity, precision }
+}
+
+// The answer as the student's own value, with the precision that it was written to.
+fn own_value(judgement: Judgement) -> Quantity {
   answer = judgement.answer.number
-  substitutions = judgement.carried + [Substitution { name, value: answer }]
-  justified = judgement.expected.precision
-  as_written = Working { result: with_precision(answer, justified), substitutions }
+  is_count = judgement.expected.precision == :exact and answer.place >= 0
 
-  // A wrong value may only have been miscopied, and the right one used from then on.
-  var forms = match judgement.verdict {
-    Verdict { slip: none, fault: none } => unseen_forms(workings)
-    Verdict { slip: none, .. } => unseen_forms(workings) + [as_written]
-    else => [as_written] + unseen_forms(workings) + [as_written]
+  // If a working gives all the digits that were written, then it has the ones that weren't, too.
+  is_explained = judgement.has_right_value() and judgement.verdict.fault != :false_precision
+  doubt = if is_explained or is_count { none } else { Span.behind(answer) }
+  Quantity { ..Quantity.measured(answer), doubt }
+}
+
+// `judgement` is the one that stands, out of all the `judgements` that were tried.
+pub fn forms_after(name: Str, judgement: Judgement, judgements: [Judgement]) -> Forms {
+  own = own_value(judgement)
+  substitutions = judgement.carried + [Substitution { name, value: own.value }]
+  as_written = Working { result: with_precision(own, judgement.expected.precision), substitutions }
+
+  var forms = if judgement.has_right_value() {
+    fitting = merged(judgements.filter(each => each.has_right_value()).map(working_of))
+    if judgement.verdict.fault is none { fitting } else { fitting + [as_written] }
+  } else {
+    // A wrong value may only have been miscopied, and the right one used from then on.
+    [as_written] + unseen_forms(judgements.map(working_of)) + [as_written]
   }
 
   // After a fault in the figures, the student may go by the figures that they wrote.
   if judgement.verdict.fault is not none {
-    claimed = Quantity.measured(answer)
-    forms.push(Working {
-      result: with_precision(forms[0].result.value, claimed.precision),
-      substitutions,
-    })
-
-    forms.push(Working { result: claimed, substitutions })
+    forms.push(Working { result: with_precision(forms[0].result, own.precision), substitutions })
+    forms.push(Working { result: own, substitutions })
   }
 
   forms

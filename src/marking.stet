@@ -21,18 +21,15 @@ type Marker {
 }
 
 fn Marker.judge(self, answer: Written, working: Working) -> Judgement {
+  closest = working.result.closest_to(answer.number)
+  is_reached = verdict.has_right_value(answer.number, closest, @ties)
+  expected = if is_reached { closest } else { working.result }
   Judgement {
     answer,
-    expected: working.result,
-    verdict: verdict.judge(answer.number, working.result, @ties),
+    expected,
+    verdict: verdict.judge(answer.number, expected, @ties),
     carried: working.substitutions,
   }
-}
-
-fn Marker.carry_forward(edit self, step: Step, judgement: Judgement, workings: [Working]) {
-  fitting = workings.filter(working => @judge(judgement.answer, working).has_right_value())
-  possible = if fitting.is_empty() { workings } else { fitting }
-  @results.push(carrying.forms_after(step.name, judgement, possible))
 }
 
 fn Marker.mark(edit self, step: Step, entry: Entry) -> Outcome {
@@ -45,8 +42,9 @@ fn Marker.mark(edit self, step: Step, entry: Entry) -> Outcome {
     return if entry is :unreadable(reason) { :unreadable(reason) } else { :blank }
   }
 
-  judgement = marks.kindest(workings.map(working => @judge(answer, working)))
-  @carry_forward(step, judgement, workings)
+  judgements = workings.map(working => @judge(answer, working))
+  judgement = marks.kindest(judgements)
+  @results.push(carrying.forms_after(step.name, judgement, judgements))
   if judgement.has_right_value() or working.is_workable(step.formula, inputs) {
     :judged(judgement)
   } else {

@@ -26,6 +26,18 @@ test "a second mistake costs a second mark" {
   expect scores(chain, "3.51;28.1;51.6") == [1, 2, 1]
 }
 
+test "the unwritten digits of a wrong value may go on too" {
+  // The calculator held 3.5149 in one case, and 3.5051 in the other.
+  expect scores(chain, each("3.51;28.1;31.6", "3.51;28.0;31.5")) == [1, 2, 2]
+  expect scores(chain, each("3.51;28.2;31.7", "3.51;27.9;31.4")) == [1, 1, 2]
+}
+
+test "each later answer narrows what those digits can be" {
+  lines = "measured a = 1.1\nstep x = a * 2\nstep y = x * 3\nstep z = y - 7"
+  expect scores(lines, "3.1;9.2;2.2") == [1, 2, 2]
+  expect scores(lines, "3.1;9.2;2.4") == [1, 2, 1]
+}
+
 test "a miscopied value costs one mark, though the right one went on" {
   expect scores(chain, "5.20;20.0;22.5") == [1, 2, 2]
   expect scores(chain, "3.51;82.1;31.6") == [1, 1, 2]

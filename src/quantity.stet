@@ -2,6 +2,7 @@
 // of that value the measurements justify.
 import ./calculator { Operation, Undefined }
 import ./number { Number, Ties }
+import ./span { Span }
 import ./written { max_figures }
 
 // How many figures a school calculator shows.
@@ -12,7 +13,11 @@ pub type Figures = Int where it >= 1
 // A product is limited to a count of figures, and a sum to a decimal place.
 pub type Precision = exact | figures(Figures) | place(Int)
 
-pub data Quantity { value: Number, precision: Precision }
+pub data Quantity {
+  value: Number,
+  precision: Precision,
+  doubt: Span? = none,  // what else the value may be, if it's built on a student's unseen digits
+}
 
 pub fn Quantity.exact(take value: Number) -> Quantity { Quantity { value, precision: :exact } }
 
@@ -96,14 +101,32 @@ fn precision_of(operation: Operation, left: Quantity, right: Quantity) -> Precis
   product_precision(left, right)
 }
 
+// All that the value may be.
+pub fn Quantity.span(self) -> Span { @doubt else Span.only(@value) }
+
 pub fn combine(operation: Operation, left: Quantity, right: Quantity) -> Quantity {
   precision = precision_of(operation, left, right)
-  combined = Quantity { value: calculator.apply(operation, left.value, right.value), precision }
+  value = calculator.apply(operation, left.value, right.value)
+  is_known = left.doubt is none and right.doubt is none
+  doubt = if is_known { none } else { span.combine(operation, left.span(), right.span()) }
+  combined = Quantity { value, precision, doubt }
   if combined.figures() is some(figures) and figures > max_figures { fail Undefined.too_precise }
   combined
 }
 
-pub fn Quantity.negated(self) -> Quantity { Quantity { ..self, value: @value.negated() } }
+pub fn Quantity.negated(self) -> Quantity {
+  Quantity { ..self, value: @value.negated(), doubt: @doubt.map(doubt => doubt.negated()) }
+}
+
+// Settles any doubt about the value in favor of the student's answer.
+pub fn Quantity.closest_to(self, answer: Number) -> Quantity {
+  doubt = @doubt else return self
+  Quantity {
+    ..self,
+    value: doubt.closest_to(answer),
+    doubt: doubt.narrowed_to(Span.behind(answer)),
+  }
+}
 
 // The value as the answer key gives it.
 pub fn Quantity.reported(self, ties: Ties) -> Text {

@@ -28,7 +28,7 @@ fn rounds_to_result(answer: Number, expected: Quantity, ties: Ties) -> Bool {
   expected.precision.round(answer, ties).equals(expected.rounded(ties))
 }
 
-fn has_right_value(answer: Number, expected: Quantity, ties: Ties) -> Bool {
+pub fn has_right_value(answer: Number, expected: Quantity, ties: Ties) -> Bool {
   rounds_to_result(answer, expected, ties) or is_rounding_of(answer, expected.value, ties)
 }
 
