@@ -8,7 +8,7 @@ import ./working { Forms, Substitution, Working }
 const max_unseen_forms = 8
 
 // The likeliest few of the results that the student may have had, but didn't write down.
-pub fn unseen_forms(workings: [Working]) -> List<Working> {
+fn unseen_forms(workings: [Working]) -> List<Working> {
   var forms = List<Working>()
   for working in workings {
     if forms.size == max_unseen_forms { break }
@@ -18,8 +18,14 @@ pub fn unseen_forms(workings: [Working]) -> List<Working> {
   forms
 }
 
+// With nothing written, the student may have had the result of any working.
+pub fn forms_after_blank(workings: [Working], excused: Set<Substitution>) -> Forms {
+  unseen_forms(workings.filter(working => working.is_excused(excused)))
+    + unseen_forms(workings.filter(working => not working.is_excused(excused)))
+}
+
 fn working_of(judgement: Judgement) -> Working {
-  Working { result: judgement.expected, substitutions: judgement.carried }
+  Working { result: judgement.expected, substitutions: judgement.carried + judgement.early }
 }
 
 // Joins the workings that have one precision into one form. They all round to the same answer, so
@@ -57,15 +63,27 @@ fn own_value(judgement: Judgement) -> Quantity {
   Quantity { ..Quantity.measured(answer), doubt }
 }
 
+// The results that give the answer's value. Those that need an early rounding stay apart, so that
+// a later step can name the one that changes its answer.
+fn fitting_forms(judgements: [Judgement], excused: Set<Substitution>) -> List<Working> {
+  fitting = judgements.filter(judgement => judgement.has_right_value()).map(working_of)
+  merged(fitting.filter(working => working.is_excused(excused)))
+    + unseen_forms(fitting.filter(working => not working.is_excused(excused)))
+}
+
 // `judgement` is the one that stands, out of all the `judgements` that were tried.
-pub fn forms_after(name: Str, judgement: Judgement, judgements: [Judgement]) -> Forms {
+pub fn forms_after(
+  name: Str,
+  judgement: Judgement,
+  judgements: [Judgement],
+  excused: Set<Substitution>,
+) -> Forms {
   own = own_value(judgement)
-  substitutions = judgement.carried + [Substitution { name, value: own.value }]
+  substitutions = working_of(judgement).substitutions + [Substitution { name, value: own.value }]
   as_written = Working { result: with_precision(own, judgement.expected.precision), substitutions }
 
   var forms = if judgement.has_right_value() {
-    fitting = merged(judgements.filter(each => each.has_right_value()).map(working_of))
-    if judgement.verdict.fault is none { fitting } else { fitting + [as_written] }
+    fitting_forms(judgements, excused) + [as_written]
   } else {
     // A wrong value may only have been miscopied, and the right one used from then on.
     [as_written] + unseen_forms(judgements.map(working_of)) + [as_written]

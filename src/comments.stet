@@ -2,7 +2,7 @@
 import ./marks { Judgement, Outcome }
 import ./number { Number }
 import ./problem { Problem }
-import ./quantity { Precision }
+import ./quantity { Precision, Quantity }
 import ./verdict { FigureFault, Slip }
 import ./working { Substitution }
 
@@ -36,7 +36,7 @@ table title_of(fault: FigureFault) -> Str {
 
 fn on_fault(fault: FigureFault, judgement: Judgement, problem: Problem) -> Text {
   reason = "{title_of(fault)}: {justified(judgement.expected.precision)}"
-  if judgement.verdict.slip is not none { return "{reason}." }
+  if not judgement.has_right_value() or not judgement.early.is_empty() { return "{reason}." }
   "{reason}, so write {judgement.expected.reported(problem.ties)}."
 }
 
@@ -49,14 +49,21 @@ fn on_policy(problem: Problem) -> Text {
   "Trailing zeros with no decimal point {ruling} significant here."
 }
 
+fn on_early_rounding(judgement: Judgement, unrounded: Quantity) -> Text {
+  used = judgement.early.map(rounding => "{rounding.name} = {rounding.value}").join(" and ")
+  (reached, right) = (judgement.expected.unrounded(), unrounded.unrounded())
+  "Rounded too soon: {right} became {reached} by using {used}."
+}
+
 fn on_carrying(carried: [Substitution]) -> Text {
   names = Set.of(carried.map(substitution => substitution.name)).keys()
   "Judged from your own {names.join(", ")}."
 }
 
-fn on_judgement(judgement: Judgement, problem: Problem) -> Text {
+fn on_judgement(judgement: Judgement, unrounded: Quantity, problem: Problem) -> Text {
   var sentences = List<Text>()
   if judgement.verdict.slip is some(slip) { sentences.push(on_slip(slip, judgement, problem)) }
+  if not judgement.early.is_empty() { sentences.push(on_early_rounding(judgement, unrounded)) }
   if judgement.verdict.fault is some(fault) {
     sentences.push(on_fault(fault, judgement, problem))
     if judgement.answer.has_ambiguous_zeros and judgement.expected.precision != :exact {
@@ -74,6 +81,6 @@ pub fn comment(outcome: Outcome, problem: Problem) -> Text {
     :blank => "No answer."
     :unreadable(reason) => "Check by hand: this {reason}."
     :unworkable => "Check by hand: your earlier results leave this step with no answer."
-    :judged(judgement) => on_judgement(judgement, problem)
+    :judged(judgement, unrounded) => on_judgement(judgement, unrounded, problem)
   }
 }

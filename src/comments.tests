@@ -54,3 +54,11 @@ test "a comment says when a step was judged from the student's own value" {
   expect comment_on("3.51;5.01", doubled) == ""
   expect comment_on("0;5", "{quotient}\nstep y = 1 / x").starts_with("Check by hand: ")
 }
+
+test "a comment on early rounding shows what it did" {
+  tripled = "{quotient}\nstep y = x * 3"
+  expect comment_on("2.51;7.53", tripled) == "Rounded too soon: 7.52 became 7.53 by using x = 2.51."
+  expect comment_on("2.51;7.530", tripled)
+    == "Rounded too soon: 7.52 became 7.53 by using x = 2.51."
+      + " False precision: the result has 3 significant figures."
+}

@@ -1,11 +1,11 @@
 // Marks a student's paper, a step at a time, judging each step from their own earlier results.
 import ./answers { Entry, Paper }
 import ./carrying
-import ./marks { Judgement, Outcome }
+import ./marks { Judgement, Outcome, marks_per_step }
 import ./number { Ties }
 import ./problem { Problem, Step }
 import ./verdict
-import ./working { Forms, Working }
+import ./working { Forms, Substitution, Working }
 import ./written { Written }
 
 pub data MarkedStep { answer: Text, outcome: Outcome }
@@ -18,6 +18,8 @@ pub fn MarkedPaper.total(self) -> Int { @steps.sum(step => step.outcome.marks())
 type Marker {
   ties: Ties,
   results: List<Forms> = [],  // one for each step that's been marked
+  // mistakes that have cost their mark, and are free from now on
+  excused: Set<Substitution> = Set(),
 }
 
 fn Marker.judge(self, answer: Written, working: Working) -> Judgement {
@@ -28,7 +30,26 @@ fn Marker.judge(self, answer: Written, working: Working) -> Judgement {
     answer,
     expected,
     verdict: verdict.judge(answer.number, expected, @ties),
-    carried: working.substitutions,
+    carried: working.substitutions.filter(substitution => @excused.has(substitution)),
+    early: working.substitutions.filter(substitution => not @excused.has(substitution)),
+  }
+}
+
+// Early rounding is only put forward if it gives the student's value.
+fn Marker.judge_all(self, answer: Written, workings: [Working]) -> List<Judgement> {
+  workings
+    .map(working => @judge(answer, working))
+    .filter(judgement => judgement.early.is_empty() or judgement.has_right_value())
+}
+
+// Makes sure that what cost a mark in this step can't cost another.
+fn Marker.excuse(edit self, step: Step, judgement: Judgement, judgements: [Judgement]) {
+  if judgement.marks() == marks_per_step { return }
+  @excused.add(Substitution { name: step.name, value: judgement.answer.number })
+
+  // If several roundings explain the answer, we can't tell which was made, so they're all excused.
+  if not judgement.early.is_empty() {
+    for other in judgements { @excused.extend(other.early) }
   }
 }
 
@@ -36,17 +57,21 @@ fn Marker.mark(edit self, step: Step, entry: Entry) -> Outcome {
   inputs = step.formula.inputs.map(input => @results[input])
 
   // The key is always among them, so a right answer is right whatever came before it.
-  workings = working.candidates(step.formula, inputs) + [Working { result: step.key }]
+  workings = working.candidates(step.formula, inputs, @excused) + [Working { result: step.key }]
+  likeliest = workings.first_where(working => working.is_excused(@excused))
+    else panic("the key needs no excuse")
+
   :number(answer) = entry else {
-    @results.push(carrying.unseen_forms(workings))
+    @results.push(carrying.forms_after_blank(workings, @excused))
     return if entry is :unreadable(reason) { :unreadable(reason) } else { :blank }
   }
 
-  judgements = workings.map(working => @judge(answer, working))
+  judgements = @judge_all(answer, workings)
   judgement = marks.kindest(judgements)
-  @results.push(carrying.forms_after(step.name, judgement, judgements))
+  @excuse(step, judgement, judgements)
+  @results.push(carrying.forms_after(step.name, judgement, judgements, @excused))
   if judgement.has_right_value() or working.is_workable(step.formula, inputs) {
-    :judged(judgement)
+    :judged(judgement, likeliest.result)
   } else {
     :unworkable
   }

@@ -65,7 +65,7 @@ test "a step that an earlier mistake makes impossible isn't held against the stu
   rooted = "measured a = 2.5\nstep x = a - 1\nstep y = sqrt(x)\nstep z = y * 2"
   expect outcomes(rooted, "-1.5;3.1;6.2")[1] == :unworkable
   expect scores(rooted, "-1.5;3.1;6.2") == [1, 2, 2]
-  expect outcomes(rooted, "-1.5;1.2;2.4")[1] is :judged(_)
+  expect outcomes(rooted, "-1.5;1.2;2.4")[1] is :judged(_, _)
   expect scores(rooted, "-1.5;;") == [1, 0, 0]
 }
 
@@ -74,4 +74,43 @@ test "mistakes are carried into a step that has too many inputs to try every mix
   total = List.filled_by(12, n => "t{n}").join(" + ")
   found = scores("measured d = 1.11\n{trials}\nstep total = {total}", "{"77.7;".repeat(12)}932.4")
   expect found.last() == 2
+}
+
+// The early roundings that the last step is charged with.
+fn blamed(lines: Str, cells: Str) -> List<Text> {
+  some(:judged(judgement, _)) = outcomes(lines, cells).last() else return []
+  judgement.early.map(rounding => "{rounding.name} = {rounding.value}")
+}
+
+// The key is 1.1 (1.1333…), and then 7.9 (7.9333…).
+const hasty = "measured d = 3.4\nstep x = d / 3\nstep y = x * 7"
+
+test "going on from a rounded result is told from a wrong value" {
+  expect scores(hasty, "1.1;7.7") == [2, 1]
+  expect blamed(hasty, "1.1;7.7") == ["x = 1.1"]
+  expect outcomes(hasty, "1.1;7.5")[1] is :judged(judgement, _) and judgement.verdict.slip == :other
+  expect blamed(hasty, "1.1;7.5").is_empty()
+}
+
+test "a rounded result costs nothing if it doesn't change the answer" {
+  expect scores("{hasty}\nstep z = x * 1.01", "1.1;7.9;1.1") == [2, 2, 2]
+}
+
+test "one early rounding costs one mark, though it spoils several steps" {
+  lines = "{hasty}\nstep z = x * 8\nstep w = y + z"
+  expect scores(lines, "1.1;7.7;8.8;16.5") == [2, 1, 2, 2]
+  expect scores(lines, "1.1;7.9;8.8;16.7") == [2, 2, 1, 2]
+}
+
+test "an early rounding is found in the later step where it first shows" {
+  lines = "measured d = 3.4\nstep x = d / 3\nstep y = x + 0.21\nstep z = y * 7"
+  expect blamed(lines, "1.1;1.3;9.2") == ["x = 1.1"]
+  expect blamed(lines, "1.1;;9.2") == ["x = 1.1"]
+  expect blamed(lines, "1.1;1.3;9.1") == ["y = 1.3"]
+}
+
+test "going on from a result that has already cost a mark isn't early rounding" {
+  lines = "measured d = 7.51\nstep x = d / 3\nstep y = x * 3.9"
+  expect scores(lines, "2.50;9.75") == [2, 1]
+  expect scores(lines, "2.5;9.75") == [1, 2]
 }

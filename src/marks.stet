@@ -12,19 +12,20 @@ pub data Judgement {
   expected: Quantity,
   verdict: Verdict,
   carried: List<Substitution>,  // the earlier mistakes that `expected` is built on
+  early: List<Substitution>,    // the early roundings that it needs, which haven't cost a mark yet
 }
 
 pub type Outcome =
   | blank
   | unreadable(Unreadable)
   | unworkable  // an earlier mistake leaves the step with no result, as by dividing by zero
-  | judged(Judgement)
+  | judged(judgement: Judgement, unrounded: Quantity)  // the result if nothing is rounded early
 
 pub fn Judgement.has_right_value(self) -> Bool { @verdict.slip is none }
 
 pub fn Judgement.marks(self) -> Int {
   value_mark = if @has_right_value() { 1 } else { 0 }
-  figures_mark = if @verdict.fault is none { 1 } else { 0 }
+  figures_mark = if @verdict.fault is none and @early.is_empty() { 1 } else { 0 }
   value_mark + figures_mark
 }
 
@@ -32,7 +33,7 @@ pub fn Outcome.marks(self) -> Int {
   match self {
     :blank | :unreadable(_) => 0
     :unworkable => marks_per_step  // The earlier mistake has already cost its mark.
-    :judged(judgement) => judgement.marks()
+    :judged(judgement, _) => judgement.marks()
   }
 }
 
@@ -42,8 +43,10 @@ pub fn Outcome.needs_checking(self) -> Bool { self is :unreadable(_) | :unworkab
 // Among judgements that give the same marks, the simplest account of the answer has the lowest
 // rank. Those that find it wrong all rank alike, so that the likeliest working is the one that's
 // quoted.
-fn Judgement.rank(self) -> (Bool, Int) {
-  if @has_right_value() { (false, @carried.size) } else { (true, 0) }
+fn Judgement.rank(self) -> (Int, Int, Int) {
+  if not @has_right_value() { return (3, 0, 0) }
+  kind = if @early.is_empty() { 0 } else if @verdict.fault is none { 1 } else { 2 }
+  (kind, @early.size, @carried.size)
 }
 
 // The student gets the benefit of the doubt about how they worked.

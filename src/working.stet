@@ -10,6 +10,11 @@ pub data Substitution { name: Text, value: Number }
 // `substitutions` has all that went into the result, in this step or in those before it.
 pub data Working { result: Quantity, substitutions: List<Substitution> = [] }
 
+// Whether a working rests only on mistakes that have already cost their mark.
+pub fn Working.is_excused(self, excused: Set<Substitution>) -> Bool {
+  @substitutions.all(substitution => excused.has(substitution))
+}
+
 // The forms in which one step's result may have gone on to later steps. The first is for a student
 // who relies on their calculator's memory, and the last for one who types in what they wrote.
 pub type Forms = List<Working> where it.size > 0
@@ -36,13 +41,15 @@ fn habitual_choices(inputs: [Forms]) -> List<Choice> {
   choices
 }
 
-// Every mixture of the inputs' forms, or none of them if there are too many to try.
-fn mixed_choices(inputs: [Forms]) -> List<Choice> {
+// Every mixture of the forms that cost nothing, or none of them if there are too many to try.
+fn mixed_choices(inputs: [Forms], excused: Set<Substitution>) -> List<Choice> {
   var choices: List<Choice> = [[]]
   for forms in inputs {
     var longer = List<Choice>()
     for choice in choices {
-      for form in 0..forms.size { longer.push(choice + [form]) }
+      for index, form in forms {
+        if form.is_excused(excused) { longer.push(choice + [index]) }
+      }
     }
 
     if longer.size > max_mixtures { return [] }
@@ -73,9 +80,9 @@ pub fn is_workable(formula: Formula, inputs: [Forms]) -> Bool {
 }
 
 // Lists the workings to try, with the likeliest first.
-pub fn candidates(formula: Formula, inputs: [Forms]) -> List<Working> {
+pub fn candidates(formula: Formula, inputs: [Forms], excused: Set<Substitution>) -> List<Working> {
   var workings = List<Working>()
-  for choice in Set.of(habitual_choices(inputs) + mixed_choices(inputs)) {
+  for choice in Set.of(habitual_choices(inputs) + mixed_choices(inputs, excused)) {
     // If a choice has no result, the student didn't get their answer that way.
     workings.push(work_out(formula, chosen(inputs, choice)) catch _ { continue })
   }
