@@ -2,19 +2,23 @@
 import scan
 import ./calculator { Operation }
 import ./number { Number }
-import ./quantity { Quantity }
+import ./quantity { Precision, Quantity }
 import ./written
 
 // What a name in a formula stands for: a value that the problem gives, or an earlier step.
 pub type Meaning = given(Quantity) | step(Size)
 
-pub type Part =
+type Term =
   | given(Quantity)
   | input(Size)     // a position in the formula's `inputs`
   | negation(Size)  // this and the next hold positions of earlier parts
   | operation(Operation, Size, Size)
 
+// `start` and `end` say where it is in the formula's text.
+type Part { term: Term, start: Size, end: Size }
+
 pub type Formula {
+  text: Text,
   pub readonly inputs: List<Size> = [],  // the earlier steps that it uses, each listed once
   parts: List<Part> = [],  // each comes after its operands, so the last is the whole formula
 }
@@ -32,10 +36,11 @@ pub fn is_name(text: Str) -> Bool {
 pub fn is_built_in(name: Str) -> Bool { name == "pi" or name == "sqrt" }
 
 // Each `read_` method consumes a piece of the formula, and returns the position of its part.
-type Parser { input: scan.Scanner, names: read Map<Text, Meaning>, formula: Formula = Formula {} }
+type Parser { input: scan.Scanner, names: read Map<Text, Meaning>, formula: Formula }
 
-fn Parser.add(edit self, take part: Part) -> Size {
-  @formula.parts.push(part)
+// Adds the part that runs from `start` to where the parser is.
+fn Parser.add(edit self, start: Size, take term: Term) -> Size {
+  @formula.parts.push(Part { term, start, end: @input.offset() })
   @formula.parts.size - 1
 }
 
@@ -53,20 +58,22 @@ fn Parser.eat_operator(edit self, choices: [(Str, Operation)]) -> Operation? {
 }
 
 fn Parser.read_sum(edit self) -> Size {
+  start = @input.offset()
   var sum = @read_product()
   while @eat_operator([("+", :add), ("-", :subtract)]) is some(operation) {
     term = @read_product()
-    sum = @add(:operation(operation, sum, term))
+    sum = @add(start, :operation(operation, sum, term))
   }
 
   sum
 }
 
 fn Parser.read_product(edit self) -> Size {
+  start = @input.offset()
   var product = @read_power()
   while @eat_operator([("*", :multiply), ("/", :divide)]) is some(operation) {
     factor = @read_power()
-    product = @add(:operation(operation, product, factor))
+    product = @add(start, :operation(operation, product, factor))
   }
 
   product
@@ -76,15 +83,16 @@ fn Parser.read_product(edit self) -> Size {
 fn Parser.read_power(edit self) -> Size {
   max_depth 200
 
+  start = @input.offset()
   if @input.eat_token("-") {
     operand = @read_power()
-    return @add(:negation(operand))
+    return @add(start, :negation(operand))
   }
 
   base = @read_operand()
   if not @input.eat_token("^") { return base }
   exponent = @read_power()
-  @add(:operation(:power, base, exponent))
+  @add(start, :operation(:power, base, exponent))
 }
 
 fn Parser.read_operand(edit self) -> Size {
@@ -117,50 +125,66 @@ fn Parser.read_constant(edit self) -> Size {
     fail BadFormula { message: "`{text}` {reason}" }
   }
 
-  @add(:given(Quantity.exact(constant.number)))
+  @add(start, :given(Quantity.exact(constant.number)))
 }
 
 fn Parser.read_name(edit self) -> Size {
+  start = @input.offset()
   name = @input.eat_while(name_set)
-  if name == "pi" { return @add(:given(Quantity.exact(calculator.pi()))) }
+  if name == "pi" { return @add(start, :given(Quantity.exact(calculator.pi()))) }
   if name == "sqrt" {
     base = @read_group()
-    half = @add(:given(Quantity.exact(Number(5, -1))))
-    return @add(:operation(:power, base, half))
+    half = @add(start, :given(Quantity.exact(Number(5, -1))))
+    return @add(start, :operation(:power, base, half))
   }
 
   match @names.get(name) {
     none => fail BadFormula { message: "`{name}` isn't defined above this line" }
-    some(:given(value)) => @add(:given(value))
+    some(:given(value)) => @add(start, :given(value))
     some(:step(step)) => {
       _ = @formula.inputs.push_unique(step)
-      @add(:input(@formula.inputs.find(step) else panic("it was just added")))
+      @add(start, :input(@formula.inputs.find(step) else panic("it was just added")))
     }
   }
 }
 
 pub fn parse(text: Str, names: Map<Text, Meaning>) -> Formula {
-  var parser = Parser { input: scan.new(text), names }
+  var parser = Parser { input: scan.new(text), names, formula: Formula { text } }
   _ = parser.read_sum() catch TooDeep(_) { fail BadFormula { message: "it's nested too deeply" } }
   if parser.input.skip_to_token() is not none { fail parser.expected("an operator") }
   parser.formula
 }
 
-// Works the formula out, given a result for each of its `inputs`.
-pub fn Formula.evaluate(self, results: [Quantity]) -> Quantity {
+pub fn Formula.text_of(self, part: Size) -> Str {
+  @text[@parts[part].start..@parts[part].end].trim()
+}
+
+pub fn Formula.is_operand(self, part: Size) -> Bool { @parts[part].term is :given(_) | :input(_) }
+
+// Works out each part, given a result for each of the `inputs`. The last value is the formula's.
+// `pass_on` gets each part's position and value, and returns what the later parts go on from.
+pub fn Formula.trace(
+  self,
+  results: [Quantity],
+  pass_on: fn(Size, Quantity) -> Quantity,
+) -> List<Quantity> {
   require results.size == @inputs.size
 
   var values = List<Quantity>()
-  for part in @parts {
-    value = match part {
+  for position, part in @parts {
+    value = match part.term {
       :given(given) => given
       :input(input) => results[input]
       :negation(operand) => values[operand].negated()
       :operation(operation, left, right) => quantity.combine(operation, values[left], values[right])
     }
 
-    values.push(value)
+    values.push(pass_on(position, value))
   }
 
-  values.pop() else panic("a formula has at least one part")
+  values
+}
+
+pub fn Formula.evaluate(self, results: [Quantity]) -> Quantity {
+  @trace(results, (_, value) => value).last() else panic("a formula has at least one part")
 }

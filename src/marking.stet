@@ -57,7 +57,8 @@ fn Marker.mark(edit self, step: Step, entry: Entry) -> Outcome {
   inputs = step.formula.inputs.map(input => @results[input])
 
   // The key is always among them, so a right answer is right whatever came before it.
-  workings = working.candidates(step.formula, inputs, @excused) + [Working { result: step.key }]
+  workings =
+    working.candidates(step.formula, inputs, @excused, @ties) + [Working { result: step.key }]
   likeliest = workings.first_where(working => working.is_excused(@excused))
     else panic("the key needs no excuse")
 

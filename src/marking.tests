@@ -114,3 +114,37 @@ test "going on from a result that has already cost a mark isn't early rounding" 
   expect scores(lines, "2.50;9.75") == [2, 1]
   expect scores(lines, "2.5;9.75") == [1, 2]
 }
+
+test "rounding inside a step is found, and the part is named" {
+  givens = "measured a = 3.4\nmeasured b = 2.949\nmeasured c = 7.00\n"
+  expect blamed(givens + "step x = (a / 3) * c", "7.7") == ["a / 3 = 1.1"]
+  expect blamed(givens + "step x = a * b - c", "3").is_empty()
+  expect blamed(givens + "step x = a * b", "9.9") == ["b = 2.9"]
+  expect blamed(givens + "step x = a + b + b", "9.2") == ["a + b = 6.3"]
+  expect blamed("measured r = 2.5000\nstep x = pi * r^2", "19.625") == ["pi = 3.14"]
+}
+
+test "rounding at every turn is found" {
+  lines = "measured a = 1.2\nstep x = a * 1.2 * 1.03 * 1.03 * 1.03 * 1.03 * 1.03 * 1.03"
+  expect scores(lines, "1.7") == [2]
+  expect blamed(lines, "1.4").size == 6
+}
+
+test "rounding all the measurements first is found" {
+  lines = "measured a = 9.1\nmeasured b = 1.04\nstep x = b * b * b * a"
+  expect blamed(lines, "9.1") == ["b = 1.0"]
+}
+
+test "rounding twice is rounding too soon" {
+  expect blamed("measured a = 6.7\nstep x = a * 0.694", "4.7") == ["a * 0.694 = 4.65"]
+}
+
+test "a rounded constant costs one mark, though it's used in several steps" {
+  lines = "measured r = 2.5000\nstep area = pi * r^2\nstep rim = 2 * pi * r"
+  expect scores(lines, "19.625;15.700") == [1, 2]
+}
+
+test "leaving out a term or changing a count isn't taken for rounding" {
+  expect blamed("measured a = 0.04\nmeasured b = 5.0\nstep x = a * 20 + b", "5.0").is_empty()
+  expect blamed("measured a = 2\nstep x = a * 14", "20").is_empty()
+}

@@ -1,10 +1,11 @@
 // The ways in which a student may have worked a step. We only see what they wrote, so an earlier
 // result may have gone on as it was written, or as it stood in their calculator.
 import ./formula { Formula }
-import ./number { Number }
+import ./number { Number, Ties }
 import ./quantity { Quantity }
+import ./shortcuts { Shortcut }
 
-// A value that the student used where the key has another.
+// A value that the student used where the key has another. `name` is a step or a part of a formula.
 pub data Substitution { name: Text, value: Number }
 
 // `substitutions` has all that went into the result, in this step or in those before it.
@@ -24,11 +25,14 @@ type Choice = List<Size>
 
 const max_mixtures = 256
 
+fn habits(inputs: [Forms]) -> List<Choice> {
+  [inputs.map(_ => 0), inputs.map(forms => forms.size - 1)]
+}
+
 // The two habits, each kept up for every input or for all but one.
 fn habitual_choices(inputs: [Forms]) -> List<Choice> {
-  habits: List<Choice> = [inputs.map(_ => 0), inputs.map(forms => forms.size - 1)]
-  var choices = copy habits
-  for habit in habits {
+  var choices = habits(inputs)
+  for habit in habits(inputs) {
     for input, forms in inputs {
       for form in 0..forms.size {
         var choice = copy habit
@@ -60,13 +64,28 @@ fn mixed_choices(inputs: [Forms], excused: Set<Substitution>) -> List<Choice> {
 }
 
 // Fails if these values leave the formula with no result.
-fn work_out(formula: Formula, inputs: [Working]) -> Working {
+fn work_out(formula: Formula, inputs: [Working], shortcut: Shortcut, ties: Ties) -> Working {
   var substitutions = Set<Substitution>()
   for input in inputs { substitutions.extend(input.substitutions) }
-  Working {
-    result: formula.evaluate(inputs.map(input => input.result)),
-    substitutions: substitutions.keys(),
+  var values = formula.trace(inputs.map(input => input.result), (part, value) => {
+    rounded = shortcut.apply(part, value, ties) else return value
+    _ = substitutions.add(Substitution { name: formula.text_of(part), value: rounded.value })
+    rounded
+  })
+
+  result = values.pop() else panic("a formula has at least one part")
+  Working { result, substitutions: substitutions.keys() }
+}
+
+// The workings in which something is rounded partway through the formula.
+fn with_shortcuts(formula: Formula, inputs: [Working], ties: Ties) -> List<Working> {
+  values = formula.trace(inputs.map(input => input.result), (_, value) => value) catch _ {
+    return []
   }
+
+  shortcuts.likely(formula, values, ties).filter_map(shortcut => {
+    work_out(formula, inputs, shortcut, ties) catch _ { return none }
+  })
 }
 
 fn chosen(inputs: [Forms], choice: Choice) -> List<Working> {
@@ -75,16 +94,27 @@ fn chosen(inputs: [Forms], choice: Choice) -> List<Working> {
 
 // Whether the student's own values give the formula any result.
 pub fn is_workable(formula: Formula, inputs: [Forms]) -> Bool {
-  _ = work_out(formula, inputs.map(forms => forms[0])) catch _ { return false }
+  _ = formula.evaluate(inputs.map(forms => forms[0].result)) catch _ { return false }
   true
 }
 
 // Lists the workings to try, with the likeliest first.
-pub fn candidates(formula: Formula, inputs: [Forms], excused: Set<Substitution>) -> List<Working> {
+pub fn candidates(
+  formula: Formula,
+  inputs: [Forms],
+  excused: Set<Substitution>,
+  ties: Ties,
+) -> List<Working> {
   var workings = List<Working>()
   for choice in Set.of(habitual_choices(inputs) + mixed_choices(inputs, excused)) {
     // If a choice has no result, the student didn't get their answer that way.
-    workings.push(work_out(formula, chosen(inputs, choice)) catch _ { continue })
+    workings.push(work_out(formula, chosen(inputs, choice), :no_rounding, ties) catch _ {
+      continue
+    })
+  }
+
+  for habit in Set.of(habits(inputs)) {
+    workings.append(with_shortcuts(formula, chosen(inputs, habit), ties))
   }
 
   workings

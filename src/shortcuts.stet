@@ -1,0 +1,89 @@
+// The ways in which students round partway through a formula.
+import ./formula { Formula }
+import ./number { Number, Ties }
+import ./quantity { Precision, Quantity }
+import ./span { Span }
+
+// Exact values with no more figures than this, such as counts and exponents, aren't rounded. Longer
+// ones are rounded to it, as pi is to 3.14.
+const short_exact_figures = 3
+
+const max_guard_digits = 2
+
+// A part is rounded as its own figures call for, or else as the step's result will be.
+type Target = own | result(Precision)
+
+data Rounding { target: Target, guard_digits: Size }
+
+// Parts are named by their positions in the formula.
+pub type Shortcut = no_rounding | round(parts: Set<Size>, Rounding)
+
+fn Rounding.precision_for(self, value: Quantity) -> Precision {
+  precision = if @target is :result(wanted) { wanted } else { value.precision }
+  match precision {
+    :exact => :figures(short_exact_figures + @guard_digits)
+    :figures(figures) => :figures(figures + @guard_digits)
+    :place(place) => :place(place - @guard_digits)
+  }
+}
+
+fn Rounding.apply(self, value: Quantity, ties: Ties) -> Quantity? {
+  precision = @precision_for(value)
+  rounded = precision.round(value.value, ties)
+
+  // To round a part away altogether is to leave it out, which makes a wrong value.
+  if rounded.equals(value.value) or rounded.is_zero() { return none }
+  if value.precision == :exact and value.value.trimmed().figures() <= short_exact_figures {
+    return none
+  }
+
+  doubt = value.doubt.map(doubt => Span {
+    low: precision.round(doubt.low, ties),
+    high: precision.round(doubt.high, ties),
+  })
+
+  Quantity { ..value, value: rounded, doubt }
+}
+
+// Returns none if the shortcut leaves this part as it is.
+pub fn Shortcut.apply(self, part: Size, value: Quantity, ties: Ties) -> Quantity? {
+  if self is :round(parts, rounding) and parts.has(part) {
+    rounding.apply(value, ties)
+  } else {
+    none
+  }
+}
+
+// A student with a habit rounds every operand, or every partial result, or both.
+fn habitual_parts(formula: Formula, last: Size) -> List<Set<Size>> {
+  parts = List.filled_by(last, part => Size(part))
+  [
+    Set.of(parts.filter(part => formula.is_operand(part))),
+    Set.of(parts.filter(part => not formula.is_operand(part))),
+    Set.of(parts),
+  ]
+}
+
+// Lists the shortcuts that are worth trying, given the unrounded value of each part.
+pub fn likely(formula: Formula, values: [Quantity], ties: Ties) -> List<Shortcut> {
+  require values.size > 0
+
+  last = values.size - 1
+  targets: List<Target> = [:own, :result(values[last].precision)]
+  var shortcuts = List<Shortcut>(), tried = Set<(Size, Number)>()
+  for guard_digits in 0..=max_guard_digits {
+    for target in targets {
+      rounding = Rounding { target, guard_digits }
+      for part, value in values {
+        // The result itself has to be rounded. That's only too soon if it's then rounded again.
+        if part == last and guard_digits == 0 { continue }
+        rounded = rounding.apply(value, ties) else continue
+        if tried.add((part, rounded.value)) { shortcuts.push(:round(Set.of([part]), rounding)) }
+      }
+
+      for parts in habitual_parts(formula, last) { shortcuts.push(:round(parts, rounding)) }
+    }
+  }
+
+  shortcuts
+}
