@@ -1,40 +1,44 @@
 // Decides what later steps may be built on, once a step has been marked.
-import ./marks { Judgement }
+import ./marks { Judgement, marks_per_step }
 import ./quantity { Precision, Quantity }
 import ./span { Span }
 import ./working { Forms, Substitution, Working }
 
 // This keeps the number of forms from multiplying with each step.
-const max_unseen_forms = 8
+const max_likeliest = 14
 
-// The likeliest few of the results that the student may have had, but didn't write down.
-fn unseen_forms(workings: [Working]) -> List<Working> {
+// The first few workings that have different results.
+fn likeliest(workings: [Working]) -> List<Working> {
   var forms = List<Working>()
   for working in workings {
-    if forms.size == max_unseen_forms { break }
+    if forms.size == max_likeliest { break }
     if not forms.any(form => form.result == working.result) { forms.push(working) }
   }
 
   forms
 }
 
-// With nothing written, the student may have had the result of any working.
-pub fn forms_after_blank(workings: [Working], excused: Set<Substitution>) -> Forms {
-  unseen_forms(workings.filter(working => working.is_excused(excused)))
-    + unseen_forms(workings.filter(working => not working.is_excused(excused)))
+// The results that the student may have had, if what they wrote doesn't tell us.
+pub fn unseen_forms(workings: [Working], excused: Set<Substitution>) -> Forms {
+  likeliest(workings.filter(working => working.is_excused(excused)))
+    + likeliest(workings.filter(working => not working.is_excused(excused)))
 }
 
 fn working_of(judgement: Judgement) -> Working {
   Working { result: judgement.expected, substitutions: judgement.carried + judgement.early }
 }
 
-// Joins the workings that have one precision into one form. They all round to the same answer, so
-// little is let in between them, and none is left out however many there are.
+fn has_same_digits(first: Quantity, second: Quantity) -> Bool {
+  first.precision == second.precision and first.last_place() == second.last_place()
+}
+
+// Joins the workings that justify the same digits into one form. They all round to the same answer,
+// so little is let in between them, and none is left out however many there are.
 fn merged(workings: [Working]) -> List<Working> {
   var forms = List<Working>()
   for working in workings {
     result = working.result
-    if edit forms.first_where(form => form.result.precision == result.precision) is some(form) {
+    if edit forms.first_where(form => has_same_digits(form.result, result)) is some(form) {
       if form.result == result { continue }
       form.result.doubt =
         form.result.span().including(result.span().low).including(result.span().high)
@@ -68,32 +72,52 @@ fn own_value(judgement: Judgement) -> Quantity {
 fn fitting_forms(judgements: [Judgement], excused: Set<Substitution>) -> List<Working> {
   fitting = judgements.filter(judgement => judgement.has_right_value()).map(working_of)
   merged(fitting.filter(working => working.is_excused(excused)))
-    + unseen_forms(fitting.filter(working => not working.is_excused(excused)))
+    + likeliest(fitting.filter(working => not working.is_excused(excused)))
 }
 
-// `judgement` is the one that stands, out of all the `judgements` that were tried.
-pub fn forms_after(
-  name: Str,
-  judgement: Judgement,
-  judgements: [Judgement],
-  excused: Set<Substitution>,
-) -> Forms {
+// The precision that an answer should have had. A right value keeps its place, even if it was
+// rounded up to a power of ten, while a wrong one follows the rule for the step's last operation.
+fn due_precision(judgement: Judgement) -> Precision {
+  if judgement.has_right_value() and judgement.expected.last_place() is some(place) {
+    return :place(place)
+  }
+
+  judgement.expected.precision
+}
+
+// All that was tried in marking a step. `judgement` is the one that stands.
+pub data Trial { workings: [Working], judgements: [Judgement], judgement: read Judgement }
+
+pub fn forms_after(name: Str, trial: Trial, excused: Set<Substitution>) -> Forms {
+  judgement = trial.judgement
   own = own_value(judgement)
   substitutions = working_of(judgement).substitutions + [Substitution { name, value: own.value }]
-  as_written = Working { result: with_precision(own, judgement.expected.precision), substitutions }
+  as_written = Working { result: with_precision(own, due_precision(judgement)), substitutions }
 
-  var forms = if judgement.has_right_value() {
-    fitting_forms(judgements, excused) + [as_written]
+  held = if judgement.has_right_value() {
+    fitting_forms(trial.judgements, excused)
   } else {
-    // A wrong value may only have been miscopied, and the right one used from then on.
-    [as_written] + unseen_forms(judgements.map(working_of)) + [as_written]
+    [as_written]
   }
 
-  // After a fault in the figures, the student may go by the figures that they wrote.
-  if judgement.verdict.fault is not none {
-    forms.push(Working { result: with_precision(forms[0].result, own.precision), substitutions })
-    forms.push(Working { result: own, substitutions })
+  var forms = copy held
+
+  // Whatever the fault looks like, the answer may only have been miscopied from the calculator.
+  if judgement.marks() < marks_per_step { forms.append(unseen_forms(trial.workings, excused)) }
+
+  // After an earlier fault in the figures, more than one precision may have been due.
+  for precision in Set.of(trial.judgements.map(due_precision)) {
+    if precision == as_written.result.precision { continue }
+    forms.push(Working { result: with_precision(own, precision), substitutions })
   }
 
-  forms
+  forms.push(as_written)
+  if judgement.verdict.fault is none { return forms }
+
+  // After a fault in this step's figures, the student may go by the ones that they wrote.
+  for form in held.filter(form => form.is_excused(excused)) {
+    forms.push(Working { result: with_precision(form.result, own.precision), substitutions })
+  }
+
+  forms + [Working { result: own, substitutions }]
 }

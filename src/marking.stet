@@ -1,6 +1,6 @@
 // Marks a student's paper, a step at a time, judging each step from their own earlier results.
 import ./answers { Entry, Paper }
-import ./carrying
+import ./carrying { Trial }
 import ./marks { Judgement, Outcome, marks_per_step }
 import ./number { Ties }
 import ./problem { Problem, Step }
@@ -47,9 +47,12 @@ fn Marker.excuse(edit self, step: Step, judgement: Judgement, judgements: [Judge
   if judgement.marks() == marks_per_step { return }
   @excused.add(Substitution { name: step.name, value: judgement.answer.number })
 
-  // If several roundings explain the answer, we can't tell which was made, so they're all excused.
-  if not judgement.early.is_empty() {
-    for other in judgements { @excused.extend(other.early) }
+  // If other roundings explain the answer as well, we can't tell which was made, so all are
+  // excused.
+  for other in judgements {
+    if other.verdict.fault is none or not judgement.early.is_empty() {
+      @excused.extend(other.early)
+    }
   }
 }
 
@@ -63,14 +66,16 @@ fn Marker.mark(edit self, step: Step, entry: Entry) -> Outcome {
     else panic("the key needs no excuse")
 
   :number(answer) = entry else {
-    @results.push(carrying.forms_after_blank(workings, @excused))
+    @results.push(carrying.unseen_forms(workings, @excused))
     return if entry is :unreadable(reason) { :unreadable(reason) } else { :blank }
   }
 
   judgements = @judge_all(answer, workings)
   judgement = marks.kindest(judgements)
   @excuse(step, judgement, judgements)
-  @results.push(carrying.forms_after(step.name, judgement, judgements, @excused))
+  @results.push(
+    carrying.forms_after(step.name, Trial { workings, judgements, judgement }, @excused)
+  )
   if judgement.has_right_value() or working.is_workable(step.formula, inputs) {
     :judged(judgement, likeliest.result)
   } else {

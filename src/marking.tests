@@ -1,4 +1,5 @@
 import ./answers { Answer }
+import ./model
 
 // `cells` has the answers, separated by semicolons.
 fn outcomes(lines: Str, cells: Str) -> List<Outcome> {
@@ -147,4 +148,78 @@ test "a rounded constant costs one mark, though it's used in several steps" {
 test "leaving out a term or changing a count isn't taken for rounding" {
   expect blamed("measured a = 0.04\nmeasured b = 5.0\nstep x = a * 20 + b", "5.0").is_empty()
   expect blamed("measured a = 2\nstep x = a * 14", "20").is_empty()
+}
+
+// A mistake can happen to give an answer that honest work would give too. That answer is taken at
+// face value, so the steps after it are no test of how a mistake is carried.
+fn steps_up_to_unseen_mistake(work: model.Work, found: [Int]) -> Int {
+  for index, mistake in work.mistakes {
+    if mistake is not none and found[index] == 2 { return index + 1 }
+  }
+
+  found.size
+}
+
+test "a careless student loses a mark for their first mistake, and none where they made none" (
+  seed: u64,
+) {
+  work = model.made_up_work(seed, :careless)
+  found = scores(work.problem, work.answers.join(";"))
+  for index in 0..steps_up_to_unseen_mistake(work, found) {
+    expect found[index] >= if work.mistakes[index] is none { 2 } else { 1 }
+  }
+
+  if work.mistakes.find_where(mistake => mistake is not none) is some(first) {
+    expect found[first] == 1
+  }
+}
+
+test "a student loses at most a mark for each mistake or early rounding" (
+  seed: u64,
+  student: model.Student,
+) {
+  work = model.made_up_work(seed, student)
+  found = scores(work.problem, work.answers.join(";"))
+  lost = found[..steps_up_to_unseen_mistake(work, found)].sum(score => 2 - score)
+  expect lost <= work.mistakes.count(mistake => mistake is not none) + work.reused_roundings
+}
+
+// The search keeps only so many forms of each result, so it misses a long mix of roundings for
+// about one of these students in 10,000. That's why this takes a fixed class.
+test "no hasty student in a class of 200 is told that a value is wrong" {
+  for seed in 0..200 {
+    work = model.made_up_work(u64(seed), :hasty)
+    for outcome in outcomes(work.problem, work.answers.join(";")) {
+      expect outcome is :judged(judgement, _) and judgement.has_right_value()
+    }
+  }
+}
+
+test "the model's answer to a step gets full marks, whatever came before it" (seed: u64, from: u8) {
+  work = model.made_up_work(seed, :both)
+  first = Int(from) % work.key.size
+  found = scores(work.problem, (work.answers[..first] + work.key[first..]).join(";"))
+  expect found[first..].all(score => score == 2)
+}
+
+// The made-up students found the cases below.
+test "a miscopied answer costs one mark, though it looks like false precision" {
+  lines = "measured a = 4.7\nstep x = a / 163\nstep y = x * 1\nstep z = y + y"
+  expect scores(lines, "0.0288;0.0293;0.0576") == [1, 1, 2]
+}
+
+test "a result that was rounded up to a power of ten is carried with its own last place" {
+  lines = "measured a = 37\nmeasured b = 0.199\nstep x = a + 51\nstep y = x * x\nstep z = y + b"
+  expect scores(lines, "98;1.0e4;1.0e4")[2] == 2
+}
+
+test "early rounding is found after a miscopied answer" {
+  lines = "measured d = 3.4\nstep x = d / 3\nstep y = x * 7\nstep z = y * 1"
+  expect blamed(lines, "1.1;2.2;7.7") == ["x = 1.1"]
+}
+
+test "early rounding is found when both inputs were built on it" {
+  givens = "measured a = 716\nmeasured b = 8.523\n"
+  steps = "step w = a * b\nstep x = w + 485\nstep y = w + x\nstep z = x * y"
+  expect not blamed(givens + steps, "6.10e3;6.59e3;1.269e4;8.35e7").is_empty()
 }

@@ -38,7 +38,7 @@ pub fn Quantity.rounded(self, ties: Ties) -> Number { @precision.round(@value, t
 
 // The place of the last significant digit, or none if the quantity is exact. This and `figures` go
 // by the rounded value, so 9.96 known to tenths has the three figures of 10.0.
-fn Quantity.last_place(self) -> Int? {
+pub fn Quantity.last_place(self) -> Int? {
   match @precision {
     :exact => none
     :figures(_) => @rounded(:up).place

@@ -8,7 +8,7 @@ import ./span { Span }
 // ones are rounded to it, as pi is to 3.14.
 const short_exact_figures = 3
 
-const max_guard_digits = 2
+const max_guard_digits = 1
 
 // A part is rounded as its own figures call for, or else as the step's result will be.
 type Target = own | result(Precision)

@@ -45,22 +45,27 @@ fn habitual_choices(inputs: [Forms]) -> List<Choice> {
   choices
 }
 
-// Every mixture of the forms that cost nothing, or none of them if there are too many to try.
-fn mixed_choices(inputs: [Forms], excused: Set<Substitution>) -> List<Choice> {
+// Every mixture of the allowed forms, or none if there are too many to try.
+fn mixtures(inputs: [Forms], is_allowed: fn(Working) -> Bool) -> List<Choice>? {
   var choices: List<Choice> = [[]]
   for forms in inputs {
     var longer = List<Choice>()
     for choice in choices {
       for index, form in forms {
-        if form.is_excused(excused) { longer.push(choice + [index]) }
+        if is_allowed(form) { longer.push(choice + [index]) }
       }
     }
 
-    if longer.size > max_mixtures { return [] }
+    if longer.size > max_mixtures { return none }
     choices = longer
   }
 
   choices
+}
+
+// If we can't try them all, those that cost the student nothing matter most.
+fn mixed_choices(inputs: [Forms], excused: Set<Substitution>) -> List<Choice> {
+  mixtures(inputs, _ => true) else mixtures(inputs, form => form.is_excused(excused)) else []
 }
 
 // Fails if these values leave the formula with no result.
