@@ -9,10 +9,15 @@ import ./report
 
 // Marks students' calculations for significant figures.
 type Command =
-  | key(problem: cli.File)                      // print the answer to each step
-  | mark(problem: cli.File, answers: cli.File)  // mark each student's answers
+  | key(problem: cli.File)                              // print the answer to each step
+  | mark(problem: cli.File, answers: cli.File, Layout)  // mark each student's answers
+
+data Layout {
+  csv: Bool,  // print a row of CSV for each student
+}
 
 Command is cli.Cli
+Layout is cli.Cli
 
 table Trouble    | exit_code: u8 {
   needs_checking | 1
@@ -64,11 +69,11 @@ fn run(command: Command) -> u8 {
       print(report.answer_key(load(problem_file, problem.parse)))
       0
     }
-    :mark(problem_file, answers_file) => {
+    :mark(problem_file, answers_file, layout) => {
       task = load(problem_file, problem.parse)
       papers = load(answers_file, text => answers.parse(text, task))
       marked = papers.map(paper => marking.mark(task, paper))
-      print(report.feedback(marked, task))
+      print(if layout.csv { report.gradebook(marked, task) } else { report.feedback(marked, task) })
       list_doubts(marked, task)
     }
   }

@@ -74,3 +74,16 @@ test "a bad answers file is refused before anything is marked" with scenarios {
       == refusal("answers:3: the header has 4 cells, but this row has 2")
   })
 }
+
+test "the gradebook has a row for each student, and no name can run as a formula" with scenarios {
+  gradebook = """
+    student,mass,volume,density,total,out of,comments
+    "Ng, Ana",2,2,2,6,6,
+    "'=1+1","0","1","2","3","6","[mass] No answer. [volume] Wrong value: expected 2.8. [density] Judged from your own volume."
+
+    """
+  with_tool(() => {
+    write_file("answers", "name,mass,volume,density\n\"Ng, Ana\",25.0,2.8,8.8\n=1+1,,11,2.3\n")
+    expect run_command("mark problem answers --csv") == CommandResult { stdout: gradebook }
+  })
+}

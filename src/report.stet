@@ -1,4 +1,5 @@
 // What the teacher reads.
+import csv
 import printf
 import unicode
 import ./comments
@@ -37,4 +38,28 @@ fn feedback_on(paper: MarkedPaper, problem: Problem) -> Text {
 
 pub fn feedback(papers: [MarkedPaper], problem: Problem) -> Text {
   papers.map(paper => feedback_on(paper, problem)).join("\n")
+}
+
+// A row for each student, to open in a spreadsheet.
+pub fn gradebook(papers: [MarkedPaper], problem: Problem) -> Text {
+  var sheet = csv.Writer.for_people(',', [:words], line_ending: :lf)
+  sheet.write_row(
+    ["student"] + problem.steps.map(step => step.name) + ["total", "out of", "comments"]
+  )
+  for paper in papers {
+    var remarks = List<Text>()
+    sheet.write_cell(printf.replace_control_chars(paper.student))
+    for index, step in paper.steps {
+      sheet.write_cell("{step.outcome.marks()}")
+      comment = comments.comment(step.outcome, problem)
+      if not comment.is_empty() { remarks.push("[{problem.steps[index].name}] {comment}") }
+    }
+
+    sheet.write_cell("{paper.total()}")
+    sheet.write_cell("{full_marks(problem)}")
+    sheet.write_cell(remarks.join(" "))
+    sheet.end_row()
+  }
+
+  sheet.take_text()
 }
