@@ -2,15 +2,15 @@
 import ./marks { Judgement, marks_per_step }
 import ./quantity { Precision, Quantity }
 import ./span { Span }
-import ./working { Forms, Substitution, Working }
+import ./working { Forms, Substitution, Working, guesses }
 
 // This keeps the number of forms from multiplying with each step.
 const max_likeliest = 14
 
-// The first few workings that have different results.
+// A few workings that have different results, starting with those that need the least guessing.
 fn likeliest(workings: [Working]) -> List<Working> {
   var forms = List<Working>()
-  for working in workings {
+  for working in workings.sorted_by(working => guesses(working.substitutions)) {
     if forms.size == max_likeliest { break }
     if not forms.any(form => form.result == working.result) { forms.push(working) }
   }
@@ -91,7 +91,7 @@ pub data Trial { workings: [Working], judgements: [Judgement], judgement: read J
 pub fn forms_after(name: Str, trial: Trial, excused: Set<Substitution>) -> Forms {
   judgement = trial.judgement
   own = own_value(judgement)
-  substitutions = working_of(judgement).substitutions + [Substitution { name, value: own.value }]
+  substitutions = working_of(judgement).substitutions + [Substitution.written(name, own.value)]
   as_written = Working { result: with_precision(own, due_precision(judgement)), substitutions }
 
   held = if judgement.has_right_value() {

@@ -45,7 +45,7 @@ fn Marker.judge_all(self, answer: Written, workings: [Working]) -> List<Judgemen
 // Makes sure that what cost a mark in this step can't cost another.
 fn Marker.excuse(edit self, step: Step, judgement: Judgement, judgements: [Judgement]) {
   if judgement.marks() == marks_per_step { return }
-  @excused.add(Substitution { name: step.name, value: judgement.answer.number })
+  @excused.add(Substitution.written(step.name, judgement.answer.number))
 
   // If other roundings explain the answer as well, we can't tell which was made, so all are
   // excused.

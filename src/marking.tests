@@ -184,14 +184,10 @@ test "a student loses at most a mark for each mistake or early rounding" (
   expect lost <= work.mistakes.count(mistake => mistake is not none) + work.reused_roundings
 }
 
-// The search keeps only so many forms of each result, so it misses a long mix of roundings for
-// about one of these students in 10,000. That's why this takes a fixed class.
-test "no hasty student in a class of 200 is told that a value is wrong" {
-  for seed in 0..200 {
-    work = model.made_up_work(u64(seed), :hasty)
-    for outcome in outcomes(work.problem, work.answers.join(";")) {
-      expect outcome is :judged(judgement, _) and judgement.has_right_value()
-    }
+test "a hasty student isn't told that a value is wrong" (seed: u64) {
+  work = model.made_up_work(seed, :hasty)
+  for outcome in outcomes(work.problem, work.answers.join(";")) {
+    expect outcome is :judged(judgement, _) and judgement.has_right_value()
   }
 }
 
@@ -222,4 +218,10 @@ test "early rounding is found when both inputs were built on it" {
   givens = "measured a = 716\nmeasured b = 8.523\n"
   steps = "step w = a * b\nstep x = w + 485\nstep y = w + x\nstep z = x * y"
   expect not blamed(givens + steps, "6.10e3;6.59e3;1.269e4;8.35e7").is_empty()
+}
+
+test "a rounding that's on the paper is blamed before one that's only guessed" {
+  givens = "measured a = 41.27\nmeasured b = 16.3\nmeasured c = 2.824\nmeasured d = 1.0\n"
+  steps = "step x = a - b\nstep y = c * d\nstep z = x / y"
+  expect blamed(givens + steps, "24.97;2.8;8.9") == ["y = 2.8"]
 }

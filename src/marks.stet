@@ -43,10 +43,10 @@ pub fn Outcome.needs_checking(self) -> Bool { self is :unreadable(_) | :unworkab
 // Among judgements that give the same marks, the simplest account of the answer has the lowest
 // rank. Those that find it wrong all rank alike, so that the likeliest working is the one that's
 // quoted.
-fn Judgement.rank(self) -> (Int, Int, Int) {
-  if not @has_right_value() { return (3, 0, 0) }
+fn Judgement.rank(self) -> (Int, Int, Int, Int) {
+  if not @has_right_value() { return (3, 0, 0, 0) }
   kind = if @early.is_empty() { 0 } else if @verdict.fault is none { 1 } else { 2 }
-  (kind, @early.size, @carried.size)
+  (kind, working.guesses(@early), @early.size, @carried.size)
 }
 
 // The student gets the benefit of the doubt about how they worked.

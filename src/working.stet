@@ -6,7 +6,19 @@ import ./quantity { Quantity }
 import ./shortcuts { Shortcut }
 
 // A value that the student used where the key has another. `name` is a step or a part of a formula.
-pub data Substitution { name: Text, value: Number }
+pub data Substitution {
+  name: Text,
+  value: Number,
+  is_written: Bool = false,  // it's on the student's paper, and isn't just our guess
+}
+
+pub fn Substitution.written(step: Str, answer: Number) -> Substitution {
+  Substitution { name: step, value: answer, is_written: true }
+}
+
+pub fn guesses(substitutions: [Substitution]) -> Int {
+  substitutions.count(substitution => not substitution.is_written)
+}
 
 // `substitutions` has all that went into the result, in this step or in those before it.
 pub data Working { result: Quantity, substitutions: List<Substitution> = [] }
