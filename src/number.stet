@@ -13,7 +13,12 @@ pub fn Number.new(digits: Int, place: Int = 0) -> Number {
   Number { digits: big.Integer.from_int(digits), place }
 }
 
-fn power_of_ten(exponent: Size) -> big.Integer { big.Integer.from_int(10).pow(exponent) }
+// Marking tries many workings, and spends most of its time rounding them.
+const small_powers: List<big.Integer> = List.filled_by(320, n => big.Integer.from_int(10).pow(n))
+
+fn power_of_ten(exponent: Size) -> big.Integer {
+  small_powers.get(exponent) else big.Integer.from_int(10).pow(exponent)
+}
 
 pub fn Number.is_zero(self) -> Bool { @digits.is_zero() }
 
@@ -21,7 +26,10 @@ pub fn Number.is_negative(self) -> Bool { @digits.negative }
 
 // Counts the digits from the first that isn't zero, so zero itself has none.
 pub fn Number.figures(self) -> Size {
-  if @is_zero() { 0 } else { @digits.magnitude.decimal().size }
+  // A bit is worth a little more than 0.301 digits, so this starts at the count or just below it.
+  var count: Size = @digits.magnitude.bit_length() * 301 / 1000
+  while @digits.magnitude.compare(power_of_ten(count).magnitude) >= 0 { count += 1 }
+  count
 }
 
 // The place of the first digit. For zero, that's its only digit.

@@ -5,6 +5,13 @@ test "figures run from the first digit that isn't zero" {
   expect Number(0, -2).figures() == 0
 }
 
+test "figures are counted right on both sides of each power of ten" {
+  for length in 1..400 {
+    power = Number(1, length).rounded_at(0, :up)
+    expect (power.minus(Number(1)).figures(), power.figures()) == (length, length + 1)
+  }
+}
+
 test "arithmetic is exact" {
   expect Number(1, -1).plus(Number(2, -1)) == Number(3, -1)
   expect Number(1, 3).minus(Number(1, -2)) == Number(99999, -2)
