@@ -95,6 +95,15 @@ fn estimated_root(value: Number, degree: Int) -> Number {
   Number(digits, place)
 }
 
+// This is the commonest root by far, and much quicker than the others.
+fn square_root(value: Number) -> Number {
+  place = value.first_place().floor_div(2) - working_figures
+  settled(Number {
+    digits: value.rounded_at(2 * place, :even).digits.magnitude.sqrt().to_integer(),
+    place,
+  })
+}
+
 fn root(value: Number, degree: Int) -> Number {
   if degree == 1 or value.is_zero() { return value }
   if value.is_negative() {
@@ -102,11 +111,13 @@ fn root(value: Number, degree: Int) -> Number {
     return root(value.negated(), degree).negated()
   }
 
+  if degree == 2 { return square_root(value) }
+
   // Each round of Newton's method nearly doubles the figures that are right.
   var guess = estimated_root(value, degree)
-  for _ in 0..5 {
-    correction = sum(quotient(value, whole_power(guess, degree - 1)), guess.negated())
-    guess = sum(guess, quotient(correction, Number(degree)))
+  for _ in 0..4 {
+    total = guess.times(Number(degree - 1)).plus(quotient(value, whole_power(guess, degree - 1)))
+    guess = quotient(total, Number(degree))
   }
 
   guess

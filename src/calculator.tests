@@ -1,7 +1,5 @@
 fn third() -> Number { apply(:divide, Number(1), Number(3)) }
 
-fn square_root(value: Number) -> Number { apply(:power, value, Number(5, -1)) }
-
 test "quotients and roots are right to fifty figures" {
   expect "{apply(:divide, Number(1), Number(7)).rounded_to(50, :up)}"
     == "0.14285714285714285714285714285714285714285714285714"
@@ -9,6 +7,11 @@ test "quotients and roots are right to fifty figures" {
     == "1.4142135623730950488016887242096980785696718753769"
   expect "{apply(:power, Number(10), Number(1, -3)).rounded_to(20, :up)}" == "1.0023052380778996719"
   expect "{pi().rounded_to(12, :up)}" == "3.14159265359"
+}
+
+test "the highest root is right at both ends of the range" {
+  value = Number(7, each(-999, 998))
+  expect apply(:power, apply(:power, value, Number(1, -3)), Number(1000)).equals(value)
 }
 
 test "results that should be exact are" {
@@ -24,7 +27,7 @@ test "results that should be exact are" {
 test "what has no value is refused" {
   expect apply(:divide, Number(1), Number(0, -1)) fails :division_by_zero
   expect apply(:power, Number(0), Number(-1)) fails :division_by_zero
-  expect square_root(Number(-4)) fails :root_of_negative
+  expect apply(:power, Number(-4), Number(5, -1)) fails :root_of_negative
   expect apply(:power, Number(2), pi()) fails :unusual_exponent
   expect apply(:power, Number(2), Number(1, each(4, 18, 999))) fails :out_of_range
   expect apply(:multiply, Number(1, -999), Number(1, -1)) fails :out_of_range
