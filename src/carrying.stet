@@ -86,7 +86,7 @@ fn due_precision(judgement: Judgement) -> Precision {
 }
 
 // All that was tried in marking a step. `judgement` is the one that stands.
-pub data Trial { workings: [Working], judgements: [Judgement], judgement: read Judgement }
+pub data Trial { workings: List<Working>, judgements: List<Judgement>, judgement: Judgement }
 
 pub fn forms_after(name: Str, trial: Trial, excused: Set<Substitution>) -> Forms {
   judgement = trial.judgement

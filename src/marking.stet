@@ -4,6 +4,7 @@ import ./carrying { Trial }
 import ./marks { Judgement, Outcome, marks_per_step }
 import ./number { Ties }
 import ./problem { Problem, Step }
+import ./quantity { Quantity }
 import ./verdict
 import ./working { Forms, Substitution, Working }
 import ./written { Written }
@@ -23,6 +24,13 @@ type Marker {
 }
 
 fn Marker.judge(self, answer: Written, working: Working) -> Judgement {
+  // What has cost a mark once is never charged as early rounding.
+  claim every rounding in result.early { not @excused.has(rounding) }
+  claim if working.is_excused(@excused) { result.early.is_empty() }
+  claim if working.result.doubt is none {
+    result.verdict == verdict.judge(answer.number, working.result, @ties)
+  }
+
   closest = working.result.closest_to(answer.number)
   is_reached = verdict.has_right_value(answer.number, closest, @ties)
   expected = if is_reached { closest } else { working.result }
@@ -35,21 +43,46 @@ fn Marker.judge(self, answer: Written, working: Working) -> Judgement {
   }
 }
 
-// Early rounding is only put forward if it gives the student's value.
-fn Marker.judge_all(self, answer: Written, workings: [Working]) -> List<Judgement> {
-  workings
+// Whether the answer is just what a working gives, in its value and its figures.
+spec fn is_right_by(answer: Written, result: Quantity, ties: Ties) -> Bool {
+  result.doubt is none and verdict.judge(answer.number, result, ties) == verdict.Verdict {}
+}
+
+fn Marker.try_all(self, answer: Written, take workings: List<Working>) -> Trial {
+  // An answer that's right by the student's own values gets full marks.
+  claim every working in old workings {
+    if working.is_excused(@excused) and is_right_by(answer, working.result, @ties) {
+      result.judgement.marks() == marks_per_step
+    }
+  }
+
+  // Early rounding is only put forward if it gives the student's value.
+  claim result.judgement.early.is_empty() or result.judgement.has_right_value()
+
+  judgements = workings
     .map(working => @judge(answer, working))
     .filter(judgement => judgement.early.is_empty() or judgement.has_right_value())
+  prove every working in workings {
+    if working.is_excused(@excused) { judgements.has(@judge(answer, working)) }
+  }
+
+  Trial { judgement: marks.kindest(judgements), workings, judgements }
 }
 
 // Makes sure that what cost a mark in this step can't cost another.
-fn Marker.excuse(edit self, step: Step, judgement: Judgement, judgements: [Judgement]) {
+fn Marker.excuse(edit self, step: Step, trial: Trial) {
+  claim @excused.has_all(old @excused) and @ties == old @ties
+  claim if trial.judgement.marks() < marks_per_step {
+    @excused.has(Substitution.written(step.name, trial.judgement.answer.number))
+  }
+
+  judgement = trial.judgement
   if judgement.marks() == marks_per_step { return }
   @excused.add(Substitution.written(step.name, judgement.answer.number))
 
   // If other roundings explain the answer as well, we can't tell which was made, so all are
   // excused.
-  for other in judgements {
+  for other in trial.judgements {
     if other.verdict.fault is none or not judgement.early.is_empty() {
       @excused.extend(other.early)
     }
@@ -57,9 +90,13 @@ fn Marker.excuse(edit self, step: Step, judgement: Judgement, judgements: [Judge
 }
 
 fn Marker.mark(edit self, step: Step, entry: Entry) -> Outcome {
+  // An answer that's right by the key gets full marks, whatever was written before it.
+  claim if entry is :number(found) and is_right_by(found, step.key, old @ties) {
+    result.marks() == marks_per_step
+  }
+
   inputs = step.formula.inputs.map(input => @results[input])
 
-  // The key is always among them, so a right answer is right whatever came before it.
   workings =
     working.candidates(step.formula, inputs, @excused, @ties) + [Working { result: step.key }]
   likeliest = workings.first_where(working => working.is_excused(@excused))
@@ -70,14 +107,13 @@ fn Marker.mark(edit self, step: Step, entry: Entry) -> Outcome {
     return if entry is :unreadable(reason) { :unreadable(reason) } else { :blank }
   }
 
-  judgements = @judge_all(answer, workings)
-  judgement = marks.kindest(judgements)
-  @excuse(step, judgement, judgements)
-  @results.push(
-    carrying.forms_after(step.name, Trial { workings, judgements, judgement }, @excused)
-  )
-  if judgement.has_right_value() or working.is_workable(step.formula, inputs) {
-    :judged(judgement, likeliest.result)
+  spec key = workings[workings.size - 1]
+  prove key.result == step.key and key.is_excused(@excused)
+  trial = @try_all(answer, workings)
+  @excuse(step, trial)
+  @results.push(carrying.forms_after(step.name, trial, @excused))
+  if trial.judgement.has_right_value() or working.is_workable(step.formula, inputs) {
+    :judged(trial.judgement, likeliest.result)
   } else {
     :unworkable
   }

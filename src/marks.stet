@@ -24,6 +24,12 @@ pub type Outcome =
 pub fn Judgement.has_right_value(self) -> Bool { @verdict.slip is none }
 
 pub fn Judgement.marks(self) -> Int {
+  claim 0 <= result <= marks_per_step
+  claim (result == marks_per_step) == (@verdict == Verdict {} and @early.is_empty())
+
+  // It takes two separate mistakes to lose both marks.
+  claim if @verdict.slip is none or (@verdict.fault is none and @early.is_empty()) { result >= 1 }
+
   value_mark = if @has_right_value() { 1 } else { 0 }
   figures_mark = if @verdict.fault is none and @early.is_empty() { 1 } else { 0 }
   value_mark + figures_mark
@@ -52,6 +58,8 @@ fn Judgement.rank(self) -> (Int, Int, Int, Int) {
 // The student gets the benefit of the doubt about how they worked.
 pub fn kindest(judgements: [Judgement]) -> Judgement {
   require judgements.size > 0
+  claim judgements.has(result)
+  claim every judgement in judgements { judgement.marks() <= result.marks() }
 
   most = judgements.map(judgement => judgement.marks()).max() else panic("the list isn't empty")
   judgements.filter(judgement => judgement.marks() == most).min_by(judgement => judgement.rank())

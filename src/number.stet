@@ -17,6 +17,8 @@ pub fn Number.new(digits: Int, place: Int = 0) -> Number {
 const small_powers: List<big.Integer> = List.filled_by(320, n => big.Integer.from_int(10).pow(n))
 
 fn power_of_ten(exponent: Size) -> big.Integer {
+  claim result.value() == big.power(10, exponent)
+
   small_powers.get(exponent) else big.Integer.from_int(10).pow(exponent)
 }
 
@@ -66,6 +68,25 @@ pub fn Number.is_below(self, other: Number) -> Bool { @minus(other).is_negative(
 
 // Rounds so that the last digit is at `place`, adding zeros if the number stops short of it.
 pub fn Number.rounded_at(self, place: Int, ties: Ties) -> Number {
+  claim result.place == place
+
+  // Adding zeros keeps the value, and rounding moves it by at most half a unit in the last place.
+  claim if place <= @place {
+    result.digits.value() == @digits.value() * big.power(10, @place - place)
+  }
+
+  claim if place > @place {
+    unit = big.power(10, place - @place)
+    error = result.digits.value() * unit - @digits.value()
+    -unit <= 2 * error <= unit
+      and if 2 * error == unit or 2 * error == -unit {
+        match ties {
+          :up => (error > 0) == (@digits.value() > 0)
+          :even => result.digits.value() % 2 == 0
+        }
+      }
+  }
+
   if place <= @place { return Number { digits: @digits_at(place), place } }
 
   rounding: Round = if ties == :up { :half_up } else { :half_even }

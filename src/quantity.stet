@@ -104,7 +104,46 @@ fn precision_of(operation: Operation, left: Quantity, right: Quantity) -> Precis
 // All that the value may be.
 pub fn Quantity.span(self) -> Span { @doubt else Span.only(@value) }
 
+spec fn keeps_precision(
+  operation: Operation,
+  combined: Quantity,
+  measured: Quantity,
+  exact: Quantity,
+) -> Bool {
+  if operation is :add | :subtract { return combined.last_place() == measured.last_place() }
+  if exact.value.is_zero() { return combined.precision == :exact }
+  measured.figures() == 0 or combined.figures() == measured.figures()
+}
+
 pub fn combine(operation: Operation, left: Quantity, right: Quantity) -> Quantity {
+  // Exact values never limit precision: beside one, a measurement keeps its place or its figures.
+  claim if succeeds and left.precision == :exact and right.precision == :exact {
+    result.precision == :exact
+  }
+
+  claim if succeeds and right.precision == :exact {
+    keeps_precision(operation, result, left, right)
+  }
+
+  claim if succeeds and left.precision == :exact { keeps_precision(operation, result, right, left) }
+
+  // Of two measurements, a sum has the coarser place, and a product has the fewer figures.
+  claim if succeeds
+      and operation is :add | :subtract
+      and left.last_place() is some(first)
+      and right.last_place() is some(second) {
+    result.precision is :place(place) and place == max(first, second)
+  }
+
+  claim if succeeds
+      and operation is :multiply | :divide
+      and left.figures() is some(first)
+      and right.figures() is some(second)
+      and first > 0
+      and second > 0 {
+    result.precision is :figures(figures) and figures == min(first, second)
+  }
+
   precision = precision_of(operation, left, right)
   value = calculator.apply(operation, left.value, right.value)
   is_known = left.doubt is none and right.doubt is none

@@ -58,6 +58,11 @@ fn fault_in_wrong_value(answer: Number, expected: Quantity) -> FigureFault? {
 }
 
 pub fn judge(answer: Number, expected: Quantity, ties: Ties) -> Verdict {
+  // Unless the result is exact, an answer with a digit too many or too few never passes.
+  claim if expected.precision != :exact and result == Verdict {} {
+    answer.place == expected.rounded(ties).place
+  }
+
   if has_right_value(answer, expected, ties) {
     return Verdict { fault: fault_in_right_value(answer, expected, ties) }
   }

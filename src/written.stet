@@ -35,6 +35,16 @@ const digits_and_commas = ascii_set("0123456789,")
 
 // Counts the zeros at the end of `digits` that only hold places, and aren't significant.
 fn placeholder_zeros(digits: [u8], has_point: Bool, policy: ZeroPolicy) -> Size {
+  // No digit but a trailing zero is ever dropped, and only when the policy says so.
+  claim result <= digits.size
+    and every at in digits.size - result..digits.size { digits[at] == '0' }
+  claim if has_point or policy == :significant { result == 0 }
+
+  // When it does say so, they all are, unless the number is zero.
+  claim if not has_point and policy == :not_significant and digits.any(digit => digit != '0') {
+    result < digits.size and digits[digits.size - result - 1] != '0'
+  }
+
   if has_point or policy == :significant { return 0 }
   last = digits.find_last_where(digit => digit != '0') else return 0
   digits.size - 1 - last
