@@ -42,6 +42,9 @@ fn fault_in_right_value(answer: Number, expected: Quantity, ties: Ties) -> Figur
   }
 
   if answer.place == target.place { return none }
+
+  // A zero that's known to the hundreds has no better way to be written than 0.
+  if answer.is_zero() and answer.place == 0 and target.place > 0 { return none }
   if answer.place < target.place { return :false_precision }
   if answer.equals(target) { :lost_zeros } else { :too_few_figures }
 }
@@ -58,9 +61,11 @@ fn fault_in_wrong_value(answer: Number, expected: Quantity) -> FigureFault? {
 }
 
 pub fn judge(answer: Number, expected: Quantity, ties: Ties) -> Verdict {
-  // Unless the result is exact, an answer with a digit too many or too few never passes.
+  // Unless the result is exact, an answer with a digit too many or too few never passes,
+  // apart from a bare 0.
   claim if expected.precision != :exact and result == Verdict {} {
-    answer.place == expected.rounded(ties).place
+    place = expected.rounded(ties).place
+    answer.place == place or (answer.is_zero() and answer.place == 0 and place > 0)
   }
 
   if has_right_value(answer, expected, ties) {

@@ -11,6 +11,7 @@ test "the right value with the right figures has no fault" {
   expect verdict_on(each("4.6", "46e-1"), "4.6237", :figures(2)) == Verdict {}
   expect verdict_on("10.0", "9.996", :figures(3)) == Verdict {}
   expect verdict_on("0.0", "0.02", :place(-1)) == Verdict {}
+  expect verdict_on("0", "20", :place(2)) == Verdict {}
 }
 
 test "extra digits are false precision, even if they're off" {
