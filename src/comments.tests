@@ -25,6 +25,7 @@ test "each fault in the figures is named" {
   expect comment_on("1.2e3", sum)
     == "Lost zeros: the result is known to the nearest 1, so write 1.200e3."
   expect comment_on("140", "step x = 12^2") == "Too few figures: the result is exact, so write 144."
+  expect comment_on("0.5", "step x = 2 / 3") == "Wrong value: expected 0.6666666667."
 }
 
 test "each kind of wrong value is named" {
@@ -61,4 +62,12 @@ test "a comment on early rounding shows what it did" {
   expect comment_on("2.51;7.530", tripled)
     == "Rounded too soon: 7.52 became 7.53 by using x = 2.51."
       + " False precision: the result has 3 significant figures."
+}
+
+test "the key's own answer draws no comment" {
+  lines =
+    each(quotient, sum, "step x = 2 / 3", "step x = 1200", "measured a = 0.0\nstep x = a * 900")
+  policy = each("significant", "not significant")
+  key = problem.parse("trailing zeros: {policy}\n{lines}").steps[0].key
+  expect comment_on(key.reported(:up), lines, policy) == ""
 }

@@ -167,9 +167,12 @@ pub fn Quantity.closest_to(self, answer: Number) -> Quantity {
   }
 }
 
-// The value as the answer key gives it.
+// The value as the answer key gives it. An exact one is cut down to fit a calculator's display.
 pub fn Quantity.reported(self, ties: Ties) -> Text {
-  if @precision == :exact { @unrounded() } else { "{@rounded(ties)}" }
+  rounded = @rounded(ties)
+  if @precision != :exact { return "{rounded}" }
+  if rounded.figures() <= display_figures { return rounded.plain_text() }
+  "{rounded.rounded_to(display_figures, ties)}"
 }
 
 // The value to three figures more than are significant, followed by dots if it goes on.
