@@ -1,0 +1,48 @@
+#!/bin/sh
+# Runs the built program, $PROGRAM, on large and extreme inputs. It starts in an empty folder.
+set -eu
+
+expect_count() {
+  found=$(grep -c -- "$2" out || true)
+  [ "$found" = "$1" ] || { echo "expected $1 lines with '$2', but got $found"; exit 1; }
+}
+
+# A whole school, a third of whom carry a wrong value, and a third of whom round early.
+cat > problem <<'END'
+trailing zeros: not significant
+measured d = 3.4
+step x = d / 3
+step y = x * 7
+END
+awk 'BEGIN {
+  print "student,x,y"
+  for (n = 0; n < 3000; n++) print "right" n ",1.1,7.9\nwrong" n ",1.3,9.1\nhasty" n ",1.1,7.7"
+}' > answers
+"$PROGRAM" mark problem answers --csv > out
+expect_count 3000 '^right[0-9]*,2,2,4,4,$'
+expect_count 3000 '^wrong[0-9]*,1,2,3,4,.*Judged from your own x'
+expect_count 3000 '^hasty[0-9]*,2,1,3,4,.*Rounded too soon'
+
+# One mistake, carried through 500 steps.
+awk 'BEGIN {
+  print "trailing zeros: significant\nmeasured start = 1.5\nstep s0 = start"
+  for (n = 1; n < 500; n++) print "step s" n " = s" n - 1 " + 1"
+}' > problem
+awk 'BEGIN {
+  printf "student"; for (n = 0; n < 500; n++) printf ",s%d", n
+  printf "\nJo"; for (n = 0; n < 500; n++) printf ",%d.5", n + 7
+  print ""
+}' > answers
+"$PROGRAM" mark problem answers > out
+expect_count 1 '^Jo: 999/1000$'
+
+# Answers at and beyond the limits don't hold up the rest of the class.
+printf 'trailing zeros: significant\nmeasured a = 2.0\nstep x = a\nstep y = x^(1/3) + 1 / x\n' > problem
+printf 'student,x,y\nA,9.9e999,1e-999\nB,1e-999,1e999\nC,1e999999999,1\nD,2.0,1.8\n' > answers
+code=0
+"$PROGRAM" mark problem answers > out 2> err || code=$?
+[ "$code" = 1 ] || { echo "expected exit code 1, but got $code"; exit 1; }
+
+# A's own 1 / x is out of range, and so is C's x itself.
+printf "sigfig: check A's y by hand\nsigfig: check C's x by hand\n" | diff - err
+expect_count 1 '^D: 4/4$'
