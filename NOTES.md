@@ -16,3 +16,28 @@
    answers alike.
 5. Early rounding is told from a wrong value: it's named only when a rounding reproduces the answer.
 6. A result is rounded to the nearest value, and has just the figures that its measurements justify.
+
+## Other rules
+- A blank answer gets no marks. Later steps are judged from what the student's earlier work gives.
+- An unreadable answer is treated as a blank one, and listed for the teacher to check.
+- If a student's own value leaves a step with no result, as by dividing by zero, any number there
+  keeps both marks and is listed for the teacher to check.
+- A wrong value keeps the mark for figures if it follows the rule for the step's last operation, or
+  if only its sign or its power of ten is wrong.
+- Digits past the significant ones are false precision, and never make the value wrong.
+- After a mistake, a student may go on from what they wrote, from any value that rounds to a wrong
+  one that they wrote, or from the right value. They may go by their own figures or the right ones.
+- An answer that honest work could give is taken at face value, even if it was really a miscopy.
+- Early rounding is looked for in reused answers, and in one part, every operand or every partial
+  result of a formula, with no guard digit or one. Any other rounding counts as a wrong value.
+- The search is bounded. If a step's inputs could be mixed in more than 256 ways, it tries just the
+  mixtures that cost nothing. If those are too many as well, it tries all inputs from the calculator
+  and all as written, each with at most one exception.
+- An exact result is written in full. If it has more than ten figures, three or more will do.
+- A value that rounds to zero has no figures. A product with it is known to the first place that it
+  could reach, so 0.0 times 53 is 0. Dividing by it has no result, and in the key that's refused.
+- A number has at most 50 significant figures, and a power of ten from -999 to 999. The arithmetic
+  keeps 100 figures. An exponent's denominator is at most 1,000.
+- A comma in a number only groups thousands. A decimal comma isn't understood.
+- An answers file is refused if a row has more or fewer cells than the header, or has answers and no
+  name. Two rows with the same name are marked separately.
