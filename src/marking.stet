@@ -58,6 +58,7 @@ fn Marker.try_all(self, answer: Written, take workings: List<Working>) -> Trial 
 
   // Early rounding is only put forward if it gives the student's value.
   claim result.judgement.early.is_empty() or result.judgement.has_right_value()
+  claim every rounding in result.judgement.early { not @excused.has(rounding) }
 
   judgements = workings
     .map(working => @judge(answer, working))
@@ -93,6 +94,14 @@ fn Marker.mark(edit self, step: Step, entry: Entry) -> Outcome {
   // An answer that's right by the key gets full marks, whatever was written before it.
   claim if entry is :number(found) and is_right_by(found, step.key, old @ties) {
     result.marks() == marks_per_step
+  }
+
+  // An answer that loses a mark is excused from then on, and what's excused is never charged.
+  claim @excused.has_all(old @excused)
+  claim if result is :judged(judgement, _) {
+    (judgement.marks() == marks_per_step
+        or @excused.has(Substitution.written(step.name, judgement.answer.number)))
+      and every rounding in judgement.early { not (old @excused).has(rounding) }
   }
 
   inputs = step.formula.inputs.map(input => @results[input])
