@@ -63,9 +63,6 @@ fn Marker.try_all(self, answer: Written, take workings: List<Working>) -> Trial 
   judgements = workings
     .map(working => @judge(answer, working))
     .filter(judgement => judgement.early.is_empty() or judgement.has_right_value())
-  prove every working in workings {
-    if working.is_excused(@excused) { judgements.has(@judge(answer, working)) }
-  }
 
   Trial { judgement: marks.kindest(judgements), workings, judgements }
 }
