@@ -1,9 +1,10 @@
 import ./answers { Answer }
 import ./model
 
-// `cells` has the answers, separated by semicolons.
+// `cells` has the answers, separated by semicolons. `lines` may begin with a policy of its own.
 fn outcomes(lines: Str, cells: Str) -> List<Outcome> {
-  task = problem.parse("trailing zeros: not significant\n{lines}")
+  policy = if lines.starts_with("trailing") { "" } else { "trailing zeros: not significant\n" }
+  task = problem.parse("{policy}{lines}")
   answers = cells.split(';').map(cell => Answer.read(cell, task.zeros))
   mark(task, Paper { student: "Jo", answers }).steps.map(step => step.outcome)
 }

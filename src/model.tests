@@ -3,6 +3,9 @@
 import big { Integer }
 import random
 
+// What the teacher states at the top of the problem.
+data Rules { counts_zeros: Bool, ties: Round }
+
 // A positive fraction. `figures` and `place` are none if it's exact.
 data Value { top: Integer, bottom: Integer, figures: Int? = none, place: Int? = none }
 
@@ -12,40 +15,61 @@ fn decimal(digits: Integer, place: Int) -> Value {
   Value { top: digits.mul(ten_to(place)), bottom: ten_to(-place) }
 }
 
-fn Value.digits_at(self, place: Int) -> Integer {
-  @top.mul(ten_to(-place)).div_rounded(@bottom.mul(ten_to(place)), :half_up) else panic("a divisor")
+fn Value.digits_at(self, place: Int, ties: Round) -> Integer {
+  @top.mul(ten_to(-place)).div_rounded(@bottom.mul(ten_to(place)), ties) else panic("a divisor")
 }
 
-fn Value.to_place(self, place: Int) -> Value {
-  digits = @digits_at(place)
+fn Value.to_place(self, place: Int, ties: Round) -> Value {
+  digits = @digits_at(place, ties)
   Value { ..self, place, figures: if digits.sign() <= 0 { 0 } else { digits.decimal().size } }
 }
 
-fn Value.to_figures(self, figures: Int) -> Value {
+fn Value.to_figures(self, figures: Int, ties: Round) -> Value {
   var place = @top.decimal().size - @bottom.decimal().size - figures - 1
-  while @digits_at(place).decimal().size > figures { place += 1 }
+  while @digits_at(place, ties).decimal().size > figures { place += 1 }
   Value { ..self, figures, place }
 }
 
-fn calculate(left: Value, operator: Str, right: Value) -> Value {
+fn calculate(left: Value, operator: Str, right: Value, ties: Round) -> Value {
   (first, second) = (left.top.mul(right.bottom), right.top.mul(left.bottom))
   bottom = left.bottom.mul(right.bottom)
   place = [left.place, right.place].filter_map(each => each).max() else panic("one is measured")
   figures =
     [left.figures, right.figures].filter_map(each => each).min() else panic("one is measured")
   match operator {
-    "+" => Value { top: first.add(second), bottom }.to_place(place)
-    "-" => Value { top: first.sub(second), bottom }.to_place(place)
-    "*" => Value { top: left.top.mul(right.top), bottom }.to_figures(figures)
-    else => Value { top: first, bottom: second }.to_figures(figures)
+    "+" => Value { top: first.add(second), bottom }.to_place(place, ties)
+    "-" => Value { top: first.sub(second), bottom }.to_place(place, ties)
+    "*" => Value { top: left.top.mul(right.top), bottom }.to_figures(figures, ties)
+    else => Value { top: first, bottom: second }.to_figures(figures, ties)
   }
 }
 
 fn Value.last_place(self) -> Int { @place else panic("a step's result is measured") }
 
-fn Value.written_at(self, place: Int) -> Text { "{@digits_at(place)}.e{place}" }
+// A number on paper, and the place of the last digit that counts under the teacher's policy.
+data Ink { text: Text, place: Int }
 
-pub type Mistake = wrong_value | miscopied | extra_figures | dropped_figure
+// Writes a number in the everyday way, as 0.0250 or 1200, whatever that says about its zeros.
+fn everyday(digits: Integer, place: Int, rules: Rules) -> Ink {
+  if place < 0 {
+    padded = digits.decimal().pad_start(1 - place, '0')
+    return Ink { text: "{padded[..padded.size + place]}.{padded[padded.size + place..]}", place }
+  }
+
+  text = digits.mul(ten_to(place)).decimal()
+  var last = 0
+  while not rules.counts_zeros and text.ends_with("0".repeat(last + 1)) { last += 1 }
+  Ink { text, place: last }
+}
+
+// Writes a number so that it stops at `place`, leaving that to the policy wherever it can.
+fn Value.written_at(self, place: Int, rules: Rules) -> Ink {
+  digits = @digits_at(place, rules.ties)
+  ink = everyday(digits, place, rules)
+  if ink.place == place { ink } else { Ink { text: "{digits}.e{place}", place } }
+}
+
+pub type Mistake = wrong_value | miscopied | extra_figures | dropped_figure | ignored_policy
 
 // A hasty student goes on from right answers as they were written. Any student may do that after a
 // mistake.
@@ -64,62 +88,90 @@ pub data Work {
 }
 
 // Writes a step's answer, and returns the value that the student goes on from.
-fn Work.answer(edit self, result: Value, student: Student, edit rng: random.Rng) -> Value {
+fn Work.answer(
+  edit self,
+  result: Value,
+  student: Student,
+  rules: Rules,
+  edit rng: random.Rng,
+) -> Value {
+  (due, ties) = (result.last_place(), rules.ties)
+  unthinking = everyday(result.digits_at(due, ties), due, rules)
+
   // An error of a few last places is the hardest to tell from early rounding.
-  error = decimal(Integer.from_int(300 + rng.below(700)), result.last_place() - 2)
-  wrong = calculate(result, "+", error)
+  error = decimal(Integer.from_int(300 + rng.below(700)), due - 2)
+  wrong = calculate(result, "+", error, ties)
 
   // A mistake is left out if it would make two, or leave nothing to write.
   mistake: Mistake? = match Mistake.all.get(rng.below(12)) {
     _ if not student.is_careless => none
     some(:wrong_value | :miscopied) if wrong.figures != result.figures => none
     some(:dropped_figure) if result.figures == 1 => none
+    some(:ignored_policy) if unthinking.place == due => none
     chosen => chosen
   }
 
   @mistakes.push(mistake)
 
   shown = if mistake is some(:wrong_value | :miscopied) { wrong } else { result }
-  place = shown.last_place() + match mistake {
-    some(:extra_figures) => -1 - rng.below(2)
-    some(:dropped_figure) => 1
-    else => 0
+  ink = match mistake {
+    some(:extra_figures) => shown.written_at(due - 1 - rng.below(2), rules)
+    some(:dropped_figure) => shown.written_at(due + 1, rules)
+    some(:ignored_policy) => unthinking
+    else => shown.written_at(due, rules)
   }
 
-  @answers.push(shown.written_at(place))
+  @answers.push(ink.text)
   if mistake == :miscopied { return result }
 
   is_retyped = rng.below(2) == 0 and (student.is_hasty or mistake is not none)
   if is_retyped and mistake is none { @reused_roundings += 1 }
-  value = if is_retyped { decimal(shown.digits_at(place), place) } else { shown }
-  value.to_place(if rng.below(2) == 0 { place } else { shown.last_place() })
+  typed_to = if mistake == :ignored_policy { due } else { ink.place }
+  value = if is_retyped { decimal(shown.digits_at(typed_to, ties), typed_to) } else { shown }
+  value.to_place(if rng.below(2) == 0 { ink.place } else { due }, ties)
+}
+
+// Round numbers make for ties and trailing zeros, which random digits seldom do.
+fn made_up_digits(edit rng: random.Rng) -> Integer {
+  digits = 1 + rng.below(10.pow(2 + rng.below(3)))
+  Integer.from_int(digits.round_up([1, 1, 1, 5, 25, 10][rng.below(6)]))
+}
+
+// States the rules, an exact count and three measurements, and returns those four values.
+fn Work.give_values(edit self, rules: Rules, edit rng: random.Rng) -> List<Value> {
+  @problem.add("trailing zeros: {if rules.counts_zeros { "" } else { "not " }}significant\n")
+  if rules.ties == :half_even { @problem.add("ties: even\n") }
+
+  count = made_up_digits(edit rng)
+  @problem.add("exact v0 = {count}\n")
+  var values: List<Value> = [decimal(count, 0)]
+  for index in 1..4 {
+    (digits, place) = (made_up_digits(edit rng), 1 - rng.below(5))
+    ink = everyday(digits, place, rules)
+    @problem.add("measured v{index} = {ink.text}\n")
+    values.push(decimal(digits, place).to_place(ink.place, rules.ties))
+  }
+
+  values
 }
 
 pub fn made_up_work(seed: u64, student: Student) -> Work {
   var rng = random.new(seed), work = Work {}
-  var right = List<Value>()
-  for index in 0..4 {
-    digits = Integer.from_int(1 + rng.below(10.pow(2 + rng.below(3))))
-    place = if index == 0 { 0 } else { -rng.below(4) }
-    exact = decimal(digits, place)
-    right.push(if index == 0 { exact } else { exact.to_place(place) })
-    work.problem.add(
-      "{if index == 0 { "exact" } else { "measured" }} v{index} = {digits}.e{place}\n"
-    )
-  }
-
+  ties: Round = if rng.below(2) == 0 { :half_up } else { :half_even }
+  rules = Rules { counts_zeros: rng.below(2) == 0, ties }
+  var right = work.give_values(rules, edit rng)
   var own = copy right
   while right.size < 10 {
     (left, other) = (right.size - 1 - rng.below(2), rng.below(right.size))
     operator = ["+", "-", "*", "/"][rng.below(4)]
-    key = calculate(right[left], operator, right[other])
-    result = calculate(own[left], operator, own[other])
+    key = calculate(right[left], operator, right[other], ties)
+    result = calculate(own[left], operator, own[other], ties)
     if key.figures == 0 or result.figures == 0 { continue }
 
     work.problem.add("step v{right.size} = v{left} {operator} v{other}\n")
-    work.key.push(key.written_at(key.last_place()))
+    work.key.push(key.written_at(key.last_place(), rules).text)
     right.push(key)
-    own.push(work.answer(result, student, edit rng))
+    own.push(work.answer(result, student, rules, edit rng))
   }
 
   work
