@@ -226,3 +226,11 @@ test "a rounding that's on the paper is blamed before one that's only guessed" {
   steps = "step x = a - b\nstep y = c * d\nstep z = x / y"
   expect blamed(givens + steps, "24.97;2.8;8.9") == ["y = 2.8"]
 }
+
+test "zeros that only pad an answer say nothing of the digits that the student holds" {
+  // The calculator may hold 8886 for y, which is 8890 to the three figures that were due.
+  lines = "trailing zeros: significant\nmeasured a = 8230\nmeasured b = 1.00\n"
+    + "step x = b\nstep y = x * a\nstep z = y * 3"
+  expect scores(lines, "1.08;8890;2.666e4") == [1, 1, 2]
+  expect scores(lines, "1.08;8890;2.664e4") == [1, 1, 1]
+}

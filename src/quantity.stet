@@ -157,13 +157,22 @@ pub fn Quantity.negated(self) -> Quantity {
   Quantity { ..self, value: @value.negated(), doubt: @doubt.map(doubt => doubt.negated()) }
 }
 
+// The values that a student may have had when they wrote `answer`. Digits past the significant
+// ones may only be padding, as in 8890 for 8886, so they rule nothing out.
+fn Precision.span_behind(self, answer: Number, ties: Ties) -> Span {
+  as_written = Span.behind(answer)
+  if self == :exact { return as_written }
+  significant = Span.behind(@round(answer, ties))
+  as_written.including(significant.low).including(significant.high)
+}
+
 // Settles any doubt about the value in favor of the student's answer.
-pub fn Quantity.closest_to(self, answer: Number) -> Quantity {
+pub fn Quantity.closest_to(self, answer: Number, ties: Ties) -> Quantity {
   doubt = @doubt else return self
   Quantity {
     ..self,
     value: doubt.closest_to(answer),
-    doubt: doubt.narrowed_to(Span.behind(answer)),
+    doubt: doubt.narrowed_to(@precision.span_behind(answer, ties)),
   }
 }
 
