@@ -1,56 +1,22 @@
-// Makes up problems, and students who work them with known mistakes. It follows the textbook's
-// rules in exact fractions, and calls none of the program's code.
+// Makes up problems, and students who work them with known mistakes. It calls none of the program's
+// code.
 import big { Integer }
 import random
+import ./textbook { Value, calculate, decimal, ten_to }
 
 // What the teacher states at the top of the problem.
 data Rules { counts_zeros: Bool, ties: Round }
-
-// A positive fraction. `figures` and `place` are none if it's exact.
-data Value { top: Integer, bottom: Integer, figures: Int? = none, place: Int? = none }
-
-fn ten_to(power: Int) -> Integer { Integer.from_int(10).pow(max(power, 0)) }
-
-fn decimal(digits: Integer, place: Int) -> Value {
-  Value { top: digits.mul(ten_to(place)), bottom: ten_to(-place) }
-}
-
-fn Value.digits_at(self, place: Int, ties: Round) -> Integer {
-  @top.mul(ten_to(-place)).div_rounded(@bottom.mul(ten_to(place)), ties) else panic("a divisor")
-}
-
-fn Value.to_place(self, place: Int, ties: Round) -> Value {
-  digits = @digits_at(place, ties)
-  Value { ..self, place, figures: if digits.sign() <= 0 { 0 } else { digits.decimal().size } }
-}
-
-fn Value.to_figures(self, figures: Int, ties: Round) -> Value {
-  var place = @top.decimal().size - @bottom.decimal().size - figures - 1
-  while @digits_at(place, ties).decimal().size > figures { place += 1 }
-  Value { ..self, figures, place }
-}
-
-fn calculate(left: Value, operator: Str, right: Value, ties: Round) -> Value {
-  (first, second) = (left.top.mul(right.bottom), right.top.mul(left.bottom))
-  bottom = left.bottom.mul(right.bottom)
-  place = [left.place, right.place].filter_map(each => each).max() else panic("one is measured")
-  figures =
-    [left.figures, right.figures].filter_map(each => each).min() else panic("one is measured")
-  match operator {
-    "+" => Value { top: first.add(second), bottom }.to_place(place, ties)
-    "-" => Value { top: first.sub(second), bottom }.to_place(place, ties)
-    "*" => Value { top: left.top.mul(right.top), bottom }.to_figures(figures, ties)
-    else => Value { top: first, bottom: second }.to_figures(figures, ties)
-  }
-}
-
-fn Value.last_place(self) -> Int { @place else panic("a step's result is measured") }
 
 // A number on paper, and the place of the last digit that counts under the teacher's policy.
 data Ink { text: Text, place: Int }
 
 // Writes a number in the everyday way, as 0.0250 or 1200, whatever that says about its zeros.
 fn everyday(digits: Integer, place: Int, rules: Rules) -> Ink {
+  if digits.negative {
+    size = everyday(digits.abs(), place, rules)
+    return Ink { ..size, text: "-{size.text}" }
+  }
+
   if place < 0 {
     padded = digits.decimal().pad_start(1 - place, '0')
     return Ink { text: "{padded[..padded.size + place]}.{padded[padded.size + place..]}", place }
@@ -63,8 +29,8 @@ fn everyday(digits: Integer, place: Int, rules: Rules) -> Ink {
 }
 
 // Writes a number so that it stops at `place`, leaving that to the policy wherever it can.
-fn Value.written_at(self, place: Int, rules: Rules) -> Ink {
-  digits = @digits_at(place, rules.ties)
+fn written_at(value: Value, place: Int, rules: Rules) -> Ink {
+  digits = value.digits_at(place, rules.ties)
   ink = everyday(digits, place, rules)
   if ink.place == place { ink } else { Ink { text: "{digits}.e{place}", place } }
 }
@@ -100,7 +66,7 @@ fn Work.answer(
 
   // An error of a few last places is the hardest to tell from early rounding.
   error = decimal(Integer.from_int(300 + rng.below(700)), due - 2)
-  wrong = calculate(result, "+", error, ties)
+  wrong = calculate(result, "+", error, ties) else panic("a sum has a result")
 
   // A mistake is left out if it would make two, or leave nothing to write.
   mistake: Mistake? = match Mistake.all.get(rng.below(12)) {
@@ -115,10 +81,10 @@ fn Work.answer(
 
   shown = if mistake is some(:wrong_value | :miscopied) { wrong } else { result }
   ink = match mistake {
-    some(:extra_figures) => shown.written_at(due - 1 - rng.below(2), rules)
-    some(:dropped_figure) => shown.written_at(due + 1, rules)
+    some(:extra_figures) => written_at(shown, due - 1 - rng.below(2), rules)
+    some(:dropped_figure) => written_at(shown, due + 1, rules)
     some(:ignored_policy) => unthinking
-    else => shown.written_at(due, rules)
+    else => written_at(shown, due, rules)
   }
 
   @answers.push(ink.text)
@@ -155,23 +121,55 @@ fn Work.give_values(edit self, rules: Rules, edit rng: random.Rng) -> List<Value
   values
 }
 
+// A formula, with its value by the key and by the student's own results.
+data Term { text: Text, key: Value, own: Value }
+
+fn Term.operand(self) -> Text { if @text.has(' ') { "({@text})" } else { @text } }
+
+// Makes up a formula with this many operations. Returns none if the textbook can't work it out.
+fn made_up_term(names: [Term], operations: Int, ties: Round, edit rng: random.Rng) -> Term? {
+  // The latest results come up most, so that a mistake is carried a long way.
+  if operations == 0 { return names[names.size - 1 - rng.below(2)] }
+
+  others = rng.below(operations)
+  latest = try made_up_term(names, operations - 1 - others, ties, edit rng)
+  other = if others > 0 {
+    try made_up_term(names[..1 + max(rng.below(names.size), 1)], others, ties, edit rng)
+  } else {
+    names[rng.below(names.size)]
+  }
+
+  operator = ["+", "-", "*", "/"][rng.below(4)]
+  (left, right) = if rng.below(4) == 0 { (other, latest) } else { (latest, other) }
+  Term {
+    text: "{left.operand()} {operator} {right.operand()}",
+    key: try calculate(left.key, operator, right.key, ties),
+    own: try calculate(left.own, operator, right.own, ties),
+  }
+}
+
+// Whether a step can have this result: it's measured, and doesn't round to zero.
+fn is_reportable(value: Value) -> Bool { (value.figures else 0) > 0 }
+
 pub fn made_up_work(seed: u64, student: Student) -> Work {
   var rng = random.new(seed), work = Work {}
   ties: Round = if rng.below(2) == 0 { :half_up } else { :half_even }
   rules = Rules { counts_zeros: rng.below(2) == 0, ties }
-  var right = work.give_values(rules, edit rng)
-  var own = copy right
-  while right.size < 10 {
-    (left, other) = (right.size - 1 - rng.below(2), rng.below(right.size))
-    operator = ["+", "-", "*", "/"][rng.below(4)]
-    key = calculate(right[left], operator, right[other], ties)
-    result = calculate(own[left], operator, own[other], ties)
-    if key.figures == 0 or result.figures == 0 { continue }
+  var names = List<Term>()
+  for index, value in work.give_values(rules, edit rng) {
+    names.push(Term { text: "v{index}", key: value, own: value })
+  }
 
-    work.problem.add("step v{right.size} = v{left} {operator} v{other}\n")
-    work.key.push(key.written_at(key.last_place(), rules).text)
-    right.push(key)
-    own.push(work.answer(result, student, rules, edit rng))
+  // Half the problems keep to one operation a step.
+  most_operations = [1, 4][rng.below(2)]
+  while names.size < 10 {
+    term = made_up_term(names, 1 + rng.below(most_operations), ties, edit rng) else continue
+    if not is_reportable(term.key) or not is_reportable(term.own) { continue }
+
+    name = "v{names.size}"
+    work.problem.add("step {name} = {term.text}\n")
+    work.key.push(written_at(term.key, term.key.last_place(), rules).text)
+    names.push(Term { ..term, text: name, own: work.answer(term.own, student, rules, edit rng) })
   }
 
   work
