@@ -124,17 +124,45 @@ fn Work.give_values(edit self, rules: Rules, edit rng: random.Rng) -> List<Value
 // A formula, with its value by the key and by the student's own results.
 data Term { text: Text, key: Value, own: Value }
 
-fn Term.operand(self) -> Text { if @text.has(' ') { "({@text})" } else { @text } }
+fn Term.operand(self) -> Text {
+  if @text.has(' ') { "({@text})" } else { @text }
+}
+
+fn made_up_power(base: Term, ties: Round, edit rng: random.Rng) -> Term? {
+  (times, degree) = [(2, 1), (3, 1), (-1, 1), (-2, 1), (1, 2), (1, 2), (1, 3), (3, 2)][rng.below(8)]
+  exponent = if degree == 1 { "{times}" } else { "({times}/{degree})" }
+  Term {
+    text: if exponent == "(1/2)" { "sqrt({base.text})" } else { "({base.text})^{exponent}" },
+    key: try textbook.power(base.key, times, degree, ties),
+    own: try textbook.power(base.own, times, degree, ties),
+  }
+}
+
+fn made_up_constant(edit rng: random.Rng) -> Term {
+  (text, digits, place) = [("2", 2, 0), ("100", 100, 0), ("0.5", 5, -1), ("1e-3", 1, -3)].get(
+    rng.below(5)
+  ) else return Term { text: "pi", key: textbook.pi(), own: textbook.pi() }
+  value = decimal(Integer.from_int(digits), place)
+  Term { text, key: value, own: value }
+}
 
 // Makes up a formula with this many operations. Returns none if the textbook can't work it out.
 fn made_up_term(names: [Term], operations: Int, ties: Round, edit rng: random.Rng) -> Term? {
   // The latest results come up most, so that a mistake is carried a long way.
   if operations == 0 { return names[names.size - 1 - rng.below(2)] }
 
+  if rng.below(5) == 0 {
+    inner = try made_up_term(names, operations - 1, ties, edit rng)
+    if rng.below(5) > 0 { return made_up_power(inner, ties, edit rng) }
+    return Term { text: "-{inner.operand()}", key: inner.key.negated(), own: inner.own.negated() }
+  }
+
   others = rng.below(operations)
   latest = try made_up_term(names, operations - 1 - others, ties, edit rng)
   other = if others > 0 {
     try made_up_term(names[..1 + max(rng.below(names.size), 1)], others, ties, edit rng)
+  } else if rng.below(6) == 0 {
+    made_up_constant(edit rng)
   } else {
     names[rng.below(names.size)]
   }
@@ -148,8 +176,12 @@ fn made_up_term(names: [Term], operations: Int, ties: Round, edit rng: random.Rn
   }
 }
 
-// Whether a step can have this result: it's measured, and doesn't round to zero.
-fn is_reportable(value: Value) -> Bool { (value.figures else 0) > 0 }
+// Whether a step can have this result: it's measured, it doesn't round to zero, and it's short
+// enough to write out in full.
+fn is_reportable(value: Value) -> Bool {
+  figures = value.figures else 0
+  figures > 0 and figures + value.last_place().abs() <= textbook.most_figures
+}
 
 pub fn made_up_work(seed: u64, student: Student) -> Work {
   var rng = random.new(seed), work = Work {}
@@ -173,4 +205,17 @@ pub fn made_up_work(seed: u64, student: Student) -> Work {
   }
 
   work
+}
+
+// The tests that use the model would pass just as well if it stopped making these up.
+test "the problems and the students have all that they're meant to" {
+  works = List.filled_by(30, seed => made_up_work(u64(seed), :both))
+  for mistake in Mistake.all { expect works.any(work => work.mistakes.has(mistake)) }
+  for piece in [": significant", "not significant", "even", "sqrt", "^3", "^-", "^(1/3)", "pi"] {
+    expect works.any(work => work.problem.contains(piece))
+  }
+
+  answers = works.flat_map(work => work.answers)
+  expect answers.any(answer => answer.starts_with("-"))
+  expect answers.any(answer => answer.ends_with("0") and not answer.has('.'))
 }
