@@ -25,8 +25,9 @@
 - A wrong value keeps the mark for figures if it follows the rule for the step's last operation, or
   if only its sign or its power of ten is wrong.
 - Digits past the significant ones are false precision, and never make the value wrong.
-- After a mistake, a student may go on from what they wrote, from any value that rounds to a wrong
-  one that they wrote, or from the right value. They may go by their own figures or the right ones.
+- After a mistake, a student may go on from what they wrote, from any value that rounds to it if it
+  was wrong or rounded too soon, or from the right value. They may go by their own figures or the
+  right ones.
 - An answer that honest work could give is taken at face value, even if it was really a miscopy.
 - Early rounding is looked for in reused answers, and in one part, every operand or every partial
   result of a formula, with no guard digit or one. Any other rounding counts as a wrong value.

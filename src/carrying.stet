@@ -62,7 +62,10 @@ fn own_value(judgement: Judgement) -> Quantity {
   is_count = judgement.expected.precision == :exact and answer.place >= 0
 
   // If a working gives all the digits that were written, then it has the ones that weren't, too.
-  is_explained = judgement.has_right_value() and judgement.verdict.fault != :false_precision
+  // But one that needs an early rounding may only fit a wrong value by chance.
+  is_explained = judgement.has_right_value()
+    and judgement.verdict.fault != :false_precision
+    and judgement.early.is_empty()
   doubt = if is_explained or is_count { none } else { Span.behind(answer) }
   Quantity { ..Quantity.measured(answer), doubt }
 }

@@ -234,3 +234,10 @@ test "zeros that only pad an answer say nothing of the digits that the student h
   expect scores(lines, "1.08;8890;2.666e4") == [1, 1, 2]
   expect scores(lines, "1.08;8890;2.664e4") == [1, 1, 1]
 }
+
+test "a wrong value costs one mark, though it looks like early rounding" {
+  // The student's 7.7 isn't 1.1 times 7, but a wrong 7.74.
+  lines = "{hasty}\nstep z = y - 0.07\nstep w = y^3"
+  expect scores(lines, "1.1;7.7;7.7;4.6e2") == [2, 1, 2, 2]
+  expect scores(lines, "1.1;7.7;7.5;4.6e2") == [2, 1, 1, 2]
+}
