@@ -241,3 +241,10 @@ test "a wrong value costs one mark, though it looks like early rounding" {
   expect scores(lines, "1.1;7.7;7.7;4.6e2") == [2, 1, 2, 2]
   expect scores(lines, "1.1;7.7;7.5;4.6e2") == [2, 1, 1, 2]
 }
+
+test "the unseen digits of a wrong value may change which place a later step stops at" {
+  // 2.5 times 4 is 10, which stops at the ones. The student's 2.46 gives 9.8, which goes to tenths.
+  lines = "measured a = 1.1\nstep x = a * 3\nstep y = x * 4 + 0.25"
+  expect scores(lines, each("2.5;10.", "2.5;10.1")) == [1, 2]
+  expect scores(lines, each("2.5;10.09", "2.5;11")) == [1, 1]
+}

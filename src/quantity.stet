@@ -104,6 +104,11 @@ fn precision_of(operation: Operation, left: Quantity, right: Quantity) -> Precis
 // All that the value may be.
 pub fn Quantity.span(self) -> Span { @doubt else Span.only(@value) }
 
+// The quantity as it would be if it were known to have this value.
+pub fn Quantity.pinned_at(self, take value: Number) -> Quantity {
+  Quantity { value, precision: @precision }
+}
+
 spec fn keeps_precision(
   operation: Operation,
   combined: Quantity,

@@ -105,6 +105,19 @@ fn with_shortcuts(formula: Formula, inputs: [Working], ties: Ties) -> List<Worki
   })
 }
 
+// Unseen digits can change a result's precision as well as its value: 2.5 times 4 stops at the
+// ones, but 2.46 times 4 goes to tenths. So this tries the inputs at both ends of their doubt.
+fn with_other_precisions(formula: Formula, inputs: [Working], working: Working) -> List<Working> {
+  if working.result.doubt is none { return [] }
+  lows = inputs.map(input => input.result.pinned_at(input.result.span().low))
+  highs = inputs.map(input => input.result.pinned_at(input.result.span().high))
+  [lows, highs].filter_map(ends => {
+    result = formula.evaluate(ends) catch _ { return none }
+    if result.precision == working.result.precision { return none }
+    Working { ..working, result: Quantity { ..result, doubt: working.result.doubt } }
+  })
+}
+
 fn chosen(inputs: [Forms], choice: Choice) -> List<Working> {
   List.filled_by(inputs.size, input => inputs[input][choice[input]])
 }
@@ -125,9 +138,11 @@ pub fn candidates(
   var workings = List<Working>()
   for choice in Set.of(habitual_choices(inputs) + mixed_choices(inputs, excused)) {
     // If a choice has no result, the student didn't get their answer that way.
-    workings.push(work_out(formula, chosen(inputs, choice), :no_rounding, ties) catch _ {
-      continue
-    })
+    forms = chosen(inputs, choice)
+    working = work_out(formula, forms, :no_rounding, ties) catch _ { continue }
+    others = with_other_precisions(formula, forms, working)
+    workings.push(working)
+    workings.append(others)
   }
 
   for habit in Set.of(habits(inputs)) {
