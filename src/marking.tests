@@ -248,3 +248,10 @@ test "the unseen digits of a wrong value may change which place a later step sto
   expect scores(lines, each("2.5;10.", "2.5;10.1")) == [1, 2]
   expect scores(lines, each("2.5;10.09", "2.5;11")) == [1, 1]
 }
+
+test "early rounding is found in a step with many inputs, when only some were typed in again" {
+  givens = "measured a = 880\nmeasured b = 5.0\nmeasured c = 6180\nexact n = 850\n"
+  steps = "step v = a * (b - (a + a)) * n\nstep w = v / (b * (a + a) * b)\nstep x = w - n\n"
+    + "step y = c * n * x\nstep z = x + n + n\nstep last = (y + x) * z"
+  expect not blamed(givens + steps, "-1.3e9;-3.0e4;-3.1e4;-1.6e11;-2.9e4;4.8e15").is_empty()
+}

@@ -75,9 +75,13 @@ fn mixtures(inputs: [Forms], is_allowed: fn(Working) -> Bool) -> List<Choice>? {
   choices
 }
 
-// If we can't try them all, those that cost the student nothing matter most.
+// If we can't try them all, those that cost the student nothing matter most, and then those that
+// only reuse what's on the paper.
 fn mixed_choices(inputs: [Forms], excused: Set<Substitution>) -> List<Choice> {
-  mixtures(inputs, _ => true) else mixtures(inputs, form => form.is_excused(excused)) else []
+  mixtures(inputs, _ => true)
+    else mixtures(inputs, form => form.is_excused(excused) or guesses(form.substitutions) == 0)
+    else mixtures(inputs, form => form.is_excused(excused))
+    else []
 }
 
 // Fails if these values leave the formula with no result.
