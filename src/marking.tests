@@ -255,3 +255,14 @@ test "early rounding is found in a step with many inputs, when only some were ty
     + "step y = c * n * x\nstep z = x + n + n\nstep last = (y + x) * z"
   expect not blamed(givens + steps, "-1.3e9;-3.0e4;-3.1e4;-1.6e11;-2.9e4;4.8e15").is_empty()
 }
+
+test "a step isn't charged for a run of three mistakes before it" {
+  givens = "trailing zeros: significant\nmeasured a = 5250\nmeasured b = 9300\nmeasured c = 1200\n"
+  steps = "step v = b - 710 / b\nstep w = a^-2 - c\nstep x = b^2 + w\nstep y = (w + w / v)^3\n"
+    + "step z = y + (w - x) + a * b"
+  expect scores(givens + steps, "9300;-1200.00;8.653e7;-1.72849e9;-1.76622e9") == [2, 1, 1, 1, 2]
+
+  lines = "ties: even\nmeasured a = 8100\nmeasured b = 0.075\n"
+    + "step w = a + b\nstep x = w - 850\nstep y = x + w\nstep z = y - 850"
+  expect scores(lines, "8100.;7000;15900;14200") == [1, 1, 1, 2]
+}

@@ -37,6 +37,9 @@ type Choice = List<Size>
 
 const max_mixtures = 256
 
+// To miss one of these would charge a student twice, so more of them are tried.
+const max_free_mixtures = 1024
+
 fn habits(inputs: [Forms]) -> List<Choice> {
   [inputs.map(_ => 0), inputs.map(forms => forms.size - 1)]
 }
@@ -58,7 +61,7 @@ fn habitual_choices(inputs: [Forms]) -> List<Choice> {
 }
 
 // Every mixture of the allowed forms, or none if there are too many to try.
-fn mixtures(inputs: [Forms], is_allowed: fn(Working) -> Bool) -> List<Choice>? {
+fn mixtures(inputs: [Forms], most: Int, is_allowed: fn(Working) -> Bool) -> List<Choice>? {
   var choices: List<Choice> = [[]]
   for forms in inputs {
     var longer = List<Choice>()
@@ -68,7 +71,7 @@ fn mixtures(inputs: [Forms], is_allowed: fn(Working) -> Bool) -> List<Choice>? {
       }
     }
 
-    if longer.size > max_mixtures { return none }
+    if longer.size > most { return none }
     choices = longer
   }
 
@@ -78,9 +81,13 @@ fn mixtures(inputs: [Forms], is_allowed: fn(Working) -> Bool) -> List<Choice>? {
 // If we can't try them all, those that cost the student nothing matter most, and then those that
 // only reuse what's on the paper.
 fn mixed_choices(inputs: [Forms], excused: Set<Substitution>) -> List<Choice> {
-  mixtures(inputs, _ => true)
-    else mixtures(inputs, form => form.is_excused(excused) or guesses(form.substitutions) == 0)
-    else mixtures(inputs, form => form.is_excused(excused))
+  mixtures(inputs, max_mixtures, _ => true)
+    else mixtures(
+      inputs,
+      max_mixtures,
+      form => form.is_excused(excused) or guesses(form.substitutions) == 0,
+    )
+    else mixtures(inputs, max_free_mixtures, form => form.is_excused(excused))
     else []
 }
 
