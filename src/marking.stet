@@ -31,9 +31,7 @@ fn Marker.judge(self, answer: Written, working: Working) -> Judgement {
     result.verdict == verdict.judge(answer.number, working.result, @ties)
   }
 
-  closest = working.result.closest_to(answer.number, @ties)
-  is_reached = verdict.has_right_value(answer.number, closest, @ties)
-  expected = if is_reached { closest } else { working.result }
+  expected = verdict.settled(working.result, answer.number, @ties)
   Judgement {
     answer,
     expected,

@@ -182,13 +182,36 @@ test "a student loses at most a mark for each mistake or early rounding" (
   work = model.made_up_work(seed, student)
   found = scores(work.problem, work.answers.join(";"))
   lost = found[..steps_up_to_unseen_mistake(work, found)].sum(score => 2 - score)
-  expect lost <= work.mistakes.count(mistake => mistake is not none) + work.reused_roundings
+  expect lost <= work.mistakes.count(mistake => mistake is not none) + work.early_roundings
 }
 
 test "a hasty student isn't told that a value is wrong" (seed: u64) {
   work = model.made_up_work(seed, :hasty)
   for outcome in outcomes(work.problem, work.answers.join(";")) {
     expect outcome is :judged(judgement, _) and judgement.has_right_value()
+  }
+}
+
+test "a student who rounds a part of a formula isn't told that a value is wrong" (seed: u64) {
+  work = model.made_up_work(seed, :impatient)
+  for outcome in outcomes(work.problem, work.answers.join(";")) {
+    expect outcome is :judged(judgement, _) and judgement.has_right_value()
+  }
+}
+
+test "a student's first mistake is named for what it is" (seed: u64) {
+  work = model.made_up_work(seed, :careless)
+  first = work.mistakes.find_where(mistake => mistake is not none) else return
+  :judged(judgement, _) = outcomes(work.problem, work.answers.join(";"))[first]
+    else panic("the model's answers can be read and worked out")
+  (slip, fault) = (judgement.verdict.slip, judgement.verdict.fault)
+  match work.mistakes[first] else panic("it was just found") {
+    :extra_figures => expect (slip, fault) == (none, :false_precision)
+    :dropped_figure => expect slip is none and fault is some(:lost_zeros | :too_few_figures)
+    :ignored_policy => expect slip is none and fault is some(:false_precision | :lost_zeros)
+
+    // Now and then, some early rounding gives the same answer as a wrong value does.
+    else => expect if slip is none { not judgement.early.is_empty() } else { fault is none }
   }
 }
 
@@ -265,4 +288,17 @@ test "a step isn't charged for a run of three mistakes before it" {
   lines = "ties: even\nmeasured a = 8100\nmeasured b = 0.075\n"
     + "step w = a + b\nstep x = w - 850\nstep y = x + w\nstep z = y - 850"
   expect scores(lines, "8100.;7000;15900;14200") == [1, 1, 1, 2]
+}
+
+test "a misplaced point costs one mark, though it moves the last digit of a later sum" {
+  lines = "measured a = 81.0\nmeasured b = 8.6\nstep x = a - b\nstep y = x + b"
+  expect scores(lines, each("724;733", "724;732.6")) == [1, 2]
+  expect scores(lines, "724;732.60") == [1, 1]
+}
+
+test "a misplaced point costs one mark after a wrong value, whatever its unseen digits" {
+  // Behind 4.16 may be 4.164, which gives 4.62.
+  lines = "measured a = 1.11\nstep x = a * 2\nstep y = x + 0.454"
+  expect scores(lines, each("4.16;46.1", "4.16;46.2")) == [1, 1]
+  expect scores(lines, "4.16;46.3") == [1, 0]
 }

@@ -35,14 +35,22 @@ fn written_at(value: Value, place: Int, rules: Rules) -> Ink {
   if ink.place == place { ink } else { Ink { text: "{digits}.e{place}", place } }
 }
 
-pub type Mistake = wrong_value | miscopied | extra_figures | dropped_figure | ignored_policy
+pub type Mistake =
+  | wrong_value
+  | miscopied
+  | wrong_sign
+  | misplaced_point
+  | extra_figures
+  | dropped_figure
+  | ignored_policy
 
 // A hasty student goes on from right answers as they were written. Any student may do that after a
-// mistake.
+// mistake. An impatient one rounds a part of one formula, and does all else right.
 pub table Student | is_careless: Bool | is_hasty: Bool {
   careless        | true              | false
   hasty           | false             | true
   both            | true              | true
+  impatient       | false             | false
 }
 
 pub data Work {
@@ -50,7 +58,7 @@ pub data Work {
   key: List<Text> = [],
   answers: List<Text> = [],
   mistakes: List<Mistake?> = [],
-  reused_roundings: Int = 0,  // how many right answers were typed in again, as they were written
+  early_roundings: Int = 0,  // parts that were rounded, and right answers that were typed in again
 }
 
 // Writes a step's answer, and returns the value that the student goes on from.
@@ -69,7 +77,7 @@ fn Work.answer(
   wrong = calculate(result, "+", error, ties) else panic("a sum has a result")
 
   // A mistake is left out if it would make two, or leave nothing to write.
-  mistake: Mistake? = match Mistake.all.get(rng.below(12)) {
+  mistake: Mistake? = match Mistake.all.get(rng.below(16)) {
     _ if not student.is_careless => none
     some(:wrong_value | :miscopied) if wrong.figures != result.figures => none
     some(:dropped_figure) if result.figures == 1 => none
@@ -79,22 +87,28 @@ fn Work.answer(
 
   @mistakes.push(mistake)
 
-  shown = if mistake is some(:wrong_value | :miscopied) { wrong } else { result }
+  shown = match mistake {
+    some(:wrong_value | :miscopied) => wrong
+    some(:wrong_sign) => result.negated()
+    some(:misplaced_point) => Value { ..result, top: result.top.mul_int(10), place: due + 1 }
+    else => result
+  }
+
   ink = match mistake {
     some(:extra_figures) => written_at(shown, due - 1 - rng.below(2), rules)
     some(:dropped_figure) => written_at(shown, due + 1, rules)
     some(:ignored_policy) => unthinking
-    else => written_at(shown, due, rules)
+    else => written_at(shown, shown.last_place(), rules)
   }
 
   @answers.push(ink.text)
   if mistake == :miscopied { return result }
 
   is_retyped = rng.below(2) == 0 and (student.is_hasty or mistake is not none)
-  if is_retyped and mistake is none { @reused_roundings += 1 }
+  if is_retyped and mistake is none { @early_roundings += 1 }
   typed_to = if mistake == :ignored_policy { due } else { ink.place }
   value = if is_retyped { decimal(shown.digits_at(typed_to, ties), typed_to) } else { shown }
-  value.to_place(if rng.below(2) == 0 { ink.place } else { due }, ties)
+  value.to_place(if rng.below(2) == 0 { ink.place } else { shown.last_place() }, ties)
 }
 
 // Round numbers make for ties and trailing zeros, which random digits seldom do.
@@ -128,6 +142,12 @@ fn Term.operand(self) -> Text {
   if @text.has(' ') { "({@text})" } else { @text }
 }
 
+// The term after the student has rounded it to its own figures.
+fn Term.rounded(self, ties: Round) -> Term {
+  place = @own.place else return self
+  Term { ..self, own: decimal(@own.digits_at(place, ties), place).to_place(place, ties) }
+}
+
 fn made_up_power(base: Term, ties: Round, edit rng: random.Rng) -> Term? {
   (times, degree) = [(2, 1), (3, 1), (-1, 1), (-2, 1), (1, 2), (1, 2), (1, 3), (3, 2)][rng.below(8)]
   exponent = if degree == 1 { "{times}" } else { "({times}/{degree})" }
@@ -147,18 +167,27 @@ fn made_up_constant(edit rng: random.Rng) -> Term {
 }
 
 // Makes up a formula with this many operations. Returns none if the textbook can't work it out.
-fn made_up_term(names: [Term], operations: Int, ties: Round, edit rng: random.Rng) -> Term? {
+// With `rounds_early`, the student rounds an operand of the last operation.
+fn made_up_term(
+  names: [Term],
+  operations: Int,
+  ties: Round,
+  edit rng: random.Rng,
+  rounds_early: Bool = false,
+) -> Term? {
   // The latest results come up most, so that a mistake is carried a long way.
   if operations == 0 { return names[names.size - 1 - rng.below(2)] }
 
   if rng.below(5) == 0 {
-    inner = try made_up_term(names, operations - 1, ties, edit rng)
+    var inner = try made_up_term(names, operations - 1, ties, edit rng)
+    if rounds_early { inner = inner.rounded(ties) }
     if rng.below(5) > 0 { return made_up_power(inner, ties, edit rng) }
     return Term { text: "-{inner.operand()}", key: inner.key.negated(), own: inner.own.negated() }
   }
 
   others = rng.below(operations)
-  latest = try made_up_term(names, operations - 1 - others, ties, edit rng)
+  var latest = try made_up_term(names, operations - 1 - others, ties, edit rng)
+  if rounds_early { latest = latest.rounded(ties) }
   other = if others > 0 {
     try made_up_term(names[..1 + max(rng.below(names.size), 1)], others, ties, edit rng)
   } else if rng.below(6) == 0 {
@@ -195,9 +224,12 @@ pub fn made_up_work(seed: u64, student: Student) -> Work {
   // Half the problems keep to one operation a step.
   most_operations = [1, 4][rng.below(2)]
   while names.size < 10 {
-    term = made_up_term(names, 1 + rng.below(most_operations), ties, edit rng) else continue
+    rounds_early = student == :impatient and work.early_roundings == 0 and rng.below(2) == 0
+    term = made_up_term(names, 1 + rng.below(most_operations), ties, edit rng, rounds_early)
+      else continue
     if not is_reportable(term.key) or not is_reportable(term.own) { continue }
 
+    if rounds_early { work.early_roundings += 1 }
     name = "v{names.size}"
     work.problem.add("step {name} = {term.text}\n")
     work.key.push(written_at(term.key, term.key.last_place(), rules).text)

@@ -60,6 +60,23 @@ fn fault_in_wrong_value(answer: Number, expected: Quantity) -> FigureFault? {
   if excess > 0 { :false_precision } else if excess < 0 { :too_few_figures } else { none }
 }
 
+// How many places too large the answer is, going by its first digit.
+fn places_off(answer: Number, expected: Quantity, ties: Ties) -> Int {
+  answer.first_place() - expected.rounded(ties).first_place()
+}
+
+// Settles any doubt about a result in the student's favor. If no value that it may have makes the
+// answer right, one may still show that only its sign or its power of ten is wrong.
+pub fn settled(expected: Quantity, answer: Number, ties: Ties) -> Quantity {
+  if expected.doubt is none { return expected }
+  for meant in [answer, answer.negated(), answer.shifted(-places_off(answer, expected, ties))] {
+    closest = expected.closest_to(meant, ties)
+    if has_right_value(meant, closest, ties) { return closest }
+  }
+
+  expected
+}
+
 pub fn judge(answer: Number, expected: Quantity, ties: Ties) -> Verdict {
   // Unless the result is exact, an answer with a digit too many or too few never passes,
   // apart from a bare 0.
@@ -77,8 +94,7 @@ pub fn judge(answer: Number, expected: Quantity, ties: Ties) -> Verdict {
   }
 
   // A misplaced point moves the last digit too, so the figures are judged with the point put back.
-  target = expected.rounded(ties)
-  places = answer.first_place() - target.first_place()
+  places = places_off(answer, expected, ties)
   restored = answer.shifted(-places)
   if not answer.is_zero() and rounds_to_result(restored, expected, ties) {
     return Verdict {
@@ -87,7 +103,7 @@ pub fn judge(answer: Number, expected: Quantity, ties: Ties) -> Verdict {
     }
   }
 
-  is_neighbor = answer.place == target.place
+  is_neighbor = answer.place == expected.rounded(ties).place
     and expected.precision != :exact
     and answer.minus(expected.value).abs().is_below(Number(1, answer.place))
   Verdict {
