@@ -4,16 +4,14 @@ import ./quantity { Precision, Quantity }
 import ./span { Span }
 import ./working { Forms, Substitution, Working, guesses }
 
-// These keep the number of forms from multiplying with each step. More are kept of those that cost
-// nothing, since to miss one of them would charge a student twice.
-const max_likeliest = 14
-const max_free_likeliest = 32
+// This keeps the number of forms from multiplying with each step.
+const max_likeliest = 32
 
 // A few workings that have different results, starting with those that need the least guessing.
-fn likeliest(workings: [Working], most: Int = max_likeliest) -> List<Working> {
+fn likeliest(workings: [Working]) -> List<Working> {
   var forms = List<Working>()
   for working in workings.sorted_by(working => guesses(working.substitutions)) {
-    if forms.size == most { break }
+    if forms.size == max_likeliest { break }
     if not forms.any(form => form.result == working.result) { forms.push(working) }
   }
 
@@ -22,7 +20,7 @@ fn likeliest(workings: [Working], most: Int = max_likeliest) -> List<Working> {
 
 // The results that the student may have had, if what they wrote doesn't tell us.
 pub fn unseen_forms(workings: [Working], excused: Set<Substitution>) -> Forms {
-  likeliest(workings.filter(working => working.is_excused(excused)), max_free_likeliest)
+  likeliest(workings.filter(working => working.is_excused(excused)))
     + likeliest(workings.filter(working => not working.is_excused(excused)))
 }
 

@@ -302,3 +302,10 @@ test "a misplaced point costs one mark after a wrong value, whatever its unseen 
   expect scores(lines, each("4.16;46.1", "4.16;46.2")) == [1, 1]
   expect scores(lines, "4.16;46.3") == [1, 0]
 }
+
+test "a rounding inside a formula is still found several steps later, and costs one mark" {
+  givens = "ties: even\nexact n = 765\nmeasured a = 820\nmeasured b = 110\nmeasured c = 57750\n"
+  steps = "step u = (b + n / a)^(3/2)\nstep v = c * u\nstep w = sqrt(v)\nstep x = v / w + v^-1\n"
+    + "step y = n + w\nstep z = x - 1e-3 - a"
+  expect scores(givens + steps, "1200;6.7e7;8200;8200;8900;7300") == [2, 2, 2, 2, 1, 2]
+}

@@ -151,7 +151,12 @@ pub fn candidates(
     // If a choice has no result, the student didn't get their answer that way.
     forms = chosen(inputs, choice)
     working = work_out(formula, forms, :no_rounding, ties) catch _ { continue }
-    others = with_other_precisions(formula, forms, working)
+    others = if working.is_excused(excused) {
+      with_other_precisions(formula, forms, working)
+    } else {
+      []
+    }
+
     workings.push(working)
     workings.append(others)
   }
