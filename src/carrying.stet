@@ -114,15 +114,18 @@ pub fn forms_after(name: Str, trial: Trial, excused: Set<Substitution>) -> Forms
     forms.push(Working { result: with_precision(own, precision), substitutions })
   }
 
-  forms.push(as_written)
-  is_point_moved = judgement.verdict.slip is some(:power_of_ten(_))
-  if judgement.verdict.fault is none and not is_point_moved { return forms }
-
   // After a fault in this step's figures, the student may go by the ones that they wrote. So may
   // one who misplaced the point, since that moves the last digit too.
-  for form in held.filter(form => form.is_excused(excused)) {
-    forms.push(Working { result: with_precision(form.result, own.precision), substitutions })
+  var last = as_written
+  if judgement.verdict.fault is not none or judgement.verdict.slip is some(:power_of_ten(_)) {
+    forms.push(last)
+    for form in held.filter(form => form.is_excused(excused)) {
+      forms.push(Working { result: with_precision(form.result, own.precision), substitutions })
+    }
+
+    last = Working { result: own, substitutions }
   }
 
-  forms + [Working { result: own, substitutions }]
+  // A form that's listed twice would be tried twice in every mixture.
+  Set.of(forms).keys() + [last]
 }

@@ -22,6 +22,14 @@ fn power_of_ten(exponent: Size) -> big.Integer {
   small_powers.get(exponent) else big.Integer.from_int(10).pow(exponent)
 }
 
+// This runs so often that copying the power out of the table would show.
+fn is_below_power_of_ten(size: big.Nat, exponent: Size) -> Bool {
+  claim result == (size.value() < big.power(10, exponent))
+
+  if small_powers.get(exponent) is some(power) { return size.compare(power.magnitude) < 0 }
+  size.compare(power_of_ten(exponent).magnitude) < 0
+}
+
 pub fn Number.is_zero(self) -> Bool { @digits.is_zero() }
 
 pub fn Number.is_negative(self) -> Bool { @digits.negative }
@@ -30,7 +38,7 @@ pub fn Number.is_negative(self) -> Bool { @digits.negative }
 pub fn Number.figures(self) -> Size {
   // A bit is worth a little more than 0.301 digits, so this starts at the count or just below it.
   var count: Size = @digits.magnitude.bit_length() * 301 / 1000
-  while @digits.magnitude.compare(power_of_ten(count).magnitude) >= 0 { count += 1 }
+  while not is_below_power_of_ten(@digits.magnitude, count) { count += 1 }
   count
 }
 

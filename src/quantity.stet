@@ -63,14 +63,6 @@ fn sum_precision(left: Quantity, right: Quantity) -> Precision {
   }
 }
 
-fn product_precision(left: Quantity, right: Quantity) -> Precision {
-  match (left.figures(), right.figures()) {
-    (some(first), some(second)) => :figures(min(first, second))
-    (some(only), none) | (none, some(only)) => :figures(only)
-    (none, none) => :exact
-  }
-}
-
 // A quantity such as 0.0 has no figures to count, but could be as large as one in its last place.
 fn Quantity.upper_size(self) -> Number {
   if @figures() == 0 and @last_place() is some(place) { Number(1, place) } else { @value }
@@ -93,12 +85,14 @@ fn precision_of(operation: Operation, left: Quantity, right: Quantity) -> Precis
   if operation is :add | :subtract { return sum_precision(left, right) }
   if operation == :power and right.precision != :exact { fail Undefined.measured_exponent }
   if left.is_exactly_zero() or right.is_exactly_zero() { return :exact }
-  if left.figures() == 0 or right.figures() == 0 {
-    return figureless_precision(operation, left, right)
-  }
 
   // An exponent is exact, so by this rule a power has the figures of its base.
-  product_precision(left, right)
+  match (left.figures(), right.figures()) {
+    (some(0), _) | (_, some(0)) => figureless_precision(operation, left, right)
+    (some(first), some(second)) => :figures(min(first, second))
+    (some(only), none) | (none, some(only)) => :figures(only)
+    (none, none) => :exact
+  }
 }
 
 // All that the value may be.
