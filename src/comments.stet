@@ -1,6 +1,6 @@
 // Puts an outcome into words for the student.
 import ./marks { Judgement, Outcome }
-import ./number { Number }
+import ./number { Number, Ties }
 import ./problem { Problem }
 import ./quantity { Precision, Quantity }
 import ./verdict { FigureFault, Slip }
@@ -23,7 +23,8 @@ fn on_slip(slip: Slip, judgement: Judgement, problem: Problem) -> Text {
       factor = Number(1, places.abs()).plain_text()
       "Wrong value: {factor} times too {if places > 0 { "large" } else { "small" }}, expected {expected}."
     }
-    :last_digit => "Wrong last digit: {judgement.expected.unrounded()} rounds to {expected}."
+    :last_digit =>
+      "Wrong last digit: {judgement.expected.unrounded(problem.ties)} rounds to {expected}."
     :other => "Wrong value: expected {expected}."
   }
 }
@@ -49,9 +50,9 @@ fn on_policy(problem: Problem) -> Text {
   "Trailing zeros with no decimal point {ruling} significant here."
 }
 
-fn on_early_rounding(judgement: Judgement, unrounded: Quantity) -> Text {
+fn on_early_rounding(judgement: Judgement, unrounded: Quantity, ties: Ties) -> Text {
   used = judgement.early.map(rounding => "{rounding.name} = {rounding.value}").join(" and ")
-  (reached, right) = (judgement.expected.unrounded(), unrounded.unrounded())
+  (reached, right) = (judgement.expected.unrounded(ties), unrounded.unrounded(ties))
   "Rounded too soon: {right} became {reached} by using {used}."
 }
 
@@ -63,7 +64,10 @@ fn on_carrying(carried: [Substitution]) -> Text {
 fn on_judgement(judgement: Judgement, unrounded: Quantity, problem: Problem) -> Text {
   var sentences = List<Text>()
   if judgement.verdict.slip is some(slip) { sentences.push(on_slip(slip, judgement, problem)) }
-  if not judgement.early.is_empty() { sentences.push(on_early_rounding(judgement, unrounded)) }
+  if not judgement.early.is_empty() {
+    sentences.push(on_early_rounding(judgement, unrounded, problem.ties))
+  }
+
   if judgement.verdict.fault is some(fault) {
     sentences.push(on_fault(fault, judgement, problem))
     if judgement.answer.has_ambiguous_zeros and judgement.expected.precision != :exact {

@@ -1,7 +1,7 @@
 // A step's formula, such as `mass / (pi * radius^2 * height)`.
 import scan
 import ./calculator { Operation }
-import ./number { Number }
+import ./number { Number, Ties }
 import ./quantity { Precision, Quantity }
 import ./written
 
@@ -166,6 +166,7 @@ pub fn Formula.is_operand(self, part: Size) -> Bool { @parts[part].term is :give
 pub fn Formula.trace(
   self,
   results: [Quantity],
+  ties: Ties,
   pass_on: fn(Size, Quantity) -> Quantity,
 ) -> List<Quantity> {
   require results.size == @inputs.size
@@ -176,7 +177,8 @@ pub fn Formula.trace(
       :given(given) => given
       :input(input) => results[input]
       :negation(operand) => values[operand].negated()
-      :operation(operation, left, right) => quantity.combine(operation, values[left], values[right])
+      :operation(operation, left, right) =>
+        quantity.combine(operation, values[left], values[right], ties)
     }
 
     values.push(pass_on(position, value))
@@ -185,6 +187,6 @@ pub fn Formula.trace(
   values
 }
 
-pub fn Formula.evaluate(self, results: [Quantity]) -> Quantity {
-  @trace(results, (_, value) => value).last() else panic("a formula has at least one part")
+pub fn Formula.evaluate(self, results: [Quantity], ties: Ties) -> Quantity {
+  @trace(results, ties, (_, value) => value).last() else panic("a formula has at least one part")
 }

@@ -6,7 +6,7 @@ fn parsed(text: Str) -> Formula {
   parse(text, names)
 }
 
-fn value_of(text: Str) -> Text { "{parsed(text).evaluate([]).rounded(:up)}" }
+fn value_of(text: Str) -> Text { "{parsed(text).evaluate([], :up).rounded(:up)}" }
 
 test "operators bind as they do in algebra" {
   expect value_of("1 + 2 * 3") == "7"
@@ -28,7 +28,8 @@ test "constants are exact, and so is pi" {
 test "an earlier step is one input, however often it's used" {
   formula = parsed("second * second - first")
   expect formula.inputs == [1, 0]
-  expect formula.evaluate([Quantity.exact(Number(3)), Quantity.exact(Number(1))]).value == Number(8)
+  expect formula.evaluate([Quantity.exact(Number(3)), Quantity.exact(Number(1))], :up).value
+    == Number(8)
 }
 
 test "a bad formula says what's wrong" {

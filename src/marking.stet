@@ -116,7 +116,7 @@ fn Marker.mark(edit self, step: Step, entry: Entry) -> Outcome {
   trial = @try_all(answer, workings)
   @excuse(step, trial)
   @results.push(carrying.forms_after(step.name, trial, @excused))
-  if trial.judgement.has_right_value() or working.is_workable(step.formula, inputs) {
+  if trial.judgement.has_right_value() or working.is_workable(step.formula, inputs, @ties) {
     :judged(trial.judgement, likeliest.result)
   } else {
     :unworkable

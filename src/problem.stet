@@ -19,12 +19,15 @@ pub data BadInput { line: Int?, message: Text }
 
 data BadLine { message: Text }
 
+// A step that has no key yet, since the rule for ties may be stated below it.
+data DraftStep { line: Int, name: Text, unit: Text, formula: Formula }
+
 // A problem that's partly read.
 type Draft {
   zeros: ZeroPolicy? = none,
   ties: Ties? = none,
   names: Map<Text, Meaning> = Map(),
-  steps: List<Step> = [],
+  steps: List<DraftStep> = [],
 }
 
 const missing_policy = "state a policy first, with `trailing zeros: significant`"
@@ -67,7 +70,7 @@ fn Draft.add_given(edit self, name: Str, text: Str, is_exact: Bool) {
   @define(name, :given(value))
 }
 
-fn Draft.add_step(edit self, name: Str, text: Str) {
+fn Draft.add_step(edit self, line: Int, name: Str, text: Str) {
   (formula_text, bracketed) = text.cut('[')
   unit = (bracketed else "]").strip_suffix("]")
     else fail BadLine { message: "expected `]` after the unit" }
@@ -75,20 +78,16 @@ fn Draft.add_step(edit self, name: Str, text: Str) {
     fail BadLine { message: e.message }
   }
 
-  key = parsed.evaluate(parsed.inputs.map(input => @steps[input].key)) catch reason {
-    fail BadLine { message: "`{name}` can't be worked out: {reason}" }
-  }
-
   @define(name, :step(@steps.size))
-  @steps.push(Step { name, unit: unit.trim(), formula: parsed, key })
+  @steps.push(DraftStep { line, name, unit: unit.trim(), formula: parsed })
 }
 
-fn Draft.add_line(edit self, line: Str) {
+fn Draft.add_line(edit self, line_number: Int, line: Str) {
   if line.cut('=') is (head, some(value)) {
     match head.words().list() {
       ["measured", name] => return @add_given(name, value.trim(), is_exact: false)
       ["exact", name] => return @add_given(name, value.trim(), is_exact: true)
-      ["step", name] => return @add_step(name, value.trim())
+      ["step", name] => return @add_step(line_number, name, value.trim())
       else => {}
     }
   } else if line.cut(':') is (setting, some(choice)) {
@@ -98,12 +97,28 @@ fn Draft.add_line(edit self, line: Str) {
   fail BadLine { message: "expected `measured NAME =`, `exact NAME =`, `step NAME =` or a setting" }
 }
 
+fn with_keys(drafts: [DraftStep], ties: Ties) -> List<Step> {
+  var steps = List<Step>()
+  for draft in drafts {
+    inputs = draft.formula.inputs.map(input => steps[input].key)
+    key = draft.formula.evaluate(inputs, ties) catch reason {
+      fail BadInput { line: draft.line, message: "`{draft.name}` can't be worked out: {reason}" }
+    }
+
+    steps.push(Step { name: draft.name, unit: draft.unit, formula: draft.formula, key })
+  }
+
+  steps
+}
+
 pub fn parse(text: Str) -> Problem {
   var draft = Draft {}
   for index, line in text.trim_prefix("\u{feff}").lines() {
     content = unicode.trim(line.cut('#').0)
     if content.is_empty() { continue }
-    draft.add_line(content) catch e { fail BadInput { line: index + 1, message: e.message } }
+    draft.add_line(index + 1, content) catch e {
+      fail BadInput { line: index + 1, message: e.message }
+    }
   }
 
   zeros = draft.zeros else fail BadInput { line: none, message: missing_policy }
@@ -111,5 +126,6 @@ pub fn parse(text: Str) -> Problem {
     fail BadInput { line: none, message: "the problem has no steps" }
   }
 
-  Problem { zeros, ties: draft.ties else :up, steps: draft.steps }
+  ties = draft.ties else :up
+  Problem { zeros, ties, steps: with_keys(draft.steps, ties) }
 }

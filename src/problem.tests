@@ -58,3 +58,10 @@ test "a damaged file is read or refused" (position: u8, new_byte: u8?) {
   if new_byte is some(byte) { bytes[index] = byte } else { bytes.truncate(index) }
   _ = parse(bytes.utf8_lossy()) catch _ { return }
 }
+
+test "a tie that goes to zero has no figures, wherever the rule for ties is stated" {
+  steps = "measured a = 1.05\nmeasured b = 1.0\nstep c = a - b\nstep d = c * 12\n"
+  expect keys(policy + steps) == ["0.1", "0.6"]
+  expect keys(policy + each("ties: even\n{steps}", "{steps}ties: even")) == ["0.0", "1"]
+  expect parse(policy + steps + "step e = 1 / c\nties: even") fails BadInput { line: 6, .. }
+}

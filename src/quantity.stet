@@ -37,7 +37,8 @@ pub fn Precision.round(self, value: Number, ties: Ties) -> Number {
 pub fn Quantity.rounded(self, ties: Ties) -> Number { @precision.round(@value, ties) }
 
 // The place of the last significant digit, or none if the quantity is exact. This and `figures` go
-// by the rounded value, so 9.96 known to tenths has the three figures of 10.0.
+// by the rounded value, so 9.96 known to tenths has the three figures of 10.0. The rule for ties
+// can't move the place, since only a 9 carries, and both rules round a 9 up.
 pub fn Quantity.last_place(self) -> Int? {
   match @precision {
     :exact => none
@@ -47,11 +48,11 @@ pub fn Quantity.last_place(self) -> Int? {
 }
 
 // How many significant figures there are, or none if the quantity is exact.
-pub fn Quantity.figures(self) -> Int? {
+pub fn Quantity.figures(self, ties: Ties) -> Int? {
   match @precision {
     :exact => none
     :figures(figures) => figures
-    :place(_) => @rounded(:up).figures()
+    :place(_) => @rounded(ties).figures()
   }
 }
 
@@ -64,31 +65,36 @@ fn sum_precision(left: Quantity, right: Quantity) -> Precision {
 }
 
 // A quantity such as 0.0 has no figures to count, but could be as large as one in its last place.
-fn Quantity.upper_size(self) -> Number {
-  if @figures() == 0 and @last_place() is some(place) { Number(1, place) } else { @value }
+fn Quantity.upper_size(self, ties: Ties) -> Number {
+  if @figures(ties) == 0 and @last_place() is some(place) { Number(1, place) } else { @value }
 }
 
 // The precision of a product, a quotient or a power that has no figures to go by. It's known to
 // the first place that it could reach, so 0.0 times 53 is 0, and 0.0 times 0.53 is 0.00.
-fn figureless_precision(operation: Operation, left: Quantity, right: Quantity) -> Precision {
-  is_divisor_unknown = operation == :divide and right.figures() == 0
+fn figureless_precision(
+  operation: Operation,
+  left: Quantity,
+  right: Quantity,
+  ties: Ties,
+) -> Precision {
+  is_divisor_unknown = operation == :divide and right.figures(ties) == 0
   if is_divisor_unknown or (operation == :power and right.value.is_negative()) {
     fail Undefined.division_by_zero
   }
 
-  :place(calculator.apply(operation, left.upper_size(), right.upper_size()).first_place())
+  :place(calculator.apply(operation, left.upper_size(ties), right.upper_size(ties)).first_place())
 }
 
 fn Quantity.is_exactly_zero(self) -> Bool { @precision == :exact and @value.is_zero() }
 
-fn precision_of(operation: Operation, left: Quantity, right: Quantity) -> Precision {
+fn precision_of(operation: Operation, left: Quantity, right: Quantity, ties: Ties) -> Precision {
   if operation is :add | :subtract { return sum_precision(left, right) }
   if operation == :power and right.precision != :exact { fail Undefined.measured_exponent }
   if left.is_exactly_zero() or right.is_exactly_zero() { return :exact }
 
   // An exponent is exact, so by this rule a power has the figures of its base.
-  match (left.figures(), right.figures()) {
-    (some(0), _) | (_, some(0)) => figureless_precision(operation, left, right)
+  match (left.figures(ties), right.figures(ties)) {
+    (some(0), _) | (_, some(0)) => figureless_precision(operation, left, right, ties)
     (some(first), some(second)) => :figures(min(first, second))
     (some(only), none) | (none, some(only)) => :figures(only)
     (none, none) => :exact
@@ -108,23 +114,26 @@ spec fn keeps_precision(
   combined: Quantity,
   measured: Quantity,
   exact: Quantity,
+  ties: Ties,
 ) -> Bool {
   if operation is :add | :subtract { return combined.last_place() == measured.last_place() }
   if exact.value.is_zero() { return combined.precision == :exact }
-  measured.figures() == 0 or combined.figures() == measured.figures()
+  measured.figures(ties) == 0 or combined.figures(ties) == measured.figures(ties)
 }
 
-pub fn combine(operation: Operation, left: Quantity, right: Quantity) -> Quantity {
+pub fn combine(operation: Operation, left: Quantity, right: Quantity, ties: Ties) -> Quantity {
   // Exact values never limit precision: beside one, a measurement keeps its place or its figures.
   claim if succeeds and left.precision == :exact and right.precision == :exact {
     result.precision == :exact
   }
 
   claim if succeeds and right.precision == :exact {
-    keeps_precision(operation, result, left, right)
+    keeps_precision(operation, result, left, right, ties)
   }
 
-  claim if succeeds and left.precision == :exact { keeps_precision(operation, result, right, left) }
+  claim if succeeds and left.precision == :exact {
+    keeps_precision(operation, result, right, left, ties)
+  }
 
   // Of two measurements, a sum has the coarser place, and a product has the fewer figures.
   claim if succeeds
@@ -136,19 +145,22 @@ pub fn combine(operation: Operation, left: Quantity, right: Quantity) -> Quantit
 
   claim if succeeds
       and operation is :multiply | :divide
-      and left.figures() is some(first)
-      and right.figures() is some(second)
+      and left.figures(ties) is some(first)
+      and right.figures(ties) is some(second)
       and first > 0
       and second > 0 {
     result.precision is :figures(figures) and figures == min(first, second)
   }
 
-  precision = precision_of(operation, left, right)
+  precision = precision_of(operation, left, right, ties)
   value = calculator.apply(operation, left.value, right.value)
   is_known = left.doubt is none and right.doubt is none
   doubt = if is_known { none } else { span.combine(operation, left.span(), right.span()) }
   combined = Quantity { value, precision, doubt }
-  if combined.figures() is some(figures) and figures > max_figures { fail Undefined.too_precise }
+  if combined.figures(ties) is some(figures) and figures > max_figures {
+    fail Undefined.too_precise
+  }
+
   combined
 }
 
@@ -184,8 +196,8 @@ pub fn Quantity.reported(self, ties: Ties) -> Text {
 }
 
 // The value to three figures more than are significant, followed by dots if it goes on.
-pub fn Quantity.unrounded(self) -> Text {
-  shown = if @figures() is some(figures) { figures + 3 } else { display_figures }
+pub fn Quantity.unrounded(self, ties: Ties) -> Text {
+  shown = if @figures(ties) is some(figures) { figures + 3 } else { display_figures }
   value = @value.trimmed()
   if value.figures() <= shown { return value.plain_text() }
 

@@ -8,8 +8,12 @@ fn given(text: Str) -> Quantity {
   }
 }
 
+fn combined(operation: Operation, left: Quantity, right: Quantity) -> Quantity {
+  combine(operation, left, right, :up)
+}
+
 fn reported(left: Str, operation: Operation, right: Str) -> Text {
-  "{combine(operation, given(left), given(right)).rounded(:up)}"
+  "{combined(operation, given(left), given(right)).rounded(:up)}"
 }
 
 test "a sum stops at the coarsest place" {
@@ -35,13 +39,13 @@ test "a power has the figures of its base" {
 test "an exact count limits nothing" {
   expect reported("2.507", :multiply, "3 exactly") == "7.521"
   expect reported("100 exactly", :subtract, "0.125") == "99.875"
-  expect combine(:divide, given("1 exactly"), given("8 exactly")).precision == :exact
-  expect combine(:multiply, given("0 exactly"), given("8.1")).precision == :exact
+  expect combined(:divide, given("1 exactly"), given("8 exactly")).precision == :exact
+  expect combined(:multiply, given("0 exactly"), given("8.1")).precision == :exact
 }
 
 test "figures lost in a difference stay lost, while its value stays unrounded" {
-  difference = combine(:subtract, given("25.34"), given("25.1"))
-  expect "{combine(:multiply, difference, given("3.000")).rounded(:up)}" == "0.7"
+  difference = combined(:subtract, given("25.34"), given("25.1"))
+  expect "{combined(:multiply, difference, given("3.000")).rounded(:up)}" == "0.7"
 }
 
 test "a measured zero is known to a place" {
@@ -49,9 +53,9 @@ test "a measured zero is known to a place" {
   expect reported("0.0", :multiply, "0.53") == "0.00"
   expect reported("0.0", :power, "2 exactly") == "0.00"
 
-  nearly_zero = combine(:subtract, given("1.02"), given("1.0"))
-  expect combine(:divide, given("1.0"), nearly_zero) fails :division_by_zero
-  expect combine(:power, nearly_zero, given("-1 exactly")) fails :division_by_zero
+  nearly_zero = combined(:subtract, given("1.02"), given("1.0"))
+  expect combined(:divide, given("1.0"), nearly_zero) fails :division_by_zero
+  expect combined(:power, nearly_zero, given("-1 exactly")) fails :division_by_zero
 }
 
 test "figures beyond what the calculator can vouch for are refused" {
@@ -59,8 +63,8 @@ test "figures beyond what the calculator can vouch for are refused" {
 }
 
 test "an unrounded value shows that it goes on" {
-  expect combine(:divide, given("2.0"), given("3.0")).unrounded() == "0.66666..."
-  expect combine(:divide, given("2.0"), given("3.0e9")).unrounded() == "6.6666...e-10"
-  expect combine(:multiply, given("2.50"), given("480")).unrounded() == "1200"
+  expect combined(:divide, given("2.0"), given("3.0")).unrounded(:up) == "0.66666..."
+  expect combined(:divide, given("2.0"), given("3.0e9")).unrounded(:up) == "6.6666...e-10"
+  expect combined(:multiply, given("2.50"), given("480")).unrounded(:up) == "1200"
   expect given("1200 exactly").reported(:up) == "1200"
 }

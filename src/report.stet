@@ -5,18 +5,20 @@ import unicode
 import ./comments
 import ./marking { MarkedPaper }
 import ./marks { marks_per_step }
+import ./number { Ties }
 import ./problem { Problem }
 import ./quantity { Quantity }
 
-fn figures_of(key: Quantity) -> Text {
-  if key.figures() is some(figures) { "{figures}" } else { "exact" }
+fn figures_of(key: Quantity, ties: Ties) -> Text {
+  if key.figures(ties) is some(figures) { "{figures}" } else { "exact" }
 }
 
 pub fn answer_key(problem: Problem) -> Text {
   var rows: List<List<Text>> = [["step", "answer", "figures", "unrounded"]]
   for step in problem.steps {
     answer = "{step.key.reported(problem.ties)} {step.unit}"
-    rows.push([step.name, answer.trim(), figures_of(step.key), step.key.unrounded()])
+    figures = figures_of(step.key, problem.ties)
+    rows.push([step.name, answer.trim(), figures, step.key.unrounded(problem.ties)])
   }
 
   unicode.format_table(rows, [])

@@ -95,7 +95,7 @@ fn mixed_choices(inputs: [Forms], excused: Set<Substitution>) -> List<Choice> {
 fn work_out(formula: Formula, inputs: [Working], shortcut: Shortcut, ties: Ties) -> Working {
   var substitutions = Set<Substitution>()
   for input in inputs { substitutions.extend(input.substitutions) }
-  var values = formula.trace(inputs.map(input => input.result), (part, value) => {
+  var values = formula.trace(inputs.map(input => input.result), ties, (part, value) => {
     rounded = shortcut.apply(part, value, ties) else return value
     _ = substitutions.add(Substitution { name: formula.text_of(part), value: rounded.value })
     rounded
@@ -107,7 +107,7 @@ fn work_out(formula: Formula, inputs: [Working], shortcut: Shortcut, ties: Ties)
 
 // The workings in which something is rounded partway through the formula.
 fn with_shortcuts(formula: Formula, inputs: [Working], ties: Ties) -> List<Working> {
-  values = formula.trace(inputs.map(input => input.result), (_, value) => value) catch _ {
+  values = formula.trace(inputs.map(input => input.result), ties, (_, value) => value) catch _ {
     return []
   }
 
@@ -118,12 +118,17 @@ fn with_shortcuts(formula: Formula, inputs: [Working], ties: Ties) -> List<Worki
 
 // Unseen digits can change a result's precision as well as its value: 2.5 times 4 stops at the
 // ones, but 2.46 times 4 goes to tenths. So this tries the inputs at both ends of their doubt.
-fn with_other_precisions(formula: Formula, inputs: [Working], working: Working) -> List<Working> {
+fn with_other_precisions(
+  formula: Formula,
+  inputs: [Working],
+  working: Working,
+  ties: Ties,
+) -> List<Working> {
   if working.result.doubt is none { return [] }
   lows = inputs.map(input => input.result.pinned_at(input.result.span().low))
   highs = inputs.map(input => input.result.pinned_at(input.result.span().high))
   [lows, highs].filter_map(ends => {
-    result = formula.evaluate(ends) catch _ { return none }
+    result = formula.evaluate(ends, ties) catch _ { return none }
     if result.precision == working.result.precision { return none }
     Working { ..working, result: Quantity { ..result, doubt: working.result.doubt } }
   })
@@ -134,8 +139,8 @@ fn chosen(inputs: [Forms], choice: Choice) -> List<Working> {
 }
 
 // Whether the student's own values give the formula any result.
-pub fn is_workable(formula: Formula, inputs: [Forms]) -> Bool {
-  _ = formula.evaluate(inputs.map(forms => forms[0].result)) catch _ { return false }
+pub fn is_workable(formula: Formula, inputs: [Forms], ties: Ties) -> Bool {
+  _ = formula.evaluate(inputs.map(forms => forms[0].result), ties) catch _ { return false }
   true
 }
 
@@ -152,7 +157,7 @@ pub fn candidates(
     forms = chosen(inputs, choice)
     working = work_out(formula, forms, :no_rounding, ties) catch _ { continue }
     others = if working.is_excused(excused) {
-      with_other_precisions(formula, forms, working)
+      with_other_precisions(formula, forms, working, ties)
     } else {
       []
     }
