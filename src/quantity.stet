@@ -25,7 +25,23 @@ pub fn Quantity.measured(take value: Number) -> Quantity {
   Quantity { precision: :place(value.place), value }
 }
 
+// Whether `rounded` is `value`, rounded to this precision.
+pub spec fn Precision.gives(self, rounded: Number, value: Number, ties: Ties) -> Bool {
+  match self {
+    :exact => rounded.has_value_of(value)
+    :figures(figures) => rounded.is_rounded_from(value, ties)
+      and if value.digits.value() == 0 {
+        rounded.digits.value() == 0
+      } else {
+        number.has_digits(rounded.digits.value(), figures)
+      }
+    :place(place) => rounded.is_rounded_from(value, ties) and rounded.place == place
+  }
+}
+
 pub fn Precision.round(self, value: Number, ties: Ties) -> Number {
+  claim @gives(result, value, ties)
+
   match self {
     :exact => value.trimmed()
     :figures(figures) => value.rounded_to(figures, ties)

@@ -1,5 +1,7 @@
 // Compares one written answer with one expected result. Its value and its figures are judged apart,
 // so that a mistake in one isn't counted against the other.
+part proofs/verdict
+
 import ./number { Number, Ties }
 import ./quantity { Quantity, display_figures }
 
@@ -17,15 +19,40 @@ pub type FigureFault = false_precision | lost_zeros | too_few_figures
 
 pub data Verdict { slip: Slip? = none, fault: FigureFault? = none }
 
+// Whether `answer` is the unrounded result, rounded wherever the answer stops, or else rounds to
+// `target`, which is the result as it should be reported.
+spec fn is_right_in_value(answer: Number, expected: Quantity, target: Number, ties: Ties) -> Bool {
+  answer.is_rounded_from(expected.value, ties)
+    or (expected.precision != :exact and target.is_rounded_from(answer, ties))
+}
+
 // Whether `answer` is `value`, rounded at some place that leaves at least one of its figures.
 fn is_rounding_of(answer: Number, value: Number, ties: Ties) -> Bool {
-  value.rounded_at(min(answer.place, value.first_place()), ties).equals(answer)
+  claim if result { answer.is_rounded_from(value, ties) }
+
+  rounded = value.rounded_at(min(answer.place, value.first_place()), ties)
+  prove if answer.has_value_of(rounded) { answer.is_rounded_from(value, ties) } by {
+    number.coarser_rounding(value, rounded, answer, ties)
+  }
+
+  rounded.equals(answer)
 }
 
 // Whether `answer` is right in all the significant digits. Any that follow them can't make it
 // wrong.
 fn rounds_to_result(answer: Number, expected: Quantity, ties: Ties) -> Bool {
-  expected.precision.round(answer, ties).equals(expected.rounded(ties))
+  claim if answer == expected.rounded(ties) { result }
+  claim if result {
+    is_right_in_value(answer, expected, expected.rounded(ties), ties)
+  }
+
+  rounded = expected.precision.round(answer, ties)
+  target = expected.rounded(ties)
+  prove if rounded.has_value_of(target) { is_right_in_value(answer, expected, target, ties) } by {
+    rounding_alike(answer, rounded, expected, target, ties)
+  }
+
+  rounded.equals(target)
 }
 
 pub fn has_right_value(answer: Number, expected: Quantity, ties: Ties) -> Bool {
@@ -85,7 +112,37 @@ pub fn judge(answer: Number, expected: Quantity, ties: Ties) -> Verdict {
     answer.place == place or (answer.is_zero() and answer.place == 0 and place > 0)
   }
 
+  // The key's own answer passes, and no other that stops at the same place does.
+  claim if answer == expected.rounded(ties) { result == Verdict {} }
+  claim if result.slip is none
+      and answer.place == expected.rounded(ties).place
+      and expected.precision != :exact {
+    answer == expected.rounded(ties)
+  }
+
+  // A wrong value always loses its mark.
+  claim if result.slip is none {
+    is_right_in_value(answer, expected, expected.rounded(ties), ties)
+  }
+
+  // An exact result has to be given exactly, unless it's too long for a calculator.
+  claim if expected.precision == :exact and result == Verdict {} {
+    answer.has_value_of(expected.rounded(ties))
+      or (expected.rounded(ties).figures() > 10 and answer.figures() >= 3)
+  }
+
+  // Beside a right value, false precision and lost zeros are only named when they're there.
+  claim if result == Verdict { fault: :false_precision } {
+    answer.place < expected.rounded(ties).place
+  }
+
+  claim if result == Verdict { fault: :lost_zeros } {
+    answer.place > expected.rounded(ties).place and answer.has_value_of(expected.rounded(ties))
+  }
+
   if has_right_value(answer, expected, ties) {
+    proof number.rounding_is_unique(expected.value, answer, expected.rounded(ties), ties)
+    proof answer.digits.equals_by_value(expected.rounded(ties).digits)
     return Verdict { fault: fault_in_right_value(answer, expected, ties) }
   }
 

@@ -73,3 +73,23 @@ test "of all answers nearby, only the rounded result has no fault" (
     }
   }
 }
+
+type Kind = exact | figures(Few) | place(i8)
+
+// That the rounded result passes is proved. This adds printing it, and reading it again.
+test "the answer that the key prints passes under either policy" (
+  digits: Int,
+  place: i8,
+  kind: Kind,
+  ties: Ties,
+  policy: written.ZeroPolicy,
+) {
+  precision: Precision = match kind {
+    :exact => :exact
+    :figures(figures) => :figures(figures)
+    :place(offset) => :place(Int(place) + Int(offset) % 25)
+  }
+
+  key = Quantity { value: Number(digits, place), precision }
+  expect judge(written.read(key.reported(ties), policy).number, key, ties) == Verdict {}
+}

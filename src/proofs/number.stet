@@ -129,3 +129,58 @@ pub proof fn coarser_rounding(exact: Number, fine: Number, coarse: Number, ties:
     near_multiples(step, 1, unit)
   }
 }
+
+pub proof fn rounding_is_unique(exact: Number, first: Number, second: Number, ties: Ties) {
+  claim if first.is_rounded_from(exact, ties)
+      and second.is_rounded_from(exact, ties)
+      and first.place == second.place {
+    first.digits.value() == second.digits.value()
+  }
+
+  near_multiples(
+    first.digits.value(),
+    second.digits.value(),
+    big.power(10, first.place - exact.place),
+  )
+}
+
+// Equal values that have as many digits stop at the same place.
+pub proof fn same_figures_same_place(first: Number, second: Number, figures: Int) {
+  require first.has_value_of(second), figures >= 1
+  require has_digits(first.digits.value(), figures), has_digits(second.digits.value(), figures)
+  claim first.place == second.place
+
+  spec step = big.power(10, (first.place - second.place).abs())
+  near_multiples(step, 9, first.digits.value().abs())
+  near_multiples(step, 9, second.digits.value().abs())
+  prove if first.place != second.place { step >= 10 }
+  prove big.power(10, figures) == 10 * big.power(10, figures - 1)
+  prove if first.place > second.place {
+    second.digits.value().abs() == step * first.digits.value().abs()
+  }
+
+  prove if first.place < second.place {
+    first.digits.value().abs() == step * second.digits.value().abs()
+  }
+}
+
+// Equal values can be compared in the units of any place that's fine enough for both.
+proof fn compare_at(first: Number, second: Number, place: Int) {
+  require place <= min(first.place, second.place)
+  claim first.has_value_of(second) == (first.units(place) == second.units(place))
+
+  spec shared = min(first.place, second.place)
+  big.exponents_add(10, first.place - shared, shared - place)
+  big.exponents_add(10, second.place - shared, shared - place)
+  near_multiples(first.units(shared), second.units(shared), big.power(10, shared - place))
+}
+
+pub proof fn equal_through(first: Number, middle: Number, last: Number) {
+  require first.has_value_of(middle), middle.has_value_of(last)
+  claim first.has_value_of(last)
+
+  spec place = min(first.place, min(middle.place, last.place))
+  compare_at(first, middle, place)
+  compare_at(middle, last, place)
+  compare_at(first, last, place)
+}
