@@ -84,28 +84,6 @@ fn read_exponent(edit input: scan.Scanner) -> Int {
   if is_negative { -size } else { size }
 }
 
-// Consumes a number with no sign.
-fn read_unsigned(edit input: scan.Scanner, policy: ZeroPolicy) -> Written {
-  whole = without_commas(input.eat_while(digits_and_commas))
-  has_point = input.eat(".")
-  fraction = input.eat_while(digit_set)
-  digits = whole + fraction
-  if digits.is_empty() { fail Unreadable.not_a_number }
-
-  dropped = placeholder_zeros(digits, has_point, policy)
-  number = Number {
-    digits: big.Integer.parse_decimal(digits[..digits.size - dropped])
-      else fail Unreadable.too_long,
-    place: read_exponent(edit input) - fraction.size + dropped,
-  }
-
-  if number.figures() > max_figures { fail Unreadable.too_long }
-  if number.first_place().abs() > max_place { fail Unreadable.out_of_range }
-
-  has_ambiguous_zeros = not has_point and digits.ends_with("0") and not number.is_zero()
-  Written { number, has_ambiguous_zeros, unit: "" }
-}
-
 // Turns what a word processor writes, such as 2.5 × 10⁻³, into what a keyboard does.
 fn keyboard_form(text: Str) -> Text {
   var plain = "", was_raised = false
@@ -141,14 +119,87 @@ fn is_unit(text: Str) -> Bool {
   starts_well and text.words().all(word => not word[0].is_digit())
 }
 
-// Reads a number and the unit after it, if there is one.
-pub fn read(text: Str, policy: ZeroPolicy) -> Written {
+// A number as it's spelled, before the policy says which of its digits count.
+pub data Numeral {
+  is_negative: Bool,
+  digits: Text,
+  has_point: Bool,
+  place: Int,  // of the last digit
+  unit: Text,
+}
+
+pub fn numeral_in(text: Str) -> Numeral {
   plain = keyboard_form(text)
   var input = scan.new(plain.trim())
   is_negative = read_sign(edit input)
-  size = read_unsigned(edit input, policy)
+  whole = without_commas(input.eat_while(digits_and_commas))
+  has_point = input.eat(".")
+  fraction = input.eat_while(digit_set)
+  digits = whole + fraction
+  if digits.is_empty() { fail Unreadable.not_a_number }
+
+  place = read_exponent(edit input) - fraction.size
   unit = input.rest.trim()
   if not is_unit(unit) { fail Unreadable.not_a_number }
+  Numeral { is_negative, digits, has_point, place, unit }
+}
 
-  Written { ..size, number: if is_negative { size.number.negated() } else { size.number }, unit }
+// Whether `found` has the value that's spelled, and stops at the last digit that's spelled. The one
+// exception is for trailing zeros with no point, which are all dropped if they aren't significant.
+pub spec fn follows_policy(found: Written, numeral: Numeral, policy: ZeroPolicy) -> Bool {
+  size = value_of_digits(numeral.digits, 10)
+  is_ambiguous = not numeral.has_point and size != 0 and size % 10 == 0
+  found.number.units(numeral.place) == (if numeral.is_negative { -size } else { size })
+    and found.has_ambiguous_zeros == is_ambiguous
+    and if is_ambiguous and policy == :not_significant {
+      found.number.place > numeral.place and found.number.digits.value() % 10 != 0
+    } else {
+      found.number.place == numeral.place
+    }
+}
+
+// The value of some digits, in terms of those that come before its trailing zeros.
+proof fn zeros_multiply(digits: [u8], zeros: Int) {
+  require 0 <= zeros <= digits.size
+  require every at in digits.size - zeros..digits.size { digits[at] == '0' }
+  claim value_of_digits(digits, 10)
+    == value_of_digits(digits[..digits.size - zeros], 10) * big.power(10, zeros)
+
+  if zeros > 0 {
+    zeros_multiply(digits[..digits.size - 1], zeros - 1)
+    prove digits[..digits.size - 1][..digits.size - zeros] == digits[..digits.size - zeros]
+  }
+}
+
+fn Numeral.under(self, policy: ZeroPolicy) -> Written {
+  claim if succeeds { follows_policy(result, self, policy) }
+
+  dropped = placeholder_zeros(@digits, @has_point, policy)
+  kept = @digits[..@digits.size - dropped]
+  size = big.Nat.parse_decimal(kept) else fail Unreadable.too_long
+  proof zeros_multiply(@digits, dropped)
+  prove size.value() % 10 == kept[kept.size - 1] - '0'
+  prove value_of_digits(@digits, 10) % 10 == @digits[@digits.size - 1] - '0'
+  prove (value_of_digits(@digits, 10) == 0) == (size.value() == 0)
+  prove if size.value() != 0 { @digits.bytes.any(digit => digit != '0') } by {
+    if not @digits.bytes.any(digit => digit != '0') { zeros_multiply(@digits, @digits.size) }
+  }
+
+  number = Number {
+    digits: big.Integer.from_sign_and_magnitude(@is_negative, size),
+    place: @place + dropped,
+  }
+
+  if number.figures() > max_figures { fail Unreadable.too_long }
+  if number.first_place().abs() > max_place { fail Unreadable.out_of_range }
+
+  has_ambiguous_zeros = not @has_point and @digits.ends_with("0") and not number.is_zero()
+  Written { number, has_ambiguous_zeros, unit: @unit }
+}
+
+// Reads a number and the unit after it, if there is one.
+pub fn read(text: Str, policy: ZeroPolicy) -> Written {
+  claim if succeeds { follows_policy(result, numeral_in(text), policy) }
+
+  numeral_in(text).under(policy)
 }

@@ -60,3 +60,21 @@ test "a printed number reads back the same under either policy" (
 test "any text is read or refused" (start: u8, rest: Text, policy: ZeroPolicy) {
   _ = read("{start}{rest}", policy) catch _ { return }
 }
+
+type Zeros = Size where it <= 6
+
+// What the policy does with a numeral is proved. This adds finding the numeral in the text.
+test "a whole number's zeros follow the policy, however it's dressed" (
+  start: u16,
+  zeros: Zeros,
+  policy: ZeroPolicy,
+) {
+  digits = Int(start) * 10 + 7
+  whole = digits * 10.pow(zeros)
+  spelling = each("{whole}", whole.with_commas())
+  unit = each("", " g", "kg m^2")
+  counted = if policy == :significant { Number(whole) } else { Number(digits, zeros) }
+  expect number_in("{spelling}{unit}", policy) == counted
+  expect number_in("−{spelling} × 10³{unit}", policy) == counted.negated().shifted(3)
+  expect number_in("{spelling}.{unit}", policy) == Number(whole)
+}
