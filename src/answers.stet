@@ -12,7 +12,18 @@ pub data Answer { text: Text, entry: Entry }
 // `answers` has one for each of the problem's steps, in the problem's order.
 pub data Paper { student: Text, answers: List<Answer> }
 
+// Whether the entry is what the text comes to under this policy.
+spec fn Answer.is_read_under(self, zeros: ZeroPolicy) -> Bool {
+  match @entry {
+    :blank => @text.is_empty()
+    :unreadable(_) => written.read(@text, zeros) fails _
+    :number(found) => written.read(@text, zeros) returns read and read == found
+  }
+}
+
 pub fn Answer.read(cell: Str, zeros: ZeroPolicy) -> Answer {
+  claim result.is_read_under(zeros)
+
   text = unicode.trim(cell)
   if text.is_empty() { return Answer { text, entry: :blank } }
   found = written.read(text, zeros) catch reason {
@@ -50,6 +61,14 @@ fn step_columns(header: [Text], line: Int, problem: Problem) -> List<Size> {
 }
 
 pub fn parse(text: Str, problem: Problem) -> List<Paper> {
+  // Every step gets an answer, and it's read under the problem's policy.
+  claim if succeeds {
+    every paper in result {
+      paper.answers.size == problem.steps.size
+        and every answer in paper.answers { answer.is_read_under(problem.zeros) }
+    }
+  }
+
   var reader = csv.reader(text, ',')
   if not next_row(edit reader) { fail BadInput { line: none, message: "the file is empty" } }
   width = reader.row.size

@@ -82,19 +82,104 @@ fn Draft.add_step(edit self, line: Int, name: Str, text: Str) {
   @steps.push(DraftStep { line, name, unit: unit.trim(), formula: parsed })
 }
 
-fn Draft.add_line(edit self, line_number: Int, line: Str) {
-  if line.cut('=') is (head, some(value)) {
-    match head.words().list() {
-      ["measured", name] => return @add_given(name, value.trim(), is_exact: false)
-      ["exact", name] => return @add_given(name, value.trim(), is_exact: true)
-      ["step", name] => return @add_step(line_number, name, value.trim())
-      else => {}
+// A line of the file, cut into its pieces.
+type Line =
+  | blank
+  | setting(name: Text, choice: Text)
+  | measured(name: Text, value: Text)
+  | exact(name: Text, value: Text)
+  | step(name: Text, formula: Text)
+  | unknown
+
+fn line_in(text: Str) -> Line {
+  content = unicode.trim(text.cut('#').0)
+  if content.is_empty() { return :blank }
+  if content.cut('=') is (head, some(value)) {
+    return match head.words().list() {
+      ["measured", name] => :measured(name, value.trim())
+      ["exact", name] => :exact(name, value.trim())
+      ["step", name] => :step(name, value.trim())
+      else => :unknown
     }
-  } else if line.cut(':') is (setting, some(choice)) {
-    return @set(setting.trim(), choice.trim())
   }
 
-  fail BadLine { message: "expected `measured NAME =`, `exact NAME =`, `step NAME =` or a setting" }
+  (setting, some(choice)) = content.cut(':') else return :unknown
+  :setting(setting.trim(), choice.trim())
+}
+
+spec fn policy_stated_by(line: Line) -> ZeroPolicy? {
+  match line {
+    :setting("trailing zeros", "significant") => :significant
+    :setting("trailing zeros", "not significant") => :not_significant
+    else => none
+  }
+}
+
+// Whether `name` stands for the number that `text` comes to under the draft's policy.
+spec fn Draft.gives(self, name: Text, text: Text, is_exact: Bool) -> Bool {
+  @zeros is some(zeros)
+    and written.read(text, zeros) returns found
+    and @names.get(name) is some(:given(given))
+    and given.value == found.number
+    and given.doubt is none
+    and given.precision == if is_exact { :exact } else { :place(found.number.place) }
+}
+
+// Whether the draft has the policy or the value that a line states.
+spec fn Draft.obeys(self, line: Line) -> Bool {
+  match line {
+    :measured(name, text) => @gives(name, text, is_exact: false)
+    :exact(name, text) => @gives(name, text, is_exact: true)
+    else => policy_stated_by(line) is none or @zeros == policy_stated_by(line)
+  }
+}
+
+fn Draft.add_line(edit self, line_number: Int, line: Line) {
+  claim if succeeds { @obeys(line) }
+  claim if succeeds {
+    every other: Line {
+      if (old self).obeys(other) { @obeys(other) }
+    }
+  }
+
+  claim @zeros == old @zeros or @zeros == policy_stated_by(line)
+
+  match line {
+    :blank => {}
+    :setting(setting, choice) => @set(setting, choice)
+    :measured(name, text) => @add_given(name, text, is_exact: false)
+    :exact(name, text) => @add_given(name, text, is_exact: true)
+    :step(name, text) => @add_step(line_number, name, text)
+    :unknown => fail BadLine {
+      message: "expected `measured NAME =`, `exact NAME =`, `step NAME =` or a setting",
+    }
+  }
+}
+
+fn lines_in(text: Str) -> List<Line> { text.trim_prefix("\u{feff}").lines().map(line_in) }
+
+fn draft_of(lines: [Line]) -> Draft {
+  // Each measurement is read under the one policy that's stated, and each exact count is exact.
+  claim if succeeds {
+    every line in lines { result.obeys(line) }
+  }
+
+  claim if succeeds and result.zeros is not none {
+    any line in lines { policy_stated_by(line) == result.zeros }
+  }
+
+  var draft = Draft {}
+  for index, line in lines {
+    invariant every done in lines[..index] { draft.obeys(done) }
+    invariant draft.zeros is none
+      or any done in lines[..index] { policy_stated_by(done) == draft.zeros }
+
+    draft.add_line(index + 1, line) catch e {
+      fail BadInput { line: index + 1, message: e.message }
+    }
+  }
+
+  draft
 }
 
 fn with_keys(drafts: [DraftStep], ties: Ties) -> List<Step> {
@@ -112,15 +197,10 @@ fn with_keys(drafts: [DraftStep], ties: Ties) -> List<Step> {
 }
 
 pub fn parse(text: Str) -> Problem {
-  var draft = Draft {}
-  for index, line in text.trim_prefix("\u{feff}").lines() {
-    content = unicode.trim(line.cut('#').0)
-    if content.is_empty() { continue }
-    draft.add_line(index + 1, content) catch e {
-      fail BadInput { line: index + 1, message: e.message }
-    }
-  }
+  // The answers will be read under the same policy as the measurements were.
+  claim if succeeds { draft_of(lines_in(text)).zeros == result.zeros }
 
+  draft = draft_of(lines_in(text))
   zeros = draft.zeros else fail BadInput { line: none, message: missing_policy }
   if draft.steps.is_empty() {
     fail BadInput { line: none, message: "the problem has no steps" }
