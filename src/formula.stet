@@ -35,11 +35,26 @@ pub fn is_name(text: Str) -> Bool {
 
 pub fn is_built_in(name: Str) -> Bool { name == "pi" or name == "sqrt" }
 
+spec fn is_exact_or_named(given: Quantity, names: Map<Text, Meaning>) -> Bool {
+  given.precision == :exact or any _, meaning in names { meaning == :given(given) }
+}
+
+// Whether every measurement in the formula is one of those that have a name. So its numbers are
+// exact, and so is pi.
+spec fn Formula.measures_only(self, names: Map<Text, Meaning>) -> Bool {
+  every part in @parts {
+    if part.term is :given(given) { is_exact_or_named(given, names) }
+  }
+}
+
 // Each `read_` method consumes a piece of the formula, and returns the position of its part.
 type Parser { input: scan.Scanner, names: read Map<Text, Meaning>, formula: Formula }
+  claim @formula.measures_only(@names)
 
 // Adds the part that runs from `start` to where the parser is.
 fn Parser.add(edit self, start: Size, take term: Term) -> Size {
+  proved require if term is :given(given) { is_exact_or_named(given, @names) }
+
   @formula.parts.push(Part { term, start, end: @input.offset() })
   @formula.parts.size - 1
 }
@@ -149,6 +164,8 @@ fn Parser.read_name(edit self) -> Size {
 }
 
 pub fn parse(text: Str, names: Map<Text, Meaning>) -> Formula {
+  claim if succeeds { result.measures_only(names) }
+
   var parser = Parser { input: scan.new(text), names, formula: Formula { text } }
   _ = parser.read_sum() catch TooDeep(_) { fail BadFormula { message: "it's nested too deeply" } }
   if parser.input.skip_to_token() is not none { fail parser.expected("an operator") }
@@ -160,6 +177,17 @@ pub fn Formula.text_of(self, part: Size) -> Str {
 }
 
 pub fn Formula.is_operand(self, part: Size) -> Bool { @parts[part].term is :given(_) | :input(_) }
+
+// Works out one part, given the values of those before it.
+fn Term.value(self, values: [Quantity], results: [Quantity], ties: Ties) -> Quantity {
+  match self {
+    :given(given) => given
+    :input(input) => results[input]
+    :negation(operand) => values[operand].negated()
+    :operation(operation, left, right) =>
+      quantity.combine(operation, values[left], values[right], ties)
+  }
+}
 
 // Works out each part, given a result for each of the `inputs`. The last value is the formula's.
 // `pass_on` gets each part's position and value, and returns what the later parts go on from.
@@ -173,20 +201,68 @@ pub fn Formula.trace(
 
   var values = List<Quantity>()
   for position, part in @parts {
-    value = match part.term {
-      :given(given) => given
-      :input(input) => results[input]
-      :negation(operand) => values[operand].negated()
-      :operation(operation, left, right) =>
-        quantity.combine(operation, values[left], values[right], ties)
+    values.push(pass_on(position, part.term.value(values, results, ties)))
+  }
+
+  values
+}
+
+// Whether an exact operand left a part with the place or the figures of its other operand.
+spec fn is_unlimited_by_exact(term: Term, value: Quantity, values: [Quantity], ties: Ties) -> Bool {
+  match term {
+    :given(_) | :input(_) => true
+    :negation(operand) => operand < values.size and value.precision == values[operand].precision
+    :operation(operation, left, right) => left < values.size
+      and right < values.size
+      and (values[right].precision != :exact
+        or quantity.keeps_precision(operation, value, values[left], values[right], ties))
+      and (values[left].precision != :exact
+        or quantity.keeps_precision(operation, value, values[right], values[left], ties))
+  }
+}
+
+// Whether the problem gives this formula no measurement.
+spec fn Formula.has_only_exact_values(self) -> Bool {
+  every part in @parts {
+    if part.term is :given(given) { given.precision == :exact }
+  }
+}
+
+// The value of each part, with nothing rounded.
+pub fn Formula.values(self, results: [Quantity], ties: Ties) -> List<Quantity> {
+  require results.size == @inputs.size
+
+  // Exact values never limit precision, wherever they are in the formula.
+  claim if succeeds {
+    result.size == @parts.size
+      and every at, value in result { is_unlimited_by_exact(@parts[at].term, value, result, ties) }
+  }
+
+  claim if succeeds
+      and @has_only_exact_values()
+      and results.all(input => input.precision == :exact) {
+    every value in result { value.precision == :exact }
+  }
+
+  var values = List<Quantity>()
+  for position, part in @parts {
+    invariant values.size == position
+    invariant every at, value in values {
+      is_unlimited_by_exact(@parts[at].term, value, values, ties)
     }
 
-    values.push(pass_on(position, value))
+    invariant if @has_only_exact_values() and results.all(input => input.precision == :exact) {
+      every value in values { value.precision == :exact }
+    }
+
+    values.push(part.term.value(values, results, ties))
   }
 
   values
 }
 
 pub fn Formula.evaluate(self, results: [Quantity], ties: Ties) -> Quantity {
-  @trace(results, ties, (_, value) => value).last() else panic("a formula has at least one part")
+  claim if succeeds { @values(results, ties).last() == result }
+
+  @values(results, ties).last() else panic("a formula has at least one part")
 }

@@ -182,9 +182,25 @@ fn draft_of(lines: [Line]) -> Draft {
   draft
 }
 
+spec fn has_key(step: Step, earlier: [Step], ties: Ties) -> Bool {
+  step.formula.inputs.all(input => input < earlier.size)
+    and step.formula.evaluate(
+      step.formula.inputs.map(input => earlier[input].key),
+      ties,
+    ) returns key
+    and key == step.key
+}
+
 fn with_keys(drafts: [DraftStep], ties: Ties) -> List<Step> {
+  // The key goes on from its own unrounded results.
+  claim if succeeds {
+    every at in 0..result.size { has_key(result[at], result[..at], ties) }
+  }
+
   var steps = List<Step>()
   for draft in drafts {
+    invariant every at in 0..steps.size { has_key(steps[at], steps[..at], ties) }
+
     inputs = draft.formula.inputs.map(input => steps[input].key)
     key = draft.formula.evaluate(inputs, ties) catch reason {
       fail BadInput { line: draft.line, message: "`{draft.name}` can't be worked out: {reason}" }

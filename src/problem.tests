@@ -65,3 +65,12 @@ test "a tie that goes to zero has no figures, wherever the rule for ties is stat
   expect keys(policy + each("ties: even\n{steps}", "{steps}ties: even")) == ["0.0", "1"]
   expect parse(policy + steps + "step e = 1 / c\nties: even") fails BadInput { line: 6, .. }
 }
+
+test "it makes no difference how an exact count or a number in a formula is spelled" {
+  (count, number) = (each("20", "20.", "2e1", "20.000"), each("300", "3e2", "300.0"))
+  steps =
+    "step b = n * a^2 / {number} + n\nstep c = sqrt(b - n) * {number}\nstep d = n / {number}^-1"
+  stated = each("significant", "not significant")
+  expect keys("trailing zeros: {stated}\nmeasured a = 1.2345\nexact n = {count}\n{steps}")
+    == ["20.10160", "95.624", "6e3"]
+}

@@ -125,7 +125,8 @@ pub fn Quantity.pinned_at(self, take value: Number) -> Quantity {
   Quantity { value, precision: @precision }
 }
 
-spec fn keeps_precision(
+// Whether `combined` has the place or the figures of `measured`, as the operation calls for.
+pub spec fn keeps_precision(
   operation: Operation,
   combined: Quantity,
   measured: Quantity,

@@ -107,9 +107,7 @@ fn work_out(formula: Formula, inputs: [Working], shortcut: Shortcut, ties: Ties)
 
 // The workings in which something is rounded partway through the formula.
 fn with_shortcuts(formula: Formula, inputs: [Working], ties: Ties) -> List<Working> {
-  values = formula.trace(inputs.map(input => input.result), ties, (_, value) => value) catch _ {
-    return []
-  }
+  values = formula.values(inputs.map(input => input.result), ties) catch _ { return [] }
 
   shortcuts.likely(formula, values, ties).filter_map(shortcut => {
     work_out(formula, inputs, shortcut, ties) catch _ { return none }
