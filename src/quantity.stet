@@ -93,11 +93,7 @@ fn figureless_precision(
   right: Quantity,
   ties: Ties,
 ) -> Precision {
-  is_divisor_unknown = operation == :divide and right.figures(ties) == 0
-  if is_divisor_unknown or (operation == :power and right.value.is_negative()) {
-    fail Undefined.division_by_zero
-  }
-
+  if operation == :power and right.value.is_negative() { fail Undefined.division_by_zero }
   :place(calculator.apply(operation, left.upper_size(ties), right.upper_size(ties)).first_place())
 }
 
@@ -106,10 +102,12 @@ fn Quantity.is_exactly_zero(self) -> Bool { @precision == :exact and @value.is_z
 fn precision_of(operation: Operation, left: Quantity, right: Quantity, ties: Ties) -> Precision {
   if operation is :add | :subtract { return sum_precision(left, right) }
   if operation == :power and right.precision != :exact { fail Undefined.measured_exponent }
+  right_figures = right.figures(ties)
+  if operation == :divide and right_figures == 0 { fail Undefined.division_by_zero }
   if left.is_exactly_zero() or right.is_exactly_zero() { return :exact }
 
   // An exponent is exact, so by this rule a power has the figures of its base.
-  match (left.figures(ties), right.figures(ties)) {
+  match (left.figures(ties), right_figures) {
     (some(0), _) | (_, some(0)) => figureless_precision(operation, left, right, ties)
     (some(first), some(second)) => :figures(min(first, second))
     (some(only), none) | (none, some(only)) => :figures(only)
@@ -168,6 +166,9 @@ pub fn combine(operation: Operation, left: Quantity, right: Quantity, ties: Ties
       and second > 0 {
     result.precision is :figures(figures) and figures == min(first, second)
   }
+
+  // Nothing can be divided by a value that rounds to zero.
+  claim if operation == :divide and right.figures(ties) == 0 { fails }
 
   precision = precision_of(operation, left, right, ties)
   value = calculator.apply(operation, left.value, right.value)

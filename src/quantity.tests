@@ -54,7 +54,7 @@ test "a measured zero is known to a place" {
   expect reported("0.0", :power, "2 exactly") == "0.00"
 
   nearly_zero = combined(:subtract, given("1.02"), given("1.0"))
-  expect combined(:divide, given("1.0"), nearly_zero) fails :division_by_zero
+  expect combined(:divide, given(each("1.0", "0 exactly")), nearly_zero) fails :division_by_zero
   expect combined(:power, nearly_zero, given("-1 exactly")) fails :division_by_zero
 }
 
