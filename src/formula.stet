@@ -2,14 +2,14 @@
 import scan
 import ./calculator { Operation }
 import ./number { Number, Ties }
-import ./quantity { Precision, Quantity }
+import ./quantity { Certain, Precision, Quantity }
 import ./written
 
 // What a name in a formula stands for: a value that the problem gives, or an earlier step.
-pub type Meaning = given(Quantity) | step(Size)
+pub type Meaning = given(Certain) | step(Size)
 
 type Term =
-  | given(Quantity)
+  | given(Certain)
   | input(Size)     // a position in the formula's `inputs`
   | negation(Size)  // this and the next hold positions of earlier parts
   | operation(Operation, Size, Size)
@@ -244,9 +244,17 @@ pub fn Formula.values(self, results: [Quantity], ties: Ties) -> List<Quantity> {
     every value in result { value.precision == :exact }
   }
 
+  claim if succeeds and results.all(input => input.doubt is none) {
+    result.all(value => value.doubt is none)
+  }
+
   var values = List<Quantity>()
   for position, part in @parts {
     invariant values.size == position
+    invariant if results.all(input => input.doubt is none) {
+      values.all(value => value.doubt is none)
+    }
+
     invariant every at, value in values {
       is_unlimited_by_exact(@parts[at].term, value, values, ties)
     }
@@ -263,6 +271,7 @@ pub fn Formula.values(self, results: [Quantity], ties: Ties) -> List<Quantity> {
 
 pub fn Formula.evaluate(self, results: [Quantity], ties: Ties) -> Quantity {
   claim if succeeds { @values(results, ties).last() == result }
+  claim if succeeds and results.all(input => input.doubt is none) { result.doubt is none }
 
   @values(results, ties).last() else panic("a formula has at least one part")
 }

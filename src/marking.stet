@@ -1,6 +1,7 @@
 // Marks a student's paper, a step at a time, judging each step from their own earlier results.
 import ./answers { Entry, Paper }
 import ./carrying { Trial }
+import ./fairness
 import ./marks { Judgement, Outcome, marks_per_step }
 import ./number { Ties }
 import ./problem { Problem, Step }
@@ -17,16 +18,32 @@ pub fn MarkedPaper.total(self) -> Int { @steps.sum(step => step.outcome.marks())
 
 // What's known of a student's work so far.
 type Marker {
+  steps: [Step],
   ties: Ties,
+  outcomes: List<Outcome> = [],
   results: List<Forms> = [],  // one for each step that's been marked
   // mistakes that have cost their mark, and are free from now on
   excused: Set<Substitution> = Set(),
+}
+  claim @outcomes.size <= @steps.size
+    and every at, outcome in @outcomes { is_paid_for(@steps[at], outcome, @excused) }
+
+// Whether all the mistakes that went into a step's answer are excused, along with its own.
+spec fn is_paid_for(step: Step, outcome: Outcome, excused: Set<Substitution>) -> Bool {
+  :judged(judgement, _) = outcome else return true
+  (every mistake in judgement.carried { excused.has(mistake) })
+    and (every rounding in judgement.early { excused.has(rounding) })
+    and (judgement.marks() == marks_per_step
+      or excused.has(Substitution.written(step.name, judgement.answer.number)))
 }
 
 fn Marker.judge(self, answer: Written, working: Working) -> Judgement {
   // What has cost a mark once is never charged as early rounding.
   claim every rounding in result.early { not @excused.has(rounding) }
-  claim if working.is_excused(@excused) { result.early.is_empty() }
+  claim every mistake in result.carried { @excused.has(mistake) }
+  claim working.is_excused(@excused) == result.early.is_empty()
+  claim result.answer == answer
+    and result.verdict == verdict.judge(answer.number, result.expected, @ties)
   claim if working.result.doubt is none {
     result.verdict == verdict.judge(answer.number, working.result, @ties)
   }
@@ -58,6 +75,10 @@ fn Marker.try_all(self, answer: Written, take workings: List<Working>) -> Trial 
   claim result.judgement.early.is_empty() or result.judgement.has_right_value()
   claim every rounding in result.judgement.early { not @excused.has(rounding) }
 
+  // The judgement that stands is one of those that were made.
+  claim result.judgements.has(result.judgement)
+  claim any working in old workings { result.judgement == @judge(answer, working) }
+
   judgements = workings
     .map(working => @judge(answer, working))
     .filter(judgement => judgement.early.is_empty() or judgement.has_right_value())
@@ -68,6 +89,10 @@ fn Marker.try_all(self, answer: Written, take workings: List<Working>) -> Trial 
 // Makes sure that what cost a mark in this step can't cost another.
 fn Marker.excuse(edit self, step: Step, trial: Trial) {
   claim @excused.has_all(old @excused) and @ties == old @ties
+  claim if trial.judgements.has(trial.judgement) {
+    every rounding in trial.judgement.early { @excused.has(rounding) }
+  }
+
   claim if trial.judgement.marks() < marks_per_step {
     @excused.has(Substitution.written(step.name, trial.judgement.answer.number))
   }
@@ -85,7 +110,43 @@ fn Marker.excuse(edit self, step: Step, trial: Trial) {
   }
 }
 
+// Whether no number on the paper has been faulted yet.
+fn Marker.is_spotless(self) -> Bool {
+  claim result == not @outcomes.any(fairness.is_mistake)
+
+  @outcomes.all(
+    outcome => outcome is :blank | :unreadable(_)
+      or (outcome is :judged(judgement, _) and judgement.marks() == marks_per_step)
+  )
+}
+
+// Lists the ways in which the student may have worked a step, with the likeliest first.
+fn Marker.workings(self, step: Step, inputs: [Forms]) -> List<Working> {
+  claim result.has(Working { result: step.key })
+  claim if @is_spotless() {
+    every working in result {
+      if working.is_excused(@excused) { working.result == step.key }
+    }
+  }
+
+  key: List<Working> = [Working { result: step.key }]
+  found = working.candidates(step.formula, inputs, @excused, @ties)
+
+  // Until a mistake has been made, a working that costs nothing can only be the key's.
+  if @is_spotless() {
+    key + found.filter(working => not working.is_excused(@excused))
+  } else {
+    found + key
+  }
+}
+
 fn Marker.mark(edit self, step: Step, entry: Entry) -> Outcome {
+  claim @outcomes == old @outcomes and @steps == old @steps and @ties == old @ties
+  claim is_paid_for(step, result, @excused)
+  claim fairness.judges_what_is_written(entry, result, @ties)
+  claim fairness.follows_key(step, @outcomes, entry, result, @ties)
+  claim fairness.charges_once(@steps, @outcomes, result)
+
   // An answer that's right by the key gets full marks, whatever was written before it.
   claim if entry is :number(found) and is_right_by(found, step.key, old @ties) {
     result.marks() == marks_per_step
@@ -100,9 +161,7 @@ fn Marker.mark(edit self, step: Step, entry: Entry) -> Outcome {
   }
 
   inputs = step.formula.inputs.map(input => @results[input])
-
-  workings =
-    working.candidates(step.formula, inputs, @excused, @ties) + [Working { result: step.key }]
+  workings = @workings(step, inputs)
   likeliest = workings.first_where(working => working.is_excused(@excused))
     else panic("the key needs no excuse")
 
@@ -111,26 +170,62 @@ fn Marker.mark(edit self, step: Step, entry: Entry) -> Outcome {
     return if entry is :unreadable(reason) { :unreadable(reason) } else { :blank }
   }
 
-  spec key = workings[workings.size - 1]
-  prove key.result == step.key and key.is_excused(@excused)
+  prove Working { result: step.key }.is_excused(@excused)
   trial = @try_all(answer, workings)
   @excuse(step, trial)
   @results.push(carrying.forms_after(step.name, trial, @excused))
-  if trial.judgement.has_right_value() or working.is_workable(step.formula, inputs, @ties) {
+  if trial.judgement.has_right_value()
+      or @is_spotless()
+      or working.is_workable(step.formula, inputs, @ties) {
     :judged(trial.judgement, likeliest.result)
   } else {
     :unworkable
   }
 }
 
+fn Marker.mark_next(edit self, entry: Entry) {
+  require @outcomes.size < @steps.size
+  claim @steps == old @steps and @ties == old @ties
+  claim @outcomes.size == (old @outcomes).size + 1
+    and @outcomes[..@outcomes.size - 1] == old @outcomes
+  claim fairness.is_fair(@steps, old @outcomes, entry, @outcomes[@outcomes.size - 1], @ties)
+
+  steps = @steps
+  outcome = @mark(steps[@outcomes.size], entry)
+  @outcomes.push(outcome)
+}
+
 pub fn mark(problem: Problem, paper: Paper) -> MarkedPaper {
   require paper.answers.size == problem.steps.size
-
-  var marker = Marker { ties: problem.ties }, steps = List<MarkedStep>()
-  for index, answer in paper.answers {
-    outcome = marker.mark(problem.steps[index], answer.entry)
-    steps.push(MarkedStep { answer: answer.text, outcome })
+  claim result.student == paper.student and result.steps.size == problem.steps.size
+  claim every at, answer in paper.answers {
+    outcomes = result.steps.map(step => step.outcome)
+    fairness.is_fair(problem.steps, outcomes[..at], answer.entry, outcomes[at], problem.ties)
   }
 
+  var marker = Marker { steps: problem.steps, ties: problem.ties }
+  for index, answer in paper.answers {
+    invariant marker.outcomes.size == index
+      and marker.steps == problem.steps
+      and marker.ties == problem.ties
+    invariant every at in 0..index {
+      fairness.is_fair(
+        problem.steps,
+        marker.outcomes[..at],
+        paper.answers[at].entry,
+        marker.outcomes[at],
+        problem.ties,
+      )
+    }
+
+    marker.mark_next(answer.entry)
+  }
+
+  steps = List.filled_by(paper.answers.size, at => MarkedStep {
+    answer: paper.answers[at].text,
+    outcome: marker.outcomes[at],
+  })
+
+  prove steps.map(step => step.outcome) == marker.outcomes
   MarkedPaper { student: paper.student, steps }
 }

@@ -2,14 +2,14 @@
 import unicode
 import ./formula { Formula, Meaning }
 import ./number { Ties }
-import ./quantity { Quantity }
+import ./quantity { Certain, Quantity }
 import ./written { ZeroPolicy }
 
 pub data Step {
   name: Text,
   unit: Text,
   formula: Formula,
-  key: Quantity,  // the result when no mistake is made
+  key: Certain,  // the result when no mistake is made
 }
 
 pub data Problem { zeros: ZeroPolicy, ties: Ties, steps: List<Step> }

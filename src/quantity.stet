@@ -19,6 +19,9 @@ pub data Quantity {
   doubt: Span? = none,  // what else the value may be, if it's built on a student's unseen digits
 }
 
+// A quantity that rests on no unseen digits.
+pub type Certain = Quantity where it.doubt is none
+
 pub fn Quantity.exact(take value: Number) -> Quantity { Quantity { value, precision: :exact } }
 
 pub fn Quantity.measured(take value: Number) -> Quantity {

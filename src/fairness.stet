@@ -1,0 +1,70 @@
+// What a fairly marked step is. marking.stet proves this of every step of every paper, and none of
+// it runs. `earlier` has the outcomes of the steps before the one in question.
+import ./answers { Entry }
+import ./marks { Outcome, marks_per_step }
+import ./number { Number, Ties }
+import ./problem { Step }
+import ./quantity { Quantity }
+import ./verdict { Verdict }
+import ./working { Substitution }
+
+// Whether a number gets both marks against this result. verdict.stet proves what that takes.
+pub spec fn passes(number: Number, result: Quantity, ties: Ties) -> Bool {
+  verdict.judge(number, result, ties) == Verdict {}
+}
+
+// Whether a step's number was faulted. A blank isn't a mistake that could be carried.
+pub spec fn is_mistake(outcome: Outcome) -> Bool {
+  outcome is :unworkable
+    or (outcome is :judged(judgement, _) and judgement.marks() < marks_per_step)
+}
+
+// The student's own number is judged, against the result that their comment quotes.
+pub spec fn judges_what_is_written(entry: Entry, outcome: Outcome, ties: Ties) -> Bool {
+  :number(answer) = entry else return outcome is :blank | :unreadable(_)
+  :judged(judgement, _) = outcome else return outcome is :unworkable
+  judgement.answer == answer
+    and judgement.verdict == verdict.judge(answer.number, judgement.expected, ties)
+    and (judgement.early.is_empty() or judgement.verdict.slip is none)
+}
+
+// A right answer gets full marks, whatever came before it. Up to the first mistake, no other does.
+pub spec fn follows_key(
+  step: Step,
+  earlier: [Outcome],
+  entry: Entry,
+  outcome: Outcome,
+  ties: Ties,
+) -> Bool {
+  :number(answer) = entry else return true
+  if passes(answer.number, step.key, ties) {
+    outcome is :judged(judgement, _) and judgement.marks() == marks_per_step
+  } else {
+    earlier.any(is_mistake)
+      or (outcome is :judged(judgement, _) and judgement.marks() < marks_per_step)
+  }
+}
+
+// A number that has cost a mark is never charged again as early rounding, and nor is a rounding.
+pub spec fn charges_once(steps: [Step], earlier: [Outcome], outcome: Outcome) -> Bool {
+  :judged(judgement, _) = outcome else return true
+  every at in 0..min(earlier.size, steps.size) {
+    if earlier[at] is :judged(past, _) and past.marks() < marks_per_step {
+      not judgement.early.has(Substitution.written(steps[at].name, past.answer.number))
+        and every rounding in past.early { not judgement.early.has(rounding) }
+    }
+  }
+}
+
+pub spec fn is_fair(
+  steps: [Step],
+  earlier: [Outcome],
+  entry: Entry,
+  outcome: Outcome,
+  ties: Ties,
+) -> Bool {
+  earlier.size < steps.size
+    and judges_what_is_written(entry, outcome, ties)
+    and follows_key(steps[earlier.size], earlier, entry, outcome, ties)
+    and charges_once(steps, earlier, outcome)
+}
