@@ -56,6 +56,67 @@ pub spec fn charges_once(steps: [Step], earlier: [Outcome], outcome: Outcome) ->
   }
 }
 
+// A number as it stands on the paper. A count stays exact, even if it's wrong.
+spec fn as_written(step: Step, number: Number) -> Quantity {
+  if step.key.precision == :exact { Quantity.exact(number) } else { Quantity.measured(number) }
+}
+
+// What a student goes on from after the step at `at`: an answer that lost a mark as they wrote it,
+// and a right one before it was rounded, unless they retype every answer. It's none if that step
+// has no number that was judged.
+pub spec fn own_value(steps: [Step], earlier: [Outcome], at: Int, retypes: Bool) -> Quantity? {
+  step = try steps.get(at)
+  some(:judged(judgement, _)) = earlier.get(at) else return none
+  if retypes or judgement.marks() < marks_per_step {
+    return as_written(step, judgement.answer.number)
+  }
+
+  Quantity { ..judgement.expected, doubt: none }
+}
+
+// The next step's result on the student's own values, or none if they don't give one.
+pub spec fn own_result(steps: [Step], earlier: [Outcome], retypes: Bool, ties: Ties) -> Quantity? {
+  formula = (try steps.get(earlier.size)).formula
+  inputs = formula.inputs.filter_map(at => own_value(steps, earlier, at, retypes))
+  if inputs.size == formula.inputs.size and formula.evaluate(inputs, ties) returns own {
+    own
+  } else {
+    none
+  }
+}
+
+// After a mistake, an answer that's right by the student's own values gets full marks.
+pub spec fn follows_own_values(
+  steps: [Step],
+  earlier: [Outcome],
+  entry: Entry,
+  outcome: Outcome,
+  ties: Ties,
+) -> Bool {
+  :number(answer) = entry else return true
+  own = own_result(steps, earlier, retypes: false, ties) else return true
+  if earlier.any(is_mistake) and passes(answer.number, own, ties) {
+    outcome is :judged(judgement, _) and judgement.marks() == marks_per_step
+  }
+}
+
+// An answer that follows from earlier ones, as they stand on the paper, may have been rounded too
+// soon. But it's never called a wrong value.
+pub spec fn spares_retyping(
+  steps: [Step],
+  earlier: [Outcome],
+  entry: Entry,
+  outcome: Outcome,
+  ties: Ties,
+) -> Bool {
+  :number(answer) = entry else return true
+  own = own_result(steps, earlier, retypes: true, ties) else return true
+  if steps[earlier.size].formula.inputs.size > 0
+      and verdict.judge(answer.number, own, ties).slip is none {
+    outcome is :judged(judgement, _) and judgement.verdict.slip is none
+  }
+}
+
 pub spec fn is_fair(
   steps: [Step],
   earlier: [Outcome],
@@ -67,4 +128,6 @@ pub spec fn is_fair(
     and judges_what_is_written(entry, outcome, ties)
     and follows_key(steps[earlier.size], earlier, entry, outcome, ties)
     and charges_once(steps, earlier, outcome)
+    and follows_own_values(steps, earlier, entry, outcome, ties)
+    and spares_retyping(steps, earlier, entry, outcome, ties)
 }

@@ -71,6 +71,14 @@ fn Marker.try_all(self, answer: Written, take workings: List<Working>) -> Trial 
     }
   }
 
+  // One that has the value of any working isn't called wrong.
+  claim every working in old workings {
+    if working.result.doubt is none
+        and verdict.judge(answer.number, working.result, @ties).slip is none {
+      result.judgement.has_right_value()
+    }
+  }
+
   // Early rounding is only put forward if it gives the student's value.
   claim result.judgement.early.is_empty() or result.judgement.has_right_value()
   claim every rounding in result.judgement.early { not @excused.has(rounding) }
@@ -89,6 +97,7 @@ fn Marker.try_all(self, answer: Written, take workings: List<Working>) -> Trial 
 // Makes sure that what cost a mark in this step can't cost another.
 fn Marker.excuse(edit self, step: Step, trial: Trial) {
   claim @excused.has_all(old @excused) and @ties == old @ties
+  claim if trial.judgement.marks() == marks_per_step { identical(@excused, old @excused) }
   claim if trial.judgements.has(trial.judgement) {
     every rounding in trial.judgement.early { @excused.has(rounding) }
   }
@@ -120,9 +129,80 @@ fn Marker.is_spotless(self) -> Bool {
   )
 }
 
+// The plainest reading of an earlier step. A right answer goes on unrounded, unless the student
+// retypes it, and any other goes on as it was written.
+fn Marker.own_form(self, at: Size, retypes: Bool) -> Working? {
+  claim result?.result == fairness.own_value(@steps, @outcomes, at, retypes)
+  claim if result is some(form) {
+    form.result.doubt is none
+      and if retypes { form.substitutions.size > 0 } else { form.is_excused(@excused) }
+  }
+
+  some(:judged(judgement, _)) = @outcomes.get(at) else return none
+  if judgement.marks() == marks_per_step and not retypes {
+    return Working {
+      result: judgement.expected.pinned_at(judgement.expected.value),
+      substitutions: judgement.carried,
+    }
+  }
+
+  (step, number) = (@steps[at], judgement.answer.number)
+  Working {
+    result: if step.key.precision == :exact {
+      Quantity.exact(number)
+    } else {
+      Quantity.measured(number)
+    },
+    substitutions: judgement.carried + judgement.early + [Substitution.written(step.name, number)],
+  }
+}
+
+// The working from the plainest reading of each input. The search for others is bounded, so these
+// are tried apart from it.
+fn Marker.own_working(self, step: Step, retypes: Bool) -> Working? {
+  proved require @steps.get(@outcomes.size) == step
+  claim if fairness.own_result(@steps, @outcomes, retypes, @ties) is some(own) {
+    result?.result == own
+  }
+
+  claim if result is some(own) { own.result.doubt is none }
+  claim if result is some(own) and not retypes { own.is_excused(@excused) }
+  claim if result is some(own) and retypes and step.formula.inputs.size > 0 {
+    own.substitutions.size > 0
+  }
+
+  inputs = step.formula.inputs.filter_map(at => @own_form(at, retypes))
+  if inputs.size != step.formula.inputs.size { return none }
+  prove inputs.map(input => input.result)
+    == step.formula.inputs.filter_map(at => fairness.own_value(@steps, @outcomes, at, retypes))
+  working.worked_straight(step.formula, inputs, @ties)
+}
+
+spec fn Marker.excuses_only_mistakes(self) -> Bool {
+  @outcomes.any(fairness.is_mistake) or @excused.is_empty()
+}
+
+spec fn Marker.is_ready_for(self, step: Step) -> Bool {
+  @steps.get(@outcomes.size) == step and @excuses_only_mistakes()
+}
+
 // Lists the ways in which the student may have worked a step, with the likeliest first.
 fn Marker.workings(self, step: Step, inputs: [Forms]) -> List<Working> {
+  proved require @is_ready_for(step)
   claim result.has(Working { result: step.key })
+
+  // The workings from the student's own values are among them.
+  claim if not @is_spotless()
+      and fairness.own_result(@steps, @outcomes, false, @ties) is some(own) {
+    own.doubt is none
+      and any working in result { working.result == own and working.is_excused(@excused) }
+  }
+
+  claim if step.formula.inputs.size > 0
+      and fairness.own_result(@steps, @outcomes, true, @ties) is some(own) {
+    own.doubt is none and any working in result { working.result == own }
+  }
+
   claim if @is_spotless() {
     every working in result {
       if working.is_excused(@excused) { working.result == step.key }
@@ -130,7 +210,19 @@ fn Marker.workings(self, step: Step, inputs: [Forms]) -> List<Working> {
   }
 
   key: List<Working> = [Working { result: step.key }]
-  found = working.candidates(step.formula, inputs, @excused, @ties)
+  var found = working.candidates(step.formula, inputs, @excused, @ties)
+  if @own_working(step, retypes: false) is some(own) { found.push(own) }
+  if @own_working(step, retypes: true) is some(retyped) { found.push(retyped) }
+
+  spec retyping = @own_working(step, retypes: true)
+  prove if retyping is some(form) { found.has(form) }
+  prove if retyping is some(form) and @is_spotless() and step.formula.inputs.size > 0 {
+    not @excused.has(form.substitutions[0]) and not form.is_excused(@excused)
+  }
+
+  prove if retyping is some(form) and not form.is_excused(@excused) {
+    found.filter(working => not working.is_excused(@excused)).has(form)
+  }
 
   // Until a mistake has been made, a working that costs nothing can only be the key's.
   if @is_spotless() {
@@ -141,11 +233,15 @@ fn Marker.workings(self, step: Step, inputs: [Forms]) -> List<Working> {
 }
 
 fn Marker.mark(edit self, step: Step, entry: Entry) -> Outcome {
+  proved require @is_ready_for(step)
+  claim if not fairness.is_mistake(result) { identical(@excused, old @excused) }
   claim @outcomes == old @outcomes and @steps == old @steps and @ties == old @ties
   claim is_paid_for(step, result, @excused)
   claim fairness.judges_what_is_written(entry, result, @ties)
   claim fairness.follows_key(step, @outcomes, entry, result, @ties)
   claim fairness.charges_once(@steps, @outcomes, result)
+  claim fairness.follows_own_values(@steps, @outcomes, entry, result, @ties)
+  claim fairness.spares_retyping(@steps, @outcomes, entry, result, @ties)
 
   // An answer that's right by the key gets full marks, whatever was written before it.
   claim if entry is :number(found) and is_right_by(found, step.key, old @ties) {
@@ -185,6 +281,8 @@ fn Marker.mark(edit self, step: Step, entry: Entry) -> Outcome {
 
 fn Marker.mark_next(edit self, entry: Entry) {
   require @outcomes.size < @steps.size
+  proved require @excuses_only_mistakes()
+  claim @excuses_only_mistakes()
   claim @steps == old @steps and @ties == old @ties
   claim @outcomes.size == (old @outcomes).size + 1
     and @outcomes[..@outcomes.size - 1] == old @outcomes
@@ -208,6 +306,7 @@ pub fn mark(problem: Problem, paper: Paper) -> MarkedPaper {
     invariant marker.outcomes.size == index
       and marker.steps == problem.steps
       and marker.ties == problem.ties
+    invariant marker.excuses_only_mistakes()
     invariant every at in 0..index {
       fairness.is_fair(
         problem.steps,

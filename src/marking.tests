@@ -309,3 +309,13 @@ test "a rounding inside a formula is still found several steps later, and costs 
     + "step y = n + w\nstep z = x - 1e-3 - a"
   expect scores(givens + steps, "1200;6.7e7;8200;8200;8900;7300") == [2, 2, 2, 2, 1, 2]
 }
+
+test "a step is judged from the student's own values, however many inputs it mixes" {
+  // Eight answers are right, and go on unrounded. Eight lack two figures, and go on as written.
+  right = List.filled_by(8, n => "step r{n} = d / 3\n").join("")
+  short = List.filled_by(8, n => "step s{n} = d / 6.05\n").join("")
+  total = List.filled_by(8, n => "r{n} * 1000 + s{n} * 100").join(" + ")
+  lines = "measured d = 3.43\n{right}{short}step total = {total}"
+  before = "1.14;".repeat(8) + "0.6;".repeat(8)
+  expect scores(lines, "{before}9.63e3").last() == 2
+}

@@ -60,6 +60,7 @@ pub fn kindest(judgements: [Judgement]) -> Judgement {
   require judgements.size > 0
   claim judgements.has(result)
   claim every judgement in judgements { judgement.marks() <= result.marks() }
+  claim if judgements.any(judgement => judgement.has_right_value()) { result.has_right_value() }
 
   most = judgements.map(judgement => judgement.marks()).max() else panic("the list isn't empty")
   judgements.filter(judgement => judgement.marks() == most).min_by(judgement => judgement.rank())

@@ -16,7 +16,7 @@ type Target = own | result(Precision)
 data Rounding { target: Target, guard_digits: Size }
 
 // Parts are named by their positions in the formula.
-pub type Shortcut = no_rounding | round(parts: Set<Size>, Rounding)
+pub type Shortcut { parts: Set<Size>, rounding: Rounding }
 
 fn Rounding.precision_for(self, value: Quantity) -> Precision {
   precision = if @target is :result(wanted) { wanted } else { value.precision }
@@ -47,11 +47,7 @@ fn Rounding.apply(self, value: Quantity, ties: Ties) -> Quantity? {
 
 // Returns none if the shortcut leaves this part as it is.
 pub fn Shortcut.apply(self, part: Size, value: Quantity, ties: Ties) -> Quantity? {
-  if self is :round(parts, rounding) and parts.has(part) {
-    rounding.apply(value, ties)
-  } else {
-    none
-  }
+  if @parts.has(part) { @rounding.apply(value, ties) } else { none }
 }
 
 // A student with a habit rounds every operand, or every partial result, or both.
@@ -78,10 +74,12 @@ pub fn likely(formula: Formula, values: [Quantity], ties: Ties) -> List<Shortcut
         // The result itself has to be rounded. That's only too soon if it's then rounded again.
         if part == last and guard_digits == 0 { continue }
         rounded = rounding.apply(value, ties) else continue
-        if tried.add((part, rounded.value)) { shortcuts.push(:round(Set.of([part]), rounding)) }
+        if tried.add((part, rounded.value)) {
+          shortcuts.push(Shortcut { parts: Set.of([part]), rounding })
+        }
       }
 
-      for parts in habitual_parts(formula, last) { shortcuts.push(:round(parts, rounding)) }
+      for parts in habitual_parts(formula, last) { shortcuts.push(Shortcut { parts, rounding }) }
     }
   }
 

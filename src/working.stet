@@ -105,6 +105,33 @@ fn work_out(formula: Formula, inputs: [Working], shortcut: Shortcut, ties: Ties)
   Working { result, substitutions: substitutions.keys() }
 }
 
+// The working in which nothing is rounded partway, or none if these values give no result.
+pub fn worked_straight(formula: Formula, inputs: [Working], ties: Ties) -> Working? {
+  claim if formula.evaluate(inputs.map(input => input.result), ties) returns value {
+    result?.result == value
+  }
+
+  claim if result is some(working) and inputs.all(input => input.result.doubt is none) {
+    working.result.doubt is none
+  }
+
+  claim if result is some(working) {
+    every substitution in working.substitutions {
+      any input in inputs { input.substitutions.has(substitution) }
+    }
+  }
+
+  claim if result is some(working) and inputs.size > 0 and inputs[0].substitutions.size > 0 {
+    working.substitutions.size > 0
+  }
+
+  value = formula.evaluate(inputs.map(input => input.result), ties) catch _ { return none }
+  Working {
+    result: value,
+    substitutions: Set.of(inputs.flat_map(input => input.substitutions)).keys(),
+  }
+}
+
 // The workings in which something is rounded partway through the formula.
 fn with_shortcuts(formula: Formula, inputs: [Working], ties: Ties) -> List<Working> {
   values = formula.values(inputs.map(input => input.result), ties) catch _ { return [] }
@@ -153,7 +180,7 @@ pub fn candidates(
   for choice in Set.of(habitual_choices(inputs) + mixed_choices(inputs, excused)) {
     // If a choice has no result, the student didn't get their answer that way.
     forms = chosen(inputs, choice)
-    working = work_out(formula, forms, :no_rounding, ties) catch _ { continue }
+    working = worked_straight(formula, forms, ties) else continue
     others = if working.is_excused(excused) {
       with_other_precisions(formula, forms, working, ties)
     } else {
