@@ -117,6 +117,12 @@ fn Marker.excuse(edit self, step: Step, trial: Trial) {
       @excused.extend(other.early)
     }
   }
+
+  // A misplaced point hides an early rounding. If the two cost both marks, both have been paid for.
+  if judgement.marks() > 0 { return }
+  for other in trial.workings.map(working => @judge(judgement.answer, working)) {
+    if other.verdict.slip is some(:power_of_ten(_)) { @excused.extend(other.early) }
+  }
 }
 
 // Whether no number on the paper has been faulted yet.

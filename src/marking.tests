@@ -319,3 +319,10 @@ test "a step is judged from the student's own values, however many inputs it mix
   before = "1.14;".repeat(8) + "0.6;".repeat(8)
   expect scores(lines, "{before}9.63e3").last() == 2
 }
+
+test "an early rounding costs one mark, though a misplaced point hides it" {
+  // The second answer is ten times what -290 - 55 gives, and the third goes on from -290 too.
+  lines = "measured a = 340\nstep x = 55 - a\nstep y = x - 55\nstep z = x * 3"
+  expect scores(lines, "-290;-3500;-870") == [2, 0, 2]
+  expect scores(lines, "-290;-3400;-870") == [2, 1, 1]
+}
