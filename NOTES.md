@@ -34,9 +34,10 @@
 - Two workings are always tried: every input as it was written, and the same with the right ones
   unrounded. The search for others is bounded. If a step's inputs could be mixed in more than 256
   ways, it tries just the mixtures that need no unwritten rounding, or failing that up to 1,024 that
-  cost nothing. If those are too many as well, it tries all inputs from the calculator and all as
-  written, each with at most one exception. Of the results that a student may have had and didn't
-  write, it keeps 32 that cost nothing and 32 that need an early rounding.
+  cost nothing. It always tries all inputs from the calculator and all as written, each with at most
+  one exception, and the same rounding in all the inputs that it reaches. Of the results that a
+  student may have had and didn't write, it keeps 32 that cost nothing and 32 that need an early
+  rounding.
 - An exact result is written in full. If it has more than ten figures, three or more will do.
 - A value that rounds to zero has no figures. A product with it is known to the first place that it
   could reach, so 0.0 times 53 is 0. Dividing by it has no result, and in the key that's refused.

@@ -326,3 +326,10 @@ test "an early rounding costs one mark, though a misplaced point hides it" {
   expect scores(lines, "-290;-3500;-870") == [2, 0, 2]
   expect scores(lines, "-290;-3400;-870") == [2, 1, 1]
 }
+
+test "an unwritten rounding is found when it reaches a step through two inputs" {
+  givens = "measured a = 0.150\nmeasured b = 78.6\nmeasured c = 0.376\nstep u = b * sqrt(b)\n"
+  steps = "step v = c + (a - 65)\nstep w = a - u\nstep x = w / (u^3)^-1\nstep y = x - a\n"
+    + "step z = a / ((x + y) * v)"
+  expect not blamed(givens + steps, "697;-64.474;-697;-2.36e11;-2.36e11;4.92e-15").is_empty()
+}

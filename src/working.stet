@@ -60,6 +60,15 @@ fn habitual_choices(inputs: [Forms]) -> List<Choice> {
   choices
 }
 
+// Whatever went into one input may have gone into the others too.
+fn consistent_choices(inputs: [Forms]) -> List<Choice> {
+  inputs.flat_map(forms => forms.map(form => {
+    inputs.map(
+      others => others.find_where(other => other.substitutions == form.substitutions) else 0
+    )
+  }))
+}
+
 // Every mixture of the allowed forms, or none if there are too many to try.
 fn mixtures(inputs: [Forms], most: Int, is_allowed: fn(Working) -> Bool) -> List<Choice>? {
   var choices: List<Choice> = [[]]
@@ -177,7 +186,9 @@ pub fn candidates(
   ties: Ties,
 ) -> List<Working> {
   var workings = List<Working>()
-  for choice in Set.of(habitual_choices(inputs) + mixed_choices(inputs, excused)) {
+  for choice in Set.of(
+    habitual_choices(inputs) + mixed_choices(inputs, excused) + consistent_choices(inputs)
+  ) {
     // If a choice has no result, the student didn't get their answer that way.
     forms = chosen(inputs, choice)
     working = worked_straight(formula, forms, ties) else continue
