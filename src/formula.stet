@@ -189,22 +189,38 @@ fn Term.value(self, values: [Quantity], results: [Quantity], ties: Ties) -> Quan
   }
 }
 
-// Works out each part, given a result for each of the `inputs`. The last value is the formula's.
-// `pass_on` gets each part's position and value, and returns what the later parts go on from.
-pub fn Formula.trace(
+// Whether a part's operands are the same in both lists, so that its value is too.
+fn Term.is_unchanged(self, values: [Quantity], before: [Quantity]) -> Bool {
+  match self {
+    :given(_) | :input(_) => true
+    :negation(operand) => values[operand] == before[operand]
+    :operation(_, left, right) => values[left] == before[left] and values[right] == before[right]
+  }
+}
+
+// Works the formula out again, given the `values` of its parts when nothing is rounded. `pass_on`
+// gets each part's position and value, and returns what the later parts go on from.
+pub fn Formula.rework(
   self,
-  results: [Quantity],
+  unrounded: [Quantity],
   ties: Ties,
   pass_on: fn(Size, Quantity) -> Quantity,
-) -> List<Quantity> {
-  require results.size == @inputs.size
+) -> Quantity {
+  require unrounded.size == @parts.size
 
   var values = List<Quantity>()
   for position, part in @parts {
-    values.push(pass_on(position, part.term.value(values, results, ties)))
+    // Roots are slow, and most parts aren't touched by any one rounding.
+    value = if part.term.is_unchanged(values, unrounded) {
+      unrounded[position]
+    } else {
+      part.term.value(values, [], ties)
+    }
+
+    values.push(pass_on(position, value))
   }
 
-  values
+  values.pop() else panic("a formula has at least one part")
 }
 
 // Whether an exact operand left a part with the place or the figures of its other operand.
@@ -228,7 +244,7 @@ spec fn Formula.has_only_exact_values(self) -> Bool {
   }
 }
 
-// The value of each part, with nothing rounded.
+// The value of each part with nothing rounded, given a result for each of the `inputs`.
 pub fn Formula.values(self, results: [Quantity], ties: Ties) -> List<Quantity> {
   require results.size == @inputs.size
 

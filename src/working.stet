@@ -101,16 +101,21 @@ fn mixed_choices(inputs: [Forms], excused: Set<Substitution>) -> List<Choice> {
 }
 
 // Fails if these values leave the formula with no result.
-fn work_out(formula: Formula, inputs: [Working], shortcut: Shortcut, ties: Ties) -> Working {
+fn work_out(
+  formula: Formula,
+  inputs: [Working],
+  unrounded: [Quantity],
+  shortcut: Shortcut,
+  ties: Ties,
+) -> Working {
   var substitutions = Set<Substitution>()
   for input in inputs { substitutions.extend(input.substitutions) }
-  var values = formula.trace(inputs.map(input => input.result), ties, (part, value) => {
+  result = formula.rework(unrounded, ties, (part, value) => {
     rounded = shortcut.apply(part, value, ties) else return value
     _ = substitutions.add(Substitution { name: formula.text_of(part), value: rounded.value })
     rounded
   })
 
-  result = values.pop() else panic("a formula has at least one part")
   Working { result, substitutions: substitutions.keys() }
 }
 
@@ -146,7 +151,7 @@ fn with_shortcuts(formula: Formula, inputs: [Working], ties: Ties) -> List<Worki
   values = formula.values(inputs.map(input => input.result), ties) catch _ { return [] }
 
   shortcuts.likely(formula, values, ties).filter_map(shortcut => {
-    work_out(formula, inputs, shortcut, ties) catch _ { return none }
+    work_out(formula, inputs, values, shortcut, ties) catch _ { return none }
   })
 }
 
