@@ -48,8 +48,15 @@ pub fn pi() -> Number {
 // number, so that 1 / 3 * 7.5 is 2.5 and rounds as a tie, which 2.4999… wouldn't.
 fn settled(take value: Number) -> Number {
   if value.figures() <= short_figures { return value }
-  short = value.rounded_to(short_figures, :even)
-  if short.equals(value.rounded_to(trusted_figures, :even)) { return short.trimmed() }
+  trusted = value.rounded_to(trusted_figures, :even)
+
+  // Digits can only end in twenty zeros if their bits do, and that's much quicker to rule out.
+  zero_bits = trusted.digits.magnitude.trailing_zeros() else panic("a long number isn't zero")
+  if zero_bits >= trusted_figures - short_figures {
+    short = value.rounded_to(short_figures, :even)
+    if short.equals(trusted) { return short.trimmed() }
+  }
+
   value.rounded_to(working_figures, :even)
 }
 
@@ -126,9 +133,10 @@ fn root(value: Number, degree: Int) -> Number {
 // Returns the numerator and the denominator, in lowest terms.
 fn as_fraction(exponent: Number) -> (Int, Int) {
   for denominator in 1..=max_root_degree {
-    multiple = product(exponent, Number(denominator)).trimmed()
-    if multiple.place < 0 { continue }
-    numerator = multiple.rounded_at(0, :even).digits.abs().to_int() else fail Undefined.out_of_range
+    multiple = product(exponent, Number(denominator))
+    whole = multiple.rounded_at(0, :even)
+    if not whole.equals(multiple) { continue }
+    numerator = whole.digits.abs().to_int() else fail Undefined.out_of_range
     return (if exponent.is_negative() { -numerator } else { numerator }, denominator)
   }
 
