@@ -46,3 +46,23 @@ code=0
 # A's own 1 / x is out of range, and so is C's x itself.
 printf "sigfig: check A's y by hand\nsigfig: check C's x by hand\n" | diff - err
 expect_count 1 '^D: 4/4$'
+
+# Five mistakes meet in one step, which takes the search to its widest.
+awk 'BEGIN {
+  print "trailing zeros: significant\nmeasured d = 3.43"
+  for (n = 1; n <= 5; n++) print "step s" n " = d / 3"
+  print "step total = sqrt(s1 * s2) + s3 * s4 * s5"
+}' > problem
+awk 'BEGIN {
+  print "student,s1,s2,s3,s4,s5,total"
+  for (n = 0; n < 30; n++) print "Jo" n ",1.1,1.1,1.1,1.1,1.1,2.4"
+}' > answers
+"$PROGRAM" mark problem answers > out
+expect_count 30 '^Jo[0-9]*: 7/12$'
+
+# Marks that couldn't be saved mustn't look like success.
+if [ -w /dev/full ]; then
+  code=0
+  "$PROGRAM" key problem > /dev/full 2> err || code=$?
+  [ "$code" = 3 ] || { echo "expected exit code 3, but got $code"; exit 1; }
+fi
