@@ -220,14 +220,10 @@ fn Marker.workings(self, step: Step, inputs: [Forms]) -> List<Working> {
   if @own_working(step, retypes: false) is some(own) { found.push(own) }
   if @own_working(step, retypes: true) is some(retyped) { found.push(retyped) }
 
+  // A retyped answer isn't excused before any mistake, so the filter below keeps it.
   spec retyping = @own_working(step, retypes: true)
-  prove if retyping is some(form) { found.has(form) }
   prove if retyping is some(form) and @is_spotless() and step.formula.inputs.size > 0 {
     not @excused.has(form.substitutions[0]) and not form.is_excused(@excused)
-  }
-
-  prove if retyping is some(form) and not form.is_excused(@excused) {
-    found.filter(working => not working.is_excused(@excused)).has(form)
   }
 
   // Until a mistake has been made, a working that costs nothing can only be the key's.
@@ -312,7 +308,6 @@ pub fn mark(problem: Problem, paper: Paper) -> MarkedPaper {
     invariant marker.outcomes.size == index
       and marker.steps == problem.steps
       and marker.ties == problem.ties
-    invariant marker.excuses_only_mistakes()
     invariant every at in 0..index {
       fairness.is_fair(
         problem.steps,

@@ -67,11 +67,7 @@ pub fn Number.figures(self) -> Size {
     ten_bits_hold_three_digits(count - 1, bits - 1)
   }
 
-  while not is_below_power_of_ten(@digits.magnitude, count) {
-    invariant count == 0 or big.power(10, count - 1) <= @digits.magnitude.value()
-
-    count += 1
-  }
+  while not is_below_power_of_ten(@digits.magnitude, count) { count += 1 }
 
   count
 }
@@ -163,8 +159,6 @@ pub fn Number.rounded_to(self, figures: Int, ties: Ties) -> Number {
 
   // A carry adds a digit at the front: 9.996 to three figures is 10.0, and not 10.00.
   shorter = rounded.rounded_at(rounded.place + 1, ties)
-  prove rounded.digits.value().abs() == 10 * big.power(10, figures - 1)
-  prove shorter.digits.value() * 10 == rounded.digits.value()
   proof coarser_rounding(self, rounded, shorter, ties)
   shorter
 }

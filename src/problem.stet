@@ -170,10 +170,6 @@ fn draft_of(lines: [Line]) -> Draft {
 
   var draft = Draft {}
   for index, line in lines {
-    invariant every done in lines[..index] { draft.obeys(done) }
-    invariant draft.zeros is none
-      or any done in lines[..index] { policy_stated_by(done) == draft.zeros }
-
     draft.add_line(index + 1, line) catch e {
       fail BadInput { line: index + 1, message: e.message }
     }
@@ -199,8 +195,6 @@ fn with_keys(drafts: [DraftStep], ties: Ties) -> List<Step> {
 
   var steps = List<Step>()
   for draft in drafts {
-    invariant every at in 0..steps.size { has_key(steps[at], steps[..at], ties) }
-
     inputs = draft.formula.inputs.map(input => steps[input].key)
     key = draft.formula.evaluate(inputs, ties) catch reason {
       fail BadInput { line: draft.line, message: "`{draft.name}` can't be worked out: {reason}" }

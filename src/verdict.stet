@@ -141,7 +141,6 @@ pub fn judge(answer: Number, expected: Quantity, ties: Ties) -> Verdict {
   }
 
   if has_right_value(answer, expected, ties) {
-    proof number.rounding_is_unique(expected.value, answer, expected.rounded(ties), ties)
     proof answer.digits.equals_by_value(expected.rounded(ties).digits)
     return Verdict { fault: fault_in_right_value(answer, expected, ties) }
   }

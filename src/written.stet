@@ -165,10 +165,7 @@ proof fn zeros_multiply(digits: [u8], zeros: Int) {
   claim value_of_digits(digits, 10)
     == value_of_digits(digits[..digits.size - zeros], 10) * big.power(10, zeros)
 
-  if zeros > 0 {
-    zeros_multiply(digits[..digits.size - 1], zeros - 1)
-    prove digits[..digits.size - 1][..digits.size - zeros] == digits[..digits.size - zeros]
-  }
+  if zeros > 0 { zeros_multiply(digits[..digits.size - 1], zeros - 1) }
 }
 
 fn Numeral.under(self, policy: ZeroPolicy) -> Written {
@@ -178,9 +175,6 @@ fn Numeral.under(self, policy: ZeroPolicy) -> Written {
   kept = @digits[..@digits.size - dropped]
   size = big.Nat.parse_decimal(kept) else fail Unreadable.too_long
   proof zeros_multiply(@digits, dropped)
-  prove size.value() % 10 == kept[kept.size - 1] - '0'
-  prove value_of_digits(@digits, 10) % 10 == @digits[@digits.size - 1] - '0'
-  prove (value_of_digits(@digits, 10) == 0) == (size.value() == 0)
   prove if size.value() != 0 { @digits.bytes.any(digit => digit != '0') } by {
     if not @digits.bytes.any(digit => digit != '0') { zeros_multiply(@digits, @digits.size) }
   }

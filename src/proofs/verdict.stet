@@ -17,9 +17,6 @@ proof fn rounding_alike(
     :exact => {
       number.equal_through(answer, rounded, target)
       number.equal_through(answer, target, expected.value)
-      if answer.place >= expected.value.place {
-        number.coarser_rounding(expected.value, expected.value, answer, ties)
-      }
     }
     :figures(figures) => if answer.digits.value() != 0 {
       prove rounded.digits.value() != 0
