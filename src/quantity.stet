@@ -59,6 +59,9 @@ pub fn Quantity.rounded(self, ties: Ties) -> Number { @precision.round(@value, t
 // by the rounded value, so 9.96 known to tenths has the three figures of 10.0. The rule for ties
 // can't move the place, since only a 9 carries, and both rules round a 9 up.
 pub fn Quantity.last_place(self) -> Int? {
+  claim (result is none) == (@precision == :exact)
+  claim if result is some(place) and @rounded(:up) returns rounded { place == rounded.place }
+
   match @precision {
     :exact => none
     :figures(_) => @rounded(:up).place
@@ -68,6 +71,11 @@ pub fn Quantity.last_place(self) -> Int? {
 
 // How many significant figures there are, or none if the quantity is exact.
 pub fn Quantity.figures(self, ties: Ties) -> Int? {
+  claim (result is none) == (@precision == :exact)
+  claim if result is some(count) and not @value.is_zero() and @rounded(ties) returns rounded {
+    number.has_digits(rounded.digits.value(), count)
+  }
+
   match @precision {
     :exact => none
     :figures(figures) => figures
