@@ -24,6 +24,8 @@
   keeps both marks and is listed for the teacher to check.
 - A wrong value keeps the mark for figures if it follows the rule for the step's last operation, or
   if only its sign or its power of ten is wrong.
+- A misplaced point hides an early rounding in the same answer. If the answer loses both marks, that
+  rounding is free from then on.
 - Digits past the significant ones are false precision, and never make the value wrong.
 - After a mistake, a student may go on from what they wrote, from any value that rounds to it if it
   was wrong or rounded too soon, or from the right value. They may go by their own figures or the
