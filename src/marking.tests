@@ -333,3 +333,9 @@ test "an unwritten rounding is found when it reaches a step through two inputs" 
     + "step z = a / ((x + y) * v)"
   expect not blamed(givens + steps, "697;-64.474;-697;-2.36e11;-2.36e11;4.92e-15").is_empty()
 }
+
+test "a misplaced point costs one mark when the unseen digits straddle a power of ten" {
+  // Behind 10.0 may be 9.96, which gives 9.9.
+  lines = "measured a = 5.0\nstep x = a\nstep y = x - 0.04"
+  expect scores(lines, "10.0;99") == [1, 1]
+}

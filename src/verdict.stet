@@ -95,8 +95,13 @@ fn places_off(answer: Number, expected: Quantity, ties: Ties) -> Int {
 // Settles any doubt about a result in the student's favor. If no value that it may have makes the
 // answer right, one may still show that only its sign or its power of ten is wrong.
 pub fn settled(expected: Quantity, answer: Number, ties: Ties) -> Quantity {
-  if expected.doubt is none { return expected }
-  for meant in [answer, answer.negated(), answer.shifted(-places_off(answer, expected, ties))] {
+  doubt = expected.doubt else return expected
+
+  // The two ends may begin at different places, as 9.9 and 10.1 do.
+  restored = [expected.value, doubt.low, doubt.high].map(
+    value => answer.shifted(-places_off(answer, expected.pinned_at(value), ties))
+  )
+  for meant in Set.of([answer, answer.negated()] + restored) {
     closest = expected.closest_to(meant, ties)
     if has_right_value(meant, closest, ties) { return closest }
   }
