@@ -339,3 +339,12 @@ test "a misplaced point costs one mark when the unseen digits straddle a power o
   lines = "measured a = 5.0\nstep x = a\nstep y = x - 0.04"
   expect scores(lines, "10.0;99") == [1, 1]
 }
+
+test "a wrong sum that stops at the right place costs one mark, though it's near ten times the key" {
+  expect scores("measured a = 41.3\nmeasured b = 41.0\nstep x = a - b", each("2.8", "3.0")) == [1]
+
+  // The key is 25.0 (24.97).
+  lines = "measured a = 41.27\nmeasured b = 16.3\nstep x = a - b"
+  expect scores(lines, each("2.5", "249.7", "250.")) == [1]
+  expect scores(lines, "249.70") == [0]
+}
