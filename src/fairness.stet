@@ -45,6 +45,12 @@ pub spec fn follows_key(
   }
 }
 
+// A number with the key's figures, or its place, has at most one thing wrong with it.
+pub spec fn credits_figures(step: Step, entry: Entry, outcome: Outcome) -> Bool {
+  :number(answer) = entry else return true
+  if step.key.precision.is_kept_by(answer.number) { outcome.marks() >= 1 }
+}
+
 // A number that has cost a mark is never charged again as early rounding, and nor is a rounding.
 pub spec fn charges_once(steps: [Step], earlier: [Outcome], outcome: Outcome) -> Bool {
   :judged(judgement, _) = outcome else return true
@@ -127,6 +133,7 @@ pub spec fn is_fair(
   earlier.size < steps.size
     and judges_what_is_written(entry, outcome, ties)
     and follows_key(steps[earlier.size], earlier, entry, outcome, ties)
+    and credits_figures(steps[earlier.size], entry, outcome)
     and charges_once(steps, earlier, outcome)
     and follows_own_values(steps, earlier, entry, outcome, ties)
     and spares_retyping(steps, earlier, entry, outcome, ties)

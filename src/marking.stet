@@ -71,6 +71,15 @@ fn Marker.try_all(self, answer: Written, take workings: List<Working>) -> Trial 
     }
   }
 
+  // One that has their figures gets at least one.
+  claim every working in old workings {
+    if working.is_excused(@excused)
+        and working.result.doubt is none
+        and working.result.precision.is_kept_by(answer.number) {
+      result.judgement.marks() >= 1
+    }
+  }
+
   // One that has the value of any working isn't called wrong.
   claim every working in old workings {
     if working.result.doubt is none
@@ -241,6 +250,7 @@ fn Marker.mark(edit self, step: Step, entry: Entry) -> Outcome {
   claim is_paid_for(step, result, @excused)
   claim fairness.judges_what_is_written(entry, result, @ties)
   claim fairness.follows_key(step, @outcomes, entry, result, @ties)
+  claim fairness.credits_figures(step, entry, result)
   claim fairness.charges_once(@steps, @outcomes, result)
   claim fairness.follows_own_values(@steps, @outcomes, entry, result, @ties)
   claim fairness.spares_retyping(@steps, @outcomes, entry, result, @ties)

@@ -42,6 +42,15 @@ pub spec fn Precision.gives(self, rounded: Number, value: Number, ties: Ties) ->
   }
 }
 
+// Whether a number is written to this precision, whatever its value.
+pub spec fn Precision.is_kept_by(self, written: Number) -> Bool {
+  match self {
+    :exact => true
+    :figures(figures) => number.has_digits(written.digits.value(), figures)
+    :place(place) => written.place == place
+  }
+}
+
 pub fn Precision.round(self, value: Number, ties: Ties) -> Number {
   claim @gives(result, value, ties)
 

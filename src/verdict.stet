@@ -56,6 +56,13 @@ fn rounds_to_result(answer: Number, expected: Quantity, ties: Ties) -> Bool {
 }
 
 pub fn has_right_value(answer: Number, expected: Quantity, ties: Ties) -> Bool {
+  claim if result
+      and answer.place == expected.rounded(ties).place
+      and expected.precision != :exact {
+    answer == expected.rounded(ties)
+  }
+
+  proof answer.digits.equals_by_value(expected.rounded(ties).digits)
   rounds_to_result(answer, expected, ties) or is_rounding_of(answer, expected.value, ties)
 }
 
@@ -78,6 +85,12 @@ fn fault_in_right_value(answer: Number, expected: Quantity, ties: Ties) -> Figur
 
 // A wrong value has the right figures if it follows the rule for the step's last operation.
 fn fault_in_wrong_value(answer: Number, expected: Quantity) -> FigureFault? {
+  claim (result is none) == expected.precision.is_kept_by(answer)
+
+  if expected.precision is :figures(due) {
+    proof number.digit_count_is_unique(answer.digits.value(), answer.figures(), due)
+  }
+
   excess = match expected.precision {
     :exact => 0
     :figures(figures) => answer.figures() - figures
@@ -130,6 +143,11 @@ pub fn judge(answer: Number, expected: Quantity, ties: Ties) -> Verdict {
     is_right_in_value(answer, expected, expected.rounded(ties), ties)
   }
 
+  // It doesn't lose the other as well, if it has the figures or the place that's due.
+  claim if result.slip is not none and expected.precision.is_kept_by(answer) {
+    result.fault is none
+  }
+
   // An exact result has to be given exactly, unless it's too long for a calculator.
   claim if expected.precision == :exact and result == Verdict {} {
     answer.has_value_of(expected.rounded(ties))
@@ -146,7 +164,6 @@ pub fn judge(answer: Number, expected: Quantity, ties: Ties) -> Verdict {
   }
 
   if has_right_value(answer, expected, ties) {
-    proof answer.digits.equals_by_value(expected.rounded(ties).digits)
     return Verdict { fault: fault_in_right_value(answer, expected, ties) }
   }
 
