@@ -100,6 +100,15 @@ fn fault_in_wrong_value(answer: Number, expected: Quantity) -> FigureFault? {
   if excess > 0 { :false_precision } else if excess < 0 { :too_few_figures } else { none }
 }
 
+// Judges the figures of an answer that would be right in value as `meant`. That may only be chance,
+// so it's enough if they're right either as it's written or as it was meant.
+fn fault_in_slip(answer: Number, meant: Number, expected: Quantity, ties: Ties) -> FigureFault? {
+  claim if expected.precision.is_kept_by(answer) { result is none }
+
+  if fault_in_wrong_value(answer, expected) is none { return none }
+  fault_in_right_value(meant, expected, ties)
+}
+
 // How many places too large the answer is, going by its first digit.
 fn places_off(answer: Number, expected: Quantity, ties: Ties) -> Int {
   answer.first_place() - expected.rounded(ties).first_place()
@@ -168,16 +177,16 @@ pub fn judge(answer: Number, expected: Quantity, ties: Ties) -> Verdict {
   }
 
   if has_right_value(answer.negated(), expected, ties) {
-    return Verdict { slip: :sign, fault: fault_in_right_value(answer.negated(), expected, ties) }
+    return Verdict { slip: :sign, fault: fault_in_slip(answer, answer.negated(), expected, ties) }
   }
 
-  // A misplaced point moves the last digit too, so the figures are judged with the point put back.
+  // A misplaced point moves the last digit too.
   places = places_off(answer, expected, ties)
   restored = answer.shifted(-places)
   if not answer.is_zero() and rounds_to_result(restored, expected, ties) {
     return Verdict {
       slip: :power_of_ten(places),
-      fault: fault_in_right_value(restored, expected, ties),
+      fault: fault_in_slip(answer, restored, expected, ties),
     }
   }
 
