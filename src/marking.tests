@@ -348,3 +348,18 @@ test "a wrong sum that stops at the right place costs one mark, though it's near
   expect scores(lines, each("2.5", "249.7", "250.")) == [1]
   expect scores(lines, "249.70") == [0]
 }
+
+test "a wrong value that's padded with zeros isn't charged again for the digits behind them" {
+  // The calculator held 8886.
+  lines = "trailing zeros: significant\nmeasured a = 823\nstep x = a * 2\nstep y = x / 9"
+  expect scores(lines, "8890;987") == [0, 2]
+  expect scores(lines, "8890;986") == [0, 1]
+}
+
+test "a wrong exact value that was rounded to a whole number isn't taken for a count" {
+  // The calculator held 666.666….
+  lines = "measured a = 1.2345\nstep k = 1000 / 3\nstep y = k * a"
+  expect scores(lines, "667;823.00") == [1, 2]
+  expect scores(lines, "667;822.00") == [1, 1]
+  expect scores("measured a = 1.2345\nstep n = 999 / 3\nstep y = n * a", "667;823.00") == [1, 1]
+}
