@@ -1,4 +1,6 @@
 import ./answers { Answer }
+import ./number { Number }
+import ./quantity { Precision }
 import ./model
 
 // `cells` has the answers, separated by semicolons. `lines` may begin with a policy of its own.
@@ -362,4 +364,34 @@ test "a wrong exact value that was rounded to a whole number isn't taken for a c
   expect scores(lines, "667;823.00") == [1, 2]
   expect scores(lines, "667;822.00") == [1, 1]
   expect scores("measured a = 1.2345\nstep n = 999 / 3\nstep y = n * a", "667;823.00") == [1, 1]
+}
+
+// A wrong first answer, and the digits that the student holds behind it.
+data Held { leading: Int, following: Int } where 1 <= leading <= 999 and 0 <= following <= 9999
+
+test "whatever a wrong value is and however it's written, going on from it costs nothing more" (
+  held: Held,
+  place: i8,
+) {
+  value = Number(held.leading * 10000 + held.following, Int(place) % 4 - 4)
+  policy = each("significant", "not significant")
+  (first, due) = each(
+    ("a * 2", Precision.figures(3)),
+    ("a + 2", Precision.place(-2)),
+    ("a + b", Precision.place(1)),
+    ("1 / 7", Precision.exact),
+  )
+  lines = "trailing zeros: {policy}\nmeasured a = 1.23\nmeasured b = 4.5e2\nmeasured c = 8.7654\n"
+    + "step x = {first}\nstep y = {each("x * c", "c / x", "x^2 * c")}"
+
+  // A long exact result may be given to three figures.
+  rounded = if due == :exact { value.rounded_to(3, :up) } else { due.round(value, :up) }
+  if rounded.is_zero() { return }
+  x = each(rounded.scientific(), rounded.positional())
+  y = problem.parse(lines).steps[1].formula.evaluate([Quantity { value, precision: due }], :up)
+  found = outcomes(lines, "{x};{y.reported(:up)}")
+
+  // One that happens to be right in value is taken at face value.
+  if found[0] is :judged(judgement, _) and judgement.has_right_value() { return }
+  expect found[1].marks() == 2
 }
