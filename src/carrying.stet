@@ -1,7 +1,9 @@
 // Decides what later steps may be built on, once a step has been marked.
 import ./marks { Judgement, marks_per_step }
+import ./number { Number }
 import ./quantity { Precision, Quantity }
 import ./span { Span }
+import ./verdict { fewest_figures_when_exact }
 import ./working { Forms, Substitution, Working, guesses }
 
 // This keeps the number of forms from multiplying with each step.
@@ -56,17 +58,29 @@ fn with_precision(quantity: Quantity, precision: Precision) -> Quantity {
   Quantity { ..quantity, precision }
 }
 
+// The answer without the zeros that may only pad it, as in 8890 for 8886 to three figures. Where
+// the policy counts them they cost a mark, but they say nothing of what the student holds.
+fn unpadded(judgement: Judgement) -> Number {
+  answer = judgement.answer.number
+  is_in_doubt = not judgement.has_right_value() or not judgement.early.is_empty()
+  if not is_in_doubt or not judgement.answer.has_ambiguous_zeros { return answer }
+
+  due = Quantity { value: answer, precision: judgement.expected.precision }.last_place()
+    else (answer.first_place() - fewest_figures_when_exact + 1)
+  answer.rounded_at(due.clamp(answer.place, answer.trimmed().place), :up)
+}
+
 // The answer as the student's own value, with the precision that it was written to.
 fn own_value(judgement: Judgement) -> Quantity {
   answer = judgement.answer.number
-  is_count = judgement.expected.precision == :exact and answer.place >= 0
+  is_count = judgement.expected.is_written_in_full() and answer.place >= 0
 
   // If a working gives all the digits that were written, then it has the ones that weren't, too.
   // But one that needs an early rounding may only fit a wrong value by chance.
   is_explained = judgement.has_right_value()
     and judgement.verdict.fault != :false_precision
     and judgement.early.is_empty()
-  doubt = if is_explained or is_count { none } else { Span.behind(answer) }
+  doubt = if is_explained or is_count { none } else { Span.behind(unpadded(judgement)) }
   Quantity { ..Quantity.measured(answer), doubt }
 }
 

@@ -225,11 +225,16 @@ pub fn Quantity.closest_to(self, answer: Number, ties: Ties) -> Quantity {
   }
 }
 
+// Whether it's exact, and short enough for a calculator's display.
+pub fn Quantity.is_written_in_full(self) -> Bool {
+  @precision == :exact and @value.trimmed().figures() <= display_figures
+}
+
 // The value as the answer key gives it. An exact one is cut down to fit a calculator's display.
 pub fn Quantity.reported(self, ties: Ties) -> Text {
   rounded = @rounded(ties)
   if @precision != :exact { return "{rounded}" }
-  if rounded.figures() <= display_figures { return rounded.plain_text() }
+  if @is_written_in_full() { return rounded.plain_text() }
   "{rounded.rounded_to(display_figures, ties)}"
 }
 

@@ -6,7 +6,7 @@ import ./number { Number, Ties }
 import ./quantity { Quantity, display_figures }
 
 // An exact result that's too long for a calculator's display may be rounded to this many figures.
-const fewest_figures_when_exact = 3
+pub const fewest_figures_when_exact = 3
 
 // How a value is wrong, as far as that can be told.
 pub type Slip =
