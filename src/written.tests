@@ -78,3 +78,8 @@ test "a whole number's zeros follow the policy, however it's dressed" (
   expect number_in("−{spelling} × 10³{unit}", policy) == counted.negated().shifted(3)
   expect number_in("{spelling}.{unit}", policy) == Number(whole)
 }
+
+test "more of the number isn't dropped as a unit, though no space comes before its digits" {
+  text = each("2.5 g×10³", "2.5 g x10^3", "2.5EE3", "2.5exp3", "2 pi", "2π", "2.5 or -2.5")
+  expect read(text, :significant) fails :not_a_number
+}
