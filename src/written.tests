@@ -83,3 +83,28 @@ test "more of the number isn't dropped as a unit, though no space comes before i
   text = each("2.5 g×10³", "2.5 g x10^3", "2.5EE3", "2.5exp3", "2 pi", "2π", "2.5 or -2.5")
   expect read(text, :significant) fails :not_a_number
 }
+
+const units: List<Text> = [
+  "g", "eV", "°C", "%", "cm3", "m s-1", "J mol⁻¹ K⁻¹", "m3.s-1", "Å3", "m^(-2)", "MPa m^0.5",
+  "Hz^(1/2)", "g/100 mL", "mol C12H22O11", "g Ca(OH)2", "mol SO4^2-", "g CuSO4·5H2O", "pints",
+]
+
+test "a number is read with any of these units" {
+  expect number_in("2.50{each("", " ")}{each(units)}") == Number(250, -2)
+}
+
+test "a power of ten is either read or refused, wherever and however it's written" (power: i8) {
+  unit = each(["", "g", "cm3", "m^2"])
+  gap = each("", " ")
+  marker = each("e", "E", "EE", "exp", "x10^", "X 10^", "×10^", "*10^", "·10^", "times 10^", "х10^")
+  written = "{marker}{power}"
+  text = each("2.5{gap}{written} {unit}", "2.5 {unit} {written}")
+  found = number_in(text) catch _ { return }
+  expect found == Number(25, power - 1)
+}
+
+test "a second number is never passed over" (digits: i16) {
+  link = each(" ", " or ", "or", " to ", "=", "+", "*", "±", " (", ";", " ~")
+  second = each("{Number(digits, -1)}", "{digits}", ".{Int(digits).abs()}")
+  expect read("2.5 {each("g ", "cm3 ")}{link}{second}", :significant) fails :not_a_number
+}
