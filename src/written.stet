@@ -31,6 +31,7 @@ pub Unreadable is Shown {
 }
 
 const digit_set = ascii_set("0123456789")
+const digits_and_point = ascii_set("0123456789.")
 const digits_and_commas = ascii_set("0123456789,")
 
 // Counts the zeros at the end of `digits` that only hold places, and aren't significant.
@@ -106,17 +107,53 @@ fn keyboard_form(text: Str) -> Text {
   plain
 }
 
-// Anything that could be more of the number, as in "1/2", "2.5 x 103" or "2.5 or 2.6", isn't a
-// unit.
+// Before digits, these words make a power of ten or a second guess.
+const linking_words: List<Text> = ["e", "ee", "exp", "x", "or", "to"]
+
+fn last_letters(text: Str) -> Text {
+  var letters = ""
+  for character in text.chars {
+    if unicode.is_letter(character) { letters.push_char(character) } else { letters.clear() }
+  }
+
+  letters
+}
+
+// Whether some digits are a part of a unit, as in m^0.5, cm3, s-1, g/100 mL or CuSO4*5H2O.
+fn belongs_to_unit(before: Str, digits: Str, after: Str) -> Bool {
+  if digits == "10" and after.starts_with("^") { return false }
+  if not before.ends_with(" ") and after.starts_with("H2O") { return true }
+
+  unsigned = before.trim_suffix("-")
+  if unsigned.trim_suffix("(").ends_with("^") { return true }
+  if digits.trim_suffix(".").has('.') { return false }
+  if before.ends_with("/") or unsigned.ends_with(")") { return true }
+
+  symbol = last_letters(unsigned)
+  not symbol.is_empty() and not linking_words.has(symbol.lower_ascii())
+}
+
+fn has_stray_digits(unit: Str) -> Bool {
+  var input = scan.new(unit)
+  loop {
+    before = input.eat_until_one_of(digit_set)
+    if input.is_at_end() { return false }
+    digits = input.eat_while(digits_and_point)
+    if not belongs_to_unit(before, digits, input.rest) { return true }
+  }
+}
+
+// Anything that could be more of the number, as in "1/2", "2 pi", "2.5 g x10^3" or "2.5 or 2.6",
+// isn't a unit.
 fn is_unit(text: Str) -> Bool {
   starts_well = match text.char_list() {
     [] => true
-    ['e' | 'E' | 'x' | 'X'] => false
-    ['e' | 'E' | 'x' | 'X', next, ..] => unicode.is_letter(next)
+    ['e' | 'E' | 'x' | 'X'] | ['p', 'i'] | ['π', ..] => false
+    ['e' | 'E' | 'x' | 'X', next, ..] | ['p', 'i', next, ..] => unicode.is_letter(next)
     [first, ..] => unicode.is_letter(first) or first is '°' | '%'
   }
 
-  starts_well and text.words().all(word => not word[0].is_digit())
+  starts_well and not has_stray_digits(text)
 }
 
 // A number as it's spelled, before the policy says which of its digits count.
