@@ -68,3 +68,8 @@ test "an unrounded value shows that it goes on" {
   expect combined(:multiply, given("2.50"), given("480")).unrounded(:up) == "1200"
   expect given("1200 exactly").reported(:up) == "1200"
 }
+
+test "a large unrounded value isn't padded with zeros that it doesn't have" {
+  expect combined(:divide, given("3.7e6"), given("3.0")).unrounded(:up) == "1.2333...e6"
+  expect combined(:divide, given("3.7e4"), given("3.0")).unrounded(:up) == "12333..."
+}
