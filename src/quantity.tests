@@ -73,3 +73,20 @@ test "a large unrounded value isn't padded with zeros that it doesn't have" {
   expect combined(:divide, given("3.7e6"), given("3.0")).unrounded(:up) == "1.2333...e6"
   expect combined(:divide, given("3.7e4"), given("3.0")).unrounded(:up) == "12333..."
 }
+
+type Few = Figures where it <= 6
+
+test "every digit that's shown of an unrounded value is the value's own" (
+  digits: Int,
+  place: i8,
+  figures: Few,
+) {
+  value = Number(digits, Int(place) % 16)
+  text = Quantity { value, precision: :figures(figures) }.unrounded(:up)
+  shown = written.read(text.replace("...", ""), :significant).number
+  if text.contains("...") {
+    expect value.truncated_to(shown.figures()) == shown and not value.equals(shown)
+  } else {
+    expect value.equals(shown)
+  }
+}
