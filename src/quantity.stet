@@ -244,6 +244,8 @@ pub fn Quantity.unrounded(self, ties: Ties) -> Text {
   value = @value.trimmed()
   if value.figures() <= shown { return value.plain_text() }
 
-  (digits, exponent) = value.truncated_to(shown).plain_text().cut('e')
+  // Zeros that only hold places would look like more of its digits.
+  cut = value.truncated_to(shown)
+  (digits, exponent) = (if cut.place > 0 { cut.scientific() } else { cut.plain_text() }).cut('e')
   if exponent is some(power) { "{digits}...e{power}" } else { "{digits}..." }
 }
