@@ -395,3 +395,30 @@ test "whatever a wrong value is and however it's written, going on from it costs
   if found[0] is :judged(judgement, _) and judgement.has_right_value() { return }
   expect found[1].marks() == 2
 }
+
+test "a rounding inside a formula is found however many others could have been made" {
+  givens =
+    "trailing zeros: significant\nmeasured a = 0.814\nmeasured b = 317\nmeasured c = 0.9515\n"
+  steps = "step u = b / a + 0.5\nstep v = sqrt(u) * (u + 2 * u)\nstep w = sqrt(u) + v * c\n"
+    + "step x = (a / w)^2 / 2\nstep y = x + b * w"
+  cells = "390;2.31e4;2.20e4;6.83e-10"
+  expect scores(givens + steps, "{cells};6.98e6") == [2, 2, 2, 1, 2]
+  expect not blamed(givens + steps.cut_last('\n').0, cells).is_empty()
+
+  // `stet test --for` found this one.
+  work = model.made_up_work(15443759225124076857, :impatient)
+  for outcome in outcomes(work.problem, work.answers.join(";")) {
+    expect outcome is :judged(judgement, _) and judgement.has_right_value()
+  }
+}
+
+test "3.14 for pi costs one mark, though it's used twice in a formula beside an unrounded result" {
+  lines = "measured r = 2.5137\nmeasured h = 7.1234\nstep base = pi * r^2\n"
+    + "step slant = sqrt(r^2 + h^2)\nstep cone = pi * r^2 + pi * r * slant"
+  expect scores(lines, "19.841;7.5539;79.464") == [1, 2, 2]
+}
+
+test "3.14 for pi is named when it only shows the second time that it's used" {
+  lines = "measured a = 0.5918\nstep x = pi * a^2\nstep y = x * pi"
+  expect blamed(lines, "1.100;3.453") == ["pi = 3.14"]
+}
