@@ -201,6 +201,15 @@ test "a student who rounds a part of a formula isn't told that a value is wrong"
   }
 }
 
+test "one unwritten rounding is never called wrong or charged twice, even on a long paper" (
+  seed: u64,
+) {
+  work = model.made_up_work(seed, each(model.Student.impatient, :old_fashioned), steps: 12)
+  found = outcomes(work.problem, work.answers.join(";"))
+  expect found.all(outcome => outcome is :judged(judgement, _) and judgement.has_right_value())
+  expect found.sum(outcome => 2 - outcome.marks()) <= 1
+}
+
 test "a student's first mistake is named for what it is" (seed: u64) {
   work = model.made_up_work(seed, :careless)
   first = work.mistakes.find_where(mistake => mistake is not none) else return

@@ -45,12 +45,14 @@ pub type Mistake =
   | ignored_policy
 
 // A hasty student goes on from right answers as they were written. Any student may do that after a
-// mistake. An impatient one rounds a part of one formula, and does all else right.
+// mistake. An impatient one rounds a part of one formula, and does all else right. So does an
+// old-fashioned one, except that they take pi as 3.14 throughout.
 pub table Student | is_careless: Bool | is_hasty: Bool {
   careless        | true              | false
   hasty           | false             | true
   both            | true              | true
   impatient       | false             | false
+  old_fashioned   | false             | false
 }
 
 pub data Work {
@@ -191,7 +193,8 @@ fn made_up_term(
   other = if others > 0 {
     try made_up_term(names[..1 + max(rng.below(names.size), 1)], others, ties, edit rng)
   } else if rng.below(6) == 0 {
-    made_up_constant(edit rng)
+    constant = made_up_constant(edit rng)
+    names.first_where(name => name.text == constant.text) else constant
   } else {
     names[rng.below(names.size)]
   }
@@ -212,7 +215,7 @@ fn is_reportable(value: Value) -> Bool {
   figures > 0 and figures + value.last_place().abs() <= textbook.most_figures
 }
 
-pub fn made_up_work(seed: u64, student: Student) -> Work {
+pub fn made_up_work(seed: u64, student: Student, steps: Int = 6) -> Work {
   var rng = random.new(seed), work = Work {}
   ties: Round = if rng.below(2) == 0 { :half_up } else { :half_even }
   rules = Rules { counts_zeros: rng.below(2) == 0, ties }
@@ -221,9 +224,14 @@ pub fn made_up_work(seed: u64, student: Student) -> Work {
     names.push(Term { text: "v{index}", key: value, own: value })
   }
 
+  if student == :old_fashioned {
+    names.push(Term { text: "pi", key: textbook.pi(), own: decimal(Integer.from_int(314), -2) })
+    work.early_roundings += 1
+  }
+
   // Half the problems keep to one operation a step.
   most_operations = [1, 4][rng.below(2)]
-  while names.size < 10 {
+  while work.key.size < steps {
     rounds_early = student == :impatient and work.early_roundings == 0 and rng.below(2) == 0
     term = made_up_term(names, 1 + rng.below(most_operations), ties, edit rng, rounds_early)
       else continue
