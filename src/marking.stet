@@ -6,6 +6,7 @@ import ./marks { Judgement, Outcome, marks_per_step }
 import ./number { Ties }
 import ./problem { Problem, Step }
 import ./quantity { Quantity }
+import ./traces { Traces }
 import ./verdict
 import ./working { Forms, Substitution, Working }
 import ./written { Written }
@@ -22,6 +23,7 @@ type Marker {
   ties: Ties,
   outcomes: List<Outcome> = [],
   results: List<Forms> = [],  // one for each step that's been marked
+  traces: List<Traces> = [],  // likewise
   // mistakes that have cost their mark, and are free from now on
   excused: Set<Substitution> = Set(),
 }
@@ -202,7 +204,7 @@ spec fn Marker.is_ready_for(self, step: Step) -> Bool {
 }
 
 // Lists the ways in which the student may have worked a step, with the likeliest first.
-fn Marker.workings(self, step: Step, inputs: [Forms]) -> List<Working> {
+fn Marker.workings(self, step: Step, inputs: [Forms], traced: Traces) -> List<Working> {
   proved require @is_ready_for(step)
   claim result.has(Working { result: step.key })
 
@@ -225,7 +227,7 @@ fn Marker.workings(self, step: Step, inputs: [Forms]) -> List<Working> {
   }
 
   key: List<Working> = [Working { result: step.key }]
-  var found = working.candidates(step.formula, inputs, @excused, @ties)
+  var found = working.candidates(step.formula, inputs, @excused, @ties) + traced.workings()
   if @own_working(step, retypes: false) is some(own) { found.push(own) }
   if @own_working(step, retypes: true) is some(retyped) { found.push(retyped) }
 
@@ -241,6 +243,16 @@ fn Marker.workings(self, step: Step, inputs: [Forms]) -> List<Working> {
   } else {
     found + key
   }
+}
+
+// Each step has more traces than the last, so those that no later step needs are let go.
+fn Marker.keep_traces(edit self, take traced: Traces) {
+  (step, later) = (@steps[@traces.size], @steps[@traces.size + 1..])
+  for input in step.formula.inputs {
+    if not later.any(other => other.formula.inputs.has(input)) { @traces[input] = Traces() }
+  }
+
+  @traces.push(traced)
 }
 
 fn Marker.mark(edit self, step: Step, entry: Entry) -> Outcome {
@@ -269,12 +281,14 @@ fn Marker.mark(edit self, step: Step, entry: Entry) -> Outcome {
   }
 
   inputs = step.formula.inputs.map(input => @results[input])
-  workings = @workings(step, inputs)
+  traced = traces.follow(step.formula, inputs, @traces, @ties)
+  workings = @workings(step, inputs, traced)
   likeliest = workings.first_where(working => working.is_excused(@excused))
     else panic("the key needs no excuse")
 
   :number(answer) = entry else {
     @results.push(carrying.unseen_forms(workings, @excused))
+    @keep_traces(traced)
     return if entry is :unreadable(reason) { :unreadable(reason) } else { :blank }
   }
 
@@ -282,6 +296,7 @@ fn Marker.mark(edit self, step: Step, entry: Entry) -> Outcome {
   trial = @try_all(answer, workings)
   @excuse(step, trial)
   @results.push(carrying.forms_after(step.name, trial, @excused))
+  @keep_traces(traced.fitting(answer.number, @ties))
   if trial.judgement.has_right_value()
       or @is_spotless()
       or working.is_workable(step.formula, inputs, @ties) {

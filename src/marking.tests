@@ -427,6 +427,12 @@ test "3.14 for pi costs one mark, though it's used twice in a formula beside an 
   expect scores(lines, "19.841;7.5539;79.464") == [1, 2, 2]
 }
 
+test "3.14 for pi is still followed after it has cost its mark" {
+  lines = "measured a = 1.49750\nstep w = a / (2 * pi)\nstep x = w * 2\nstep y = x / a\n"
+    + "step z = y * pi + w"
+  expect scores(lines, "0.238455;0.476911;0.318471;1.23846") == [1, 2, 2, 2]
+}
+
 test "3.14 for pi is named when it only shows the second time that it's used" {
   lines = "measured a = 0.5918\nstep x = pi * a^2\nstep y = x * pi"
   expect blamed(lines, "1.100;3.453") == ["pi = 3.14"]

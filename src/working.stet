@@ -100,21 +100,23 @@ fn mixed_choices(inputs: [Forms], excused: Set<Substitution>) -> List<Choice> {
     else []
 }
 
-// Fails if these values leave the formula with no result.
-fn work_out(
+// Returns none if the shortcut leaves the formula with no result.
+pub fn work_out(
   formula: Formula,
   inputs: [Working],
   unrounded: [Quantity],
   shortcut: Shortcut,
   ties: Ties,
-) -> Working {
+) -> Working? {
   var substitutions = Set<Substitution>()
   for input in inputs { substitutions.extend(input.substitutions) }
   result = formula.rework(unrounded, ties, (part, value) => {
     rounded = shortcut.apply(part, value, ties) else return value
     _ = substitutions.add(Substitution { name: formula.text_of(part), value: rounded.value })
     rounded
-  })
+  }) catch _ {
+    return none
+  }
 
   Working { result, substitutions: substitutions.keys() }
 }
@@ -150,9 +152,8 @@ pub fn worked_straight(formula: Formula, inputs: [Working], ties: Ties) -> Worki
 fn with_shortcuts(formula: Formula, inputs: [Working], ties: Ties) -> List<Working> {
   values = formula.values(inputs.map(input => input.result), ties) catch _ { return [] }
 
-  shortcuts.likely(formula, values, ties).filter_map(shortcut => {
-    work_out(formula, inputs, values, shortcut, ties) catch _ { return none }
-  })
+  shortcuts.likely(formula, values, ties)
+    .filter_map(shortcut => work_out(formula, inputs, values, shortcut, ties))
 }
 
 // Unseen digits can change a result's precision as well as its value: 2.5 times 4 stops at the
@@ -207,8 +208,9 @@ pub fn candidates(
     workings.append(others)
   }
 
-  for habit in Set.of(habits(inputs)) {
-    workings.append(with_shortcuts(formula, chosen(inputs, habit), ties))
+  // traces.stet tries the same shortcuts on the calculator's results.
+  if inputs.any(forms => forms.size > 1) {
+    workings.append(with_shortcuts(formula, inputs.map(forms => forms[forms.size - 1]), ties))
   }
 
   workings

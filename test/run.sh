@@ -36,6 +36,19 @@ awk 'BEGIN {
 "$PROGRAM" mark problem answers > out
 expect_count 1 '^Jo: 999/1000$'
 
+# With no answers to rule them out, every rounding in 300 steps is followed to the last.
+awk 'BEGIN {
+  print "trailing zeros: significant\nmeasured start = 1.237\nmeasured rate = 1.0031\nstep s0 = start"
+  for (n = 1; n < 300; n++) print "step s" n " = s" n - 1 " * rate"
+}' > problem
+awk 'BEGIN {
+  printf "student"; for (n = 0; n < 300; n++) printf ",s%d", n
+  printf "\nJo"; for (n = 1; n < 300; n++) printf ","
+  print ",3.121"
+}' > answers
+"$PROGRAM" mark problem answers > out
+expect_count 1 '^Jo: 2/600$'
+
 # Answers at and beyond the limits don't hold up the rest of the class.
 printf 'trailing zeros: significant\nmeasured a = 2.0\nstep x = a\nstep y = x^(1/3) + 1 / x\n' > problem
 printf 'student,x,y\nA,9.9e999,1e-999\nB,1e-999,1e999\nC,1e999999999,1\nD,2.0,1.8\n' > answers

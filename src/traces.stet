@@ -1,0 +1,65 @@
+// Follows each rounding that a student may have made and not written, for as long as it fits their
+// answers. It may first show many steps later, so none is dropped to save time. Mixtures of several
+// mistakes are left to the bounded search in working.stet.
+import ./formula { Formula }
+import ./number { Number, Ties }
+import ./shortcuts { Habit }
+import ./verdict
+import ./working { Forms, Working }
+
+type Cause =
+  | once(step: Size, shortcut: Size)  // a position among that step's likely shortcuts
+  | always(Habit)
+
+// What one step comes to under each rounding that changes it.
+pub type Traces { by_cause: Map<Cause, Working> }
+
+pub fn Traces.new() -> Traces { Traces { by_cause: Map() } }
+
+pub fn Traces.workings(self) -> List<Working> { @by_cause.values() }
+
+// Leaves out the roundings that don't give the answer's value.
+pub fn Traces.fitting(take self, answer: Number, ties: Ties) -> Traces {
+  @by_cause.retain((_, working) => {
+    verdict.has_right_value(answer, verdict.settled(working.result, answer, ties), ties)
+  })
+
+  self
+}
+
+// Works the next step under one rounding, which may have reached any of its inputs.
+fn worked_under(
+  cause: Cause,
+  formula: Formula,
+  plain: [Working],
+  earlier: [Traces],
+  ties: Ties,
+) -> Working? {
+  inputs = List.filled_by(
+    plain.size,
+    input => earlier[formula.inputs[input]].by_cause.get(cause) else plain[input],
+  )
+  :always(habit) = cause else return working.worked_straight(formula, inputs, ties)
+  values = formula.values(inputs.map(input => input.result), ties) catch _ { return none }
+  working.work_out(formula, inputs, values, habit.shortcut_in(formula, values), ties)
+}
+
+// The traces of the next step, given those of all the steps before it.
+pub fn follow(formula: Formula, inputs: [Forms], earlier: [Traces], ties: Ties) -> Traces {
+  plain = inputs.map(forms => forms[0])
+  values = formula.values(plain.map(input => input.result), ties) catch _ { return Traces() }
+
+  var by_cause = Map<Cause, Working>(), ongoing = Set<Cause>()
+  for input in formula.inputs { ongoing.extend(earlier[input].by_cause.keys()) }
+  for index, shortcut in shortcuts.likely(formula, values, ties) {
+    if shortcut.as_habit(formula, values, ties) is some(habit) { ongoing.add(:always(habit)) }
+    found = working.work_out(formula, plain, values, shortcut, ties) else continue
+    if found.result != values.last() { by_cause[:once(earlier.size, index)] = found }
+  }
+
+  for cause in ongoing {
+    if worked_under(cause, formula, plain, earlier, ties) is some(found) { by_cause[cause] = found }
+  }
+
+  Traces { by_cause }
+}
