@@ -437,3 +437,10 @@ test "3.14 for pi is named when it only shows the second time that it's used" {
   lines = "measured a = 0.5918\nstep x = pi * a^2\nstep y = x * pi"
   expect blamed(lines, "1.100;3.453") == ["pi = 3.14"]
 }
+
+test "a guard digit that's kept in every step isn't taken for a wrong value" {
+  // The student went on from 0.9783, 0.9571, 0.9160 and 1.8731.
+  lines = "measured a = 0.957\nstep v = sqrt(a)\nstep w = v * v\nstep x = w^2\nstep y = w + x\n"
+    + "step z = y^2"
+  expect not blamed(lines, "0.978;0.957;0.916;1.873;3.509").is_empty()
+}
