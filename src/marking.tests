@@ -201,6 +201,13 @@ test "a student who rounds a part of a formula isn't told that a value is wrong"
   }
 }
 
+test "a student who keeps one guard digit isn't told that a value is wrong" (seed: u64) {
+  work = model.made_up_work(seed, :guarded, steps: 12)
+  for outcome in outcomes(work.problem, work.answers.join(";")) {
+    expect outcome is :judged(judgement, _) and judgement.has_right_value()
+  }
+}
+
 test "one unwritten rounding is never called wrong or charged twice, even on a long paper" (
   seed: u64,
 ) {

@@ -46,13 +46,15 @@ pub type Mistake =
 
 // A hasty student goes on from right answers as they were written. Any student may do that after a
 // mistake. An impatient one rounds a part of one formula, and does all else right. So does an
-// old-fashioned one, except that they take pi as 3.14 throughout.
+// old-fashioned one, except that they take pi as 3.14 throughout, and a guarded one, except
+// that they go on from each result with one guard digit.
 pub table Student | is_careless: Bool | is_hasty: Bool {
   careless        | true              | false
   hasty           | false             | true
   both            | true              | true
   impatient       | false             | false
   old_fashioned   | false             | false
+  guarded         | false             | false
 }
 
 pub data Work {
@@ -105,6 +107,10 @@ fn Work.answer(
 
   @answers.push(ink.text)
   if mistake == :miscopied { return result }
+  if student == :guarded {
+    @early_roundings += 1
+    return decimal(result.digits_at(due - 1, ties), due - 1).to_place(due, ties)
+  }
 
   is_retyped = rng.below(2) == 0 and (student.is_hasty or mistake is not none)
   if is_retyped and mistake is none { @early_roundings += 1 }
