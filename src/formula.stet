@@ -178,6 +178,8 @@ pub fn Formula.text_of(self, part: Size) -> Str {
 
 pub fn Formula.is_operand(self, part: Size) -> Bool { @parts[part].term is :given(_) | :input(_) }
 
+pub fn Formula.is_input(self, part: Size) -> Bool { @parts[part].term is :input(_) }
+
 // Works out one part, given the values of those before it.
 fn Term.value(self, values: [Quantity], results: [Quantity], ties: Ties) -> Quantity {
   match self {

@@ -50,21 +50,30 @@ pub fn Shortcut.apply(self, part: Size, value: Quantity, ties: Ties) -> Quantity
   if @parts.has(part) { @rounding.apply(value, ties) } else { none }
 }
 
-// An operand that's rounded alike wherever it's used, as by a student who takes pi as 3.14.
-pub type Habit { name: Text, place: Int }
+// A way of rounding that a student keeps up all down the paper.
+pub type Habit =
+  | operand(name: Text, place: Int)  // it's rounded alike wherever it's used, as pi is to 3.14
+  | guard_digit                      // each earlier result goes on with one extra digit
 
 // The habit that a shortcut may be a case of, if it rounds just one operand.
 pub fn Shortcut.as_habit(self, formula: Formula, values: [Quantity], ties: Ties) -> Habit? {
   [part] = @parts.keys() else return none
   if not formula.is_operand(part) { return none }
-  Habit { name: formula.text_of(part), place: (try @apply(part, values[part], ties)).value.place }
+  rounded = try @apply(part, values[part], ties)
+  :operand(formula.text_of(part), rounded.value.place)
 }
 
 pub fn Habit.shortcut_in(self, formula: Formula, values: [Quantity]) -> Shortcut {
   parts = List.filled_by(values.size, part => Size(part))
-  Shortcut {
-    parts: Set.of(parts.filter(part => formula.text_of(part) == @name)),
-    rounding: Rounding { target: :result(:place(@place)), guard_digits: 0 },
+  match self {
+    :operand(name, place) => Shortcut {
+      parts: Set.of(parts.filter(part => formula.text_of(part) == name)),
+      rounding: Rounding { target: :result(:place(place)), guard_digits: 0 },
+    }
+    :guard_digit => Shortcut {
+      parts: Set.of(parts.filter(part => formula.is_input(part))),
+      rounding: Rounding { target: :own, guard_digits: 1 },
+    }
   }
 }
 

@@ -18,13 +18,18 @@ pub fn Traces.new() -> Traces { Traces { by_cause: Map() } }
 
 pub fn Traces.workings(self) -> List<Working> { @by_cause.values() }
 
-// Leaves out the roundings that don't give the answer's value.
-pub fn Traces.fitting(take self, answer: Number, ties: Ties) -> Traces {
-  @by_cause.retain((_, working) => {
-    verdict.has_right_value(answer, verdict.settled(working.result, answer, ties), ties)
-  })
+// Leaves out the roundings that don't give the answer's value. The answer narrows any doubt in the
+// others.
+pub fn Traces.fitting(self, answer: Number, ties: Ties) -> Traces {
+  var by_cause = Map<Cause, Working>()
+  for cause, found in @by_cause {
+    result = verdict.settled(found.result, answer, ties)
+    if verdict.has_right_value(answer, result, ties) {
+      by_cause[cause] = Working { ..found, result }
+    }
+  }
 
-  self
+  Traces { by_cause }
 }
 
 // Works the next step under one rounding, which may have reached any of its inputs.
@@ -50,6 +55,7 @@ pub fn follow(formula: Formula, inputs: [Forms], earlier: [Traces], ties: Ties) 
   values = formula.values(plain.map(input => input.result), ties) catch _ { return Traces() }
 
   var by_cause = Map<Cause, Working>(), ongoing = Set<Cause>()
+  if not inputs.is_empty() { ongoing.add(:always(:guard_digit)) }
   for input in formula.inputs { ongoing.extend(earlier[input].by_cause.keys()) }
   for index, shortcut in shortcuts.likely(formula, values, ties) {
     if shortcut.as_habit(formula, values, ties) is some(habit) { ongoing.add(:always(habit)) }
@@ -58,7 +64,8 @@ pub fn follow(formula: Formula, inputs: [Forms], earlier: [Traces], ties: Ties) 
   }
 
   for cause in ongoing {
-    if worked_under(cause, formula, plain, earlier, ties) is some(found) { by_cause[cause] = found }
+    found = worked_under(cause, formula, plain, earlier, ties) else continue
+    if working.guesses(found.substitutions) > 0 { by_cause[cause] = found }
   }
 
   Traces { by_cause }
