@@ -451,3 +451,10 @@ test "a guard digit that's kept in every step isn't taken for a wrong value" {
     + "step z = y^2"
   expect not blamed(lines, "0.978;0.957;0.916;1.873;3.509").is_empty()
 }
+
+test "a wrong value that's used twice in a formula has the same unseen digits both times" {
+  // Whatever is behind 51, the fraction is 0.99. It takes 50.5 above and 51.5 below to give 0.97.
+  lines = "measured a = 17\nmeasured b = 0.50\nstep x = a * 2\nstep y = x / (x + b)"
+  expect scores(lines, "51;0.99") == [1, 2]
+  expect scores(lines, each("51;0.97", "51;1.0")) == [1, 1]
+}
