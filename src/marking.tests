@@ -458,3 +458,33 @@ test "a wrong value that's used twice in a formula has the same unseen digits bo
   expect scores(lines, "51;0.99") == [1, 2]
   expect scores(lines, each("51;0.97", "51;1.0")) == [1, 1]
 }
+
+type TwoFigures = Int where 11 <= it <= 99
+
+test "after a wrong value, full marks go to just the answers that some value behind it gives" (
+  digits: TwoFigures,
+) {
+  text = each("x * b", "b / x", "x / (x + b)", "(x - b) / x * 100", "x * (b + 70 - x)", "x^2 / x")
+  lines = "measured a = 0.017\nmeasured b = 3.50\nstep x = a * 2\nstep y = {text}"
+  step = problem.parse("trailing zeros: significant\n{lines}").steps[1]
+  var possible = Set.of([step.key.rounded(:up)])
+  for unseen in -50..=50 {
+    x = Quantity { value: Number(digits * 100 + unseen, -2), precision: :figures(2) }
+    y = step.formula.evaluate([x], :up)
+
+    // A sum that cancels may have no figures, or more of them at one end than at the other.
+    if y.figures(:up) == 0 { return }
+    possible.add(y.rounded(:up))
+  }
+
+  own = step.formula.evaluate([Quantity.measured(Number(digits))], :up).rounded(:up)
+  if possible.any(answer => answer != step.key.rounded(:up) and answer.place != own.place) {
+    return
+  }
+
+  for offset in -6..=6 {
+    answer = own.plus(Number(offset, own.place))
+    if answer.figures() != own.figures() { continue }
+    expect (scores(lines, "{digits}.;{answer}")[1] == 2) == possible.has(answer)
+  }
+}
