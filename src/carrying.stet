@@ -42,8 +42,7 @@ fn merged(workings: [Working]) -> List<Working> {
     result = working.result
     if edit forms.first_where(form => has_same_digits(form.result, result)) is some(form) {
       if form.result == result { continue }
-      form.result.doubt =
-        form.result.span().including(result.span().low).including(result.span().high)
+      form.result.doubt = form.result.span().joined(result.span())
     } else {
       forms.push(working)
     }

@@ -180,6 +180,10 @@ pub fn Formula.is_operand(self, part: Size) -> Bool { @parts[part].term is :give
 
 pub fn Formula.is_input(self, part: Size) -> Bool { @parts[part].term is :input(_) }
 
+pub fn Formula.uses_again(self, input: Size) -> Bool {
+  @parts.count(part => part.term == :input(input)) > 1
+}
+
 // Works out one part, given the values of those before it.
 fn Term.value(self, values: [Quantity], results: [Quantity], ties: Ties) -> Quantity {
   match self {

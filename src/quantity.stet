@@ -212,7 +212,7 @@ fn Precision.span_behind(self, answer: Number, ties: Ties) -> Span {
   as_written = Span.behind(answer)
   if self == :exact { return as_written }
   significant = Span.behind(@round(answer, ties))
-  as_written.including(significant.low).including(significant.high)
+  as_written.joined(significant)
 }
 
 // Settles any doubt about the value in favor of the student's answer.

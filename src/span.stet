@@ -22,14 +22,21 @@ pub fn Span.narrowed_to(self, other: Span) -> Span {
   Span { low: @closest_to(other.low), high: @closest_to(other.high) }
 }
 
-pub fn Span.including(self, value: Number) -> Span {
-  Span {
-    low: if value.is_below(@low) { value } else { @low },
-    high: if @high.is_below(value) { value } else { @high },
-  }
+pub fn Span.including(take self, value: Number) -> Span {
+  if value.is_below(@low) { @low = value }
+  if @high.is_below(value) { @high = value }
+  self
 }
 
+pub fn Span.joined(take self, other: Span) -> Span { @including(other.low).including(other.high) }
+
 pub fn Span.negated(self) -> Span { Span { low: @high.negated(), high: @low.negated() } }
+
+// Nine values, evenly spread from one end to the other.
+pub fn Span.samples(self) -> List<Number> {
+  eighth = @high.minus(@low).times(Number(125, -3))
+  List.filled_by(9, n => @low.plus(eighth.times(Number(n))))
+}
 
 // Every operation is at its least and greatest at the ends of a span, or else at zero.
 fn Span.extremes(self) -> List<Number> {

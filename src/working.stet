@@ -4,6 +4,7 @@ import ./formula { Formula }
 import ./number { Number, Ties }
 import ./quantity { Quantity }
 import ./shortcuts { Shortcut }
+import ./span { Span }
 
 // A value that the student used where the key has another. `name` is a step or a part of a formula.
 pub data Substitution {
@@ -148,12 +149,38 @@ pub fn worked_straight(formula: Formula, inputs: [Working], ties: Ties) -> Worki
   }
 }
 
-// The workings in which something is rounded partway through the formula.
+// The workings in which something is rounded partway through the formula, and changes its result.
 fn with_shortcuts(formula: Formula, inputs: [Working], ties: Ties) -> List<Working> {
   values = formula.values(inputs.map(input => input.result), ties) catch _ { return [] }
 
   shortcuts.likely(formula, values, ties)
     .filter_map(shortcut => work_out(formula, inputs, values, shortcut, ties))
+    .filter(working => working.result != values.last())
+}
+
+// Spans overstate the doubt in a formula such as x / (x + b), by letting x differ between its uses.
+// So this narrows it to what's reached with x held at each of several values.
+fn with_each_input_alike(
+  formula: Formula,
+  inputs: [Working],
+  working: Working,
+  ties: Ties,
+) -> Working {
+  var doubt = working.result.doubt else return working
+  for index, input in inputs {
+    if input.result.doubt is none or not formula.uses_again(index) { continue }
+
+    var results = inputs.map(other => other.result), reached = Span.only(working.result.value)
+    for value in input.result.span().samples() {
+      results[index] = input.result.pinned_at(value)
+      result = formula.evaluate(results, ties) catch _ { return working }
+      reached = reached.joined(result.span())
+    }
+
+    doubt = doubt.narrowed_to(reached)
+  }
+
+  Working { ..working, result: Quantity { ..working.result, doubt } }
 }
 
 // Unseen digits can change a result's precision as well as its value: 2.5 times 4 stops at the
@@ -198,14 +225,12 @@ pub fn candidates(
     // If a choice has no result, the student didn't get their answer that way.
     forms = chosen(inputs, choice)
     working = worked_straight(formula, forms, ties) else continue
-    others = if working.is_excused(excused) {
-      with_other_precisions(formula, forms, working, ties)
+    if working.is_excused(excused) {
+      narrowed = with_each_input_alike(formula, forms, working, ties)
+      workings.append([narrowed] + with_other_precisions(formula, forms, narrowed, ties))
     } else {
-      []
+      workings.push(working)
     }
-
-    workings.push(working)
-    workings.append(others)
   }
 
   // traces.stet tries the same shortcuts on the calculator's results.
