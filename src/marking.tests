@@ -488,3 +488,8 @@ test "after a wrong value, full marks go to just the answers that some value beh
     expect (scores(lines, "{digits}.;{answer}")[1] == 2) == possible.has(answer)
   }
 }
+
+test "a right answer isn't blamed for rounding because of a wild one before it" {
+  lines = "measured a = 11.00\nmeasured b = 56.3\nstep x = a + a\nstep y = x\nstep z = b - y"
+  expect blamed(lines, "9000;22.00;0").is_empty()
+}
