@@ -493,3 +493,16 @@ test "a right answer isn't blamed for rounding because of a wild one before it" 
   lines = "measured a = 11.00\nmeasured b = 56.3\nstep x = a + a\nstep y = x\nstep z = b - y"
   expect blamed(lines, "9000;22.00;0").is_empty()
 }
+
+test "early rounding is never named if no answer or part could have been rounded" (
+  digits: [i8; 2],
+  places: [i8; 2],
+) {
+  // Every result here ends at its last significant digit.
+  lines = "measured a = 11.00\nmeasured b = 56.30\nstep x = a + a\nstep y = {each("x", "x + a")}\n"
+    + "step z = b - y"
+  wild = List.filled_by(2, at => Number(digits[at], Int(places[at]) % 5))
+  right = problem.parse("trailing zeros: significant\n{lines}").steps[1].key.rounded(:up)
+  if wild[0].place < -2 { return }
+  expect blamed(lines, "{wild[0]};{right};{wild[1]}").is_empty()
+}
