@@ -85,8 +85,12 @@ fn own_value(judgement: Judgement) -> Quantity {
 
 // The results that give the answer's value. Those that need an early rounding stay apart, so that
 // a later step can name the one that changes its answer.
-fn fitting_forms(judgements: [Judgement], excused: Set<Substitution>) -> List<Working> {
-  fitting = judgements.filter(judgement => judgement.has_right_value()).map(working_of)
+fn fitting_forms(trial: Trial, excused: Set<Substitution>) -> List<Working> {
+  // An answer with full marks is taken at face value, so its figures have to fit too.
+  is_faulted = trial.judgement.marks() < marks_per_step
+  fitting = trial.judgements
+    .filter(other => other.has_right_value() and (is_faulted or other.verdict.fault is none))
+    .map(working_of)
   merged(fitting.filter(working => working.is_excused(excused)))
     + likeliest(fitting.filter(working => not working.is_excused(excused)))
 }
@@ -110,21 +114,19 @@ pub fn forms_after(name: Str, trial: Trial, excused: Set<Substitution>) -> Forms
   substitutions = working_of(judgement).substitutions + [Substitution.written(name, own.value)]
   as_written = Working { result: with_precision(own, due_precision(judgement)), substitutions }
 
-  held = if judgement.has_right_value() {
-    fitting_forms(trial.judgements, excused)
-  } else {
-    [as_written]
-  }
+  held = if judgement.has_right_value() { fitting_forms(trial, excused) } else { [as_written] }
 
   var forms = copy held
 
-  // Whatever the fault looks like, the answer may only have been miscopied from the calculator.
-  if judgement.marks() < marks_per_step { forms.append(unseen_forms(trial.workings, excused)) }
+  if judgement.marks() < marks_per_step {
+    // Whatever the fault looks like, the answer may only have been miscopied from the calculator.
+    forms.append(unseen_forms(trial.workings, excused))
 
-  // After an earlier fault in the figures, more than one precision may have been due.
-  for precision in Set.of(trial.judgements.map(due_precision)) {
-    if precision == as_written.result.precision { continue }
-    forms.push(Working { result: with_precision(own, precision), substitutions })
+    // After an earlier fault in the figures, more than one precision may have been due.
+    for precision in Set.of(trial.judgements.map(due_precision)) {
+      if precision == as_written.result.precision { continue }
+      forms.push(Working { result: with_precision(own, precision), substitutions })
+    }
   }
 
   // After a fault in this step's figures, the student may go by the ones that they wrote. So may

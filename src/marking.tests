@@ -494,6 +494,13 @@ test "a right answer isn't blamed for rounding because of a wild one before it" 
   expect blamed(lines, "9000;22.00;0").is_empty()
 }
 
+test "a right answer isn't taken for a rough one with false precision" {
+  // A wrong 10 could give 26 for y, which is 30 at its precision, as 33.00 is.
+  lines = "measured a = 11.00\nmeasured b = 56.30\nstep x = a + a\nstep y = x + a\nstep z = b - y"
+  expect scores(lines, "10;33.00;30") == [0, 2, 0]
+  expect blamed(lines, "10;33.00;40").is_empty()
+}
+
 test "early rounding is never named if no answer or part could have been rounded" (
   digits: [i8; 2],
   places: [i8; 2],
