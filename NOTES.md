@@ -11,11 +11,12 @@
   no marks for it, and aren't listed for checking, while one who writes any number keeps both. So a
   wrong sign before a root can cost an honest student more than once. The blank could be excused.
 - **Is 0.01 for 0.0086 one mistake or two?** It's rounded rightly, but at a place before its first
-  figure. We call that a wrong value with too few figures, which loses both marks. It could lose one.
-- **How much benefit of the doubt do a wrong value's unseen digits get?** They may differ between the
-  results that are built on them. After a wrong x = 51 and total = x + 0.50, x / total can only be
-  0.98 or 0.99, but 0.97 and 1.0 get full marks too. To judge from the written 51 alone would stop
-  that, but charge a student who went on from their calculator twice.
+  figure. We call that a wrong value with too few figures, which loses both marks. It could lose
+  one.
+- **How much benefit of the doubt do a wrong value's unseen digits get?** They may differ between
+  the results that are built on them. After a wrong x = 51 and total = x + 0.50, x / total can only
+  be 0.98 or 0.99, but 0.97 and 1.0 get full marks too. To judge from the written 51 alone would
+  stop that, but charge a student who went on from their calculator twice.
 - **What is a step worth?** The spec doesn't say. We give two marks, for the value and the figures.
 
 ## Rules that must always hold
@@ -44,9 +45,9 @@
   more than ten figures.
 - An answer that honest work could give is taken at face value, even if it was really a miscopy.
 - Early rounding is looked for in reused answers, and in one part, every operand or every partial
-  result of a formula, with no guard digit or one. So are two habits: an operand that's rounded alike
-  wherever it's used, as pi is to 3.14, and one guard digit on every result that's carried forward.
-  Any other rounding counts as a wrong value.
+  result of a formula, with no guard digit or one. So are two habits: an operand that's rounded
+  alike wherever it's used, as pi is to 3.14, and one guard digit on every result that's carried
+  forward. Any other rounding counts as a wrong value.
 - Two workings are always tried: every input as it was written, and the same with the right ones
   unrounded. Each unwritten rounding or habit is also followed by itself, for as long as it fits the
   answers.

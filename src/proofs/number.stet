@@ -35,6 +35,7 @@ proof fn rounding_a_multiple(exact: Number, rounded: Number, ties: Ties) {
   require exact.digits.magnitude.value() % big.power(10, rounded.place - exact.place) == 0
   claim rounded.has_value_of(exact)
 
+  // The number is a whole count of units, so rounding has nothing to move.
   spec unit = big.power(10, rounded.place - exact.place)
   spec size = exact.digits.magnitude.value() / unit
   spec quotient = if exact.digits.negative { -size } else { size }
