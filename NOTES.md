@@ -1,23 +1,7 @@
 # Notes
 
 ## Open questions about the spec
-- **Is a repeated habit one mistake?** We read "loses credit for a mistake once" as: a mistake costs
-  nothing in the steps that build on it. A fresh mistake of the same kind, such as a second lost
-  zero in an unrelated step, costs again.
-- **Is it early rounding to go on from a correctly rounded result?** We say yes, but only when it
-  changes the later answer. Some teachers allow it. We say the same of keeping one guard digit,
-  which many textbooks advise.
-- **What if a student's own value leaves a step with no result, and they leave it blank?** They get
-  no marks for it, and aren't listed for checking, while one who writes any number keeps both. So a
-  wrong sign before a root can cost an honest student more than once. The blank could be excused.
-- **Is 0.01 for 0.0086 one mistake or two?** It's rounded rightly, but at a place before its first
-  figure. We call that a wrong value with too few figures, which loses both marks. It could lose
-  one.
-- **How much benefit of the doubt do a wrong value's unseen digits get?** They may differ between
-  the results that are built on them. After a wrong x = 51 and total = x + 0.50, x / total can only
-  be 0.98 or 0.99, but 0.97 and 1.0 get full marks too. To judge from the written 51 alone would
-  stop that, but charge a student who went on from their calculator twice.
-- **What is a step worth?** The spec doesn't say. We give two marks, for the value and the figures.
+None.
 
 ## Rules that must always hold
 1. A right answer gets full marks, whatever the student wrote before it.
@@ -27,12 +11,26 @@
    answers alike.
 5. Early rounding is told from a wrong value: it's named only when a rounding reproduces the answer.
 6. A result is rounded to the nearest value, and has just the figures that its measurements justify.
+7. Where a student's own mistake leaves a step with no result, a blank earns as much as an invented
+   number, and the teacher is told of both.
+8. A right value that's only been rounded too far, and not to zero, loses one mark and no more.
+9. Early rounding is only named when it changed the value.
 
 ## Other rules
-- A blank answer gets no marks. Later steps are judged from what the student's earlier work gives.
-- An unreadable answer is treated as a blank one, and listed for the teacher to check.
-- If a student's own value leaves a step with no result, as by dividing by zero, any number there
-  keeps both marks and is listed for the teacher to check.
+- A step is worth two marks, one for the value and one for the figures.
+- A mistake costs nothing in the steps that build on it. A fresh mistake of the same kind, such as a
+  second lost zero in an unrelated step, costs again.
+- Going on from a rounded result, with one guard digit or none, is early rounding when it changes a
+  later answer.
+- If a student's own value leaves a step with no result, as by dividing by zero, a wrong number or a
+  blank there keeps both marks and is listed for the teacher to check. So does a blank at a step
+  whose formula uses such a blank, however long the chain. A number there is marked as usual.
+- Any other blank gets no marks. Later steps are judged from what the student's earlier work gives.
+- An unreadable answer is treated as a blank one, and always listed for the teacher to check.
+- An answer that isn't zero, and is the key's or the student's own result rightly rounded at the
+  place where the answer stops, has the right value. So 0.01 for 0.0086 only has too few figures.
+  But if that place is before the result's first figure, this only saves an answer from losing both
+  marks: 0.01 for a product of one figure, 0.008, is a wrong value with the right figures.
 - A wrong value keeps the mark for figures if it follows the rule for the step's last operation, or
   if only its sign or its power of ten is wrong. On an exact step it always keeps that mark.
 - A misplaced point hides an early rounding in the same answer. If the answer loses both marks, that
@@ -43,6 +41,8 @@
   right ones. Zeros that pad such an answer, as in 8890 for 8886, don't narrow what it may have
   been. A wrong whole number on an exact step is taken as it stands, unless that step's result has
   more than ten figures.
+- A wrong value's unseen digits get the benefit of the doubt, even where they'd have to differ
+  between the results that are built on them. README.md has an example.
 - An answer that honest work could give is taken at face value, even if it was really a miscopy.
 - Early rounding is looked for in reused answers, and in one part, every operand or every partial
   result of a formula, with no guard digit or one. So are two habits: an operand that's rounded
