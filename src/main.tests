@@ -87,3 +87,95 @@ test "the gradebook has a row for each student, and no name can run as a formula
     expect run_command("mark problem answers --csv") == CommandResult { stdout: gradebook }
   })
 }
+
+const fall = """
+  trailing zeros: not significant
+  measured top = 12.5 m
+  measured bottom = 3.2 m
+  measured g = 9.81 m/s^2
+  measured mass = 2.00 kg
+  step drop = top - bottom [m]
+  step speed = sqrt(2 * g * drop) [m/s]
+  step momentum = mass * speed [kg m/s]
+  """
+
+const no_result = "Check by hand: your earlier results leave this step with no answer."
+
+fn marked(lines: Str, rows: Str, options: Str = "") -> CommandResult {
+  write_file("problem", lines)
+  write_file("answers", rows)
+  run_command("mark problem answers {options}")
+}
+
+test "blanks that a mistake made impossible keep their marks, and are pointed out" with scenarios {
+  feedback = """
+    Ana: 6/6
+      drop      9.3  2/2
+      speed     14   2/2
+      momentum  27   2/2
+
+    Ben: 5/6
+      drop      -9.3  1/2  Wrong sign: expected 9.3.
+      speed           2/2  {no_result}
+      momentum        2/2  {no_result}
+
+    """
+  with_tool(() => {
+    expect marked(fall, "name,drop,speed,momentum\nAna,9.3,14,27\nBen,-9.3,,\n") == CommandResult {
+      exit_code: 1,
+      stdout: feedback,
+      stderr: "sigfig: check Ben's speed by hand\nsigfig: check Ben's momentum by hand\n",
+    }
+  })
+}
+
+test "other blanks get nothing, and a number after an excused one is marked" with scenarios {
+  rows = "name,drop,speed,momentum\nEli,8.3,,\nFay,,,\nGus,-9.3,5,\nHal,-9.3,,99\n"
+  gradebook = """
+    student,drop,speed,momentum,total,out of,comments
+    Eli,1,0,0,1,6,"[drop] Wrong value: expected 9.3. [speed] No answer. [momentum] No answer."
+    Fay,0,0,0,0,6,"[drop] No answer. [speed] No answer. [momentum] No answer."
+    Gus,1,2,0,3,6,"[drop] Wrong sign: expected 9.3. [speed] {no_result} [momentum] No answer."
+    Hal,1,2,1,4,6,"[drop] Wrong sign: expected 9.3. [speed] {no_result} [momentum] Wrong value: expected 27."
+
+    """
+  with_tool(() => {
+    expect marked(fall, rows, "--csv") == CommandResult {
+      exit_code: 1,
+      stdout: gradebook,
+      stderr: "sigfig: check Gus's speed by hand\nsigfig: check Hal's speed by hand\n",
+    }
+  })
+}
+
+test "an unreadable answer is excused as a blank is, as far as the chain goes" with scenarios {
+  lines = """
+    trailing zeros: significant
+    measured before = 20.0 mL
+    measured after = 22.5 mL
+    measured mass = 19.7 g
+    measured g = 9.81 N/kg
+    measured water = 0.998 g/mL
+    step volume = after - before [mL]
+    step density = mass / volume [g/mL]
+    step weight = mass / 1000 * g [N]
+    step relative = density / water
+    step percent = relative * 100 [%]
+    """
+  rows = "name,volume,density,weight,relative,percent\n"
+    + "Cai,0.0,undefined,,,none\nDara,0.0,,0.193,7.9,\n"
+  gradebook = """
+    student,volume,density,weight,relative,percent,total,out of,comments
+    Cai,1,2,0,2,2,7,10,"[volume] Wrong value: expected 2.5. [density] {no_result} [weight] No answer. [relative] {no_result} [percent] {no_result}"
+    Dara,1,2,2,2,0,7,10,"[volume] Wrong value: expected 2.5. [density] {no_result} [percent] No answer."
+
+    """
+  doubts = ["Cai's density", "Cai's relative", "Cai's percent", "Dara's density"]
+  with_tool(() => {
+    expect marked(lines, rows, "--csv") == CommandResult {
+      exit_code: 1,
+      stdout: gradebook,
+      stderr: doubts.map(doubt => "sigfig: check {doubt} by hand\n").join(""),
+    }
+  })
+}

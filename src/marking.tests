@@ -70,7 +70,7 @@ test "a step that an earlier mistake makes impossible isn't held against the stu
   expect outcomes(rooted, "-1.5;3.1;6.2")[1] == :unworkable
   expect scores(rooted, "-1.5;3.1;6.2") == [1, 2, 2]
   expect outcomes(rooted, "-1.5;1.2;2.4")[1] is :judged(_, _)
-  expect scores(rooted, "-1.5;;") == [1, 0, 0]
+  expect scores(rooted, "-1.5;;") == [1, 2, 2]
 }
 
 test "mistakes are carried into a step that has too many inputs to try every mixture" {
