@@ -73,6 +73,36 @@ test "a step that an earlier mistake makes impossible isn't held against the stu
   expect scores(rooted, "-1.5;;") == [1, 2, 2]
 }
 
+table Cell   | written: Str {
+  blank      | ""
+  unreadable | "undefined"
+  zero       | "0.0"
+  negative   | "-1.5"
+  positive   | "1.5"
+}
+
+test "a blank is excused just where an invented number would be, or after an excused blank" (
+  cells: [Cell; 5],
+) {
+  lines = "measured a = 2.5\nstep v = a - 1\nstep w = {each("sqrt(v)", "a / v", "v * 2")}\n"
+    + "step x = {each("sqrt(w)", "a * 3")}\nstep y = v + w\nstep z = x / y"
+  steps = problem.parse("trailing zeros: significant\n{lines}").steps
+  texts: List<Text> = cells.map(cell => "{cell.written}")
+  var excused = Set<Size>()
+  for at, outcome in outcomes(lines, texts.join(";")) {
+    if cells[at] is not :blank | :unreadable { continue }
+    var invented = copy texts
+    invented[at] = "987654"
+    if outcomes(lines, invented.join(";"))[at] == :unworkable
+        or steps[at].formula.inputs.any(input => excused.has(input)) {
+      excused.add(at)
+      expect outcome.marks() == 2 and outcome.needs_checking()
+    } else {
+      expect outcome.marks() == 0 and outcome.needs_checking() == (cells[at] == :unreadable)
+    }
+  }
+}
+
 test "mistakes are carried into a step that has too many inputs to try every mixture" {
   trials = List.filled_by(12, n => "step t{n} = d * {n + 2}").join("\n")
   total = List.filled_by(12, n => "t{n}").join(" + ")
