@@ -84,7 +84,8 @@ pub fn comment(outcome: Outcome, problem: Problem) -> Text {
   match outcome {
     :blank => "No answer."
     :unreadable(reason) => "Check by hand: this {reason}."
-    :unworkable => "Check by hand: your earlier results leave this step with no answer."
+    :unworkable | :excused_blank =>
+      "Check by hand: your earlier results leave this step with no answer."
     :judged(judgement, unrounded) => on_judgement(judgement, unrounded, problem)
   }
 }

@@ -21,7 +21,7 @@ pub spec fn is_mistake(outcome: Outcome) -> Bool {
 
 // The student's own number is judged, against the result that their comment quotes.
 pub spec fn judges_what_is_written(entry: Entry, outcome: Outcome, ties: Ties) -> Bool {
-  :number(answer) = entry else return outcome is :blank | :unreadable(_)
+  :number(answer) = entry else return outcome is :blank | :unreadable(_) | :excused_blank
   :judged(judgement, _) = outcome else return outcome is :unworkable
   judgement.answer == answer
     and judgement.verdict == verdict.judge(answer.number, judgement.expected, ties)
@@ -42,6 +42,17 @@ pub spec fn follows_key(
   } else {
     earlier.any(is_mistake)
       or (outcome is :judged(judgement, _) and judgement.marks() < marks_per_step)
+  }
+}
+
+// A blank or unreadable answer is excused if its step uses one that was. Otherwise it can only be
+// excused after a mistake. The teacher is told whenever it earns anything.
+pub spec fn excuses_blanks(step: Step, earlier: [Outcome], entry: Entry, outcome: Outcome) -> Bool {
+  if entry is :number(_) { return true }
+  if step.formula.inputs.any(input => earlier.get(input) is some(:excused_blank)) {
+    outcome is :excused_blank and outcome.marks() == marks_per_step and outcome.needs_checking()
+  } else {
+    outcome.marks() == 0 or (earlier.any(is_mistake) and outcome.needs_checking())
   }
 }
 
@@ -133,6 +144,7 @@ pub spec fn is_fair(
   earlier.size < steps.size
     and judges_what_is_written(entry, outcome, ties)
     and follows_key(steps[earlier.size], earlier, entry, outcome, ties)
+    and excuses_blanks(steps[earlier.size], earlier, entry, outcome)
     and credits_figures(steps[earlier.size], entry, outcome)
     and charges_once(steps, earlier, outcome)
     and follows_own_values(steps, earlier, entry, outcome, ties)

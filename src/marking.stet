@@ -141,9 +141,23 @@ fn Marker.is_spotless(self) -> Bool {
   claim result == not @outcomes.any(fairness.is_mistake)
 
   @outcomes.all(
-    outcome => outcome is :blank | :unreadable(_)
+    outcome => outcome is :blank | :unreadable(_) | :excused_blank
       or (outcome is :judged(judgement, _) and judgement.marks() == marks_per_step)
   )
+}
+
+// Whether the student's own mistakes leave the step with no result.
+fn Marker.is_stuck_at(self, step: Step) -> Bool {
+  not @is_spotless()
+    and not working.is_workable(
+      step.formula,
+      step.formula.inputs.map(input => @results[input]),
+      @ties,
+    )
+}
+
+fn Marker.excuses_blank_at(self, step: Step) -> Bool {
+  step.formula.inputs.any(input => @outcomes[input] is :excused_blank) or @is_stuck_at(step)
 }
 
 // The plainest reading of an earlier step. A right answer goes on unrounded, unless the student
@@ -262,6 +276,7 @@ fn Marker.mark(edit self, step: Step, entry: Entry) -> Outcome {
   claim is_paid_for(step, result, @excused)
   claim fairness.judges_what_is_written(entry, result, @ties)
   claim fairness.follows_key(step, @outcomes, entry, result, @ties)
+  claim fairness.excuses_blanks(step, @outcomes, entry, result)
   claim fairness.credits_figures(step, entry, result)
   claim fairness.charges_once(@steps, @outcomes, result)
   claim fairness.follows_own_values(@steps, @outcomes, entry, result, @ties)
@@ -289,6 +304,7 @@ fn Marker.mark(edit self, step: Step, entry: Entry) -> Outcome {
   :number(answer) = entry else {
     @results.push(carrying.unseen_forms(workings, @excused))
     @keep_traces(traced)
+    if @excuses_blank_at(step) { return :excused_blank }
     return if entry is :unreadable(reason) { :unreadable(reason) } else { :blank }
   }
 
@@ -297,9 +313,7 @@ fn Marker.mark(edit self, step: Step, entry: Entry) -> Outcome {
   @excuse(step, trial)
   @results.push(carrying.forms_after(step.name, trial, @excused))
   @keep_traces(traced.fitting(answer.number, @ties))
-  if trial.judgement.has_right_value()
-      or @is_spotless()
-      or working.is_workable(step.formula, inputs, @ties) {
+  if trial.judgement.has_right_value() or not @is_stuck_at(step) {
     :judged(trial.judgement, likeliest.result)
   } else {
     :unworkable

@@ -19,6 +19,7 @@ pub type Outcome =
   | blank
   | unreadable(Unreadable)
   | unworkable  // an earlier mistake leaves the step with no result, as by dividing by zero
+  | excused_blank  // no number is given at such a step, or at one that uses an excused blank
   | judged(judgement: Judgement, unrounded: Quantity)  // the result if nothing is rounded early
 
 pub fn Judgement.has_right_value(self) -> Bool { @verdict.slip is none }
@@ -38,13 +39,16 @@ pub fn Judgement.marks(self) -> Int {
 pub fn Outcome.marks(self) -> Int {
   match self {
     :blank | :unreadable(_) => 0
-    :unworkable => marks_per_step  // The earlier mistake has already cost its mark.
+    // The earlier mistake has already cost its mark.
+    :unworkable | :excused_blank => marks_per_step
     :judged(judgement, _) => judgement.marks()
   }
 }
 
 // Whether the teacher should look at the paper, since the marks may not be what it deserves.
-pub fn Outcome.needs_checking(self) -> Bool { self is :unreadable(_) | :unworkable }
+pub fn Outcome.needs_checking(self) -> Bool {
+  self is :unreadable(_) | :unworkable | :excused_blank
+}
 
 // Among judgements that give the same marks, the simplest account of the answer has the lowest
 // rank. Those that find it wrong all rank alike, so that the likeliest working is the one that's
