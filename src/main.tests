@@ -179,3 +179,89 @@ test "an unreadable answer is excused as a blank is, as far as the chain goes" w
     }
   })
 }
+
+test "a right value that's rounded too far loses one mark, unless it's gone" with scenarios {
+  lines = """
+    trailing zeros: not significant
+    measured mass = 0.50 g
+    measured molar = 58.44 g/mol
+    measured volume = 0.250 L
+    step moles = mass / molar [mol]
+    step strength = moles / volume [mol/L]
+    """
+  rows = "name,moles,strength\nIda,0.01,0.04\nJon,0.01,0.034\nLee,0.00,0\nMo,0.0086,0.1\n"
+  gradebook = """
+    student,moles,strength,total,out of,comments
+    Ida,1,2,3,4,"[moles] Too few figures: the result has 2 significant figures, so write 0.0086. [strength] Judged from your own moles."
+    Jon,1,2,3,4,"[moles] Too few figures: the result has 2 significant figures, so write 0.0086."
+    Lee,0,2,2,4,"[moles] Wrong value: expected 0.0086. Too few figures: the result has 2 significant figures. [strength] Judged from your own moles."
+    Mo,2,0,2,4,"[strength] Wrong value: expected 0.034. Too few figures: the result has 2 significant figures."
+
+    """
+  with_tool(() => {
+    expect marked(lines, rows, "--csv") == CommandResult { stdout: gradebook }
+  })
+}
+
+test "a student's own result that's rounded too far loses one mark" with scenarios {
+  lines = """
+    trailing zeros: not significant
+    measured full = 41.27 g
+    measured empty = 32.30 g
+    measured volume = 28 mL
+    step mass = full - empty [g]
+    step density = mass / volume [g/mL]
+    """
+  rows = "name,mass,density\nKim,22.97,1\nKai,22.97,0.8\n"
+  gradebook = """
+    student,mass,density,total,out of,comments
+    Kim,1,1,2,4,"[mass] Wrong value: expected 8.97. [density] Too few figures: the result has 2 significant figures, so write 0.82. Judged from your own mass."
+    Kai,1,1,2,4,"[mass] Wrong value: expected 8.97. [density] Too few figures: the result has 2 significant figures, so write 0.82. Judged from your own mass."
+
+    """
+  with_tool(() => {
+    expect marked(lines, rows, "--csv") == CommandResult { stdout: gradebook }
+  })
+}
+
+test "100 is 62 rounded too far, if its zeros aren't significant" with scenarios {
+  lines = """
+    trailing zeros: not significant
+    measured length = 8.6 m
+    measured width = 7.2 m
+    step area = length * width [m^2]
+    """
+  rows = "name,area\nNia,100\nOmar,100.\n"
+  feedback = """
+    Nia: 1/2
+      area  100  1/2  Too few figures: the result has 2 significant figures, so write 62. Trailing zeros with no decimal point aren't significant here.
+
+    Omar: 0/2
+      area  100.  0/2  Wrong value: expected 62. False precision: the result has 2 significant figures.
+
+    """
+  with_tool(() => {
+    expect marked(lines, rows) == CommandResult { stdout: feedback }
+  })
+}
+
+test "100 isn't 62 rounded too far, if its zeros are significant" with scenarios {
+  lines = """
+    trailing zeros: significant
+    measured length = 8.6 m
+    measured width = 7.2 m
+    step area = length * width [m^2]
+    """
+  rows = "name,area\nNia,100\nPia,1e2\n"
+  feedback = """
+    Nia: 0/2
+      area  100  0/2  Wrong value: expected 62. False precision: the result has 2 significant figures. Trailing zeros with no decimal point are significant here.
+
+    Pia: 1/2
+      area  1e2  1/2  Too few figures: the result has 2 significant figures, so write 62.
+
+    """
+  with_tool(() => {
+    expect marked(lines, rows) == CommandResult { stdout: feedback }
+  })
+}
