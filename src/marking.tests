@@ -543,3 +543,25 @@ test "early rounding is never named if no answer or part could have been rounded
   if wild[0].place < -2 { return }
   expect blamed(lines, "{wild[0]};{right};{wild[1]}").is_empty()
 }
+
+type FourFigures = Int where 1000 <= it <= 9999
+
+test "a result that's rightly rounded at any place, and not to zero, loses one mark at most" (
+  digits: FourFigures,
+  place: i8,
+  is_own: Bool,
+) {
+  // Either way, y comes to `value` or its negation, with four figures or to its last place.
+  value = Number(digits, Int(place) % 5)
+  (text, sign) = each(("x * 1", ""), ("0 - x", "-"))
+  ties = each(Ties.all)
+  lines = "trailing zeros: {each("significant", "not significant")}\nties: {ties.name}\n"
+    + "measured a = {if is_own { Number(1111, 20) } else { value }}\nstep x = a * 1\nstep y = {text}"
+  for dropped in 1..=4 {
+    answer = value.rounded_at(value.place + dropped, ties)
+    if answer.is_zero() { continue }
+    expect outcomes(lines, "{value};{sign}{answer.digits}.e{answer.place}")[1] is :judged(found, _)
+      and found.has_right_value()
+      and found.marks() == 1
+  }
+}
