@@ -24,7 +24,9 @@ pub spec fn judges_what_is_written(entry: Entry, outcome: Outcome, ties: Ties) -
   :number(answer) = entry else return outcome is :blank | :unreadable(_) | :excused_blank
   :judged(judgement, _) = outcome else return outcome is :unworkable
   judgement.answer == answer
-    and judgement.verdict == verdict.judge(answer.number, judgement.expected, ties)
+    and (judgement.verdict == verdict.judge(answer.number, judgement.expected, ties)
+      or (judgement.verdict == Verdict { fault: :too_few_figures }
+        and verdict.is_rounding_at_end(answer.number, judgement.expected.value, ties)))
     and (judgement.early.is_empty() or judgement.verdict.slip is none)
 }
 
@@ -117,6 +119,24 @@ pub spec fn follows_own_values(
   }
 }
 
+// An answer that's the key's result, or the student's own after a mistake, loses one mark at most
+// for where it's rounded, so long as it isn't zero.
+pub spec fn spares_rounding(
+  steps: [Step],
+  earlier: [Outcome],
+  entry: Entry,
+  outcome: Outcome,
+  ties: Ties,
+) -> Bool {
+  :number(answer) = entry else return true
+  if verdict.is_rounding_at_end(answer.number, steps[earlier.size].key.value, ties)
+      or (earlier.any(is_mistake)
+        and own_result(steps, earlier, retypes: false, ties) is some(own)
+        and verdict.is_rounding_at_end(answer.number, own.value, ties)) {
+    outcome.marks() >= 1
+  }
+}
+
 // An answer that follows from earlier ones, as they stand on the paper, may have been rounded too
 // soon. But it's never called a wrong value.
 pub spec fn spares_retyping(
@@ -148,5 +168,6 @@ pub spec fn is_fair(
     and credits_figures(steps[earlier.size], entry, outcome)
     and charges_once(steps, earlier, outcome)
     and follows_own_values(steps, earlier, entry, outcome, ties)
+    and spares_rounding(steps, earlier, entry, outcome, ties)
     and spares_retyping(steps, earlier, entry, outcome, ties)
 }

@@ -105,6 +105,24 @@ fn Marker.try_all(self, answer: Written, take workings: List<Working>) -> Trial 
   Trial { judgement: marks.kindest(judgements), workings, judgements }
 }
 
+// An answer that would lose both marks keeps one if it's only a result that was rounded too far.
+fn Marker.look_again(self, take trial: Trial) -> Trial {
+  answer = trial.judgement.answer
+  rough = trial.workings.filter_map(working => {
+    if not working.is_excused(@excused) { return none }
+    Judgement {
+      answer,
+      expected: try verdict.rounded_too_far(working.result, answer.number, @ties),
+      verdict: verdict.Verdict { fault: :too_few_figures },
+      carried: working.substitutions,
+      early: [],
+    }
+  })
+
+  if rough.is_empty() { return trial }
+  Trial { ..trial, judgement: marks.kindest(rough), judgements: rough + trial.judgements }
+}
+
 // Makes sure that what cost a mark in this step can't cost another.
 fn Marker.excuse(edit self, step: Step, trial: Trial) {
   claim @excused.has_all(old @excused) and @ties == old @ties
@@ -278,6 +296,7 @@ fn Marker.mark(edit self, step: Step, entry: Entry) -> Outcome {
   claim fairness.follows_key(step, @outcomes, entry, result, @ties)
   claim fairness.excuses_blanks(step, @outcomes, entry, result)
   claim fairness.credits_figures(step, entry, result)
+  claim fairness.spares_rounding(@steps, @outcomes, entry, result, @ties)
   claim fairness.charges_once(@steps, @outcomes, result)
   claim fairness.follows_own_values(@steps, @outcomes, entry, result, @ties)
   claim fairness.spares_retyping(@steps, @outcomes, entry, result, @ties)
@@ -309,15 +328,13 @@ fn Marker.mark(edit self, step: Step, entry: Entry) -> Outcome {
   }
 
   prove Working { result: step.key }.is_excused(@excused)
-  trial = @try_all(answer, workings)
+  var trial = @try_all(answer, workings)
+  is_unworkable = not trial.judgement.has_right_value() and @is_stuck_at(step)
+  if trial.judgement.marks() == 0 and not is_unworkable { trial = @look_again(trial) }
   @excuse(step, trial)
   @results.push(carrying.forms_after(step.name, trial, @excused))
   @keep_traces(traced.fitting(answer.number, @ties))
-  if trial.judgement.has_right_value() or not @is_stuck_at(step) {
-    :judged(trial.judgement, likeliest.result)
-  } else {
-    :unworkable
-  }
+  if is_unworkable { :unworkable } else { :judged(trial.judgement, likeliest.result) }
 }
 
 fn Marker.mark_next(edit self, entry: Entry) {

@@ -560,8 +560,49 @@ test "a result that's rightly rounded at any place, and not to zero, loses one m
   for dropped in 1..=4 {
     answer = value.rounded_at(value.place + dropped, ties)
     if answer.is_zero() { continue }
+
+    // Behind a wrong 9999 may be 9999.5, for which 1.000e4 is just right.
+    due = if is_own and digits == 9999 and dropped == 1 { 2 } else { 1 }
     expect outcomes(lines, "{value};{sign}{answer.digits}.e{answer.place}")[1] is :judged(found, _)
       and found.has_right_value()
-      and found.marks() == 1
+      and found.marks() == due
   }
+}
+
+// The key is 0.0086 (0.0085557…), and then 0.034 (0.034223…).
+const salt = "measured a = 0.50\nmeasured b = 58.44\nstep x = a / b\nstep y = x / 0.250"
+
+fn last_verdict(lines: Str, cells: Str) -> verdict.Verdict? {
+  some(:judged(judgement, _)) = outcomes(lines, cells).last() else return none
+  judgement.verdict
+}
+
+test "a result that's rounded too far has no unseen digits to go on from" {
+  expect scores(salt, each("0.01;0.04", "0.01;0.034")) == [1, 2]
+  expect scores(salt, each("0.01;0.05", "0.009;0.05")) == [1, 1]
+}
+
+test "rounding too far saves no answer that has another fault" {
+  expect scores(salt, each("-0.01;", "0.0100;", "0.02;", "0.1;", "0.00;")) == [0, 0]
+
+  // The result is 0.4988…, which only comes to 1 if it's rounded twice.
+  expect scores("measured a = 0.449\nstep x = a / 0.9", "1") == [0]
+
+  // A tie that goes to the even digit leaves zero.
+  expect scores("measured a = 0.50\nstep x = a", "1") == [1]
+  expect scores("ties: even\nmeasured a = 0.50\nstep x = a", "1") == [0]
+}
+
+test "an answer that's rounded too far keeps any other account that costs one mark" {
+  lines = each("measured a = 0.004\nstep x = a * 2", "step x = 1 / 125")
+  expect last_verdict(lines, "0.01") == verdict.Verdict { slip: :other }
+  expect blamed("measured a = 4.7\nstep x = a / 3\nstep y = x * 6", "1.6;10") == ["x = 1.6"]
+
+  // This is 0.85 by the key, but the student's own x has no root.
+  expect outcomes("measured a = 0.72\nstep x = a\nstep y = sqrt(x)", "-0.72;1")[1] == :unworkable
+}
+
+test "3.14 for pi is still followed through an answer that's rounded too far" {
+  expect blamed("measured a = 1.5918\nstep x = pi * a^2\nstep y = x * pi", "10;24.983")
+    == ["pi = 3.14"]
 }

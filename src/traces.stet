@@ -23,10 +23,14 @@ pub fn Traces.workings(self) -> List<Working> { @by_cause.values() }
 pub fn Traces.fitting(self, answer: Number, ties: Ties) -> Traces {
   var by_cause = Map<Cause, Working>()
   for cause, found in @by_cause {
-    result = verdict.settled(found.result, answer, ties)
-    if verdict.has_right_value(answer, result, ties) {
-      by_cause[cause] = Working { ..found, result }
+    settled = verdict.settled(found.result, answer, ties)
+    result = if verdict.has_right_value(answer, settled, ties) {
+      settled
+    } else {
+      verdict.rounded_too_far(found.result, answer, ties) else continue
     }
+
+    by_cause[cause] = Working { ..found, result }
   }
 
   Traces { by_cause }

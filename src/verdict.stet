@@ -26,6 +26,11 @@ spec fn is_right_in_value(answer: Number, expected: Quantity, target: Number, ti
     or (expected.precision != :exact and target.is_rounded_from(answer, ties))
 }
 
+// Whether `answer` isn't zero, and is `value` rounded at the place where the answer stops.
+pub spec fn is_rounding_at_end(answer: Number, value: Number, ties: Ties) -> Bool {
+  not answer.is_zero() and value.rounded_at(answer.place, ties).has_value_of(answer)
+}
+
 // Whether `answer` is `value`, rounded at some place that leaves at least one of its figures.
 fn is_rounding_of(answer: Number, value: Number, ties: Ties) -> Bool {
   claim if result { answer.is_rounded_from(value, ties) }
@@ -129,6 +134,22 @@ pub fn settled(expected: Quantity, answer: Number, ties: Ties) -> Quantity {
   }
 
   expected
+}
+
+// `judge` only takes a rounding that leaves one of the result's figures, so it gives nothing for
+// 0.01 in place of 0.0086. If that's all that is wrong with an answer, this returns the result,
+// with any doubt settled in the student's favor.
+pub fn rounded_too_far(expected: Quantity, answer: Number, ties: Ties) -> Quantity? {
+  claim if result is some(closest) { is_rounding_at_end(answer, closest.value, ties) }
+  claim if expected.doubt is none
+      and is_rounding_at_end(answer, expected.value, ties)
+      and not expected.precision.is_kept_by(answer) {
+    result is not none
+  }
+
+  if answer.is_zero() or fault_in_wrong_value(answer, expected) is none { return none }
+  closest = expected.closest_to(answer, ties)
+  if closest.value.rounded_at(answer.place, ties).equals(answer) { closest } else { none }
 }
 
 pub fn judge(answer: Number, expected: Quantity, ties: Ties) -> Verdict {
