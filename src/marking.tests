@@ -606,3 +606,9 @@ test "3.14 for pi is still followed through an answer that's rounded too far" {
   expect blamed("measured a = 1.5918\nstep x = pi * a^2\nstep y = x * pi", "10;24.983")
     == ["pi = 3.14"]
 }
+
+test "a result that's rounded up to a power of ten may go on with the figures that were due" {
+  // The key is 9.6, so 10 times 1.3 may be given to two figures.
+  expect scores("measured a = 4.8\nstep x = a * 2\nstep y = x * 1.3", "10;13") == [1, 2]
+  expect scores(salt, "0.01;0.040") == [1, 2]
+}
