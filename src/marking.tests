@@ -612,3 +612,19 @@ test "a result that's rounded up to a power of ten may go on with the figures th
   expect scores("measured a = 4.8\nstep x = a * 2\nstep y = x * 1.3", "10;13") == [1, 2]
   expect scores(salt, "0.01;0.040") == [1, 2]
 }
+
+test "after too few figures, a product may have the student's own figures or those that were due" (
+  drawn: FourFigures,
+) {
+  // Few of the numbers that are drawn round up to a power of ten.
+  digits = each(Int(drawn), 9500 + drawn % 500)
+  lines = "measured a = {digits}.\nstep x = a * 1\nstep y = x * 1.3"
+  for dropped in 1..=4 {
+    x = Number(digits).rounded_at(dropped, :up)
+    if x.is_zero() or x.figures() == 4 { continue }
+    for figures in [x.figures(), 4] {
+      y = x.times(Number(13, -1)).rounded_to(figures, :up)
+      expect scores(lines, "{x.digits}.e{x.place};{y}") == [1, 2]
+    }
+  }
+}
