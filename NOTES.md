@@ -38,9 +38,9 @@ None.
 - Digits past the significant ones are false precision, and never make the value wrong.
 - After a mistake, a student may go on from what they wrote, from any value that rounds to it if it
   was wrong or rounded too soon, or from the right value. They may go by their own figures or the
-  right ones. Zeros that pad such an answer, as in 8890 for 8886, don't narrow what it may have
-  been. A wrong whole number on an exact step is taken as it stands, unless that step's result has
-  more than ten figures.
+  right ones, so 10 for a product of 9.6 may go on as 1e1, 10. or 10.0. Zeros that pad such an
+  answer, as in 8890 for 8886, don't narrow what it may have been. A wrong whole number on an exact
+  step is taken as it stands, unless that step's result has more than ten figures.
 - A wrong value's unseen digits get the benefit of the doubt, even where they'd have to differ
   between the results that are built on them. README.md has an example.
 - An answer that honest work could give is taken at face value, even if it was really a miscopy.

@@ -123,7 +123,15 @@ pub fn forms_after(name: Str, trial: Trial, excused: Set<Substitution>) -> Forms
     forms.append(unseen_forms(trial.workings, excused))
 
     // After an earlier fault in the figures, more than one precision may have been due.
-    for precision in Set.of(trial.judgements.map(due_precision)) {
+    var precisions = Set.of(trial.judgements.map(due_precision))
+
+    // 10 for 9.6 has three figures at the place that was due, but the student may keep to two.
+    if judgement.verdict.fault == :too_few_figures
+        and own.value.first_place() > judgement.expected.value.first_place() {
+      precisions.add(judgement.expected.precision)
+    }
+
+    for precision in precisions {
       if precision == as_written.result.precision { continue }
       forms.push(Working { result: with_precision(own, precision), substitutions })
     }
