@@ -265,3 +265,33 @@ test "100 isn't 62 rounded too far, if its zeros are significant" with scenarios
     expect marked(lines, rows) == CommandResult { stdout: feedback }
   })
 }
+
+test "a rounding that leaves zero as it was isn't blamed" with scenarios {
+  lines = """
+    trailing zeros: significant
+    measured found = 1.20
+    measured accepted = 1.2
+    measured before = 1.40 g
+    measured after = 1.40 g
+    measured time = 0.012 h
+    step error = (found - accepted) / accepted * 100 [%]
+    step change = after - before [g]
+    step rate = change / time [g/h]
+    """
+  rows = "name,error,change,rate\nRaj,3,0.00,0.1\nSue,0,0.00,0.0\n"
+  feedback = """
+    Raj: 4/6
+      error   3     1/2  Wrong value: expected 0.
+      change  0.00  2/2
+      rate    0.1   1/2  Wrong value: expected 0.0.
+
+    Sue: 6/6
+      error   0     2/2
+      change  0.00  2/2
+      rate    0.0   2/2
+
+    """
+  with_tool(() => {
+    expect marked(lines, rows) == CommandResult { stdout: feedback }
+  })
+}

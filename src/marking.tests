@@ -628,3 +628,24 @@ test "after too few figures, a product may have the student's own figures or tho
     }
   }
 }
+
+test "a rounding that only changes the precision isn't blamed, with or without an earlier mistake" {
+  lines = "measured a = 1.400\nmeasured b = 0.012\nstep x = a - a\nstep y = x / b + 0.25"
+  expect blamed(lines, each("0.000;0.32", "0.00;0.4")).is_empty()
+
+  // Retyping x as 10. moves the place that the product is known to.
+  retyped = "measured a = 4.98\nmeasured b = 2.0\nstep x = a * b\nstep y = (b - b) * x"
+  expect blamed(retyped, "10.;0.3").is_empty()
+}
+
+test "a rounding isn't blamed for a result that was the student's own anyway" {
+  // Behind the wrong 100 may be 50, and 50 * 10 - 5 is the 495 that 100 * 5 - 5 gives.
+  lines = "measured a = 0.250\nmeasured b = 5\nstep x = 4 * b / a\nstep y = x * b - b"
+  expect blamed(lines, "100;1.00").is_empty()
+}
+
+test "an answer that had nothing to round off isn't blamed beside a real rounding" {
+  givens = "measured a = 0.96\nmeasured b = 22.5\nstep w = b - 100\nstep x = a / b\n"
+  expect blamed(givens + "step y = (x * w) * (w + b)", "-77.5;0.043;191.0")
+    == ["x = 0.043", "w = -78", "x * w = -3.4", "b = 23"]
+}
