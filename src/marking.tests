@@ -649,3 +649,21 @@ test "an answer that had nothing to round off isn't blamed beside a real roundin
   expect blamed(givens + "step y = (x * w) * (w + b)", "-77.5;0.043;191.0")
     == ["x = 0.043", "w = -78", "x * w = -3.4", "b = 23"]
 }
+
+test "no rounding is blamed if the result doesn't depend on what could be rounded" (
+  place: i8,
+  wild: TwoFigures,
+) {
+  // Only a rounding that reaches a power of ten changes a precision.
+  digits = each(12, 104, 996)
+
+  // x is zero, and its own formula has nothing to round. So y is 2, whatever is done to b or w.
+  text = each("x / b", "x * w", "(a - a) / (b + w)")
+  lines = "measured a = 1.000\nmeasured b = {Number(digits, Int(place) % 3 - 2)}\n"
+    + "step w = b / 1.13\nstep x = a - a\nstep y = {text} + 2"
+  w = problem.parse("trailing zeros: significant\n{lines}").steps[0].key.reported(:up)
+  before = each("{w};0.000", "{w};0.00", ";")
+  for last in -3..=0 {
+    expect blamed(lines, "{before};{Number(2).plus(Number(wild - 55, last))}").is_empty()
+  }
+}
