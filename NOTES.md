@@ -48,6 +48,9 @@ None.
   result of a formula, with no guard digit or one. So are two habits: an operand that's rounded
   alike wherever it's used, as pi is to 3.14, and one guard digit on every result that's carried
   forward. Any other rounding counts as a wrong value.
+- A rounding that only moves a result's precision, or only leads to a value that the student could
+  have had anyway, explains nothing. Roundings that were made together are named together if they
+  change the value between them, but never with an answer that had nothing to round off.
 - Two workings are always tried: every input as it was written, and the same with the right ones
   unrounded. Each unwritten rounding or habit is also followed by itself, for as long as it fits the
   answers.

@@ -68,6 +68,14 @@ fn sum(left: Number, right: Number) -> Number {
   settled(total)
 }
 
+// Whether two results are the same, apart from figures that repeated rounding may have spoiled.
+pub fn agree(left: Number, right: Number) -> Bool {
+  claim if left.has_value_of(right) { result }
+
+  if left.equals(right) { return true }
+  not left.is_zero() and left.minus(right).first_place() < left.first_place() - trusted_figures
+}
+
 fn product(left: Number, right: Number) -> Number { settled(left.times(right)) }
 
 fn quotient(left: Number, right: Number) -> Number {

@@ -1,6 +1,7 @@
 // What a fairly marked step is. marking.stet proves this of every step of every paper, and none of
 // it runs. `earlier` has the outcomes of the steps before the one in question.
 import ./answers { Entry }
+import ./calculator
 import ./marks { Outcome, marks_per_step }
 import ./number { Number, Ties }
 import ./problem { Step }
@@ -119,6 +120,23 @@ pub spec fn follows_own_values(
   }
 }
 
+// An answer with the key's value, or the student's own after a mistake, is never called wrong.
+pub spec fn credits_value(
+  steps: [Step],
+  earlier: [Outcome],
+  entry: Entry,
+  outcome: Outcome,
+  ties: Ties,
+) -> Bool {
+  :number(answer) = entry else return true
+  if verdict.judge(answer.number, steps[earlier.size].key, ties).slip is none
+      or (earlier.any(is_mistake)
+        and own_result(steps, earlier, retypes: false, ties) is some(own)
+        and verdict.judge(answer.number, own, ties).slip is none) {
+    outcome is :judged(judgement, _) and judgement.verdict.slip is none
+  }
+}
+
 // An answer that's the key's result, or the student's own after a mistake, loses one mark at most
 // for where it's rounded, so long as it isn't zero.
 pub spec fn spares_rounding(
@@ -137,8 +155,22 @@ pub spec fn spares_rounding(
   }
 }
 
+// Early rounding is only named if it leads to another value than the one that's quoted as
+// unrounded.
+pub spec fn names_only_changes(outcome: Outcome) -> Bool {
+  :judged(judgement, unrounded) = outcome else return true
+  judgement.early.is_empty() or not unrounded.value.has_value_of(judgement.expected.value)
+}
+
+// Whether the student's own values give this value too, when nothing is retyped.
+pub spec fn is_own_value(result: Quantity, steps: [Step], earlier: [Outcome], ties: Ties) -> Bool {
+  own_result(steps, earlier, retypes: false, ties) is some(own)
+    and calculator.agree(own.value, result.value)
+}
+
 // An answer that follows from earlier ones, as they stand on the paper, may have been rounded too
-// soon. But it's never called a wrong value.
+// soon. But it's never called a wrong value, unless retyping them leaves the value as it was. Then
+// the rules above apply, since there's no rounding to name.
 pub spec fn spares_retyping(
   steps: [Step],
   earlier: [Outcome],
@@ -148,9 +180,12 @@ pub spec fn spares_retyping(
 ) -> Bool {
   :number(answer) = entry else return true
   own = own_result(steps, earlier, retypes: true, ties) else return true
+  :judged(judgement, unrounded) = outcome else return true
   if steps[earlier.size].formula.inputs.size > 0
-      and verdict.judge(answer.number, own, ties).slip is none {
-    outcome is :judged(judgement, _) and judgement.verdict.slip is none
+      and verdict.judge(answer.number, own, ties).slip is none
+      and not is_own_value(own, steps, earlier, ties)
+      and not calculator.agree(unrounded.value, own.value) {
+    judgement.verdict.slip is none
   }
 }
 
@@ -168,6 +203,8 @@ pub spec fn is_fair(
     and credits_figures(steps[earlier.size], entry, outcome)
     and charges_once(steps, earlier, outcome)
     and follows_own_values(steps, earlier, entry, outcome, ties)
+    and credits_value(steps, earlier, entry, outcome, ties)
+    and names_only_changes(outcome)
     and spares_rounding(steps, earlier, entry, outcome, ties)
     and spares_retyping(steps, earlier, entry, outcome, ties)
 }

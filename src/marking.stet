@@ -1,5 +1,6 @@
 // Marks a student's paper, a step at a time, judging each step from their own earlier results.
 import ./answers { Entry, Paper }
+import ./calculator
 import ./carrying { Trial }
 import ./fairness
 import ./marks { Judgement, Outcome, marks_per_step }
@@ -46,9 +47,7 @@ fn Marker.judge(self, answer: Written, working: Working) -> Judgement {
   claim working.is_excused(@excused) == result.early.is_empty()
   claim result.answer == answer
     and result.verdict == verdict.judge(answer.number, result.expected, @ties)
-  claim if working.result.doubt is none {
-    result.verdict == verdict.judge(answer.number, working.result, @ties)
-  }
+  claim if working.result.doubt is none { result.expected == working.result }
 
   expected = verdict.settled(working.result, answer.number, @ties)
   Judgement {
@@ -65,7 +64,13 @@ spec fn is_right_by(answer: Written, result: Quantity, ties: Ties) -> Bool {
   result.doubt is none and verdict.judge(answer.number, result, ties) == verdict.Verdict {}
 }
 
-fn Marker.try_all(self, answer: Written, take workings: List<Working>) -> Trial {
+// `unrounded` is the likeliest result, which a comment on early rounding starts from.
+fn Marker.try_all(
+  self,
+  answer: Written,
+  take workings: List<Working>,
+  unrounded: Quantity,
+) -> Trial {
   // An answer that's right by the student's own values gets full marks.
   claim every working in old workings {
     if working.is_excused(@excused) and is_right_by(answer, working.result, @ties) {
@@ -82,16 +87,19 @@ fn Marker.try_all(self, answer: Written, take workings: List<Working>) -> Trial 
     }
   }
 
-  // One that has the value of any working isn't called wrong.
+  // One that has the value of any working isn't called wrong, unless its rounding changes nothing.
   claim every working in old workings {
     if working.result.doubt is none
+        and (working.is_excused(@excused) or working.changes(unrounded))
         and verdict.judge(answer.number, working.result, @ties).slip is none {
       result.judgement.has_right_value()
     }
   }
 
-  // Early rounding is only put forward if it gives the student's value.
-  claim result.judgement.early.is_empty() or result.judgement.has_right_value()
+  // Early rounding is only put forward if it gives the student's value, in place of another.
+  claim result.judgement.early.is_empty()
+    or (result.judgement.has_right_value()
+      and not unrounded.value.has_value_of(result.judgement.expected.value))
   claim every rounding in result.judgement.early { not @excused.has(rounding) }
 
   // The judgement that stands is one of those that were made.
@@ -100,7 +108,11 @@ fn Marker.try_all(self, answer: Written, take workings: List<Working>) -> Trial 
 
   judgements = workings
     .map(working => @judge(answer, working))
-    .filter(judgement => judgement.early.is_empty() or judgement.has_right_value())
+    .filter(
+      judgement => judgement.early.is_empty()
+        or (judgement.has_right_value()
+          and not calculator.agree(unrounded.value, judgement.expected.value))
+    )
 
   Trial { judgement: marks.kindest(judgements), workings, judgements }
 }
@@ -152,6 +164,19 @@ fn Marker.excuse(edit self, step: Step, trial: Trial) {
   for other in trial.workings.map(working => @judge(judgement.answer, working)) {
     if other.verdict.slip is some(:power_of_ten(_)) { @excused.extend(other.early) }
   }
+}
+
+// Whether it's an earlier answer that had nothing to round off.
+fn Marker.is_whole_result(self, rounding: Substitution) -> Bool {
+  at = @steps.find_where(step => step.name == rounding.name) else return false
+  some(:judged(past, _)) = @outcomes.get(at) else return false
+  rounding.is_written and past.expected.doubt is none and past.expected.value.equals(rounding.value)
+}
+
+// Such an answer may have been retyped along with a real rounding, but it mustn't share the blame.
+fn Marker.with_real_roundings(self, take judgement: Judgement) -> Judgement {
+  real = judgement.early.filter(rounding => not @is_whole_result(rounding))
+  if real.is_empty() { judgement } else { Judgement { ..judgement, early: real } }
 }
 
 // Whether no number on the paper has been faulted yet.
@@ -248,7 +273,8 @@ fn Marker.workings(self, step: Step, inputs: [Forms], traced: Traces) -> List<Wo
   }
 
   claim if step.formula.inputs.size > 0
-      and fairness.own_result(@steps, @outcomes, true, @ties) is some(own) {
+      and fairness.own_result(@steps, @outcomes, true, @ties) is some(own)
+      and not fairness.is_own_value(own, @steps, @outcomes, @ties) {
     own.doubt is none and any working in result { working.result == own }
   }
 
@@ -259,9 +285,13 @@ fn Marker.workings(self, step: Step, inputs: [Forms], traced: Traces) -> List<Wo
   }
 
   key: List<Working> = [Working { result: step.key }]
+  plain = @own_working(step, retypes: false)
   var found = working.candidates(step.formula, inputs, @excused, @ties) + traced.workings()
-  if @own_working(step, retypes: false) is some(own) { found.push(own) }
-  if @own_working(step, retypes: true) is some(retyped) { found.push(retyped) }
+  if plain is some(own) { found.push(own) }
+  if @own_working(step, retypes: true) is some(retyped)
+      and (plain.map(own => retyped.changes(own.result)) else true) {
+    found.push(retyped)
+  }
 
   // A retyped answer isn't excused before any mistake, so the filter below keeps it.
   spec retyping = @own_working(step, retypes: true)
@@ -296,6 +326,8 @@ fn Marker.mark(edit self, step: Step, entry: Entry) -> Outcome {
   claim fairness.follows_key(step, @outcomes, entry, result, @ties)
   claim fairness.excuses_blanks(step, @outcomes, entry, result)
   claim fairness.credits_figures(step, entry, result)
+  claim fairness.credits_value(@steps, @outcomes, entry, result, @ties)
+  claim fairness.names_only_changes(result)
   claim fairness.spares_rounding(@steps, @outcomes, entry, result, @ties)
   claim fairness.charges_once(@steps, @outcomes, result)
   claim fairness.follows_own_values(@steps, @outcomes, entry, result, @ties)
@@ -328,13 +360,14 @@ fn Marker.mark(edit self, step: Step, entry: Entry) -> Outcome {
   }
 
   prove Working { result: step.key }.is_excused(@excused)
-  var trial = @try_all(answer, workings)
+  var trial = @try_all(answer, workings, likeliest.result)
   is_unworkable = not trial.judgement.has_right_value() and @is_stuck_at(step)
   if trial.judgement.marks() == 0 and not is_unworkable { trial = @look_again(trial) }
   @excuse(step, trial)
   @results.push(carrying.forms_after(step.name, trial, @excused))
   @keep_traces(traced.fitting(answer.number, @ties))
-  if is_unworkable { :unworkable } else { :judged(trial.judgement, likeliest.result) }
+  if is_unworkable { return :unworkable }
+  :judged(@with_real_roundings(trial.judgement), likeliest.result)
 }
 
 fn Marker.mark_next(edit self, entry: Entry) {

@@ -640,7 +640,7 @@ test "a rounding that only changes the precision isn't blamed, with or without a
 
 test "a rounding isn't blamed for a result that was the student's own anyway" {
   // Behind the wrong 100 may be 50, and 50 * 10 - 5 is the 495 that 100 * 5 - 5 gives.
-  lines = "measured a = 0.250\nmeasured b = 5\nstep x = 4 * b / a\nstep y = x * b - b"
+  lines = "measured a = 0.250\nmeasured b = 5\nstep x = 4 * b / a\nstep y = x * b - 5"
   expect blamed(lines, "100;1.00").is_empty()
 }
 

@@ -64,7 +64,7 @@ pub fn follow(formula: Formula, inputs: [Forms], earlier: [Traces], ties: Ties) 
   for index, shortcut in shortcuts.likely(formula, values, ties) {
     if shortcut.as_habit(formula, values, ties) is some(habit) { ongoing.add(:always(habit)) }
     found = working.work_out(formula, plain, values, shortcut, ties) else continue
-    if found.result != values.last() { by_cause[:once(earlier.size, index)] = found }
+    if found.changes(values[values.size - 1]) { by_cause[:once(earlier.size, index)] = found }
   }
 
   for cause in ongoing {

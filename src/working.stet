@@ -1,5 +1,6 @@
 // The ways in which a student may have worked a step. We only see what they wrote, so an earlier
 // result may have gone on as it was written, or as it stood in their calculator.
+import ./calculator
 import ./formula { Formula }
 import ./number { Number, Ties }
 import ./quantity { Quantity }
@@ -27,6 +28,12 @@ pub data Working { result: Quantity, substitutions: List<Substitution> = [] }
 // Whether a working rests only on mistakes that have already cost their mark.
 pub fn Working.is_excused(self, excused: Set<Substitution>) -> Bool {
   @substitutions.all(substitution => excused.has(substitution))
+}
+
+// Whether it comes to another value than `unrounded`. A rounding can also move a result's
+// precision, but that alone explains nothing.
+pub fn Working.changes(self, unrounded: Quantity) -> Bool {
+  not calculator.agree(unrounded.value, @result.value)
 }
 
 // The forms in which one step's result may have gone on to later steps. The first is for a student
@@ -155,7 +162,7 @@ fn with_shortcuts(formula: Formula, inputs: [Working], ties: Ties) -> List<Worki
 
   shortcuts.likely(formula, values, ties)
     .filter_map(shortcut => work_out(formula, inputs, values, shortcut, ties))
-    .filter(working => working.result != values.last())
+    .filter(working => working.changes(values[values.size - 1]))
 }
 
 // Spans overstate the doubt in a formula such as x / (x + b), by letting x differ between its uses.
@@ -211,6 +218,14 @@ pub fn is_workable(formula: Formula, inputs: [Forms], ties: Ties) -> Bool {
   true
 }
 
+// Leaves out the workings whose roundings only lead to a value that the student could have anyway.
+fn without_idle_roundings(workings: [Working], excused: Set<Substitution>) -> List<Working> {
+  free = workings.filter(working => working.is_excused(excused))
+  workings.filter(
+    working => working.is_excused(excused) or free.all(other => working.changes(other.result))
+  )
+}
+
 // Lists the workings to try, with the likeliest first.
 pub fn candidates(
   formula: Formula,
@@ -238,5 +253,5 @@ pub fn candidates(
     workings.append(with_shortcuts(formula, inputs.map(forms => forms[forms.size - 1]), ties))
   }
 
-  workings
+  without_idle_roundings(workings, excused)
 }
