@@ -103,7 +103,7 @@ fn Marker.try_all(
   claim every rounding in result.judgement.early { not @excused.has(rounding) }
 
   // The judgement that stands is one of those that were made.
-  claim result.judgements.has(result.judgement)
+  claim result.judgements.has(result.judgement) and result.workings == old workings
   claim any working in old workings { result.judgement == @judge(answer, working) }
 
   judgements = workings
@@ -119,6 +119,24 @@ fn Marker.try_all(
 
 // An answer that would lose both marks keeps one if it's only a result that was rounded too far.
 fn Marker.look_again(self, take trial: Trial) -> Trial {
+  spec before = (old trial).judgement
+  spec after = result.judgement
+  claim (after == before and result.judgements == (old trial).judgements)
+    or (result.judgements.has(after)
+      and after.answer == before.answer
+      and after.verdict == verdict.Verdict { fault: :too_few_figures }
+      and verdict.is_rounding_at_end(after.answer.number, after.expected.value, @ties)
+      and after.early.is_empty()
+      and every mistake in after.carried { @excused.has(mistake) })
+  claim every working in (old trial).workings {
+    if working.is_excused(@excused)
+        and working.result.doubt is none
+        and verdict.is_rounding_at_end(before.answer.number, working.result.value, @ties)
+        and not working.result.precision.is_kept_by(before.answer.number) {
+      after.marks() == 1
+    }
+  }
+
   answer = trial.judgement.answer
   rough = trial.workings.filter_map(working => {
     if not working.is_excused(@excused) { return none }
@@ -175,6 +193,11 @@ fn Marker.is_whole_result(self, rounding: Substitution) -> Bool {
 
 // Such an answer may have been retyped along with a real rounding, but it mustn't share the blame.
 fn Marker.with_real_roundings(self, take judgement: Judgement) -> Judgement {
+  claim result == Judgement { ..old judgement, early: result.early }
+  claim result.marks() == (old judgement).marks()
+  claim result.early.is_empty() == (old judgement).early.is_empty()
+  claim every rounding in result.early { (old judgement).early.has(rounding) }
+
   real = judgement.early.filter(rounding => not @is_whole_result(rounding))
   if real.is_empty() { judgement } else { Judgement { ..judgement, early: real } }
 }
@@ -235,10 +258,7 @@ fn Marker.own_form(self, at: Size, retypes: Bool) -> Working? {
 // are tried apart from it.
 fn Marker.own_working(self, step: Step, retypes: Bool) -> Working? {
   proved require @steps.get(@outcomes.size) == step
-  claim if fairness.own_result(@steps, @outcomes, retypes, @ties) is some(own) {
-    result?.result == own
-  }
-
+  claim result?.result == fairness.own_result(@steps, @outcomes, retypes, @ties)
   claim if result is some(own) { own.result.doubt is none }
   claim if result is some(own) and not retypes { own.is_excused(@excused) }
   claim if result is some(own) and retypes and step.formula.inputs.size > 0 {

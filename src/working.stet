@@ -133,6 +133,8 @@ pub fn work_out(
 pub fn worked_straight(formula: Formula, inputs: [Working], ties: Ties) -> Working? {
   claim if formula.evaluate(inputs.map(input => input.result), ties) returns value {
     result?.result == value
+  } else {
+    result is none
   }
 
   claim if result is some(working) and inputs.all(input => input.result.doubt is none) {
