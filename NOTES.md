@@ -1,7 +1,12 @@
 # Notes
 
 ## Open questions about the spec
-None.
+- **Should a number ever earn less than a blank?** At a step that the student's own mistake left
+  with no result, a number that happens to have the key's value is marked against the key, as
+  before. So 10 for 13.5 gets 1/2 and isn't listed, while a blank gets 2/2.
+- **Can rounding too far leave a step with no result?** After 2.5 for 2.54, `1 / (x - 2.5)` can't be
+  worked from the paper, but can from the calculator. A wrong number there isn't excused, so nor is
+  a blank.
 
 ## Rules that must always hold
 1. A right answer gets full marks, whatever the student wrote before it.
@@ -30,7 +35,8 @@ None.
 - An answer that isn't zero, and is the key's or the student's own result rightly rounded at the
   place where the answer stops, has the right value. So 0.01 for 0.0086 only has too few figures.
   But if that place is before the result's first figure, this only saves an answer from losing both
-  marks: 0.01 for a product of one figure, 0.008, is a wrong value with the right figures.
+  marks: 0.01 for a product of one figure, 0.008, is a wrong value with the right figures. An early
+  rounding that explains it is still named, and a step with no result is still left for checking.
 - A wrong value keeps the mark for figures if it follows the rule for the step's last operation, or
   if only its sign or its power of ten is wrong. On an exact step it always keeps that mark.
 - A misplaced point hides an early rounding in the same answer. If the answer loses both marks, that

@@ -267,8 +267,6 @@ fn Marker.own_working(self, step: Step, retypes: Bool) -> Working? {
 
   inputs = step.formula.inputs.filter_map(at => @own_form(at, retypes))
   if inputs.size != step.formula.inputs.size { return none }
-  prove inputs.map(input => input.result)
-    == step.formula.inputs.filter_map(at => fairness.own_value(@steps, @outcomes, at, retypes))
   working.worked_straight(step.formula, inputs, @ties)
 }
 

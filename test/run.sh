@@ -49,6 +49,22 @@ awk 'BEGIN {
 "$PROGRAM" mark problem answers > out
 expect_count 1 '^Jo: 2/600$'
 
+# One wrong sign before a root excuses every blank that follows from it.
+awk 'BEGIN {
+  print "trailing zeros: significant\nmeasured start = 1.5\nstep s0 = start\nstep s1 = sqrt(s0)"
+  for (n = 2; n < 300; n++) print "step s" n " = s" n - 1 " + 1"
+}' > problem
+awk 'BEGIN {
+  printf "student"; for (n = 0; n < 300; n++) printf ",s%d", n
+  printf "\nJo,-1.5"; for (n = 1; n < 300; n++) printf ","
+  print ""
+}' > answers
+code=0
+"$PROGRAM" mark problem answers > out 2> err || code=$?
+[ "$code" = 1 ] || { echo "expected exit code 1, but got $code"; exit 1; }
+expect_count 1 '^Jo: 599/600$'
+expect_count 299 'Check by hand'
+
 # Answers at and beyond the limits don't hold up the rest of the class.
 printf 'trailing zeros: significant\nmeasured a = 2.0\nstep x = a\nstep y = x^(1/3) + 1 / x\n' > problem
 printf 'student,x,y\nA,9.9e999,1e-999\nB,1e-999,1e999\nC,1e999999999,1\nD,2.0,1.8\n' > answers
