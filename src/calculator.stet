@@ -68,12 +68,15 @@ fn sum(left: Number, right: Number) -> Number {
   settled(total)
 }
 
-// Whether two results are the same, apart from figures that repeated rounding may have spoiled.
+// A result without the figures that repeated rounding may have spoiled, in a form that suits `==`.
+pub fn trusted_part(value: Number) -> Number {
+  if value.is_zero() { Number(0) } else { value.rounded_to(trusted_figures, :even) }
+}
+
 pub fn agree(left: Number, right: Number) -> Bool {
   claim if left.has_value_of(right) { result }
 
-  if left.equals(right) { return true }
-  not left.is_zero() and left.minus(right).first_place() < left.first_place() - trusted_figures
+  left.equals(right) or trusted_part(left) == trusted_part(right)
 }
 
 fn product(left: Number, right: Number) -> Number { settled(left.times(right)) }

@@ -46,3 +46,11 @@ test "a power undoes a root" (digits: u32, place: i8, degree: Degree) {
   rooted = apply(:power, value, apply(:divide, Number(1), Number(degree)))
   expect apply(:power, rooted, Number(degree)).equals(value)
 }
+
+test "results agree if only the figures that rounding spoils are different" {
+  third = apply(:divide, Number(1), Number(3))
+  restored = apply(:subtract, apply(:add, third, Number(100)), Number(100))
+  expect not restored.equals(third) and agree(restored, third)
+  expect not agree(third, third.rounded_to(50, :up))
+  expect agree(Number(0, -2), Number(0)) and not agree(Number(0), Number(1, -900))
+}

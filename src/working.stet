@@ -222,9 +222,14 @@ pub fn is_workable(formula: Formula, inputs: [Forms], ties: Ties) -> Bool {
 
 // Leaves out the workings whose roundings only lead to a value that the student could have anyway.
 fn without_idle_roundings(workings: [Working], excused: Set<Substitution>) -> List<Working> {
-  free = workings.filter(working => working.is_excused(excused))
+  free = Set.of(
+    workings
+      .filter(working => working.is_excused(excused))
+      .map(working => calculator.trusted_part(working.result.value))
+  )
   workings.filter(
-    working => working.is_excused(excused) or free.all(other => working.changes(other.result))
+    working => working.is_excused(excused)
+      or not free.has(calculator.trusted_part(working.result.value))
   )
 }
 
