@@ -29,7 +29,7 @@
   later answer.
 - If a student's own value leaves a step with no result, as by dividing by zero, a wrong number or a
   blank there keeps both marks and is listed for the teacher to check. So does a blank at a step
-  whose formula uses such a blank, however long the chain. A number there is marked as usual.
+  whose formula uses such a blank, however long the chain. Later numbers are marked as usual.
 - Any other blank gets no marks. Later steps are judged from what the student's earlier work gives.
 - An unreadable answer is treated as a blank one, and always listed for the teacher to check.
 - An answer that isn't zero, and is the key's or the student's own result rightly rounded at the
