@@ -1,12 +1,9 @@
 # Notes
 
 ## Open questions about the spec
-- **Should a number ever earn less than a blank?** At a step that the student's own mistake left
-  with no result, a number that happens to have the key's value is marked against the key, as
-  before. So 10 for 13.5 gets 1/2 and isn't listed, while a blank gets 2/2.
-- **Can rounding too far leave a step with no result?** After 2.5 for 2.54, `1 / (x - 2.5)` can't be
-  worked from the paper, but can from the calculator. A wrong number there isn't excused, so nor is
-  a blank.
+- **May a student round off a reading that has too many digits?** Their key takes 24.853 as written.
+  Going on from 24.85 is then early rounding if it changes an answer, as it is after a step with
+  false precision. That counts as a second mistake, though recording 24.85 would have cost nothing.
 
 ## Rules that must always hold
 1. A right answer gets full marks, whatever the student wrote before it.
@@ -20,6 +17,10 @@
    number, and the teacher is told of both.
 8. A right value that's only been rounded too far, and not to zero, loses one mark and no more.
 9. Early rounding is only named when it changed the value.
+10. A student who records and works their own values rightly gets full marks, however far those are
+    from the teacher's samples.
+11. One student's values never change another's marks, or stop the class from being marked.
+12. A badly recorded reading costs its one mark and no more.
 
 ## Other rules
 - A step is worth two marks, one for the value and one for the figures.
@@ -30,6 +31,12 @@
 - If a student's own value leaves a step with no result, as by dividing by zero, a wrong number or a
   blank there keeps both marks and is listed for the teacher to check. So does a blank at a step
   whose formula uses such a blank, however long the chain. Later numbers are marked as usual.
+- At such a step, a number with the key's value is still marked against the key. So 10 for 13.5 gets
+  1/2 and isn't listed, while a blank gets 2/2.
+- Rounding too far can leave a step with no result, as a wrong value can. After 2.5 for 2.54 has
+  lost a mark, that holds of `1 / (x - 2.5)`, and of `1 / (x - 2.46)`, whose divisor is 0.0 by the
+  student's figures. The 2.5 is followed through blanks, and through answers that it gives. Lost
+  zeros, false precision and a rounding that cost nothing don't count as rounding too far.
 - Any other blank gets no marks. Later steps are judged from what the student's earlier work gives.
 - An unreadable answer is treated as a blank one, and always listed for the teacher to check.
 - An answer that isn't zero, and is the key's or the student's own result rightly rounded at the
@@ -76,3 +83,11 @@
   Anything else, as in `2.5 g x10^3` or `2.5 or -2.5`, makes the number unreadable.
 - An answers file is refused if a row has more or fewer cells than the header, or has answers and no
   name. Two rows with the same name are marked separately.
+- In a lab, "the key" in these rules is the one that the student's own values give.
+- A reading with too few figures counts as rounded too far. After 25 and 24.80, a step that divides
+  by their difference has no result by the student's figures, so a blank there is excused.
+- A step that's built on one with no result in the student's key is excused for that reason, even if
+  it needs a missing value too. Any other step that needs a missing value isn't worked out at all,
+  so a blank there gets nothing, even if its divisor is zero.
+- An unreadable `own measured` or `own exact` value isn't listed for checking itself. The numbers
+  that need it are.
