@@ -107,6 +107,11 @@ fn marked(lines: Str, rows: Str, options: Str = "") -> CommandResult {
   run_command("mark problem answers {options}")
 }
 
+fn with_doubts(stdout: Str, doubts: [Str]) -> CommandResult {
+  stderr = doubts.map(doubt => "sigfig: check {doubt} by hand\n").join("")
+  CommandResult { exit_code: 1, stdout, stderr }
+}
+
 test "blanks that a mistake made impossible keep their marks, and are pointed out" with scenarios {
   feedback = """
     Ana: 6/6
@@ -293,5 +298,37 @@ test "a rounding that leaves zero as it was isn't blamed" with scenarios {
     """
   with_tool(() => {
     expect marked(lines, rows) == CommandResult { stdout: feedback }
+  })
+}
+
+test "rounding too far can leave a step with no result" with scenarios {
+  lines = """
+    trailing zeros: not significant
+    measured a = 1.27
+    step x = a * 2
+    step y = 1 / (x - 2.5)
+    step z = y * 3
+    """
+  too_few = "Too few figures: the result has 3 significant figures, so write 2.54."
+  feedback = """
+    Pia: 5/6
+      x  2.5  1/2  {too_few}
+      y       2/2  {no_result}
+      z       2/2  {no_result}
+
+    Raj: 3/6
+      x  2.5  1/2  {too_few}
+      y  7    2/2  {no_result}
+      z       0/2  No answer.
+
+    Sue: 5/6
+      x  2.5  1/2  {too_few}
+      y  30   2/2
+      z  80   2/2
+
+    """
+  with_tool(() => {
+    expect marked(lines, "name,x,y,z\nPia,2.5,,\nRaj,2.5,7,\nSue,2.5,30,80\n")
+      == with_doubts(feedback, ["Pia's y", "Pia's z", "Raj's y"])
   })
 }

@@ -4,7 +4,7 @@ import ./calculator
 import ./carrying { Trial }
 import ./fairness
 import ./marks { Judgement, Outcome, marks_per_step }
-import ./number { Ties }
+import ./number { Number, Ties }
 import ./problem { Problem, Step }
 import ./quantity { Quantity }
 import ./traces { Traces }
@@ -25,6 +25,8 @@ type Marker {
   outcomes: List<Outcome> = [],
   results: List<Forms> = [],  // one for each step that's been marked
   traces: List<Traces> = [],  // likewise
+  // by step, what a student has who goes on from the answers that they rounded too far
+  rough_results: Map<Size, Quantity> = Map(),
   // mistakes that have cost their mark, and are free from now on
   excused: Set<Substitution> = Set(),
 }
@@ -212,18 +214,41 @@ fn Marker.is_spotless(self) -> Bool {
   )
 }
 
+// A step's inputs, if an answer that was rounded too far reaches any of them.
+fn Marker.rough_inputs(self, step: Step) -> List<Quantity>? {
+  if not step.formula.inputs.any(input => @rough_results.has(input)) { return none }
+  step.formula.inputs.map(input => @rough_results.get(input) else @results[input][0].result)
+}
+
+// An answer that was rounded too far is followed through blanks, and through answers that it gives.
+fn Marker.rough_result(self, step: Step, outcome: Outcome) -> Quantity? {
+  if outcome is :judged(judgement, _)
+      and judgement.verdict == verdict.Verdict { fault: :too_few_figures } {
+    return as_written(step, judgement.answer.number)
+  }
+
+  rough = step.formula.evaluate(try @rough_inputs(step), @ties) catch _ { return none }
+  is_followed = outcome is :blank | :unreadable(_)
+    or (outcome is :judged(judgement, _)
+      and verdict.has_right_value(judgement.answer.number, rough, @ties))
+  if is_followed { rough } else { none }
+}
+
 // Whether the student's own mistakes leave the step with no result.
 fn Marker.is_stuck_at(self, step: Step) -> Bool {
-  not @is_spotless()
-    and not working.is_workable(
-      step.formula,
-      step.formula.inputs.map(input => @results[input]),
-      @ties,
-    )
+  if @is_spotless() { return false }
+  held = step.formula.inputs.map(input => @results[input][0].result)
+  not working.is_workable(step.formula, held, @ties)
+    or (@rough_inputs(step) is some(rough) and not working.is_workable(step.formula, rough, @ties))
 }
 
 fn Marker.excuses_blank_at(self, step: Step) -> Bool {
   step.formula.inputs.any(input => @outcomes[input] is :excused_blank) or @is_stuck_at(step)
+}
+
+// A number as it stands on the paper. A count stays exact, even if it's wrong.
+fn as_written(step: Step, number: Number) -> Quantity {
+  if step.key.precision == :exact { Quantity.exact(number) } else { Quantity.measured(number) }
 }
 
 // The plainest reading of an earlier step. A right answer goes on unrounded, unless the student
@@ -245,11 +270,7 @@ fn Marker.own_form(self, at: Size, retypes: Bool) -> Working? {
 
   (step, number) = (@steps[at], judgement.answer.number)
   Working {
-    result: if step.key.precision == :exact {
-      Quantity.exact(number)
-    } else {
-      Quantity.measured(number)
-    },
+    result: as_written(step, number),
     substitutions: judgement.carried + judgement.early + [Substitution.written(step.name, number)],
   }
 }
@@ -398,7 +419,9 @@ fn Marker.mark_next(edit self, entry: Entry) {
   claim fairness.is_fair(@steps, old @outcomes, entry, @outcomes[@outcomes.size - 1], @ties)
 
   steps = @steps
-  outcome = @mark(steps[@outcomes.size], entry)
+  at = @outcomes.size
+  outcome = @mark(steps[at], entry)
+  if @rough_result(steps[at], outcome) is some(rough) { @rough_results[at] = rough }
   @outcomes.push(outcome)
 }
 

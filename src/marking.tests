@@ -1,5 +1,4 @@
 import ./answers { Answer }
-import ./number { Number }
 import ./quantity { Precision }
 import ./model
 
@@ -666,4 +665,37 @@ test "no rounding is blamed if the result doesn't depend on what could be rounde
   for last in -3..=0 {
     expect blamed(lines, "{before};{Number(2).plus(Number(wild - 55, last))}").is_empty()
   }
+}
+
+// The key for x is 2.54.
+const doubled = "measured a = 1.27\nstep x = a * 2"
+
+test "rounding too far leaves a step with no result, just as a wrong value does" {
+  stuck = "step y = {each("1 / (x - 2.5)", "sqrt(x - 2.52)")}\nstep z = y * 3"
+  cells = "2.5;{each("", "?", "7")};{each("", "999")}"
+  expect scores("{doubled}\n{stuck}", cells)[..2] == [1, 2]
+  expect outcomes("{doubled}\n{stuck}", cells).map(outcome => outcome.needs_checking())
+    == outcomes("{doubled} + 1\n{stuck}", cells).map(outcome => outcome.needs_checking())
+}
+
+test "too few figures can leave a divisor that rounds to zero" {
+  expect scores("{doubled}\nstep y = 1 / (x - 2.46)", "2.5;") == [1, 2]
+  expect scores("{doubled}\nstep y = 1 / (x - 2.4)", "2.5;") == [1, 0]
+}
+
+test "an answer that's rounded too far is followed for as long as it fits the paper" {
+  lines = "{doubled}\nstep y = x * 2\nstep z = sqrt(y - 5.02)"
+  expect scores(lines, each("2.5;5.0;", "2.5;5.00;")) == [1, 2, 2]
+  expect scores(lines, "2.5;;") == [1, 0, 2]
+  expect scores(lines, "2.5;5.08;") == [1, 2, 0]
+  expect scores("{doubled}\nstep y = x + 1\nstep z = sqrt(y - 3.52)", "2.5;3.5;") == [1, 2, 2]
+}
+
+test "no other way of writing a right value leaves a step with no result" {
+  // The key for x is 2.50 (2.5033…), and the mistake at w has nothing to do with it.
+  lines = "measured d = 7.51\nstep w = d\nstep x = d / 3\nstep y = sqrt(x - 2.5031)"
+  expect scores(lines, "8;{each("2.50", "2.5", "2.503")};")[2] == 0
+
+  // A count that's rounded too far is still exact, so it will do as an exponent.
+  expect scores("measured a = 1.01\nstep n = 12^2\nstep y = a^n", "140;") == [1, 0]
 }

@@ -215,8 +215,8 @@ fn chosen(inputs: [Forms], choice: Choice) -> List<Working> {
 }
 
 // Whether the student's own values give the formula any result.
-pub fn is_workable(formula: Formula, inputs: [Forms], ties: Ties) -> Bool {
-  _ = formula.evaluate(inputs.map(forms => forms[0].result), ties) catch _ { return false }
+pub fn is_workable(formula: Formula, inputs: [Quantity], ties: Ties) -> Bool {
+  _ = formula.evaluate(inputs, ties) catch _ { return false }
   true
 }
 
