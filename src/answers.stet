@@ -1,5 +1,5 @@
 // The students' answers: a CSV file with their names in the first column, and a column for each
-// step.
+// step and each value of their own.
 import csv
 import unicode
 import ./problem { BadInput, Problem }
@@ -9,8 +9,8 @@ pub type Entry = blank | unreadable(Unreadable) | number(Written)
 
 pub data Answer { text: Text, entry: Entry }
 
-// `answers` has one for each of the problem's steps, in the problem's order.
-pub data Paper { student: Text, answers: List<Answer> }
+// The lists follow the problem's own values and its steps, one for one.
+pub data Paper { student: Text, own_values: List<Answer> = [], answers: List<Answer> }
 
 // Whether the entry is what the text comes to under this policy.
 spec fn Answer.is_read_under(self, zeros: ZeroPolicy) -> Bool {
@@ -39,19 +39,19 @@ fn next_row(edit reader: csv.Reader) -> Bool {
   }
 }
 
-// Finds each step's column. Other columns, such as one for e-mail addresses, are left unread.
-fn step_columns(header: [Text], line: Int, problem: Problem) -> List<Size> {
+// Finds each heading's column. Other columns, such as one for e-mail addresses, are left unread.
+fn find_columns(header: [Text], line: Int, headings: [Text]) -> List<Size> {
   names = header.map(name => unicode.trim(name))
   var columns = List<Size>()
-  for step in problem.steps {
-    column = names.find(step.name)
-      else fail BadInput { line, message: "no column is headed `{step.name}`" }
+  for heading in headings {
+    column = names.find(heading)
+      else fail BadInput { line, message: "no column is headed `{heading}`" }
     if column == 0 {
       fail BadInput { line, message: "the first column is for students' names" }
     }
 
-    if names[column + 1..].has(step.name) {
-      fail BadInput { line, message: "two columns are headed `{step.name}`" }
+    if names[column + 1..].has(heading) {
+      fail BadInput { line, message: "two columns are headed `{heading}`" }
     }
 
     columns.push(column)
@@ -69,10 +69,19 @@ pub fn parse(text: Str, problem: Problem) -> List<Paper> {
     }
   }
 
+  // So does every value of a student's own.
+  claim if succeeds {
+    every paper in result {
+      paper.own_values.size == problem.own_values.size
+        and every answer in paper.own_values { answer.is_read_under(problem.zeros) }
+    }
+  }
+
   var reader = csv.reader(text, ',')
   if not next_row(edit reader) { fail BadInput { line: none, message: "the file is empty" } }
   width = reader.row.size
-  columns = step_columns(reader.row, reader.line, problem)
+  own_columns = find_columns(reader.row, reader.line, problem.own_values.map(own => own.name))
+  step_columns = find_columns(reader.row, reader.line, problem.steps.map(step => step.name))
 
   var papers = List<Paper>()
   while next_row(edit reader) {
@@ -88,7 +97,8 @@ pub fn parse(text: Str, problem: Problem) -> List<Paper> {
     if student.is_empty() { fail BadInput { line, message: "the student has no name" } }
     papers.push(Paper {
       student,
-      answers: columns.map(column => Answer.read(row[column], problem.zeros)),
+      own_values: own_columns.map(column => Answer.read(row[column], problem.zeros)),
+      answers: step_columns.map(column => Answer.read(row[column], problem.zeros)),
     })
   }
 

@@ -28,3 +28,13 @@ test "a file whose answers might go to the wrong step or student is refused" {
   expect complaint("name,a,b\n,1,2") == "2: the student has no name"
   expect complaint("name,a,b\nJo,\"1,2").starts_with("2: ")
 }
+
+test "a value of the student's own needs just one column, and is read as an answer is" {
+  kind = each("reading", "own measured", "own exact")
+  task = problem.parse("trailing zeros: not significant\n{kind} v = 1\nstep a = 2")
+  expect parse("name,a,v\nJo,2, 120 mL ", task)[0].own_values
+    == [Answer.read("120 mL", :not_significant)]
+  expect parse("name,a", task) fails BadInput { line: 1, message: "no column is headed `v`" }
+  expect parse("name,v,a,v", task) fails BadInput { line: 1, message: "two columns are headed `v`" }
+  expect parse("v,a", task) fails BadInput { line: 1, .. }
+}

@@ -332,3 +332,26 @@ test "rounding too far can leave a step with no result" with scenarios {
       == with_doubts(feedback, ["Pia's y", "Pia's z", "Raj's y"])
   })
 }
+
+const titration: Str = embed "../examples/titration.txt"
+
+test "a lab's key uses the samples, and has only the steps" with scenarios {
+  key = """
+    step   answer         figures  unrounded
+    used   24.35 mL       4        24.35
+    moles  0.002496 mol   4        0.002495875
+    acid   0.09984 mol/L  4        0.099835
+
+    """
+  with_tool(() => {
+    write_file("problem", titration)
+    expect run_command("key problem") == CommandResult { stdout: key }
+  })
+}
+
+test "a lab's answers are refused if a value has no column" with scenarios {
+  rows = "name,start,end,used,moles,acid\nAna,0.50,24.85,24.35,0.002496,0.09984\n"
+  with_tool(() => {
+    expect marked(titration, rows) == refusal("answers:1: no column is headed `base`")
+  })
+}

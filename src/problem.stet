@@ -1,7 +1,7 @@
 // The teacher's problem file. README.md describes its lines.
 import unicode
 import ./formula { Formula, Meaning }
-import ./number { Ties }
+import ./number { Number, Ties }
 import ./quantity { Certain, Quantity }
 import ./written { ZeroPolicy }
 
@@ -12,7 +12,13 @@ pub data Step {
   key: Certain,  // the result when no mistake is made
 }
 
-pub data Problem { zeros: ZeroPolicy, ties: Ties, steps: List<Step> }
+pub type OwnKind = reading | measured | exact
+
+// A value that each student gives. A reading's instrument reads to the place where `sample` stops.
+pub data OwnValue { name: Text, kind: OwnKind, sample: Number }
+
+// The steps' formulas and keys have the samples in place of the students' own values.
+pub data Problem { zeros: ZeroPolicy, ties: Ties, own_values: List<OwnValue>, steps: List<Step> }
 
 // `line` is none if the fault is something that the file lacks.
 pub data BadInput { line: Int?, message: Text }
@@ -27,6 +33,7 @@ type Draft {
   zeros: ZeroPolicy? = none,
   ties: Ties? = none,
   names: Map<Text, Meaning> = Map(),
+  own_values: List<OwnValue> = [],
   steps: List<DraftStep> = [],
 }
 
@@ -63,11 +70,20 @@ fn Draft.define(edit self, name: Str, take meaning: Meaning) {
   @names[name] = meaning
 }
 
-fn Draft.add_given(edit self, name: Str, text: Str, is_exact: Bool) {
+fn Draft.number_in(self, text: Str) -> Number {
   zeros = @zeros else fail BadLine { message: missing_policy }
   found = written.read(text, zeros) catch reason { fail BadLine { message: "`{text}` {reason}" } }
-  value = if is_exact { Quantity.exact(found.number) } else { Quantity.measured(found.number) }
-  @define(name, :given(value))
+  found.number
+}
+
+fn Draft.add_given(edit self, name: Str, text: Str, is_exact: Bool) {
+  given = @number_in(text)
+  @define(name, :given(if is_exact { Quantity.exact(given) } else { Quantity.measured(given) }))
+}
+
+fn Draft.add_own_value(edit self, kind: OwnKind, name: Str, text: Str) {
+  @add_given(name, text, is_exact: kind == :exact)
+  @own_values.push(OwnValue { name, kind, sample: @number_in(text) })
 }
 
 fn Draft.add_step(edit self, line: Int, name: Str, text: Str) {
@@ -88,6 +104,7 @@ type Line =
   | setting(name: Text, choice: Text)
   | measured(name: Text, value: Text)
   | exact(name: Text, value: Text)
+  | own(kind: OwnKind, name: Text, sample: Text)
   | step(name: Text, formula: Text)
   | unknown
 
@@ -98,6 +115,9 @@ fn line_in(text: Str) -> Line {
     return match head.words().list() {
       ["measured", name] => :measured(name, value.trim())
       ["exact", name] => :exact(name, value.trim())
+      ["reading", name] => :own(:reading, name, value.trim())
+      ["own", "measured", name] => :own(:measured, name, value.trim())
+      ["own", "exact", name] => :own(:exact, name, value.trim())
       ["step", name] => :step(name, value.trim())
       else => :unknown
     }
@@ -130,6 +150,7 @@ spec fn Draft.obeys(self, line: Line) -> Bool {
   match line {
     :measured(name, text) => @gives(name, text, is_exact: false)
     :exact(name, text) => @gives(name, text, is_exact: true)
+    :own(kind, name, text) => @gives(name, text, is_exact: kind == :exact)
     else => policy_stated_by(line) is none or @zeros == policy_stated_by(line)
   }
 }
@@ -149,9 +170,11 @@ fn Draft.add_line(edit self, line_number: Int, line: Line) {
     :setting(setting, choice) => @set(setting, choice)
     :measured(name, text) => @add_given(name, text, is_exact: false)
     :exact(name, text) => @add_given(name, text, is_exact: true)
+    :own(kind, name, text) => @add_own_value(kind, name, text)
     :step(name, text) => @add_step(line_number, name, text)
     :unknown => fail BadLine {
-      message: "expected `measured NAME =`, `exact NAME =`, `step NAME =` or a setting",
+      message: "expected `measured NAME =`, `exact NAME =`, `step NAME =`, `reading NAME =`,"
+        + " `own measured NAME =`, `own exact NAME =` or a setting",
     }
   }
 }
@@ -217,5 +240,5 @@ pub fn parse(text: Str) -> Problem {
   }
 
   ties = draft.ties else :up
-  Problem { zeros, ties, steps: with_keys(draft.steps, ties) }
+  Problem { zeros, ties, own_values: draft.own_values, steps: with_keys(draft.steps, ties) }
 }

@@ -74,3 +74,23 @@ test "it makes no difference how an exact count or a number in a formula is spel
   expect keys("trailing zeros: {stated}\nmeasured a = 1.2345\nexact n = {count}\n{steps}")
     == ["20.10160", "95.624", "6e3"]
 }
+
+test "the key uses the samples of the students' own values" {
+  lines = "own exact n = 20\nreading a = 120 mL\nstep x = a / n\n"
+    + "own  measured b = 1.234\nstep y = b * n"
+  expect keys(policy + lines) == ["6.0", "24.68"]
+  expect keys("trailing zeros: significant\n{lines}") == ["6.00", "24.68"]
+  expect parse(policy + lines).own_values == [
+    OwnValue { name: "n", kind: :exact, sample: Number(2, 1) },
+    OwnValue { name: "a", kind: :reading, sample: Number(12, 1) },
+    OwnValue { name: "b", kind: :measured, sample: Number(1234, -3) },
+  ]
+}
+
+test "a sample follows the rules of a measurement" {
+  kind = each("reading", "own measured", "own exact")
+  expect parse("{kind} a = 1\n{policy}") fails BadInput { line: 1, message: missing_policy }
+  expect complaint("{kind} a = 1/3") == "2: `1/3` isn't a number"
+  expect complaint("{kind} last = 3") == "3: `last` is already defined"
+  expect complaint(each("own a = 3", "own reading a = 3")).contains("`{kind} NAME =`")
+}
