@@ -86,6 +86,8 @@ pub fn comment(outcome: Outcome, problem: Problem) -> Text {
     :unreadable(reason) => "Check by hand: this {reason}."
     :unworkable | :excused_blank =>
       "Check by hand: your earlier results leave this step with no answer."
+    :lacking(names) => "Check by hand: this needs your {names.join(", ")}."
+    :impossible => "Check by hand: your own values leave this step with no answer."
     :judged(judgement, unrounded) => on_judgement(judgement, unrounded, problem)
   }
 }

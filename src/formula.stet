@@ -47,6 +47,17 @@ spec fn Formula.measures_only(self, names: Map<Text, Meaning>) -> Bool {
   }
 }
 
+// Adds a step to the formula's `inputs`, if it's not there yet.
+fn term_for(meaning: Meaning, edit inputs: List<Size>) -> Term {
+  match meaning {
+    :given(value) => :given(value)
+    :step(step) => {
+      _ = inputs.push_unique(step)
+      :input(inputs.find(step) else panic("it was just added"))
+    }
+  }
+}
+
 // Each `read_` method consumes a piece of the formula, and returns the position of its part.
 type Parser { input: scan.Scanner, names: read Map<Text, Meaning>, formula: Formula }
   claim @formula.measures_only(@names)
@@ -153,14 +164,10 @@ fn Parser.read_name(edit self) -> Size {
     return @add(start, :operation(:power, base, half))
   }
 
-  match @names.get(name) {
-    none => fail BadFormula { message: "`{name}` isn't defined above this line" }
-    some(:given(value)) => @add(start, :given(value))
-    some(:step(step)) => {
-      _ = @formula.inputs.push_unique(step)
-      @add(start, :input(@formula.inputs.find(step) else panic("it was just added")))
-    }
-  }
+  meaning = @names.get(name)
+    else fail BadFormula { message: "`{name}` isn't defined above this line" }
+  term = term_for(meaning, edit @formula.inputs)
+  @add(start, term)
 }
 
 pub fn parse(text: Str, names: Map<Text, Meaning>) -> Formula {
@@ -182,6 +189,35 @@ pub fn Formula.is_input(self, part: Size) -> Bool { @parts[part].term is :input(
 
 pub fn Formula.uses_again(self, input: Size) -> Bool {
   @parts.count(part => part.term == :input(input)) > 1
+}
+
+// Its names and numbers, as they're spelled.
+pub fn Formula.operands(self) -> Set<Text> {
+  var operands = Set<Text>()
+  for part in 0..@parts.size {
+    if @is_operand(part) { operands.add(@text_of(part)) }
+  }
+
+  operands
+}
+
+// The same formula, with other meanings for its names. `names` has to cover every step that it
+// uses.
+pub fn Formula.with_meanings(self, names: Map<Text, Meaning>) -> Formula {
+  var other = Formula { text: @text }
+  for at, part in @parts {
+    term = if names.get(@text_of(at)) is some(meaning) {
+      term_for(meaning, edit other.inputs)
+    } else if @is_input(at) {
+      panic("each step that it uses has a meaning")
+    } else {
+      part.term
+    }
+
+    other.parts.push(Part { ..part, term })
+  }
+
+  other
 }
 
 // Works out one part, given the values of those before it.

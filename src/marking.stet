@@ -5,6 +5,7 @@ import ./carrying { Trial }
 import ./fairness
 import ./marks { Judgement, Outcome, marks_per_step }
 import ./number { Number, Ties }
+import ./own_key { OwnKey, Standing }
 import ./problem { Problem, Step }
 import ./quantity { Quantity }
 import ./traces { Traces }
@@ -425,37 +426,68 @@ fn Marker.mark_next(edit self, entry: Entry) {
   @outcomes.push(outcome)
 }
 
-pub fn mark(problem: Problem, paper: Paper) -> MarkedPaper {
-  require paper.answers.size == problem.steps.size
-  claim result.student == paper.student and result.steps.size == problem.steps.size
-  claim every at, answer in paper.answers {
-    outcomes = result.steps.map(step => step.outcome)
-    fairness.is_fair(problem.steps, outcomes[..at], answer.entry, outcomes[at], problem.ties)
+fn mark_steps(steps: [Step], entries: [Entry], ties: Ties) -> List<Outcome> {
+  require entries.size == steps.size
+  claim result.size == steps.size
+  claim every at, entry in entries {
+    fairness.is_fair(steps, result[..at], entry, result[at], ties)
   }
 
-  var marker = Marker { steps: problem.steps, ties: problem.ties }
-  for index, answer in paper.answers {
-    invariant marker.outcomes.size == index
-      and marker.steps == problem.steps
-      and marker.ties == problem.ties
+  var marker = Marker { steps, ties }
+  for index, entry in entries {
+    invariant marker.outcomes.size == index and marker.steps == steps and marker.ties == ties
     invariant every at in 0..index {
-      fairness.is_fair(
-        problem.steps,
-        marker.outcomes[..at],
-        paper.answers[at].entry,
-        marker.outcomes[at],
-        problem.ties,
-      )
+      fairness.is_fair(steps, marker.outcomes[..at], entries[at], marker.outcomes[at], ties)
     }
 
-    marker.mark_next(answer.entry)
+    marker.mark_next(entry)
+  }
+
+  marker.outcomes
+}
+
+// `keyed` has the outcomes of the steps that the student's key has a result for.
+fn outcome_in_lab(standing: Standing, entry: Entry, keyed: [Outcome]) -> Outcome {
+  match (standing, entry) {
+    (:keyed(at), _) => keyed[at]
+    (:impossible, _) => :impossible
+    (:lacking(names), :number(_)) => :lacking(names)
+    (:lacking(_), :unreadable(reason)) => :unreadable(reason)
+    (:lacking(_), :blank) => :blank
+  }
+}
+
+fn mark_lab_steps(problem: Problem, paper: Paper) -> List<Outcome> {
+  key = OwnKey(problem, paper)
+  keyed = mark_steps(key.steps, key.entries, problem.ties)
+  List.filled_by(
+    paper.answers.size,
+    at => outcome_in_lab(key.standings[at], paper.answers[at].entry, keyed),
+  )
+}
+
+pub fn mark(problem: Problem, paper: Paper) -> MarkedPaper {
+  require paper.own_values.size == problem.own_values.size
+  require paper.answers.size == problem.steps.size
+  claim result.student == paper.student and result.steps.size == problem.steps.size
+  claim if problem.own_values.is_empty() {
+    every at, answer in paper.answers {
+      outcomes = result.steps.map(step => step.outcome)
+      fairness.is_fair(problem.steps, outcomes[..at], answer.entry, outcomes[at], problem.ties)
+    }
+  }
+
+  found = if problem.own_values.is_empty() {
+    mark_steps(problem.steps, paper.answers.map(answer => answer.entry), problem.ties)
+  } else {
+    mark_lab_steps(problem, paper)
   }
 
   steps = List.filled_by(paper.answers.size, at => MarkedStep {
     answer: paper.answers[at].text,
-    outcome: marker.outcomes[at],
+    outcome: found[at],
   })
 
-  prove steps.map(step => step.outcome) == marker.outcomes
+  prove steps.map(step => step.outcome) == found
   MarkedPaper { student: paper.student, steps }
 }

@@ -20,6 +20,8 @@ pub type Outcome =
   | unreadable(Unreadable)
   | unworkable  // an earlier mistake leaves the step with no result, as by dividing by zero
   | excused_blank  // no number is given at such a step, or at one that uses an excused blank
+  | lacking(List<Text>)  // a number can't be judged without these values of the student's own
+  | impossible  // the student's own values leave their key with no result
   | judged(judgement: Judgement, unrounded: Quantity)  // the result if nothing is rounded early
 
 pub fn Judgement.has_right_value(self) -> Bool { @verdict.slip is none }
@@ -41,13 +43,15 @@ pub fn Outcome.marks(self) -> Int {
     :blank | :unreadable(_) => 0
     // The earlier mistake has already cost its mark.
     :unworkable | :excused_blank => marks_per_step
+    // There's no key to mark against.
+    :lacking(_) | :impossible => marks_per_step
     :judged(judgement, _) => judgement.marks()
   }
 }
 
 // Whether the teacher should look at the paper, since the marks may not be what it deserves.
 pub fn Outcome.needs_checking(self) -> Bool {
-  self is :unreadable(_) | :unworkable | :excused_blank
+  self is :unreadable(_) | :unworkable | :excused_blank | :lacking(_) | :impossible
 }
 
 // Among judgements that give the same marks, the simplest account of the answer has the lowest

@@ -1,0 +1,79 @@
+// The key that one student's own values give: their problem, as if the teacher had written it out.
+import ./answers { Entry, Paper }
+import ./formula { Meaning }
+import ./number { Number, Ties }
+import ./problem { OwnValue, Problem, Step }
+import ./quantity { Certain, Quantity }
+
+fn quantity_of(own: OwnValue, given: Number) -> Certain {
+  match own.kind {
+    :reading => Quantity { value: given, precision: :place(own.sample.place) }
+    :measured => Quantity.measured(given)
+    :exact => Quantity.exact(given)
+  }
+}
+
+// What the student's values make of one of the problem's steps.
+pub type Standing =
+  | keyed(Size)          // its position among the key's `steps`
+  | lacking(List<Text>)  // the missing values that it needs, in the problem's order
+  | impossible           // it has no result, or is built on a step that has none
+
+pub type OwnKey {
+  pub readonly steps: List<Step> = [],          // those that have a result
+  pub readonly entries: List<Entry> = [],       // what the student wrote for each of them
+  pub readonly standings: List<Standing> = [],  // one for each of the problem's steps
+  meanings: Map<Text, Meaning> = Map(),
+  missing: List<Text> = [],  // the values that are blank or unreadable
+}
+
+fn OwnKey.add_keyed(edit self, take step: Step, entry: Entry) {
+  @meanings[step.name] = :step(@steps.size)
+  @steps.push(step)
+  @entries.push(entry)
+}
+
+fn OwnKey.add_value(edit self, own: OwnValue, entry: Entry) {
+  :number(found) = entry else {
+    @missing.push(own.name)
+    return
+  }
+
+  @meanings[own.name] = :given(quantity_of(own, found.number))
+}
+
+// The missing values that a step needs, directly or through other steps.
+fn OwnKey.missing_from(self, step: Step) -> List<Text> {
+  var needed = step.formula.operands()
+  for input in step.formula.inputs {
+    if @standings[input] is :lacking(names) { needed.extend(names) }
+  }
+
+  @missing.filter(name => needed.has(name))
+}
+
+fn OwnKey.work_out(edit self, step: Step, entry: Entry, ties: Ties) -> Standing {
+  if step.formula.inputs.any(input => @standings[input] is :impossible) { return :impossible }
+  missing = @missing_from(step)
+  if not missing.is_empty() { return :lacking(missing) }
+
+  own_formula = step.formula.with_meanings(@meanings)
+  inputs = own_formula.inputs.map(input => @steps[input].key)
+  key = own_formula.evaluate(inputs, ties) catch _ { return :impossible }
+  @add_keyed(Step { ..step, formula: own_formula, key }, entry)
+  :keyed(@steps.size - 1)
+}
+
+pub fn OwnKey.new(problem: Problem, paper: Paper) -> OwnKey {
+  require paper.own_values.size == problem.own_values.size
+  require paper.answers.size == problem.steps.size
+
+  var key = OwnKey {}
+  for at, own in problem.own_values { key.add_value(own, paper.own_values[at].entry) }
+  for at, step in problem.steps {
+    standing = key.work_out(step, paper.answers[at].entry, problem.ties)
+    key.standings.push(standing)
+  }
+
+  key
+}

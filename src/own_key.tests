@@ -1,0 +1,67 @@
+import ./answers { Answer }
+import ./comments
+import ./marking
+import ./marks { Outcome }
+
+fn lab(lines: Str) -> Problem { problem.parse("trailing zeros: not significant\n{lines}") }
+
+// `values` has the student's own values, and `cells` their answers, separated by semicolons.
+fn outcomes(task: Problem, values: Str, cells: Str) -> List<Outcome> {
+  paper = Paper {
+    student: "Jo",
+    own_values: values.split(';').map(cell => Answer.read(cell, task.zeros)),
+    answers: cells.split(';').map(cell => Answer.read(cell, task.zeros)),
+  }
+
+  marking.mark(task, paper).steps.map(step => step.outcome)
+}
+
+fn scores(lines: Str, values: Str, cells: Str) -> List<Int> {
+  outcomes(lab(lines), values, cells).map(outcome => outcome.marks())
+}
+
+fn remarks(lines: Str, values: Str, cells: Str) -> List<Text> {
+  task = lab(lines)
+  outcomes(task, values, cells).map(outcome => comments.comment(outcome, task))
+}
+
+test "each kind of value has its own precision" {
+  step = "a = 1.000\nstep x = a * 3"
+  expect remarks("reading {step}", "1.2", "9.999") == ["Wrong value: expected 3.600."]
+  expect remarks("own measured {step}", "1.2", "9.9") == ["Wrong value: expected 3.6."]
+  expect remarks("own exact {step}", "120", "9") == ["Wrong value: expected 360."]
+}
+
+test "a number that needs missing values keeps its marks, and names just those, in order" {
+  lines = "own exact c = 2\nown measured b = 2.0\nreading a = 1.0\n"
+    + "step w = a * b\nstep x = b * 2\nstep y = w + c * a\nstep z = sqrt(y) + x"
+  (one, both) = ("Check by hand: this needs your a.", "Check by hand: this needs your c, a.")
+  values = "{each("", "?")};3.0;{each("", "1e9999")}"
+  expect remarks(lines, values, "1;7.0;1;1") == [one, "Wrong value: expected 6.0.", both, both]
+  expect scores(lines, values, "1;7.0;1;1") == [2, 1, 2, 2]
+  expect scores(lines, values, ";6.0;?;1") == [0, 2, 0, 2]
+  expect scores(lines, ";;", ";;;") == [0, 0, 0, 0]
+}
+
+test "a step with no result in the student's key is excused, with all that's built on it" {
+  (text, values) = each(
+    ("1 / a", "0.0;2"),
+    ("1 / a", "0.04;2"),
+    ("sqrt(a)", "-1.0;2"),
+    ("a^n", "2.0;0.0001"),
+    ("a^n", "2.0;1e999"),
+    ("a + n", "2.0;1e60"),
+  )
+  lines = "reading a = 2.0\nown exact n = 2\nmeasured b = 1.5\n"
+    + "step w = {text}\nstep x = b * 2\nstep y = w * 0 + x\nstep z = x * 2"
+  cell = each("", "?", "7")
+  found = outcomes(lab(lines), values, "{cell};4.0;{cell};8.0")
+  expect (found[0], found[2]) == (:impossible, :impossible)
+  expect found.map(outcome => outcome.marks()) == [2, 1, 2, 2]
+}
+
+test "a missing value neither hides an impossible step nor makes one" {
+  lines = "reading a = 2.0\nreading b = 2.0\nstep x = 1 / a\nstep y = x * b\nstep z = b / a"
+  expect outcomes(lab(lines), "0.0;", ";;") == [:impossible, :impossible, :blank]
+  expect outcomes(lab(lines), "0.0;", "1;1;1") == [:impossible, :impossible, :lacking(["b"])]
+}
