@@ -5,6 +5,7 @@ import ./problem { Problem }
 import ./quantity { Precision, Quantity }
 import ./verdict { FigureFault, Slip }
 import ./working { Substitution }
+import ./written { Written }
 
 fn justified(precision: Precision) -> Text {
   match precision {
@@ -79,6 +80,12 @@ fn on_judgement(judgement: Judgement, unrounded: Quantity, problem: Problem) -> 
   sentences.join(" ")
 }
 
+fn on_reading(reading: Written, place: Int, fault: FigureFault, problem: Problem) -> Text {
+  nearest = Number(1, place).plain_text()
+  reason = "{title_of(fault)}: the instrument reads to the nearest {nearest}."
+  if reading.has_ambiguous_zeros { "{reason} {on_policy(problem)}" } else { reason }
+}
+
 // This is empty if there's nothing to say.
 pub fn comment(outcome: Outcome, problem: Problem) -> Text {
   match outcome {
@@ -89,5 +96,7 @@ pub fn comment(outcome: Outcome, problem: Problem) -> Text {
     :lacking(names) => "Check by hand: this needs your {names.join(", ")}."
     :impossible => "Check by hand: your own values leave this step with no answer."
     :judged(judgement, unrounded) => on_judgement(judgement, unrounded, problem)
+    :recorded(_, _, none) => ""
+    :recorded(reading, place, some(fault)) => on_reading(reading, place, fault, problem)
   }
 }

@@ -71,3 +71,29 @@ test "the key's own answer draws no comment" {
   key = problem.parse("trailing zeros: {policy}\n{lines}").steps[0].key
   expect comment_on(key.reported(:up), lines, policy) == ""
 }
+
+fn mark_and_comment(reading: Str, sample: Str, policy: Str = "not significant") -> (Int, Text) {
+  task = problem.parse("trailing zeros: {policy}\nreading a = {sample}\nstep x = 1")
+  cell = Answer.read(reading, task.zeros)
+  marked = marking.mark(task, Paper { student: "Jo", own_values: [cell], answers: [cell] })
+  outcome = marked.readings[0].outcome
+  (outcome.marks(), comment(outcome, task))
+}
+
+test "a reading gets its mark for stopping where the instrument does, whatever its value" {
+  nearest = "the instrument reads to the nearest 0.01."
+  expect mark_and_comment(each("0.00", "-9999.99 mL", "1.200e1"), "0.50") == (1, "")
+  expect mark_and_comment(each("0", "0.5", "1.20e1"), "0.50") == (0, "Too few figures: {nearest}")
+  expect mark_and_comment(each("0.000", "0.500"), "0.50") == (0, "False precision: {nearest}")
+}
+
+test "a bare 0 will do for a coarse instrument, and other zeros follow the policy" {
+  nearest = "the instrument reads to the nearest 10."
+  zeros = "Trailing zeros with no decimal point"
+  expect mark_and_comment(each("0", "30", "1.0e2"), "120") == (1, "")
+  expect mark_and_comment(each("0.0", "30.", "7"), "120") == (0, "False precision: {nearest}")
+  expect mark_and_comment("100", "120")
+    == (0, "Too few figures: {nearest} {zeros} aren't significant here.")
+  expect mark_and_comment("30", "1.2e2", "significant")
+    == (0, "False precision: {nearest} {zeros} are significant here.")
+}

@@ -4,7 +4,7 @@ import io
 import system
 import ./answers
 import ./marking { MarkedPaper }
-import ./problem { BadInput, Problem }
+import ./problem { BadInput }
 import ./report
 
 // Marks students' calculations for significant figures.
@@ -50,12 +50,12 @@ fn complain(trouble: Trouble, message: Str) -> u8 {
 }
 
 // Lists the answers that the teacher has to check, which a long report would bury.
-fn list_doubts(papers: [MarkedPaper], task: Problem) -> u8 {
+fn list_doubts(papers: [MarkedPaper]) -> u8 {
   var exit_code: u8 = 0
   for paper in papers {
-    for index, step in paper.steps {
-      if not step.outcome.needs_checking() { continue }
-      doubt = "check {paper.student}'s {task.steps[index].name} by hand"
+    for answer in paper.answers() {
+      if not answer.outcome.needs_checking() { continue }
+      doubt = "check {paper.student}'s {answer.name} by hand"
       exit_code = complain(:needs_checking, doubt)
     }
   }
@@ -74,7 +74,7 @@ fn run(command: Command) -> u8 {
       papers = load(answers_file, text => answers.parse(text, task))
       marked = papers.map(paper => marking.mark(task, paper))
       print(if layout.csv { report.gradebook(marked, task) } else { report.feedback(marked, task) })
-      list_doubts(marked, task)
+      list_doubts(marked)
     }
   }
 }

@@ -355,3 +355,112 @@ test "a lab's answers are refused if a value has no column" with scenarios {
     expect marked(titration, rows) == refusal("answers:1: no column is headed `base`")
   })
 }
+
+test "each student in a lab is marked from their own values" with scenarios {
+  rows = """
+    name,base,end,start,used,moles,acid
+    Ana,0.098,31.15 mL,0.00 mL,31.15,0.0031,0.12
+    Ben,0.1025,25.40,1.20,24.20,0.002481,0.09924
+    Cai,0.1025,26.75,2.10,28.85,0.002957,0.1183
+    """
+  feedback = """
+    Ana: 8/8
+      start  0.00 mL   1/1
+      end    31.15 mL  1/1
+      used   31.15     2/2
+      moles  0.0031    2/2
+      acid   0.12      2/2
+
+    Ben: 7/8
+      start  1.20      1/1
+      end    25.40     1/1
+      used   24.20     2/2
+      moles  0.002481  2/2
+      acid   0.09924   1/2  Rounded too soon: 0.09922 became 0.09924 by using moles = 0.002481.
+
+    Cai: 7/8
+      start  2.10      1/1
+      end    26.75     1/1
+      used   28.85     1/2  Wrong value: expected 24.65.
+      moles  0.002957  2/2  Judged from your own used.
+      acid   0.1183    2/2  Judged from your own used.
+
+    """
+  with_tool(() => {
+    expect marked(titration, rows) == CommandResult { stdout: feedback }
+  })
+}
+
+test "the policy applies to a student's readings and measurements, but not counts" with scenarios {
+  lines = """
+    own exact coins = 5
+    own measured mass = 124.6 g
+    step each = mass / coins [g]
+    reading volume = 14 mL
+    step density = mass / volume [g/mL]
+    """
+  rows = """
+    name,coins,mass,volume,each,density
+    Hal,8,181.3,21,22.66,8.6
+    Ida,20,1040,120,52.0,8.67
+    Jon,20,1040.,120.,52.00,8.67
+    """
+  without_zeros = """
+    student,volume,each,density,total,out of,comments
+    Hal,1,2,2,5,5,
+    Ida,0,2,2,4,5,"[volume] Too few figures: the instrument reads to the nearest 1. Trailing zeros with no decimal point aren't significant here."
+    Jon,1,2,2,5,5,
+
+    """
+  with_zeros = """
+    student,volume,each,density,total,out of,comments
+    Hal,1,2,2,5,5,
+    Ida,1,1,2,4,5,"[each] Lost zeros: the result has 4 significant figures, so write 52.00."
+    Jon,1,2,2,5,5,
+
+    """
+  with_tool(() => {
+    expect marked("trailing zeros: not significant\n{lines}", rows, "--csv")
+      == CommandResult { stdout: without_zeros }
+    expect marked("trailing zeros: significant\n{lines}", rows, "--csv")
+      == CommandResult { stdout: with_zeros }
+  })
+}
+
+test "missing and impossible values are pointed out, and the class is still marked" with scenarios {
+  lines = """
+    trailing zeros: significant
+    reading before = 20.0 mL
+    reading after = 22.5 mL
+    own measured mass = 19.7 g
+    measured water = 0.998 g/mL
+    step volume = after - before [mL]
+    step density = mass / volume [g/mL]
+    step relative = density / water
+    step kilos = mass / 1000 [kg]
+    """
+  rows = """
+    name,before,after,mass,volume,density,relative,kilos
+    Kim,,smudged,21.4,2.7,7.9,,0.021
+    Lee,30.0,32.7,,2.7,7.9,7.9,0.0214
+    Mo,,,,,,,
+    Nia,25.0,25.0,21.4,0.0,7.9,,0.0214
+    Omar,30.0,32.7,21.4,2.7,7.9,7.9,0.0214
+    """
+  gradebook = """
+    student,before,after,volume,density,relative,kilos,total,out of,comments
+    Kim,0,0,2,2,0,1,5,10,"[before] No answer. [after] Check by hand: this isn't a number. [volume] Check by hand: this needs your before, after. [density] Check by hand: this needs your before, after. [relative] No answer. [kilos] Too few figures: the result has 3 significant figures, so write 0.0214."
+    Lee,1,1,2,2,2,2,10,10,"[density] Check by hand: this needs your mass. [relative] Check by hand: this needs your mass. [kilos] Check by hand: this needs your mass."
+    Mo,0,0,0,0,0,0,0,10,"[before] No answer. [after] No answer. [volume] No answer. [density] No answer. [relative] No answer. [kilos] No answer."
+    Nia,1,1,2,2,2,2,10,10,"[density] Check by hand: your own values leave this step with no answer. [relative] Check by hand: your own values leave this step with no answer."
+    Omar,1,1,2,2,2,2,10,10,
+
+    """
+  doubts = [
+    "Kim's after", "Kim's volume", "Kim's density", "Lee's density", "Lee's relative",
+    "Lee's kilos", "Nia's density", "Nia's relative",
+  ]
+  with_tool(() => {
+    expect marked(lines, rows, "--csv") == with_doubts(gradebook, doubts)
+  })
+}

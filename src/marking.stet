@@ -3,7 +3,7 @@ import ./answers { Entry, Paper }
 import ./calculator
 import ./carrying { Trial }
 import ./fairness
-import ./marks { Judgement, Outcome, marks_per_step }
+import ./marks { Judgement, Outcome, marks_per_reading, marks_per_step }
 import ./number { Number, Ties }
 import ./own_key { OwnKey, Standing }
 import ./problem { Problem, Step }
@@ -13,11 +13,14 @@ import ./verdict
 import ./working { Forms, Substitution, Working }
 import ./written { Written }
 
-pub data MarkedStep { answer: Text, outcome: Outcome }
+pub data MarkedAnswer { name: Text, answer: Text, outcome: Outcome, out_of: Int }
 
-pub data MarkedPaper { student: Text, steps: List<MarkedStep> }
+pub data MarkedPaper { student: Text, readings: List<MarkedAnswer>, steps: List<MarkedAnswer> }
 
-pub fn MarkedPaper.total(self) -> Int { @steps.sum(step => step.outcome.marks()) }
+// All that earns marks, in the order of the reports.
+pub fn MarkedPaper.answers(self) -> List<MarkedAnswer> { @readings + @steps }
+
+pub fn MarkedPaper.total(self) -> Int { @answers().sum(answer => answer.outcome.marks()) }
 
 // What's known of a student's work so far.
 type Marker {
@@ -466,6 +469,29 @@ fn mark_lab_steps(problem: Problem, paper: Paper) -> List<Outcome> {
   )
 }
 
+fn reading_outcome(entry: Entry, place: Int) -> Outcome {
+  match entry {
+    :blank => :blank
+    :unreadable(reason) => :unreadable(reason)
+    :number(reading) => :recorded(reading, place, verdict.fault_in_reading(reading.number, place))
+  }
+}
+
+fn mark_readings(problem: Problem, paper: Paper) -> List<MarkedAnswer> {
+  var readings = List<MarkedAnswer>()
+  for at, own in problem.own_values {
+    if own.kind != :reading { continue }
+    readings.push(MarkedAnswer {
+      name: own.name,
+      answer: paper.own_values[at].text,
+      outcome: reading_outcome(paper.own_values[at].entry, own.sample.place),
+      out_of: marks_per_reading,
+    })
+  }
+
+  readings
+}
+
 pub fn mark(problem: Problem, paper: Paper) -> MarkedPaper {
   require paper.own_values.size == problem.own_values.size
   require paper.answers.size == problem.steps.size
@@ -483,11 +509,13 @@ pub fn mark(problem: Problem, paper: Paper) -> MarkedPaper {
     mark_lab_steps(problem, paper)
   }
 
-  steps = List.filled_by(paper.answers.size, at => MarkedStep {
+  steps = List.filled_by(paper.answers.size, at => MarkedAnswer {
+    name: problem.steps[at].name,
     answer: paper.answers[at].text,
     outcome: found[at],
+    out_of: marks_per_step,
   })
 
   prove steps.map(step => step.outcome) == found
-  MarkedPaper { student: paper.student, steps }
+  MarkedPaper { student: paper.student, readings: mark_readings(problem, paper), steps }
 }

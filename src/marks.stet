@@ -1,10 +1,12 @@
-// What a step's answer earns: a mark for its value, and a mark for its figures.
+// What a step's answer earns: a mark for its value, and a mark for its figures. A reading only
+// earns the second.
 import ./quantity { Quantity }
-import ./verdict { Verdict }
+import ./verdict { FigureFault, Verdict }
 import ./working { Substitution }
 import ./written { Unreadable, Written }
 
 pub const marks_per_step = 2
+pub const marks_per_reading = 1
 
 // How an answer fares against one way of working its step.
 pub data Judgement {
@@ -23,6 +25,7 @@ pub type Outcome =
   | lacking(List<Text>)  // a number can't be judged without these values of the student's own
   | impossible  // the student's own values leave their key with no result
   | judged(judgement: Judgement, unrounded: Quantity)  // the result if nothing is rounded early
+  | recorded(reading: Written, place: Int, fault: FigureFault?)  // `place` is the instrument's
 
 pub fn Judgement.has_right_value(self) -> Bool { @verdict.slip is none }
 
@@ -46,6 +49,7 @@ pub fn Outcome.marks(self) -> Int {
     // There's no key to mark against.
     :lacking(_) | :impossible => marks_per_step
     :judged(judgement, _) => judgement.marks()
+    :recorded(_, _, fault) => if fault is none { marks_per_reading } else { 0 }
   }
 }
 

@@ -4,7 +4,7 @@ import printf
 import unicode
 import ./comments
 import ./marking { MarkedPaper }
-import ./marks { marks_per_step }
+import ./marks { marks_per_reading, marks_per_step }
 import ./number { Ties }
 import ./problem { Problem }
 import ./quantity { Quantity }
@@ -24,14 +24,20 @@ pub fn answer_key(problem: Problem) -> Text {
   unicode.format_table(rows, [])
 }
 
-fn full_marks(problem: Problem) -> Int { marks_per_step * problem.steps.size }
+fn reading_names(problem: Problem) -> List<Text> {
+  problem.own_values.filter(own => own.kind == :reading).map(own => own.name)
+}
+
+fn full_marks(problem: Problem) -> Int {
+  marks_per_reading * reading_names(problem).size + marks_per_step * problem.steps.size
+}
 
 fn feedback_on(paper: MarkedPaper, problem: Problem) -> Text {
   var rows = List<List<Text>>()
-  for index, step in paper.steps {
-    score = "{step.outcome.marks()}/{marks_per_step}"
-    comment = comments.comment(step.outcome, problem)
-    rows.push(["", problem.steps[index].name, step.answer, score, comment])
+  for marked in paper.answers() {
+    score = "{marked.outcome.marks()}/{marked.out_of}"
+    comment = comments.comment(marked.outcome, problem)
+    rows.push(["", marked.name, marked.answer, score, comment])
   }
 
   student = printf.replace_control_chars(paper.student)
@@ -45,16 +51,15 @@ pub fn feedback(papers: [MarkedPaper], problem: Problem) -> Text {
 // A row for each student, to open in a spreadsheet.
 pub fn gradebook(papers: [MarkedPaper], problem: Problem) -> Text {
   var sheet = csv.Writer.for_people(',', [:words], line_ending: :lf)
-  sheet.write_row(
-    ["student"] + problem.steps.map(step => step.name) + ["total", "out of", "comments"]
-  )
+  names = reading_names(problem) + problem.steps.map(step => step.name)
+  sheet.write_row(["student"] + names + ["total", "out of", "comments"])
   for paper in papers {
     var remarks = List<Text>()
     sheet.write_cell(printf.replace_control_chars(paper.student))
-    for index, step in paper.steps {
-      sheet.write_cell("{step.outcome.marks()}")
-      comment = comments.comment(step.outcome, problem)
-      if not comment.is_empty() { remarks.push("[{problem.steps[index].name}] {comment}") }
+    for marked in paper.answers() {
+      sheet.write_cell("{marked.outcome.marks()}")
+      comment = comments.comment(marked.outcome, problem)
+      if not comment.is_empty() { remarks.push("[{marked.name}] {comment}") }
     }
 
     sheet.write_cell("{paper.total()}")

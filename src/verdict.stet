@@ -219,3 +219,10 @@ pub fn judge(answer: Number, expected: Quantity, ties: Ties) -> Verdict {
     fault: fault_in_wrong_value(answer, expected),
   }
 }
+
+// A reading may have any value, but has to stop at the `place` that its instrument reads to.
+pub fn fault_in_reading(reading: Number, place: Int) -> FigureFault? {
+  is_bare_zero = reading.is_zero() and reading.place == 0
+  if reading.place == place or (is_bare_zero and place > 0) { return none }
+  if reading.place < place { :false_precision } else { :too_few_figures }
+}
