@@ -179,6 +179,11 @@ pub fn parse(text: Str, names: Map<Text, Meaning>) -> Formula {
   parser.formula
 }
 
+// The formula that's just one named value.
+pub fn Formula.of_given(name: Str, value: Certain) -> Formula {
+  Formula { text: name, parts: [Part { term: :given(value), start: 0, end: name.size }] }
+}
+
 pub fn Formula.text_of(self, part: Size) -> Str {
   @text[@parts[part].start..@parts[part].end].trim()
 }

@@ -464,3 +464,24 @@ test "missing and impossible values are pointed out, and the class is still mark
     expect marked(lines, rows, "--csv") == with_doubts(gradebook, doubts)
   })
 }
+
+test "after a badly recorded reading, its own figures or the instrument's will do" with scenarios {
+  rows = """
+    name,start,end,base,used,moles,acid
+    Dara,0.50,24.8,0.1025,24.30,0.002491,0.09963
+    Eli,0.50,24.8,0.1025,24.3,0.00249,0.0996
+    Fay,0.50,24.853,0.1025,24.35,0.002496,0.09985
+    Gus,0,24.55,0.1025,24.55,0.002516,0.1007
+    """
+  gradebook = """
+    student,start,end,used,moles,acid,total,out of,comments
+    Dara,1,0,2,2,2,7,8,"[end] Too few figures: the instrument reads to the nearest 0.01."
+    Eli,1,0,2,2,2,7,8,"[end] Too few figures: the instrument reads to the nearest 0.01. [used] Judged from your own end. [moles] Judged from your own end. [acid] Judged from your own end."
+    Fay,1,0,2,2,2,7,8,"[end] False precision: the instrument reads to the nearest 0.01."
+    Gus,0,1,2,2,2,7,8,"[start] Too few figures: the instrument reads to the nearest 0.01."
+
+    """
+  with_tool(() => {
+    expect marked(titration, rows, "--csv") == CommandResult { stdout: gradebook }
+  })
+}

@@ -218,6 +218,13 @@ fn Marker.is_spotless(self) -> Bool {
   )
 }
 
+// A reading is its own key, so one with too few figures seems only to have lost its zeros.
+fn is_rounded_too_far(step: Step, judgement: Judgement) -> Bool {
+  fault = judgement.verdict.fault
+  judgement.has_right_value()
+    and (fault == :too_few_figures or (step.is_reading and fault == :lost_zeros))
+}
+
 // A step's inputs, if an answer that was rounded too far reaches any of them.
 fn Marker.rough_inputs(self, step: Step) -> List<Quantity>? {
   if not step.formula.inputs.any(input => @rough_results.has(input)) { return none }
@@ -226,8 +233,7 @@ fn Marker.rough_inputs(self, step: Step) -> List<Quantity>? {
 
 // An answer that was rounded too far is followed through blanks, and through answers that it gives.
 fn Marker.rough_result(self, step: Step, outcome: Outcome) -> Quantity? {
-  if outcome is :judged(judgement, _)
-      and judgement.verdict == verdict.Verdict { fault: :too_few_figures } {
+  if outcome is :judged(judgement, _) and is_rounded_too_far(step, judgement) {
     return as_written(step, judgement.answer.number)
   }
 

@@ -1,9 +1,10 @@
 // The key that one student's own values give: their problem, as if the teacher had written it out.
 import ./answers { Entry, Paper }
-import ./formula { Meaning }
+import ./formula { Formula, Meaning }
 import ./number { Number, Ties }
 import ./problem { OwnValue, Problem, Step }
 import ./quantity { Certain, Quantity }
+import ./verdict
 
 fn quantity_of(own: OwnValue, given: Number) -> Certain {
   match own.kind {
@@ -20,7 +21,7 @@ pub type Standing =
   | impossible           // it has no result, or is built on a step that has none
 
 pub type OwnKey {
-  pub readonly steps: List<Step> = [],          // those that have a result
+  pub readonly steps: List<Step> = [],          // bad readings, and then steps with a result
   pub readonly entries: List<Entry> = [],       // what the student wrote for each of them
   pub readonly standings: List<Standing> = [],  // one for each of the problem's steps
   meanings: Map<Text, Meaning> = Map(),
@@ -39,7 +40,18 @@ fn OwnKey.add_value(edit self, own: OwnValue, entry: Entry) {
     return
   }
 
-  @meanings[own.name] = :given(quantity_of(own, found.number))
+  value = quantity_of(own, found.number)
+  if own.kind != :reading or verdict.fault_in_reading(found.number, own.sample.place) is none {
+    @meanings[own.name] = :given(value)
+    return
+  }
+
+  // A badly recorded reading becomes a step, so that its fault is carried as an answer's would be.
+  copied = Formula.of_given(own.name, value)
+  @add_keyed(
+    Step { name: own.name, unit: "", formula: copied, key: value, is_reading: true },
+    entry,
+  )
 }
 
 // The missing values that a step needs, directly or through other steps.

@@ -65,3 +65,26 @@ test "a missing value neither hides an impossible step nor makes one" {
   expect outcomes(lab(lines), "0.0;", ";;") == [:impossible, :impossible, :blank]
   expect outcomes(lab(lines), "0.0;", "1;1;1") == [:impossible, :impossible, :lacking(["b"])]
 }
+
+const burette = "reading start = 0.50\nreading end = 24.85\nown measured base = 0.1025\n"
+  + "step used = end - start\nstep ratio = base / used"
+
+test "only the readings whose own figures were used are named" {
+  expect remarks(burette, "0.5;24.8;0.1025", "24.30;0.004218") == ["", ""]
+  expect remarks(burette, "0.50;24.8;0.1025", "24.3;0.00422")[1] == "Judged from your own end."
+  expect remarks(burette, "0.501;24.853;0.1025", "24.352;0.004209")[0]
+    == "Judged from your own end, start."
+}
+
+test "a fresh mistake after a badly recorded reading still costs its mark" {
+  expect scores(burette, "0.50;24.8;0.1025", each("25.3;0.00405", "24;0.0043")) == [1, 2]
+  expect scores(burette, "0.50;24.8;0.1025", ";") == [0, 0]
+}
+
+test "a reading with too few figures can leave a step with no result" {
+  // The key's difference is 0.20, but it's 0 by the student's figures.
+  expect scores(burette, "24.80;25;0.1025", each("0;", "0;7", "0.20;0.51")) == [2, 2]
+  direct = "reading start = 0.50\nreading end = 24.85\nstep ratio = 1 / (end - start)"
+  expect outcomes(lab(direct), "24.80;25", "") == [:excused_blank]
+  expect outcomes(lab(direct), each("24.80;25.00", "24.80;25.0"), "") == [:blank]
+}

@@ -9,7 +9,8 @@ pub data Step {
   name: Text,
   unit: Text,
   formula: Formula,
-  key: Certain,  // the result when no mistake is made
+  key: Certain,              // the result when no mistake is made
+  is_reading: Bool = false,  // it stands for a badly recorded reading, in a student's own key
 }
 
 pub type OwnKind = reading | measured | exact
