@@ -49,6 +49,7 @@ pub type Mistake =
 // old-fashioned one, except that they take pi as 3.14 throughout, and a guarded one, except
 // that they go on from each result with one guard digit.
 pub table Student | is_careless: Bool | is_hasty: Bool {
+  careful         | false             | false
   careless        | true              | false
   hasty           | false             | true
   both            | true              | true
@@ -59,6 +60,7 @@ pub table Student | is_careless: Bool | is_hasty: Bool {
 
 pub data Work {
   problem: Text = "",
+  readings: List<Text> = [],
   key: List<Text> = [],
   answers: List<Text> = [],
   mistakes: List<Mistake?> = [],
@@ -156,6 +158,22 @@ fn Term.rounded(self, ties: Round) -> Term {
   Term { ..self, own: decimal(@own.digits_at(place, ties), place).to_place(place, ties) }
 }
 
+// States an instrument, which the student may read to a place too many or too few. They go on from
+// what they wrote, with its own figures or the instrument's.
+fn Work.take_reading(edit self, name: Str, rules: Rules, edit rng: random.Rng) -> Term {
+  (digits, place) = (made_up_digits(edit rng), 1 - rng.below(5))
+  (ink, value) = (everyday(digits, place, rules), decimal(digits, place))
+  nearby = ink.place + 1 - rng.below(3)
+  instrument = if value.digits_at(nearby, rules.ties).is_zero() { ink.place } else { nearby }
+  @problem.add("reading {name} = {written_at(value, instrument, rules).text}\n")
+  @readings.push(ink.text)
+  Term {
+    text: name,
+    key: value.to_place(instrument, rules.ties),
+    own: value.to_place(if rng.below(2) == 0 { ink.place } else { instrument }, rules.ties),
+  }
+}
+
 fn made_up_power(base: Term, ties: Round, edit rng: random.Rng) -> Term? {
   (times, degree) = [(2, 1), (3, 1), (-1, 1), (-2, 1), (1, 2), (1, 2), (1, 3), (3, 2)][rng.below(8)]
   exponent = if degree == 1 { "{times}" } else { "({times}/{degree})" }
@@ -221,7 +239,7 @@ fn is_reportable(value: Value) -> Bool {
   figures > 0 and figures + value.last_place().abs() <= textbook.most_figures
 }
 
-pub fn made_up_work(seed: u64, student: Student, steps: Int = 6) -> Work {
+pub fn made_up_work(seed: u64, student: Student, steps: Int = 6, readings: Int = 0) -> Work {
   var rng = random.new(seed), work = Work {}
   ties: Round = if rng.below(2) == 0 { :half_up } else { :half_even }
   rules = Rules { counts_zeros: rng.below(2) == 0, ties }
@@ -229,6 +247,8 @@ pub fn made_up_work(seed: u64, student: Student, steps: Int = 6) -> Work {
   for index, value in work.give_values(rules, edit rng) {
     names.push(Term { text: "v{index}", key: value, own: value })
   }
+
+  for index in 0..readings { names.push(work.take_reading("r{index}", rules, edit rng)) }
 
   if student == :old_fashioned {
     names.push(Term { text: "pi", key: textbook.pi(), own: decimal(Integer.from_int(314), -2) })

@@ -2,15 +2,21 @@ import ./answers { Answer }
 import ./comments
 import ./marking
 import ./marks { Outcome }
+import ./model
+import ./written
 
 fn lab(lines: Str) -> Problem { problem.parse("trailing zeros: not significant\n{lines}") }
+
+fn read_all(cells: Str, task: Problem) -> List<Answer> {
+  cells.split(';').map(cell => Answer.read(cell, task.zeros))
+}
 
 // `values` has the student's own values, and `cells` their answers, separated by semicolons.
 fn outcomes(task: Problem, values: Str, cells: Str) -> List<Outcome> {
   paper = Paper {
     student: "Jo",
-    own_values: values.split(';').map(cell => Answer.read(cell, task.zeros)),
-    answers: cells.split(';').map(cell => Answer.read(cell, task.zeros)),
+    own_values: if task.own_values.is_empty() { [] } else { read_all(values, task) },
+    answers: read_all(cells, task),
   }
 
   marking.mark(task, paper).steps.map(step => step.outcome)
@@ -87,4 +93,79 @@ test "a reading with too few figures can leave a step with no result" {
   direct = "reading start = 0.50\nreading end = 24.85\nstep ratio = 1 / (end - start)"
   expect outcomes(lab(direct), "24.80;25", "") == [:excused_blank]
   expect outcomes(lab(direct), each("24.80;25.00", "24.80;25.0"), "") == [:blank]
+}
+
+// A sample isn't the student's value, so now and then it leaves a made-up step with no result.
+fn made_up_lab(text: Str) -> Problem? {
+  problem.parse(text) catch e {
+    expect e.message.contains("can't be worked out")
+    return none
+  }
+}
+
+test "a lab is marked just as a problem that gave the student's values would be" (
+  seed: u64,
+  student: model.Student,
+) {
+  work = model.made_up_work(seed, student)
+  plain = problem.parse(work.problem)
+  var lines = List<Text>(), values = List<Text>()
+  for line in work.problem.lines() {
+    [kind, name, "=", value] = line.words().list() else {
+      lines.push(line)
+      continue
+    }
+
+    if kind != "step" { values.push(value) }
+    lines.push(match (kind, name) {
+      ("step", _) => line
+      (_, "v0" | "v2") => "own {kind} {name} = 3.21"
+      else => "reading {name} = 456.e{written.read(value, plain.zeros).number.place}"
+    })
+  }
+
+  task = made_up_lab(lines.join("\n")) else return
+  cells = work.answers.join(";")
+  expect outcomes(task, values.join(";"), cells) == outcomes(plain, "", cells)
+}
+
+test "however the readings are recorded, right work from them loses nothing" (seed: u64) {
+  work = model.made_up_work(seed, :careful, readings: each(2, 6))
+  task = made_up_lab(work.problem) else return
+  for outcome in outcomes(task, work.readings.join(";"), each(work.answers, work.key).join(";")) {
+    expect outcome.marks() == 2 and not outcome.needs_checking()
+  }
+}
+
+test "a badly recorded reading is carried just as a step's answer with that fault is" (
+  errors: [i8; 2],
+  places: [u8; 2],
+) {
+  // Adding a measured 0.00 gives the step the value as written, known to the instrument's place.
+  reading = each("24.8", "25", "24.853", "24.8547")
+  steps = "measured start = 0.50\nstep x = end - start\nstep y = x * {each("3", "end")}"
+  fine = written.read(reading, :significant).number.rounded_at(-6, :up)
+  as_step = lab("measured fine = {fine}\nmeasured zero = 0.00\nstep end = fine + zero\n{steps}")
+  cells = List
+    .filled_by(2, at => {
+      near = as_step.steps[at + 1].key.value.rounded_at(-Int(places[at] % 5), :up)
+      "{near.plus(Number(Int(errors[at]) % 2, near.place))}"
+    })
+    .join(";")
+  expect scores("reading end = 24.85\n{steps}", reading, cells)
+    == outcomes(as_step, "", "{reading};{cells}")[1..].map(outcome => outcome.marks())
+}
+
+test "no value of a student's own stops the marking, or spoils a step that doesn't need it" (
+  digits: [i8; 3],
+  places: [u8; 3],
+) {
+  text = each("a^n", "(a - b)^(1/n)", "n^n * a", "b / (a + n)", "a", "sqrt(a * b) - a^-2")
+  lines = "reading a = 2.50\nown measured b = 1.5\nown exact n = 2\n"
+    + "step x = {text}\nstep y = x * x + b\nstep z = 3 * 4"
+  values = List.filled_by(
+    3,
+    at => "{digits[at]}e{[0, -1, -2, -3, 16, 48, 997, -60, -999][places[at] % 9]}",
+  )
+  expect scores(lines, values.join(";"), "{each(";", "1.0;1.0", "{values[0]};0")};12")[2] == 2
 }
