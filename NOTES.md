@@ -73,6 +73,8 @@
   one exception, and the same rounding in all the inputs that it reaches. Of the results that a
   student may have had and didn't write, it keeps 32 that cost nothing and 32 that need an early
   rounding.
+- Badly recorded readings are also always tried with whichever figures are more, their own or the
+  instrument's, with at most one exception. So one formula may mix their figures in any way.
 - An exact result is written in full. If it has more than ten figures, three or more will do.
 - A value that rounds to zero has no figures. A product with it is known to the first place that it
   could reach, so 0.0 times 53 is 0. Dividing by it has no result, and in the key that's refused.

@@ -10,7 +10,7 @@ import ./problem { Problem, Step }
 import ./quantity { Quantity }
 import ./traces { Traces }
 import ./verdict
-import ./working { Forms, Substitution, Working }
+import ./working { Choice, Forms, Substitution, Working }
 import ./written { Written }
 
 pub data MarkedAnswer { name: Text, answer: Text, outcome: Outcome, out_of: Int }
@@ -309,6 +309,18 @@ spec fn Marker.is_ready_for(self, step: Step) -> Bool {
   @steps.get(@outcomes.size) == step and @excuses_only_mistakes()
 }
 
+// Takes each badly recorded reading by its own figures or the instrument's, whichever are more. A
+// result's precision is set by its weakest input, so this choice, with one exception at a time,
+// stands in for all their mixtures when there are too many to try.
+fn Marker.finest_readings(self, step: Step) -> Choice {
+  step.formula.inputs.map(input => {
+    has_extra_digits = @steps[input].is_reading
+      and @outcomes[input] is :judged(judgement, _)
+      and judgement.verdict.fault == :false_precision
+    if has_extra_digits { @results[input].size - 1 } else { 0 }
+  })
+}
+
 // Lists the ways in which the student may have worked a step, with the likeliest first.
 fn Marker.workings(self, step: Step, inputs: [Forms], traced: Traces) -> List<Working> {
   proved require @is_ready_for(step)
@@ -335,7 +347,8 @@ fn Marker.workings(self, step: Step, inputs: [Forms], traced: Traces) -> List<Wo
 
   key: List<Working> = [Working { result: step.key }]
   plain = @own_working(step, retypes: false)
-  var found = working.candidates(step.formula, inputs, @excused, @ties) + traced.workings()
+  var found = working.candidates(step.formula, inputs, @finest_readings(step), @excused, @ties)
+    + traced.workings()
   if plain is some(own) { found.push(own) }
   if @own_working(step, retypes: true) is some(retyped)
       and (plain.map(own => retyped.changes(own.result)) else true) {

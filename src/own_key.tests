@@ -169,3 +169,15 @@ test "no value of a student's own stops the marking, or spoils a step that doesn
   )
   expect scores(lines, values.join(";"), "{each(";", "1.0;1.0", "{values[0]};0")};12")[2] == 2
 }
+
+test "each badly recorded reading may go on with either figures, however many meet in a step" {
+  readings = List.filled_by(12, n => "reading r{n} = {n}.25\n").join("")
+  lines = readings
+    + "step x = (r1 - r0) * (r3 - r2) / (r5 - r4)\n"
+    + "step y = {List.filled_by(12, n => "r{n}").join(" + ")}"
+
+  // This student keeps their extra digits, but takes 10. as 10.00.
+  values = "9.370;9.859;10.;50.133;10.;48.029{";1.5".repeat(6)}"
+  expect scores(lines, values, "0.516;{each("146", "146.4", "146.39")}") == [2, 2]
+  expect scores(lines, values, "0.5161;146.391") == [1, 1]
+}

@@ -41,21 +41,23 @@ pub fn Working.changes(self, unrounded: Quantity) -> Bool {
 pub type Forms = List<Working> where it.size > 0
 
 // Which form each of a formula's inputs takes.
-type Choice = List<Size>
+pub type Choice = List<Size>
 
 const max_mixtures = 256
 
 // To miss one of these would charge a student twice, so more of them are tried.
 const max_free_mixtures = 1024
 
-fn habits(inputs: [Forms]) -> List<Choice> {
-  [inputs.map(_ => 0), inputs.map(forms => forms.size - 1)]
+fn habits(inputs: [Forms], finest_readings: Choice) -> List<Choice> {
+  var found: List<Choice> = [inputs.map(_ => 0), inputs.map(forms => forms.size - 1)]
+  _ = found.push_unique(finest_readings)
+  found
 }
 
-// The two habits, each kept up for every input or for all but one.
-fn habitual_choices(inputs: [Forms]) -> List<Choice> {
-  var choices = habits(inputs)
-  for habit in habits(inputs) {
+// The habits, each kept up for every input or for all but one.
+fn habitual_choices(inputs: [Forms], finest_readings: Choice) -> List<Choice> {
+  var choices = habits(inputs, finest_readings)
+  for habit in habits(inputs, finest_readings) {
     for input, forms in inputs {
       for form in 0..forms.size {
         var choice = copy habit
@@ -237,12 +239,15 @@ fn without_idle_roundings(workings: [Working], excused: Set<Substitution>) -> Li
 pub fn candidates(
   formula: Formula,
   inputs: [Forms],
+  finest_readings: Choice,
   excused: Set<Substitution>,
   ties: Ties,
 ) -> List<Working> {
   var workings = List<Working>()
   for choice in Set.of(
-    habitual_choices(inputs) + mixed_choices(inputs, excused) + consistent_choices(inputs)
+    habitual_choices(inputs, finest_readings)
+      + mixed_choices(inputs, excused)
+      + consistent_choices(inputs)
   ) {
     // If a choice has no result, the student didn't get their answer that way.
     forms = chosen(inputs, choice)
