@@ -4,7 +4,8 @@ import ./answers { Entry }
 import ./calculator
 import ./marks { Outcome, marks_per_step }
 import ./number { Number, Ties }
-import ./problem { Step }
+import ./own_key { Standing }
+import ./problem { OwnValue, Step }
 import ./quantity { Quantity }
 import ./verdict { Verdict }
 import ./working { Substitution }
@@ -207,4 +208,31 @@ pub spec fn is_fair(
     and names_only_changes(outcome)
     and spares_rounding(steps, earlier, entry, outcome, ties)
     and spares_retyping(steps, earlier, entry, outcome, ties)
+}
+
+// A reading gets its mark just if it stops where the instrument does, whatever its value.
+pub spec fn is_fair_reading(own: OwnValue, entry: Entry, outcome: Outcome) -> Bool {
+  is_well_recorded = entry is :number(found)
+    and (found.number.place == own.sample.place
+      or (found.number.is_zero() and found.number.place == 0 and own.sample.place >= 1))
+  outcome.marks() == (if is_well_recorded { 1 } else { 0 })
+    and outcome.needs_checking() == (entry is :unreadable(_))
+}
+
+// In a lab, all the rules for a step hold against the student's own key, whose `steps` had the
+// outcomes in `keyed`. Where that key has no result, the teacher is told of all that earns marks.
+pub spec fn is_fair_in_lab(
+  steps: [Step],
+  keyed: [Outcome],
+  standing: Standing,
+  entry: Entry,
+  outcome: Outcome,
+  ties: Ties,
+) -> Bool {
+  is_excused = outcome.marks() == marks_per_step and outcome.needs_checking()
+  match standing {
+    :keyed(at) => keyed.get(at) == outcome and is_fair(steps, keyed[..at], entry, outcome, ties)
+    :lacking(_) => if entry is :number(_) { is_excused } else { outcome.marks() == 0 }
+    :impossible => is_excused
+  }
 }

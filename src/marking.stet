@@ -212,9 +212,9 @@ fn Marker.with_real_roundings(self, take judgement: Judgement) -> Judgement {
 fn Marker.is_spotless(self) -> Bool {
   claim result == not @outcomes.any(fairness.is_mistake)
 
-  @outcomes.all(
-    outcome => outcome is :blank | :unreadable(_) | :excused_blank
-      or (outcome is :judged(judgement, _) and judgement.marks() == marks_per_step)
+  not @outcomes.any(
+    outcome => outcome is :unworkable
+      or (outcome is :judged(judgement, _) and judgement.marks() < marks_per_step)
   )
 }
 
@@ -497,6 +497,17 @@ fn reading_outcome(entry: Entry, place: Int) -> Outcome {
 }
 
 fn mark_readings(problem: Problem, paper: Paper) -> List<MarkedAnswer> {
+  require paper.own_values.size == problem.own_values.size
+  claim result.size == problem.own_values.count(own => own.kind == :reading)
+  claim every at, own in problem.own_values {
+    if own.kind == :reading {
+      any marked in result {
+        marked.name == own.name
+          and fairness.is_fair_reading(own, paper.own_values[at].entry, marked.outcome)
+      }
+    }
+  }
+
   var readings = List<MarkedAnswer>()
   for at, own in problem.own_values {
     if own.kind != :reading { continue }
@@ -521,6 +532,17 @@ pub fn mark(problem: Problem, paper: Paper) -> MarkedPaper {
       fairness.is_fair(problem.steps, outcomes[..at], answer.entry, outcomes[at], problem.ties)
     }
   }
+
+  claim if not problem.own_values.is_empty() {
+    key = OwnKey(problem, paper)
+    keyed = mark_steps(key.steps, key.entries, problem.ties)
+    every at, answer in paper.answers {
+      (standing, outcome) = (key.standings[at], result.steps[at].outcome)
+      fairness.is_fair_in_lab(key.steps, keyed, standing, answer.entry, outcome, problem.ties)
+    }
+  }
+
+  claim result.readings == mark_readings(problem, paper)
 
   found = if problem.own_values.is_empty() {
     mark_steps(problem.steps, paper.answers.map(answer => answer.entry), problem.ties)

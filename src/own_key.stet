@@ -2,7 +2,7 @@
 import ./answers { Entry, Paper }
 import ./formula { Formula, Meaning }
 import ./number { Number, Ties }
-import ./problem { OwnValue, Problem, Step }
+import ./problem { OwnValue, Problem, Step, has_key }
 import ./quantity { Certain, Quantity }
 import ./verdict
 
@@ -24,11 +24,18 @@ pub type OwnKey {
   pub readonly steps: List<Step> = [],          // bad readings, and then steps with a result
   pub readonly entries: List<Entry> = [],       // what the student wrote for each of them
   pub readonly standings: List<Standing> = [],  // one for each of the problem's steps
+  pub readonly ties: Ties,
   meanings: Map<Text, Meaning> = Map(),
   missing: List<Text> = [],  // the values that are blank or unreadable
 }
+  claim @entries.size == @steps.size
+
+  // The key goes on from its own unrounded results.
+  claim every at, step in @steps { step.is_reading or has_key(step, @steps[..at], @ties) }
 
 fn OwnKey.add_keyed(edit self, take step: Step, entry: Entry) {
+  proved require step.is_reading or has_key(step, @steps, @ties)
+
   @meanings[step.name] = :step(@steps.size)
   @steps.push(step)
   @entries.push(entry)
@@ -64,26 +71,39 @@ fn OwnKey.missing_from(self, step: Step) -> List<Text> {
   @missing.filter(name => needed.has(name))
 }
 
-fn OwnKey.work_out(edit self, step: Step, entry: Entry, ties: Ties) -> Standing {
+fn OwnKey.work_out(edit self, step: Step, entry: Entry) -> Standing {
   if step.formula.inputs.any(input => @standings[input] is :impossible) { return :impossible }
   missing = @missing_from(step)
   if not missing.is_empty() { return :lacking(missing) }
 
   own_formula = step.formula.with_meanings(@meanings)
   inputs = own_formula.inputs.map(input => @steps[input].key)
-  key = own_formula.evaluate(inputs, ties) catch _ { return :impossible }
+  key = own_formula.evaluate(inputs, @ties) catch _ { return :impossible }
   @add_keyed(Step { ..step, formula: own_formula, key }, entry)
   :keyed(@steps.size - 1)
+}
+
+// Whether the step at `at` keeps its own answer, and has no result if one that it uses has none.
+pub spec fn OwnKey.accounts_for(self, at: Int, step: Step, entry: Entry) -> Bool {
+  standing = @standings.get(at) else return false
+  if step.formula.inputs.any(input => input < at and @standings[input] is :impossible) {
+    return standing is :impossible
+  }
+
+  :keyed(position) = standing else return true
+  @steps.get(position)?.name == step.name and @entries.get(position) == entry
 }
 
 pub fn OwnKey.new(problem: Problem, paper: Paper) -> OwnKey {
   require paper.own_values.size == problem.own_values.size
   require paper.answers.size == problem.steps.size
+  claim result.standings.size == problem.steps.size and result.ties == problem.ties
+  claim every at, step in problem.steps { result.accounts_for(at, step, paper.answers[at].entry) }
 
-  var key = OwnKey {}
+  var key = OwnKey { ties: problem.ties }
   for at, own in problem.own_values { key.add_value(own, paper.own_values[at].entry) }
   for at, step in problem.steps {
-    standing = key.work_out(step, paper.answers[at].entry, problem.ties)
+    standing = key.work_out(step, paper.answers[at].entry)
     key.standings.push(standing)
   }
 

@@ -202,7 +202,7 @@ fn draft_of(lines: [Line]) -> Draft {
   draft
 }
 
-spec fn has_key(step: Step, earlier: [Step], ties: Ties) -> Bool {
+pub spec fn has_key(step: Step, earlier: [Step], ties: Ties) -> Bool {
   step.formula.inputs.all(input => input < earlier.size)
     and step.formula.evaluate(
       step.formula.inputs.map(input => earlier[input].key),
