@@ -238,10 +238,13 @@ fn Marker.rough_result(self, step: Step, outcome: Outcome) -> Quantity? {
   }
 
   rough = step.formula.evaluate(try @rough_inputs(step), @ties) catch _ { return none }
-  is_followed = outcome is :blank | :unreadable(_)
-    or (outcome is :judged(judgement, _)
-      and verdict.has_right_value(judgement.answer.number, rough, @ties))
-  if is_followed { rough } else { none }
+  if outcome is :blank | :unreadable(_) { return rough }
+  :judged(judged, _) = outcome else return none
+  answer = judged.answer.number
+  if not rough.value.rounded_at(answer.place, @ties).equals(answer) { return none }
+
+  // The answer shows whether the student went by their own figures or the right ones.
+  as_written(step, answer).pinned_at(rough.value)
 }
 
 // Whether the student's own mistakes leave the step with no result.

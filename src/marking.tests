@@ -699,3 +699,9 @@ test "no other way of writing a right value leaves a step with no result" {
   // A count that's rounded too far is still exact, so it will do as an exponent.
   expect scores("measured a = 1.01\nstep n = 12^2\nstep y = a^n", "140;") == [1, 0]
 }
+
+test "a student who went on from the right value isn't stuck for having rounded it too far" {
+  lines = "{doubled}\nstep y = x - 2.5\nstep z = 1 / y"
+  expect scores(lines, "2.5;0.04;") == [1, 2, 0]
+  expect scores(lines, each("2.5;0.0;", "2.5;0.00;")) == [1, 2, 2]
+}

@@ -90,6 +90,7 @@ test "a fresh mistake after a badly recorded reading still costs its mark" {
 test "a reading with too few figures can leave a step with no result" {
   // The key's difference is 0.20, but it's 0 by the student's figures.
   expect scores(burette, "24.80;25;0.1025", each("0;", "0;7", "0.20;0.51")) == [2, 2]
+  expect scores(burette, "24.80;25;0.1025", "0.20;") == [2, 0]
   direct = "reading start = 0.50\nreading end = 24.85\nstep ratio = 1 / (end - start)"
   expect outcomes(lab(direct), "24.80;25", "") == [:excused_blank]
   expect outcomes(lab(direct), each("24.80;25.00", "24.80;25.0"), "") == [:blank]
