@@ -89,6 +89,49 @@ awk 'BEGIN {
 "$PROGRAM" mark problem answers > out
 expect_count 30 '^Jo[0-9]*: 7/12$'
 
+# A whole school's lab. Missing, impossible and extreme values change nobody else's marks.
+cat > problem <<'END'
+trailing zeros: significant
+reading start = 0.50
+reading end = 24.85
+own exact n = 2
+step used = end - start
+step power = used^n
+END
+awk 'BEGIN {
+  print "student,start,end,n,used,power"
+  for (n = 0; n < 2000; n++) {
+    print "right" n "," n ".25," n + 2 ".50,2,2.25,5.06"
+    print "rough" n "," n ".25," n + 2 ".5,2,2.3,5.1"
+    print "absent" n ",,,,,"
+    print "stuck" n "," n ".25," n ".25,-1,0.00,"
+    print "wild" n ",1e-999,9.9e999,1e999,1,1"
+  }
+}' > answers
+code=0
+"$PROGRAM" mark problem answers --csv > out 2> err || code=$?
+[ "$code" = 1 ] || { echo "expected exit code 1, but got $code"; exit 1; }
+expect_count 2000 '^right[0-9]*,1,1,2,2,6,6,$'
+expect_count 2000 '^rough[0-9]*,1,0,2,2,5,6,.*Judged from your own end'
+expect_count 2000 '^absent[0-9]*,0,0,0,0,0,6,'
+expect_count 2000 '^stuck[0-9]*,1,1,2,2,6,6,.*your own values leave'
+expect_count 2000 '^wild[0-9]*,0,0,2,2,4,6,.*your own values leave'
+
+# A hundred badly recorded readings meet in one step.
+awk 'BEGIN {
+  print "trailing zeros: significant"
+  for (n = 0; n < 100; n++) print "reading r" n " = 1.25"
+  printf "step total = r0"; for (n = 1; n < 100; n++) printf " + r%d", n
+  print ""
+}' > problem
+awk 'BEGIN {
+  printf "student"; for (n = 0; n < 100; n++) printf ",r%d", n
+  printf ",total\nJo"; for (n = 0; n < 50; n++) printf ",1.5,1.502"
+  print ",150.1"
+}' > answers
+"$PROGRAM" mark problem answers > out
+expect_count 1 '^Jo: 2/102$'
+
 # Marks that couldn't be saved mustn't look like success.
 if [ -w /dev/full ]; then
   code=0
