@@ -1,9 +1,8 @@
 # Notes
 
 ## Open questions about the spec
-- **May a student round off a reading that has too many digits?** Their key takes 24.853 as written.
-  Going on from 24.85 is then early rounding if it changes an answer, as it is after a step with
-  false precision. That counts as a second mistake, though recording 24.85 would have cost nothing.
+- **Should `mmol NaOH` convert to `mol`, or `g m/s` to `kg m/s`?** Only a slash may follow a unit
+  that's converted, so both are ignored. A right `2.496 mmol NaOH` is then 1000 times too large.
 
 ## Rules that must always hold
 1. A right answer gets full marks, whatever the student wrote before it.
@@ -21,6 +20,9 @@
     from the teacher's samples.
 11. One student's values never change another's marks, or stop the class from being marked.
 12. A badly recorded reading costs its one mark and no more.
+13. A right answer gets full marks under any of the metric prefixes that are converted.
+14. Converting units and rounding off readings change nothing on a paper that has nothing to
+    convert, and no reading with too many digits.
 
 ## Other rules
 - A step is worth two marks, one for the value and one for the figures.
@@ -93,3 +95,11 @@
   so a blank there gets nothing, even if its divisor is zero.
 - An unreadable `own measured` or `own exact` value isn't listed for checking itself. The numbers
   that need it are.
+- A reading with too many digits may go on rounded to the instrument's place, by the problem's rule
+  for ties, for free. It then has the instrument's figures. Rounding it anywhere else isn't free.
+- Two spellings of one unit, such as `ml` and `mL` or `um` and `µm`, are the same unit, after a slash
+  too. So `mmol/l` converts to `mol/L`. Spaces around a slash or a number don't matter, and `s²` is
+  `s^2`.
+- The policy on trailing zeros applies to a cell as it's written, and converting keeps its figures.
+  "Read as" shows them, even on an exact step: `1.2 kg` is read as 1.2e3 g.
+- A number has to be within the limits both as it's written and once it's converted.
