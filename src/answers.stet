@@ -12,21 +12,24 @@ pub data Answer { text: Text, entry: Entry }
 // The lists follow the problem's own values and its steps, one for one.
 pub data Paper { student: Text, own_values: List<Answer> = [], answers: List<Answer> }
 
-// Whether the entry is what the text comes to under this policy.
-spec fn Answer.is_read_under(self, zeros: ZeroPolicy) -> Bool {
+// Whether the entry is what the text comes to under this policy, in the teacher's unit.
+spec fn Answer.is_read_under(self, zeros: ZeroPolicy, unit: Text) -> Bool {
   match @entry {
     :blank => @text.is_empty()
     :unreadable(_) => written.read(@text, zeros) fails _
-    :number(found) => written.read(@text, zeros) returns read and read == found
+      or (written.read(@text, zeros) returns read and read.in_unit(unit) fails _)
+    :number(found) => written.read(@text, zeros) returns read
+      and read.in_unit(unit) returns converted
+      and converted == found
   }
 }
 
-pub fn Answer.read(cell: Str, zeros: ZeroPolicy) -> Answer {
-  claim result.is_read_under(zeros)
+pub fn Answer.read(cell: Str, zeros: ZeroPolicy, unit: Str = "") -> Answer {
+  claim result.is_read_under(zeros, unit)
 
   text = unicode.trim(cell)
   if text.is_empty() { return Answer { text, entry: :blank } }
-  found = written.read(text, zeros) catch reason {
+  found = written.read(text, zeros).in_unit(unit) catch reason {
     return Answer { text, entry: :unreadable(reason) }
   }
 
@@ -61,19 +64,21 @@ fn find_columns(header: [Text], line: Int, headings: [Text]) -> List<Size> {
 }
 
 pub fn parse(text: Str, problem: Problem) -> List<Paper> {
-  // Every step gets an answer, and it's read under the problem's policy.
+  // Every step gets an answer, and it's read under the problem's policy, in that step's unit.
   claim if succeeds {
     every paper in result {
-      paper.answers.size == problem.steps.size
-        and every answer in paper.answers { answer.is_read_under(problem.zeros) }
+      paper.answers.size == problem.steps.size and every at, step in problem.steps {
+        paper.answers[at].is_read_under(problem.zeros, step.unit)
+      }
     }
   }
 
   // So does every value of a student's own.
   claim if succeeds {
     every paper in result {
-      paper.own_values.size == problem.own_values.size
-        and every answer in paper.own_values { answer.is_read_under(problem.zeros) }
+      paper.own_values.size == problem.own_values.size and every at, own in problem.own_values {
+        paper.own_values[at].is_read_under(problem.zeros, own.unit)
+      }
     }
   }
 
@@ -97,8 +102,14 @@ pub fn parse(text: Str, problem: Problem) -> List<Paper> {
     if student.is_empty() { fail BadInput { line, message: "the student has no name" } }
     papers.push(Paper {
       student,
-      own_values: own_columns.map(column => Answer.read(row[column], problem.zeros)),
-      answers: step_columns.map(column => Answer.read(row[column], problem.zeros)),
+      own_values: List.filled_by(
+        problem.own_values.size,
+        at => Answer.read(row[own_columns[at]], problem.zeros, problem.own_values[at].unit),
+      ),
+      answers: List.filled_by(
+        problem.steps.size,
+        at => Answer.read(row[step_columns[at]], problem.zeros, problem.steps[at].unit),
+      ),
     })
   }
 

@@ -38,3 +38,28 @@ test "a value of the student's own needs just one column, and is read as an answ
   expect parse("name,v,a,v", task) fails BadInput { line: 1, message: "two columns are headed `v`" }
   expect parse("v,a", task) fails BadInput { line: 1, .. }
 }
+
+test "the policy settles a cell's zeros before it's converted" {
+  (policy, due) =
+    each((ZeroPolicy.significant, Number(2500, -3)), (ZeroPolicy.not_significant, Number(25, -1)))
+  expect Answer.read("2500 mg", policy, "g").entry
+    == :number(Written { number: due, has_ambiguous_zeros: true, unit: "g", shift: -3 })
+  expect Answer.read("2.50 kg", policy, "g").entry
+    == :number(Written { number: Number(250, 1), has_ambiguous_zeros: false, unit: "g", shift: 3 })
+}
+
+test "a number has to be within the limits before and after it's converted" {
+  expect Answer.read(each("9.9e996 km", "1e-996 mm"), :significant, "m").entry is :number(_)
+  expect Answer.read(each("1e997 km", "9.9e-997 mm", "1e1000 mm"), :significant, "m").entry
+    == :unreadable(:out_of_range)
+}
+
+test "a cell takes the teacher's unit as they spelled it" {
+  unit = each("m/s²", "m/s^2")
+  line = each("reading v = 9.81 × 10⁰ {unit}", "own exact v = 1{unit}  # at sea level")
+  task = problem.parse("trailing zeros: significant\n{line}\nstep a = v [{unit}]")
+  paper = parse("name,a,v\nJo,981 cm/s²,981 cm/s^2", task)[0]
+  for answer in paper.own_values + paper.answers {
+    expect answer.entry is :number(found) and found.number == Number(981, -2) and found.unit == unit
+  }
+}

@@ -1,4 +1,5 @@
 // Puts an outcome into words for the student.
+import ./marking { MarkedAnswer }
 import ./marks { Judgement, Outcome }
 import ./number { Number, Ties }
 import ./problem { Problem }
@@ -99,4 +100,13 @@ pub fn comment(outcome: Outcome, problem: Problem) -> Text {
     :recorded(_, _, none) => ""
     :recorded(reading, place, some(fault)) => on_reading(reading, place, fault, problem)
   }
+}
+
+// The comment in a report, which begins with what a converted number was read as.
+pub fn on_answer(marked: MarkedAnswer, problem: Problem) -> Text {
+  rest = comment(marked.outcome, problem)
+  :number(found) = marked.answer.entry else return rest
+  if found.shift == 0 { return rest }
+  read_as = "Read as {found.number} {found.unit}."
+  if rest.is_empty() { read_as } else { "{read_as} {rest}" }
 }

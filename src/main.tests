@@ -485,3 +485,169 @@ test "after a badly recorded reading, its own figures or the instrument's will d
     expect marked(titration, rows, "--csv") == CommandResult { stdout: gradebook }
   })
 }
+
+const worked_titration = """
+  trailing zeros: not significant
+  measured start = 0.50 mL
+  measured end = 24.85 mL
+  measured base = 0.1025 mol/L
+  measured sample = 25.00 mL
+  step used = end - start [mL]
+  step moles = base * used / 1000 [mol]
+  step acid = moles / sample * 1000 [mol/L]
+  """
+
+test "a converted cell is shown as it was written, with what it was read as" with scenarios {
+  rows = """
+    name,used,moles,acid
+    Ana,0.02435 L,2.496 mmol,99.84 mmol/L
+    Ben,24.35 mL,0.002496,0.09984 mol/L
+    """
+  feedback = """
+    Ana: 6/6
+      used   0.02435 L     2/2  Read as 24.35 mL.
+      moles  2.496 mmol    2/2  Read as 0.002496 mol.
+      acid   99.84 mmol/L  2/2  Read as 0.09984 mol/L.
+
+    Ben: 6/6
+      used   24.35 mL       2/2
+      moles  0.002496       2/2
+      acid   0.09984 mol/L  2/2
+
+    """
+  with_tool(() => {
+    expect marked(worked_titration, rows) == CommandResult { stdout: feedback }
+  })
+}
+
+test "a converted number is marked as any other is" with scenarios {
+  rows = """
+    name,used,moles,acid
+    Cy,24.35,2.4959 mmol,0.09984
+    Di,0.02535 l,2.598 mmol,0.1039
+    """
+  gradebook = """
+    student,used,moles,acid,total,out of,comments
+    Cy,2,1,2,5,6,"[moles] Read as 0.0024959 mol. False precision: the result has 4 significant figures, so write 0.002496."
+    Di,1,2,2,5,6,"[used] Read as 25.35 mL. Wrong value: expected 24.35. [moles] Read as 0.002598 mol. Judged from your own used. [acid] Judged from your own used."
+
+    """
+  with_tool(() => {
+    expect marked(worked_titration, rows, "--csv") == CommandResult { stdout: gradebook }
+  })
+}
+
+test "a prefix can make a value right or wrong, and its case matters" with scenarios {
+  lines = """
+    trailing zeros: not significant
+    measured water = 100.0 g
+    measured c = 4.184
+    measured rise = 3.4
+    step heat = water * c * rise [J]
+    """
+  rows = """
+    name,heat
+    Ana,1.4 kJ
+    Ben,1.4e3 kJ
+    Cy,1.4
+    Di,1.4 KJ
+    """
+  gradebook = """
+    student,heat,total,out of,comments
+    Ana,2,2,2,"[heat] Read as 1.4e3 J."
+    Ben,1,1,2,"[heat] Read as 1.4e6 J. Wrong value: 1000 times too large, expected 1.4e3."
+    Cy,1,1,2,"[heat] Wrong value: 1000 times too small, expected 1.4e3."
+    Di,1,1,2,"[heat] Wrong value: 1000 times too small, expected 1.4e3."
+
+    """
+  with_tool(() => {
+    expect marked(lines, rows, "--csv") == CommandResult { stdout: gradebook }
+  })
+}
+
+test "any other unit is ignored" with scenarios {
+  lines = """
+    trailing zeros: not significant
+    measured side = 2.12 cm
+    measured mass = 25.7 g
+    step edges = 12 * side
+    step volume = side^3 [cm^3]
+    step water = volume [mL]
+    step density = mass / volume [g/mL]
+    """
+  rows = """
+    name,edges,volume,water,density
+    Ana,25.4 mm,9.53 mm^3,9.53 kg,2.70 kg/L
+    Ben,25.4 cm,9.53 cm^3,9.53 ml,2.70 g/ml
+    """
+  gradebook = """
+    student,edges,volume,water,density,total,out of,comments
+    Ana,2,2,2,2,8,8,
+    Ben,2,2,2,2,8,8,
+
+    """
+  with_tool(() => {
+    expect marked(lines, rows, "--csv") == CommandResult { stdout: gradebook }
+  })
+}
+
+test "small prefixes convert, but not past the limits on a number" with scenarios {
+  lines = """
+    trailing zeros: not significant
+    measured speed = 3.00e8 m/s
+    measured frequency = 5.09e14 Hz
+    step length = speed / frequency [m]
+    """
+  rows = """
+    name,length
+    Ana,589 nm
+    Ben,0.589 µm
+    Cy,0.589 μm
+    Di,0.589um
+    Eli,5.89 x 10^-5 cm
+    Flo,5.89e-995 nm
+    """
+  gradebook = """
+    student,length,total,out of,comments
+    Ana,2,2,2,"[length] Read as 5.89e-7 m."
+    Ben,2,2,2,"[length] Read as 5.89e-7 m."
+    Cy,2,2,2,"[length] Read as 5.89e-7 m."
+    Di,2,2,2,"[length] Read as 5.89e-7 m."
+    Eli,2,2,2,"[length] Read as 5.89e-7 m."
+    Flo,0,0,2,"[length] Check by hand: this has a power of ten beyond 999 either way."
+
+    """
+  with_tool(() => {
+    expect marked(lines, rows, "--csv") == with_doubts(gradebook, ["Flo's length"])
+  })
+}
+
+test "a student's own values are converted to the samples' units" with scenarios {
+  rows = """
+    name,start,end,base,used,moles,acid
+    Ana,0.00 mL,0.03115 L,98 mmol/L,31.15,3.1 mmol,0.12
+    """
+  gradebook = """
+    student,start,end,used,moles,acid,total,out of,comments
+    Ana,1,1,2,2,2,8,8,"[end] Read as 31.15 mL. [moles] Read as 0.0031 mol."
+
+    """
+  with_tool(() => {
+    expect marked(titration, rows, "--csv") == CommandResult { stdout: gradebook }
+  })
+}
+
+test "a converted number that can't be judged still says what it was read as" with scenarios {
+  lines = "trailing zeros: significant\nown exact n = 2 g\nstep x = 1 / n [m]"
+  gradebook = """
+    student,x,total,out of,comments
+    Al,2,2,2,"[x] Read as 0.005 m. Check by hand: this needs your n."
+    Bo,2,2,2,"[x] Read as 0.005 m. Check by hand: your own values leave this step with no answer."
+    Cy,2,2,2,"[x] Read as 0.005 m."
+
+    """
+  with_tool(() => {
+    expect marked(lines, "name,n,x\nAl,1e999 kg,5 mm\nBo,0 kg,5 mm\nCy,0.2 kg,5 mm", "--csv")
+      == with_doubts(gradebook, ["Al's x", "Bo's x"])
+  })
+}

@@ -1,5 +1,5 @@
 // Marks a student's paper, a step at a time, judging each step from their own earlier results.
-import ./answers { Entry, Paper }
+import ./answers { Answer, Entry, Paper }
 import ./calculator
 import ./carrying { Trial }
 import ./fairness
@@ -13,7 +13,7 @@ import ./verdict
 import ./working { Choice, Forms, Substitution, Working }
 import ./written { Written }
 
-pub data MarkedAnswer { name: Text, answer: Text, outcome: Outcome, out_of: Int }
+pub data MarkedAnswer { name: Text, answer: Answer, outcome: Outcome, out_of: Int }
 
 pub data MarkedPaper { student: Text, readings: List<MarkedAnswer>, steps: List<MarkedAnswer> }
 
@@ -516,7 +516,7 @@ fn mark_readings(problem: Problem, paper: Paper) -> List<MarkedAnswer> {
     if own.kind != :reading { continue }
     readings.push(MarkedAnswer {
       name: own.name,
-      answer: paper.own_values[at].text,
+      answer: paper.own_values[at],
       outcome: reading_outcome(paper.own_values[at].entry, own.sample.place),
       out_of: marks_per_reading,
     })
@@ -555,7 +555,7 @@ pub fn mark(problem: Problem, paper: Paper) -> MarkedPaper {
 
   steps = List.filled_by(paper.answers.size, at => MarkedAnswer {
     name: problem.steps[at].name,
-    answer: paper.answers[at].text,
+    answer: paper.answers[at],
     outcome: found[at],
     out_of: marks_per_step,
   })

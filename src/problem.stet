@@ -3,7 +3,7 @@ import unicode
 import ./formula { Formula, Meaning }
 import ./number { Number, Ties }
 import ./quantity { Certain, Quantity }
-import ./written { ZeroPolicy }
+import ./written { Written, ZeroPolicy }
 
 pub data Step {
   name: Text,
@@ -16,7 +16,7 @@ pub data Step {
 pub type OwnKind = reading | measured | exact
 
 // A value that each student gives. A reading's instrument reads to the place where `sample` stops.
-pub data OwnValue { name: Text, kind: OwnKind, sample: Number }
+pub data OwnValue { name: Text, kind: OwnKind, sample: Number, unit: Text = "" }
 
 // The steps' formulas and keys have the samples in place of the students' own values.
 pub data Problem { zeros: ZeroPolicy, ties: Ties, own_values: List<OwnValue>, steps: List<Step> }
@@ -71,20 +71,20 @@ fn Draft.define(edit self, name: Str, take meaning: Meaning) {
   @names[name] = meaning
 }
 
-fn Draft.number_in(self, text: Str) -> Number {
+fn Draft.read(self, text: Str) -> Written {
   zeros = @zeros else fail BadLine { message: missing_policy }
-  found = written.read(text, zeros) catch reason { fail BadLine { message: "`{text}` {reason}" } }
-  found.number
+  written.read(text, zeros) catch reason { fail BadLine { message: "`{text}` {reason}" } }
 }
 
 fn Draft.add_given(edit self, name: Str, text: Str, is_exact: Bool) {
-  given = @number_in(text)
+  given = @read(text).number
   @define(name, :given(if is_exact { Quantity.exact(given) } else { Quantity.measured(given) }))
 }
 
 fn Draft.add_own_value(edit self, kind: OwnKind, name: Str, text: Str) {
   @add_given(name, text, is_exact: kind == :exact)
-  @own_values.push(OwnValue { name, kind, sample: @number_in(text) })
+  found = @read(text)
+  @own_values.push(OwnValue { name, kind, sample: found.number, unit: found.unit_as_spelled(text) })
 }
 
 fn Draft.add_step(edit self, line: Int, name: Str, text: Str) {

@@ -82,7 +82,7 @@ test "the key uses the samples of the students' own values" {
   expect keys("trailing zeros: significant\n{lines}") == ["6.00", "24.68"]
   expect parse(policy + lines).own_values == [
     OwnValue { name: "n", kind: :exact, sample: Number(2, 1) },
-    OwnValue { name: "a", kind: :reading, sample: Number(12, 1) },
+    OwnValue { name: "a", kind: :reading, sample: Number(12, 1), unit: "mL" },
     OwnValue { name: "b", kind: :measured, sample: Number(1234, -3) },
   ]
 }

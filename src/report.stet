@@ -36,8 +36,8 @@ fn feedback_on(paper: MarkedPaper, problem: Problem) -> Text {
   var rows = List<List<Text>>()
   for marked in paper.answers() {
     score = "{marked.outcome.marks()}/{marked.out_of}"
-    comment = comments.comment(marked.outcome, problem)
-    rows.push(["", marked.name, marked.answer, score, comment])
+    comment = comments.on_answer(marked, problem)
+    rows.push(["", marked.name, marked.answer.text, score, comment])
   }
 
   student = printf.replace_control_chars(paper.student)
@@ -58,7 +58,7 @@ pub fn gradebook(papers: [MarkedPaper], problem: Problem) -> Text {
     sheet.write_cell(printf.replace_control_chars(paper.student))
     for marked in paper.answers() {
       sheet.write_cell("{marked.outcome.marks()}")
-      comment = comments.comment(marked.outcome, problem)
+      comment = comments.on_answer(marked, problem)
       if not comment.is_empty() { remarks.push("[{marked.name}] {comment}") }
     }
 

@@ -4,6 +4,7 @@ import big
 import scan
 import unicode
 import ./number { Number }
+import ./units
 
 // These keep a stray 1e999999999 from stalling the marking of a whole class.
 pub const max_figures = 50
@@ -16,6 +17,7 @@ pub data Written {
   number: Number,             // its last digit is the last significant one
   has_ambiguous_zeros: Bool,  // the policy decided that
   unit: Text,
+  shift: Int = 0,  // the power of ten that converted it to `unit`
 }
 
 pub type Unreadable = not_a_number | too_long | out_of_range
@@ -233,4 +235,25 @@ pub fn read(text: Str, policy: ZeroPolicy) -> Written {
   claim if succeeds { follows_policy(result, numeral_in(text), policy) }
 
   numeral_in(text).under(policy)
+}
+
+// Converts the number to `unit`, if its own differs from that only in a metric prefix.
+pub fn Written.in_unit(take self, unit: Str) -> Written {
+  if @unit.is_empty() or @unit == unit { return self }
+  shift = units.places_between(@unit, keyboard_form(unit))
+  if shift == 0 { return self }
+
+  number = @number.shifted(shift)
+  if number.first_place().abs() > max_place { fail Unreadable.out_of_range }
+  Written { ..self, number, unit, shift }
+}
+
+// The unit as it's spelled in the `text` that was read, which may have s² for s^2.
+pub fn Written.unit_as_spelled(self, text: Str) -> Text {
+  if @unit.is_empty() { return "" }
+  for at, byte in text.bytes {
+    if byte == @unit[0] and keyboard_form(text[at..]).trim() == @unit { return text[at..] }
+  }
+
+  panic("the text ends with its unit")
 }

@@ -84,13 +84,13 @@ test "more of the number isn't dropped as a unit, though no space comes before i
   expect read(text, :significant) fails :not_a_number
 }
 
-const units: List<Text> = [
+const common_units: List<Text> = [
   "g", "eV", "°C", "%", "cm3", "m s-1", "J mol⁻¹ K⁻¹", "m3.s-1", "Å3", "m^(-2)", "MPa m^0.5",
   "Hz^(1/2)", "g/100 mL", "mol C12H22O11", "g Ca(OH)2", "mol SO4^2-", "g CuSO4·5H2O", "pints",
 ]
 
 test "a number is read with any of these units" {
-  expect number_in("2.50{each("", " ")}{each(units)}") == Number(250, -2)
+  expect number_in("2.50{each("", " ")}{each(common_units)}") == Number(250, -2)
 }
 
 test "a power of ten is either read or refused, wherever and however it's written" (power: i8) {
