@@ -103,3 +103,5 @@
 - The policy on trailing zeros applies to a cell as it's written, and converting keeps its figures.
   "Read as" shows them, even on an exact step: `1.2 kg` is read as 1.2e3 g.
 - A number has to be within the limits both as it's written and once it's converted.
+- A bare 0 is right for a zero that's known to the tens or coarser in the student's unit. So `0 mg`
+  passes for 0.00 g, though it's read as 0.000 g.

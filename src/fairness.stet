@@ -9,10 +9,11 @@ import ./problem { OwnValue, Step }
 import ./quantity { Quantity }
 import ./verdict { Verdict }
 import ./working { Substitution }
+import ./written { Written }
 
 // Whether a number gets both marks against this result. verdict.stet proves what that takes.
-pub spec fn passes(number: Number, result: Quantity, ties: Ties) -> Bool {
-  verdict.judge(number, result, ties) == Verdict {}
+pub spec fn passes(answer: Written, result: Quantity, ties: Ties) -> Bool {
+  verdict.judge_written(answer, result, ties) == Verdict {}
 }
 
 // Whether a step's number was faulted. A blank isn't a mistake that could be carried.
@@ -26,7 +27,7 @@ pub spec fn judges_what_is_written(entry: Entry, outcome: Outcome, ties: Ties) -
   :number(answer) = entry else return outcome is :blank | :unreadable(_) | :excused_blank
   :judged(judgement, _) = outcome else return outcome is :unworkable
   judgement.answer == answer
-    and (judgement.verdict == verdict.judge(answer.number, judgement.expected, ties)
+    and (judgement.verdict == verdict.judge_written(answer, judgement.expected, ties)
       or (judgement.verdict == Verdict { fault: :too_few_figures }
         and verdict.is_rounding_at_end(answer.number, judgement.expected.value, ties)))
     and (judgement.early.is_empty() or judgement.verdict.slip is none)
@@ -41,7 +42,7 @@ pub spec fn follows_key(
   ties: Ties,
 ) -> Bool {
   :number(answer) = entry else return true
-  if passes(answer.number, step.key, ties) {
+  if passes(answer, step.key, ties) {
     outcome is :judged(judgement, _) and judgement.marks() == marks_per_step
   } else {
     earlier.any(is_mistake)
@@ -116,7 +117,7 @@ pub spec fn follows_own_values(
 ) -> Bool {
   :number(answer) = entry else return true
   own = own_result(steps, earlier, retypes: false, ties) else return true
-  if earlier.any(is_mistake) and passes(answer.number, own, ties) {
+  if earlier.any(is_mistake) and passes(answer, own, ties) {
     outcome is :judged(judgement, _) and judgement.marks() == marks_per_step
   }
 }
@@ -130,10 +131,10 @@ pub spec fn credits_value(
   ties: Ties,
 ) -> Bool {
   :number(answer) = entry else return true
-  if verdict.judge(answer.number, steps[earlier.size].key, ties).slip is none
+  if verdict.judge_written(answer, steps[earlier.size].key, ties).slip is none
       or (earlier.any(is_mistake)
         and own_result(steps, earlier, retypes: false, ties) is some(own)
-        and verdict.judge(answer.number, own, ties).slip is none) {
+        and verdict.judge_written(answer, own, ties).slip is none) {
     outcome is :judged(judgement, _) and judgement.verdict.slip is none
   }
 }
@@ -183,7 +184,7 @@ pub spec fn spares_retyping(
   own = own_result(steps, earlier, retypes: true, ties) else return true
   :judged(judgement, unrounded) = outcome else return true
   if steps[earlier.size].formula.inputs.size > 0
-      and verdict.judge(answer.number, own, ties).slip is none
+      and verdict.judge_written(answer, own, ties).slip is none
       and not is_own_value(own, steps, earlier, ties)
       and not calculator.agree(unrounded.value, own.value) {
     judgement.verdict.slip is none
@@ -214,7 +215,8 @@ pub spec fn is_fair(
 pub spec fn is_fair_reading(own: OwnValue, entry: Entry, outcome: Outcome) -> Bool {
   is_well_recorded = entry is :number(found)
     and (found.number.place == own.sample.place
-      or (found.number.is_zero() and found.number.place == 0 and own.sample.place >= 1))
+      or (found.number.is_zero() and found.number.place == 0 and own.sample.place >= 1)
+      or (found.is_bare_zero() and own.sample.place - found.shift >= 1))
   outcome.marks() == (if is_well_recorded { 1 } else { 0 })
     and outcome.needs_checking() == (entry is :unreadable(_))
 }

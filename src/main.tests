@@ -651,3 +651,18 @@ test "a converted number that can't be judged still says what it was read as" wi
       == with_doubts(gradebook, ["Al's x", "Bo's x"])
   })
 }
+
+test "a reading may be a bare 0 if it's read to the tens in the student's unit" with scenarios {
+  lines = "trailing zeros: significant\nreading a = 0.25 g\nstep x = a + 1"
+  gradebook = """
+    student,a,x,total,out of,comments
+    Al,1,2,3,3,"[a] Read as 0.000 g."
+    Bo,0,2,2,3,"[a] Read as 0.0000 g. False precision: the instrument reads to the nearest 0.01."
+    Cy,0,2,2,3,"[a] Read as 0e3 g. Too few figures: the instrument reads to the nearest 0.01."
+
+    """
+  with_tool(() => {
+    expect marked(lines, "name,a,x\nAl,0 mg,1.00\nBo,0.0 mg,1.00\nCy,0 kg,1.00", "--csv")
+      == CommandResult { stdout: gradebook }
+  })
+}

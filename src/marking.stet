@@ -52,14 +52,14 @@ fn Marker.judge(self, answer: Written, working: Working) -> Judgement {
   claim every mistake in result.carried { @excused.has(mistake) }
   claim working.is_excused(@excused) == result.early.is_empty()
   claim result.answer == answer
-    and result.verdict == verdict.judge(answer.number, result.expected, @ties)
+    and result.verdict == verdict.judge_written(answer, result.expected, @ties)
   claim if working.result.doubt is none { result.expected == working.result }
 
   expected = verdict.settled(working.result, answer.number, @ties)
   Judgement {
     answer,
     expected,
-    verdict: verdict.judge(answer.number, expected, @ties),
+    verdict: verdict.judge_written(answer, expected, @ties),
     carried: working.substitutions.filter(substitution => @excused.has(substitution)),
     early: working.substitutions.filter(substitution => not @excused.has(substitution)),
   }
@@ -67,7 +67,7 @@ fn Marker.judge(self, answer: Written, working: Working) -> Judgement {
 
 // Whether the answer is just what a working gives, in its value and its figures.
 spec fn is_right_by(answer: Written, result: Quantity, ties: Ties) -> Bool {
-  result.doubt is none and verdict.judge(answer.number, result, ties) == verdict.Verdict {}
+  result.doubt is none and verdict.judge_written(answer, result, ties) == verdict.Verdict {}
 }
 
 // `unrounded` is the likeliest result, which a comment on early rounding starts from.
@@ -97,7 +97,7 @@ fn Marker.try_all(
   claim every working in old workings {
     if working.result.doubt is none
         and (working.is_excused(@excused) or working.changes(unrounded))
-        and verdict.judge(answer.number, working.result, @ties).slip is none {
+        and verdict.judge_written(answer, working.result, @ties).slip is none {
       result.judgement.has_right_value()
     }
   }
@@ -495,7 +495,7 @@ fn reading_outcome(entry: Entry, place: Int) -> Outcome {
   match entry {
     :blank => :blank
     :unreadable(reason) => :unreadable(reason)
-    :number(reading) => :recorded(reading, place, verdict.fault_in_reading(reading.number, place))
+    :number(reading) => :recorded(reading, place, verdict.fault_in_reading(reading, place))
   }
 }
 

@@ -705,3 +705,38 @@ test "a student who went on from the right value isn't stuck for having rounded 
   expect scores(lines, "2.5;0.04;") == [1, 2, 0]
   expect scores(lines, each("2.5;0.0;", "2.5;0.00;")) == [1, 2, 2]
 }
+
+// Scores answers to a problem whose steps are all in `unit`.
+fn scores_in(unit: Str, lines: Str, cells: [Text]) -> List<Int> {
+  task = problem.parse(lines)
+  answers = cells.map(cell => Answer.read(cell, task.zeros, unit))
+  mark(task, Paper { student: "Jo", answers }).steps.map(step => step.outcome.marks())
+}
+
+const prefixes: List<(Text, Int)> = [("k", 3), ("", 0), ("c", -2), ("m", -3), ("µ", -6), ("n", -9)]
+
+test "a paper gets the same marks under any prefixes" (
+  seed: u64,
+  student: model.Student,
+  teachers: u8,
+  students: [u8; 6],
+) {
+  work = model.made_up_work(seed, student)
+  (due, due_power) = prefixes[teachers % 6]
+  cells = List.filled_by(6, at => {
+    (prefix, power) = prefixes[students[at] % 6]
+    (digits, exponent) = work.answers[at].cut('e')
+    "{digits}e{(exponent?.to_int() else 0) + due_power - power} {prefix}g"
+  })
+
+  expect scores_in("{due}g", work.problem, cells) == scores(work.problem, work.answers.join(";"))
+}
+
+test "a bare 0 passes for a zero that's known to the tens or coarser in the student's unit" {
+  lines = "trailing zeros: significant\nmeasured a = 1.40\nstep x = a\nstep y = x - 1.4"
+  expect scores_in("g", lines, ["1.40", each("0 mg", "0e1 mg", "0 cg", "0.00000 kg")]) == [2, 2]
+  expect scores_in("g", lines, ["1.40", each("0.0 mg", "0.000 g", "0 g", "0 kg")]) == [2, 1]
+
+  // The zero may be the student's own result.
+  expect scores_in("g", lines.replace("1.40", "2.40"), ["1.40", "0 mg"]) == [1, 2]
+}

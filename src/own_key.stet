@@ -48,7 +48,7 @@ fn OwnKey.add_value(edit self, own: OwnValue, entry: Entry) {
   }
 
   value = quantity_of(own, found.number)
-  if own.kind != :reading or verdict.fault_in_reading(found.number, own.sample.place) is none {
+  if own.kind != :reading or verdict.fault_in_reading(found, own.sample.place) is none {
     @meanings[own.name] = :given(value)
     return
   }

@@ -4,6 +4,7 @@ part proofs/verdict
 
 import ./number { Number, Ties }
 import ./quantity { Quantity, display_figures }
+import ./written { Written }
 
 // An exact result that's too long for a calculator's display may be rounded to this many figures.
 pub const fewest_figures_when_exact = 3
@@ -220,9 +221,18 @@ pub fn judge(answer: Number, expected: Quantity, ties: Ties) -> Verdict {
   }
 }
 
+// Converting makes a bare 0 look finer than it was meant. 0 mg is the way to write 0.00 g in that
+// unit, though it's read as 0.000 g.
+pub fn judge_written(answer: Written, expected: Quantity, ties: Ties) -> Verdict {
+  found = judge(answer.number, expected, ties)
+  is_only_too_fine = found == Verdict { fault: :false_precision }
+  if is_only_too_fine and answer.shift != 0 and answer.is_bare_zero() { Verdict {} } else { found }
+}
+
 // A reading may have any value, but has to stop at the `place` that its instrument reads to.
-pub fn fault_in_reading(reading: Number, place: Int) -> FigureFault? {
-  is_bare_zero = reading.is_zero() and reading.place == 0
-  if reading.place == place or (is_bare_zero and place > 0) { return none }
+pub fn fault_in_reading(found: Written, place: Int) -> FigureFault? {
+  reading = found.number
+  is_bare_zero = found.is_bare_zero() or (reading.is_zero() and reading.place == 0)
+  if reading.place == place or (is_bare_zero and place > reading.place) { return none }
   if reading.place < place { :false_precision } else { :too_few_figures }
 }

@@ -20,6 +20,9 @@ pub data Written {
   shift: Int = 0,  // the power of ten that converted it to `unit`
 }
 
+// Whether it was written as just 0, in whatever unit.
+pub fn Written.is_bare_zero(self) -> Bool { @number.is_zero() and @number.place == @shift }
+
 pub type Unreadable = not_a_number | too_long | out_of_range
 
 pub Unreadable is Shown {
