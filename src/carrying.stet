@@ -9,10 +9,10 @@ import ./working { Forms, Substitution, Working, guesses }
 // This keeps the number of forms from multiplying with each step.
 const max_likeliest = 32
 
-// A few workings that have different results, starting with those that need the least guessing.
-fn likeliest(workings: [Working]) -> List<Working> {
+// The first few workings that have different results.
+fn first_few(workings: [Working]) -> List<Working> {
   var forms = List<Working>()
-  for working in workings.sorted_by(working => guesses(working.substitutions)) {
+  for working in workings {
     if forms.size == max_likeliest { break }
     if not forms.any(form => form.result == working.result) { forms.push(working) }
   }
@@ -20,10 +20,26 @@ fn likeliest(workings: [Working]) -> List<Working> {
   forms
 }
 
+// A few workings, starting with those that need the least guessing. Those that round off readings
+// are counted apart, so as not to crowd out the others. A student likely rounds all or none.
+fn likeliest(workings: [Working], rounded_off: Set<Substitution>) -> List<Working> {
+  sorted = workings.sorted_by(working => {
+    readings = working.among(rounded_off).size
+    (readings > 0, guesses(working.substitutions) - readings, -readings)
+  })
+
+  plain = sorted.partition_point(working => working.among(rounded_off).is_empty())
+  first_few(sorted[..plain]) + first_few(sorted[plain..])
+}
+
 // The results that the student may have had, if what they wrote doesn't tell us.
-pub fn unseen_forms(workings: [Working], excused: Set<Substitution>) -> Forms {
-  likeliest(workings.filter(working => working.is_excused(excused)))
-    + likeliest(workings.filter(working => not working.is_excused(excused)))
+pub fn unseen_forms(
+  workings: [Working],
+  excused: Set<Substitution>,
+  rounded_off: Set<Substitution>,
+) -> Forms {
+  likeliest(workings.filter(working => working.is_excused(excused)), rounded_off)
+    + likeliest(workings.filter(working => not working.is_excused(excused)), rounded_off)
 }
 
 fn working_of(judgement: Judgement) -> Working {
@@ -35,12 +51,19 @@ fn has_same_digits(first: Quantity, second: Quantity) -> Bool {
 }
 
 // Joins the workings that justify the same digits into one form. They all round to the same answer,
-// so little is let in between them, and none is left out however many there are.
-fn merged(workings: [Working]) -> List<Working> {
+// so little is let in between them, and none is left out however many there are. While there's
+// room, those that round off different readings stay apart, so that a later step can name them.
+fn merged(workings: [Working], rounded_off: Set<Substitution>) -> List<Working> {
   var forms = List<Working>()
   for working in workings {
     result = working.result
-    if edit forms.first_where(form => has_same_digits(form.result, result)) is some(form) {
+    (readings, is_full) = (working.among(rounded_off), forms.size >= max_likeliest)
+    alike = forms.find_last_where(
+      form => has_same_digits(form.result, result)
+        and (is_full or form.among(rounded_off) == readings)
+    )
+    if alike is some(at) {
+      edit form = forms[at]
       if form.result == result { continue }
       form.result.doubt = form.result.span().joined(result.span())
     } else {
@@ -85,14 +108,18 @@ fn own_value(judgement: Judgement) -> Quantity {
 
 // The results that give the answer's value. Those that need an early rounding stay apart, so that
 // a later step can name the one that changes its answer.
-fn fitting_forms(trial: Trial, excused: Set<Substitution>) -> List<Working> {
+fn fitting_forms(
+  trial: Trial,
+  excused: Set<Substitution>,
+  rounded_off: Set<Substitution>,
+) -> List<Working> {
   // An answer with full marks is taken at face value, so its figures have to fit too.
   is_faulted = trial.judgement.marks() < marks_per_step
   fitting = trial.judgements
     .filter(other => other.has_right_value() and (is_faulted or other.verdict.fault is none))
     .map(working_of)
-  merged(fitting.filter(working => working.is_excused(excused)))
-    + likeliest(fitting.filter(working => not working.is_excused(excused)))
+  merged(fitting.filter(working => working.is_excused(excused)), rounded_off)
+    + likeliest(fitting.filter(working => not working.is_excused(excused)), rounded_off)
 }
 
 // The precision that an answer should have had. A right value keeps its place, even if it was
@@ -108,19 +135,28 @@ fn due_precision(judgement: Judgement) -> Precision {
 // All that was tried in marking a step. `judgement` is the one that stands.
 pub data Trial { workings: List<Working>, judgements: List<Judgement>, judgement: Judgement }
 
-pub fn forms_after(name: Str, trial: Trial, excused: Set<Substitution>) -> Forms {
+pub fn forms_after(
+  name: Str,
+  trial: Trial,
+  excused: Set<Substitution>,
+  rounded_off: Set<Substitution>,
+) -> Forms {
   judgement = trial.judgement
   own = own_value(judgement)
   substitutions = working_of(judgement).substitutions + [Substitution.written(name, own.value)]
   as_written = Working { result: with_precision(own, due_precision(judgement)), substitutions }
 
-  held = if judgement.has_right_value() { fitting_forms(trial, excused) } else { [as_written] }
+  held = if judgement.has_right_value() {
+    fitting_forms(trial, excused, rounded_off)
+  } else {
+    [as_written]
+  }
 
   var forms = copy held
 
   if judgement.marks() < marks_per_step {
     // Whatever the fault looks like, the answer may only have been miscopied from the calculator.
-    forms.append(unseen_forms(trial.workings, excused))
+    forms.append(unseen_forms(trial.workings, excused, rounded_off))
 
     // After an earlier fault in the figures, more than one precision may have been due.
     var precisions = Set.of(trial.judgements.map(due_precision))

@@ -666,3 +666,27 @@ test "a reading may be a bare 0 if it's read to the tens in the student's unit" 
       == CommandResult { stdout: gradebook }
   })
 }
+
+test "a reading with too many digits may be rounded off for free" with scenarios {
+  lines = """
+    trailing zeros: not significant
+    reading side = 2.12 cm
+    step volume = side^3 [cm^3]
+    """
+  rows = """
+    name,side,volume
+    Ana,2.124,9.53
+    Ben,2.124,9.58
+    Cy,2.124,9.26
+    """
+  gradebook = """
+    student,side,volume,total,out of,comments
+    Ana,0,2,2,3,"[side] False precision: the instrument reads to the nearest 0.01. [volume] Judged from your own side."
+    Ben,0,2,2,3,"[side] False precision: the instrument reads to the nearest 0.01."
+    Cy,0,1,1,3,"[side] False precision: the instrument reads to the nearest 0.01. [volume] Wrong value: expected 9.58."
+
+    """
+  with_tool(() => {
+    expect marked(lines, rows, "--csv") == CommandResult { stdout: gradebook }
+  })
+}

@@ -10,7 +10,7 @@ import ./problem { Problem, Step }
 import ./quantity { Quantity }
 import ./traces { Traces }
 import ./verdict
-import ./working { Choice, Forms, Substitution, Working }
+import ./working { Choice, Forms, ReadingHabits, Substitution, Working }
 import ./written { Written }
 
 pub data MarkedAnswer { name: Text, answer: Answer, outcome: Outcome, out_of: Int }
@@ -33,6 +33,8 @@ type Marker {
   rough_results: Map<Size, Quantity> = Map(),
   // mistakes that have cost their mark, and are free from now on
   excused: Set<Substitution> = Set(),
+  // those of them that take a reading with too many digits to its instrument's place
+  rounded_off: Set<Substitution> = Set(),
 }
   claim @outcomes.size <= @steps.size
     and every at, outcome in @outcomes { is_paid_for(@steps[at], outcome, @excused) }
@@ -312,16 +314,50 @@ spec fn Marker.is_ready_for(self, step: Step) -> Bool {
   @steps.get(@outcomes.size) == step and @excuses_only_mistakes()
 }
 
+// Whether an earlier step stands for a reading with too many digits.
+fn Marker.is_long_reading(self, at: Size) -> Bool {
+  @steps[at].is_reading
+    and @outcomes[at] is :judged(judgement, _)
+    and judgement.verdict.fault == :false_precision
+}
+
 // Takes each badly recorded reading by its own figures or the instrument's, whichever are more. A
 // result's precision is set by its weakest input, so this choice, with one exception at a time,
 // stands in for all their mixtures when there are too many to try.
 fn Marker.finest_readings(self, step: Step) -> Choice {
   step.formula.inputs.map(input => {
-    has_extra_digits = @steps[input].is_reading
-      and @outcomes[input] is :judged(judgement, _)
-      and judgement.verdict.fault == :false_precision
-    if has_extra_digits { @results[input].size - 1 } else { 0 }
+    if @is_long_reading(input) { @results[input].size - 1 } else { 0 }
   })
+}
+
+// The free form of an earlier result that has the most readings rounded off, if any has one.
+fn Marker.rounded_off_form(self, at: Size) -> Size? {
+  // A student with a wrong value is likelier to go on from that.
+  if @outcomes[at] is :judged(judgement, _) and not judgement.has_right_value() { return none }
+  counts = @results[at].map(form => if form.is_excused(@excused) {
+    form.among(@rounded_off).size
+  } else {
+    0
+  })
+
+  most = try counts.max()
+  if most == 0 { none } else { counts.find(most) }
+}
+
+// A student who rounds off every long reading may take their other inputs from the calculator, or
+// as they were written.
+fn Marker.rounded_off_habits(self, step: Step) -> List<Choice> {
+  inputs = step.formula.inputs
+  if @rounded_off.is_empty() or inputs.all(at => @rounded_off_form(at) is none) { return [] }
+  held: Choice = inputs.map(at => @rounded_off_form(at) else 0)
+  retyped: Choice = inputs.map(
+    at => if @steps[at].is_reading and @rounded_off_form(at) is some(form) {
+      form
+    } else {
+      @results[at].size - 1
+    }
+  )
+  if held == retyped { [held] } else { [held, retyped] }
 }
 
 // Lists the ways in which the student may have worked a step, with the likeliest first.
@@ -350,8 +386,8 @@ fn Marker.workings(self, step: Step, inputs: [Forms], traced: Traces) -> List<Wo
 
   key: List<Working> = [Working { result: step.key }]
   plain = @own_working(step, retypes: false)
-  var found = working.candidates(step.formula, inputs, @finest_readings(step), @excused, @ties)
-    + traced.workings()
+  habits = ReadingHabits { finest: @finest_readings(step), rounded_off: @rounded_off_habits(step) }
+  var found = working.candidates(step.formula, inputs, habits, @excused, @ties) + traced.workings()
   if plain is some(own) { found.push(own) }
   if @own_working(step, retypes: true) is some(retyped)
       and (plain.map(own => retyped.changes(own.result)) else true) {
@@ -418,7 +454,7 @@ fn Marker.mark(edit self, step: Step, entry: Entry) -> Outcome {
     else panic("the key needs no excuse")
 
   :number(answer) = entry else {
-    @results.push(carrying.unseen_forms(workings, @excused))
+    @results.push(carrying.unseen_forms(workings, @excused, @rounded_off))
     @keep_traces(traced)
     if @excuses_blank_at(step) { return :excused_blank }
     return if entry is :unreadable(reason) { :unreadable(reason) } else { :blank }
@@ -429,10 +465,27 @@ fn Marker.mark(edit self, step: Step, entry: Entry) -> Outcome {
   is_unworkable = not trial.judgement.has_right_value() and @is_stuck_at(step)
   if trial.judgement.marks() == 0 and not is_unworkable { trial = @look_again(trial) }
   @excuse(step, trial)
-  @results.push(carrying.forms_after(step.name, trial, @excused))
+  @results.push(carrying.forms_after(step.name, trial, @excused, @rounded_off))
   @keep_traces(traced.fitting(answer.number, @ties))
   if is_unworkable { return :unworkable }
   :judged(@with_real_roundings(trial.judgement), likeliest.result)
+}
+
+// A reading with too many digits has cost its mark, so rounding it to the instrument's place is
+// free.
+fn Marker.allow_rounding_off(edit self, at: Size) {
+  step = @steps[at]
+  value = step.key.rounded(@ties)
+  if value.equals(step.key.value) { return }
+
+  rounding = Substitution { name: step.name, value }
+  @excused.add(rounding)
+  @rounded_off.add(rounding)
+  edit forms = @results[at]
+  forms.insert(forms.size - 1, Working {
+    result: step.key.pinned_at(value),
+    substitutions: [rounding],
+  })
 }
 
 fn Marker.mark_next(edit self, entry: Entry) {
@@ -449,6 +502,7 @@ fn Marker.mark_next(edit self, entry: Entry) {
   outcome = @mark(steps[at], entry)
   if @rough_result(steps[at], outcome) is some(rough) { @rough_results[at] = rough }
   @outcomes.push(outcome)
+  if @is_long_reading(at) { @allow_rounding_off(at) }
 }
 
 fn mark_steps(steps: [Step], entries: [Entry], ties: Ties) -> List<Outcome> {

@@ -3,6 +3,7 @@ import ./comments
 import ./marking
 import ./marks { Outcome }
 import ./model
+import ./working { Substitution }
 import ./written
 
 fn lab(lines: Str) -> Problem { problem.parse("trailing zeros: not significant\n{lines}") }
@@ -143,7 +144,7 @@ test "a badly recorded reading is carried just as a step's answer with that faul
   places: [u8; 2],
 ) {
   // Adding a measured 0.00 gives the step the value as written, known to the instrument's place.
-  reading = each("24.8", "25", "24.853", "24.8547")
+  reading = each("24.8", "25", "24.850", "24.853", "24.8547")
   steps = "measured start = 0.50\nstep x = end - start\nstep y = x * {each("3", "end")}"
   fine = written.read(reading, :significant).number.rounded_at(-6, :up)
   as_step = lab("measured fine = {fine}\nmeasured zero = 0.00\nstep end = fine + zero\n{steps}")
@@ -153,8 +154,17 @@ test "a badly recorded reading is carried just as a step's answer with that faul
       "{near.plus(Number(Int(errors[at]) % 2, near.place))}"
     })
     .join(";")
-  expect scores("reading end = 24.85\n{steps}", reading, cells)
-    == outcomes(as_step, "", "{reading};{cells}")[1..].map(outcome => outcome.marks())
+  after_step = outcomes(as_step, "", "{reading};{cells}")[1..].map(outcome => outcome.marks())
+
+  // The exception is that only a reading may be rounded off for free.
+  rounding = Substitution { name: "end", value: Number(2485, -2) }
+  for at, outcome in outcomes(lab("reading end = 24.85\n{steps}"), reading, cells) {
+    if outcome is :judged(judgement, _) and judgement.carried.has(rounding) {
+      expect reading is "24.853" | "24.8547" and outcome.marks() >= after_step[at]
+    } else {
+      expect outcome.marks() == after_step[at]
+    }
+  }
 }
 
 test "no value of a student's own stops the marking, or spoils a step that doesn't need it" (
@@ -181,4 +191,47 @@ test "each badly recorded reading may go on with either figures, however many me
   values = "9.370;9.859;10.;50.133;10.;48.029{";1.5".repeat(6)}"
   expect scores(lines, values, "0.516;{each("146", "146.4", "146.39")}") == [2, 2]
   expect scores(lines, values, "0.5161;146.391") == [1, 1]
+}
+
+const cube = "reading side = 2.12\nstep volume = side^3"
+
+test "a long reading is only rounded for free at the instrument's place, with its figures" {
+  expect scores(cube, "2.1244", each("9.53", "9.59", "9.5876")) == [2]
+  expect scores(cube, "2.1244", each("9.55", "9.26", "9.66", "9.5281")) == [1]
+  expect remarks(cube, "2.1244", "9.58")
+    == ["Rounded too soon: 9.58757... became 9.58216... by using side = 2.124."]
+}
+
+test "a long reading is rounded off by the rule for ties, even to zero or a power of ten" {
+  expect scores(cube, "2.125", "9.66") == [2] and scores(cube, "2.125", "9.53") == [1]
+  even = "ties: even\n{cube}"
+  expect scores(even, "2.125", "9.53") == [2] and scores(even, "2.125", "9.66") == [1]
+  expect remarks(cube, "-2.125", "-9.66") == ["Judged from your own side."]
+  expect remarks(cube, "9.996", "1000.") == ["Judged from your own side."]
+  expect remarks("reading a = 0.25\nstep x = 1.003 + a", "0.004", "1.00")
+    == ["Judged from your own a."]
+}
+
+test "rounding off is named at the steps that need it, however late it shows" {
+  lines = "reading start = 0.50\nreading end = 24.85\nstep used = end - start\n"
+    + "step moles = 0.1025 * used / 1000\nstep acid = moles * 40"
+  expect remarks(lines, "0.50;24.853", "24.35;0.002496;0.09984")
+    == ["", "", "Judged from your own end."]
+  expect remarks(lines, "0.50;24.853", ";;0.09984")[2] == "Judged from your own end."
+  expect remarks(lines, "0.50;24.853", "24.35;0.002496;0.09985") == ["", "", ""]
+}
+
+test "only the readings that had to be rounded off are named" {
+  lines = "reading a = 1.00\nreading b = 1.00\nstep x = a^3 * b"
+  expect remarks(lines, "1.504;2.506", "8.53") == [""]
+  expect remarks(lines, "1.504;2.506", "8.46") == ["Judged from your own a."]
+  expect remarks(lines, "1.504;2.506", "8.54") == ["Judged from your own b."]
+  expect remarks(lines, "1.504;2.506", "8.47") == ["Judged from your own a, b."]
+}
+
+test "a fresh early rounding after a reading is rounded off takes the blame alone" {
+  lines = "reading side = 2.12\nstep volume = side^2 * side"
+  expect remarks(lines, "2.124", "9.52") == [
+    "Rounded too soon: 9.58216... became 9.5188 by using side^2 = 4.49. Judged from your own side.",
+  ]
 }

@@ -30,6 +30,11 @@ pub fn Working.is_excused(self, excused: Set<Substitution>) -> Bool {
   @substitutions.all(substitution => excused.has(substitution))
 }
 
+// Those of the `wanted` substitutions that went into it.
+pub fn Working.among(self, wanted: Set<Substitution>) -> List<Substitution> {
+  @substitutions.filter(substitution => wanted.has(substitution))
+}
+
 // Whether it comes to another value than `unrounded`. A rounding can also move a result's
 // precision, but that alone explains nothing.
 pub fn Working.changes(self, unrounded: Quantity) -> Bool {
@@ -43,21 +48,24 @@ pub type Forms = List<Working> where it.size > 0
 // Which form each of a formula's inputs takes.
 pub type Choice = List<Size>
 
+// The ways in which a student may have treated all their badly recorded readings.
+pub data ReadingHabits { finest: Choice, rounded_off: List<Choice> }
+
 const max_mixtures = 256
 
 // To miss one of these would charge a student twice, so more of them are tried.
 const max_free_mixtures = 1024
 
-fn habits(inputs: [Forms], finest_readings: Choice) -> List<Choice> {
+fn habits(inputs: [Forms], readings: ReadingHabits) -> List<Choice> {
   var found: List<Choice> = [inputs.map(_ => 0), inputs.map(forms => forms.size - 1)]
-  _ = found.push_unique(finest_readings)
+  for habit in [readings.finest] + readings.rounded_off { _ = found.push_unique(habit) }
   found
 }
 
 // The habits, each kept up for every input or for all but one.
-fn habitual_choices(inputs: [Forms], finest_readings: Choice) -> List<Choice> {
-  var choices = habits(inputs, finest_readings)
-  for habit in habits(inputs, finest_readings) {
+fn habitual_choices(inputs: [Forms], readings: ReadingHabits) -> List<Choice> {
+  var choices = habits(inputs, readings)
+  for habit in habits(inputs, readings) {
     for input, forms in inputs {
       for form in 0..forms.size {
         var choice = copy habit
@@ -239,15 +247,13 @@ fn without_idle_roundings(workings: [Working], excused: Set<Substitution>) -> Li
 pub fn candidates(
   formula: Formula,
   inputs: [Forms],
-  finest_readings: Choice,
+  readings: ReadingHabits,
   excused: Set<Substitution>,
   ties: Ties,
 ) -> List<Working> {
   var workings = List<Working>()
   for choice in Set.of(
-    habitual_choices(inputs, finest_readings)
-      + mixed_choices(inputs, excused)
-      + consistent_choices(inputs)
+    habitual_choices(inputs, readings) + mixed_choices(inputs, excused) + consistent_choices(inputs)
   ) {
     // If a choice has no result, the student didn't get their answer that way.
     forms = chosen(inputs, choice)
@@ -263,6 +269,10 @@ pub fn candidates(
   // traces.stet tries the same shortcuts on the calculator's results.
   if inputs.any(forms => forms.size > 1) {
     workings.append(with_shortcuts(formula, inputs.map(forms => forms[forms.size - 1]), ties))
+  }
+
+  for habit in readings.rounded_off {
+    workings.append(with_shortcuts(formula, chosen(inputs, habit), ties))
   }
 
   without_idle_roundings(workings, excused)
