@@ -105,3 +105,6 @@
 - A number has to be within the limits both as it's written and once it's converted.
 - A bare 0 is right for a zero that's known to the tens or coarser in the student's unit. So `0 mg`
   passes for 0.00 g, though it's read as 0.000 g.
+- A student may round off some long readings and not others. If a step has too many free mixtures to
+  try, as with five such readings, each may count as anything from its written value to its rounded
+  one. The limits of 32 apply separately to results that use a rounded reading.

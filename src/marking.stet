@@ -386,7 +386,12 @@ fn Marker.workings(self, step: Step, inputs: [Forms], traced: Traces) -> List<Wo
 
   key: List<Working> = [Working { result: step.key }]
   plain = @own_working(step, retypes: false)
-  habits = ReadingHabits { finest: @finest_readings(step), rounded_off: @rounded_off_habits(step) }
+  habits = ReadingHabits {
+    finest: @finest_readings(step),
+    rounded_off: @rounded_off_habits(step),
+    roundings: @rounded_off,
+  }
+
   var found = working.candidates(step.formula, inputs, habits, @excused, @ties) + traced.workings()
   if plain is some(own) { found.push(own) }
   if @own_working(step, retypes: true) is some(retyped)

@@ -159,7 +159,8 @@ fn Term.rounded(self, ties: Round) -> Term {
 }
 
 // States an instrument, which the student may read to a place too many or too few. They go on from
-// what they wrote, with its own figures or the instrument's.
+// what they wrote, with its own figures or the instrument's, or else round it to the instrument's
+// place.
 fn Work.take_reading(edit self, name: Str, rules: Rules, edit rng: random.Rng) -> Term {
   (digits, place) = (made_up_digits(edit rng), 1 - rng.below(5))
   (ink, value) = (everyday(digits, place, rules), decimal(digits, place))
@@ -167,11 +168,15 @@ fn Work.take_reading(edit self, name: Str, rules: Rules, edit rng: random.Rng) -
   instrument = if value.digits_at(nearby, rules.ties).is_zero() { ink.place } else { nearby }
   @problem.add("reading {name} = {written_at(value, instrument, rules).text}\n")
   @readings.push(ink.text)
-  Term {
-    text: name,
-    key: value.to_place(instrument, rules.ties),
-    own: value.to_place(if rng.below(2) == 0 { ink.place } else { instrument }, rules.ties),
+  key = value.to_place(instrument, rules.ties)
+  own = match rng.below(3) {
+    0 => value.to_place(ink.place, rules.ties)
+    1 => key
+    else =>
+      decimal(value.digits_at(instrument, rules.ties), instrument).to_place(instrument, rules.ties)
   }
+
+  Term { text: name, key, own }
 }
 
 fn made_up_power(base: Term, ties: Round, edit rng: random.Rng) -> Term? {

@@ -235,3 +235,32 @@ test "a fresh early rounding after a reading is rounded off takes the blame alon
     "Rounded too soon: 9.58216... became 9.5188 by using side^2 = 4.49. Judged from your own side.",
   ]
 }
+
+test "any of the long readings may be rounded off, however many meet in a step" (
+  rounds: [Bool; 12],
+) {
+  count = each(3, 4, 5, 12)
+  lines = List.filled_by(count, n => "reading r{n} = 1.25\n").join("")
+    + "step x = {List.filled_by(count, n => "r{n}").join(" + ")}\nstep y = x * 10"
+  values = List.filled_by(count, _ => "1.504").join(";")
+  total = Number(1504 * count - 4 * rounds[..count].count(is_rounded => is_rounded), -3)
+    .rounded_at(-2, :up)
+  expect scores(lines, values, "{total};{total.shifted(1)}") == [2, 2]
+  expect scores(lines, values, ";{total.shifted(1)}") == [0, 2]
+
+  too_low = Number(150 * count - 1, -2)
+  expect scores(lines, values, "{too_low};{too_low.shifted(1)}") == [1, 2]
+}
+
+// Made-up students found these two.
+test "readings may be rounded off in part, in a step and in the one that it's built on" {
+  lines = ["a", "b", "c", "d", "e"].map(name => "reading {name} = 1.25\n").join("")
+    + "step x = c * c * b\nstep y = d * (x + x - e - a) * (b + b)"
+  expect scores(lines, "6.009;8.645;2.075;5.744;8.919", "37.4;5.94e3") == [2, 2]
+}
+
+test "a student who rounds off nothing still has all their mixtures tried" {
+  lines = "reading a = 1.25\nreading b = 1.25\nreading c = 1.25\nreading d = 1.25\n"
+    + "step w = a + a\nstep x = c + c / c\nstep y = x - d + w / d\nstep z = y * x * (b * w) + a"
+  expect scores(lines, "2.849;7.582;3.890;4.098", ";4.890;;463.9") == [0, 2, 0, 2]
+}

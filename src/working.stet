@@ -3,7 +3,7 @@
 import ./calculator
 import ./formula { Formula }
 import ./number { Number, Ties }
-import ./quantity { Quantity }
+import ./quantity { Precision, Quantity }
 import ./shortcuts { Shortcut }
 import ./span { Span }
 
@@ -49,7 +49,15 @@ pub type Forms = List<Working> where it.size > 0
 pub type Choice = List<Size>
 
 // The ways in which a student may have treated all their badly recorded readings.
-pub data ReadingHabits { finest: Choice, rounded_off: List<Choice> }
+pub data ReadingHabits {
+  finest: Choice,
+  rounded_off: List<Choice>,  // empty if no reading that can be rounded off reaches the step
+  roundings: read Set<Substitution>,  // the readings, as they're rounded off
+}
+
+fn ReadingHabits.is_rounded_off_in(self, form: Working) -> Bool {
+  not form.among(@roundings).is_empty()
+}
 
 const max_mixtures = 256
 
@@ -107,15 +115,36 @@ fn mixtures(inputs: [Forms], most: Int, is_allowed: fn(Working) -> Bool) -> List
 
 // If we can't try them all, those that cost the student nothing matter most, and then those that
 // only reuse what's on the paper.
-fn mixed_choices(inputs: [Forms], excused: Set<Substitution>) -> List<Choice> {
-  mixtures(inputs, max_mixtures, _ => true)
+fn mixed_choices(
+  inputs: [Forms],
+  excused: Set<Substitution>,
+  is_allowed: fn(Working) -> Bool,
+) -> List<Choice> {
+  mixtures(inputs, max_mixtures, is_allowed)
     else mixtures(
       inputs,
       max_mixtures,
-      form => form.is_excused(excused) or guesses(form.substitutions) == 0,
+      form => is_allowed(form) and (form.is_excused(excused) or guesses(form.substitutions) == 0),
     )
-    else mixtures(inputs, max_free_mixtures, form => form.is_excused(excused))
+    else mixtures(inputs, max_free_mixtures, form => is_allowed(form) and form.is_excused(excused))
     else []
+}
+
+fn likely_choices(
+  inputs: [Forms],
+  readings: ReadingHabits,
+  excused: Set<Substitution>,
+) -> Set<Choice> {
+  var choices = Set.of(habitual_choices(inputs, readings))
+
+  // Rounded readings add to the mixtures, and mustn't take the others past the bounds.
+  choices.extend(mixed_choices(inputs, excused, form => not readings.is_rounded_off_in(form)))
+  if not readings.rounded_off.is_empty() {
+    choices.extend(mixed_choices(inputs, excused, _ => true))
+  }
+
+  choices.extend(consistent_choices(inputs))
+  choices
 }
 
 // Returns none if the shortcut leaves the formula with no result.
@@ -243,6 +272,44 @@ fn without_idle_roundings(workings: [Working], excused: Set<Substitution>) -> Li
   )
 }
 
+// The form with all the values that rounding off readings, or not, could have given it.
+fn either_way(take form: Working, plain: Working, rounded: [Working]) -> Working {
+  for other in rounded {
+    form.result.doubt = form.result.span().joined(plain.result.span()).joined(other.result.span())
+    form.substitutions = Set.of(form.substitutions + other.substitutions).keys()
+  }
+
+  form
+}
+
+// Stands in for every way of rounding off some readings and not others, when there are too many to
+// try. It gives a working for each precision that a habitual choice leads to.
+fn partly_rounded_off(
+  formula: Formula,
+  inputs: [Forms],
+  readings: ReadingHabits,
+  excused: Set<Substitution>,
+  ties: Ties,
+) -> List<Working> {
+  if mixtures(inputs, max_free_mixtures, form => form.is_excused(excused)) is not none { return [] }
+  rounded = inputs.map(
+    forms => forms.filter(form => form.is_excused(excused) and readings.is_rounded_off_in(form))
+  )
+
+  var workings = List<Working>(), tried = Set<Precision>()
+  for choice in habitual_choices(inputs, readings) {
+    forms = chosen(inputs, choice)
+    if not forms.all(form => form.is_excused(excused)) { continue }
+    plain = formula.evaluate(forms.map(form => form.result), ties) catch _ { continue }
+    if not tried.add(plain.precision) { continue }
+
+    widened = List.filled_by(forms.size, at => either_way(forms[at], inputs[at][0], rounded[at]))
+    if worked_straight(formula, widened, ties) is some(working) { workings.push(working) }
+  }
+
+  workings
+}
+
 // Lists the workings to try, with the likeliest first.
 pub fn candidates(
   formula: Formula,
@@ -252,9 +319,7 @@ pub fn candidates(
   ties: Ties,
 ) -> List<Working> {
   var workings = List<Working>()
-  for choice in Set.of(
-    habitual_choices(inputs, readings) + mixed_choices(inputs, excused) + consistent_choices(inputs)
-  ) {
+  for choice in likely_choices(inputs, readings, excused) {
     // If a choice has no result, the student didn't get their answer that way.
     forms = chosen(inputs, choice)
     working = worked_straight(formula, forms, ties) else continue
@@ -264,6 +329,10 @@ pub fn candidates(
     } else {
       workings.push(working)
     }
+  }
+
+  if not readings.rounded_off.is_empty() {
+    workings.append(partly_rounded_off(formula, inputs, readings, excused, ties))
   }
 
   // traces.stet tries the same shortcuts on the calculator's results.
