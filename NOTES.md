@@ -97,6 +97,8 @@
   that need it are.
 - A reading with too many digits may go on rounded to the instrument's place, by the problem's rule
   for ties, for free. It then has the instrument's figures. Rounding it anywhere else isn't free.
+- Rounding off all such readings can leave a step with no result, as rounding too far can. After
+  24.846 and 24.854, a blank at a step that divides by their difference is excused.
 - Two spellings of one unit, such as `ml` and `mL` or `um` and `µm`, are the same unit, after a slash
   too. So `mmol/l` converts to `mol/L`. Spaces around a slash or a number don't matter, and `s²` is
   `s^2`.

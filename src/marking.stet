@@ -31,6 +31,8 @@ type Marker {
   traces: List<Traces> = [],  // likewise
   // by step, what a student has who goes on from the answers that they rounded too far
   rough_results: Map<Size, Quantity> = Map(),
+  // the same, for one who also rounds off every reading that has too many digits
+  rounded_results: Map<Size, Quantity> = Map(),
   // mistakes that have cost their mark, and are free from now on
   excused: Set<Substitution> = Set(),
   // those of them that take a reading with too many digits to its instrument's place
@@ -227,19 +229,24 @@ fn is_rounded_too_far(step: Step, judgement: Judgement) -> Bool {
     and (fault == :too_few_figures or (step.is_reading and fault == :lost_zeros))
 }
 
-// A step's inputs, if an answer that was rounded too far reaches any of them.
-fn Marker.rough_inputs(self, step: Step) -> List<Quantity>? {
-  if not step.formula.inputs.any(input => @rough_results.has(input)) { return none }
-  step.formula.inputs.map(input => @rough_results.get(input) else @results[input][0].result)
+// A step's inputs, if a rounding that's being `followed` reaches any of them.
+fn Marker.rough_inputs(self, step: Step, followed: Map<Size, Quantity>) -> List<Quantity>? {
+  if not step.formula.inputs.any(input => followed.has(input)) { return none }
+  step.formula.inputs.map(input => followed.get(input) else @results[input][0].result)
 }
 
 // An answer that was rounded too far is followed through blanks, and through answers that it gives.
-fn Marker.rough_result(self, step: Step, outcome: Outcome) -> Quantity? {
+fn Marker.rough_result(
+  self,
+  step: Step,
+  outcome: Outcome,
+  followed: Map<Size, Quantity>,
+) -> Quantity? {
   if outcome is :judged(judgement, _) and is_rounded_too_far(step, judgement) {
     return as_written(step, judgement.answer.number)
   }
 
-  rough = step.formula.evaluate(try @rough_inputs(step), @ties) catch _ { return none }
+  rough = step.formula.evaluate(try @rough_inputs(step, followed), @ties) catch _ { return none }
   if outcome is :blank | :unreadable(_) { return rough }
   :judged(judged, _) = outcome else return none
   answer = judged.answer.number
@@ -249,12 +256,18 @@ fn Marker.rough_result(self, step: Step, outcome: Outcome) -> Quantity? {
   as_written(step, answer).pinned_at(rough.value)
 }
 
+fn Marker.is_stuck_by(self, step: Step, followed: Map<Size, Quantity>) -> Bool {
+  @rough_inputs(step, followed) is some(rough)
+    and not working.is_workable(step.formula, rough, @ties)
+}
+
 // Whether the student's own mistakes leave the step with no result.
 fn Marker.is_stuck_at(self, step: Step) -> Bool {
   if @is_spotless() { return false }
   held = step.formula.inputs.map(input => @results[input][0].result)
   not working.is_workable(step.formula, held, @ties)
-    or (@rough_inputs(step) is some(rough) and not working.is_workable(step.formula, rough, @ties))
+    or @is_stuck_by(step, @rough_results)
+    or @is_stuck_by(step, @rounded_results)
 }
 
 fn Marker.excuses_blank_at(self, step: Step) -> Bool {
@@ -486,11 +499,22 @@ fn Marker.allow_rounding_off(edit self, at: Size) {
   rounding = Substitution { name: step.name, value }
   @excused.add(rounding)
   @rounded_off.add(rounding)
+  @rounded_results[at] = step.key.pinned_at(value)
   edit forms = @results[at]
   forms.insert(forms.size - 1, Working {
     result: step.key.pinned_at(value),
     substitutions: [rounding],
   })
+}
+
+fn Marker.follow_roundings(edit self, at: Size, outcome: Outcome) {
+  if @rough_result(@steps[at], outcome, @rough_results) is some(rough) {
+    @rough_results[at] = rough
+  }
+
+  if @rough_result(@steps[at], outcome, @rounded_results) is some(rounded) {
+    @rounded_results[at] = rounded
+  }
 }
 
 fn Marker.mark_next(edit self, entry: Entry) {
@@ -505,7 +529,7 @@ fn Marker.mark_next(edit self, entry: Entry) {
   steps = @steps
   at = @outcomes.size
   outcome = @mark(steps[at], entry)
-  if @rough_result(steps[at], outcome) is some(rough) { @rough_results[at] = rough }
+  @follow_roundings(at, outcome)
   @outcomes.push(outcome)
   if @is_long_reading(at) { @allow_rounding_off(at) }
 }

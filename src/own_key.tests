@@ -264,3 +264,16 @@ test "a student who rounds off nothing still has all their mixtures tried" {
     + "step w = a + a\nstep x = c + c / c\nstep y = x - d + w / d\nstep z = y * x * (b * w) + a"
   expect scores(lines, "2.849;7.582;3.890;4.098", ";4.890;;463.9") == [0, 2, 0, 2]
 }
+
+test "rounding off readings can leave a step with no result" {
+  // The key's difference is 0.008, but both readings round to 24.85.
+  values = "24.846;24.854;0.1025"
+  expect scores(burette, values, each("0.00;", "0.00;7", "0.01;1e1")) == [2, 2]
+  expect scores(burette, values, ";") == [0, 2]
+  expect scores(burette, values, each("0.01;", "0.008;")) == [2, 0]
+  expect scores(burette, values, "0.05;") == [1, 0]
+  direct = "reading start = 0.50\nreading end = 24.85\nstep ratio = 1 / (end - start)"
+  expect outcomes(lab(direct), "24.846;24.854", "") == [:excused_blank]
+  expect outcomes(lab(direct), "24.846;24.854", "3") == [:unworkable]
+  expect outcomes(lab(direct), "24.844;24.854", "") == [:blank]
+}
