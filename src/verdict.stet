@@ -224,6 +224,16 @@ pub fn judge(answer: Number, expected: Quantity, ties: Ties) -> Verdict {
 // Converting makes a bare 0 look finer than it was meant. 0 mg is the way to write 0.00 g in that
 // unit, though it's read as 0.000 g.
 pub fn judge_written(answer: Written, expected: Quantity, ties: Ties) -> Verdict {
+  // Any other number is judged alike, whether or not it was converted.
+  claim if answer.shift == 0 or not answer.number.is_zero() or answer.number.place != answer.shift {
+    result == judge(answer.number, expected, ties)
+  }
+
+  // A bare 0 is only ever let off a digit too many.
+  claim result == judge(answer.number, expected, ties)
+    or (result == Verdict {}
+      and judge(answer.number, expected, ties) == Verdict { fault: :false_precision })
+
   found = judge(answer.number, expected, ties)
   is_only_too_fine = found == Verdict { fault: :false_precision }
   if is_only_too_fine and answer.shift != 0 and answer.is_bare_zero() { Verdict {} } else { found }

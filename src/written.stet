@@ -242,6 +242,30 @@ pub fn read(text: Str, policy: ZeroPolicy) -> Written {
 
 // Converts the number to `unit`, if its own differs from that only in a metric prefix.
 pub fn Written.in_unit(take self, unit: Str) -> Written {
+  // Converting only moves the point, so it never gains or loses a figure.
+  claim if succeeds {
+    result.number.digits == (old self).number.digits
+      and result.has_ambiguous_zeros == (old self).has_ambiguous_zeros
+  }
+
+  // It moves it as the units call for, and only fails if that passes the limits on a number.
+  spec places = if (old self).unit.is_empty() or (old self).unit == unit {
+    0
+  } else {
+    units.places_between((old self).unit, keyboard_form(unit))
+  }
+
+  claim if places == 0 { succeeds and result == old self }
+  claim if places != 0
+      and (old self).number.shifted(places) returns moved
+      and moved.first_place() returns first {
+    fails == (first.abs() > 999)
+  }
+
+  claim if places != 0 and succeeds {
+    result.number.place == (old self).number.place + places and result.shift == places
+  }
+
   if @unit.is_empty() or @unit == unit { return self }
   shift = units.places_between(@unit, keyboard_form(unit))
   if shift == 0 { return self }
