@@ -132,6 +132,30 @@ awk 'BEGIN {
 "$PROGRAM" mark problem answers > out
 expect_count 1 '^Jo: 2/102$'
 
+# Half of them are rounded off.
+awk 'BEGIN {
+  printf "student"; for (n = 0; n < 100; n++) printf ",r%d", n
+  printf ",total\nJo"; for (n = 0; n < 100; n++) printf ",1.504"
+  print ",150.20"
+}' > answers
+"$PROGRAM" mark problem answers > out
+expect_count 1 '^Jo: 2/102$'
+
+# A whole school uses prefixes, and a third of it passes the limits by doing so.
+printf 'trailing zeros: significant\nreading side = 2.12 cm\nstep edges = 12 * side [cm]\n' > problem
+awk 'BEGIN {
+  print "student,side,edges"
+  for (n = 0; n < 3000; n++) {
+    print "right" n ",21.2 mm,0.254 m\nlong" n ",21.24 mm,254 mm\nwild" n ",1e-999 nm,1e999 km"
+  }
+}' > answers
+code=0
+"$PROGRAM" mark problem answers --csv > out 2> err || code=$?
+[ "$code" = 1 ] || { echo "expected exit code 1, but got $code"; exit 1; }
+expect_count 3000 '^right[0-9]*,1,2,3,3,.*Read as 25.4 cm."$'
+expect_count 3000 '^long[0-9]*,0,2,2,3,.*Read as 25.4 cm. Judged from your own side."$'
+expect_count 3000 '^wild[0-9]*,0,0,0,3,".side. Check by hand'
+
 # Marks that couldn't be saved mustn't look like success.
 if [ -w /dev/full ]; then
   code=0
