@@ -236,15 +236,13 @@ test "a fresh early rounding after a reading is rounded off takes the blame alon
   ]
 }
 
-test "any of the long readings may be rounded off, however many meet in a step" (
-  rounds: [Bool; 12],
-) {
+test "any of the long readings may be rounded off, however many meet in a step" {
   count = each(3, 4, 5, 12)
+  rounded = each(0..=count)
   lines = List.filled_by(count, n => "reading r{n} = 1.25\n").join("")
     + "step x = {List.filled_by(count, n => "r{n}").join(" + ")}\nstep y = x * 10"
   values = List.filled_by(count, _ => "1.504").join(";")
-  total = Number(1504 * count - 4 * rounds[..count].count(is_rounded => is_rounded), -3)
-    .rounded_at(-2, :up)
+  total = Number(1504 * count - 4 * rounded, -3).rounded_at(-2, :up)
   expect scores(lines, values, "{total};{total.shifted(1)}") == [2, 2]
   expect scores(lines, values, ";{total.shifted(1)}") == [0, 2]
 
