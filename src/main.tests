@@ -690,3 +690,35 @@ test "a reading with too many digits may be rounded off for free" with scenarios
     expect marked(lines, rows, "--csv") == CommandResult { stdout: gradebook }
   })
 }
+
+test "a unit is converted though the substance is named after it" with scenarios {
+  lines = """
+    trailing zeros: not significant
+    measured n = 0.002496 mol
+    measured v = 0.02500 L
+    measured h = 57.3 kJ mol-1
+    measured r = 1.20 g cm-3
+    step moles = n * 1 [mol]
+    step acid = n / v [mol/L]
+    step heat = h * 1 [kJ mol-1]
+    step density = r * 1 [g cm-3]
+    """
+  rows = """
+    name,moles,acid,heat,density
+    Ana,2.496 mmol NaOH,99.84 mmol/L HCl,5.73e4 J mol-1,1.20 kg dm-3
+    Ben,0.002496 mmol NaOH,0.09984 mol/L HCl,57.3 kJ mol-1,1.20 g cm-3
+    Cy,2.496 mmol.,99.84 mmol NaOH/L,57.3,1.20
+    Di,2.496 mmol of H2SO4,0.09984,57.3,1.20
+    """
+  gradebook = """
+    student,moles,acid,heat,density,total,out of,comments
+    Ana,2,2,2,2,8,8,"[moles] Read as 0.002496 mol. [acid] Read as 0.09984 mol/L. [heat] Read as 57.3 kJ mol-1."
+    Ben,1,2,2,2,7,8,"[moles] Read as 2.496e-6 mol. Wrong value: 1000 times too small, expected 0.002496."
+    Cy,2,1,2,2,7,8,"[moles] Read as 0.002496 mol. [acid] Wrong value: 1000 times too large, expected 0.09984."
+    Di,2,2,2,2,8,8,"[moles] Read as 0.002496 mol."
+
+    """
+  with_tool(() => {
+    expect marked(lines, rows, "--csv") == CommandResult { stdout: gradebook }
+  })
+}
