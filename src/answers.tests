@@ -63,3 +63,31 @@ test "a cell takes the teacher's unit as they spelled it" {
     expect answer.entry is :number(found) and found.number == Number(981, -2) and found.unit == unit
   }
 }
+
+const substances: List<Text> = [
+  "NaOH", "of H2SO4", "Ca(OH)₂", "CuSO4·5H2O", "SO₄²⁻", "Fe3+", "NaCl (aq)", "e-", "α-pinene",
+  "propan-2-ol", "Mg", "mol",
+]
+
+test "neither the substance nor a full stop changes what a converted cell is read as" (
+  digits: i16,
+  policy: ZeroPolicy,
+) {
+  (unit, due) = each(
+    ("mmol", "mol"),
+    ("l", "mL"),
+    ("µmol / l", "mmol/L"),
+    ("mg/cm³", "g/cm^3"),
+    ("J mol⁻¹", "kJ mol^-1"),
+    ("g m/s", "kg m/s"),
+  )
+  cell = "{digits} {unit}"
+  plain = Answer.read(cell, policy, due).entry
+  expect plain is :number(found) and found.shift != 0
+  expect Answer.read("{cell}.", policy, due).entry == plain
+  for substance in substances {
+    for ending in ["", "."] {
+      expect Answer.read("{cell} {substance}{ending}", policy, due).entry == plain
+    }
+  }
+}

@@ -10,7 +10,8 @@ const prefixes: List<(Text, Int)> = [
 ]
 
 test "each prefix converts to each other, before each unit" {
-  unit = each("g", "L", "m", "s", "mol", "J", "Pa") + each("", "/L", "/s^2", "/(mol*K)", "/g/K")
+  unit = each("g", "L", "m", "s", "mol", "J", "Pa")
+    + each("", "/L", "/s^2", "/(mol*K)", "/g/K", " mol-1", " m/s", "*m/s", " (mol K)^-1", " NaOH")
   for (from, from_power) in prefixes {
     for (to, to_power) in prefixes {
       expect places_between(from + unit, to + unit) == from_power - to_power
@@ -49,8 +50,18 @@ test "any other pair of units has nothing to convert" {
     ("kJ/mol", "J"),
     ("kJ/moL", "J/mol"),
     ("kg/m s", "g/ms"),
-    ("g m/s", "kg m/s"),
-    ("mmol NaOH", "mol NaOH"),
+    ("mmol NaOH/L", "mol/L"),
+    ("kg dm-3", "g cm-3"),
+    ("mmol HCl", "mol NaOH"),
+    ("mmol H2O", "mol H2"),
+    ("mg/cm33", "g/cm3"),
+    ("mmol.L-1", "mol"),
+    ("mmol (aq)", "mol"),
+    ("mmolNaOH", "mol"),
+    ("ms-1", "s-1"),
+    ("mm ^2", "m ^2"),
+    ("mm**2", "m**2"),
+    ("mm^2 Fe", "m^2"),
   )
   expect places_between(first, second) == 0 and places_between(second, first) == 0
 }
