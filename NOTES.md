@@ -1,8 +1,9 @@
 # Notes
 
 ## Open questions about the spec
-- **Should `mmol NaOH` convert to `mol`, or `g m/s` to `kg m/s`?** Only a slash may follow a unit
-  that's converted, so both are ignored. A right `2.496 mmol NaOH` is then 1000 times too large.
+- **Should a substance whose name doesn't begin with a letter be passed over too?** The rule asks for
+  a space and a letter, so a right `2.496 mmol (NH4)2SO4` isn't converted, and is 1000 times too
+  large. `mmol of (NH4)2SO4` is converted. `mmol 2-propanol` is unreadable, and listed for checking.
 
 ## Rules that must always hold
 1. A right answer gets full marks, whatever the student wrote before it.
@@ -23,6 +24,7 @@
 13. A right answer gets full marks under any of the metric prefixes that are converted.
 14. Converting units and rounding off readings change nothing on a paper that has nothing to
     convert, and no reading with too many digits.
+15. Naming the substance after a converted unit never changes a mark.
 
 ## Other rules
 - A step is worth two marks, one for the value and one for the figures.

@@ -26,31 +26,51 @@ fn piece_for(word: Str) -> Piece {
   :other(word)
 }
 
-fn pieces_of(unit: Str) -> List<Piece> {
-  var pieces = List<Piece>(), word = ""
-  for character in "{unit} ".chars {
+data Unit {
+  pieces: List<Piece> = [],
+  spaced_words: Set<Size> = Set(),  // the positions of the words that come after a space
+}
+
+fn unit_in(text: Str) -> Unit {
+  var unit = Unit {}, word = "", is_after_space = false
+  for character in "{text} ".chars {
     if unicode.is_letter(character) {
+      if is_after_space { unit.spaced_words.add(unit.pieces.size) }
       word.push_char(character)
       continue
     }
 
-    if not word.is_empty() { pieces.push(piece_for(word)) }
-    if character != ' ' { pieces.push(:other("{character}")) }
+    if not word.is_empty() { unit.pieces.push(piece_for(word)) }
+    is_after_space = character == ' '
+    if not is_after_space { unit.pieces.push(:other("{character}")) }
     word.clear()
   }
 
-  pieces
+  unit
 }
 
-// The power of ten that takes a number from one unit to the other. It's 0 if there's nothing to
-// convert.
+// Whether all that follows this many pieces is a full stop, or words such as a substance's name.
+fn Unit.may_end_after(self, count: Size) -> Bool {
+  count == @pieces.size or @pieces[count..] == [:other(".")] or @spaced_words.has(count)
+}
+
+fn starts_with_exponent(pieces: [Piece]) -> Bool {
+  match pieces {
+    [:other("^"), ..] | [:other("*"), :other("*"), ..] => true
+    [:other("-" | "+"), :other(text), ..] | [:other(text), ..] => text[0].is_digit()
+    else => false
+  }
+}
+
+// The power of ten that takes a number from a student's unit to the teacher's. It's 0 if there's
+// nothing to convert.
 pub fn places_between(from: Str, to: Str) -> Int {
-  (given, wanted) = (pieces_of(from), pieces_of(to))
-  [:metric(given_power, given_base), ..] = given else return 0
+  (given, wanted) = (unit_in(from), unit_in(to).pieces)
+  [:metric(given_power, given_base), ..] = given.pieces else return 0
   [:metric(wanted_power, wanted_base), ..] = wanted else return 0
 
   // An exponent, as in mm^3, would apply to the prefix too.
-  if given.size > 1 and given[1] != :other("/") { return 0 }
-  if given_base != wanted_base or given[1..] != wanted[1..] { return 0 }
-  given_power - wanted_power
+  if given_base != wanted_base or starts_with_exponent(wanted[1..]) { return 0 }
+  if given.pieces[1..].first_items(wanted.size - 1) != wanted[1..] { return 0 }
+  if given.may_end_after(wanted.size) { given_power - wanted_power } else { 0 }
 }
