@@ -722,3 +722,25 @@ test "a unit is converted though the substance is named after it" with scenarios
     expect marked(lines, rows, "--csv") == CommandResult { stdout: gradebook }
   })
 }
+
+test "a rounding costs one mark, however its part is spaced" with scenarios {
+  lines = """
+    trailing zeros: not significant
+    measured d = 2.5
+    measured h = 3.0
+    step area = pi * (d / 2)^2
+    step vol = pi * (d/2)^2 * h
+    """
+  rows = """
+    name,area,vol
+    Cy,5.3,16
+    """
+  gradebook = """
+    student,area,vol,total,out of,comments
+    Cy,1,2,3,4,"[area] Rounded too soon: 4.9087... became 5.3092... by using d / 2 = 1.3. [vol] Judged from your own d/2."
+
+    """
+  with_tool(() => {
+    expect marked(lines, rows, "--csv") == CommandResult { stdout: gradebook }
+  })
+}
