@@ -740,3 +740,18 @@ test "a bare 0 passes for a zero that's known to the tens or coarser in the stud
   // The zero may be the student's own result.
   expect scores_in("g", lines.replace("1.40", "2.40"), ["1.40", "0 mg"]) == [1, 2]
 }
+
+test "spaces in the formulas never change a mark" (digits: TwoFigures) {
+  part = each("a / 7", "sqrt ( a )", "- a * ( a + 1 )", "a ^ 3", "w / 3 - 0.1")
+  respaced = part.replace(" ", each("", " \t "))
+  given = "trailing zeros: significant\nmeasured a = {Number(digits, -1)}\nstep w = a\n"
+
+  // The student rounds the part to its own figures, and uses that in both steps.
+  rounded = problem.parse("{given}step p = {part}").steps[1].key.reported(:up)
+  worked = problem.parse("{given}measured p = {rounded}\nstep x = p^3\nstep y = 2 * p^5")
+  cells = worked.steps.map(step => step.key.reported(:up)).join(";")
+
+  first = "{given}step x = ({part})^3\n"
+  expect scores("{first}step y = 2 * ({respaced})^5", cells)
+    == scores("{first}step y = 2 * ({part})^5", cells)
+}
