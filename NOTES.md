@@ -25,6 +25,7 @@
 14. Converting units and rounding off readings change nothing on a paper that has nothing to
     convert, and no reading with too many digits.
 15. Naming the substance after a converted unit never changes a mark.
+16. Spaces in the teacher's formulas never change a mark.
 
 ## Other rules
 - A step is worth two marks, one for the value and one for the figures.
@@ -68,6 +69,8 @@
 - A rounding that only moves a result's precision, or only leads to a value that the student could
   have had anyway, explains nothing. Roundings that were made together are named together if they
   change the value between them, but never with an answer that had nothing to round off.
+- A comment spells a part of a formula as its own step does. A step that only builds on that part
+  takes the spelling from the first of its inputs that has it.
 - Two workings are always tried: every input as it was written, and the same with the right ones
   unrounded. Each unwritten rounding or habit is also followed by itself, for as long as it fits the
   answers.

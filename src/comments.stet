@@ -1,7 +1,7 @@
 // Puts an outcome into words for the student.
 import ./marking { MarkedAnswer }
-import ./marks { Judgement, Outcome }
-import ./number { Number, Ties }
+import ./marks { Judgement }
+import ./number { Number }
 import ./problem { Problem }
 import ./quantity { Precision, Quantity }
 import ./verdict { FigureFault, Slip }
@@ -52,22 +52,29 @@ fn on_policy(problem: Problem) -> Text {
   "Trailing zeros with no decimal point {ruling} significant here."
 }
 
-fn on_early_rounding(judgement: Judgement, unrounded: Quantity, ties: Ties) -> Text {
-  used = judgement.early.map(rounding => "{rounding.name} = {rounding.value}").join(" and ")
-  (reached, right) = (judgement.expected.unrounded(ties), unrounded.unrounded(ties))
+fn on_early_rounding(
+  step: Str,
+  judgement: Judgement,
+  unrounded: Quantity,
+  problem: Problem,
+) -> Text {
+  used = judgement.early
+    .map(rounding => "{problem.spelling_in(step, rounding.name)} = {rounding.value}")
+    .join(" and ")
+  (reached, right) = (judgement.expected.unrounded(problem.ties), unrounded.unrounded(problem.ties))
   "Rounded too soon: {right} became {reached} by using {used}."
 }
 
-fn on_carrying(carried: [Substitution]) -> Text {
+fn on_carrying(step: Str, carried: [Substitution], problem: Problem) -> Text {
   names = Set.of(carried.map(substitution => substitution.name)).keys()
-  "Judged from your own {names.join(", ")}."
+  "Judged from your own {names.map(name => problem.spelling_in(step, name)).join(", ")}."
 }
 
-fn on_judgement(judgement: Judgement, unrounded: Quantity, problem: Problem) -> Text {
+fn on_judgement(step: Str, judgement: Judgement, unrounded: Quantity, problem: Problem) -> Text {
   var sentences = List<Text>()
   if judgement.verdict.slip is some(slip) { sentences.push(on_slip(slip, judgement, problem)) }
   if not judgement.early.is_empty() {
-    sentences.push(on_early_rounding(judgement, unrounded, problem.ties))
+    sentences.push(on_early_rounding(step, judgement, unrounded, problem))
   }
 
   if judgement.verdict.fault is some(fault) {
@@ -77,7 +84,10 @@ fn on_judgement(judgement: Judgement, unrounded: Quantity, problem: Problem) -> 
     }
   }
 
-  if not judgement.carried.is_empty() { sentences.push(on_carrying(judgement.carried)) }
+  if not judgement.carried.is_empty() {
+    sentences.push(on_carrying(step, judgement.carried, problem))
+  }
+
   sentences.join(" ")
 }
 
@@ -88,15 +98,15 @@ fn on_reading(reading: Written, place: Int, fault: FigureFault, problem: Problem
 }
 
 // This is empty if there's nothing to say.
-pub fn comment(outcome: Outcome, problem: Problem) -> Text {
-  match outcome {
+pub fn comment(marked: MarkedAnswer, problem: Problem) -> Text {
+  match marked.outcome {
     :blank => "No answer."
     :unreadable(reason) => "Check by hand: this {reason}."
     :unworkable | :excused_blank =>
       "Check by hand: your earlier results leave this step with no answer."
     :lacking(names) => "Check by hand: this needs your {names.join(", ")}."
     :impossible => "Check by hand: your own values leave this step with no answer."
-    :judged(judgement, unrounded) => on_judgement(judgement, unrounded, problem)
+    :judged(judgement, unrounded) => on_judgement(marked.name, judgement, unrounded, problem)
     :recorded(_, _, none) => ""
     :recorded(reading, place, some(fault)) => on_reading(reading, place, fault, problem)
   }
@@ -104,7 +114,7 @@ pub fn comment(outcome: Outcome, problem: Problem) -> Text {
 
 // The comment in a report, which begins with what a converted number was read as.
 pub fn on_answer(marked: MarkedAnswer, problem: Problem) -> Text {
-  rest = comment(marked.outcome, problem)
+  rest = comment(marked, problem)
   :number(found) = marked.answer.entry else return rest
   if found.shift == 0 { return rest }
   read_as = "Read as {found.number} {found.unit}."

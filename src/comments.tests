@@ -10,7 +10,7 @@ fn comment_on(cells: Str, lines: Str, policy: Str = "not significant") -> Text {
   }
 
   last = marking.mark(task, paper).steps.last() else panic("a problem has steps")
-  comment(last.outcome, task)
+  comment(last, task)
 }
 
 const quotient = "measured d = 7.52\nstep x = d / 3"
@@ -64,6 +64,15 @@ test "a comment on early rounding shows what it did" {
       + " False precision: the result has 3 significant figures."
 }
 
+test "a comment spells a part as its step does, or as the step that it builds on does" {
+  lines = "measured d = 2.5\nstep x = pi * (d / 2)^2\nstep y = (d/2)^3"
+  expect comment_on("4.9;2.2", lines).ends_with("by using d/2 = 1.3.")
+  expect comment_on("5.3;2.2", lines) == "Judged from your own d/2."
+  expect comment_on("5.3;2.2;11", "{lines}\nstep z = x * 2") == "Judged from your own d / 2."
+  expect comment_on("5.3;2.2;4.4", "{lines}\nstep z = y * 2") == "Judged from your own d/2."
+  expect comment_on("5.3;2.2;7.5", "{lines}\nstep z = x + y") == "Judged from your own d / 2."
+}
+
 test "the key's own answer draws no comment" {
   lines =
     each(quotient, sum, "step x = 2 / 3", "step x = 1200", "measured a = 0.0\nstep x = a * 900")
@@ -76,8 +85,7 @@ fn mark_and_comment(reading: Str, sample: Str, policy: Str = "not significant") 
   task = problem.parse("trailing zeros: {policy}\nreading a = {sample}\nstep x = 1")
   cell = Answer.read(reading, task.zeros)
   marked = marking.mark(task, Paper { student: "Jo", own_values: [cell], answers: [cell] })
-  outcome = marked.readings[0].outcome
-  (outcome.marks(), comment(outcome, task))
+  (marked.readings[0].outcome.marks(), comment(marked.readings[0], task))
 }
 
 test "a reading gets its mark for stopping where the instrument does, whatever its value" {

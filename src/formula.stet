@@ -184,8 +184,26 @@ pub fn Formula.of_given(name: Str, value: Certain) -> Formula {
   Formula { text: name, parts: [Part { term: :given(value), start: 0, end: name.size }] }
 }
 
-pub fn Formula.text_of(self, part: Size) -> Str {
-  @text[@parts[part].start..@parts[part].end].trim()
+fn Formula.text_of(self, part: Size) -> Str { @text[@parts[part].start..@parts[part].end].trim() }
+
+fn without_spaces(text: Str) -> Text { text.words().list().join("") }
+
+// What a part is known by. It's the same in every formula that has the part, however that's spaced.
+pub fn Formula.name_of(self, part: Size) -> Text { without_spaces(@text_of(part)) }
+
+// How the formula spells the part with this name, if it has one.
+pub fn Formula.spelling_of(self, name: Str) -> Text? {
+  if not without_spaces(@text).contains(name) { return none }
+  for part in 0..@parts.size {
+    if @name_of(part) == name { return @text_of(part) }
+  }
+
+  none
+}
+
+// Whether it's the operand with this name.
+pub fn Formula.is_named(self, part: Size, name: Str) -> Bool {
+  @is_operand(part) and @text_of(part) == name
 }
 
 pub fn Formula.is_operand(self, part: Size) -> Bool { @parts[part].term is :given(_) | :input(_) }

@@ -2,10 +2,15 @@ import ./answers { Answer }
 import ./quantity { Precision }
 import ./model
 
-// `cells` has the answers, separated by semicolons. `lines` may begin with a policy of its own.
-fn outcomes(lines: Str, cells: Str) -> List<Outcome> {
+// `lines` may begin with a policy of its own.
+fn problem_in(lines: Str) -> Problem {
   policy = if lines.starts_with("trailing") { "" } else { "trailing zeros: not significant\n" }
-  task = problem.parse("{policy}{lines}")
+  problem.parse("{policy}{lines}")
+}
+
+// `cells` has the answers, separated by semicolons.
+fn outcomes(lines: Str, cells: Str) -> List<Outcome> {
+  task = problem_in(lines)
   answers = cells.split(';').map(cell => Answer.read(cell, task.zeros))
   mark(task, Paper { student: "Jo", answers }).steps.map(step => step.outcome)
 }
@@ -112,7 +117,9 @@ test "mistakes are carried into a step that has too many inputs to try every mix
 // The early roundings that the last step is charged with.
 fn blamed(lines: Str, cells: Str) -> List<Text> {
   some(:judged(judgement, _)) = outcomes(lines, cells).last() else return []
-  judgement.early.map(rounding => "{rounding.name} = {rounding.value}")
+  task = problem_in(lines)
+  step = task.steps[task.steps.size - 1].name
+  judgement.early.map(rounding => "{task.spelling_in(step, rounding.name)} = {rounding.value}")
 }
 
 // The key is 1.1 (1.1333…), and then 7.9 (7.9333…).

@@ -13,14 +13,18 @@ fn read_all(cells: Str, task: Problem) -> List<Answer> {
 }
 
 // `values` has the student's own values, and `cells` their answers, separated by semicolons.
-fn outcomes(task: Problem, values: Str, cells: Str) -> List<Outcome> {
+fn marked_steps(task: Problem, values: Str, cells: Str) -> List<marking.MarkedAnswer> {
   paper = Paper {
     student: "Jo",
     own_values: if task.own_values.is_empty() { [] } else { read_all(values, task) },
     answers: read_all(cells, task),
   }
 
-  marking.mark(task, paper).steps.map(step => step.outcome)
+  marking.mark(task, paper).steps
+}
+
+fn outcomes(task: Problem, values: Str, cells: Str) -> List<Outcome> {
+  marked_steps(task, values, cells).map(step => step.outcome)
 }
 
 fn scores(lines: Str, values: Str, cells: Str) -> List<Int> {
@@ -29,7 +33,7 @@ fn scores(lines: Str, values: Str, cells: Str) -> List<Int> {
 
 fn remarks(lines: Str, values: Str, cells: Str) -> List<Text> {
   task = lab(lines)
-  outcomes(task, values, cells).map(outcome => comments.comment(outcome, task))
+  marked_steps(task, values, cells).map(step => comments.comment(step, task))
 }
 
 test "each kind of value has its own precision" {

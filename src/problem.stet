@@ -21,6 +21,23 @@ pub data OwnValue { name: Text, kind: OwnKind, sample: Number, unit: Text = "" }
 // The steps' formulas and keys have the samples in place of the students' own values.
 pub data Problem { zeros: ZeroPolicy, ties: Ties, own_values: List<OwnValue>, steps: List<Step> }
 
+// How a step spells the part of a formula with this name. If it only builds on that part, it takes
+// the spelling from the step that it got it from.
+pub fn Problem.spelling_in(self, step: Str, name: Str) -> Text {
+  if formula.is_name(name) { return name }
+  var waiting: List<Size> = [
+    @steps.find_where(other => other.name == step) else panic("it's a step"),
+  ]
+  var seen = Set<Size>()
+  while waiting.pop() is some(at) {
+    if not seen.add(at) { continue }
+    if @steps[at].formula.spelling_of(name) is some(spelling) { return spelling }
+    waiting.extend(@steps[at].formula.inputs.reversed())
+  }
+
+  panic("a step's result only rests on its own formula and those of its inputs")
+}
+
 // `line` is none if the fault is something that the file lacks.
 pub data BadInput { line: Int?, message: Text }
 

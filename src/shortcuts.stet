@@ -60,14 +60,14 @@ pub fn Shortcut.as_habit(self, formula: Formula, values: [Quantity], ties: Ties)
   [part] = @parts.keys() else return none
   if not formula.is_operand(part) { return none }
   rounded = try @apply(part, values[part], ties)
-  :operand(formula.text_of(part), rounded.value.place)
+  :operand(formula.name_of(part), rounded.value.place)
 }
 
 pub fn Habit.shortcut_in(self, formula: Formula, values: [Quantity]) -> Shortcut {
   parts = List.filled_by(values.size, part => Size(part))
   match self {
     :operand(name, place) => Shortcut {
-      parts: Set.of(parts.filter(part => formula.text_of(part) == name)),
+      parts: Set.of(parts.filter(part => formula.is_named(part, name))),
       rounding: Rounding { target: :result(:place(place)), guard_digits: 0 },
     }
     :guard_digit => Shortcut {

@@ -7,7 +7,8 @@ import ./quantity { Precision, Quantity }
 import ./shortcuts { Shortcut }
 import ./span { Span }
 
-// A value that the student used where the key has another. `name` is a step or a part of a formula.
+// A value that the student used where the key has another. `name` is a step's, or a part's with
+// no spaces.
 pub data Substitution {
   name: Text,
   value: Number,
@@ -159,7 +160,7 @@ pub fn work_out(
   for input in inputs { substitutions.extend(input.substitutions) }
   result = formula.rework(unrounded, ties, (part, value) => {
     rounded = shortcut.apply(part, value, ties) else return value
-    _ = substitutions.add(Substitution { name: formula.text_of(part), value: rounded.value })
+    _ = substitutions.add(Substitution { name: formula.name_of(part), value: rounded.value })
     rounded
   }) catch _ {
     return none
