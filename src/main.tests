@@ -744,3 +744,52 @@ test "a rounding costs one mark, however its part is spaced" with scenarios {
     expect marked(lines, rows, "--csv") == CommandResult { stdout: gradebook }
   })
 }
+
+test "3.14 for pi and a short reading cost one mark each" with scenarios {
+  lines = """
+    trailing zeros: not significant
+    reading d = 12.06 cm
+    reading h = 78.27 cm
+    step r = d / 2
+    step rim = pi * d
+    step vol = pi * r^2 * h
+    """
+  rows = """
+    name,d,h,r,rim,vol
+    Ana,12.06,78.4,6.030,37.87,8.95e3
+    Di,12.06,78.40,6.030,37.87,8.95e3
+    """
+  gradebook = """
+    student,d,h,r,rim,vol,total,out of,comments
+    Ana,1,0,2,1,2,6,8,"[h] Too few figures: the instrument reads to the nearest 0.01. [rim] Rounded too soon: 37.88760... became 37.8684 by using pi = 3.14. [vol] Judged from your own h, pi."
+    Di,1,1,2,1,1,6,8,"[rim] Rounded too soon: 37.88760... became 37.8684 by using pi = 3.14. [vol] Too few figures: the result has 4 significant figures, so write 8951. Judged from your own pi."
+
+    """
+  with_tool(() => {
+    expect marked(lines, rows, "--csv") == CommandResult { stdout: gradebook }
+  })
+}
+
+test "3.14 for pi and a miscopied answer cost one mark each" with scenarios {
+  lines = """
+    trailing zeros: not significant
+    measured d = 46.37
+    step r = d / 2
+    step rim = pi * d
+    step area = pi * r^2
+    """
+  rows = """
+    name,r,rim,area
+    Ben,32.19,145.6,1688
+    Eli,32.19,145.6,1868
+    """
+  gradebook = """
+    student,r,rim,area,total,out of,comments
+    Ben,1,1,2,4,6,"[r] Wrong value: expected 23.19. [rim] Rounded too soon: 145.6756... became 145.6018 by using pi = 3.14. [area] Judged from your own pi."
+    Eli,1,1,1,3,6,"[r] Wrong value: expected 23.19. [rim] Rounded too soon: 145.6756... became 145.6018 by using pi = 3.14. [area] Wrong value: expected 3255. Judged from your own r."
+
+    """
+  with_tool(() => {
+    expect marked(lines, rows, "--csv") == CommandResult { stdout: gradebook }
+  })
+}

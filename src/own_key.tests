@@ -279,3 +279,8 @@ test "rounding off readings can leave a step with no result" {
   expect outcomes(lab(direct), "24.846;24.854", "3") == [:unworkable]
   expect outcomes(lab(direct), "24.844;24.854", "") == [:blank]
 }
+
+test "rounding off a long reading is still free after two miscopied answers" {
+  lines = "{cube}\nmeasured w = 3.10\nstep other = w^3\nstep sum = volume + other"
+  expect scores(lines, "2.124", "5.93;92.8;39.3") == [1, 1, 2]
+}
