@@ -762,3 +762,43 @@ test "spaces in the formulas never change a mark" (digits: TwoFigures) {
   expect scores("{first}step y = 2 * ({respaced})^5", cells)
     == scores("{first}step y = 2 * ({part})^5", cells)
 }
+
+// What a step gets from a student who goes on from these values, which are named a, b and so on.
+fn answer_from(text: Str, values: [Str]) -> Text {
+  lines = List.filled_by(values.size, at => "measured {"abcd"[at..at + 1]} = {values[at]}\n")
+  problem_in("{lines.join("")}step x = {text}").steps[0].key.reported(:up)
+}
+
+test "a rounded part costs one mark, whichever way an earlier mistake goes on beside it" (
+  digits: TwoFigures,
+) {
+  // The student rounds the part to `rough`, and miscopies w or loses its zero.
+  (part, rough) = each(("pi", "3.1400"), ("g", "9.8100"), ("d / 2", "1.1800"), ("v / 2", "1.1800"))
+  held = Number(digits * 100, -2)
+  (shown, used) = each(
+    ("{held.plus(Number(1111, -2))}", "{held}"),
+    ("{held.rounded_at(-1, :up)}", "{held.rounded_at(-1, :up)}"),
+  )
+  first = "measured d = 2.357\nmeasured g = 9.807\nmeasured h = {held}\nmeasured k = 3.00\n"
+    + "step v = d\nstep w = h\n"
+  (alone, beside) = ("step x = ({part})^9 * k\n", "step y = ({part})^7 * w\n")
+  (x, y) = (answer_from("a^9 * b", [rough, "3.00"]), answer_from("a^7 * b", [rough, used]))
+  expect scores(first + alone + beside, "2.357;{shown};{x};{y}") == [2, 1, 1, 2]
+}
+
+test "a rounding that was called a wrong value, or didn't show at first, is still paid for once" {
+  given = "measured d = 46.37\nstep r = d / 2\n"
+  expect scores("{given}step area = pi * r^2\nstep rim = pi * d", "32.19;1688;145.6") == [1, 1, 2]
+
+  // By the student's three figures, 3.14 doesn't show in the volume, but does in the mass.
+  lines = "measured d = 12.06\nmeasured a = 78.20\nstep r = d / 2\nstep h = a\n"
+    + "step volume = pi * r^2 * h\nstep rim = pi * d\nstep mass = volume * 1.0903"
+  expect scores(lines, "6.030;78.2;8.93e3;37.87;9.73e3") == [2, 1, 2, 1, 2]
+}
+
+test "two roundings that have been paid for may be used together" {
+  lines = "measured d = 2.357\nmeasured k = 3.00\nstep x = (d / 2)^9 * k\nstep y = pi^9 * k\n"
+    + "step z = (d / 2)^7 * pi^7 * 3 * d"
+  expect scores(lines, "13.3;8.90e4;{answer_from("a^7 * 3.14^7 * 3 * b", ["1.1800", "2.357"])}")
+    == [1, 1, 2]
+}

@@ -47,7 +47,8 @@ pub type Mistake =
 // A hasty student goes on from right answers as they were written. Any student may do that after a
 // mistake. An impatient one rounds a part of one formula, and does all else right. So does an
 // old-fashioned one, except that they take pi as 3.14 throughout, and a guarded one, except
-// that they go on from each result with one guard digit.
+// that they go on from each result with one guard digit. A slapdash one is careless, and takes pi
+// as 3.14 too.
 pub table Student | is_careless: Bool | is_hasty: Bool {
   careful         | false             | false
   careless        | true              | false
@@ -56,6 +57,7 @@ pub table Student | is_careless: Bool | is_hasty: Bool {
   impatient       | false             | false
   old_fashioned   | false             | false
   guarded         | false             | false
+  slapdash        | true              | false
 }
 
 pub data Work {
@@ -255,7 +257,7 @@ pub fn made_up_work(seed: u64, student: Student, steps: Int = 6, readings: Int =
 
   for index in 0..readings { names.push(work.take_reading("r{index}", rules, edit rng)) }
 
-  if student == :old_fashioned {
+  if student is :old_fashioned | :slapdash {
     names.push(Term { text: "pi", key: textbook.pi(), own: decimal(Integer.from_int(314), -2) })
     work.early_roundings += 1
   }

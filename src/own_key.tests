@@ -284,3 +284,18 @@ test "rounding off a long reading is still free after two miscopied answers" {
   lines = "{cube}\nmeasured w = 3.10\nstep other = w^3\nstep sum = volume + other"
   expect scores(lines, "2.124", "5.93;92.8;39.3") == [1, 1, 2]
 }
+
+test "however the readings are recorded, 3.14 for pi costs one mark" (seed: u64) {
+  work = model.made_up_work(seed, :old_fashioned, readings: each(1, 3))
+  task = made_up_lab(work.problem) else return
+  found = outcomes(task, work.readings.join(";"), work.answers.join(";"))
+  expect found.sum(outcome => 2 - outcome.marks()) <= 1
+}
+
+test "a reading that was rounded off stays free beside any miscopied answers" {
+  lines = "{cube}\nmeasured w = 3.10\nstep b = w^3\nstep c = side * w\n"
+    + "step x = volume {each("+ b + c", "* b / c")}"
+  right = lab(lines.replace("reading", "measured")).steps[3].key.reported(:up)
+  cells = "{each("9.53", "5.93")};{each("29.8", "92.8")};{each("6.57", "5.67")};{right}"
+  expect scores(lines, "2.124", cells)[3] == 2
+}
