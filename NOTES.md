@@ -74,6 +74,12 @@
 - Two workings are always tried: every input as it was written, and the same with the right ones
   unrounded. Each unwritten rounding or habit is also followed by itself, for as long as it fits the
   answers.
+- A rounding that has cost its mark is free wherever a formula has the same part with the same
+  value, beside any other mistakes that have cost theirs. Up to four such roundings in one formula
+  may be mixed in any way. More are tried each alone, and all together.
+- Beside another mistake, a rounded given value or a retyped answer may not be named, and may be
+  called a wrong value. If it explains why an answer lost a mark, it's free from then on. That's
+  looked for in up to 256 mixtures of a step's inputs, and 32 of its results are kept.
 - The search for mixtures of these is bounded. If a step's inputs could be mixed in more than 256
   ways, it tries just the mixtures that need no unwritten rounding, or failing that up to 1,024 that
   cost nothing. It always tries all inputs from the calculator and all as written, each with at most

@@ -1,8 +1,9 @@
 // Decides what later steps may be built on, once a step has been marked.
 import ./marks { Judgement, marks_per_step }
-import ./number { Number }
+import ./number { Number, Ties }
 import ./quantity { Precision, Quantity }
 import ./span { Span }
+import ./traces { Traces }
 import ./verdict { fewest_figures_when_exact }
 import ./working { Forms, Substitution, Working, guesses }
 
@@ -187,4 +188,30 @@ pub fn forms_after(
 
   // A form that's listed twice would be tried twice in every mixture.
   Set.of(forms).keys() + [last]
+}
+
+// What a step may have come to by a stand-in that hasn't been paid for, now that it's been marked.
+pub fn suspected_after(
+  name: Str,
+  judgement: Judgement,
+  suspected: [Working],
+  traced: Traces,
+  ties: Ties,
+) -> List<Working> {
+  answer = judgement.answer.number
+  if judgement.marks() == marks_per_step {
+    return suspected.filter_map(form => traces.fitted(form, answer, ties))
+  }
+
+  // An answer that lost a mark rules nothing out, and may go on with its own figures, as above.
+  var forms = suspected + traced.with_rounded_givens()
+  if judgement.verdict.fault is none { return forms }
+  for form in forms.filter_map(form => traces.fitted(form, answer, ties)) {
+    forms.push(Working {
+      result: with_precision(form.result, :place(answer.place)),
+      substitutions: form.substitutions + [Substitution.written(name, answer)],
+    })
+  }
+
+  forms
 }

@@ -191,20 +191,18 @@ fn without_spaces(text: Str) -> Text { text.words().list().join("") }
 // What a part is known by. It's the same in every formula that has the part, however that's spaced.
 pub fn Formula.name_of(self, part: Size) -> Text { without_spaces(@text_of(part)) }
 
+// The positions of the parts that have this name.
+pub fn Formula.parts_named(self, name: Str) -> List<Size> {
+  // A name with no operator is an operand's, which is much quicker to look for.
+  is_plain = is_name(name)
+  if not is_plain and not without_spaces(@text).contains(name) { return [] }
+  List
+    .filled_by(@parts.size, part => Size(part))
+    .filter(part => if is_plain { @text_of(part) == name } else { @name_of(part) == name })
+}
+
 // How the formula spells the part with this name, if it has one.
-pub fn Formula.spelling_of(self, name: Str) -> Text? {
-  if not without_spaces(@text).contains(name) { return none }
-  for part in 0..@parts.size {
-    if @name_of(part) == name { return @text_of(part) }
-  }
-
-  none
-}
-
-// Whether it's the operand with this name.
-pub fn Formula.is_named(self, part: Size, name: Str) -> Bool {
-  @is_operand(part) and @text_of(part) == name
-}
+pub fn Formula.spelling_of(self, name: Str) -> Text? { @text_of(try @parts_named(name).first()) }
 
 pub fn Formula.is_operand(self, part: Size) -> Bool { @parts[part].term is :given(_) | :input(_) }
 
@@ -240,6 +238,13 @@ pub fn Formula.with_meanings(self, names: Map<Text, Meaning>) -> Formula {
     other.parts.push(Part { ..part, term })
   }
 
+  other
+}
+
+// The same formula, with these values in place of the parts at their positions.
+pub fn Formula.with_values(self, values: Map<Size, Certain>) -> Formula {
+  var other = copy self
+  for part, value in values { other.parts[part].term = :given(value) }
   other
 }
 
@@ -283,6 +288,22 @@ pub fn Formula.rework(
     }
 
     values.push(pass_on(position, value))
+  }
+
+  values.pop() else panic("a formula has at least one part")
+}
+
+// Works the formula out as `rework` does, given a result for each of the `inputs`. It needn't have
+// a result without `pass_on`.
+pub fn Formula.evaluate_with(
+  self,
+  results: [Quantity],
+  ties: Ties,
+  pass_on: fn(Size, Quantity) -> Quantity,
+) -> Quantity {
+  var values = List<Quantity>()
+  for position, part in @parts {
+    values.push(pass_on(position, part.term.value(values, results, ties)))
   }
 
   values.pop() else panic("a formula has at least one part")

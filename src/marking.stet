@@ -8,6 +8,7 @@ import ./number { Number, Ties }
 import ./own_key { OwnKey, Standing }
 import ./problem { Problem, Step }
 import ./quantity { Quantity }
+import ./stand_ins
 import ./traces { Traces }
 import ./verdict
 import ./working { Choice, Forms, ReadingHabits, Substitution, Working }
@@ -29,6 +30,8 @@ type Marker {
   outcomes: List<Outcome> = [],
   results: List<Forms> = [],  // one for each step that's been marked
   traces: List<Traces> = [],  // likewise
+  // likewise, what the step may have come to by a stand-in that wasn't paid for at the time
+  suspected: List<List<Working>> = [],
   // by step, what a student has who goes on from the answers that they rounded too far
   rough_results: Map<Size, Quantity> = Map(),
   // the same, for one who also rounds off every reading that has too many digits
@@ -163,8 +166,21 @@ fn Marker.look_again(self, take trial: Trial) -> Trial {
   Trial { ..trial, judgement: marks.kindest(rough), judgements: rough + trial.judgements }
 }
 
+// The suspected mistakes that would explain why an answer lost a mark. Only the fewest that do so
+// are taken, since any others haven't shown.
+fn Marker.hidden_mistakes(self, faulted: Judgement, suspected: [Working]) -> List<Substitution> {
+  accounts = suspected
+    .map(working => @judge(faulted.answer, working))
+    .filter(
+      other => other.has_right_value()
+        and (other.verdict.fault is none or not faulted.has_right_value())
+    )
+  fewest = accounts.map(other => other.early.size).min()
+  accounts.filter(other => other.early.size == fewest).flat_map(other => other.early)
+}
+
 // Makes sure that what cost a mark in this step can't cost another.
-fn Marker.excuse(edit self, step: Step, trial: Trial) {
+fn Marker.excuse(edit self, step: Step, trial: Trial, suspected: [Working]) {
   claim @excused.has_all(old @excused) and @ties == old @ties
   claim if trial.judgement.marks() == marks_per_step { identical(@excused, old @excused) }
   claim if trial.judgements.has(trial.judgement) {
@@ -177,6 +193,7 @@ fn Marker.excuse(edit self, step: Step, trial: Trial) {
 
   judgement = trial.judgement
   if judgement.marks() == marks_per_step { return }
+  @excused.extend(@hidden_mistakes(judgement, suspected))
   @excused.add(Substitution.written(step.name, judgement.answer.number))
 
   // If other roundings explain the answer as well, we can't tell which was made, so all are
@@ -373,8 +390,46 @@ fn Marker.rounded_off_habits(self, step: Step) -> List<Choice> {
   if held == retyped { [held] } else { [held, retyped] }
 }
 
-// Lists the ways in which the student may have worked a step, with the likeliest first.
-fn Marker.workings(self, step: Step, inputs: [Forms], traced: Traces) -> List<Working> {
+fn Marker.reading_habits(self, step: Step) -> ReadingHabits {
+  ReadingHabits {
+    finest: @finest_readings(step),
+    rounded_off: @rounded_off_habits(step),
+    roundings: @rounded_off,
+  }
+}
+
+fn Marker.with_stand_ins(self, step: Step, inputs: [Forms], traced: Traces) -> stand_ins.Found {
+  // The traces have all that a stand-in can do, unless there's something else to mix it with.
+  is_mixed = step.formula.inputs.any(
+    at => not @suspected[at].is_empty() or @results[at].count(form => form.is_excused(@excused)) > 1
+  )
+  earlier = step.formula.inputs.map(at => if is_mixed {
+    @suspected[at] + @traces[at].with_rounded_givens()
+  } else {
+    []
+  })
+
+  search = stand_ins.Search {
+    formula: step.formula,
+    inputs,
+    earlier,
+    readings: @reading_habits(step),
+    excused: @excused,
+    ties: @ties,
+  }
+
+  search.run(if is_mixed { traced.with_rounded_givens() } else { [] })
+}
+
+// Lists the ways in which the student may have worked a step, with the likeliest first. Those in
+// `repeated` use a stand-in that has been paid for.
+fn Marker.workings(
+  self,
+  step: Step,
+  inputs: [Forms],
+  traced: Traces,
+  repeated: [Working],
+) -> List<Working> {
   proved require @is_ready_for(step)
   claim result.has(Working { result: step.key })
 
@@ -399,12 +454,7 @@ fn Marker.workings(self, step: Step, inputs: [Forms], traced: Traces) -> List<Wo
 
   key: List<Working> = [Working { result: step.key }]
   plain = @own_working(step, retypes: false)
-  habits = ReadingHabits {
-    finest: @finest_readings(step),
-    rounded_off: @rounded_off_habits(step),
-    roundings: @rounded_off,
-  }
-
+  habits = @reading_habits(step)
   var found = working.candidates(step.formula, inputs, habits, @excused, @ties) + traced.workings()
   if plain is some(own) { found.push(own) }
   if @own_working(step, retypes: true) is some(retyped)
@@ -422,7 +472,7 @@ fn Marker.workings(self, step: Step, inputs: [Forms], traced: Traces) -> List<Wo
   if @is_spotless() {
     key + found.filter(working => not working.is_excused(@excused))
   } else {
-    found + key
+    found + key + repeated
   }
 }
 
@@ -467,13 +517,15 @@ fn Marker.mark(edit self, step: Step, entry: Entry) -> Outcome {
 
   inputs = step.formula.inputs.map(input => @results[input])
   traced = traces.follow(step.formula, inputs, @traces, @ties)
-  workings = @workings(step, inputs, traced)
+  stood_in = @with_stand_ins(step, inputs, traced)
+  workings = @workings(step, inputs, traced, stood_in.free)
   likeliest = workings.first_where(working => working.is_excused(@excused))
     else panic("the key needs no excuse")
 
   :number(answer) = entry else {
     @results.push(carrying.unseen_forms(workings, @excused, @rounded_off))
     @keep_traces(traced)
+    @suspected.push(stood_in.suspected)
     if @excuses_blank_at(step) { return :excused_blank }
     return if entry is :unreadable(reason) { :unreadable(reason) } else { :blank }
   }
@@ -482,8 +534,11 @@ fn Marker.mark(edit self, step: Step, entry: Entry) -> Outcome {
   var trial = @try_all(answer, workings, likeliest.result)
   is_unworkable = not trial.judgement.has_right_value() and @is_stuck_at(step)
   if trial.judgement.marks() == 0 and not is_unworkable { trial = @look_again(trial) }
-  @excuse(step, trial)
+  @excuse(step, trial, stood_in.suspected)
   @results.push(carrying.forms_after(step.name, trial, @excused, @rounded_off))
+  @suspected.push(
+    carrying.suspected_after(step.name, trial.judgement, stood_in.suspected, traced, @ties)
+  )
   @keep_traces(traced.fitting(answer.number, @ties))
   if is_unworkable { return :unworkable }
   :judged(@with_real_roundings(trial.judgement), likeliest.result)

@@ -779,7 +779,7 @@ test "a rounded part costs one mark, whichever way an earlier mistake goes on be
     ("{held.plus(Number(1111, -2))}", "{held}"),
     ("{held.rounded_at(-1, :up)}", "{held.rounded_at(-1, :up)}"),
   )
-  first = "measured d = 2.357\nmeasured g = 9.807\nmeasured h = {held}\nmeasured k = 3.00\n"
+  first = "measured d = 2.357\nmeasured g = 9.8051\nmeasured h = {held}\nmeasured k = 3.00\n"
     + "step v = d\nstep w = h\n"
   (alone, beside) = ("step x = ({part})^9 * k\n", "step y = ({part})^7 * w\n")
   (x, y) = (answer_from("a^9 * b", [rough, "3.00"]), answer_from("a^7 * b", [rough, used]))
@@ -794,6 +794,17 @@ test "a rounding that was called a wrong value, or didn't show at first, is stil
   lines = "measured d = 12.06\nmeasured a = 78.20\nstep r = d / 2\nstep h = a\n"
     + "step volume = pi * r^2 * h\nstep rim = pi * d\nstep mass = volume * 1.0903"
   expect scores(lines, "6.030;78.2;8.93e3;37.87;9.73e3") == [2, 1, 2, 1, 2]
+
+  // It's hidden by too few figures in the rim, and by a miscopy in the volume.
+  tin = "measured d = 17.66\nmeasured h = 90.94\nstep r = d / 2\n"
+  expect scores(
+    "{tin}step rim = pi * d\nstep base = pi * r^2\nstep side = rim * h",
+    "8.830;55.5;244.8;5.04e3",
+  ) == [2, 1, 1, 2]
+  expect scores(
+    "{tin}step volume = pi * r^2 * h\nstep rim = pi * d\nstep half = volume / 2.5000",
+    "8.830;6.222e4;55.45;8906",
+  ) == [2, 1, 1, 2]
 }
 
 test "two roundings that have been paid for may be used together" {

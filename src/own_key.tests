@@ -299,3 +299,10 @@ test "a reading that was rounded off stays free beside any miscopied answers" {
   cells = "{each("9.53", "5.93")};{each("29.8", "92.8")};{each("6.57", "5.67")};{right}"
   expect scores(lines, "2.124", cells)[3] == 2
 }
+
+// Made-up students found this one.
+test "3.14 for pi is paid for where a retyped answer explains the same lost mark" {
+  lines = "reading d = 12.06\nown measured m = 5123.4\nstep r = d / 2\n"
+    + "step volume = pi * r^2 * 112.8\nstep density = m / volume\nstep ball = 4 * pi * r^3 / 3"
+  expect scores(lines, "11.2;5039.4", "7.86;1.11e4;0.454;735") == [1, 2, 1, 2]
+}

@@ -45,6 +45,12 @@ fn Rounding.apply(self, value: Quantity, ties: Ties) -> Quantity? {
   Quantity { ..value, value: rounded, doubt }
 }
 
+// Whether a student may have got `rounded` by rounding a part that has this value.
+pub fn is_rounding_of(rounded: Number, value: Quantity, ties: Ties) -> Bool {
+  rounding = Rounding { target: :result(:place(rounded.place)), guard_digits: 0 }
+  rounding.apply(value, ties)?.value == rounded
+}
+
 // Returns none if the shortcut leaves this part as it is.
 pub fn Shortcut.apply(self, part: Size, value: Quantity, ties: Ties) -> Quantity? {
   if @parts.has(part) { @rounding.apply(value, ties) } else { none }
@@ -52,22 +58,24 @@ pub fn Shortcut.apply(self, part: Size, value: Quantity, ties: Ties) -> Quantity
 
 // A way of rounding that a student keeps up all down the paper.
 pub type Habit =
-  | operand(name: Text, place: Int)  // it's rounded alike wherever it's used, as pi is to 3.14
-  | guard_digit                      // each earlier result goes on with one extra digit
+  | given(name: Text, place: Int)  // it's rounded alike wherever it's used, as pi is to 3.14
+  | input(name: Text, place: Int)  // so is an earlier result
+  | guard_digit                    // each earlier result goes on with one extra digit
 
 // The habit that a shortcut may be a case of, if it rounds just one operand.
 pub fn Shortcut.as_habit(self, formula: Formula, values: [Quantity], ties: Ties) -> Habit? {
   [part] = @parts.keys() else return none
   if not formula.is_operand(part) { return none }
   rounded = try @apply(part, values[part], ties)
-  :operand(formula.name_of(part), rounded.value.place)
+  (name, place) = (formula.name_of(part), rounded.value.place)
+  if formula.is_input(part) { :input(name, place) } else { :given(name, place) }
 }
 
 pub fn Habit.shortcut_in(self, formula: Formula, values: [Quantity]) -> Shortcut {
   parts = List.filled_by(values.size, part => Size(part))
   match self {
-    :operand(name, place) => Shortcut {
-      parts: Set.of(parts.filter(part => formula.is_named(part, name))),
+    :given(name, place) | :input(name, place) => Shortcut {
+      parts: Set.of(formula.parts_named(name)),
       rounding: Rounding { target: :result(:place(place)), guard_digits: 0 },
     }
     :guard_digit => Shortcut {

@@ -1,11 +1,11 @@
 // Follows each rounding that a student may have made and not written, for as long as it fits their
 // answers. It may first show many steps later, so none is dropped to save time. Mixtures of several
-// mistakes are left to the bounded search in working.stet.
+// mistakes are left to the bounded searches in working.stet and stand_ins.stet.
 import ./formula { Formula }
 import ./number { Number, Ties }
 import ./shortcuts { Habit }
 import ./verdict
-import ./working { Forms, Working }
+import ./working { Forms, Substitution, Working }
 
 type Cause =
   | once(step: Size, shortcut: Size)  // a position among that step's likely shortcuts
@@ -18,20 +18,27 @@ pub fn Traces.new() -> Traces { Traces { by_cause: Map() } }
 
 pub fn Traces.workings(self) -> List<Working> { @by_cause.values() }
 
-// Leaves out the roundings that don't give the answer's value. The answer narrows any doubt in the
-// others.
+// Those in which a given value is rounded wherever it's used.
+pub fn Traces.with_rounded_givens(self) -> List<Working> {
+  @by_cause.filter_map((cause, found) => if cause is :always(:given(_, _)) { found } else { none })
+}
+
+// Returns none if the working doesn't give the answer's value. The answer narrows any doubt in it.
+pub fn fitted(found: Working, answer: Number, ties: Ties) -> Working? {
+  settled = verdict.settled(found.result, answer, ties)
+  result = if verdict.has_right_value(answer, settled, ties) {
+    settled
+  } else {
+    try verdict.rounded_too_far(found.result, answer, ties)
+  }
+
+  Working { ..found, result }
+}
+
+// Leaves out the roundings that don't give the answer's value.
 pub fn Traces.fitting(self, answer: Number, ties: Ties) -> Traces {
   var by_cause = Map<Cause, Working>()
-  for cause, found in @by_cause {
-    settled = verdict.settled(found.result, answer, ties)
-    result = if verdict.has_right_value(answer, settled, ties) {
-      settled
-    } else {
-      verdict.rounded_too_far(found.result, answer, ties) else continue
-    }
-
-    by_cause[cause] = Working { ..found, result }
-  }
+  for cause, found in @by_cause { by_cause[cause] = fitted(found, answer, ties) else continue }
 
   Traces { by_cause }
 }

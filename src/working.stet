@@ -31,6 +31,10 @@ pub fn Working.is_excused(self, excused: Set<Substitution>) -> Bool {
   @substitutions.all(substitution => excused.has(substitution))
 }
 
+pub fn Working.unpaid(self, excused: Set<Substitution>) -> List<Substitution> {
+  @substitutions.filter(substitution => not excused.has(substitution))
+}
+
 // Those of the `wanted` substitutions that went into it.
 pub fn Working.among(self, wanted: Set<Substitution>) -> List<Substitution> {
   @substitutions.filter(substitution => wanted.has(substitution))
@@ -60,10 +64,10 @@ fn ReadingHabits.is_rounded_off_in(self, form: Working) -> Bool {
   not form.among(@roundings).is_empty()
 }
 
-const max_mixtures = 256
+pub const max_mixtures = 256
 
 // To miss one of these would charge a student twice, so more of them are tried.
-const max_free_mixtures = 1024
+pub const max_free_mixtures = 1024
 
 fn habits(inputs: [Forms], readings: ReadingHabits) -> List<Choice> {
   var found: List<Choice> = [inputs.map(_ => 0), inputs.map(forms => forms.size - 1)]
@@ -131,6 +135,19 @@ fn mixed_choices(
     else []
 }
 
+// The mixtures that cost nothing, or just the habitual ones if there are more than `most`.
+pub fn free_choices(
+  inputs: [Forms],
+  readings: ReadingHabits,
+  excused: Set<Substitution>,
+  most: Int,
+) -> List<Choice> {
+  if mixtures(inputs, most, form => form.is_excused(excused)) is some(choices) { return choices }
+  is_free = inputs.map(forms => forms.map(form => form.is_excused(excused)))
+  habitual_choices(inputs, readings)
+    .filter(choice => every input in 0..choice.size { is_free[input][choice[input]] })
+}
+
 fn likely_choices(
   inputs: [Forms],
   readings: ReadingHabits,
@@ -140,7 +157,7 @@ fn likely_choices(
 
   // Rounded readings add to the mixtures, and mustn't take the others past the bounds.
   choices.extend(mixed_choices(inputs, excused, form => not readings.is_rounded_off_in(form)))
-  if not readings.rounded_off.is_empty() {
+  if inputs.any(forms => forms.any(form => readings.is_rounded_off_in(form))) {
     choices.extend(mixed_choices(inputs, excused, _ => true))
   }
 
@@ -250,7 +267,18 @@ fn with_other_precisions(
   })
 }
 
-fn chosen(inputs: [Forms], choice: Choice) -> List<Working> {
+// The working, with just the values and all the precisions that its inputs' unseen digits can give.
+pub fn with_unseen_digits(
+  formula: Formula,
+  inputs: [Working],
+  working: Working,
+  ties: Ties,
+) -> List<Working> {
+  narrowed = with_each_input_alike(formula, inputs, working, ties)
+  [narrowed] + with_other_precisions(formula, inputs, narrowed, ties)
+}
+
+pub fn chosen(inputs: [Forms], choice: Choice) -> List<Working> {
   List.filled_by(inputs.size, input => inputs[input][choice[input]])
 }
 
@@ -325,8 +353,7 @@ pub fn candidates(
     forms = chosen(inputs, choice)
     working = worked_straight(formula, forms, ties) else continue
     if working.is_excused(excused) {
-      narrowed = with_each_input_alike(formula, forms, working, ties)
-      workings.append([narrowed] + with_other_precisions(formula, forms, narrowed, ties))
+      workings.append(with_unseen_digits(formula, forms, working, ties))
     } else {
       workings.push(working)
     }
