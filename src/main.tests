@@ -793,3 +793,57 @@ test "3.14 for pi and a miscopied answer cost one mark each" with scenarios {
     expect marked(lines, rows, "--csv") == CommandResult { stdout: gradebook }
   })
 }
+
+test "going on from an unconverted reading that lost its mark is free" with scenarios {
+  lines = """
+    trailing zeros: not significant
+    reading start = 0.50 mL
+    reading end = 24.85 mL
+    own measured base = 0.1025 mol/L
+    measured sample = 25.00 mL
+    step used = end - start [mL]
+    step moles = base * used / 1000 [mol]
+    step acid = moles / sample * 1000 [mol/L]
+    """
+  rows = """
+    name,start,end,base,used,moles,acid
+    Fay,0.50 mL,24.85 L,0.1025,24.35,0.002496,0.09984
+    Gus,0.50 mL,24.85 L,0.1025,24849.50,2.547,101.9
+    """
+  gradebook = """
+    student,start,end,used,moles,acid,total,out of,comments
+    Fay,1,0,2,2,2,7,8,"[end] Read as 2.485e4 mL. Too few figures: the instrument reads to the nearest 0.01. [used] Judged from your own end. [moles] Judged from your own end. [acid] Judged from your own end."
+    Gus,1,0,2,2,2,7,8,"[end] Read as 2.485e4 mL. Too few figures: the instrument reads to the nearest 0.01."
+
+    """
+  with_tool(() => {
+    expect marked(lines, rows, "--csv") == CommandResult { stdout: gradebook }
+  })
+}
+
+test "going on from an unconverted value of the student's own costs one mark" with scenarios {
+  lines = """
+    trailing zeros: not significant
+    own measured mass = 2.50 g
+    measured molar = 58.44 g/mol
+    measured volume = 0.250 L
+    step moles = mass / molar [mol]
+    step strength = mass / volume [g/L]
+    """
+  rows = """
+    name,mass,moles,strength
+    Hal,2.50 mg,0.0428,10.0
+    Ida,2.50 mg,4.28e-5,0.0100
+    Jon,2.50 mg,4.28e-5,10.0
+    """
+  gradebook = """
+    student,moles,strength,total,out of,comments
+    Hal,1,2,3,4,"[moles] Wrong value: 1000 times too large, expected 0.0000428. [strength] Judged from your own mass."
+    Ida,2,2,4,4,
+    Jon,2,1,3,4,"[strength] Wrong value: 1000 times too large, expected 0.0100."
+
+    """
+  with_tool(() => {
+    expect marked(lines, rows, "--csv") == CommandResult { stdout: gradebook }
+  })
+}
