@@ -16,7 +16,10 @@ fn read_all(cells: Str, task: Problem) -> List<Answer> {
 fn marked_steps(task: Problem, values: Str, cells: Str) -> List<marking.MarkedAnswer> {
   paper = Paper {
     student: "Jo",
-    own_values: if task.own_values.is_empty() { [] } else { read_all(values, task) },
+    own_values: List.filled_by(
+      task.own_values.size,
+      at => Answer.read(values.split(';').list()[at], task.zeros, task.own_values[at].unit),
+    ),
     answers: read_all(cells, task),
   }
 
@@ -305,4 +308,104 @@ test "3.14 for pi is paid for where a retyped answer explains the same lost mark
   lines = "reading d = 12.06\nown measured m = 5123.4\nstep r = d / 2\n"
     + "step volume = pi * r^2 * 112.8\nstep density = m / volume\nstep ball = 4 * pi * r^3 / 3"
   expect scores(lines, "11.2;5039.4", "7.86;1.11e4;0.454;735") == [1, 2, 1, 2]
+}
+
+test "right work from unconverted readings costs nothing once they've lost their marks" (
+  seed: u64,
+  prefixes: [u8; 3],
+) {
+  work = model.made_up_work(seed, :careful, readings: 3)
+  lines = work.problem.lines()
+    .map(line => if line.starts_with("reading") { "{line} g" } else { "{line}" })
+  task = made_up_lab(lines.join("\n")) else return
+
+  // These prefixes are too large for a reading to stop at the right place by chance.
+  values = List.filled_by(3, at => "{work.readings[at]} {["", "k", "m"][prefixes[at] % 3]}g")
+  for outcome in outcomes(task, values.join(";"), work.answers.join(";")) {
+    expect outcome.marks() == 2
+  }
+}
+
+// The answers of a student who works the steps rightly from these values.
+fn answers_from(steps: Str, kind: Str, values: [Str]) -> List<Text> {
+  lines = List.filled_by(values.size, at => "{kind} {["a", "b", "c"][at]} = {values[at]}\n")
+  lab(lines.join("") + steps).steps.map(step => step.key.reported(:up))
+}
+
+test "each unconverted value costs a mark at the first step that shows it, and at no other" (
+  is_converted: [Bool; 3],
+  is_blank: [Bool; 2],
+) {
+  (own, kind) = each(("own measured", "measured"), ("own exact", "exact"), ("reading", "measured"))
+  steps = "step u = a * b^2\nstep v = u * c^4\nstep w = a * 3\nstep x = 7 / b\nstep y = c^2\n"
+    + "step z = w * b^2 * c^4"
+  lines = ["a", "b", "c"].map(name => "{own} {name} = 0.001234 g\n").join("") + steps
+  cells = ["2.517", "3.141", "4.669"]
+  used = List.filled_by(3, at => if is_converted[at] { "{cells[at]}e-3" } else { "{cells[at]}" })
+  var answers = answers_from(steps, kind, [used[0], used[1], used[2]])
+
+  // The values that each step rests on.
+  needs: List<List<Size>> = [[0, 1], [0, 1, 2], [0], [1], [2], [0, 1, 2]]
+  var shown = Set<Size>(), due = List<Int>()
+  for at, needed in needs {
+    if is_blank.get(at) == true {
+      answers[at] = ""
+      due.push(0)
+      continue
+    }
+
+    fresh = needed.filter(value => not is_converted[value] and not shown.has(value))
+    shown.extend(fresh)
+    due.push(if fresh.is_empty() { 2 } else { 1 })
+  }
+
+  found = scores(lines, cells.map(cell => "{cell} mg").join(";"), answers.join(";"))
+  expect found == due
+}
+
+const salt = "own measured mass = 2.50 g\nreading water = 24.85 mL\nmeasured molar = 58.44\n"
+  + "step moles = mass / molar\nstep share = mass / water\nstep strength = moles / water"
+
+test "a fresh mistake beside an unconverted value still costs its mark" {
+  expect scores(salt, "2.50 mg;24.85 L", "0.0428;0.101;0.00172") == [1, 2, 2]
+  expect scores(salt, "2.50 mg;24.85 L", "0.0428;{each("0.201", "1.01", "0.1006")};0.00172")
+    == [1, 1, 2]
+
+  // A wrong value that isn't the unconverted one's doesn't pay for it.
+  expect scores(salt, "2.50 mg;24.85", "0.0528;0.101;0.00212") == [1, 1, 2]
+
+  // Nor does a reading's lost mark pay for a power of ten that its prefix doesn't explain.
+  expect scores(salt, "2.50;24.8", "0.0428;101;0.00172") == [2, 1, 2]
+}
+
+const cube_in_cm = "reading side = 2.12 cm\nstep volume = side^3"
+
+test "an unconverted reading may go on with any figures that a badly recorded one may" {
+  expect scores(cube_in_cm, "2.1 m", each("9.3", "9.26", "9.26e6", "9.3e6")) == [2]
+  expect scores(cube_in_cm, "2.124 m", each("9.582", "9.58", "9.53")) == [2]
+  expect scores(cube_in_cm, "21.24 mm", each("9582", "9.58e3", "9.53e3", "9.53")) == [2]
+  expect scores(cube_in_cm, "2.124 m", each("9.26", "9.5821")) == [1]
+  expect scores(cube_in_cm, "0.003 m", "0") != [2]
+}
+
+test "an unconverted value is paid for where an early rounding goes with it, but that isn't" {
+  lines = "own measured a = 2.50 g\nmeasured d = 3.4\nstep x = d / 3\nstep y = x * a * 2.8\n"
+    + "step z = a * 2\nstep w = x * 8"
+  expect scores(lines, "2.50 mg", "1.1;7.7;5.00;8.8") == [2, 1, 2, 1]
+}
+
+test "an unconverted value that has been paid for can leave a step with no result" {
+  steps = "step x = a * 2\nstep y = {each("sqrt(a - 3)", "sqrt(v - 3)")}"
+  own = "own measured a = 25.0 g\nstep v = a\n{steps}"
+  expect outcomes(lab(own), "2.50 kg", "2.50;5.00;")[2] == :excused_blank
+  expect outcomes(lab(own), "2.50 kg", "2.50e3;5.00e3;")[2] == :blank
+  read = "reading a = 25.00 g\nstep v = a\n{steps}"
+  expect outcomes(lab(read), "2.50 kg", ";;")[2] == :excused_blank
+}
+
+test "any number of readings may all be left unconverted" {
+  lines = List.filled_by(12, n => "reading r{n} = 1.25 mL\n").join("")
+    + "step x = {List.filled_by(12, n => "r{n}").join(" + ")}\nstep y = x * r0"
+  expect scores(lines, List.filled_by(12, _ => "1.50 L").join(";"), "18.00;27.0") == [2, 2]
+  expect scores(lines, List.filled_by(12, _ => "0.00150 L").join(";"), "0.01800;2.70e-5") == [1, 2]
 }
