@@ -4,6 +4,9 @@
 - **Should a substance whose name doesn't begin with a letter be passed over too?** The rule asks for
   a space and a letter, so a right `2.496 mmol (NH4)2SO4` isn't converted, and is 1000 times too
   large. `mmol of (NH4)2SO4` is converted. `mmol 2-propanol` is unreadable, and listed for checking.
+- **Should the first step that shows an unconverted value lose one mark at most?** It's marked as any
+  wrong value is, against the converted number. So a sum can lose the mark for figures too: after
+  `41.27 kg` for an `own measured` 41.27 g, taking away 16.3 to get 25.0 earns 0/2.
 
 ## Rules that must always hold
 1. A right answer gets full marks, whatever the student wrote before it.
@@ -121,3 +124,10 @@
 - A student may round off some long readings and not others. If a step has too many free mixtures to
   try, as with five such readings, each may count as anything from its written value to its rounded
   one. The limits of 32 apply separately to results that use a rounded reading.
+- An unconverted value goes on with the figures in its cell. If it's a reading that lost its mark, it
+  may also go by the instrument's place in either unit, or be rounded off there, unless that leaves
+  zero.
+- Each unconverted value is a mistake of its own, but those that first show in the same step are paid
+  for together. An early rounding beside them isn't paid for. Up to four in a step may be mixed with
+  converted ones in any way. More are tried each alone, and all together.
+- Once it's been paid for, an unconverted value can leave a step with no result, as a wrong value can.

@@ -201,6 +201,10 @@ pub fn Formula.parts_named(self, name: Str) -> List<Size> {
     .filter(part => if is_plain { @text_of(part) == name } else { @name_of(part) == name })
 }
 
+pub fn Formula.has_given(self, name: Str) -> Bool {
+  @parts_named(name).any(part => @parts[part].term is :given(_))
+}
+
 // How the formula spells the part with this name, if it has one.
 pub fn Formula.spelling_of(self, name: Str) -> Text? { @text_of(try @parts_named(name).first()) }
 

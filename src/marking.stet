@@ -27,6 +27,7 @@ pub fn MarkedPaper.total(self) -> Int { @answers().sum(answer => answer.outcome.
 type Marker {
   steps: [Step],
   ties: Ties,
+  unconverted: Set<Substitution>,  // the student's own values, as they stand in converted cells
   outcomes: List<Outcome> = [],
   results: List<Forms> = [],  // one for each step that's been marked
   traces: List<Traces> = [],  // likewise
@@ -176,7 +177,11 @@ fn Marker.hidden_mistakes(self, faulted: Judgement, suspected: [Working]) -> Lis
         and (other.verdict.fault is none or not faulted.has_right_value())
     )
   fewest = accounts.map(other => other.early.size).min()
-  accounts.filter(other => other.early.size == fewest).flat_map(other => other.early)
+  accounts.filter(other => other.early.size == fewest).flat_map(other => {
+    // An unconverted value makes the answer wrong by itself, so a rounding beside it hasn't paid.
+    cells = other.early.filter(mistake => @unconverted.has(mistake))
+    if cells.is_empty() { other.early } else { cells }
+  })
 }
 
 // Makes sure that what cost a mark in this step can't cost another.
@@ -278,6 +283,12 @@ fn Marker.is_stuck_by(self, step: Step, followed: Map<Size, Quantity>) -> Bool {
     and not working.is_workable(step.formula, rough, @ties)
 }
 
+fn Marker.is_stuck_unconverted(self, step: Step) -> Bool {
+  inputs = step.formula.inputs.map(input => @results[input])
+  earlier = step.formula.inputs.map(input => @suspected[input])
+  @search(step, inputs, earlier).is_stuck()
+}
+
 // Whether the student's own mistakes leave the step with no result.
 fn Marker.is_stuck_at(self, step: Step) -> Bool {
   if @is_spotless() { return false }
@@ -285,6 +296,7 @@ fn Marker.is_stuck_at(self, step: Step) -> Bool {
   not working.is_workable(step.formula, held, @ties)
     or @is_stuck_by(step, @rough_results)
     or @is_stuck_by(step, @rounded_results)
+    or @is_stuck_unconverted(step)
 }
 
 fn Marker.excuses_blank_at(self, step: Step) -> Bool {
@@ -398,27 +410,32 @@ fn Marker.reading_habits(self, step: Step) -> ReadingHabits {
   }
 }
 
-fn Marker.with_stand_ins(self, step: Step, inputs: [Forms], traced: Traces) -> stand_ins.Found {
-  // The traces have all that a stand-in can do, unless there's something else to mix it with.
-  is_mixed = step.formula.inputs.any(
-    at => not @suspected[at].is_empty() or @results[at].count(form => form.is_excused(@excused)) > 1
-  )
-  earlier = step.formula.inputs.map(at => if is_mixed {
-    @suspected[at] + @traces[at].with_rounded_givens()
-  } else {
-    []
-  })
-
-  search = stand_ins.Search {
+fn Marker.search(self, step: Step, inputs: [Forms], earlier: [List<Working>]) -> stand_ins.Search {
+  stand_ins.Search {
     formula: step.formula,
     inputs,
     earlier,
     readings: @reading_habits(step),
     excused: @excused,
+    unconverted: @unconverted,
     ties: @ties,
   }
+}
 
-  search.run(if is_mixed { traced.with_rounded_givens() } else { [] })
+fn Marker.with_stand_ins(self, step: Step, inputs: [Forms], traced: Traces) -> stand_ins.Found {
+  // The traces have all that a rounding can do, unless there's something else to mix it with.
+  is_mixed = @unconverted.any(cell => step.formula.has_given(cell.name))
+    or step.formula.inputs.any(
+      at => not @suspected[at].is_empty()
+        or @results[at].count(form => form.is_excused(@excused)) > 1
+    )
+  earlier = step.formula.inputs.map(at => if is_mixed {
+    @traces[at].with_rounded_givens() + @suspected[at]
+  } else {
+    []
+  })
+
+  @search(step, inputs, earlier).run(if is_mixed { traced.with_rounded_givens() } else { [] })
 }
 
 // Lists the ways in which the student may have worked a step, with the likeliest first. Those in
@@ -562,6 +579,26 @@ fn Marker.allow_rounding_off(edit self, at: Size) {
   })
 }
 
+// A reading has cost its mark, so going on from its number without converting it is free. That may
+// go by the instrument's place in either unit, or by the student's figures.
+fn Marker.allow_unconverted(edit self, at: Size, reading: Written) {
+  number = reading.unconverted() else return
+  place = @steps[at].key.last_place() else panic("a reading is known to a place")
+  own = Quantity.measured(number)
+  var results = List<Quantity>()
+  for due in [place, place - reading.shift] {
+    result = Quantity { ..own, precision: :place(due) }
+    rounded = result.rounded(@ties)
+    if due == number.place or (rounded.is_zero() and not number.is_zero()) { continue }
+    if number.place < due { results.push(result.pinned_at(rounded)) }
+    results.push(result)
+  }
+
+  cell = Substitution.written(@steps[at].name, number)
+  @excused.add(cell)
+  @suspected[at].extend((results + [own]).map(result => Working { result, substitutions: [cell] }))
+}
+
 fn Marker.follow_roundings(edit self, at: Size, outcome: Outcome) {
   if @rough_result(@steps[at], outcome, @rough_results) is some(rough) {
     @rough_results[at] = rough
@@ -587,16 +624,24 @@ fn Marker.mark_next(edit self, entry: Entry) {
   @follow_roundings(at, outcome)
   @outcomes.push(outcome)
   if @is_long_reading(at) { @allow_rounding_off(at) }
+  if steps[at].is_reading and not @is_spotless() and entry is :number(reading) {
+    @allow_unconverted(at, reading)
+  }
 }
 
-fn mark_steps(steps: [Step], entries: [Entry], ties: Ties) -> List<Outcome> {
+fn mark_steps(
+  steps: [Step],
+  entries: [Entry],
+  ties: Ties,
+  unconverted: Set<Substitution> = Set(),
+) -> List<Outcome> {
   require entries.size == steps.size
   claim result.size == steps.size
   claim every at, entry in entries {
     fairness.is_fair(steps, result[..at], entry, result[at], ties)
   }
 
-  var marker = Marker { steps, ties }
+  var marker = Marker { steps, ties, unconverted }
   for index, entry in entries {
     invariant marker.outcomes.size == index and marker.steps == steps and marker.ties == ties
     invariant every at in 0..index {
@@ -622,7 +667,7 @@ fn outcome_in_lab(standing: Standing, entry: Entry, keyed: [Outcome]) -> Outcome
 
 fn mark_lab_steps(problem: Problem, paper: Paper) -> List<Outcome> {
   key = OwnKey(problem, paper)
-  keyed = mark_steps(key.steps, key.entries, problem.ties)
+  keyed = mark_steps(key.steps, key.entries, problem.ties, key.unconverted)
   List.filled_by(
     paper.answers.size,
     at => outcome_in_lab(key.standings[at], paper.answers[at].entry, keyed),
@@ -676,7 +721,7 @@ pub fn mark(problem: Problem, paper: Paper) -> MarkedPaper {
 
   claim if not problem.own_values.is_empty() {
     key = OwnKey(problem, paper)
-    keyed = mark_steps(key.steps, key.entries, problem.ties)
+    keyed = mark_steps(key.steps, key.entries, problem.ties, key.unconverted)
     every at, answer in paper.answers {
       (standing, outcome) = (key.standings[at], result.steps[at].outcome)
       fairness.is_fair_in_lab(key.steps, keyed, standing, answer.entry, outcome, problem.ties)

@@ -5,6 +5,7 @@ import ./number { Number, Ties }
 import ./problem { OwnValue, Problem, Step, has_key }
 import ./quantity { Certain, Quantity }
 import ./verdict
+import ./working { Substitution }
 
 fn quantity_of(own: OwnValue, given: Number) -> Certain {
   match own.kind {
@@ -25,6 +26,8 @@ pub type OwnKey {
   pub readonly entries: List<Entry> = [],       // what the student wrote for each of them
   pub readonly standings: List<Standing> = [],  // one for each of the problem's steps
   pub readonly ties: Ties,
+  // the values that were converted, as they stand in their cells
+  pub readonly unconverted: Set<Substitution> = Set(),
   meanings: Map<Text, Meaning> = Map(),
   missing: List<Text> = [],  // the values that are blank or unreadable
 }
@@ -45,6 +48,10 @@ fn OwnKey.add_value(edit self, own: OwnValue, entry: Entry) {
   :number(found) = entry else {
     @missing.push(own.name)
     return
+  }
+
+  if found.unconverted() is some(number) {
+    @unconverted.add(Substitution.written(own.name, number))
   }
 
   value = quantity_of(own, found.number)

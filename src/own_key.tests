@@ -381,7 +381,7 @@ test "a fresh mistake beside an unconverted value still costs its mark" {
 const cube_in_cm = "reading side = 2.12 cm\nstep volume = side^3"
 
 test "an unconverted reading may go on with any figures that a badly recorded one may" {
-  expect scores(cube_in_cm, "2.1 m", each("9.3", "9.26", "9.26e6", "9.3e6")) == [2]
+  expect scores(cube_in_cm, "2.1 m", each("9.3", "9.26", "9.2610e6", "9.3e6")) == [2]
   expect scores(cube_in_cm, "2.124 m", each("9.582", "9.58", "9.53")) == [2]
   expect scores(cube_in_cm, "21.24 mm", each("9582", "9.58e3", "9.53e3", "9.53")) == [2]
   expect scores(cube_in_cm, "2.124 m", each("9.26", "9.5821")) == [1]

@@ -1,5 +1,6 @@
-// A student who puts another value in place of a name or a part of a formula, as 3.14 for pi, may
-// do so wherever it comes. This tries such stand-ins beside all else that the student has paid for.
+// A student who puts another value in place of a name or a part of a formula, as 3.14 for pi or
+// 2.50 g for 2.50 mg, may do so wherever it comes. This tries such stand-ins beside all else that
+// the student has paid for.
 import ./formula { Formula }
 import ./number { Ties }
 import ./quantity { Certain, Quantity }
@@ -17,6 +18,7 @@ pub data Search {
   earlier: [List<Working>],  // the `suspected` workings that each input may have come from
   readings: ReadingHabits,
   excused: read Set<Substitution>,
+  unconverted: read Set<Substitution>,  // the student's own values, as they stand in their cells
   ties: Ties,
 }
 
@@ -44,6 +46,16 @@ fn Search.by_part(self, stand_ins: [Substitution]) -> Map<Size, List<Substitutio
   found
 }
 
+// Returns none for a rounding that this value doesn't come to.
+fn Search.in_place_of(self, value: Quantity, stand_in: Substitution) -> Certain? {
+  if @unconverted.has(stand_in) and value.precision != :exact {
+    return Quantity.measured(stand_in.value)
+  }
+
+  fits = @unconverted.has(stand_in) or shortcuts.is_rounding_of(stand_in.value, value, @ties)
+  if fits { value.pinned_at(stand_in.value) } else { none }
+}
+
 fn Search.work_out(
   self,
   forms: [Working],
@@ -53,10 +65,10 @@ fn Search.work_out(
   var replaced = Map<Size, Certain>()
   result = @formula.evaluate_with(forms.map(form => form.result), @ties, (part, value) => {
     for stand_in in stand_ins.get(part) else return value {
-      if not shortcuts.is_rounding_of(stand_in.value, value, @ties) { continue }
+      other = @in_place_of(value, stand_in) else continue
       substitutions.add(stand_in)
-      replaced[part] = value.pinned_at(stand_in.value)
-      return value.pinned_at(stand_in.value)
+      replaced[part] = other
+      return other
     }
 
     value
@@ -70,7 +82,9 @@ fn Search.work_out(
 }
 
 fn Search.is_stand_in(self, substitution: Substitution) -> Bool {
-  // A reading that's rounded off is one of its forms, since that changes its figures too.
+  // A badly recorded reading is an input. It's rounded off or left unconverted in one of its forms,
+  // since it may go on with several precisions.
+  if @unconverted.has(substitution) { return @formula.has_given(substitution.name) }
   not substitution.is_written
     and not @readings.roundings.has(substitution)
     and @formula.spelling_of(substitution.name) is not none
@@ -104,22 +118,48 @@ fn Search.assuming(self, suspects: [Substitution], paid: [Substitution]) -> List
   found.keys().filter(other => suspects.all(suspect => other.substitutions.has(suspect)))
 }
 
+// Whether the student may have gone on from an unconverted value here, or in an input.
+fn Search.may_rest_on(self, cell: Substitution) -> Bool {
+  @is_stand_in(cell) or @earlier.any(forms => forms.any(form => form.substitutions.has(cell)))
+}
+
 // `hinted` has other workings whose stand-ins are worth trying.
 pub fn Search.run(self, hinted: [Working]) -> Found {
   paid = @excused.filter(substitution => @is_stand_in(substitution)).keys()
+  cells = @unconverted.filter(cell => not @excused.has(cell) and @may_rest_on(cell)).keys()
   var hints = hinted + @earlier.join([])
-  if paid.is_empty() and hints.is_empty() { return Found { free: [], suspected: [] } }
+  if paid.is_empty() and cells.is_empty() and hints.is_empty() {
+    return Found { free: [], suspected: [] }
+  }
 
   // An answer may be retyped beside a stand-in, too.
   hints.extend(@inputs.map(forms => forms[forms.size - 1]))
-  var suspected = List<Working>()
-  for suspects in Set.of(hints.map(hint => hint.unpaid(@excused))) {
-    if suspects.is_empty() { continue }
+  var roundings = Set.of([List<Substitution>()])
+  roundings.extend(hints.map(hint => hint.unpaid(@excused).filter(other => not cells.has(other))))
 
-    // The last are those that keep it up in every input.
-    by_result = Map.of(@assuming(suspects, paid), found => (found.result, found))
-    suspected.extend(by_result.values().last_items(max_suspected_workings))
+  var suspected = List<Working>()
+  for rounding in roundings {
+    for suspects in combinations(cells).map(others => others + rounding) {
+      if suspects.is_empty() { continue }
+
+      // The last are those that keep it up in every input.
+      by_result = Map.of(@assuming(suspects, paid), found => (found.result, found))
+      suspected.extend(by_result.values().last_items(max_suspected_workings))
+    }
   }
 
   Found { free: @assuming([], paid), suspected }
+}
+
+// Whether the unconverted values that have been paid for leave the formula with no result.
+pub fn Search.is_stuck(self) -> Bool {
+  paid = @unconverted.intersection(@excused)
+  stand_ins = @by_part(paid.keys().filter(cell => @is_stand_in(cell)))
+  forms = List.filled_by(@inputs.size, at => {
+    (@inputs[at] + @earlier[at]).last_where(
+      form => form.is_excused(@excused) and not form.among(paid).is_empty()
+    ) else @inputs[at][0]
+  })
+
+  not paid.is_empty() and @work_out(forms, stand_ins).is_empty()
 }

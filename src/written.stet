@@ -23,6 +23,11 @@ pub data Written {
 // Whether it was written as just 0, in whatever unit.
 pub fn Written.is_bare_zero(self) -> Bool { @number.is_zero() and @number.place == @shift }
 
+// The number as it stands in the cell, if it was converted.
+pub fn Written.unconverted(self) -> Number? {
+  if @shift == 0 { none } else { @number.shifted(-@shift) }
+}
+
 pub type Unreadable = not_a_number | too_long | out_of_range
 
 pub Unreadable is Shown {
