@@ -847,3 +847,32 @@ test "going on from an unconverted value of the student's own costs one mark" wi
     expect marked(lines, rows, "--csv") == CommandResult { stdout: gradebook }
   })
 }
+
+test "three figures will do at an exact step that's built on a wrong value" with scenarios {
+  lines = """
+    trailing zeros: not significant
+    exact a = 1
+    exact b = 3
+    exact r = 2
+    step x = a / b
+    step y = x * 2
+    step area = pi * r^2
+    step more = area + 100
+    """
+  rows = """
+    name,x,y,area,more
+    Kim,0.667,1.33,12.6,112.6
+    Lee,0.333,0.667,6.28,106.3
+    Mo,0.667,1.3,12.6,112.6
+    """
+  gradebook = """
+    student,x,y,area,more,total,out of,comments
+    Kim,1,2,2,2,7,8,"[x] Wrong value: expected 0.3333333333. [y] Judged from your own x."
+    Lee,2,2,1,2,7,8,"[area] Wrong value: expected 12.56637061. [more] Judged from your own area."
+    Mo,1,1,2,2,6,8,"[x] Wrong value: expected 0.3333333333. [y] Too few figures: the result is exact, so write 1.334. Judged from your own x."
+
+    """
+  with_tool(() => {
+    expect marked(lines, rows, "--csv") == CommandResult { stdout: gradebook }
+  })
+}
