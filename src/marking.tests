@@ -813,3 +813,29 @@ test "two roundings that have been paid for may be used together" {
   expect scores(lines, "13.3;8.90e4;{answer_from("a^7 * 3.14^7 * 3 * b", ["1.1800", "2.357"])}")
     == [1, 1, 2]
 }
+
+test "after a wrong fraction on an exact step, three figures or more will do at the next ones" (
+  top: TwoFigures,
+) {
+  later = "step y = {each("x * 2", "x + 100", "x^2 - x", "0 - x / 4")}\nstep z = y * 3 + x"
+  lines = "step x = {each("1 / 3", "1 / 4")}\n{later}"
+
+  // The student holds a result that never ends, and rounds each answer to the same figures.
+  held = problem_in("step x = {top} / 101\n{later}").steps.map(step => step.key.value)
+  figures = each(3, 4, 6)
+  cells = held.map(value => "{value.rounded_to(figures, :up)}")
+  expect scores(lines, cells.join(";")) == [1, 2, 2]
+  expect scores(lines, "{cells[0]};;{cells[2]}") == [1, 0, 2]
+}
+
+test "three figures won't do for a short exact result that no wrong fraction went into" {
+  third = "step x = 1 / 3\nstep y = x * 2"
+  expect scores(third, each("0.667;1.3", "0.667;1.35")) == [1, 1]
+  expect scores("{third}\nstep z = 1234", "0.667;1.33;1230") == [1, 2, 1]
+
+  // Whole numbers, a value that's only rounded too far, and an early rounding.
+  expect scores("step x = 3 * 4\nstep y = x * 101", "13;1310") == [1, 1]
+  expect scores("step x = 1000 / 3\nstep y = x * 2", "667;1330") == [1, 1]
+  expect scores("step x = 1 / 3\nstep y = x * 101", "0.33;33.3") == [1, 1]
+  expect scores("step x = pi * 25\nstep y = x + 1000.01", "78.5;1078") == [1, 1]
+}
