@@ -7,6 +7,9 @@
 - **Should the first step that shows an unconverted value lose one mark at most?** It's marked as any
   wrong value is, against the converted number. So a sum can lose the mark for figures too: after
   `41.27 kg` for an `own measured` 41.27 g, taking away 16.3 to get 25.0 earns 0/2.
+- **May a wrong whole number stand for a long result, where the step's own result is long?** The
+  ticket leaves whole numbers as they were. So after 667 for an exact 1000 / 3, twice that may be
+  anything from 1333 to 1335, but 1330 has too few figures.
 
 ## Rules that must always hold
 1. A right answer gets full marks, whatever the student wrote before it.
@@ -91,7 +94,8 @@
   rounding.
 - Badly recorded readings are also always tried with whichever figures are more, their own or the
   instrument's, with at most one exception. So one formula may mix their figures in any way.
-- An exact result is written in full. If it has more than ten figures, three or more will do.
+- An exact result is written in full. If it has more than ten figures, three or more will do. So they
+  will if it's built on a wrong value on an exact step, unless that's written as a whole number.
 - A value that rounds to zero has no figures. A product with it is known to the first place that it
   could reach, so 0.0 times 53 is 0. Dividing by it has no result, and in the key that's refused.
 - A number has at most 50 significant figures, and a power of ten from -999 to 999. The arithmetic

@@ -103,7 +103,13 @@ fn own_value(judgement: Judgement) -> Quantity {
   is_explained = judgement.has_right_value()
     and judgement.verdict.fault != :false_precision
     and judgement.early.is_empty()
-  doubt = if is_explained or is_count { none } else { Span.behind(unpadded(judgement)) }
+  if is_explained or is_count { return Quantity.measured(answer) }
+
+  var doubt = Span.behind(unpadded(judgement))
+  if not judgement.has_right_value() {
+    doubt.may_be_long = judgement.expected.precision == :exact and answer.place < 0
+  }
+
   Quantity { ..Quantity.measured(answer), doubt }
 }
 

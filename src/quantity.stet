@@ -138,6 +138,8 @@ fn precision_of(operation: Operation, left: Quantity, right: Quantity, ties: Tie
 // All that the value may be.
 pub fn Quantity.span(self) -> Span { @doubt else Span.only(@value) }
 
+pub fn Quantity.may_be_long(self) -> Bool { @doubt is some(doubt) and doubt.may_be_long }
+
 // The quantity as it would be if it were known to have this value.
 pub fn Quantity.pinned_at(self, take value: Number) -> Quantity {
   Quantity { value, precision: @precision }

@@ -3,7 +3,12 @@
 import ./calculator { Operation }
 import ./number { Number }
 
-pub data Span { low: Number, high: Number }
+pub data Span {
+  low: Number,
+  high: Number,
+  // it's built on a wrong fraction on an exact step, which may never end
+  may_be_long: Bool = false,
+}
 
 pub fn Span.only(value: Number) -> Span { Span { low: value, high: value } }
 
@@ -19,7 +24,7 @@ pub fn Span.closest_to(self, value: Number) -> Number {
 
 // The part that's in `other` too, or the closest end if there's none.
 pub fn Span.narrowed_to(self, other: Span) -> Span {
-  Span { low: @closest_to(other.low), high: @closest_to(other.high) }
+  Span { ..self, low: @closest_to(other.low), high: @closest_to(other.high) }
 }
 
 pub fn Span.including(take self, value: Number) -> Span {
@@ -28,9 +33,12 @@ pub fn Span.including(take self, value: Number) -> Span {
   self
 }
 
-pub fn Span.joined(take self, other: Span) -> Span { @including(other.low).including(other.high) }
+pub fn Span.joined(take self, other: Span) -> Span {
+  @may_be_long = @may_be_long or other.may_be_long
+  @including(other.low).including(other.high)
+}
 
-pub fn Span.negated(self) -> Span { Span { low: @high.negated(), high: @low.negated() } }
+pub fn Span.negated(self) -> Span { Span { ..self, low: @high.negated(), high: @low.negated() } }
 
 // Nine values, evenly spread from one end to the other.
 pub fn Span.samples(self) -> List<Number> {
@@ -59,5 +67,5 @@ pub fn combine(operation: Operation, left: Span, right: Span) -> Span? {
     }
   }
 
-  reached
+  Span { ..try reached, may_be_long: left.may_be_long or right.may_be_long }
 }

@@ -76,8 +76,8 @@ pub fn has_right_value(answer: Number, expected: Quantity, ties: Ties) -> Bool {
 fn fault_in_right_value(answer: Number, expected: Quantity, ties: Ties) -> FigureFault? {
   target = expected.rounded(ties)
   if expected.precision == :exact {
-    may_be_rounded =
-      target.figures() > display_figures and answer.figures() >= fewest_figures_when_exact
+    is_long = target.figures() > display_figures or expected.may_be_long()
+    may_be_rounded = is_long and answer.figures() >= fewest_figures_when_exact
     return if answer.equals(target) or may_be_rounded { none } else { :too_few_figures }
   }
 
@@ -179,10 +179,12 @@ pub fn judge(answer: Number, expected: Quantity, ties: Ties) -> Verdict {
     result.fault is none
   }
 
-  // An exact result has to be given exactly, unless it's too long for a calculator.
+  // An exact result has to be given exactly, unless it's too long for a calculator, or is built on
+  // a wrong value that may have been.
   claim if expected.precision == :exact and result == Verdict {} {
     answer.has_value_of(expected.rounded(ties))
       or (expected.rounded(ties).figures() > 10 and answer.figures() >= 3)
+      or (expected.doubt is some(doubt) and doubt.may_be_long and answer.figures() >= 3)
   }
 
   // Beside a right value, false precision and lost zeros are only named when they're there.
