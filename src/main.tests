@@ -876,3 +876,35 @@ test "three figures will do at an exact step that's built on a wrong value" with
     expect marked(lines, rows, "--csv") == CommandResult { stdout: gradebook }
   })
 }
+
+test "advice on figures goes by what the student's calculator showed" with scenarios {
+  lines = """
+    trailing zeros: not significant
+    measured a = 2.0
+    measured b = 3.0
+    measured c = 1.49
+    measured mass = 0.50
+    measured molar = 58.44
+    measured volume = 0.250
+    step x = a / b
+    step y = x * c
+    step moles = mass / molar
+    step strength = moles / volume
+    """
+  rows = """
+    name,x,y,moles,strength
+    Nia,0.67,1.0,0.0086,0.034
+    Omar,0.67,0.99,0.0021,0.008
+    Pia,0.67,1,0.0086,0.034
+    """
+  gradebook = """
+    student,x,y,moles,strength,total,out of,comments
+    Nia,2,1,2,2,7,8,"[y] Rounded too soon: 0.99333... became 0.9983 by using x = 0.67."
+    Omar,2,2,1,1,6,8,"[moles] Wrong value: expected 0.0086. [strength] Too few figures: the result has 2 significant figures, so write 0.0084. Judged from your own moles."
+    Pia,2,1,2,2,7,8,"[y] Too few figures: the result has 2 significant figures, so write 0.99."
+
+    """
+  with_tool(() => {
+    expect marked(lines, rows, "--csv") == CommandResult { stdout: gradebook }
+  })
+}
