@@ -135,3 +135,8 @@
   for together. An early rounding beside them isn't paid for. Up to four in a step may be mixed with
   converted ones in any way. More are tried each alone, and all together.
 - Once it's been paid for, an unconverted value can leave a step with no result, as a wrong value can.
+- An answer with the figures that are due is put down to early rounding if one gives it, even if it's
+  also the result rounded too far, as 1.0 is for 0.993. If none does, it has too few figures.
+- After a wrong value, advice on figures gives what that value leads to as it was written, with the
+  right answers since then unrounded, so long as that rounds to the answer. That holds even if the key
+  rounds to the answer too. Otherwise it gives the closest result that the unseen digits allow.

@@ -107,6 +107,7 @@ fn own_value(judgement: Judgement) -> Quantity {
 
   var doubt = Span.behind(unpadded(judgement))
   if not judgement.has_right_value() {
+    doubt.as_written = answer
     doubt.may_be_long = judgement.expected.precision == :exact and answer.place < 0
   }
 

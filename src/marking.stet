@@ -244,11 +244,18 @@ fn Marker.is_spotless(self) -> Bool {
   )
 }
 
-// A reading is its own key, so one with too few figures seems only to have lost its zeros.
-fn is_rounded_too_far(step: Step, judgement: Judgement) -> Bool {
-  fault = judgement.verdict.fault
-  judgement.has_right_value()
-    and (fault == :too_few_figures or (step.is_reading and fault == :lost_zeros))
+// A reading is its own key, so one with too few figures seems only to have lost its zeros. And 1.0
+// for 0.993 has been rounded too far, even if it's put down to early rounding.
+fn is_rounded_too_far(step: Step, outcome: Outcome, ties: Ties) -> Bool {
+  :judged(judgement, unrounded) = outcome else return false
+  found = if judgement.verdict == verdict.Verdict {} and not judgement.early.is_empty() {
+    verdict.judge_written(judgement.answer, unrounded, ties)
+  } else {
+    judgement.verdict
+  }
+
+  found.slip is none
+    and (found.fault == :too_few_figures or (step.is_reading and found.fault == :lost_zeros))
 }
 
 // A step's inputs, if a rounding that's being `followed` reaches any of them.
@@ -264,7 +271,7 @@ fn Marker.rough_result(
   outcome: Outcome,
   followed: Map<Size, Quantity>,
 ) -> Quantity? {
-  if outcome is :judged(judgement, _) and is_rounded_too_far(step, judgement) {
+  if outcome is :judged(judgement, _) and is_rounded_too_far(step, outcome, @ties) {
     return as_written(step, judgement.answer.number)
   }
 

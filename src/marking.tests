@@ -837,7 +837,7 @@ test "three figures won't do for a short exact result that no wrong fraction wen
   expect scores("step x = 3 * 4\nstep y = x * 101", "13;1310") == [1, 1]
   expect scores("step x = 1000 / 3\nstep y = x * 2", "667;1330") == [1, 1]
   expect scores("step x = 1 / 3\nstep y = x * 101", "0.33;33.3") == [1, 1]
-  expect scores("step x = pi * 24\nstep y = x * 101", "75.36;7611") == [1, 1]
+  expect scores("step x = pi * 24\nstep y = x * 1.001", "75.36;75.4") == [1, 1]
 }
 
 test "an answer that was rounded too soon, and so too far, can leave a step with no result" {

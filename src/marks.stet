@@ -67,6 +67,30 @@ fn Judgement.rank(self) -> (Int, Int, Int, Int) {
   (kind, working.guesses(@early), @early.size, @carried.size)
 }
 
+// Whether the answer is said to have too few figures, though it has as many as are due. 1.0 is
+// 0.993 rounded too far, but has the two figures of 0.99.
+fn Judgement.miscounts_figures(self) -> Bool {
+  @verdict == Verdict { fault: :too_few_figures }
+    and @expected.precision is :figures(due)
+    and @answer.number.figures() == due
+}
+
+// Whether it advises on figures from the student's wrong values, as they were written.
+fn Judgement.advises_as_written(self) -> Bool {
+  @has_right_value()
+    and @verdict.fault is not none
+    and @early.is_empty()
+    and @expected.doubt?.as_written == @expected.value
+}
+
+// Whether the student would make more sense of this than of a simpler account for the same marks.
+fn Judgement.is_clearer_than(self, simplest: Judgement) -> Bool {
+  if simplest.miscounts_figures() and @verdict == Verdict {} { return true }
+  @advises_as_written()
+    and not simplest.advises_as_written()
+    and not @expected.rounded(:up).equals(simplest.expected.rounded(:up))
+}
+
 // The student gets the benefit of the doubt about how they worked.
 pub fn kindest(judgements: [Judgement]) -> Judgement {
   require judgements.size > 0
@@ -75,6 +99,10 @@ pub fn kindest(judgements: [Judgement]) -> Judgement {
   claim if judgements.any(judgement => judgement.has_right_value()) { result.has_right_value() }
 
   most = judgements.map(judgement => judgement.marks()).max() else panic("the list isn't empty")
-  judgements.filter(judgement => judgement.marks() == most).min_by(judgement => judgement.rank())
-    else panic("one of them has the most marks")
+  best = judgements.filter(judgement => judgement.marks() == most)
+  simplest = best.min_by(judgement => judgement.rank()) else panic("one of them has the most marks")
+  best
+      .filter(judgement => judgement.is_clearer_than(simplest))
+      .min_by(judgement => judgement.rank())
+    else simplest
 }

@@ -140,6 +140,14 @@ pub fn Quantity.span(self) -> Span { @doubt else Span.only(@value) }
 
 pub fn Quantity.may_be_long(self) -> Bool { @doubt is some(doubt) and doubt.may_be_long }
 
+// The quantity with the value that the wrong values behind it give as they were written, unless the
+// student's answers have ruled that out.
+pub fn Quantity.as_written(self) -> Quantity? {
+  doubt = try @doubt
+  value = try doubt.as_written
+  if doubt.closest_to(value) == value { Quantity { ..self, value } } else { none }
+}
+
 // The quantity as it would be if it were known to have this value.
 pub fn Quantity.pinned_at(self, take value: Number) -> Quantity {
   Quantity { value, precision: @precision }
@@ -156,6 +164,17 @@ pub spec fn keeps_precision(
   if operation is :add | :subtract { return combined.last_place() == measured.last_place() }
   if exact.value.is_zero() { return combined.precision == :exact }
   measured.figures(ties) == 0 or combined.figures(ties) == measured.figures(ties)
+}
+
+// `value` is what the operation gives for the two values.
+fn combined_doubt(operation: Operation, left: Quantity, right: Quantity, value: Number) -> Span? {
+  doubt = try span.combine(operation, left.span(), right.span())
+  if left.doubt?.as_written is none and right.doubt?.as_written is none { return doubt }
+  first = left.doubt?.as_written else left.value
+  second = right.doubt?.as_written else right.value
+  if first == left.value and second == right.value { return Span { ..doubt, as_written: value } }
+  as_written = calculator.apply(operation, first, second) catch _ { return doubt }
+  Span { ..doubt, as_written }
 }
 
 pub fn combine(operation: Operation, left: Quantity, right: Quantity, ties: Ties) -> Quantity {
@@ -195,7 +214,7 @@ pub fn combine(operation: Operation, left: Quantity, right: Quantity, ties: Ties
   precision = precision_of(operation, left, right, ties)
   value = calculator.apply(operation, left.value, right.value)
   is_known = left.doubt is none and right.doubt is none
-  doubt = if is_known { none } else { span.combine(operation, left.span(), right.span()) }
+  doubt = if is_known { none } else { combined_doubt(operation, left, right, value) }
   combined = Quantity { value, precision, doubt }
   if combined.figures(ties) is some(figures) and figures > max_figures {
     fail Undefined.too_precise

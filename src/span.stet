@@ -6,6 +6,8 @@ import ./number { Number }
 pub data Span {
   low: Number,
   high: Number,
+  // if it's built on wrong values, what they give as they were written. Answers may rule that out.
+  as_written: Number? = none,
   // it's built on a wrong fraction on an exact step, which may never end
   may_be_long: Bool = false,
 }
@@ -23,7 +25,7 @@ pub fn Span.closest_to(self, value: Number) -> Number {
 }
 
 // The part that's in `other` too, or the closest end if there's none.
-pub fn Span.narrowed_to(self, other: Span) -> Span {
+pub fn Span.narrowed_to(take self, other: Span) -> Span {
   Span { ..self, low: @closest_to(other.low), high: @closest_to(other.high) }
 }
 
@@ -38,7 +40,10 @@ pub fn Span.joined(take self, other: Span) -> Span {
   @including(other.low).including(other.high)
 }
 
-pub fn Span.negated(self) -> Span { Span { ..self, low: @high.negated(), high: @low.negated() } }
+pub fn Span.negated(self) -> Span {
+  as_written = @as_written.map(value => value.negated())
+  Span { ..self, low: @high.negated(), high: @low.negated(), as_written }
+}
 
 // Nine values, evenly spread from one end to the other.
 pub fn Span.samples(self) -> List<Number> {

@@ -120,6 +120,15 @@ fn places_off(answer: Number, expected: Quantity, ties: Ties) -> Int {
   answer.first_place() - expected.rounded(ties).first_place()
 }
 
+// A comment should quote what the student's calculator showed. So if a rough answer follows from
+// their wrong values as those were written, that's taken in place of the `closest` value.
+fn likeliest_behind(answer: Number, closest: Quantity, ties: Ties) -> Quantity {
+  is_rough = fault_in_right_value(answer, closest, ties) is not none
+    or (closest.precision == :exact and closest.may_be_long() and not closest.value.equals(answer))
+  own = closest.as_written() else return closest
+  if is_rough and has_right_value(answer, own, ties) { own } else { closest }
+}
+
 // Settles any doubt about a result in the student's favor. If no value that it may have makes the
 // answer right, one may still show that only its sign or its power of ten is wrong.
 pub fn settled(expected: Quantity, answer: Number, ties: Ties) -> Quantity {
@@ -131,7 +140,14 @@ pub fn settled(expected: Quantity, answer: Number, ties: Ties) -> Quantity {
   )
   for meant in Set.of([answer, answer.negated()] + restored) {
     closest = expected.closest_to(meant, ties)
-    if has_right_value(meant, closest, ties) { return closest }
+    if not has_right_value(meant, closest, ties) { continue }
+
+    // A misplaced point is told by the value that has just the answer's digits.
+    return if meant.place == answer.place {
+      likeliest_behind(meant, closest, ties)
+    } else {
+      closest
+    }
   }
 
   expected
@@ -150,6 +166,10 @@ pub fn rounded_too_far(expected: Quantity, answer: Number, ties: Ties) -> Quanti
 
   if answer.is_zero() or fault_in_wrong_value(answer, expected) is none { return none }
   closest = expected.closest_to(answer, ties)
+  if closest.as_written() is some(own) and own.value.rounded_at(answer.place, ties).equals(answer) {
+    return own
+  }
+
   if closest.value.rounded_at(answer.place, ties).equals(answer) { closest } else { none }
 }
 
