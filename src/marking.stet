@@ -185,7 +185,7 @@ fn Marker.hidden_mistakes(self, faulted: Judgement, suspected: [Working]) -> Lis
 }
 
 // Makes sure that what cost a mark in this step can't cost another.
-fn Marker.excuse(edit self, step: Step, trial: Trial, suspected: [Working]) {
+fn Marker.excuse(edit self, step: Step, trial: Trial) {
   claim @excused.has_all(old @excused) and @ties == old @ties
   claim if trial.judgement.marks() == marks_per_step { identical(@excused, old @excused) }
   claim if trial.judgements.has(trial.judgement) {
@@ -198,7 +198,6 @@ fn Marker.excuse(edit self, step: Step, trial: Trial, suspected: [Working]) {
 
   judgement = trial.judgement
   if judgement.marks() == marks_per_step { return }
-  @excused.extend(@hidden_mistakes(judgement, suspected))
   @excused.add(Substitution.written(step.name, judgement.answer.number))
 
   // If other roundings explain the answer as well, we can't tell which was made, so all are
@@ -510,6 +509,28 @@ fn Marker.keep_traces(edit self, take traced: Traces) {
   @traces.push(traced)
 }
 
+// Notes what a marked answer has paid for, and what later steps may be built on.
+fn Marker.carry_forward(edit self, step: Step, trial: Trial, traced: Traces, suspected: [Working]) {
+  spec marks = trial.judgement.marks()
+  claim @outcomes == old @outcomes and @steps == old @steps and @ties == old @ties
+  claim @excused.has_all(old @excused)
+  claim if marks == marks_per_step { identical(@excused, old @excused) }
+  claim if trial.judgements.has(trial.judgement) {
+    every rounding in trial.judgement.early { @excused.has(rounding) }
+  }
+
+  claim if marks < marks_per_step {
+    @excused.has(Substitution.written(step.name, trial.judgement.answer.number))
+  }
+
+  judgement = trial.judgement
+  if judgement.marks() < marks_per_step { @excused.extend(@hidden_mistakes(judgement, suspected)) }
+  @excuse(step, trial)
+  @results.push(carrying.forms_after(step.name, trial, @excused, @rounded_off))
+  @suspected.push(carrying.suspected_after(step.name, judgement, suspected, traced, @ties))
+  @keep_traces(traced.fitting(judgement.answer.number, @ties))
+}
+
 fn Marker.mark(edit self, step: Step, entry: Entry) -> Outcome {
   proved require @is_ready_for(step)
   claim if not fairness.is_mistake(result) { identical(@excused, old @excused) }
@@ -556,14 +577,15 @@ fn Marker.mark(edit self, step: Step, entry: Entry) -> Outcome {
 
   prove Working { result: step.key }.is_excused(@excused)
   var trial = @try_all(answer, workings, likeliest.result)
+  prove trial.judgement.answer == answer
+    and trial.judgement.verdict == verdict.judge_written(answer, trial.judgement.expected, @ties)
+  prove every mistake in trial.judgement.carried { @excused.has(mistake) }
   is_unworkable = not trial.judgement.has_right_value() and @is_stuck_at(step)
   if trial.judgement.marks() == 0 and not is_unworkable { trial = @look_again(trial) }
-  @excuse(step, trial, stood_in.suspected)
-  @results.push(carrying.forms_after(step.name, trial, @excused, @rounded_off))
-  @suspected.push(
-    carrying.suspected_after(step.name, trial.judgement, stood_in.suspected, traced, @ties)
-  )
-  @keep_traces(traced.fitting(answer.number, @ties))
+  prove trial.judgement.answer == answer and trial.judgements.has(trial.judgement)
+  prove every mistake in trial.judgement.carried { @excused.has(mistake) }
+  prove every rounding in trial.judgement.early { not @excused.has(rounding) }
+  @carry_forward(step, trial, traced, stood_in.suspected)
   if is_unworkable { return :unworkable }
   :judged(@with_real_roundings(trial.judgement), likeliest.result)
 }

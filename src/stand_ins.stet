@@ -154,6 +154,7 @@ pub fn Search.run(self, hinted: [Working]) -> Found {
 // Whether the unconverted values that have been paid for leave the formula with no result.
 pub fn Search.is_stuck(self) -> Bool {
   paid = @unconverted.intersection(@excused)
+  if paid.is_empty() { return false }
   stand_ins = @by_part(paid.keys().filter(cell => @is_stand_in(cell)))
   forms = List.filled_by(@inputs.size, at => {
     (@inputs[at] + @earlier[at]).last_where(
@@ -161,5 +162,5 @@ pub fn Search.is_stuck(self) -> Bool {
     ) else @inputs[at][0]
   })
 
-  not paid.is_empty() and @work_out(forms, stand_ins).is_empty()
+  @work_out(forms, stand_ins).is_empty()
 }
