@@ -133,7 +133,8 @@
   zero.
 - Each unconverted value is a mistake of its own, but those that first show in the same step are paid
   for together. An early rounding beside them isn't paid for. Up to four in a step may be mixed with
-  converted ones in any way. More are tried each alone, and all together.
+  converted ones in any way. More are tried all together, and each alone if no fresh rounding goes
+  with it.
 - Once it's been paid for, an unconverted value can leave a step with no result, as a wrong value can.
 - An answer with the figures that are due is put down to early rounding if one gives it, even if it's
   also the result rounded too far, as 1.0 is for 0.993. If none does, it has too few figures.

@@ -197,7 +197,7 @@ pub fn forms_after(
   Set.of(forms).keys() + [last]
 }
 
-// What a step may have come to by a stand-in that hasn't been paid for, now that it's been marked.
+// What a step may have come to by the stand-ins that are being followed, now that it's been marked.
 pub fn suspected_after(
   name: Str,
   judgement: Judgement,

@@ -31,7 +31,7 @@ type Marker {
   outcomes: List<Outcome> = [],
   results: List<Forms> = [],  // one for each step that's been marked
   traces: List<Traces> = [],  // likewise
-  // likewise, what the step may have come to by a stand-in that wasn't paid for at the time
+  // likewise, what the step may have come to by stand-ins, apart from its `results`
   suspected: List<List<Working>> = [],
   // by step, what a student has who goes on from the answers that they rounded too far
   rough_results: Map<Size, Quantity> = Map(),
@@ -171,6 +171,7 @@ fn Marker.look_again(self, take trial: Trial) -> Trial {
 // are taken, since any others haven't shown.
 fn Marker.hidden_mistakes(self, faulted: Judgement, suspected: [Working]) -> List<Substitution> {
   accounts = suspected
+    .filter(working => not working.is_excused(@excused))
     .map(working => @judge(faulted.answer, working))
     .filter(
       other => other.has_right_value()

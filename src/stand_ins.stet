@@ -22,8 +22,8 @@ pub data Search {
   ties: Ties,
 }
 
-// A suspected working needs a mistake that hasn't cost a mark yet. It never earns or names
-// anything, but may show what a lost mark has paid for.
+// The `suspected` workings are followed to later steps. Until their mistakes have cost a mark they
+// never earn or name anything, but may show what a lost mark has paid for.
 pub data Found { free: List<Working>, suspected: List<Working> }
 
 fn combinations(stand_ins: [Substitution]) -> List<List<Substitution>> {
@@ -137,9 +137,14 @@ pub fn Search.run(self, hinted: [Working]) -> Found {
   var roundings = Set.of([List<Substitution>()])
   roundings.extend(hints.map(hint => hint.unpaid(@excused).filter(other => not cells.has(other))))
 
+  // Many cells come with many roundings, and trying each with each would stall the marking.
+  alone = combinations(cells)
+  beside_rounding = alone.filter(group => cells.size <= most_to_combine or group.size != 1)
+
   var suspected = List<Working>()
   for rounding in roundings {
-    for suspects in combinations(cells).map(others => others + rounding) {
+    groups = if rounding.is_empty() { alone[..] } else { beside_rounding[..] }
+    for suspects in groups.map(others => others + rounding) {
       if suspects.is_empty() { continue }
 
       // The last are those that keep it up in every input.
@@ -148,7 +153,10 @@ pub fn Search.run(self, hinted: [Working]) -> Found {
     }
   }
 
-  Found { free: @assuming([], paid), suspected }
+  // Blanks only keep a few free results, so the one that keeps up every stand-in is followed too.
+  free = @assuming([], paid)
+  suspected.extend(free.last_items(1))
+  Found { free, suspected }
 }
 
 // Whether the unconverted values that have been paid for leave the formula with no result.

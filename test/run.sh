@@ -141,6 +141,32 @@ awk 'BEGIN {
 "$PROGRAM" mark problem answers > out
 expect_count 1 '^Jo: 2/102$'
 
+# All hundred are left unconverted, after losing their marks or keeping them.
+sed 's/= 1.25$/= 1.25 mL/' problem > with_units
+awk 'BEGIN {
+  printf "student"; for (n = 0; n < 100; n++) printf ",r%d", n
+  printf ",total\nJo"; for (n = 0; n < 100; n++) printf ",1.50 L"
+  printf ",150.00\nAl"; for (n = 0; n < 100; n++) printf ",0.00150 L"
+  print ",0.15000"
+}' > answers
+"$PROGRAM" mark with_units answers > out
+expect_count 1 '^Jo: 2/102$'
+expect_count 1 '^Al: 101/102$'
+
+# 3.14 for pi and an unconverted value are paid for, and then used all through 100 blank steps.
+awk 'BEGIN {
+  print "trailing zeros: significant\nown measured m = 1.2345 g\nmeasured k = 1.0000"
+  print "step rim = pi * k\nstep s0 = m"
+  for (n = 1; n <= 100; n++) print "step s" n " = s" n - 1 " + pi * m"
+}' > problem
+awk 'BEGIN {
+  printf "student,m,rim"; for (n = 0; n <= 100; n++) printf ",s%d", n
+  printf "\nJo,2.0000 mg,3.1400,2.0000"; for (n = 1; n < 100; n++) printf ","
+  print ",630.0000"
+}' > answers
+"$PROGRAM" mark problem answers > out
+expect_count 1 '^Jo: 4/204$'
+
 # A whole school uses prefixes, and a third of it passes the limits by doing so.
 printf 'trailing zeros: significant\nreading side = 2.12 cm\nstep edges = 12 * side [cm]\n' > problem
 awk 'BEGIN {
