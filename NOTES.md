@@ -1,12 +1,12 @@
 # Notes
 
 ## Open questions about the spec
-- **Should a substance whose name doesn't begin with a letter be passed over too?** The rule asks for
-  a space and a letter, so a right `2.496 mmol (NH4)2SO4` isn't converted, and is 1000 times too
+- **Should a substance whose name doesn't begin with a letter be passed over too?** The rule asks
+  for a space and a letter, so a right `2.496 mmol (NH4)2SO4` isn't converted, and is 1000 times too
   large. `mmol of (NH4)2SO4` is converted. `mmol 2-propanol` is unreadable, and listed for checking.
-- **Should the first step that shows an unconverted value lose one mark at most?** It's marked as any
-  wrong value is, against the converted number. So a sum can lose the mark for figures too: after
-  `41.27 kg` for an `own measured` 41.27 g, taking away 16.3 to get 25.0 earns 0/2.
+- **Should the first step that shows an unconverted value lose one mark at most?** It's marked as
+  any wrong value is, against the converted number. So a sum can lose the mark for figures too:
+  after `41.27 kg` for an `own measured` 41.27 g, taking away 16.3 to get 25.0 earns 0/2.
 - **May a wrong whole number stand for a long result, where the step's own result is long?** The
   ticket leaves whole numbers as they were. So after 667 for an exact 1000 / 3, twice that may be
   anything from 1333 to 1335, but 1330 has too few figures.
@@ -94,8 +94,9 @@
   rounding.
 - Badly recorded readings are also always tried with whichever figures are more, their own or the
   instrument's, with at most one exception. So one formula may mix their figures in any way.
-- An exact result is written in full. If it has more than ten figures, three or more will do. So they
-  will if it's built on a wrong value on an exact step, unless that's written as a whole number.
+- An exact result is written in full. If it has more than ten figures, three or more will do. So
+  they will if it's built on a wrong value on an exact step, unless that's written as a whole
+  number.
 - A value that rounds to zero has no figures. A product with it is known to the first place that it
   could reach, so 0.0 times 53 is 0. Dividing by it has no result, and in the key that's refused.
 - A number has at most 50 significant figures, and a power of ten from -999 to 999. The arithmetic
@@ -117,9 +118,9 @@
   for ties, for free. It then has the instrument's figures. Rounding it anywhere else isn't free.
 - Rounding off all such readings can leave a step with no result, as rounding too far can. After
   24.846 and 24.854, a blank at a step that divides by their difference is excused.
-- Two spellings of one unit, such as `ml` and `mL` or `um` and `µm`, are the same unit, after a slash
-  too. So `mmol/l` converts to `mol/L`. Spaces around a slash or a number don't matter, and `s²` is
-  `s^2`.
+- Two spellings of one unit, such as `ml` and `mL` or `um` and `µm`, are the same unit, after a
+  slash too. So `mmol/l` converts to `mol/L`. Spaces around a slash or a number don't matter, and
+  `s²` is `s^2`.
 - The policy on trailing zeros applies to a cell as it's written, and converting keeps its figures.
   "Read as" shows them, even on an exact step: `1.2 kg` is read as 1.2e3 g.
 - A number has to be within the limits both as it's written and once it's converted.
@@ -128,16 +129,17 @@
 - A student may round off some long readings and not others. If a step has too many free mixtures to
   try, as with five such readings, each may count as anything from its written value to its rounded
   one. The limits of 32 apply separately to results that use a rounded reading.
-- An unconverted value goes on with the figures in its cell. If it's a reading that lost its mark, it
-  may also go by the instrument's place in either unit, or be rounded off there, unless that leaves
-  zero.
-- Each unconverted value is a mistake of its own, but those that first show in the same step are paid
-  for together. An early rounding beside them isn't paid for. Up to four in a step may be mixed with
-  converted ones in any way. More are tried all together, and each alone if no fresh rounding goes
-  with it.
-- Once it's been paid for, an unconverted value can leave a step with no result, as a wrong value can.
-- An answer with the figures that are due is put down to early rounding if one gives it, even if it's
-  also the result rounded too far, as 1.0 is for 0.993. If none does, it has too few figures.
+- An unconverted value goes on with the figures in its cell. If it's a reading that lost its mark,
+  it may also go by the instrument's place in either unit, or be rounded off there, unless that
+  leaves zero.
+- Each unconverted value is a mistake of its own, but those that first show in the same step are
+  paid for together. An early rounding beside them isn't paid for. Up to four in a step may be mixed
+  with converted ones in any way. More are tried all together, and each alone if no fresh rounding
+  goes with it.
+- Once it's been paid for, an unconverted value can leave a step with no result, as a wrong value
+  can.
+- An answer with the figures that are due is put down to early rounding if one gives it, even if
+  it's also the result rounded too far, as 1.0 is for 0.993. If none does, it has too few figures.
 - After a wrong value, advice on figures gives what that value leads to as it was written, with the
-  right answers since then unrounded, so long as that rounds to the answer. That holds even if the key
-  rounds to the answer too. Otherwise it gives the closest result that the unseen digits allow.
+  right answers since then unrounded, so long as that rounds to the answer. That holds even if the
+  key rounds to the answer too. Otherwise it gives the closest result that the unseen digits allow.

@@ -1,5 +1,8 @@
 # Reviews
 
+Each review describes the program as it was then. Two of their bugs are still open: the first
+review's bug 3, and the second's bug 4.
+
 ## 2027-01-07, at 84805a1
 
 I ran the built program on odd cells, units and files (a BOM, a cut quote, control characters, its
