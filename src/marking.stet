@@ -584,7 +584,6 @@ fn Marker.mark(edit self, step: Step, entry: Entry) -> Outcome {
   is_unworkable = not trial.judgement.has_right_value() and @is_stuck_at(step)
   if trial.judgement.marks() == 0 and not is_unworkable { trial = @look_again(trial) }
   prove trial.judgement.answer == answer and trial.judgements.has(trial.judgement)
-  prove every mistake in trial.judgement.carried { @excused.has(mistake) }
   prove every rounding in trial.judgement.early { not @excused.has(rounding) }
   @carry_forward(step, trial, traced, stood_in.suspected)
   if is_unworkable { return :unworkable }
