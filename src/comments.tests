@@ -149,6 +149,12 @@ test "after a wrong value, the advice is what it gives as it was written" (wrong
   }
 }
 
+test "advice is from a wrong value even if that's rounded before its first figure" {
+  lines = "measured a = {each("0.24", "0.011")}\nstep x = a * 1\nstep y = x / 0.245"
+  expect comment_on("0.23;1", lines)
+    == "Too few figures: the result has 2 significant figures, so write 0.94. Judged from your own x."
+}
+
 test "a wrong sign or a wrong exact value is told the result from the value as it was written" {
   lines = "measured a = 0.0086\nstep x = a\nstep y = x / 0.250"
   expect comment_on("0.0021;-0.008", lines).starts_with("Wrong sign: expected 0.0084.")

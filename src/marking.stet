@@ -131,7 +131,7 @@ fn Marker.try_all(
   Trial { judgement: marks.kindest(judgements), workings, judgements }
 }
 
-// An answer that would lose both marks keeps one if it's only a result that was rounded too far.
+// An answer keeps one mark if it's only a result that was rounded too far.
 fn Marker.look_again(self, take trial: Trial) -> Trial {
   spec before = (old trial).judgement
   spec after = result.judgement
@@ -165,6 +165,22 @@ fn Marker.look_again(self, take trial: Trial) -> Trial {
 
   if rough.is_empty() { return trial }
   Trial { ..trial, judgement: marks.kindest(rough), judgements: rough + trial.judgements }
+}
+
+// Whether the advice on figures passes over what a wrong value gives as it was written, because
+// that was rounded before its first figure, as 0.92 is to 1.
+fn Marker.overlooks_own_result(self, trial: Trial) -> Bool {
+  claim if result { trial.judgement.marks() <= 1 }
+
+  judgement = trial.judgement
+  answer = judgement.answer.number
+  if not judgement.advises_on_figures() or judgement.advises_as_written() { return false }
+  trial.workings.any(
+    working => working.is_excused(@excused)
+      and working.result.as_written() is some(own)
+      and answer.place > own.value.first_place()
+      and verdict.rounded_too_far(own, answer, @ties)?.value == own.value
+  )
 }
 
 // The suspected mistakes that would explain why an answer lost a mark. Only the fewest that do so
@@ -581,8 +597,13 @@ fn Marker.mark(edit self, step: Step, entry: Entry) -> Outcome {
   prove trial.judgement.answer == answer
     and trial.judgement.verdict == verdict.judge_written(answer, trial.judgement.expected, @ties)
   prove every mistake in trial.judgement.carried { @excused.has(mistake) }
+  spec had_right_value = trial.judgement.has_right_value()
   is_unworkable = not trial.judgement.has_right_value() and @is_stuck_at(step)
-  if trial.judgement.marks() == 0 and not is_unworkable { trial = @look_again(trial) }
+  if (trial.judgement.marks() == 0 and not is_unworkable) or @overlooks_own_result(trial) {
+    trial = @look_again(trial)
+  }
+
+  prove if had_right_value { trial.judgement.has_right_value() }
   prove trial.judgement.answer == answer and trial.judgements.has(trial.judgement)
   prove every rounding in trial.judgement.early { not @excused.has(rounding) }
   @carry_forward(step, trial, traced, stood_in.suspected)

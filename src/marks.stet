@@ -75,12 +75,14 @@ fn Judgement.miscounts_figures(self) -> Bool {
     and @answer.number.figures() == due
 }
 
-// Whether it advises on figures from the student's wrong values, as they were written.
-fn Judgement.advises_as_written(self) -> Bool {
-  @has_right_value()
-    and @verdict.fault is not none
-    and @early.is_empty()
-    and @expected.doubt?.as_written == @expected.value
+// Whether its comment says what to write.
+pub fn Judgement.advises_on_figures(self) -> Bool {
+  @has_right_value() and @verdict.fault is not none and @early.is_empty()
+}
+
+// Whether that comes from the student's wrong values, as they were written.
+pub fn Judgement.advises_as_written(self) -> Bool {
+  @advises_on_figures() and @expected.doubt?.as_written == @expected.value
 }
 
 // Whether the student would make more sense of this than of a simpler account for the same marks.
