@@ -1,7 +1,7 @@
 // These tests run the real main on a simulated machine.
 import server/scenarios { CommandResult, run_command, write_file }
 
-const density: [u8] = embed "../examples/density.txt"
+const density: Str = embed "../examples/density.txt"
 
 fn with_tool(scene: fn()) {
   scenarios.run(main, autostart: false, () => {
@@ -906,5 +906,18 @@ test "advice on figures goes by what the student's calculator showed" with scena
     """
   with_tool(() => {
     expect marked(lines, rows, "--csv") == CommandResult { stdout: gradebook }
+  })
+}
+
+const readme: Str = embed "../README.md"
+const density_answers: Str = embed "../examples/answers.csv"
+const titration_answers: Str = embed "../examples/titration.csv"
+
+test "README.md shows its examples' files and their output in full" with scenarios {
+  (lines, rows) = each((density, density_answers), (titration, titration_answers))
+  with_tool(() => {
+    run = marked(lines, rows)
+    expect (run.exit_code, run.stderr) == (0, "")
+    for shown in [lines, rows, run.stdout[..]] { expect readme.contains("```\n{shown}```") }
   })
 }
