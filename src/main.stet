@@ -50,13 +50,12 @@ fn complain(trouble: Trouble, message: Str) -> u8 {
 }
 
 // Lists the answers that the teacher has to check, which a long report would bury.
-fn list_doubts(papers: [MarkedPaper]) -> u8 {
+fn list_answers_to_check(papers: [MarkedPaper]) -> u8 {
   var exit_code: u8 = 0
   for paper in papers {
     for answer in paper.answers() {
       if not answer.outcome.needs_checking() { continue }
-      doubt = "check {paper.student}'s {answer.name} by hand"
-      exit_code = complain(:needs_checking, doubt)
+      exit_code = complain(:needs_checking, "check {paper.student}'s {answer.name} by hand")
     }
   }
 
@@ -74,7 +73,7 @@ fn run(command: Command) -> u8 {
       papers = load(answers_file, text => answers.parse(text, task))
       marked = papers.map(paper => marking.mark(task, paper))
       print(if layout.csv { report.gradebook(marked, task) } else { report.feedback(marked, task) })
-      list_doubts(marked)
+      list_answers_to_check(marked)
     }
   }
 }

@@ -14,6 +14,18 @@ fn refusal(message: Str) -> CommandResult {
   CommandResult { exit_code: 2, stderr: "sigfig: {message}\n" }
 }
 
+fn marked(lines: Str, rows: Str, options: Str = "") -> CommandResult {
+  write_file("problem", lines)
+  write_file("answers", rows)
+  run_command("mark problem answers {options}")
+}
+
+// The result of a run that lists these answers for the teacher to check.
+fn with_checks(stdout: Str, answers: [Str]) -> CommandResult {
+  stderr = answers.map(answer => "sigfig: check {answer} by hand\n").join("")
+  CommandResult { exit_code: 1, stdout, stderr }
+}
+
 test "the key gives each step's answer" with scenarios {
   key = """
     step     answer      figures  unrounded
@@ -24,6 +36,48 @@ test "the key gives each step's answer" with scenarios {
     """
   with_tool(() => {
     expect run_command("key problem") == CommandResult { stdout: key }
+  })
+}
+
+test "the key follows the settings, and shows exact results and zeros" with scenarios {
+  lines = """
+    trailing zeros: significant
+    ties: even
+    measured a = 2.5 g
+    measured b = 1200 m
+    measured c = 16.0 cm^2
+    exact n = 3
+    step half = a / 2 [g]
+    step back = half * 4 [g]
+    step each = b / n [m]
+    step side = sqrt(c) [cm]
+    step third = 1 / n
+    step gap = a - 2.46 [g]
+    """
+  key = """
+    step   answer        figures  unrounded
+    half   1.2 g         2        1.25
+    back   5.0 g         2        5
+    each   400.0 m       4        400
+    side   4.00 cm       3        4
+    third  0.3333333333  exact    0.3333333333...
+    gap    0.0 g         0        0.04
+
+    """
+  with_tool(() => {
+    write_file("problem", lines)
+    expect run_command("key problem") == CommandResult { stdout: key }
+  })
+}
+
+test "a measured exponent is refused" with scenarios {
+  with_tool(() => {
+    write_file(
+      "bad",
+      "trailing zeros: significant\nmeasured a = 2.5\nmeasured p = 2.0\nstep x = a^p\n",
+    )
+    expect run_command("key bad")
+      == refusal("bad:4: `x` can't be worked out: an exponent must be exact")
   })
 }
 
@@ -67,6 +121,32 @@ test "an unreadable answer is pointed out, and the rest are still marked" with s
   })
 }
 
+test "an answer may be spelled in the usual ways, but not with a decimal comma" with scenarios {
+  lines = """
+    trailing zeros: not significant
+    measured a = 1.25e3 J
+    step heat = a * 2 [J]
+    """
+  rows = """
+    name,mail,heat
+    "Ng, Ana",a,2.50 × 10³
+    Ben,b,2.50 x 10^3 J
+    Cy,c,"2,500"
+    Di,d,"2,50"
+    """
+  gradebook = """
+    student,heat,total,out of,comments
+    "Ng, Ana",2,2,2,
+    Ben,2,2,2,
+    Cy,1,1,2,"[heat] Lost zeros: the result has 3 significant figures, so write 2.50e3. Trailing zeros with no decimal point aren't significant here."
+    Di,0,0,2,"[heat] Check by hand: this isn't a number."
+
+    """
+  with_tool(() => {
+    expect marked(lines, rows, "--csv") == with_checks(gradebook, ["Di's heat"])
+  })
+}
+
 test "a bad answers file is refused before anything is marked" with scenarios {
   with_tool(() => {
     write_file("answers", "name,mass,volume,density\nAna,25.0,2.8,8.8\nBen,25.0\n")
@@ -101,17 +181,6 @@ const fall = """
 
 const no_result = "Check by hand: your earlier results leave this step with no answer."
 
-fn marked(lines: Str, rows: Str, options: Str = "") -> CommandResult {
-  write_file("problem", lines)
-  write_file("answers", rows)
-  run_command("mark problem answers {options}")
-}
-
-fn with_doubts(stdout: Str, doubts: [Str]) -> CommandResult {
-  stderr = doubts.map(doubt => "sigfig: check {doubt} by hand\n").join("")
-  CommandResult { exit_code: 1, stdout, stderr }
-}
-
 test "blanks that a mistake made impossible keep their marks, and are pointed out" with scenarios {
   feedback = """
     Ana: 6/6
@@ -126,11 +195,8 @@ test "blanks that a mistake made impossible keep their marks, and are pointed ou
 
     """
   with_tool(() => {
-    expect marked(fall, "name,drop,speed,momentum\nAna,9.3,14,27\nBen,-9.3,,\n") == CommandResult {
-      exit_code: 1,
-      stdout: feedback,
-      stderr: "sigfig: check Ben's speed by hand\nsigfig: check Ben's momentum by hand\n",
-    }
+    expect marked(fall, "name,drop,speed,momentum\nAna,9.3,14,27\nBen,-9.3,,\n")
+      == with_checks(feedback, ["Ben's speed", "Ben's momentum"])
   })
 }
 
@@ -145,11 +211,7 @@ test "other blanks get nothing, and a number after an excused one is marked" wit
 
     """
   with_tool(() => {
-    expect marked(fall, rows, "--csv") == CommandResult {
-      exit_code: 1,
-      stdout: gradebook,
-      stderr: "sigfig: check Gus's speed by hand\nsigfig: check Hal's speed by hand\n",
-    }
+    expect marked(fall, rows, "--csv") == with_checks(gradebook, ["Gus's speed", "Hal's speed"])
   })
 }
 
@@ -175,13 +237,9 @@ test "an unreadable answer is excused as a blank is, as far as the chain goes" w
     Dara,1,2,2,2,0,7,10,"[volume] Wrong value: expected 2.5. [density] {no_result} [percent] No answer."
 
     """
-  doubts = ["Cai's density", "Cai's relative", "Cai's percent", "Dara's density"]
+  listed = ["Cai's density", "Cai's relative", "Cai's percent", "Dara's density"]
   with_tool(() => {
-    expect marked(lines, rows, "--csv") == CommandResult {
-      exit_code: 1,
-      stdout: gradebook,
-      stderr: doubts.map(doubt => "sigfig: check {doubt} by hand\n").join(""),
-    }
+    expect marked(lines, rows, "--csv") == with_checks(gradebook, listed)
   })
 }
 
@@ -301,6 +359,34 @@ test "a rounding that leaves zero as it was isn't blamed" with scenarios {
   })
 }
 
+test "early rounding is named where it first shows, and is free after that" with scenarios {
+  lines = """
+    trailing zeros: not significant
+    measured d = 3.4
+    step x = d / 3
+    step y = x * 7
+    step z = x * 8
+    """
+  rows = """
+    name,x,y,z
+    Ana,1.1,7.7,8.8
+    Ben,1.1,7.9,9.0
+    Cy,1.2,8.4,9.6
+    Di,1.1,,8.8
+    """
+  gradebook = """
+    student,x,y,z,total,out of,comments
+    Ana,2,1,2,5,6,"[y] Rounded too soon: 7.9333... became 7.7 by using x = 1.1. [z] Judged from your own x."
+    Ben,2,2,1,5,6,"[z] Rounded too soon: 9.0666... became 9.04 by using d / 3 = 1.13."
+    Cy,1,2,2,5,6,"[x] Wrong last digit: 1.1333... rounds to 1.1. [y] Judged from your own x. [z] Judged from your own x."
+    Di,2,0,1,3,6,"[y] No answer. [z] Rounded too soon: 9.0666... became 8.8 by using x = 1.1."
+
+    """
+  with_tool(() => {
+    expect marked(lines, rows, "--csv") == CommandResult { stdout: gradebook }
+  })
+}
+
 test "rounding too far can leave a step with no result" with scenarios {
   lines = """
     trailing zeros: not significant
@@ -329,7 +415,7 @@ test "rounding too far can leave a step with no result" with scenarios {
     """
   with_tool(() => {
     expect marked(lines, "name,x,y,z\nPia,2.5,,\nRaj,2.5,7,\nSue,2.5,30,80\n")
-      == with_doubts(feedback, ["Pia's y", "Pia's z", "Raj's y"])
+      == with_checks(feedback, ["Pia's y", "Pia's z", "Raj's y"])
   })
 }
 
@@ -456,12 +542,12 @@ test "missing and impossible values are pointed out, and the class is still mark
     Omar,1,1,2,2,2,2,10,10,
 
     """
-  doubts = [
+  listed = [
     "Kim's after", "Kim's volume", "Kim's density", "Lee's density", "Lee's relative",
     "Lee's kilos", "Nia's density", "Nia's relative",
   ]
   with_tool(() => {
-    expect marked(lines, rows, "--csv") == with_doubts(gradebook, doubts)
+    expect marked(lines, rows, "--csv") == with_checks(gradebook, listed)
   })
 }
 
@@ -618,7 +704,7 @@ test "small prefixes convert, but not past the limits on a number" with scenario
 
     """
   with_tool(() => {
-    expect marked(lines, rows, "--csv") == with_doubts(gradebook, ["Flo's length"])
+    expect marked(lines, rows, "--csv") == with_checks(gradebook, ["Flo's length"])
   })
 }
 
@@ -648,7 +734,7 @@ test "a converted number that can't be judged still says what it was read as" wi
     """
   with_tool(() => {
     expect marked(lines, "name,n,x\nAl,1e999 kg,5 mm\nBo,0 kg,5 mm\nCy,0.2 kg,5 mm", "--csv")
-      == with_doubts(gradebook, ["Al's x", "Bo's x"])
+      == with_checks(gradebook, ["Al's x", "Bo's x"])
   })
 }
 
@@ -664,6 +750,32 @@ test "a reading may be a bare 0 if it's read to the tens in the student's unit" 
   with_tool(() => {
     expect marked(lines, "name,a,x\nAl,0 mg,1.00\nBo,0.0 mg,1.00\nCy,0 kg,1.00", "--csv")
       == CommandResult { stdout: gradebook }
+  })
+}
+
+test "a bare 0 is let off alike in a reading and in a step" with scenarios {
+  lines = """
+    trailing zeros: significant
+    reading tare = 0.25 g
+    measured before = 1.40 g
+    measured after = 1.40 g
+    step change = after - before [g]
+    """
+  rows = """
+    name,tare,change
+    Ana,0 mg,0 mg
+    Ben,0.00 g,0.0 mg
+    Cy,0 g,0 g
+    """
+  gradebook = """
+    student,tare,change,total,out of,comments
+    Ana,1,2,3,3,"[tare] Read as 0.000 g. [change] Read as 0.000 g."
+    Ben,1,1,2,3,"[change] Read as 0.0000 g. False precision: the result is known to the nearest 0.01, so write 0.00."
+    Cy,0,1,1,3,"[tare] Too few figures: the instrument reads to the nearest 0.01. [change] Lost zeros: the result is known to the nearest 0.01, so write 0.00."
+
+    """
+  with_tool(() => {
+    expect marked(lines, rows, "--csv") == CommandResult { stdout: gradebook }
   })
 }
 
@@ -688,6 +800,40 @@ test "a reading with too many digits may be rounded off for free" with scenarios
     """
   with_tool(() => {
     expect marked(lines, rows, "--csv") == CommandResult { stdout: gradebook }
+  })
+}
+
+test "a blank is excused only if the student rounded their readings' difference away"
+    with scenarios {
+  lines = """
+    trailing zeros: not significant
+    reading start = 0.50 mL
+    reading end = 24.85 mL
+    measured mass = 1.25 g
+    step used = end - start [mL]
+    step density = mass / used [g/mL]
+    """
+  rows = """
+    name,start,end,used,density
+    Ana,24.846,24.854,0.00,
+    Ben,24.846,24.854,0.01,
+    """
+  feedback = """
+    Ana: 4/6
+      start    24.846  0/1  False precision: the instrument reads to the nearest 0.01.
+      end      24.854  0/1  False precision: the instrument reads to the nearest 0.01.
+      used     0.00    2/2  Judged from your own end.
+      density          2/2  Check by hand: your earlier results leave this step with no answer.
+
+    Ben: 2/6
+      start    24.846  0/1  False precision: the instrument reads to the nearest 0.01.
+      end      24.854  0/1  False precision: the instrument reads to the nearest 0.01.
+      used     0.01    2/2
+      density          0/2  No answer.
+
+    """
+  with_tool(() => {
+    expect marked(lines, rows) == with_checks(feedback, ["Ana's density"])
   })
 }
 
@@ -848,6 +994,34 @@ test "going on from an unconverted value of the student's own costs one mark" wi
   })
 }
 
+test "an unconverted value is paid for only by an answer that it explains" with scenarios {
+  lines = """
+    trailing zeros: not significant
+    own measured mass = 2.50 g
+    reading water = 24.85 mL
+    measured molar = 58.44 g/mol
+    step moles = mass / molar [mol]
+    step share = mass / water [g/mL]
+    step strength = moles / water [mol/mL]
+    """
+  rows = """
+    name,mass,water,moles,share,strength
+    Ana,2.50 mg,24.85 L,0.0428,0.101,0.00172
+    Ben,2.50 mg,24.85 L,0.0428,0.201,0.00172
+    Cy,2.50 mg,24.85,0.0528,0.101,0.00212
+    """
+  gradebook = """
+    student,water,moles,share,strength,total,out of,comments
+    Ana,0,1,2,2,5,7,"[water] Read as 2.485e4 mL. Too few figures: the instrument reads to the nearest 0.01. [moles] Wrong value: 1000 times too large, expected 0.0000428. [share] Judged from your own water, mass. [strength] Judged from your own moles, water."
+    Ben,0,1,1,2,4,7,"[water] Read as 2.485e4 mL. Too few figures: the instrument reads to the nearest 0.01. [moles] Wrong value: 1000 times too large, expected 0.0000428. [share] Wrong value: expected 1.01e-7. [strength] Judged from your own moles, water."
+    Cy,1,1,1,2,5,7,"[moles] Wrong value: expected 0.0000428. [share] Wrong value: 1000 times too large, expected 0.000101. [strength] Judged from your own moles."
+
+    """
+  with_tool(() => {
+    expect marked(lines, rows, "--csv") == CommandResult { stdout: gradebook }
+  })
+}
+
 test "three figures will do at an exact step that's built on a wrong value" with scenarios {
   lines = """
     trailing zeros: not significant
@@ -902,6 +1076,31 @@ test "advice on figures goes by what the student's calculator showed" with scena
     Nia,2,1,2,2,7,8,"[y] Rounded too soon: 0.99333... became 0.9983 by using x = 0.67."
     Omar,2,2,1,1,6,8,"[moles] Wrong value: expected 0.0086. [strength] Too few figures: the result has 2 significant figures, so write 0.0084. Judged from your own moles."
     Pia,2,1,2,2,7,8,"[y] Too few figures: the result has 2 significant figures, so write 0.99."
+
+    """
+  with_tool(() => {
+    expect marked(lines, rows, "--csv") == CommandResult { stdout: gradebook }
+  })
+}
+
+test "advice is from a wrong value, even where the key rounds to the answer too" with scenarios {
+  lines = """
+    trailing zeros: not significant
+    measured a = 0.24
+    step x = a * 1
+    step y = x / 0.245
+    """
+  rows = """
+    name,x,y
+    Ana,0.23,1
+    Ben,0.24,1
+    Cy,0.23,0.9
+    """
+  gradebook = """
+    student,x,y,total,out of,comments
+    Ana,1,1,2,4,"[x] Wrong value: expected 0.24. [y] Too few figures: the result has 2 significant figures, so write 0.94. Judged from your own x."
+    Ben,2,1,3,4,"[y] Too few figures: the result has 2 significant figures, so write 0.98."
+    Cy,1,1,2,4,"[x] Wrong value: expected 0.24. [y] Too few figures: the result has 2 significant figures, so write 0.94. Judged from your own x."
 
     """
   with_tool(() => {
