@@ -1,23 +1,6 @@
-import ./answers { Answer }
-import ./quantity { Precision }
 import ./model
-
-// `lines` may begin with a policy of its own.
-fn problem_in(lines: Str) -> Problem {
-  policy = if lines.starts_with("trailing") { "" } else { "trailing zeros: not significant\n" }
-  problem.parse("{policy}{lines}")
-}
-
-// `cells` has the answers, separated by semicolons.
-fn outcomes(lines: Str, cells: Str) -> List<Outcome> {
-  task = problem_in(lines)
-  answers = cells.split(';').map(cell => Answer.read(cell, task.zeros))
-  mark(task, Paper { student: "Jo", answers }).steps.map(step => step.outcome)
-}
-
-fn scores(lines: Str, cells: Str) -> List<Int> {
-  outcomes(lines, cells).map(outcome => outcome.marks())
-}
+import ./papers { answers_from, blamed, keys, outcomes, problem_in, scores, with_unit }
+import ./quantity { Precision }
 
 // The key is 2.50 (2.5033…), 20.0 (20.026…) and 22.5 (22.53).
 const chain = "measured d = 7.51\nstep x = d / 3\nstep y = x * 8\nstep z = x + y"
@@ -90,7 +73,7 @@ test "a blank is excused just where an invented number would be, or after an exc
 ) {
   lines = "measured a = 2.5\nstep v = a - 1\nstep w = {each("sqrt(v)", "a / v", "v * 2")}\n"
     + "step x = {each("sqrt(w)", "a * 3")}\nstep y = v + w\nstep z = x / y"
-  steps = problem.parse("trailing zeros: significant\n{lines}").steps
+  steps = problem_in(lines).steps
   texts: List<Text> = cells.map(cell => "{cell.written}")
   var excused = Set<Size>()
   for at, outcome in outcomes(lines, texts.join(";")) {
@@ -112,14 +95,6 @@ test "mistakes are carried into a step that has too many inputs to try every mix
   total = List.filled_by(12, n => "t{n}").join(" + ")
   found = scores("measured d = 1.11\n{trials}\nstep total = {total}", "{"77.7;".repeat(12)}932.4")
   expect found.last() == 2
-}
-
-// The early roundings that the last step is charged with.
-fn blamed(lines: Str, cells: Str) -> List<Text> {
-  some(:judged(judgement, _)) = outcomes(lines, cells).last() else return []
-  task = problem_in(lines)
-  step = task.steps[task.steps.size - 1].name
-  judgement.early.map(rounding => "{task.spelling_in(step, rounding.name)} = {rounding.value}")
 }
 
 // The key is 1.1 (1.1333…), and then 7.9 (7.9333…).
@@ -440,7 +415,7 @@ test "whatever a wrong value is and however it's written, going on from it costs
   rounded = if due == :exact { value.rounded_to(3, :up) } else { due.round(value, :up) }
   if rounded.is_zero() { return }
   x = each(rounded.scientific(), rounded.positional())
-  y = problem.parse(lines).steps[1].formula.evaluate([Quantity { value, precision: due }], :up)
+  y = problem_in(lines).steps[1].formula.evaluate([Quantity { value, precision: due }], :up)
   found = outcomes(lines, "{x};{y.reported(:up)}")
 
   // One that happens to be right in value is taken at face value.
@@ -502,7 +477,7 @@ test "after a wrong value, full marks go to just the answers that some value beh
 ) {
   text = each("x * b", "b / x", "x / (x + b)", "(x - b) / x * 100", "x * (b + 70 - x)", "x^2 / x")
   lines = "measured a = 0.017\nmeasured b = 3.50\nstep x = a * 2\nstep y = {text}"
-  step = problem.parse("trailing zeros: significant\n{lines}").steps[1]
+  step = problem_in(lines).steps[1]
   var possible = Set.of([step.key.rounded(:up)])
   for unseen in -50..=50 {
     x = Quantity { value: Number(digits * 100 + unseen, -2), precision: :figures(2) }
@@ -545,7 +520,7 @@ test "early rounding is never named if no answer or part could have been rounded
   lines = "measured a = 11.00\nmeasured b = 56.30\nstep x = a + a\nstep y = {each("x", "x + a")}\n"
     + "step z = b - y"
   wild = List.filled_by(2, at => Number(digits[at], Int(places[at]) % 5))
-  right = problem.parse("trailing zeros: significant\n{lines}").steps[1].key.rounded(:up)
+  right = keys(lines)[1].rounded(:up)
   if wild[0].place < -2 { return }
   expect blamed(lines, "{wild[0]};{right};{wild[1]}").is_empty()
 }
@@ -667,7 +642,7 @@ test "no rounding is blamed if the result doesn't depend on what could be rounde
   text = each("x / b", "x * w", "(a - a) / (b + w)")
   lines = "measured a = 1.000\nmeasured b = {Number(digits, Int(place) % 3 - 2)}\n"
     + "step w = b / 1.13\nstep x = a - a\nstep y = {text} + 2"
-  w = problem.parse("trailing zeros: significant\n{lines}").steps[0].key.reported(:up)
+  w = keys(lines)[0].reported(:up)
   before = each("{w};0.000", "{w};0.00", ";")
   for last in -3..=0 {
     expect blamed(lines, "{before};{Number(2).plus(Number(wild - 55, last))}").is_empty()
@@ -713,13 +688,6 @@ test "a student who went on from the right value isn't stuck for having rounded 
   expect scores(lines, each("2.5;0.0;", "2.5;0.00;")) == [1, 2, 2]
 }
 
-// Scores answers to a problem whose steps are all in `unit`.
-fn scores_in(unit: Str, lines: Str, cells: [Text]) -> List<Int> {
-  task = problem.parse(lines)
-  answers = cells.map(cell => Answer.read(cell, task.zeros, unit))
-  mark(task, Paper { student: "Jo", answers }).steps.map(step => step.outcome.marks())
-}
-
 const prefixes: List<(Text, Int)> = [("k", 3), ("", 0), ("c", -2), ("m", -3), ("µ", -6), ("n", -9)]
 
 test "a paper gets the same marks under any prefixes" (
@@ -736,16 +704,17 @@ test "a paper gets the same marks under any prefixes" (
     "{digits}e{(exponent?.to_int() else 0) + due_power - power} {prefix}g"
   })
 
-  expect scores_in("{due}g", work.problem, cells) == scores(work.problem, work.answers.join(";"))
+  expect scores(with_unit(work.problem, "step", "[{due}g]"), cells.join(";"))
+    == scores(work.problem, work.answers.join(";"))
 }
 
 test "a bare 0 passes for a zero that's known to the tens or coarser in the student's unit" {
-  lines = "trailing zeros: significant\nmeasured a = 1.40\nstep x = a\nstep y = x - 1.4"
-  expect scores_in("g", lines, ["1.40", each("0 mg", "0e1 mg", "0 cg", "0.00000 kg")]) == [2, 2]
-  expect scores_in("g", lines, ["1.40", each("0.0 mg", "0.000 g", "0 g", "0 kg")]) == [2, 1]
+  lines = "trailing zeros: significant\nmeasured a = 1.40\nstep x = a [g]\nstep y = x - 1.4 [g]"
+  expect scores(lines, "1.40;{each("0 mg", "0e1 mg", "0 cg", "0.00000 kg")}") == [2, 2]
+  expect scores(lines, "1.40;{each("0.0 mg", "0.000 g", "0 g", "0 kg")}") == [2, 1]
 
   // The zero may be the student's own result.
-  expect scores_in("g", lines.replace("1.40", "2.40"), ["1.40", "0 mg"]) == [1, 2]
+  expect scores(lines.replace("1.40", "2.40"), "1.40;0 mg") == [1, 2]
 }
 
 test "spaces in the formulas never change a mark" (digits: TwoFigures) {
@@ -754,19 +723,13 @@ test "spaces in the formulas never change a mark" (digits: TwoFigures) {
   given = "trailing zeros: significant\nmeasured a = {Number(digits, -1)}\nstep w = a\n"
 
   // The student rounds the part to its own figures, and uses that in both steps.
-  rounded = problem.parse("{given}step p = {part}").steps[1].key.reported(:up)
-  worked = problem.parse("{given}measured p = {rounded}\nstep x = p^3\nstep y = 2 * p^5")
-  cells = worked.steps.map(step => step.key.reported(:up)).join(";")
+  rounded = keys("{given}step p = {part}")[1].reported(:up)
+  worked = keys("{given}measured p = {rounded}\nstep x = p^3\nstep y = 2 * p^5")
+  cells = worked.map(key => key.reported(:up)).join(";")
 
   first = "{given}step x = ({part})^3\n"
   expect scores("{first}step y = 2 * ({respaced})^5", cells)
     == scores("{first}step y = 2 * ({part})^5", cells)
-}
-
-// What a step gets from a student who goes on from these values, which are named a, b and so on.
-fn answer_from(text: Str, values: [Str]) -> Text {
-  lines = List.filled_by(values.size, at => "measured {"abcd"[at..at + 1]} = {values[at]}\n")
-  problem_in("{lines.join("")}step x = {text}").steps[0].key.reported(:up)
 }
 
 test "a rounded part costs one mark, whichever way an earlier mistake goes on beside it" (
@@ -782,8 +745,8 @@ test "a rounded part costs one mark, whichever way an earlier mistake goes on be
   first = "measured d = 2.357\nmeasured g = 9.8051\nmeasured h = {held}\nmeasured k = 3.00\n"
     + "step v = d\nstep w = h\n"
   (alone, beside) = ("step x = ({part})^9 * k\n", "step y = ({part})^7 * w\n")
-  (x, y) = (answer_from("a^9 * b", [rough, "3.00"]), answer_from("a^7 * b", [rough, used]))
-  expect scores(first + alone + beside, "2.357;{shown};{x};{y}") == [2, 1, 1, 2]
+  later = answers_from("step x = a^9 * b\nstep y = a^7 * c", [rough, "3.00", used]).join(";")
+  expect scores(first + alone + beside, "2.357;{shown};{later}") == [2, 1, 1, 2]
 }
 
 test "a rounding that was called a wrong value, or didn't show at first, is still paid for once" {
@@ -810,8 +773,8 @@ test "a rounding that was called a wrong value, or didn't show at first, is stil
 test "two roundings that have been paid for may be used together" {
   lines = "measured d = 2.357\nmeasured k = 3.00\nstep x = (d / 2)^9 * k\nstep y = pi^9 * k\n"
     + "step z = (d / 2)^7 * pi^7 * 3 * d"
-  expect scores(lines, "13.3;8.90e4;{answer_from("a^7 * 3.14^7 * 3 * b", ["1.1800", "2.357"])}")
-    == [1, 1, 2]
+  z = answers_from("step z = a^7 * 3.14^7 * 3 * b", ["1.1800", "2.357"])[0]
+  expect scores(lines, "13.3;8.90e4;{z}") == [1, 1, 2]
 }
 
 test "after a wrong fraction on an exact step, three figures or more will do at the next ones" (
@@ -821,7 +784,7 @@ test "after a wrong fraction on an exact step, three figures or more will do at 
   lines = "step x = {each("1 / 3", "1 / 4")}\n{later}"
 
   // The student holds a result that never ends, and rounds each answer to the same figures.
-  held = problem_in("step x = {top} / 101\n{later}").steps.map(step => step.key.value)
+  held = keys("step x = {top} / 101\n{later}").map(key => key.value)
   figures = each(3, 4, 6)
   cells = held.map(value => "{value.rounded_to(figures, :up)}")
   expect scores(lines, cells.join(";")) == [1, 2, 2]

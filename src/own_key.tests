@@ -1,49 +1,16 @@
-import ./answers { Answer }
-import ./comments
-import ./marking
-import ./marks { Outcome }
 import ./model
+import ./papers {
+  answers_from, has_results, keys, lab_comments, lab_outcomes, lab_scores, outcomes, problem_in,
+  scores, with_unit,
+}
 import ./working { Substitution }
 import ./written
 
-fn lab(lines: Str) -> Problem { problem.parse("trailing zeros: not significant\n{lines}") }
-
-fn read_all(cells: Str, task: Problem) -> List<Answer> {
-  cells.split(';').map(cell => Answer.read(cell, task.zeros))
-}
-
-// `values` has the student's own values, and `cells` their answers, separated by semicolons.
-fn marked_steps(task: Problem, values: Str, cells: Str) -> List<marking.MarkedAnswer> {
-  paper = Paper {
-    student: "Jo",
-    own_values: List.filled_by(
-      task.own_values.size,
-      at => Answer.read(values.split(';').list()[at], task.zeros, task.own_values[at].unit),
-    ),
-    answers: read_all(cells, task),
-  }
-
-  marking.mark(task, paper).steps
-}
-
-fn outcomes(task: Problem, values: Str, cells: Str) -> List<Outcome> {
-  marked_steps(task, values, cells).map(step => step.outcome)
-}
-
-fn scores(lines: Str, values: Str, cells: Str) -> List<Int> {
-  outcomes(lab(lines), values, cells).map(outcome => outcome.marks())
-}
-
-fn remarks(lines: Str, values: Str, cells: Str) -> List<Text> {
-  task = lab(lines)
-  marked_steps(task, values, cells).map(step => comments.comment(step, task))
-}
-
 test "each kind of value has its own precision" {
   step = "a = 1.000\nstep x = a * 3"
-  expect remarks("reading {step}", "1.2", "9.999") == ["Wrong value: expected 3.600."]
-  expect remarks("own measured {step}", "1.2", "9.9") == ["Wrong value: expected 3.6."]
-  expect remarks("own exact {step}", "120", "9") == ["Wrong value: expected 360."]
+  expect lab_comments("reading {step}", "1.2", "9.999") == ["Wrong value: expected 3.600."]
+  expect lab_comments("own measured {step}", "1.2", "9.9") == ["Wrong value: expected 3.6."]
+  expect lab_comments("own exact {step}", "120", "9") == ["Wrong value: expected 360."]
 }
 
 test "a number that needs missing values keeps its marks, and names just those, in order" {
@@ -51,10 +18,10 @@ test "a number that needs missing values keeps its marks, and names just those, 
     + "step w = a * b\nstep x = b * 2\nstep y = w + c * a\nstep z = sqrt(y) + x"
   (one, both) = ("Check by hand: this needs your a.", "Check by hand: this needs your c, a.")
   values = "{each("", "?")};3.0;{each("", "1e9999")}"
-  expect remarks(lines, values, "1;7.0;1;1") == [one, "Wrong value: expected 6.0.", both, both]
-  expect scores(lines, values, "1;7.0;1;1") == [2, 1, 2, 2]
-  expect scores(lines, values, ";6.0;?;1") == [0, 2, 0, 2]
-  expect scores(lines, ";;", ";;;") == [0, 0, 0, 0]
+  expect lab_comments(lines, values, "1;7.0;1;1") == [one, "Wrong value: expected 6.0.", both, both]
+  expect lab_scores(lines, values, "1;7.0;1;1") == [2, 1, 2, 2]
+  expect lab_scores(lines, values, ";6.0;?;1") == [0, 2, 0, 2]
+  expect lab_scores(lines, ";;", ";;;") == [0, 0, 0, 0]
 }
 
 test "a step with no result in the student's key is excused, with all that's built on it" {
@@ -69,47 +36,39 @@ test "a step with no result in the student's key is excused, with all that's bui
   lines = "reading a = 2.0\nown exact n = 2\nmeasured b = 1.5\n"
     + "step w = {text}\nstep x = b * 2\nstep y = w * 0 + x\nstep z = x * 2"
   cell = each("", "?", "7")
-  found = outcomes(lab(lines), values, "{cell};4.0;{cell};8.0")
+  found = lab_outcomes(lines, values, "{cell};4.0;{cell};8.0")
   expect (found[0], found[2]) == (:impossible, :impossible)
   expect found.map(outcome => outcome.marks()) == [2, 1, 2, 2]
 }
 
 test "a missing value neither hides an impossible step nor makes one" {
   lines = "reading a = 2.0\nreading b = 2.0\nstep x = 1 / a\nstep y = x * b\nstep z = b / a"
-  expect outcomes(lab(lines), "0.0;", ";;") == [:impossible, :impossible, :blank]
-  expect outcomes(lab(lines), "0.0;", "1;1;1") == [:impossible, :impossible, :lacking(["b"])]
+  expect lab_outcomes(lines, "0.0;", ";;") == [:impossible, :impossible, :blank]
+  expect lab_outcomes(lines, "0.0;", "1;1;1") == [:impossible, :impossible, :lacking(["b"])]
 }
 
 const burette = "reading start = 0.50\nreading end = 24.85\nown measured base = 0.1025\n"
   + "step used = end - start\nstep ratio = base / used"
 
 test "only the readings whose own figures were used are named" {
-  expect remarks(burette, "0.5;24.8;0.1025", "24.30;0.004218") == ["", ""]
-  expect remarks(burette, "0.50;24.8;0.1025", "24.3;0.00422")[1] == "Judged from your own end."
-  expect remarks(burette, "0.501;24.853;0.1025", "24.352;0.004209")[0]
+  expect lab_comments(burette, "0.5;24.8;0.1025", "24.30;0.004218") == ["", ""]
+  expect lab_comments(burette, "0.50;24.8;0.1025", "24.3;0.00422")[1] == "Judged from your own end."
+  expect lab_comments(burette, "0.501;24.853;0.1025", "24.352;0.004209")[0]
     == "Judged from your own end, start."
 }
 
 test "a fresh mistake after a badly recorded reading still costs its mark" {
-  expect scores(burette, "0.50;24.8;0.1025", each("25.3;0.00405", "24;0.0043")) == [1, 2]
-  expect scores(burette, "0.50;24.8;0.1025", ";") == [0, 0]
+  expect lab_scores(burette, "0.50;24.8;0.1025", each("25.3;0.00405", "24;0.0043")) == [1, 2]
+  expect lab_scores(burette, "0.50;24.8;0.1025", ";") == [0, 0]
 }
 
 test "a reading with too few figures can leave a step with no result" {
   // The key's difference is 0.20, but it's 0 by the student's figures.
-  expect scores(burette, "24.80;25;0.1025", each("0;", "0;7", "0.20;0.51")) == [2, 2]
-  expect scores(burette, "24.80;25;0.1025", "0.20;") == [2, 0]
+  expect lab_scores(burette, "24.80;25;0.1025", each("0;", "0;7", "0.20;0.51")) == [2, 2]
+  expect lab_scores(burette, "24.80;25;0.1025", "0.20;") == [2, 0]
   direct = "reading start = 0.50\nreading end = 24.85\nstep ratio = 1 / (end - start)"
-  expect outcomes(lab(direct), "24.80;25", "") == [:excused_blank]
-  expect outcomes(lab(direct), each("24.80;25.00", "24.80;25.0"), "") == [:blank]
-}
-
-// A sample isn't the student's value, so now and then it leaves a made-up step with no result.
-fn made_up_lab(text: Str) -> Problem? {
-  problem.parse(text) catch e {
-    expect e.message.contains("can't be worked out")
-    return none
-  }
+  expect lab_outcomes(direct, "24.80;25", "") == [:excused_blank]
+  expect lab_outcomes(direct, each("24.80;25.00", "24.80;25.0"), "") == [:blank]
 }
 
 test "a lab is marked just as a problem that gave the student's values would be" (
@@ -117,7 +76,7 @@ test "a lab is marked just as a problem that gave the student's values would be"
   student: model.Student,
 ) {
   work = model.made_up_work(seed, student)
-  plain = problem.parse(work.problem)
+  zeros = problem_in(work.problem).zeros
   var lines = List<Text>(), values = List<Text>()
   for line in work.problem.lines() {
     [kind, name, "=", value] = line.words().list() else {
@@ -129,19 +88,21 @@ test "a lab is marked just as a problem that gave the student's values would be"
     lines.push(match (kind, name) {
       ("step", _) => line
       (_, "v0" | "v2") => "own {kind} {name} = 3.21"
-      else => "reading {name} = 456.e{written.read(value, plain.zeros).number.place}"
+      else => "reading {name} = 456.e{written.read(value, zeros).number.place}"
     })
   }
 
-  task = made_up_lab(lines.join("\n")) else return
+  lab = lines.join("\n")
+  if not has_results(lab) { return }
   cells = work.answers.join(";")
-  expect outcomes(task, values.join(";"), cells) == outcomes(plain, "", cells)
+  expect lab_outcomes(lab, values.join(";"), cells) == outcomes(work.problem, cells)
 }
 
 test "however the readings are recorded, right work from them loses nothing" (seed: u64) {
   work = model.made_up_work(seed, :careful, readings: each(2, 6))
-  task = made_up_lab(work.problem) else return
-  for outcome in outcomes(task, work.readings.join(";"), each(work.answers, work.key).join(";")) {
+  if not has_results(work.problem) { return }
+  cells = each(work.answers, work.key).join(";")
+  for outcome in lab_outcomes(work.problem, work.readings.join(";"), cells) {
     expect outcome.marks() == 2 and not outcome.needs_checking()
   }
 }
@@ -154,18 +115,18 @@ test "a badly recorded reading is carried just as a step's answer with that faul
   reading = each("24.8", "25", "24.850", "24.853", "24.8547")
   steps = "measured start = 0.50\nstep x = end - start\nstep y = x * {each("3", "end")}"
   fine = written.read(reading, :significant).number.rounded_at(-6, :up)
-  as_step = lab("measured fine = {fine}\nmeasured zero = 0.00\nstep end = fine + zero\n{steps}")
+  as_step = "measured fine = {fine}\nmeasured zero = 0.00\nstep end = fine + zero\n{steps}"
   cells = List
     .filled_by(2, at => {
-      near = as_step.steps[at + 1].key.value.rounded_at(-Int(places[at] % 5), :up)
+      near = keys(as_step)[at + 1].value.rounded_at(-Int(places[at] % 5), :up)
       "{near.plus(Number(Int(errors[at]) % 2, near.place))}"
     })
     .join(";")
-  after_step = outcomes(as_step, "", "{reading};{cells}")[1..].map(outcome => outcome.marks())
+  after_step = scores(as_step, "{reading};{cells}")[1..]
 
   // The exception is that only a reading may be rounded off for free.
   rounding = Substitution { name: "end", value: Number(2485, -2) }
-  for at, outcome in outcomes(lab("reading end = 24.85\n{steps}"), reading, cells) {
+  for at, outcome in lab_outcomes("reading end = 24.85\n{steps}", reading, cells) {
     if outcome is :judged(judgement, _) and judgement.carried.has(rounding) {
       expect reading is "24.853" | "24.8547" and outcome.marks() >= after_step[at]
     } else {
@@ -185,7 +146,7 @@ test "no value of a student's own stops the marking, or spoils a step that doesn
     3,
     at => "{digits[at]}e{[0, -1, -2, -3, 16, 48, 997, -60, -999][places[at] % 9]}",
   )
-  expect scores(lines, values.join(";"), "{each(";", "1.0;1.0", "{values[0]};0")};12")[2] == 2
+  expect lab_scores(lines, values.join(";"), "{each(";", "1.0;1.0", "{values[0]};0")};12")[2] == 2
 }
 
 test "each badly recorded reading may go on with either figures, however many meet in a step" {
@@ -196,49 +157,49 @@ test "each badly recorded reading may go on with either figures, however many me
 
   // This student keeps their extra digits, but takes 10. as 10.00.
   values = "9.370;9.859;10.;50.133;10.;48.029{";1.5".repeat(6)}"
-  expect scores(lines, values, "0.516;{each("146", "146.4", "146.39")}") == [2, 2]
-  expect scores(lines, values, "0.5161;146.391") == [1, 1]
+  expect lab_scores(lines, values, "0.516;{each("146", "146.4", "146.39")}") == [2, 2]
+  expect lab_scores(lines, values, "0.5161;146.391") == [1, 1]
 }
 
 const cube = "reading side = 2.12\nstep volume = side^3"
 
 test "a long reading is only rounded for free at the instrument's place, with its figures" {
-  expect scores(cube, "2.1244", each("9.53", "9.59", "9.5876")) == [2]
-  expect scores(cube, "2.1244", each("9.55", "9.26", "9.66", "9.5281")) == [1]
-  expect remarks(cube, "2.1244", "9.58")
+  expect lab_scores(cube, "2.1244", each("9.53", "9.59", "9.5876")) == [2]
+  expect lab_scores(cube, "2.1244", each("9.55", "9.26", "9.66", "9.5281")) == [1]
+  expect lab_comments(cube, "2.1244", "9.58")
     == ["Rounded too soon: 9.58757... became 9.58216... by using side = 2.124."]
 }
 
 test "a long reading is rounded off by the rule for ties, even to zero or a power of ten" {
-  expect scores(cube, "2.125", "9.66") == [2] and scores(cube, "2.125", "9.53") == [1]
+  expect lab_scores(cube, "2.125", "9.66") == [2] and lab_scores(cube, "2.125", "9.53") == [1]
   even = "ties: even\n{cube}"
-  expect scores(even, "2.125", "9.53") == [2] and scores(even, "2.125", "9.66") == [1]
-  expect remarks(cube, "-2.125", "-9.66") == ["Judged from your own side."]
-  expect remarks(cube, "9.996", "1000.") == ["Judged from your own side."]
-  expect remarks("reading a = 0.25\nstep x = 1.003 + a", "0.004", "1.00")
+  expect lab_scores(even, "2.125", "9.53") == [2] and lab_scores(even, "2.125", "9.66") == [1]
+  expect lab_comments(cube, "-2.125", "-9.66") == ["Judged from your own side."]
+  expect lab_comments(cube, "9.996", "1000.") == ["Judged from your own side."]
+  expect lab_comments("reading a = 0.25\nstep x = 1.003 + a", "0.004", "1.00")
     == ["Judged from your own a."]
 }
 
 test "rounding off is named at the steps that need it, however late it shows" {
   lines = "reading start = 0.50\nreading end = 24.85\nstep used = end - start\n"
     + "step moles = 0.1025 * used / 1000\nstep acid = moles * 40"
-  expect remarks(lines, "0.50;24.853", "24.35;0.002496;0.09984")
+  expect lab_comments(lines, "0.50;24.853", "24.35;0.002496;0.09984")
     == ["", "", "Judged from your own end."]
-  expect remarks(lines, "0.50;24.853", ";;0.09984")[2] == "Judged from your own end."
-  expect remarks(lines, "0.50;24.853", "24.35;0.002496;0.09985") == ["", "", ""]
+  expect lab_comments(lines, "0.50;24.853", ";;0.09984")[2] == "Judged from your own end."
+  expect lab_comments(lines, "0.50;24.853", "24.35;0.002496;0.09985") == ["", "", ""]
 }
 
 test "only the readings that had to be rounded off are named" {
   lines = "reading a = 1.00\nreading b = 1.00\nstep x = a^3 * b"
-  expect remarks(lines, "1.504;2.506", "8.53") == [""]
-  expect remarks(lines, "1.504;2.506", "8.46") == ["Judged from your own a."]
-  expect remarks(lines, "1.504;2.506", "8.54") == ["Judged from your own b."]
-  expect remarks(lines, "1.504;2.506", "8.47") == ["Judged from your own a, b."]
+  expect lab_comments(lines, "1.504;2.506", "8.53") == [""]
+  expect lab_comments(lines, "1.504;2.506", "8.46") == ["Judged from your own a."]
+  expect lab_comments(lines, "1.504;2.506", "8.54") == ["Judged from your own b."]
+  expect lab_comments(lines, "1.504;2.506", "8.47") == ["Judged from your own a, b."]
 }
 
 test "a fresh early rounding after a reading is rounded off takes the blame alone" {
   lines = "reading side = 2.12\nstep volume = side^2 * side"
-  expect remarks(lines, "2.124", "9.52") == [
+  expect lab_comments(lines, "2.124", "9.52") == [
     "Rounded too soon: 9.58216... became 9.5188 by using side^2 = 4.49. Judged from your own side.",
   ]
 }
@@ -250,64 +211,64 @@ test "any of the long readings may be rounded off, however many meet in a step" 
     + "step x = {List.filled_by(count, n => "r{n}").join(" + ")}\nstep y = x * 10"
   values = List.filled_by(count, _ => "1.504").join(";")
   total = Number(1504 * count - 4 * rounded, -3).rounded_at(-2, :up)
-  expect scores(lines, values, "{total};{total.shifted(1)}") == [2, 2]
-  expect scores(lines, values, ";{total.shifted(1)}") == [0, 2]
+  expect lab_scores(lines, values, "{total};{total.shifted(1)}") == [2, 2]
+  expect lab_scores(lines, values, ";{total.shifted(1)}") == [0, 2]
 
   too_low = Number(150 * count - 1, -2)
-  expect scores(lines, values, "{too_low};{too_low.shifted(1)}") == [1, 2]
+  expect lab_scores(lines, values, "{too_low};{too_low.shifted(1)}") == [1, 2]
 }
 
 // Made-up students found these two.
 test "readings may be rounded off in part, in a step and in the one that it's built on" {
   lines = ["a", "b", "c", "d", "e"].map(name => "reading {name} = 1.25\n").join("")
     + "step x = c * c * b\nstep y = d * (x + x - e - a) * (b + b)"
-  expect scores(lines, "6.009;8.645;2.075;5.744;8.919", "37.4;5.94e3") == [2, 2]
+  expect lab_scores(lines, "6.009;8.645;2.075;5.744;8.919", "37.4;5.94e3") == [2, 2]
 }
 
 test "a student who rounds off nothing still has all their mixtures tried" {
   lines = "reading a = 1.25\nreading b = 1.25\nreading c = 1.25\nreading d = 1.25\n"
     + "step w = a + a\nstep x = c + c / c\nstep y = x - d + w / d\nstep z = y * x * (b * w) + a"
-  expect scores(lines, "2.849;7.582;3.890;4.098", ";4.890;;463.9") == [0, 2, 0, 2]
+  expect lab_scores(lines, "2.849;7.582;3.890;4.098", ";4.890;;463.9") == [0, 2, 0, 2]
 }
 
 test "rounding off readings can leave a step with no result" {
   // The key's difference is 0.008, but both readings round to 24.85.
   values = "24.846;24.854;0.1025"
-  expect scores(burette, values, each("0.00;", "0.00;7", "0.01;1e1")) == [2, 2]
-  expect scores(burette, values, ";") == [0, 2]
-  expect scores(burette, values, each("0.01;", "0.008;")) == [2, 0]
-  expect scores(burette, values, "0.05;") == [1, 0]
+  expect lab_scores(burette, values, each("0.00;", "0.00;7", "0.01;1e1")) == [2, 2]
+  expect lab_scores(burette, values, ";") == [0, 2]
+  expect lab_scores(burette, values, each("0.01;", "0.008;")) == [2, 0]
+  expect lab_scores(burette, values, "0.05;") == [1, 0]
   direct = "reading start = 0.50\nreading end = 24.85\nstep ratio = 1 / (end - start)"
-  expect outcomes(lab(direct), "24.846;24.854", "") == [:excused_blank]
-  expect outcomes(lab(direct), "24.846;24.854", "3") == [:unworkable]
-  expect outcomes(lab(direct), "24.844;24.854", "") == [:blank]
+  expect lab_outcomes(direct, "24.846;24.854", "") == [:excused_blank]
+  expect lab_outcomes(direct, "24.846;24.854", "3") == [:unworkable]
+  expect lab_outcomes(direct, "24.844;24.854", "") == [:blank]
 }
 
 test "rounding off a long reading is still free after two miscopied answers" {
   lines = "{cube}\nmeasured w = 3.10\nstep other = w^3\nstep sum = volume + other"
-  expect scores(lines, "2.124", "5.93;92.8;39.3") == [1, 1, 2]
+  expect lab_scores(lines, "2.124", "5.93;92.8;39.3") == [1, 1, 2]
 }
 
 test "however the readings are recorded, 3.14 for pi costs one mark" (seed: u64) {
   work = model.made_up_work(seed, :old_fashioned, readings: each(1, 3))
-  task = made_up_lab(work.problem) else return
-  found = outcomes(task, work.readings.join(";"), work.answers.join(";"))
+  if not has_results(work.problem) { return }
+  found = lab_outcomes(work.problem, work.readings.join(";"), work.answers.join(";"))
   expect found.sum(outcome => 2 - outcome.marks()) <= 1
 }
 
 test "a reading that was rounded off stays free beside any miscopied answers" {
   lines = "{cube}\nmeasured w = 3.10\nstep b = w^3\nstep c = side * w\n"
     + "step x = volume {each("+ b + c", "* b / c")}"
-  right = lab(lines.replace("reading", "measured")).steps[3].key.reported(:up)
+  right = keys(lines.replace("reading", "measured"))[3].reported(:up)
   cells = "{each("9.53", "5.93")};{each("29.8", "92.8")};{each("6.57", "5.67")};{right}"
-  expect scores(lines, "2.124", cells)[3] == 2
+  expect lab_scores(lines, "2.124", cells)[3] == 2
 }
 
 // Made-up students found this one.
 test "3.14 for pi is paid for where a retyped answer explains the same lost mark" {
   lines = "reading d = 12.06\nown measured m = 5123.4\nstep r = d / 2\n"
     + "step volume = pi * r^2 * 112.8\nstep density = m / volume\nstep ball = 4 * pi * r^3 / 3"
-  expect scores(lines, "11.2;5039.4", "7.86;1.11e4;0.454;735") == [1, 2, 1, 2]
+  expect lab_scores(lines, "11.2;5039.4", "7.86;1.11e4;0.454;735") == [1, 2, 1, 2]
 }
 
 test "right work from unconverted readings costs nothing once they've lost their marks" (
@@ -315,21 +276,14 @@ test "right work from unconverted readings costs nothing once they've lost their
   prefixes: [u8; 3],
 ) {
   work = model.made_up_work(seed, :careful, readings: 3)
-  lines = work.problem.lines()
-    .map(line => if line.starts_with("reading") { "{line} g" } else { "{line}" })
-  task = made_up_lab(lines.join("\n")) else return
+  lines = with_unit(work.problem, "reading", "g")
+  if not has_results(lines) { return }
 
   // These prefixes are too large for a reading to stop at the right place by chance.
   values = List.filled_by(3, at => "{work.readings[at]} {["", "k", "m"][prefixes[at] % 3]}g")
-  for outcome in outcomes(task, values.join(";"), work.answers.join(";")) {
+  for outcome in lab_outcomes(lines, values.join(";"), work.answers.join(";")) {
     expect outcome.marks() == 2
   }
-}
-
-// The answers of a student who works the steps rightly from these values.
-fn answers_from(steps: Str, kind: Str, values: [Str]) -> List<Text> {
-  lines = List.filled_by(values.size, at => "{kind} {["a", "b", "c"][at]} = {values[at]}\n")
-  lab(lines.join("") + steps).steps.map(step => step.key.reported(:up))
 }
 
 test "each unconverted value costs a mark at the first step that shows it, and at no other" (
@@ -342,7 +296,7 @@ test "each unconverted value costs a mark at the first step that shows it, and a
   lines = ["a", "b", "c"].map(name => "{own} {name} = 0.001234 g\n").join("") + steps
   cells = ["2.517", "3.141", "4.669"]
   used = List.filled_by(3, at => if is_converted[at] { "{cells[at]}e-3" } else { "{cells[at]}" })
-  var answers = answers_from(steps, kind, [used[0], used[1], used[2]])
+  var answers = answers_from(steps, [used[0], used[1], used[2]], kind)
 
   // The values that each step rests on.
   needs: List<List<Size>> = [[0, 1], [0, 1, 2], [0], [1], [2], [0, 1, 2]]
@@ -359,7 +313,7 @@ test "each unconverted value costs a mark at the first step that shows it, and a
     due.push(if fresh.is_empty() { 2 } else { 1 })
   }
 
-  found = scores(lines, cells.map(cell => "{cell} mg").join(";"), answers.join(";"))
+  found = lab_scores(lines, cells.map(cell => "{cell} mg").join(";"), answers.join(";"))
   expect found == due
 }
 
@@ -367,45 +321,46 @@ const salt = "own measured mass = 2.50 g\nreading water = 24.85 mL\nmeasured mol
   + "step moles = mass / molar\nstep share = mass / water\nstep strength = moles / water"
 
 test "a fresh mistake beside an unconverted value still costs its mark" {
-  expect scores(salt, "2.50 mg;24.85 L", "0.0428;0.101;0.00172") == [1, 2, 2]
-  expect scores(salt, "2.50 mg;24.85 L", "0.0428;{each("0.201", "1.01", "0.1006")};0.00172")
+  expect lab_scores(salt, "2.50 mg;24.85 L", "0.0428;0.101;0.00172") == [1, 2, 2]
+  expect lab_scores(salt, "2.50 mg;24.85 L", "0.0428;{each("0.201", "1.01", "0.1006")};0.00172")
     == [1, 1, 2]
 
   // A wrong value that isn't the unconverted one's doesn't pay for it.
-  expect scores(salt, "2.50 mg;24.85", "0.0528;0.101;0.00212") == [1, 1, 2]
+  expect lab_scores(salt, "2.50 mg;24.85", "0.0528;0.101;0.00212") == [1, 1, 2]
 
   // Nor does a reading's lost mark pay for a power of ten that its prefix doesn't explain.
-  expect scores(salt, "2.50;24.8", "0.0428;101;0.00172") == [2, 1, 2]
+  expect lab_scores(salt, "2.50;24.8", "0.0428;101;0.00172") == [2, 1, 2]
 }
 
 const cube_in_cm = "reading side = 2.12 cm\nstep volume = side^3"
 
 test "an unconverted reading may go on with any figures that a badly recorded one may" {
-  expect scores(cube_in_cm, "2.1 m", each("9.3", "9.26", "9.2610e6", "9.3e6")) == [2]
-  expect scores(cube_in_cm, "2.124 m", each("9.582", "9.58", "9.53")) == [2]
-  expect scores(cube_in_cm, "21.24 mm", each("9582", "9.58e3", "9.53e3", "9.53")) == [2]
-  expect scores(cube_in_cm, "2.124 m", each("9.26", "9.5821")) == [1]
-  expect scores(cube_in_cm, "0.003 m", "0") != [2]
+  expect lab_scores(cube_in_cm, "2.1 m", each("9.3", "9.26", "9.2610e6", "9.3e6")) == [2]
+  expect lab_scores(cube_in_cm, "2.124 m", each("9.582", "9.58", "9.53")) == [2]
+  expect lab_scores(cube_in_cm, "21.24 mm", each("9582", "9.58e3", "9.53e3", "9.53")) == [2]
+  expect lab_scores(cube_in_cm, "2.124 m", each("9.26", "9.5821")) == [1]
+  expect lab_scores(cube_in_cm, "0.003 m", "0") != [2]
 }
 
 test "an unconverted value is paid for where an early rounding goes with it, but that isn't" {
   lines = "own measured a = 2.50 g\nmeasured d = 3.4\nstep x = d / 3\nstep y = x * a * 2.8\n"
     + "step z = a * 2\nstep w = x * 8"
-  expect scores(lines, "2.50 mg", "1.1;7.7;5.00;8.8") == [2, 1, 2, 1]
+  expect lab_scores(lines, "2.50 mg", "1.1;7.7;5.00;8.8") == [2, 1, 2, 1]
 }
 
 test "an unconverted value that has been paid for can leave a step with no result" {
   steps = "step x = a * 2\nstep y = {each("sqrt(a - 3)", "sqrt(v - 3)")}"
   own = "own measured a = 25.0 g\nstep v = a\n{steps}"
-  expect outcomes(lab(own), "2.50 kg", "2.50;5.00;")[2] == :excused_blank
-  expect outcomes(lab(own), "2.50 kg", "2.50e3;5.00e3;")[2] == :blank
+  expect lab_outcomes(own, "2.50 kg", "2.50;5.00;")[2] == :excused_blank
+  expect lab_outcomes(own, "2.50 kg", "2.50e3;5.00e3;")[2] == :blank
   read = "reading a = 25.00 g\nstep v = a\n{steps}"
-  expect outcomes(lab(read), "2.50 kg", ";;")[2] == :excused_blank
+  expect lab_outcomes(read, "2.50 kg", ";;")[2] == :excused_blank
 }
 
 test "any number of readings may all be left unconverted" {
   lines = List.filled_by(12, n => "reading r{n} = 1.25 mL\n").join("")
     + "step x = {List.filled_by(12, n => "r{n}").join(" + ")}\nstep y = x * r0"
-  expect scores(lines, List.filled_by(12, _ => "1.50 L").join(";"), "18.00;27.0") == [2, 2]
-  expect scores(lines, List.filled_by(12, _ => "0.00150 L").join(";"), "0.01800;2.70e-5") == [1, 2]
+  expect lab_scores(lines, List.filled_by(12, _ => "1.50 L").join(";"), "18.00;27.0") == [2, 2]
+  expect lab_scores(lines, List.filled_by(12, _ => "0.00150 L").join(";"), "0.01800;2.70e-5")
+    == [1, 2]
 }
