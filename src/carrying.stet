@@ -1,7 +1,7 @@
 // Decides what later steps may be built on, once a step has been marked.
 import ./marks { Judgement, marks_per_step }
 import ./number { Number, Ties }
-import ./quantity { Precision, Quantity }
+import ./quantity { Doubt, Precision, Quantity }
 import ./span { Span }
 import ./traces { Traces }
 import ./verdict { fewest_figures_when_exact }
@@ -65,8 +65,7 @@ fn merged(workings: [Working], rounded_off: Set<Substitution>) -> List<Working> 
     )
     if alike is some(at) {
       edit form = forms[at]
-      if form.result == result { continue }
-      form.result.doubt = form.result.span().joined(result.span())
+      if form.result != result { form.result.take_in(result) }
     } else {
       forms.push(working)
     }
@@ -105,9 +104,9 @@ fn own_value(judgement: Judgement) -> Quantity {
     and judgement.early.is_empty()
   if is_explained or is_count { return Quantity.measured(answer) }
 
-  var doubt = Span.behind(unpadded(judgement))
+  var doubt = Doubt { span: Span.behind(unpadded(judgement)) }
   if not judgement.has_right_value() {
-    doubt.as_written = answer
+    doubt.literal_value = answer
     doubt.may_be_long = judgement.expected.precision == :exact and answer.place < 0
   }
 

@@ -177,7 +177,7 @@ fn Marker.overlooks_own_result(self, trial: Trial) -> Bool {
   if not judgement.advises_on_figures() or judgement.advises_as_written() { return false }
   trial.workings.any(
     working => working.is_excused(@excused)
-      and working.result.as_written() is some(own)
+      and working.result.taken_literally() is some(own)
       and answer.place > own.value.first_place()
       and verdict.rounded_too_far(own, answer, @ties)?.value == own.value
   )

@@ -82,7 +82,7 @@ pub fn Judgement.advises_on_figures(self) -> Bool {
 
 // Whether that comes from the student's wrong values, as they were written.
 pub fn Judgement.advises_as_written(self) -> Bool {
-  @advises_on_figures() and @expected.doubt?.as_written == @expected.value
+  @advises_on_figures() and @expected.doubt?.literal_value == @expected.value
 }
 
 // Whether the student would make more sense of this than of a simpler account for the same marks.

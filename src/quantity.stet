@@ -13,10 +13,21 @@ pub type Figures = Int where it >= 1
 // A product is limited to a count of figures, and a sum to a decimal place.
 pub type Precision = exact | figures(Figures) | place(Int)
 
+// What a student's calculator may hold. Someone who writes a wrong 3.51 may go on from 3.5149, and
+// we have no way to work out those last digits.
+pub data Doubt {
+  span: Span,
+  // If it's built on wrong values, this is what they give when they're taken just as they were
+  // written. Later answers may have narrowed the span so that it's left out.
+  literal_value: Number? = none,
+  // it's built on a wrong fraction on an exact step, which may never end
+  may_be_long: Bool = false,
+}
+
 pub data Quantity {
   value: Number,
   precision: Precision,
-  doubt: Span? = none,  // what else the value may be, if it's built on a student's unseen digits
+  doubt: Doubt? = none,  // what else the value may be, if it's built on a student's unseen digits
 }
 
 // A quantity that rests on no unseen digits.
@@ -136,16 +147,24 @@ fn precision_of(operation: Operation, left: Quantity, right: Quantity, ties: Tie
 }
 
 // All that the value may be.
-pub fn Quantity.span(self) -> Span { @doubt else Span.only(@value) }
+pub fn Quantity.span(self) -> Span { @doubt?.span else Span.only(@value) }
 
 pub fn Quantity.may_be_long(self) -> Bool { @doubt is some(doubt) and doubt.may_be_long }
 
-// The quantity with the value that the wrong values behind it give as they were written, unless the
-// student's answers have ruled that out.
-pub fn Quantity.as_written(self) -> Quantity? {
+// The quantity with its literal value, unless it has none or the student's answers rule that out.
+pub fn Quantity.taken_literally(self) -> Quantity? {
   doubt = try @doubt
-  value = try doubt.as_written
-  if doubt.closest_to(value) == value { Quantity { ..self, value } } else { none }
+  value = try doubt.literal_value
+  if doubt.span.closest_to(value) == value { Quantity { ..self, value } } else { none }
+}
+
+// Widens the doubt, so that this quantity can stand for `other` too. It may then be long if either
+// may. But a comment can only quote one literal value, so it keeps its own, as it does its value.
+pub fn Quantity.take_in(edit self, other: Quantity) {
+  var doubt = @doubt.take() else Doubt { span: Span.only(@value) }
+  doubt.span = doubt.span.joined(other.span())
+  doubt.may_be_long = doubt.may_be_long or other.may_be_long()
+  @doubt = doubt
 }
 
 // The quantity as it would be if it were known to have this value.
@@ -167,14 +186,25 @@ pub spec fn keeps_precision(
 }
 
 // `value` is what the operation gives for the two values.
-fn combined_doubt(operation: Operation, left: Quantity, right: Quantity, value: Number) -> Span? {
-  doubt = try span.combine(operation, left.span(), right.span())
-  if left.doubt?.as_written is none and right.doubt?.as_written is none { return doubt }
-  first = left.doubt?.as_written else left.value
-  second = right.doubt?.as_written else right.value
-  if first == left.value and second == right.value { return Span { ..doubt, as_written: value } }
-  as_written = calculator.apply(operation, first, second) catch _ { return doubt }
-  Span { ..doubt, as_written }
+fn combined_literally(
+  operation: Operation,
+  left: Quantity,
+  right: Quantity,
+  value: Number,
+) -> Number? {
+  if left.doubt?.literal_value is none and right.doubt?.literal_value is none { return none }
+  first = left.doubt?.literal_value else left.value
+  second = right.doubt?.literal_value else right.value
+  if first == left.value and second == right.value { return value }
+  calculator.apply(operation, first, second) catch _ { return none }
+}
+
+fn combined_doubt(operation: Operation, left: Quantity, right: Quantity, value: Number) -> Doubt? {
+  Doubt {
+    span: try span.combine(operation, left.span(), right.span()),
+    literal_value: combined_literally(operation, left, right, value),
+    may_be_long: left.may_be_long() or right.may_be_long(),
+  }
 }
 
 pub fn combine(operation: Operation, left: Quantity, right: Quantity, ties: Ties) -> Quantity {
@@ -223,6 +253,18 @@ pub fn combine(operation: Operation, left: Quantity, right: Quantity, ties: Ties
   combined
 }
 
+fn Doubt.negated(self) -> Doubt {
+  Doubt {
+    ..self,
+    span: @span.negated(),
+    literal_value: @literal_value.map(value => value.negated()),
+  }
+}
+
+pub fn Doubt.narrowed_to(take self, other: Span) -> Doubt {
+  Doubt { ..self, span: @span.narrowed_to(other) }
+}
+
 pub fn Quantity.negated(self) -> Quantity {
   Quantity { ..self, value: @value.negated(), doubt: @doubt.map(doubt => doubt.negated()) }
 }
@@ -230,10 +272,9 @@ pub fn Quantity.negated(self) -> Quantity {
 // The values that a student may have had when they wrote `answer`. Digits past the significant
 // ones may only be padding, as in 8890 for 8886, so they rule nothing out.
 fn Precision.span_behind(self, answer: Number, ties: Ties) -> Span {
-  as_written = Span.behind(answer)
-  if self == :exact { return as_written }
-  significant = Span.behind(@round(answer, ties))
-  as_written.joined(significant)
+  by_all_digits = Span.behind(answer)
+  if self == :exact { return by_all_digits }
+  by_all_digits.joined(Span.behind(@round(answer, ties)))
 }
 
 // Settles any doubt about the value in favor of the student's answer.
@@ -241,7 +282,7 @@ pub fn Quantity.closest_to(self, answer: Number, ties: Ties) -> Quantity {
   doubt = @doubt else return self
   Quantity {
     ..self,
-    value: doubt.closest_to(answer),
+    value: doubt.span.closest_to(answer),
     doubt: doubt.narrowed_to(@precision.span_behind(answer, ties)),
   }
 }

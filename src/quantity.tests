@@ -90,3 +90,19 @@ test "every digit that's shown of an unrounded value is the value's own" (
     expect value.equals(shown)
   }
 }
+
+fn wrong(digits: Int, may_be_long: Bool) -> Quantity {
+  value = Number(digits, -1)
+  doubt = Doubt { span: Span.behind(value), literal_value: value, may_be_long }
+  Quantity { ..Quantity.exact(value), doubt }
+}
+
+test "a quantity that takes in another keeps its literal value, and may be long if either may" (
+  is_long: [Bool; 2],
+) {
+  var first = wrong(35, is_long[0])
+  first.take_in(wrong(41, is_long[1]))
+  expect first.span() == Span { low: Number(345, -2), high: Number(415, -2) }
+  expect first.taken_literally()?.value == Number(35, -1)
+  expect first.may_be_long() == (is_long[0] or is_long[1])
+}

@@ -1,7 +1,7 @@
 // The ways in which students round partway through a formula.
 import ./formula { Formula }
 import ./number { Number, Ties }
-import ./quantity { Precision, Quantity }
+import ./quantity { Doubt, Precision, Quantity }
 import ./span { Span }
 
 // Exact values with no more figures than this, such as counts and exponents, aren't rounded. Longer
@@ -37,9 +37,12 @@ fn Rounding.apply(self, value: Quantity, ties: Ties) -> Quantity? {
     return none
   }
 
-  doubt = value.doubt.map(doubt => Span {
-    low: precision.round(doubt.low, ties),
-    high: precision.round(doubt.high, ties),
+  // Once it's rounded, a value is neither what was written nor one that may never end.
+  doubt = value.doubt.map(doubt => Doubt {
+    span: Span {
+      low: precision.round(doubt.span.low, ties),
+      high: precision.round(doubt.span.high, ties),
+    },
   })
 
   Quantity { ..value, value: rounded, doubt }

@@ -1,16 +1,8 @@
-// The values that a student's calculator may hold. Someone who writes a wrong 3.51 may go on from
-// 3.5149, and we have no way to work out those last digits.
+// A range of values, with both its ends.
 import ./calculator { Operation }
 import ./number { Number }
 
-pub data Span {
-  low: Number,
-  high: Number,
-  // if it's built on wrong values, what they give as they were written. Answers may rule that out.
-  as_written: Number? = none,
-  // it's built on a wrong fraction on an exact step, which may never end
-  may_be_long: Bool = false,
-}
+pub data Span { low: Number, high: Number }
 
 pub fn Span.only(value: Number) -> Span { Span { low: value, high: value } }
 
@@ -25,8 +17,8 @@ pub fn Span.closest_to(self, value: Number) -> Number {
 }
 
 // The part that's in `other` too, or the closest end if there's none.
-pub fn Span.narrowed_to(take self, other: Span) -> Span {
-  Span { ..self, low: @closest_to(other.low), high: @closest_to(other.high) }
+pub fn Span.narrowed_to(self, other: Span) -> Span {
+  Span { low: @closest_to(other.low), high: @closest_to(other.high) }
 }
 
 pub fn Span.including(take self, value: Number) -> Span {
@@ -35,15 +27,9 @@ pub fn Span.including(take self, value: Number) -> Span {
   self
 }
 
-pub fn Span.joined(take self, other: Span) -> Span {
-  @may_be_long = @may_be_long or other.may_be_long
-  @including(other.low).including(other.high)
-}
+pub fn Span.joined(take self, other: Span) -> Span { @including(other.low).including(other.high) }
 
-pub fn Span.negated(self) -> Span {
-  as_written = @as_written.map(value => value.negated())
-  Span { ..self, low: @high.negated(), high: @low.negated(), as_written }
-}
+pub fn Span.negated(self) -> Span { Span { low: @high.negated(), high: @low.negated() } }
 
 // Nine values, evenly spread from one end to the other.
 pub fn Span.samples(self) -> List<Number> {
@@ -72,5 +58,5 @@ pub fn combine(operation: Operation, left: Span, right: Span) -> Span? {
     }
   }
 
-  Span { ..try reached, may_be_long: left.may_be_long or right.may_be_long }
+  reached
 }

@@ -125,7 +125,7 @@ fn places_off(answer: Number, expected: Quantity, ties: Ties) -> Int {
 fn likeliest_behind(answer: Number, closest: Quantity, ties: Ties) -> Quantity {
   is_rough = fault_in_right_value(answer, closest, ties) is not none
     or (closest.precision == :exact and closest.may_be_long() and not closest.value.equals(answer))
-  own = closest.as_written() else return closest
+  own = closest.taken_literally() else return closest
   if is_rough and has_right_value(answer, own, ties) { own } else { closest }
 }
 
@@ -135,7 +135,7 @@ pub fn settled(expected: Quantity, answer: Number, ties: Ties) -> Quantity {
   doubt = expected.doubt else return expected
 
   // The two ends may begin at different places, as 9.9 and 10.1 do.
-  restored = [expected.value, doubt.low, doubt.high].map(
+  restored = [expected.value, doubt.span.low, doubt.span.high].map(
     value => answer.shifted(-places_off(answer, expected.pinned_at(value), ties))
   )
   for meant in Set.of([answer, answer.negated()] + restored) {
@@ -166,7 +166,8 @@ pub fn rounded_too_far(expected: Quantity, answer: Number, ties: Ties) -> Quanti
 
   if answer.is_zero() or fault_in_wrong_value(answer, expected) is none { return none }
   closest = expected.closest_to(answer, ties)
-  if closest.as_written() is some(own) and own.value.rounded_at(answer.place, ties).equals(answer) {
+  if closest.taken_literally() is some(own)
+      and own.value.rounded_at(answer.place, ties).equals(answer) {
     return own
   }
 

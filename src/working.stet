@@ -304,7 +304,8 @@ fn without_idle_roundings(workings: [Working], excused: Set<Substitution>) -> Li
 // The form with all the values that rounding off readings, or not, could have given it.
 fn either_way(take form: Working, plain: Working, rounded: [Working]) -> Working {
   for other in rounded {
-    form.result.doubt = form.result.span().joined(plain.result.span()).joined(other.result.span())
+    form.result.take_in(plain.result)
+    form.result.take_in(other.result)
     form.substitutions = Set.of(form.substitutions + other.substitutions).keys()
   }
 
