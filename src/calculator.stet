@@ -46,7 +46,7 @@ pub fn pi() -> Number {
 
 // Cuts a result down to the working figures. One that's a hair from a short number becomes that
 // number, so that 1 / 3 * 7.5 is 2.5 and rounds as a tie, which 2.4999… wouldn't.
-fn settled(take value: Number) -> Number {
+fn cut_down(take value: Number) -> Number {
   if value.figures() <= short_figures { return value }
   trusted = value.rounded_to(trusted_figures, :even)
 
@@ -65,7 +65,7 @@ fn sum(left: Number, right: Number) -> Number {
 
   // If all the trusted figures cancel, as in 2/3 - 1/3 - 1/3, what's left is rounding error.
   if total.first_place() < left.first_place() - trusted_figures { return Number(0) }
-  settled(total)
+  cut_down(total)
 }
 
 // A result without the figures that repeated rounding may have spoiled, in a form that suits `==`.
@@ -79,13 +79,13 @@ pub fn agree(left: Number, right: Number) -> Bool {
   left.equals(right) or trusted_part(left) == trusted_part(right)
 }
 
-fn product(left: Number, right: Number) -> Number { settled(left.times(right)) }
+fn product(left: Number, right: Number) -> Number { cut_down(left.times(right)) }
 
 fn quotient(left: Number, right: Number) -> Number {
   place = left.place - working_figures - right.figures()
   digits = left.rounded_at(place, :even).digits.div_rounded(right.digits, :half_even)
     else fail Undefined.division_by_zero
-  settled(Number { digits, place: place - right.place })
+  cut_down(Number { digits, place: place - right.place })
 }
 
 fn in_range(take value: Number) -> Number {
@@ -116,7 +116,7 @@ fn estimated_root(value: Number, degree: Int) -> Number {
 // This is the commonest root by far, and much quicker than the others.
 fn square_root(value: Number) -> Number {
   place = value.first_place().floor_div(2) - working_figures
-  settled(Number {
+  cut_down(Number {
     digits: value.rounded_at(2 * place, :even).digits.magnitude.sqrt().to_integer(),
     place,
   })

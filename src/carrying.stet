@@ -36,11 +36,11 @@ fn likeliest(workings: [Working], rounded_off: Set<Substitution>) -> List<Workin
 // The results that the student may have had, if what they wrote doesn't tell us.
 pub fn unseen_forms(
   workings: [Working],
-  excused: Set<Substitution>,
+  paid: Set<Substitution>,
   rounded_off: Set<Substitution>,
 ) -> Forms {
-  likeliest(workings.filter(working => working.is_excused(excused)), rounded_off)
-    + likeliest(workings.filter(working => not working.is_excused(excused)), rounded_off)
+  likeliest(workings.filter(working => working.is_free(paid)), rounded_off)
+    + likeliest(workings.filter(working => not working.is_free(paid)), rounded_off)
 }
 
 fn working_of(judgement: Judgement) -> Working {
@@ -92,8 +92,9 @@ fn unpadded(judgement: Judgement) -> Number {
   answer.rounded_at(due.clamp(answer.place, answer.trimmed().place), :up)
 }
 
-// The answer as the student's own value, with the precision that it was written to.
-fn own_value(judgement: Judgement) -> Quantity {
+// The answer with the precision that it was written to, and any digits that may be unseen behind
+// it.
+fn answer_with_doubt(judgement: Judgement) -> Quantity {
   answer = judgement.answer.number
   is_count = judgement.expected.is_written_in_full() and answer.place >= 0
 
@@ -117,7 +118,7 @@ fn own_value(judgement: Judgement) -> Quantity {
 // a later step can name the one that changes its answer.
 fn fitting_forms(
   trial: Trial,
-  excused: Set<Substitution>,
+  paid: Set<Substitution>,
   rounded_off: Set<Substitution>,
 ) -> List<Working> {
   // An answer with full marks is taken at face value, so its figures have to fit too.
@@ -125,8 +126,8 @@ fn fitting_forms(
   fitting = trial.judgements
     .filter(other => other.has_right_value() and (is_faulted or other.verdict.fault is none))
     .map(working_of)
-  merged(fitting.filter(working => working.is_excused(excused)), rounded_off)
-    + likeliest(fitting.filter(working => not working.is_excused(excused)), rounded_off)
+  merged(fitting.filter(working => working.is_free(paid)), rounded_off)
+    + likeliest(fitting.filter(working => not working.is_free(paid)), rounded_off)
 }
 
 // The precision that an answer should have had. A right value keeps its place, even if it was
@@ -145,25 +146,28 @@ pub data Trial { workings: List<Working>, judgements: List<Judgement>, judgement
 pub fn forms_after(
   name: Str,
   trial: Trial,
-  excused: Set<Substitution>,
+  paid: Set<Substitution>,
   rounded_off: Set<Substitution>,
 ) -> Forms {
   judgement = trial.judgement
-  own = own_value(judgement)
+  own = answer_with_doubt(judgement)
   substitutions = working_of(judgement).substitutions + [Substitution.written(name, own.value)]
-  as_written = Working { result: with_precision(own, due_precision(judgement)), substitutions }
+  with_due_figures = Working {
+    result: with_precision(own, due_precision(judgement)),
+    substitutions,
+  }
 
   held = if judgement.has_right_value() {
-    fitting_forms(trial, excused, rounded_off)
+    fitting_forms(trial, paid, rounded_off)
   } else {
-    [as_written]
+    [with_due_figures]
   }
 
   var forms = copy held
 
   if judgement.marks() < marks_per_step {
     // Whatever the fault looks like, the answer may only have been miscopied from the calculator.
-    forms.append(unseen_forms(trial.workings, excused, rounded_off))
+    forms.append(unseen_forms(trial.workings, paid, rounded_off))
 
     // After an earlier fault in the figures, more than one precision may have been due.
     var precisions = Set.of(trial.judgements.map(due_precision))
@@ -175,17 +179,17 @@ pub fn forms_after(
     }
 
     for precision in precisions {
-      if precision == as_written.result.precision { continue }
+      if precision == with_due_figures.result.precision { continue }
       forms.push(Working { result: with_precision(own, precision), substitutions })
     }
   }
 
   // After a fault in this step's figures, the student may go by the ones that they wrote. So may
   // one who misplaced the point, since that moves the last digit too.
-  var last = as_written
+  var last = with_due_figures
   if judgement.verdict.fault is not none or judgement.verdict.slip is some(:power_of_ten(_)) {
     forms.push(last)
-    for form in held.filter(form => form.is_excused(excused)) {
+    for form in held.filter(form => form.is_free(paid)) {
       forms.push(Working { result: with_precision(form.result, own.precision), substitutions })
     }
 

@@ -86,7 +86,7 @@ spec fn as_written(step: Step, number: Number) -> Quantity {
 // What a student goes on from after the step at `at`: an answer that lost a mark as they wrote it,
 // and a right one before it was rounded, unless they retype every answer. It's none if that step
 // has no number that was judged.
-pub spec fn own_value(steps: [Step], earlier: [Outcome], at: Int, retypes: Bool) -> Quantity? {
+pub spec fn carried_value(steps: [Step], earlier: [Outcome], at: Int, retypes: Bool) -> Quantity? {
   step = try steps.get(at)
   some(:judged(judgement, _)) = earlier.get(at) else return none
   if retypes or judgement.marks() < marks_per_step {
@@ -99,7 +99,7 @@ pub spec fn own_value(steps: [Step], earlier: [Outcome], at: Int, retypes: Bool)
 // The next step's result on the student's own values, or none if they don't give one.
 pub spec fn own_result(steps: [Step], earlier: [Outcome], retypes: Bool, ties: Ties) -> Quantity? {
   formula = (try steps.get(earlier.size)).formula
-  inputs = formula.inputs.filter_map(at => own_value(steps, earlier, at, retypes))
+  inputs = formula.inputs.filter_map(at => carried_value(steps, earlier, at, retypes))
   if inputs.size == formula.inputs.size and formula.evaluate(inputs, ties) returns own {
     own
   } else {
@@ -108,7 +108,7 @@ pub spec fn own_result(steps: [Step], earlier: [Outcome], retypes: Bool, ties: T
 }
 
 // After a mistake, an answer that's right by the student's own values gets full marks.
-pub spec fn follows_own_values(
+pub spec fn follows_own_results(
   steps: [Step],
   earlier: [Outcome],
   entry: Entry,
@@ -165,7 +165,12 @@ pub spec fn names_only_changes(outcome: Outcome) -> Bool {
 }
 
 // Whether the student's own values give this value too, when nothing is retyped.
-pub spec fn is_own_value(result: Quantity, steps: [Step], earlier: [Outcome], ties: Ties) -> Bool {
+pub spec fn agrees_with_own_result(
+  result: Quantity,
+  steps: [Step],
+  earlier: [Outcome],
+  ties: Ties,
+) -> Bool {
   own_result(steps, earlier, retypes: false, ties) is some(own)
     and calculator.agree(own.value, result.value)
 }
@@ -185,7 +190,7 @@ pub spec fn spares_retyping(
   :judged(judgement, unrounded) = outcome else return true
   if steps[earlier.size].formula.inputs.size > 0
       and verdict.judge_written(answer, own, ties).slip is none
-      and not is_own_value(own, steps, earlier, ties)
+      and not agrees_with_own_result(own, steps, earlier, ties)
       and not calculator.agree(unrounded.value, own.value) {
     judgement.verdict.slip is none
   }
@@ -204,7 +209,7 @@ pub spec fn is_fair(
     and excuses_blanks(steps[earlier.size], earlier, entry, outcome)
     and credits_figures(steps[earlier.size], entry, outcome)
     and charges_once(steps, earlier, outcome)
-    and follows_own_values(steps, earlier, entry, outcome, ties)
+    and follows_own_results(steps, earlier, entry, outcome, ties)
     and credits_value(steps, earlier, entry, outcome, ties)
     and names_only_changes(outcome)
     and spares_rounding(steps, earlier, entry, outcome, ties)
@@ -231,10 +236,10 @@ pub spec fn is_fair_in_lab(
   outcome: Outcome,
   ties: Ties,
 ) -> Bool {
-  is_excused = outcome.marks() == marks_per_step and outcome.needs_checking()
+  is_left_to_teacher = outcome.marks() == marks_per_step and outcome.needs_checking()
   match standing {
     :keyed(at) => keyed.get(at) == outcome and is_fair(steps, keyed[..at], entry, outcome, ties)
-    :lacking(_) => if entry is :number(_) { is_excused } else { outcome.marks() == 0 }
-    :impossible => is_excused
+    :lacking(_) => if entry is :number(_) { is_left_to_teacher } else { outcome.marks() == 0 }
+    :impossible => is_left_to_teacher
   }
 }

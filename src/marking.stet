@@ -4,7 +4,7 @@ import ./calculator
 import ./carrying { Trial }
 import ./fairness
 import ./marks { Judgement, Outcome, marks_per_reading, marks_per_step }
-import ./number { Number, Ties }
+import ./number { Ties }
 import ./own_key { OwnKey, Standing }
 import ./problem { Problem, Step }
 import ./quantity { Quantity }
@@ -38,38 +38,38 @@ type Marker {
   // the same, for one who also rounds off every reading that has too many digits
   rounded_results: Map<Size, Quantity> = Map(),
   // mistakes that have cost their mark, and are free from now on
-  excused: Set<Substitution> = Set(),
+  paid: Set<Substitution> = Set(),
   // those of them that take a reading with too many digits to its instrument's place
   rounded_off: Set<Substitution> = Set(),
 }
   claim @outcomes.size <= @steps.size
-    and every at, outcome in @outcomes { is_paid_for(@steps[at], outcome, @excused) }
+    and every at, outcome in @outcomes { is_paid_for(@steps[at], outcome, @paid) }
 
-// Whether all the mistakes that went into a step's answer are excused, along with its own.
-spec fn is_paid_for(step: Step, outcome: Outcome, excused: Set<Substitution>) -> Bool {
+// Whether all the mistakes that went into a step's answer are paid for, along with its own.
+spec fn is_paid_for(step: Step, outcome: Outcome, paid: Set<Substitution>) -> Bool {
   :judged(judgement, _) = outcome else return true
-  (every mistake in judgement.carried { excused.has(mistake) })
-    and (every rounding in judgement.early { excused.has(rounding) })
+  (every mistake in judgement.carried { paid.has(mistake) })
+    and (every rounding in judgement.early { paid.has(rounding) })
     and (judgement.marks() == marks_per_step
-      or excused.has(Substitution.written(step.name, judgement.answer.number)))
+      or paid.has(Substitution.written(step.name, judgement.answer.number)))
 }
 
 fn Marker.judge(self, answer: Written, working: Working) -> Judgement {
   // What has cost a mark once is never charged as early rounding.
-  claim every rounding in result.early { not @excused.has(rounding) }
-  claim every mistake in result.carried { @excused.has(mistake) }
-  claim working.is_excused(@excused) == result.early.is_empty()
+  claim every rounding in result.early { not @paid.has(rounding) }
+  claim every mistake in result.carried { @paid.has(mistake) }
+  claim working.is_free(@paid) == result.early.is_empty()
   claim result.answer == answer
     and result.verdict == verdict.judge_written(answer, result.expected, @ties)
   claim if working.result.doubt is none { result.expected == working.result }
 
-  expected = verdict.settled(working.result, answer.number, @ties)
+  expected = verdict.best_fit(working.result, answer.number, @ties)
   Judgement {
     answer,
     expected,
     verdict: verdict.judge_written(answer, expected, @ties),
-    carried: working.substitutions.filter(substitution => @excused.has(substitution)),
-    early: working.substitutions.filter(substitution => not @excused.has(substitution)),
+    carried: working.substitutions.filter(substitution => @paid.has(substitution)),
+    early: working.substitutions.filter(substitution => not @paid.has(substitution)),
   }
 }
 
@@ -87,14 +87,14 @@ fn Marker.try_all(
 ) -> Trial {
   // An answer that's right by the student's own values gets full marks.
   claim every working in old workings {
-    if working.is_excused(@excused) and is_right_by(answer, working.result, @ties) {
+    if working.is_free(@paid) and is_right_by(answer, working.result, @ties) {
       result.judgement.marks() == marks_per_step
     }
   }
 
   // One that has their figures gets at least one.
   claim every working in old workings {
-    if working.is_excused(@excused)
+    if working.is_free(@paid)
         and working.result.doubt is none
         and working.result.precision.is_kept_by(answer.number) {
       result.judgement.marks() >= 1
@@ -104,7 +104,7 @@ fn Marker.try_all(
   // One that has the value of any working isn't called wrong, unless its rounding changes nothing.
   claim every working in old workings {
     if working.result.doubt is none
-        and (working.is_excused(@excused) or working.changes(unrounded))
+        and (working.is_free(@paid) or working.changes(unrounded))
         and verdict.judge_written(answer, working.result, @ties).slip is none {
       result.judgement.has_right_value()
     }
@@ -114,7 +114,7 @@ fn Marker.try_all(
   claim result.judgement.early.is_empty()
     or (result.judgement.has_right_value()
       and not unrounded.value.has_value_of(result.judgement.expected.value))
-  claim every rounding in result.judgement.early { not @excused.has(rounding) }
+  claim every rounding in result.judgement.early { not @paid.has(rounding) }
 
   // The judgement that stands is one of those that were made.
   claim result.judgements.has(result.judgement) and result.workings == old workings
@@ -141,9 +141,9 @@ fn Marker.look_again(self, take trial: Trial) -> Trial {
       and after.verdict == verdict.Verdict { fault: :too_few_figures }
       and verdict.is_rounding_at_end(after.answer.number, after.expected.value, @ties)
       and after.early.is_empty()
-      and every mistake in after.carried { @excused.has(mistake) })
+      and every mistake in after.carried { @paid.has(mistake) })
   claim every working in (old trial).workings {
-    if working.is_excused(@excused)
+    if working.is_free(@paid)
         and working.result.doubt is none
         and verdict.is_rounding_at_end(before.answer.number, working.result.value, @ties)
         and not working.result.precision.is_kept_by(before.answer.number) {
@@ -153,7 +153,7 @@ fn Marker.look_again(self, take trial: Trial) -> Trial {
 
   answer = trial.judgement.answer
   rough = trial.workings.filter_map(working => {
-    if not working.is_excused(@excused) { return none }
+    if not working.is_free(@paid) { return none }
     Judgement {
       answer,
       expected: try verdict.rounded_too_far(working.result, answer.number, @ties),
@@ -174,9 +174,9 @@ fn Marker.overlooks_own_result(self, trial: Trial) -> Bool {
 
   judgement = trial.judgement
   answer = judgement.answer.number
-  if not judgement.advises_on_figures() or judgement.advises_as_written() { return false }
+  if not judgement.advises_on_figures() or judgement.advises_literally() { return false }
   trial.workings.any(
-    working => working.is_excused(@excused)
+    working => working.is_free(@paid)
       and working.result.taken_literally() is some(own)
       and answer.place > own.value.first_place()
       and verdict.rounded_too_far(own, answer, @ties)?.value == own.value
@@ -187,7 +187,7 @@ fn Marker.overlooks_own_result(self, trial: Trial) -> Bool {
 // are taken, since any others haven't shown.
 fn Marker.hidden_mistakes(self, faulted: Judgement, suspected: [Working]) -> List<Substitution> {
   accounts = suspected
-    .filter(working => not working.is_excused(@excused))
+    .filter(working => not working.is_free(@paid))
     .map(working => @judge(faulted.answer, working))
     .filter(
       other => other.has_right_value()
@@ -202,33 +202,31 @@ fn Marker.hidden_mistakes(self, faulted: Judgement, suspected: [Working]) -> Lis
 }
 
 // Makes sure that what cost a mark in this step can't cost another.
-fn Marker.excuse(edit self, step: Step, trial: Trial) {
-  claim @excused.has_all(old @excused) and @ties == old @ties
-  claim if trial.judgement.marks() == marks_per_step { identical(@excused, old @excused) }
+fn Marker.pay_for(edit self, step: Step, trial: Trial) {
+  claim @paid.has_all(old @paid) and @ties == old @ties
+  claim if trial.judgement.marks() == marks_per_step { identical(@paid, old @paid) }
   claim if trial.judgements.has(trial.judgement) {
-    every rounding in trial.judgement.early { @excused.has(rounding) }
+    every rounding in trial.judgement.early { @paid.has(rounding) }
   }
 
   claim if trial.judgement.marks() < marks_per_step {
-    @excused.has(Substitution.written(step.name, trial.judgement.answer.number))
+    @paid.has(Substitution.written(step.name, trial.judgement.answer.number))
   }
 
   judgement = trial.judgement
   if judgement.marks() == marks_per_step { return }
-  @excused.add(Substitution.written(step.name, judgement.answer.number))
+  @paid.add(Substitution.written(step.name, judgement.answer.number))
 
   // If other roundings explain the answer as well, we can't tell which was made, so all are
-  // excused.
+  // paid for.
   for other in trial.judgements {
-    if other.verdict.fault is none or not judgement.early.is_empty() {
-      @excused.extend(other.early)
-    }
+    if other.verdict.fault is none or not judgement.early.is_empty() { @paid.extend(other.early) }
   }
 
   // A misplaced point hides an early rounding. If the two cost both marks, both have been paid for.
   if judgement.marks() > 0 { return }
   for other in trial.workings.map(working => @judge(judgement.answer, working)) {
-    if other.verdict.slip is some(:power_of_ten(_)) { @excused.extend(other.early) }
+    if other.verdict.slip is some(:power_of_ten(_)) { @paid.extend(other.early) }
   }
 }
 
@@ -288,7 +286,7 @@ fn Marker.rough_result(
   followed: Map<Size, Quantity>,
 ) -> Quantity? {
   if outcome is :judged(judgement, _) and is_rounded_too_far(step, outcome, @ties) {
-    return as_written(step, judgement.answer.number)
+    return step.quantity_for(judgement.answer.number)
   }
 
   rough = step.formula.evaluate(try @rough_inputs(step, followed), @ties) catch _ { return none }
@@ -298,7 +296,7 @@ fn Marker.rough_result(
   if not rough.value.rounded_at(answer.place, @ties).equals(answer) { return none }
 
   // The answer shows whether the student went by their own figures or the right ones.
-  as_written(step, answer).pinned_at(rough.value)
+  step.quantity_for(answer).pinned_at(rough.value)
 }
 
 fn Marker.is_stuck_by(self, step: Step, followed: Map<Size, Quantity>) -> Bool {
@@ -326,18 +324,13 @@ fn Marker.excuses_blank_at(self, step: Step) -> Bool {
   step.formula.inputs.any(input => @outcomes[input] is :excused_blank) or @is_stuck_at(step)
 }
 
-// A number as it stands on the paper. A count stays exact, even if it's wrong.
-fn as_written(step: Step, number: Number) -> Quantity {
-  if step.key.precision == :exact { Quantity.exact(number) } else { Quantity.measured(number) }
-}
-
 // The plainest reading of an earlier step. A right answer goes on unrounded, unless the student
 // retypes it, and any other goes on as it was written.
 fn Marker.own_form(self, at: Size, retypes: Bool) -> Working? {
-  claim result?.result == fairness.own_value(@steps, @outcomes, at, retypes)
+  claim result?.result == fairness.carried_value(@steps, @outcomes, at, retypes)
   claim if result is some(form) {
     form.result.doubt is none
-      and if retypes { form.substitutions.size > 0 } else { form.is_excused(@excused) }
+      and if retypes { form.substitutions.size > 0 } else { form.is_free(@paid) }
   }
 
   some(:judged(judgement, _)) = @outcomes.get(at) else return none
@@ -350,7 +343,7 @@ fn Marker.own_form(self, at: Size, retypes: Bool) -> Working? {
 
   (step, number) = (@steps[at], judgement.answer.number)
   Working {
-    result: as_written(step, number),
+    result: step.quantity_for(number),
     substitutions: judgement.carried + judgement.early + [Substitution.written(step.name, number)],
   }
 }
@@ -361,7 +354,7 @@ fn Marker.own_working(self, step: Step, retypes: Bool) -> Working? {
   proved require @steps.get(@outcomes.size) == step
   claim result?.result == fairness.own_result(@steps, @outcomes, retypes, @ties)
   claim if result is some(own) { own.result.doubt is none }
-  claim if result is some(own) and not retypes { own.is_excused(@excused) }
+  claim if result is some(own) and not retypes { own.is_free(@paid) }
   claim if result is some(own) and retypes and step.formula.inputs.size > 0 {
     own.substitutions.size > 0
   }
@@ -371,12 +364,12 @@ fn Marker.own_working(self, step: Step, retypes: Bool) -> Working? {
   working.worked_straight(step.formula, inputs, @ties)
 }
 
-spec fn Marker.excuses_only_mistakes(self) -> Bool {
-  @outcomes.any(fairness.is_mistake) or @excused.is_empty()
+spec fn Marker.has_paid_only_for_mistakes(self) -> Bool {
+  @outcomes.any(fairness.is_mistake) or @paid.is_empty()
 }
 
 spec fn Marker.is_ready_for(self, step: Step) -> Bool {
-  @steps.get(@outcomes.size) == step and @excuses_only_mistakes()
+  @steps.get(@outcomes.size) == step and @has_paid_only_for_mistakes()
 }
 
 // Whether an earlier step stands for a reading with too many digits.
@@ -399,11 +392,8 @@ fn Marker.finest_readings(self, step: Step) -> Choice {
 fn Marker.rounded_off_form(self, at: Size) -> Size? {
   // A student with a wrong value is likelier to go on from that.
   if @outcomes[at] is :judged(judgement, _) and not judgement.has_right_value() { return none }
-  counts = @results[at].map(form => if form.is_excused(@excused) {
-    form.among(@rounded_off).size
-  } else {
-    0
-  })
+  counts =
+    @results[at].map(form => if form.is_free(@paid) { form.among(@rounded_off).size } else { 0 })
 
   most = try counts.max()
   if most == 0 { none } else { counts.find(most) }
@@ -428,8 +418,8 @@ fn Marker.rounded_off_habits(self, step: Step) -> List<Choice> {
 fn Marker.reading_habits(self, step: Step) -> ReadingHabits {
   ReadingHabits {
     finest: @finest_readings(step),
-    rounded_off: @rounded_off_habits(step),
-    roundings: @rounded_off,
+    all_rounded: @rounded_off_habits(step),
+    rounded_off: @rounded_off,
   }
 }
 
@@ -439,7 +429,7 @@ fn Marker.search(self, step: Step, inputs: [Forms], earlier: [List<Working>]) ->
     inputs,
     earlier,
     readings: @reading_habits(step),
-    excused: @excused,
+    paid: @paid,
     unconverted: @unconverted,
     ties: @ties,
   }
@@ -449,8 +439,7 @@ fn Marker.with_stand_ins(self, step: Step, inputs: [Forms], traced: Traces) -> s
   // The traces have all that a rounding can do, unless there's something else to mix it with.
   is_mixed = @unconverted.any(cell => step.formula.has_given(cell.name))
     or step.formula.inputs.any(
-      at => not @suspected[at].is_empty()
-        or @results[at].count(form => form.is_excused(@excused)) > 1
+      at => not @suspected[at].is_empty() or @results[at].count(form => form.is_free(@paid)) > 1
     )
   earlier = step.formula.inputs.map(at => if is_mixed {
     @traces[at].with_rounded_givens() + @suspected[at]
@@ -476,41 +465,40 @@ fn Marker.workings(
   // The workings from the student's own values are among them.
   claim if not @is_spotless()
       and fairness.own_result(@steps, @outcomes, false, @ties) is some(own) {
-    own.doubt is none
-      and any working in result { working.result == own and working.is_excused(@excused) }
+    own.doubt is none and any working in result { working.result == own and working.is_free(@paid) }
   }
 
   claim if step.formula.inputs.size > 0
       and fairness.own_result(@steps, @outcomes, true, @ties) is some(own)
-      and not fairness.is_own_value(own, @steps, @outcomes, @ties) {
+      and not fairness.agrees_with_own_result(own, @steps, @outcomes, @ties) {
     own.doubt is none and any working in result { working.result == own }
   }
 
   claim if @is_spotless() {
     every working in result {
-      if working.is_excused(@excused) { working.result == step.key }
+      if working.is_free(@paid) { working.result == step.key }
     }
   }
 
   key: List<Working> = [Working { result: step.key }]
   plain = @own_working(step, retypes: false)
   habits = @reading_habits(step)
-  var found = working.candidates(step.formula, inputs, habits, @excused, @ties) + traced.workings()
+  var found = working.candidates(step.formula, inputs, habits, @paid, @ties) + traced.workings()
   if plain is some(own) { found.push(own) }
   if @own_working(step, retypes: true) is some(retyped)
       and (plain.map(own => retyped.changes(own.result)) else true) {
     found.push(retyped)
   }
 
-  // A retyped answer isn't excused before any mistake, so the filter below keeps it.
+  // A retyped answer isn't free before any mistake, so the filter below keeps it.
   spec retyping = @own_working(step, retypes: true)
   prove if retyping is some(form) and @is_spotless() and step.formula.inputs.size > 0 {
-    not @excused.has(form.substitutions[0]) and not form.is_excused(@excused)
+    not @paid.has(form.substitutions[0]) and not form.is_free(@paid)
   }
 
   // Until a mistake has been made, a working that costs nothing can only be the key's.
   if @is_spotless() {
-    key + found.filter(working => not working.is_excused(@excused))
+    key + found.filter(working => not working.is_free(@paid))
   } else {
     found + key + repeated
   }
@@ -530,29 +518,29 @@ fn Marker.keep_traces(edit self, take traced: Traces) {
 fn Marker.carry_forward(edit self, step: Step, trial: Trial, traced: Traces, suspected: [Working]) {
   spec marks = trial.judgement.marks()
   claim @outcomes == old @outcomes and @steps == old @steps and @ties == old @ties
-  claim @excused.has_all(old @excused)
-  claim if marks == marks_per_step { identical(@excused, old @excused) }
+  claim @paid.has_all(old @paid)
+  claim if marks == marks_per_step { identical(@paid, old @paid) }
   claim if trial.judgements.has(trial.judgement) {
-    every rounding in trial.judgement.early { @excused.has(rounding) }
+    every rounding in trial.judgement.early { @paid.has(rounding) }
   }
 
   claim if marks < marks_per_step {
-    @excused.has(Substitution.written(step.name, trial.judgement.answer.number))
+    @paid.has(Substitution.written(step.name, trial.judgement.answer.number))
   }
 
   judgement = trial.judgement
-  if judgement.marks() < marks_per_step { @excused.extend(@hidden_mistakes(judgement, suspected)) }
-  @excuse(step, trial)
-  @results.push(carrying.forms_after(step.name, trial, @excused, @rounded_off))
+  if judgement.marks() < marks_per_step { @paid.extend(@hidden_mistakes(judgement, suspected)) }
+  @pay_for(step, trial)
+  @results.push(carrying.forms_after(step.name, trial, @paid, @rounded_off))
   @suspected.push(carrying.suspected_after(step.name, judgement, suspected, traced, @ties))
   @keep_traces(traced.fitting(judgement.answer.number, @ties))
 }
 
 fn Marker.mark(edit self, step: Step, entry: Entry) -> Outcome {
   proved require @is_ready_for(step)
-  claim if not fairness.is_mistake(result) { identical(@excused, old @excused) }
+  claim if not fairness.is_mistake(result) { identical(@paid, old @paid) }
   claim @outcomes == old @outcomes and @steps == old @steps and @ties == old @ties
-  claim is_paid_for(step, result, @excused)
+  claim is_paid_for(step, result, @paid)
   claim fairness.judges_what_is_written(entry, result, @ties)
   claim fairness.follows_key(step, @outcomes, entry, result, @ties)
   claim fairness.excuses_blanks(step, @outcomes, entry, result)
@@ -561,7 +549,7 @@ fn Marker.mark(edit self, step: Step, entry: Entry) -> Outcome {
   claim fairness.names_only_changes(result)
   claim fairness.spares_rounding(@steps, @outcomes, entry, result, @ties)
   claim fairness.charges_once(@steps, @outcomes, result)
-  claim fairness.follows_own_values(@steps, @outcomes, entry, result, @ties)
+  claim fairness.follows_own_results(@steps, @outcomes, entry, result, @ties)
   claim fairness.spares_retyping(@steps, @outcomes, entry, result, @ties)
 
   // An answer that's right by the key gets full marks, whatever was written before it.
@@ -569,34 +557,34 @@ fn Marker.mark(edit self, step: Step, entry: Entry) -> Outcome {
     result.marks() == marks_per_step
   }
 
-  // An answer that loses a mark is excused from then on, and what's excused is never charged.
-  claim @excused.has_all(old @excused)
+  // An answer that loses a mark is paid for, and what's paid for is never charged.
+  claim @paid.has_all(old @paid)
   claim if result is :judged(judgement, _) {
     (judgement.marks() == marks_per_step
-        or @excused.has(Substitution.written(step.name, judgement.answer.number)))
-      and every rounding in judgement.early { not (old @excused).has(rounding) }
+        or @paid.has(Substitution.written(step.name, judgement.answer.number)))
+      and every rounding in judgement.early { not (old @paid).has(rounding) }
   }
 
   inputs = step.formula.inputs.map(input => @results[input])
   traced = traces.follow(step.formula, inputs, @traces, @ties)
   stood_in = @with_stand_ins(step, inputs, traced)
   workings = @workings(step, inputs, traced, stood_in.free)
-  likeliest = workings.first_where(working => working.is_excused(@excused))
-    else panic("the key needs no excuse")
+  likeliest =
+    workings.first_where(working => working.is_free(@paid)) else panic("the key's working is free")
 
   :number(answer) = entry else {
-    @results.push(carrying.unseen_forms(workings, @excused, @rounded_off))
+    @results.push(carrying.unseen_forms(workings, @paid, @rounded_off))
     @keep_traces(traced)
     @suspected.push(stood_in.suspected)
     if @excuses_blank_at(step) { return :excused_blank }
     return if entry is :unreadable(reason) { :unreadable(reason) } else { :blank }
   }
 
-  prove Working { result: step.key }.is_excused(@excused)
+  prove Working { result: step.key }.is_free(@paid)
   var trial = @try_all(answer, workings, likeliest.result)
   prove trial.judgement.answer == answer
     and trial.judgement.verdict == verdict.judge_written(answer, trial.judgement.expected, @ties)
-  prove every mistake in trial.judgement.carried { @excused.has(mistake) }
+  prove every mistake in trial.judgement.carried { @paid.has(mistake) }
   spec had_right_value = trial.judgement.has_right_value()
   is_unworkable = not trial.judgement.has_right_value() and @is_stuck_at(step)
   if (trial.judgement.marks() == 0 and not is_unworkable) or @overlooks_own_result(trial) {
@@ -605,7 +593,7 @@ fn Marker.mark(edit self, step: Step, entry: Entry) -> Outcome {
 
   prove if had_right_value { trial.judgement.has_right_value() }
   prove trial.judgement.answer == answer and trial.judgements.has(trial.judgement)
-  prove every rounding in trial.judgement.early { not @excused.has(rounding) }
+  prove every rounding in trial.judgement.early { not @paid.has(rounding) }
   @carry_forward(step, trial, traced, stood_in.suspected)
   if is_unworkable { return :unworkable }
   :judged(@with_real_roundings(trial.judgement), likeliest.result)
@@ -619,7 +607,7 @@ fn Marker.allow_rounding_off(edit self, at: Size) {
   if value.equals(step.key.value) { return }
 
   rounding = Substitution { name: step.name, value }
-  @excused.add(rounding)
+  @paid.add(rounding)
   @rounded_off.add(rounding)
   @rounded_results[at] = step.key.pinned_at(value)
   edit forms = @results[at]
@@ -645,7 +633,7 @@ fn Marker.allow_unconverted(edit self, at: Size, reading: Written) {
   }
 
   cell = Substitution.written(@steps[at].name, number)
-  @excused.add(cell)
+  @paid.add(cell)
   @suspected[at].extend((results + [own]).map(result => Working { result, substitutions: [cell] }))
 }
 
@@ -661,8 +649,8 @@ fn Marker.follow_roundings(edit self, at: Size, outcome: Outcome) {
 
 fn Marker.mark_next(edit self, entry: Entry) {
   require @outcomes.size < @steps.size
-  proved require @excuses_only_mistakes()
-  claim @excuses_only_mistakes()
+  proved require @has_paid_only_for_mistakes()
+  claim @has_paid_only_for_mistakes()
   claim @steps == old @steps and @ties == old @ties
   claim @outcomes.size == (old @outcomes).size + 1
     and @outcomes[..@outcomes.size - 1] == old @outcomes

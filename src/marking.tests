@@ -1,4 +1,5 @@
 import ./model
+import ./number { Number }
 import ./papers { answers_from, blamed, keys, outcomes, problem_in, scores, with_unit }
 import ./quantity { Precision }
 

@@ -81,15 +81,15 @@ pub fn Judgement.advises_on_figures(self) -> Bool {
 }
 
 // Whether that comes from the student's wrong values, as they were written.
-pub fn Judgement.advises_as_written(self) -> Bool {
+pub fn Judgement.advises_literally(self) -> Bool {
   @advises_on_figures() and @expected.doubt?.literal_value == @expected.value
 }
 
 // Whether the student would make more sense of this than of a simpler account for the same marks.
 fn Judgement.is_clearer_than(self, simplest: Judgement) -> Bool {
   if simplest.miscounts_figures() and @verdict == Verdict {} { return true }
-  @advises_as_written()
-    and not simplest.advises_as_written()
+  @advises_literally()
+    and not simplest.advises_literally()
     and not @expected.rounded(:up).equals(simplest.expected.rounded(:up))
 }
 

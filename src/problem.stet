@@ -13,6 +13,12 @@ pub data Step {
   is_reading: Bool = false,  // it stands for a badly recorded reading, in a student's own key
 }
 
+// A number as it stands on the paper, as this step's answer. A count stays exact, even if it's
+// wrong.
+pub fn Step.quantity_for(self, number: Number) -> Quantity {
+  if @key.precision == :exact { Quantity.exact(number) } else { Quantity.measured(number) }
+}
+
 pub type OwnKind = reading | measured | exact
 
 // A value that each student gives. A reading's instrument reads to the place where `sample` stops.

@@ -49,7 +49,7 @@ fn Rounding.apply(self, value: Quantity, ties: Ties) -> Quantity? {
 }
 
 // Whether a student may have got `rounded` by rounding a part that has this value.
-pub fn is_rounding_of(rounded: Number, value: Quantity, ties: Ties) -> Bool {
+pub fn can_give(rounded: Number, value: Quantity, ties: Ties) -> Bool {
   rounding = Rounding { target: :result(:place(rounded.place)), guard_digits: 0 }
   rounding.apply(value, ties)?.value == rounded
 }

@@ -17,7 +17,7 @@ pub data Search {
   inputs: [Forms],
   earlier: [List<Working>],  // the `suspected` workings that each input may have come from
   readings: ReadingHabits,
-  excused: read Set<Substitution>,
+  paid: read Set<Substitution>,
   unconverted: read Set<Substitution>,  // the student's own values, as they stand in their cells
   ties: Ties,
 }
@@ -52,7 +52,7 @@ fn Search.in_place_of(self, value: Quantity, stand_in: Substitution) -> Certain?
     return Quantity.measured(stand_in.value)
   }
 
-  fits = @unconverted.has(stand_in) or shortcuts.is_rounding_of(stand_in.value, value, @ties)
+  fits = @unconverted.has(stand_in) or shortcuts.can_give(stand_in.value, value, @ties)
   if fits { value.pinned_at(stand_in.value) } else { none }
 }
 
@@ -86,24 +86,24 @@ fn Search.is_stand_in(self, substitution: Substitution) -> Bool {
   // since it may go on with several precisions.
   if @unconverted.has(substitution) { return @formula.has_given(substitution.name) }
   not substitution.is_written
-    and not @readings.roundings.has(substitution)
+    and not @readings.rounded_off.has(substitution)
     and @formula.spelling_of(substitution.name) is not none
 }
 
 // The workings that need all these `suspects`, and nothing else that hasn't been paid for.
-fn Search.assuming(self, suspects: [Substitution], paid: [Substitution]) -> List<Working> {
-  allowed = Set.of(@excused.keys() + suspects)
+fn Search.assuming(self, suspects: [Substitution], repeated: [Substitution]) -> List<Working> {
+  allowed = Set.of(@paid.keys() + suspects)
   inputs = List.filled_by(
     @inputs.size,
-    at => Forms(@inputs[at] + @earlier[at].filter(form => form.is_excused(allowed))),
+    at => Forms(@inputs[at] + @earlier[at].filter(form => form.is_free(allowed))),
   )
   suspected = suspects.filter(suspect => @is_stand_in(suspect))
-  if paid.is_empty() and suspected.is_empty() and inputs == @inputs { return [] }
+  if repeated.is_empty() and suspected.is_empty() and inputs == @inputs { return [] }
 
   most = if suspects.is_empty() { working.max_free_mixtures } else { working.max_mixtures }
   choices = working.free_choices(inputs, @readings, allowed, most)
   var found = Set<Working>()
-  for combination in combinations(paid).map(others => others + suspected) {
+  for combination in combinations(repeated).map(others => others + suspected) {
     stand_ins = @by_part(combination)
     for choice in choices {
       // working.stet has tried the rest.
@@ -125,17 +125,17 @@ fn Search.may_rest_on(self, cell: Substitution) -> Bool {
 
 // `hinted` has other workings whose stand-ins are worth trying.
 pub fn Search.run(self, hinted: [Working]) -> Found {
-  paid = @excused.filter(substitution => @is_stand_in(substitution)).keys()
-  cells = @unconverted.filter(cell => not @excused.has(cell) and @may_rest_on(cell)).keys()
+  repeated = @paid.filter(substitution => @is_stand_in(substitution)).keys()
+  cells = @unconverted.filter(cell => not @paid.has(cell) and @may_rest_on(cell)).keys()
   var hints = hinted + @earlier.join([])
-  if paid.is_empty() and cells.is_empty() and hints.is_empty() {
+  if repeated.is_empty() and cells.is_empty() and hints.is_empty() {
     return Found { free: [], suspected: [] }
   }
 
   // An answer may be retyped beside a stand-in, too.
   hints.extend(@inputs.map(forms => forms[forms.size - 1]))
   var roundings = Set.of([List<Substitution>()])
-  roundings.extend(hints.map(hint => hint.unpaid(@excused).filter(other => not cells.has(other))))
+  roundings.extend(hints.map(hint => hint.unpaid(@paid).filter(other => not cells.has(other))))
 
   // Many cells come with many roundings, and trying each with each would stall the marking.
   alone = combinations(cells)
@@ -148,25 +148,25 @@ pub fn Search.run(self, hinted: [Working]) -> Found {
       if suspects.is_empty() { continue }
 
       // The last are those that keep it up in every input.
-      by_result = Map.of(@assuming(suspects, paid), found => (found.result, found))
+      by_result = Map.of(@assuming(suspects, repeated), found => (found.result, found))
       suspected.extend(by_result.values().last_items(max_suspected_workings))
     }
   }
 
   // Blanks only keep a few free results, so the one that keeps up every stand-in is followed too.
-  free = @assuming([], paid)
+  free = @assuming([], repeated)
   suspected.extend(free.last_items(1))
   Found { free, suspected }
 }
 
 // Whether the unconverted values that have been paid for leave the formula with no result.
 pub fn Search.is_stuck(self) -> Bool {
-  paid = @unconverted.intersection(@excused)
-  if paid.is_empty() { return false }
-  stand_ins = @by_part(paid.keys().filter(cell => @is_stand_in(cell)))
+  cells = @unconverted.intersection(@paid)
+  if cells.is_empty() { return false }
+  stand_ins = @by_part(cells.keys().filter(cell => @is_stand_in(cell)))
   forms = List.filled_by(@inputs.size, at => {
     (@inputs[at] + @earlier[at]).last_where(
-      form => form.is_excused(@excused) and not form.among(paid).is_empty()
+      form => form.is_free(@paid) and not form.among(cells).is_empty()
     ) else @inputs[at][0]
   })
 

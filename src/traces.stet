@@ -25,9 +25,9 @@ pub fn Traces.with_rounded_givens(self) -> List<Working> {
 
 // Returns none if the working doesn't give the answer's value. The answer narrows any doubt in it.
 pub fn fitted(found: Working, answer: Number, ties: Ties) -> Working? {
-  settled = verdict.settled(found.result, answer, ties)
-  result = if verdict.has_right_value(answer, settled, ties) {
-    settled
+  closest = verdict.best_fit(found.result, answer, ties)
+  result = if verdict.has_right_value(answer, closest, ties) {
+    closest
   } else {
     try verdict.rounded_too_far(found.result, answer, ties)
   }

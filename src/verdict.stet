@@ -131,7 +131,7 @@ fn likeliest_behind(answer: Number, closest: Quantity, ties: Ties) -> Quantity {
 
 // Settles any doubt about a result in the student's favor. If no value that it may have makes the
 // answer right, one may still show that only its sign or its power of ten is wrong.
-pub fn settled(expected: Quantity, answer: Number, ties: Ties) -> Quantity {
+pub fn best_fit(expected: Quantity, answer: Number, ties: Ties) -> Quantity {
   doubt = expected.doubt else return expected
 
   // The two ends may begin at different places, as 9.9 and 10.1 do.

@@ -27,12 +27,12 @@ pub fn guesses(substitutions: [Substitution]) -> Int {
 pub data Working { result: Quantity, substitutions: List<Substitution> = [] }
 
 // Whether a working rests only on mistakes that have already cost their mark.
-pub fn Working.is_excused(self, excused: Set<Substitution>) -> Bool {
-  @substitutions.all(substitution => excused.has(substitution))
+pub fn Working.is_free(self, paid: Set<Substitution>) -> Bool {
+  @substitutions.all(substitution => paid.has(substitution))
 }
 
-pub fn Working.unpaid(self, excused: Set<Substitution>) -> List<Substitution> {
-  @substitutions.filter(substitution => not excused.has(substitution))
+pub fn Working.unpaid(self, paid: Set<Substitution>) -> List<Substitution> {
+  @substitutions.filter(substitution => not paid.has(substitution))
 }
 
 // Those of the `wanted` substitutions that went into it.
@@ -56,12 +56,12 @@ pub type Choice = List<Size>
 // The ways in which a student may have treated all their badly recorded readings.
 pub data ReadingHabits {
   finest: Choice,
-  rounded_off: List<Choice>,  // empty if no reading that can be rounded off reaches the step
-  roundings: read Set<Substitution>,  // the readings, as they're rounded off
+  all_rounded: List<Choice>,  // empty if no reading that can be rounded off reaches the step
+  rounded_off: read Set<Substitution>,  // the readings, as they're rounded off
 }
 
 fn ReadingHabits.is_rounded_off_in(self, form: Working) -> Bool {
-  not form.among(@roundings).is_empty()
+  not form.among(@rounded_off).is_empty()
 }
 
 pub const max_mixtures = 256
@@ -71,7 +71,7 @@ pub const max_free_mixtures = 1024
 
 fn habits(inputs: [Forms], readings: ReadingHabits) -> List<Choice> {
   var found: List<Choice> = [inputs.map(_ => 0), inputs.map(forms => forms.size - 1)]
-  for habit in [readings.finest] + readings.rounded_off { _ = found.push_unique(habit) }
+  for habit in [readings.finest] + readings.all_rounded { _ = found.push_unique(habit) }
   found
 }
 
@@ -122,16 +122,16 @@ fn mixtures(inputs: [Forms], most: Int, is_allowed: fn(Working) -> Bool) -> List
 // only reuse what's on the paper.
 fn mixed_choices(
   inputs: [Forms],
-  excused: Set<Substitution>,
+  paid: Set<Substitution>,
   is_allowed: fn(Working) -> Bool,
 ) -> List<Choice> {
   mixtures(inputs, max_mixtures, is_allowed)
     else mixtures(
       inputs,
       max_mixtures,
-      form => is_allowed(form) and (form.is_excused(excused) or guesses(form.substitutions) == 0),
+      form => is_allowed(form) and (form.is_free(paid) or guesses(form.substitutions) == 0),
     )
-    else mixtures(inputs, max_free_mixtures, form => is_allowed(form) and form.is_excused(excused))
+    else mixtures(inputs, max_free_mixtures, form => is_allowed(form) and form.is_free(paid))
     else []
 }
 
@@ -139,26 +139,26 @@ fn mixed_choices(
 pub fn free_choices(
   inputs: [Forms],
   readings: ReadingHabits,
-  excused: Set<Substitution>,
+  paid: Set<Substitution>,
   most: Int,
 ) -> List<Choice> {
-  if mixtures(inputs, most, form => form.is_excused(excused)) is some(choices) { return choices }
-  is_free = inputs.map(forms => forms.map(form => form.is_excused(excused)))
+  if mixtures(inputs, most, form => form.is_free(paid)) is some(choices) { return choices }
+  are_free = inputs.map(forms => forms.map(form => form.is_free(paid)))
   habitual_choices(inputs, readings)
-    .filter(choice => every input in 0..choice.size { is_free[input][choice[input]] })
+    .filter(choice => every input in 0..choice.size { are_free[input][choice[input]] })
 }
 
 fn likely_choices(
   inputs: [Forms],
   readings: ReadingHabits,
-  excused: Set<Substitution>,
+  paid: Set<Substitution>,
 ) -> Set<Choice> {
   var choices = Set.of(habitual_choices(inputs, readings))
 
   // Rounded readings add to the mixtures, and mustn't take the others past the bounds.
-  choices.extend(mixed_choices(inputs, excused, form => not readings.is_rounded_off_in(form)))
+  choices.extend(mixed_choices(inputs, paid, form => not readings.is_rounded_off_in(form)))
   if inputs.any(forms => forms.any(form => readings.is_rounded_off_in(form))) {
-    choices.extend(mixed_choices(inputs, excused, _ => true))
+    choices.extend(mixed_choices(inputs, paid, _ => true))
   }
 
   choices.extend(consistent_choices(inputs))
@@ -289,15 +289,14 @@ pub fn is_workable(formula: Formula, inputs: [Quantity], ties: Ties) -> Bool {
 }
 
 // Leaves out the workings whose roundings only lead to a value that the student could have anyway.
-fn without_idle_roundings(workings: [Working], excused: Set<Substitution>) -> List<Working> {
+fn without_idle_roundings(workings: [Working], paid: Set<Substitution>) -> List<Working> {
   free = Set.of(
     workings
-      .filter(working => working.is_excused(excused))
+      .filter(working => working.is_free(paid))
       .map(working => calculator.trusted_part(working.result.value))
   )
   workings.filter(
-    working => working.is_excused(excused)
-      or not free.has(calculator.trusted_part(working.result.value))
+    working => working.is_free(paid) or not free.has(calculator.trusted_part(working.result.value))
   )
 }
 
@@ -318,18 +317,18 @@ fn partly_rounded_off(
   formula: Formula,
   inputs: [Forms],
   readings: ReadingHabits,
-  excused: Set<Substitution>,
+  paid: Set<Substitution>,
   ties: Ties,
 ) -> List<Working> {
-  if mixtures(inputs, max_free_mixtures, form => form.is_excused(excused)) is not none { return [] }
+  if mixtures(inputs, max_free_mixtures, form => form.is_free(paid)) is not none { return [] }
   rounded = inputs.map(
-    forms => forms.filter(form => form.is_excused(excused) and readings.is_rounded_off_in(form))
+    forms => forms.filter(form => form.is_free(paid) and readings.is_rounded_off_in(form))
   )
 
   var workings = List<Working>(), tried = Set<Precision>()
   for choice in habitual_choices(inputs, readings) {
     forms = chosen(inputs, choice)
-    if not forms.all(form => form.is_excused(excused)) { continue }
+    if not forms.all(form => form.is_free(paid)) { continue }
     plain = formula.evaluate(forms.map(form => form.result), ties) catch _ { continue }
     if not tried.add(plain.precision) { continue }
 
@@ -345,23 +344,23 @@ pub fn candidates(
   formula: Formula,
   inputs: [Forms],
   readings: ReadingHabits,
-  excused: Set<Substitution>,
+  paid: Set<Substitution>,
   ties: Ties,
 ) -> List<Working> {
   var workings = List<Working>()
-  for choice in likely_choices(inputs, readings, excused) {
+  for choice in likely_choices(inputs, readings, paid) {
     // If a choice has no result, the student didn't get their answer that way.
     forms = chosen(inputs, choice)
     working = worked_straight(formula, forms, ties) else continue
-    if working.is_excused(excused) {
+    if working.is_free(paid) {
       workings.append(with_unseen_digits(formula, forms, working, ties))
     } else {
       workings.push(working)
     }
   }
 
-  if not readings.rounded_off.is_empty() {
-    workings.append(partly_rounded_off(formula, inputs, readings, excused, ties))
+  if not readings.all_rounded.is_empty() {
+    workings.append(partly_rounded_off(formula, inputs, readings, paid, ties))
   }
 
   // traces.stet tries the same shortcuts on the calculator's results.
@@ -369,9 +368,9 @@ pub fn candidates(
     workings.append(with_shortcuts(formula, inputs.map(forms => forms[forms.size - 1]), ties))
   }
 
-  for habit in readings.rounded_off {
+  for habit in readings.all_rounded {
     workings.append(with_shortcuts(formula, chosen(inputs, habit), ties))
   }
 
-  without_idle_roundings(workings, excused)
+  without_idle_roundings(workings, paid)
 }
