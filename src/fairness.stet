@@ -221,7 +221,9 @@ pub spec fn is_fair_reading(own: OwnValue, entry: Entry, outcome: Outcome) -> Bo
   is_well_recorded = entry is :number(found)
     and (found.number.place == own.sample.place
       or (found.number.is_zero() and found.number.place == 0 and own.sample.place >= 1)
-      or (found.is_bare_zero() and own.sample.place - found.shift >= 1))
+      or (found.number.is_zero()
+        and found.number.place == found.shift
+        and own.sample.place - found.shift >= 1))
   outcome.marks() == (if is_well_recorded { 1 } else { 0 })
     and outcome.needs_checking() == (entry is :unreadable(_))
 }

@@ -72,8 +72,23 @@ pub fn has_right_value(answer: Number, expected: Quantity, ties: Ties) -> Bool {
   rounds_to_result(answer, expected, ties) or is_rounding_of(answer, expected.value, ties)
 }
 
+// Judges where a number stops, against the place that's `due`. A zero that's known to the tens or
+// coarser has no better way to be written than a bare 0, in the teacher's unit or the student's.
+// Converting moved the student's ones to the place `shift`, so that 0 mg is read as 0.000 g.
+fn fault_in_place(given: Number, due: Int, shift: Int) -> FigureFault? {
+  if given.place == due { return none }
+  if given.place > due { return :too_few_figures }
+  is_bare_zero = given.is_zero() and (given.place == 0 or given.place == shift)
+  if is_bare_zero { none } else { :false_precision }
+}
+
 // Judges the figures of an answer whose value is right.
-fn fault_in_right_value(answer: Number, expected: Quantity, ties: Ties) -> FigureFault? {
+fn fault_in_right_value(
+  answer: Number,
+  expected: Quantity,
+  ties: Ties,
+  shift: Int = 0,
+) -> FigureFault? {
   target = expected.rounded(ties)
   if expected.precision == :exact {
     is_long = target.figures() > display_figures or expected.may_be_long()
@@ -81,12 +96,8 @@ fn fault_in_right_value(answer: Number, expected: Quantity, ties: Ties) -> Figur
     return if answer.equals(target) or may_be_rounded { none } else { :too_few_figures }
   }
 
-  if answer.place == target.place { return none }
-
-  // A zero that's known to the hundreds has no better way to be written than 0.
-  if answer.is_zero() and answer.place == 0 and target.place > 0 { return none }
-  if answer.place < target.place { return :false_precision }
-  if answer.equals(target) { :lost_zeros } else { :too_few_figures }
+  fault = fault_in_place(answer, target.place, shift)
+  if fault == :too_few_figures and answer.equals(target) { :lost_zeros } else { fault }
 }
 
 // A wrong value has the right figures if it follows the rule for the step's last operation.
@@ -174,12 +185,16 @@ pub fn rounded_too_far(expected: Quantity, answer: Number, ties: Ties) -> Quanti
   if closest.value.rounded_at(answer.place, ties).equals(answer) { closest } else { none }
 }
 
-pub fn judge(answer: Number, expected: Quantity, ties: Ties) -> Verdict {
+// `shift` is the power of ten that converted the answer to the teacher's unit.
+pub fn judge(answer: Number, expected: Quantity, ties: Ties, shift: Int = 0) -> Verdict {
   // Unless the result is exact, an answer with a digit too many or too few never passes,
   // apart from a bare 0.
   claim if expected.precision != :exact and result == Verdict {} {
     place = expected.rounded(ties).place
-    answer.place == place or (answer.is_zero() and answer.place == 0 and place > 0)
+    answer.place == place
+      or (answer.is_zero()
+        and (answer.place == 0 or answer.place == shift)
+        and place > answer.place)
   }
 
   // The key's own answer passes, and no other that stops at the same place does.
@@ -218,7 +233,7 @@ pub fn judge(answer: Number, expected: Quantity, ties: Ties) -> Verdict {
   }
 
   if has_right_value(answer, expected, ties) {
-    return Verdict { fault: fault_in_right_value(answer, expected, ties) }
+    return Verdict { fault: fault_in_right_value(answer, expected, ties, shift) }
   }
 
   if has_right_value(answer.negated(), expected, ties) {
@@ -244,8 +259,6 @@ pub fn judge(answer: Number, expected: Quantity, ties: Ties) -> Verdict {
   }
 }
 
-// Converting makes a bare 0 look finer than it was meant. 0 mg is the way to write 0.00 g in that
-// unit, though it's read as 0.000 g.
 pub fn judge_written(answer: Written, expected: Quantity, ties: Ties) -> Verdict {
   // Any other number is judged alike, whether or not it was converted.
   claim if answer.shift == 0 or not answer.number.is_zero() or answer.number.place != answer.shift {
@@ -257,15 +270,10 @@ pub fn judge_written(answer: Written, expected: Quantity, ties: Ties) -> Verdict
     or (result == Verdict {}
       and judge(answer.number, expected, ties) == Verdict { fault: :false_precision })
 
-  found = judge(answer.number, expected, ties)
-  is_only_too_fine = found == Verdict { fault: :false_precision }
-  if is_only_too_fine and answer.shift != 0 and answer.is_bare_zero() { Verdict {} } else { found }
+  judge(answer.number, expected, ties, answer.shift)
 }
 
 // A reading may have any value, but has to stop at the `place` that its instrument reads to.
 pub fn fault_in_reading(found: Written, place: Int) -> FigureFault? {
-  reading = found.number
-  is_bare_zero = found.is_bare_zero() or (reading.is_zero() and reading.place == 0)
-  if reading.place == place or (is_bare_zero and place > reading.place) { return none }
-  if reading.place < place { :false_precision } else { :too_few_figures }
+  fault_in_place(found.number, place, found.shift)
 }

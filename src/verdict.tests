@@ -28,6 +28,14 @@ test "lost zeros are told from rounding too far" {
   expect verdict_on("10.0", "9.96", :figures(3)) == Verdict { fault: :too_few_figures }
 }
 
+test "a bare 0 is let off just the same in a reading and in a step's answer" {
+  cell = "{each("0", "0.0", "0e1", "0e3")} {each("g", "mg", "kg")}"
+  zero = written.read(cell, :significant).in_unit("g")
+  place = each(-4..=4)
+  in_step = judge_written(zero, Quantity { value: Number(0), precision: :place(place) }, :up)
+  expect (in_step == Verdict {}) == (fault_in_reading(zero, place) is none)
+}
+
 test "rounding a value away altogether makes it wrong" {
   expect verdict_on("0", "0.0462", :figures(2)).slip == :other
   expect verdict_on("1", "0.62", :figures(2)).slip == :other

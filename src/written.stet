@@ -20,9 +20,6 @@ pub data Written {
   shift: Int = 0,  // the power of ten that converted it to `unit`
 }
 
-// Whether it was written as just 0, in whatever unit.
-pub fn Written.is_bare_zero(self) -> Bool { @number.is_zero() and @number.place == @shift }
-
 // The number as it stands in the cell, if it was converted.
 pub fn Written.unconverted(self) -> Number? {
   if @shift == 0 { none } else { @number.shifted(-@shift) }
