@@ -1,4 +1,5 @@
 // Decides what later steps may be built on, once a step has been marked.
+import ./judging { Trial }
 import ./marks { Judgement, marks_per_step }
 import ./number { Number, Ties }
 import ./quantity { Doubt, Precision, Quantity }
@@ -139,9 +140,6 @@ fn due_precision(judgement: Judgement) -> Precision {
 
   judgement.expected.precision
 }
-
-// All that was tried in marking a step. `judgement` is the one that stands.
-pub data Trial { workings: List<Working>, judgements: List<Judgement>, judgement: Judgement }
 
 pub fn forms_after(
   name: Str,

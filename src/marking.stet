@@ -1,8 +1,8 @@
 // Marks a student's paper, a step at a time, judging each step from their own earlier results.
 import ./answers { Answer, Entry, Paper }
-import ./calculator
-import ./carrying { Trial }
+import ./carrying
 import ./fairness
+import ./judging { Trial }
 import ./marks { Judgement, Outcome, marks_per_reading, marks_per_step }
 import ./number { Ties }
 import ./own_key { OwnKey, Standing }
@@ -54,141 +54,12 @@ spec fn is_paid_for(step: Step, outcome: Outcome, paid: Set<Substitution>) -> Bo
       or paid.has(Substitution.written(step.name, judgement.answer.number)))
 }
 
-fn Marker.judge(self, answer: Written, working: Working) -> Judgement {
-  // What has cost a mark once is never charged as early rounding.
-  claim every rounding in result.early { not @paid.has(rounding) }
-  claim every mistake in result.carried { @paid.has(mistake) }
-  claim working.is_free(@paid) == result.early.is_empty()
-  claim result.answer == answer
-    and result.verdict == verdict.judge_written(answer, result.expected, @ties)
-  claim if working.result.doubt is none { result.expected == working.result }
-
-  expected = verdict.best_fit(working.result, answer.number, @ties)
-  Judgement {
-    answer,
-    expected,
-    verdict: verdict.judge_written(answer, expected, @ties),
-    carried: working.substitutions.filter(substitution => @paid.has(substitution)),
-    early: working.substitutions.filter(substitution => not @paid.has(substitution)),
-  }
-}
-
-// Whether the answer is just what a working gives, in its value and its figures.
-spec fn is_right_by(answer: Written, result: Quantity, ties: Ties) -> Bool {
-  result.doubt is none and verdict.judge_written(answer, result, ties) == verdict.Verdict {}
-}
-
-// `unrounded` is the likeliest result, which a comment on early rounding starts from.
-fn Marker.try_all(
-  self,
-  answer: Written,
-  take workings: List<Working>,
-  unrounded: Quantity,
-) -> Trial {
-  // An answer that's right by the student's own values gets full marks.
-  claim every working in old workings {
-    if working.is_free(@paid) and is_right_by(answer, working.result, @ties) {
-      result.judgement.marks() == marks_per_step
-    }
-  }
-
-  // One that has their figures gets at least one.
-  claim every working in old workings {
-    if working.is_free(@paid)
-        and working.result.doubt is none
-        and working.result.precision.is_kept_by(answer.number) {
-      result.judgement.marks() >= 1
-    }
-  }
-
-  // One that has the value of any working isn't called wrong, unless its rounding changes nothing.
-  claim every working in old workings {
-    if working.result.doubt is none
-        and (working.is_free(@paid) or working.changes(unrounded))
-        and verdict.judge_written(answer, working.result, @ties).slip is none {
-      result.judgement.has_right_value()
-    }
-  }
-
-  // Early rounding is only put forward if it gives the student's value, in place of another.
-  claim result.judgement.early.is_empty()
-    or (result.judgement.has_right_value()
-      and not unrounded.value.has_value_of(result.judgement.expected.value))
-  claim every rounding in result.judgement.early { not @paid.has(rounding) }
-
-  // The judgement that stands is one of those that were made.
-  claim result.judgements.has(result.judgement) and result.workings == old workings
-  claim any working in old workings { result.judgement == @judge(answer, working) }
-
-  judgements = workings
-    .map(working => @judge(answer, working))
-    .filter(
-      judgement => judgement.early.is_empty()
-        or (judgement.has_right_value()
-          and not calculator.agree(unrounded.value, judgement.expected.value))
-    )
-
-  Trial { judgement: marks.kindest(judgements), workings, judgements }
-}
-
-// An answer keeps one mark if it's only a result that was rounded too far.
-fn Marker.look_again(self, take trial: Trial) -> Trial {
-  spec before = (old trial).judgement
-  spec after = result.judgement
-  claim (after == before and result.judgements == (old trial).judgements)
-    or (result.judgements.has(after)
-      and after.answer == before.answer
-      and after.verdict == verdict.Verdict { fault: :too_few_figures }
-      and verdict.is_rounding_at_end(after.answer.number, after.expected.value, @ties)
-      and after.early.is_empty()
-      and every mistake in after.carried { @paid.has(mistake) })
-  claim every working in (old trial).workings {
-    if working.is_free(@paid)
-        and working.result.doubt is none
-        and verdict.is_rounding_at_end(before.answer.number, working.result.value, @ties)
-        and not working.result.precision.is_kept_by(before.answer.number) {
-      after.marks() == 1
-    }
-  }
-
-  answer = trial.judgement.answer
-  rough = trial.workings.filter_map(working => {
-    if not working.is_free(@paid) { return none }
-    Judgement {
-      answer,
-      expected: try verdict.rounded_too_far(working.result, answer.number, @ties),
-      verdict: verdict.Verdict { fault: :too_few_figures },
-      carried: working.substitutions,
-      early: [],
-    }
-  })
-
-  if rough.is_empty() { return trial }
-  Trial { ..trial, judgement: marks.kindest(rough), judgements: rough + trial.judgements }
-}
-
-// Whether the advice on figures passes over what a wrong value gives as it was written, because
-// that was rounded before its first figure, as 0.92 is to 1.
-fn Marker.overlooks_own_result(self, trial: Trial) -> Bool {
-  claim if result { trial.judgement.marks() <= 1 }
-
-  judgement = trial.judgement
-  answer = judgement.answer.number
-  if not judgement.advises_on_figures() or judgement.advises_literally() { return false }
-  trial.workings.any(
-    working => working.is_free(@paid)
-      and working.result.taken_literally() is some(own)
-      and answer.place > own.value.first_place()
-      and verdict.rounded_too_far(own, answer, @ties)?.value == own.value
-  )
-}
-
 // The suspected mistakes that would explain why an answer lost a mark. Only the fewest that do so
 // are taken, since any others haven't shown.
 fn Marker.hidden_mistakes(self, faulted: Judgement, suspected: [Working]) -> List<Substitution> {
   accounts = suspected
     .filter(working => not working.is_free(@paid))
-    .map(working => @judge(faulted.answer, working))
+    .map(working => judging.against(faulted.answer, working, @paid, @ties))
     .filter(
       other => other.has_right_value()
         and (other.verdict.fault is none or not faulted.has_right_value())
@@ -225,27 +96,11 @@ fn Marker.pay_for(edit self, step: Step, trial: Trial) {
 
   // A misplaced point hides an early rounding. If the two cost both marks, both have been paid for.
   if judgement.marks() > 0 { return }
-  for other in trial.workings.map(working => @judge(judgement.answer, working)) {
+  for other in trial.workings.map(
+    working => judging.against(judgement.answer, working, @paid, @ties)
+  ) {
     if other.verdict.slip is some(:power_of_ten(_)) { @paid.extend(other.early) }
   }
-}
-
-// Whether it's an earlier answer that had nothing to round off.
-fn Marker.is_whole_result(self, rounding: Substitution) -> Bool {
-  at = @steps.find_where(step => step.name == rounding.name) else return false
-  some(:judged(past, _)) = @outcomes.get(at) else return false
-  rounding.is_written and past.expected.doubt is none and past.expected.value.equals(rounding.value)
-}
-
-// Such an answer may have been retyped along with a real rounding, but it mustn't share the blame.
-fn Marker.with_real_roundings(self, take judgement: Judgement) -> Judgement {
-  claim result == Judgement { ..old judgement, early: result.early }
-  claim result.marks() == (old judgement).marks()
-  claim result.early.is_empty() == (old judgement).early.is_empty()
-  claim every rounding in result.early { (old judgement).early.has(rounding) }
-
-  real = judgement.early.filter(rounding => not @is_whole_result(rounding))
-  if real.is_empty() { judgement } else { Judgement { ..judgement, early: real } }
 }
 
 // Whether no number on the paper has been faulted yet.
@@ -552,11 +407,6 @@ fn Marker.mark(edit self, step: Step, entry: Entry) -> Outcome {
   claim fairness.follows_own_results(@steps, @outcomes, entry, result, @ties)
   claim fairness.spares_retyping(@steps, @outcomes, entry, result, @ties)
 
-  // An answer that's right by the key gets full marks, whatever was written before it.
-  claim if entry is :number(found) and is_right_by(found, step.key, old @ties) {
-    result.marks() == marks_per_step
-  }
-
   // An answer that loses a mark is paid for, and what's paid for is never charged.
   claim @paid.has_all(old @paid)
   claim if result is :judged(judgement, _) {
@@ -581,14 +431,14 @@ fn Marker.mark(edit self, step: Step, entry: Entry) -> Outcome {
   }
 
   prove Working { result: step.key }.is_free(@paid)
-  var trial = @try_all(answer, workings, likeliest.result)
+  var trial = judging.try_all(answer, workings, likeliest.result, @paid, @ties)
   prove trial.judgement.answer == answer
     and trial.judgement.verdict == verdict.judge_written(answer, trial.judgement.expected, @ties)
   prove every mistake in trial.judgement.carried { @paid.has(mistake) }
   spec had_right_value = trial.judgement.has_right_value()
   is_unworkable = not trial.judgement.has_right_value() and @is_stuck_at(step)
-  if (trial.judgement.marks() == 0 and not is_unworkable) or @overlooks_own_result(trial) {
-    trial = @look_again(trial)
+  if not is_unworkable and judging.needs_second_look(trial, @paid, @ties) {
+    trial = judging.look_again(trial, @paid, @ties)
   }
 
   prove if had_right_value { trial.judgement.has_right_value() }
@@ -596,7 +446,7 @@ fn Marker.mark(edit self, step: Step, entry: Entry) -> Outcome {
   prove every rounding in trial.judgement.early { not @paid.has(rounding) }
   @carry_forward(step, trial, traced, stood_in.suspected)
   if is_unworkable { return :unworkable }
-  :judged(@with_real_roundings(trial.judgement), likeliest.result)
+  :judged(judging.with_real_roundings(trial.judgement, @steps, @outcomes), likeliest.result)
 }
 
 // A reading with too many digits has cost its mark, so rounding it to the instrument's place is

@@ -8,6 +8,12 @@ import ./marks { Outcome }
 import ./problem { Problem }
 import ./quantity { Quantity }
 
+pub type TwoFigures = Int where 11 <= it <= 99
+pub type FourFigures = Int where 1000 <= it <= 9999
+
+// The key is 0.0086 (0.0085557…), and then 0.034 (0.034223…).
+pub const salt = "measured a = 0.50\nmeasured b = 58.44\nstep x = a / b\nstep y = x / 0.250"
+
 pub fn problem_in(lines: Str) -> Problem {
   policy = if lines.starts_with("trailing") { "" } else { "trailing zeros: not significant\n" }
   problem.parse("{policy}{lines}")
