@@ -208,13 +208,13 @@ pub fn suspected_after(
 ) -> List<Working> {
   answer = judgement.answer.number
   if judgement.marks() == marks_per_step {
-    return suspected.filter_map(form => traces.fitted(form, answer, ties))
+    return suspected.filter_map(form => judging.fitted(form, answer, ties))
   }
 
   // An answer that lost a mark rules nothing out, and may go on with its own figures, as above.
   var forms = suspected + traced.with_rounded_givens()
   if judgement.verdict.fault is none { return forms }
-  for form in forms.filter_map(form => traces.fitted(form, answer, ties)) {
+  for form in forms.filter_map(form => judging.fitted(form, answer, ties)) {
     forms.push(Working {
       result: with_precision(form.result, :place(answer.place)),
       substitutions: form.substitutions + [Substitution.written(name, answer)],

@@ -1,4 +1,5 @@
 // Puts an outcome into words for the student.
+import ./advice
 import ./marking { MarkedAnswer }
 import ./marks { Judgement }
 import ./number { Number }
@@ -39,7 +40,7 @@ table title_of(fault: FigureFault) -> Str {
 
 fn on_fault(fault: FigureFault, judgement: Judgement, problem: Problem) -> Text {
   reason = "{title_of(fault)}: {justified(judgement.expected.precision)}"
-  if not judgement.has_right_value() or not judgement.early.is_empty() { return "{reason}." }
+  if not advice.is_given(judgement) { return "{reason}." }
   "{reason}, so write {judgement.expected.reported(problem.ties)}."
 }
 

@@ -1,8 +1,9 @@
 // Judges an answer against each way in which its step may have been worked, and chooses the
 // judgement that stands. `paid` has the mistakes that have already cost their mark.
+import ./advice
 import ./calculator
 import ./marks { Judgement, Outcome, marks_per_step }
-import ./number { Ties }
+import ./number { Number, Ties }
 import ./problem { Step }
 import ./quantity { Quantity }
 import ./verdict { Verdict }
@@ -11,6 +12,55 @@ import ./written { Written }
 
 // All that was tried in marking a step. `judgement` is the one that stands.
 pub data Trial { workings: List<Working>, judgements: List<Judgement>, judgement: Judgement }
+
+// Settles any doubt about a result in the student's favor. If no value that it may have makes the
+// answer right, one may still show that only its sign or its power of ten is wrong.
+fn best_fit(expected: Quantity, answer: Number, ties: Ties) -> Quantity {
+  doubt = expected.doubt else return expected
+
+  // The two ends may begin at different places, as 9.9 and 10.1 do.
+  restored = [expected.value, doubt.span.low, doubt.span.high].map(
+    value => answer.shifted(-verdict.places_off(answer, expected.pinned_at(value), ties))
+  )
+  for meant in Set.of([answer, answer.negated()] + restored) {
+    closest = expected.closest_to(meant, ties)
+    if not verdict.has_right_value(meant, closest, ties) { continue }
+
+    // A misplaced point is told by the value that has just the answer's digits.
+    return if meant.place == answer.place {
+      advice.for_right_value(meant, closest, ties)
+    } else {
+      closest
+    }
+  }
+
+  expected
+}
+
+// The result, with any doubt settled in the student's favor, if the answer is that rounded too far.
+fn rounded_too_far(expected: Quantity, answer: Number, ties: Ties) -> Quantity? {
+  claim if result is some(closest) { verdict.is_rounding_at_end(answer, closest.value, ties) }
+  claim if expected.doubt is none
+      and verdict.is_rounding_at_end(answer, expected.value, ties)
+      and not expected.precision.is_kept_by(answer) {
+    result is not none
+  }
+
+  quoted = advice.for_rounding_too_far(answer, expected.closest_to(answer, ties), ties)
+  if verdict.is_rounded_too_far(answer, quoted, ties) { quoted } else { none }
+}
+
+// Returns none if the working doesn't give the answer's value. The answer narrows any doubt in it.
+pub fn fitted(found: Working, answer: Number, ties: Ties) -> Working? {
+  closest = best_fit(found.result, answer, ties)
+  result = if verdict.has_right_value(answer, closest, ties) {
+    closest
+  } else {
+    try rounded_too_far(found.result, answer, ties)
+  }
+
+  Working { ..found, result }
+}
 
 pub fn against(
   answer: Written,
@@ -26,7 +76,7 @@ pub fn against(
     and result.verdict == verdict.judge_written(answer, result.expected, ties)
   claim if working.result.doubt is none { result.expected == working.result }
 
-  expected = verdict.best_fit(working.result, answer.number, ties)
+  expected = best_fit(working.result, answer.number, ties)
   Judgement {
     answer,
     expected,
@@ -34,6 +84,17 @@ pub fn against(
     carried: working.among(paid),
     early: working.unpaid(paid),
   }
+}
+
+// The student gets the benefit of the doubt about how they worked.
+fn kindest(judgements: [Judgement]) -> Judgement {
+  require judgements.size > 0
+  claim judgements.has(result)
+  claim every judgement in judgements { judgement.marks() <= result.marks() }
+  claim if judgements.any(judgement => judgement.has_right_value()) { result.has_right_value() }
+
+  most = judgements.map(judgement => judgement.marks()).max() else panic("the list isn't empty")
+  advice.clearest(judgements.filter(judgement => judgement.marks() == most))
 }
 
 // Whether the answer is just what a working gives, in its value and its figures.
@@ -92,30 +153,15 @@ pub fn try_all(
           and not calculator.agree(unrounded.value, judgement.expected.value))
     )
 
-  Trial { judgement: marks.kindest(judgements), workings, judgements }
-}
-
-// Whether the advice on figures passes over what a wrong value gives as it was written, because
-// that was rounded before its first figure, as 0.92 is to 1.
-fn overlooks_own_result(trial: Trial, paid: Set<Substitution>, ties: Ties) -> Bool {
-  claim if result { trial.judgement.marks() <= 1 }
-
-  judgement = trial.judgement
-  answer = judgement.answer.number
-  if not judgement.advises_on_figures() or judgement.advises_literally() { return false }
-  trial.workings.any(
-    working => working.is_free(paid)
-      and working.result.taken_literally() is some(own)
-      and answer.place > own.value.first_place()
-      and verdict.rounded_too_far(own, answer, ties)?.value == own.value
-  )
+  Trial { judgement: kindest(judgements), workings, judgements }
 }
 
 pub fn needs_second_look(trial: Trial, paid: Set<Substitution>, ties: Ties) -> Bool {
   claim if trial.judgement.marks() == 0 { result }
   claim if result { trial.judgement.marks() <= 1 }
 
-  trial.judgement.marks() == 0 or overlooks_own_result(trial, paid, ties)
+  trial.judgement.marks() == 0
+    or advice.misses_literal_result(trial.judgement, trial.workings, paid, ties)
 }
 
 // An answer keeps one mark if it's only a result that was rounded too far.
@@ -143,7 +189,7 @@ pub fn look_again(take trial: Trial, paid: Set<Substitution>, ties: Ties) -> Tri
     if not working.is_free(paid) { return none }
     Judgement {
       answer,
-      expected: try verdict.rounded_too_far(working.result, answer.number, ties),
+      expected: try rounded_too_far(working.result, answer.number, ties),
       verdict: Verdict { fault: :too_few_figures },
       carried: working.substitutions,
       early: [],
@@ -151,7 +197,7 @@ pub fn look_again(take trial: Trial, paid: Set<Substitution>, ties: Ties) -> Tri
   })
 
   if rough.is_empty() { return trial }
-  Trial { ..trial, judgement: marks.kindest(rough), judgements: rough + trial.judgements }
+  Trial { ..trial, judgement: kindest(rough), judgements: rough + trial.judgements }
 }
 
 // Whether it's an earlier answer that had nothing to round off.

@@ -115,7 +115,7 @@ fn Marker.is_spotless(self) -> Bool {
 
 // A reading is its own key, so one with too few figures seems only to have lost its zeros. And 1.0
 // for 0.993 has been rounded too far, even if it's put down to early rounding.
-fn is_rounded_too_far(step: Step, outcome: Outcome, ties: Ties) -> Bool {
+fn has_too_few_figures(step: Step, outcome: Outcome, ties: Ties) -> Bool {
   :judged(judgement, unrounded) = outcome else return false
   found = if judgement.verdict == verdict.Verdict {} and not judgement.early.is_empty() {
     verdict.judge_written(judgement.answer, unrounded, ties)
@@ -140,7 +140,7 @@ fn Marker.rough_result(
   outcome: Outcome,
   followed: Map<Size, Quantity>,
 ) -> Quantity? {
-  if outcome is :judged(judgement, _) and is_rounded_too_far(step, outcome, @ties) {
+  if outcome is :judged(judgement, _) and has_too_few_figures(step, outcome, @ties) {
     return step.quantity_for(judgement.answer.number)
   }
 

@@ -57,54 +57,3 @@ pub fn Outcome.marks(self) -> Int {
 pub fn Outcome.needs_checking(self) -> Bool {
   self is :unreadable(_) | :unworkable | :excused_blank | :lacking(_) | :impossible
 }
-
-// Among judgements that give the same marks, the simplest account of the answer has the lowest
-// rank. Those that find it wrong all rank alike, so that the likeliest working is the one that's
-// quoted.
-fn Judgement.rank(self) -> (Int, Int, Int, Int) {
-  if not @has_right_value() { return (3, 0, 0, 0) }
-  kind = if @early.is_empty() { 0 } else if @verdict.fault is none { 1 } else { 2 }
-  (kind, working.guesses(@early), @early.size, @carried.size)
-}
-
-// Whether the answer is said to have too few figures, though it has as many as are due. 1.0 is
-// 0.993 rounded too far, but has the two figures of 0.99.
-fn Judgement.miscounts_figures(self) -> Bool {
-  @verdict == Verdict { fault: :too_few_figures }
-    and @expected.precision is :figures(due)
-    and @answer.number.figures() == due
-}
-
-// Whether its comment says what to write.
-pub fn Judgement.advises_on_figures(self) -> Bool {
-  @has_right_value() and @verdict.fault is not none and @early.is_empty()
-}
-
-// Whether that comes from the student's wrong values, as they were written.
-pub fn Judgement.advises_literally(self) -> Bool {
-  @advises_on_figures() and @expected.doubt?.literal_value == @expected.value
-}
-
-// Whether the student would make more sense of this than of a simpler account for the same marks.
-fn Judgement.is_clearer_than(self, simplest: Judgement) -> Bool {
-  if simplest.miscounts_figures() and @verdict == Verdict {} { return true }
-  @advises_literally()
-    and not simplest.advises_literally()
-    and not @expected.rounded(:up).equals(simplest.expected.rounded(:up))
-}
-
-// The student gets the benefit of the doubt about how they worked.
-pub fn kindest(judgements: [Judgement]) -> Judgement {
-  require judgements.size > 0
-  claim judgements.has(result)
-  claim every judgement in judgements { judgement.marks() <= result.marks() }
-  claim if judgements.any(judgement => judgement.has_right_value()) { result.has_right_value() }
-
-  most = judgements.map(judgement => judgement.marks()).max() else panic("the list isn't empty")
-  best = judgements.filter(judgement => judgement.marks() == most)
-  simplest = best.min_by(judgement => judgement.rank()) else panic("one of them has the most marks")
-  best
-      .filter(judgement => judgement.is_clearer_than(simplest))
-      .min_by(judgement => judgement.rank())
-    else simplest
-}

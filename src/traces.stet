@@ -2,9 +2,9 @@
 // answers. It may first show many steps later, so none is dropped to save time. Mixtures of several
 // mistakes are left to the bounded searches in working.stet and stand_ins.stet.
 import ./formula { Formula }
+import ./judging
 import ./number { Number, Ties }
 import ./shortcuts { Habit }
-import ./verdict
 import ./working { Forms, Substitution, Working }
 
 type Cause =
@@ -23,22 +23,12 @@ pub fn Traces.with_rounded_givens(self) -> List<Working> {
   @by_cause.filter_map((cause, found) => if cause is :always(:given(_, _)) { found } else { none })
 }
 
-// Returns none if the working doesn't give the answer's value. The answer narrows any doubt in it.
-pub fn fitted(found: Working, answer: Number, ties: Ties) -> Working? {
-  closest = verdict.best_fit(found.result, answer, ties)
-  result = if verdict.has_right_value(answer, closest, ties) {
-    closest
-  } else {
-    try verdict.rounded_too_far(found.result, answer, ties)
-  }
-
-  Working { ..found, result }
-}
-
 // Leaves out the roundings that don't give the answer's value.
 pub fn Traces.fitting(self, answer: Number, ties: Ties) -> Traces {
   var by_cause = Map<Cause, Working>()
-  for cause, found in @by_cause { by_cause[cause] = fitted(found, answer, ties) else continue }
+  for cause, found in @by_cause {
+    by_cause[cause] = judging.fitted(found, answer, ties) else continue
+  }
 
   Traces { by_cause }
 }

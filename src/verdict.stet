@@ -83,7 +83,7 @@ fn fault_in_place(given: Number, due: Int, shift: Int) -> FigureFault? {
 }
 
 // Judges the figures of an answer whose value is right.
-fn fault_in_right_value(
+pub fn fault_in_right_value(
   answer: Number,
   expected: Quantity,
   ties: Ties,
@@ -127,62 +127,20 @@ fn fault_in_slip(answer: Number, meant: Number, expected: Quantity, ties: Ties) 
 }
 
 // How many places too large the answer is, going by its first digit.
-fn places_off(answer: Number, expected: Quantity, ties: Ties) -> Int {
+pub fn places_off(answer: Number, expected: Quantity, ties: Ties) -> Int {
   answer.first_place() - expected.rounded(ties).first_place()
 }
 
-// A comment should quote what the student's calculator showed. So if a rough answer follows from
-// their wrong values as those were written, that's taken in place of the `closest` value.
-fn likeliest_behind(answer: Number, closest: Quantity, ties: Ties) -> Quantity {
-  is_rough = fault_in_right_value(answer, closest, ties) is not none
-    or (closest.precision == :exact and closest.may_be_long() and not closest.value.equals(answer))
-  own = closest.taken_literally() else return closest
-  if is_rough and has_right_value(answer, own, ties) { own } else { closest }
-}
-
-// Settles any doubt about a result in the student's favor. If no value that it may have makes the
-// answer right, one may still show that only its sign or its power of ten is wrong.
-pub fn best_fit(expected: Quantity, answer: Number, ties: Ties) -> Quantity {
-  doubt = expected.doubt else return expected
-
-  // The two ends may begin at different places, as 9.9 and 10.1 do.
-  restored = [expected.value, doubt.span.low, doubt.span.high].map(
-    value => answer.shifted(-places_off(answer, expected.pinned_at(value), ties))
-  )
-  for meant in Set.of([answer, answer.negated()] + restored) {
-    closest = expected.closest_to(meant, ties)
-    if not has_right_value(meant, closest, ties) { continue }
-
-    // A misplaced point is told by the value that has just the answer's digits.
-    return if meant.place == answer.place {
-      likeliest_behind(meant, closest, ties)
-    } else {
-      closest
-    }
-  }
-
-  expected
-}
-
 // `judge` only takes a rounding that leaves one of the result's figures, so it gives nothing for
-// 0.01 in place of 0.0086. If that's all that is wrong with an answer, this returns the result,
-// with any doubt settled in the student's favor.
-pub fn rounded_too_far(expected: Quantity, answer: Number, ties: Ties) -> Quantity? {
-  claim if result is some(closest) { is_rounding_at_end(answer, closest.value, ties) }
-  claim if expected.doubt is none
-      and is_rounding_at_end(answer, expected.value, ties)
-      and not expected.precision.is_kept_by(answer) {
-    result is not none
-  }
+// 0.01 in place of 0.0086. This says whether such a rounding is all that's wrong with an answer.
+pub fn is_rounded_too_far(answer: Number, expected: Quantity, ties: Ties) -> Bool {
+  claim result
+    == (is_rounding_at_end(answer, expected.value, ties)
+      and not expected.precision.is_kept_by(answer))
 
-  if answer.is_zero() or fault_in_wrong_value(answer, expected) is none { return none }
-  closest = expected.closest_to(answer, ties)
-  if closest.taken_literally() is some(own)
-      and own.value.rounded_at(answer.place, ties).equals(answer) {
-    return own
-  }
-
-  if closest.value.rounded_at(answer.place, ties).equals(answer) { closest } else { none }
+  not answer.is_zero()
+    and fault_in_wrong_value(answer, expected) is not none
+    and expected.value.rounded_at(answer.place, ties).equals(answer)
 }
 
 // `shift` is the power of ten that converted the answer to the teacher's unit.
