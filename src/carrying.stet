@@ -1,5 +1,6 @@
 // Decides what later steps may be built on, once a step has been marked.
 import ./judging { Trial }
+import ./ledger { Ledger }
 import ./marks { Judgement, marks_per_step }
 import ./number { Number, Ties }
 import ./quantity { Doubt, Precision, Quantity }
@@ -24,24 +25,20 @@ fn first_few(workings: [Working]) -> List<Working> {
 
 // A few workings, starting with those that need the least guessing. Those that round off readings
 // are counted apart, so as not to crowd out the others. A student likely rounds all or none.
-fn likeliest(workings: [Working], rounded_off: Set<Substitution>) -> List<Working> {
+fn likeliest(workings: [Working], ledger: Ledger) -> List<Working> {
   sorted = workings.sorted_by(working => {
-    readings = working.among(rounded_off).size
+    readings = ledger.rounded_off_in(working)
     (readings > 0, guesses(working.substitutions) - readings, -readings)
   })
 
-  plain = sorted.partition_point(working => working.among(rounded_off).is_empty())
+  plain = sorted.partition_point(working => ledger.rounded_off_in(working) == 0)
   first_few(sorted[..plain]) + first_few(sorted[plain..])
 }
 
 // The results that the student may have had, if what they wrote doesn't tell us.
-pub fn unseen_forms(
-  workings: [Working],
-  paid: Set<Substitution>,
-  rounded_off: Set<Substitution>,
-) -> Forms {
-  likeliest(workings.filter(working => working.is_free(paid)), rounded_off)
-    + likeliest(workings.filter(working => not working.is_free(paid)), rounded_off)
+pub fn unseen_forms(workings: [Working], ledger: Ledger) -> Forms {
+  likeliest(workings.filter(working => working.is_free(ledger.paid)), ledger)
+    + likeliest(workings.filter(working => not working.is_free(ledger.paid)), ledger)
 }
 
 fn working_of(judgement: Judgement) -> Working {
@@ -55,14 +52,14 @@ fn has_same_digits(first: Quantity, second: Quantity) -> Bool {
 // Joins the workings that justify the same digits into one form. They all round to the same answer,
 // so little is let in between them, and none is left out however many there are. While there's
 // room, those that round off different readings stay apart, so that a later step can name them.
-fn merged(workings: [Working], rounded_off: Set<Substitution>) -> List<Working> {
+fn merged(workings: [Working], ledger: Ledger) -> List<Working> {
   var forms = List<Working>()
   for working in workings {
     result = working.result
-    (readings, is_full) = (working.among(rounded_off), forms.size >= max_likeliest)
+    (readings, is_full) = (working.among(ledger.rounded_off), forms.size >= max_likeliest)
     alike = forms.find_last_where(
       form => has_same_digits(form.result, result)
-        and (is_full or form.among(rounded_off) == readings)
+        and (is_full or form.among(ledger.rounded_off) == readings)
     )
     if alike is some(at) {
       edit form = forms[at]
@@ -117,18 +114,14 @@ fn answer_with_doubt(judgement: Judgement) -> Quantity {
 
 // The results that give the answer's value. Those that need an early rounding stay apart, so that
 // a later step can name the one that changes its answer.
-fn fitting_forms(
-  trial: Trial,
-  paid: Set<Substitution>,
-  rounded_off: Set<Substitution>,
-) -> List<Working> {
+fn fitting_forms(trial: Trial, ledger: Ledger) -> List<Working> {
   // An answer with full marks is taken at face value, so its figures have to fit too.
   is_faulted = trial.judgement.marks() < marks_per_step
   fitting = trial.judgements
     .filter(other => other.has_right_value() and (is_faulted or other.verdict.fault is none))
     .map(working_of)
-  merged(fitting.filter(working => working.is_free(paid)), rounded_off)
-    + likeliest(fitting.filter(working => not working.is_free(paid)), rounded_off)
+  merged(fitting.filter(working => working.is_free(ledger.paid)), ledger)
+    + likeliest(fitting.filter(working => not working.is_free(ledger.paid)), ledger)
 }
 
 // The precision that an answer should have had. A right value keeps its place, even if it was
@@ -141,12 +134,7 @@ fn due_precision(judgement: Judgement) -> Precision {
   judgement.expected.precision
 }
 
-pub fn forms_after(
-  name: Str,
-  trial: Trial,
-  paid: Set<Substitution>,
-  rounded_off: Set<Substitution>,
-) -> Forms {
+pub fn forms_after(name: Str, trial: Trial, ledger: Ledger) -> Forms {
   judgement = trial.judgement
   own = answer_with_doubt(judgement)
   substitutions = working_of(judgement).substitutions + [Substitution.written(name, own.value)]
@@ -155,17 +143,13 @@ pub fn forms_after(
     substitutions,
   }
 
-  held = if judgement.has_right_value() {
-    fitting_forms(trial, paid, rounded_off)
-  } else {
-    [with_due_figures]
-  }
+  held = if judgement.has_right_value() { fitting_forms(trial, ledger) } else { [with_due_figures] }
 
   var forms = copy held
 
   if judgement.marks() < marks_per_step {
     // Whatever the fault looks like, the answer may only have been miscopied from the calculator.
-    forms.append(unseen_forms(trial.workings, paid, rounded_off))
+    forms.append(unseen_forms(trial.workings, ledger))
 
     // After an earlier fault in the figures, more than one precision may have been due.
     var precisions = Set.of(trial.judgements.map(due_precision))
@@ -187,7 +171,7 @@ pub fn forms_after(
   var last = with_due_figures
   if judgement.verdict.fault is not none or judgement.verdict.slip is some(:power_of_ten(_)) {
     forms.push(last)
-    for form in held.filter(form => form.is_free(paid)) {
+    for form in held.filter(form => form.is_free(ledger.paid)) {
       forms.push(Working { result: with_precision(form.result, own.precision), substitutions })
     }
 

@@ -3,6 +3,7 @@ import ./answers { Answer, Entry, Paper }
 import ./carrying
 import ./fairness
 import ./judging { Trial }
+import ./ledger { Ledger }
 import ./marks { Judgement, Outcome, marks_per_reading, marks_per_step }
 import ./number { Ties }
 import ./own_key { OwnKey, Standing }
@@ -27,7 +28,7 @@ pub fn MarkedPaper.total(self) -> Int { @answers().sum(answer => answer.outcome.
 type Marker {
   steps: [Step],
   ties: Ties,
-  unconverted: Set<Substitution>,  // the student's own values, as they stand in converted cells
+  ledger: Ledger,
   outcomes: List<Outcome> = [],
   results: List<Forms> = [],  // one for each step that's been marked
   traces: List<Traces> = [],  // likewise
@@ -37,13 +38,9 @@ type Marker {
   rough_results: Map<Size, Quantity> = Map(),
   // the same, for one who also rounds off every reading that has too many digits
   rounded_results: Map<Size, Quantity> = Map(),
-  // mistakes that have cost their mark, and are free from now on
-  paid: Set<Substitution> = Set(),
-  // those of them that take a reading with too many digits to its instrument's place
-  rounded_off: Set<Substitution> = Set(),
 }
   claim @outcomes.size <= @steps.size
-    and every at, outcome in @outcomes { is_paid_for(@steps[at], outcome, @paid) }
+    and every at, outcome in @outcomes { is_paid_for(@steps[at], outcome, @ledger.paid) }
 
 // Whether all the mistakes that went into a step's answer are paid for, along with its own.
 spec fn is_paid_for(step: Step, outcome: Outcome, paid: Set<Substitution>) -> Bool {
@@ -52,55 +49,6 @@ spec fn is_paid_for(step: Step, outcome: Outcome, paid: Set<Substitution>) -> Bo
     and (every rounding in judgement.early { paid.has(rounding) })
     and (judgement.marks() == marks_per_step
       or paid.has(Substitution.written(step.name, judgement.answer.number)))
-}
-
-// The suspected mistakes that would explain why an answer lost a mark. Only the fewest that do so
-// are taken, since any others haven't shown.
-fn Marker.hidden_mistakes(self, faulted: Judgement, suspected: [Working]) -> List<Substitution> {
-  accounts = suspected
-    .filter(working => not working.is_free(@paid))
-    .map(working => judging.against(faulted.answer, working, @paid, @ties))
-    .filter(
-      other => other.has_right_value()
-        and (other.verdict.fault is none or not faulted.has_right_value())
-    )
-  fewest = accounts.map(other => other.early.size).min()
-  accounts.filter(other => other.early.size == fewest).flat_map(other => {
-    // An unconverted value makes the answer wrong by itself, so a rounding beside it hasn't paid.
-    cells = other.early.filter(mistake => @unconverted.has(mistake))
-    if cells.is_empty() { other.early } else { cells }
-  })
-}
-
-// Makes sure that what cost a mark in this step can't cost another.
-fn Marker.pay_for(edit self, step: Step, trial: Trial) {
-  claim @paid.has_all(old @paid) and @ties == old @ties
-  claim if trial.judgement.marks() == marks_per_step { identical(@paid, old @paid) }
-  claim if trial.judgements.has(trial.judgement) {
-    every rounding in trial.judgement.early { @paid.has(rounding) }
-  }
-
-  claim if trial.judgement.marks() < marks_per_step {
-    @paid.has(Substitution.written(step.name, trial.judgement.answer.number))
-  }
-
-  judgement = trial.judgement
-  if judgement.marks() == marks_per_step { return }
-  @paid.add(Substitution.written(step.name, judgement.answer.number))
-
-  // If other roundings explain the answer as well, we can't tell which was made, so all are
-  // paid for.
-  for other in trial.judgements {
-    if other.verdict.fault is none or not judgement.early.is_empty() { @paid.extend(other.early) }
-  }
-
-  // A misplaced point hides an early rounding. If the two cost both marks, both have been paid for.
-  if judgement.marks() > 0 { return }
-  for other in trial.workings.map(
-    working => judging.against(judgement.answer, working, @paid, @ties)
-  ) {
-    if other.verdict.slip is some(:power_of_ten(_)) { @paid.extend(other.early) }
-  }
 }
 
 // Whether no number on the paper has been faulted yet.
@@ -185,7 +133,7 @@ fn Marker.own_form(self, at: Size, retypes: Bool) -> Working? {
   claim result?.result == fairness.carried_value(@steps, @outcomes, at, retypes)
   claim if result is some(form) {
     form.result.doubt is none
-      and if retypes { form.substitutions.size > 0 } else { form.is_free(@paid) }
+      and if retypes { form.substitutions.size > 0 } else { form.is_free(@ledger.paid) }
   }
 
   some(:judged(judgement, _)) = @outcomes.get(at) else return none
@@ -209,7 +157,7 @@ fn Marker.own_working(self, step: Step, retypes: Bool) -> Working? {
   proved require @steps.get(@outcomes.size) == step
   claim result?.result == fairness.own_result(@steps, @outcomes, retypes, @ties)
   claim if result is some(own) { own.result.doubt is none }
-  claim if result is some(own) and not retypes { own.is_free(@paid) }
+  claim if result is some(own) and not retypes { own.is_free(@ledger.paid) }
   claim if result is some(own) and retypes and step.formula.inputs.size > 0 {
     own.substitutions.size > 0
   }
@@ -220,7 +168,7 @@ fn Marker.own_working(self, step: Step, retypes: Bool) -> Working? {
 }
 
 spec fn Marker.has_paid_only_for_mistakes(self) -> Bool {
-  @outcomes.any(fairness.is_mistake) or @paid.is_empty()
+  @outcomes.any(fairness.is_mistake) or @ledger.paid.is_empty()
 }
 
 spec fn Marker.is_ready_for(self, step: Step) -> Bool {
@@ -247,8 +195,11 @@ fn Marker.finest_readings(self, step: Step) -> Choice {
 fn Marker.rounded_off_form(self, at: Size) -> Size? {
   // A student with a wrong value is likelier to go on from that.
   if @outcomes[at] is :judged(judgement, _) and not judgement.has_right_value() { return none }
-  counts =
-    @results[at].map(form => if form.is_free(@paid) { form.among(@rounded_off).size } else { 0 })
+  counts = @results[at].map(form => if form.is_free(@ledger.paid) {
+    @ledger.rounded_off_in(form)
+  } else {
+    0
+  })
 
   most = try counts.max()
   if most == 0 { none } else { counts.find(most) }
@@ -258,7 +209,7 @@ fn Marker.rounded_off_form(self, at: Size) -> Size? {
 // as they were written.
 fn Marker.rounded_off_habits(self, step: Step) -> List<Choice> {
   inputs = step.formula.inputs
-  if @rounded_off.is_empty() or inputs.all(at => @rounded_off_form(at) is none) { return [] }
+  if @ledger.rounded_off.is_empty() or inputs.all(at => @rounded_off_form(at) is none) { return [] }
   held: Choice = inputs.map(at => @rounded_off_form(at) else 0)
   retyped: Choice = inputs.map(
     at => if @steps[at].is_reading and @rounded_off_form(at) is some(form) {
@@ -274,7 +225,7 @@ fn Marker.reading_habits(self, step: Step) -> ReadingHabits {
   ReadingHabits {
     finest: @finest_readings(step),
     all_rounded: @rounded_off_habits(step),
-    rounded_off: @rounded_off,
+    rounded_off: @ledger.rounded_off,
   }
 }
 
@@ -284,17 +235,17 @@ fn Marker.search(self, step: Step, inputs: [Forms], earlier: [List<Working>]) ->
     inputs,
     earlier,
     readings: @reading_habits(step),
-    paid: @paid,
-    unconverted: @unconverted,
+    ledger: @ledger,
     ties: @ties,
   }
 }
 
 fn Marker.with_stand_ins(self, step: Step, inputs: [Forms], traced: Traces) -> stand_ins.Found {
   // The traces have all that a rounding can do, unless there's something else to mix it with.
-  is_mixed = @unconverted.any(cell => step.formula.has_given(cell.name))
+  is_mixed = @ledger.unconverted.any(cell => step.formula.has_given(cell.name))
     or step.formula.inputs.any(
-      at => not @suspected[at].is_empty() or @results[at].count(form => form.is_free(@paid)) > 1
+      at => not @suspected[at].is_empty()
+        or @results[at].count(form => form.is_free(@ledger.paid)) > 1
     )
   earlier = step.formula.inputs.map(at => if is_mixed {
     @traces[at].with_rounded_givens() + @suspected[at]
@@ -320,7 +271,8 @@ fn Marker.workings(
   // The workings from the student's own values are among them.
   claim if not @is_spotless()
       and fairness.own_result(@steps, @outcomes, false, @ties) is some(own) {
-    own.doubt is none and any working in result { working.result == own and working.is_free(@paid) }
+    own.doubt is none
+      and any working in result { working.result == own and working.is_free(@ledger.paid) }
   }
 
   claim if step.formula.inputs.size > 0
@@ -331,14 +283,15 @@ fn Marker.workings(
 
   claim if @is_spotless() {
     every working in result {
-      if working.is_free(@paid) { working.result == step.key }
+      if working.is_free(@ledger.paid) { working.result == step.key }
     }
   }
 
   key: List<Working> = [Working { result: step.key }]
   plain = @own_working(step, retypes: false)
   habits = @reading_habits(step)
-  var found = working.candidates(step.formula, inputs, habits, @paid, @ties) + traced.workings()
+  var found =
+    working.candidates(step.formula, inputs, habits, @ledger.paid, @ties) + traced.workings()
   if plain is some(own) { found.push(own) }
   if @own_working(step, retypes: true) is some(retyped)
       and (plain.map(own => retyped.changes(own.result)) else true) {
@@ -348,12 +301,12 @@ fn Marker.workings(
   // A retyped answer isn't free before any mistake, so the filter below keeps it.
   spec retyping = @own_working(step, retypes: true)
   prove if retyping is some(form) and @is_spotless() and step.formula.inputs.size > 0 {
-    not @paid.has(form.substitutions[0]) and not form.is_free(@paid)
+    not @ledger.paid.has(form.substitutions[0]) and not form.is_free(@ledger.paid)
   }
 
   // Until a mistake has been made, a working that costs nothing can only be the key's.
   if @is_spotless() {
-    key + found.filter(working => not working.is_free(@paid))
+    key + found.filter(working => not working.is_free(@ledger.paid))
   } else {
     found + key + repeated
   }
@@ -373,29 +326,28 @@ fn Marker.keep_traces(edit self, take traced: Traces) {
 fn Marker.carry_forward(edit self, step: Step, trial: Trial, traced: Traces, suspected: [Working]) {
   spec marks = trial.judgement.marks()
   claim @outcomes == old @outcomes and @steps == old @steps and @ties == old @ties
-  claim @paid.has_all(old @paid)
-  claim if marks == marks_per_step { identical(@paid, old @paid) }
+  claim @ledger.paid.has_all(old @ledger.paid)
+  claim if marks == marks_per_step { identical(@ledger.paid, old @ledger.paid) }
   claim if trial.judgements.has(trial.judgement) {
-    every rounding in trial.judgement.early { @paid.has(rounding) }
+    every rounding in trial.judgement.early { @ledger.paid.has(rounding) }
   }
 
   claim if marks < marks_per_step {
-    @paid.has(Substitution.written(step.name, trial.judgement.answer.number))
+    @ledger.paid.has(Substitution.written(step.name, trial.judgement.answer.number))
   }
 
   judgement = trial.judgement
-  if judgement.marks() < marks_per_step { @paid.extend(@hidden_mistakes(judgement, suspected)) }
-  @pay_for(step, trial)
-  @results.push(carrying.forms_after(step.name, trial, @paid, @rounded_off))
+  @ledger.pay_for(step.name, trial, suspected, @ties)
+  @results.push(carrying.forms_after(step.name, trial, @ledger))
   @suspected.push(carrying.suspected_after(step.name, judgement, suspected, traced, @ties))
   @keep_traces(traced.fitting(judgement.answer.number, @ties))
 }
 
 fn Marker.mark(edit self, step: Step, entry: Entry) -> Outcome {
   proved require @is_ready_for(step)
-  claim if not fairness.is_mistake(result) { identical(@paid, old @paid) }
+  claim if not fairness.is_mistake(result) { identical(@ledger.paid, old @ledger.paid) }
   claim @outcomes == old @outcomes and @steps == old @steps and @ties == old @ties
-  claim is_paid_for(step, result, @paid)
+  claim is_paid_for(step, result, @ledger.paid)
   claim fairness.judges_what_is_written(entry, result, @ties)
   claim fairness.follows_key(step, @outcomes, entry, result, @ties)
   claim fairness.excuses_blanks(step, @outcomes, entry, result)
@@ -408,42 +360,42 @@ fn Marker.mark(edit self, step: Step, entry: Entry) -> Outcome {
   claim fairness.spares_retyping(@steps, @outcomes, entry, result, @ties)
 
   // An answer that loses a mark is paid for, and what's paid for is never charged.
-  claim @paid.has_all(old @paid)
+  claim @ledger.paid.has_all(old @ledger.paid)
   claim if result is :judged(judgement, _) {
     (judgement.marks() == marks_per_step
-        or @paid.has(Substitution.written(step.name, judgement.answer.number)))
-      and every rounding in judgement.early { not (old @paid).has(rounding) }
+        or @ledger.paid.has(Substitution.written(step.name, judgement.answer.number)))
+      and every rounding in judgement.early { not (old @ledger.paid).has(rounding) }
   }
 
   inputs = step.formula.inputs.map(input => @results[input])
   traced = traces.follow(step.formula, inputs, @traces, @ties)
   stood_in = @with_stand_ins(step, inputs, traced)
   workings = @workings(step, inputs, traced, stood_in.free)
-  likeliest =
-    workings.first_where(working => working.is_free(@paid)) else panic("the key's working is free")
+  likeliest = workings.first_where(working => working.is_free(@ledger.paid))
+    else panic("the key's working is free")
 
   :number(answer) = entry else {
-    @results.push(carrying.unseen_forms(workings, @paid, @rounded_off))
+    @results.push(carrying.unseen_forms(workings, @ledger))
     @keep_traces(traced)
     @suspected.push(stood_in.suspected)
     if @excuses_blank_at(step) { return :excused_blank }
     return if entry is :unreadable(reason) { :unreadable(reason) } else { :blank }
   }
 
-  prove Working { result: step.key }.is_free(@paid)
-  var trial = judging.try_all(answer, workings, likeliest.result, @paid, @ties)
+  prove Working { result: step.key }.is_free(@ledger.paid)
+  var trial = judging.try_all(answer, workings, likeliest.result, @ledger.paid, @ties)
   prove trial.judgement.answer == answer
     and trial.judgement.verdict == verdict.judge_written(answer, trial.judgement.expected, @ties)
-  prove every mistake in trial.judgement.carried { @paid.has(mistake) }
+  prove every mistake in trial.judgement.carried { @ledger.paid.has(mistake) }
   spec had_right_value = trial.judgement.has_right_value()
   is_unworkable = not trial.judgement.has_right_value() and @is_stuck_at(step)
-  if not is_unworkable and judging.needs_second_look(trial, @paid, @ties) {
-    trial = judging.look_again(trial, @paid, @ties)
+  if not is_unworkable and judging.needs_second_look(trial, @ledger.paid, @ties) {
+    trial = judging.look_again(trial, @ledger.paid, @ties)
   }
 
   prove if had_right_value { trial.judgement.has_right_value() }
   prove trial.judgement.answer == answer and trial.judgements.has(trial.judgement)
-  prove every rounding in trial.judgement.early { not @paid.has(rounding) }
+  prove every rounding in trial.judgement.early { not @ledger.paid.has(rounding) }
   @carry_forward(step, trial, traced, stood_in.suspected)
   if is_unworkable { return :unworkable }
   :judged(judging.with_real_roundings(trial.judgement, @steps, @outcomes), likeliest.result)
@@ -457,8 +409,7 @@ fn Marker.allow_rounding_off(edit self, at: Size) {
   if value.equals(step.key.value) { return }
 
   rounding = Substitution { name: step.name, value }
-  @paid.add(rounding)
-  @rounded_off.add(rounding)
+  @ledger.allow_rounding_off(rounding)
   @rounded_results[at] = step.key.pinned_at(value)
   edit forms = @results[at]
   forms.insert(forms.size - 1, Working {
@@ -483,7 +434,7 @@ fn Marker.allow_unconverted(edit self, at: Size, reading: Written) {
   }
 
   cell = Substitution.written(@steps[at].name, number)
-  @paid.add(cell)
+  @ledger.allow(cell)
   @suspected[at].extend((results + [own]).map(result => Working { result, substitutions: [cell] }))
 }
 
@@ -529,7 +480,7 @@ fn mark_steps(
     fairness.is_fair(steps, result[..at], entry, result[at], ties)
   }
 
-  var marker = Marker { steps, ties, unconverted }
+  var marker = Marker { steps, ties, ledger: Ledger(unconverted) }
   for index, entry in entries {
     invariant marker.outcomes.size == index and marker.steps == steps and marker.ties == ties
     invariant every at in 0..index {

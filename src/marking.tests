@@ -1,24 +1,15 @@
 import ./model
 import ./number { Number }
 import ./papers {
-  FourFigures, TwoFigures, answers_from, blamed, keys, outcomes, problem_in, salt, scores,
-  with_unit,
+  FourFigures, TwoFigures, answers_from, blamed, chain, hasty, keys, outcomes, problem_in, salt,
+  scores, with_unit,
 }
 import ./quantity { Precision }
-
-// The key is 2.50 (2.5033…), 20.0 (20.026…) and 22.5 (22.53).
-const chain = "measured d = 7.51\nstep x = d / 3\nstep y = x * 8\nstep z = x + y"
 
 test "a wrong value costs one mark, however far it's carried" {
   expect scores(chain, "2.50;20.0;22.5") == [2, 2, 2]
   expect scores(chain, "3.51;28.1;31.6") == [1, 2, 2]
   expect scores(chain, "-2.50;-20.0;-22.5") == [1, 2, 2]
-}
-
-test "a second mistake costs a second mark" {
-  expect scores(chain, "3.51;38.1;41.6") == [1, 1, 2]
-  expect scores(chain, "3.51;28.08;31.59") == [1, 1, 2]
-  expect scores(chain, "3.51;28.1;51.6") == [1, 2, 1]
 }
 
 test "the unwritten digits of a wrong value may go on too" {
@@ -101,9 +92,6 @@ test "mistakes are carried into a step that has too many inputs to try every mix
   expect found.last() == 2
 }
 
-// The key is 1.1 (1.1333…), and then 7.9 (7.9333…).
-const hasty = "measured d = 3.4\nstep x = d / 3\nstep y = x * 7"
-
 test "going on from a rounded result is told from a wrong value" {
   expect scores(hasty, "1.1;7.7") == [2, 1]
   expect blamed(hasty, "1.1;7.7") == ["x = 1.1"]
@@ -115,23 +103,11 @@ test "a rounded result costs nothing if it doesn't change the answer" {
   expect scores("{hasty}\nstep z = x * 1.01", "1.1;7.9;1.1") == [2, 2, 2]
 }
 
-test "one early rounding costs one mark, though it spoils several steps" {
-  lines = "{hasty}\nstep z = x * 8\nstep w = y + z"
-  expect scores(lines, "1.1;7.7;8.8;16.5") == [2, 1, 2, 2]
-  expect scores(lines, "1.1;7.9;8.8;16.7") == [2, 2, 1, 2]
-}
-
 test "an early rounding is found in the later step where it first shows" {
   lines = "measured d = 3.4\nstep x = d / 3\nstep y = x + 0.21\nstep z = y * 7"
   expect blamed(lines, "1.1;1.3;9.2") == ["x = 1.1"]
   expect blamed(lines, "1.1;;9.2") == ["x = 1.1"]
   expect blamed(lines, "1.1;1.3;9.1") == ["y = 1.3"]
-}
-
-test "going on from a result that has already cost a mark isn't early rounding" {
-  lines = "measured d = 7.51\nstep x = d / 3\nstep y = x * 3.9"
-  expect scores(lines, "2.50;9.75") == [2, 1]
-  expect scores(lines, "2.5;9.75") == [1, 2]
 }
 
 test "rounding inside a step is found, and the part is named" {
@@ -156,11 +132,6 @@ test "rounding all the measurements first is found" {
 
 test "rounding twice is rounding too soon" {
   expect blamed("measured a = 6.7\nstep x = a * 0.694", "4.7") == ["a * 0.694 = 4.65"]
-}
-
-test "a rounded constant costs one mark, though it's used in several steps" {
-  lines = "measured r = 2.5000\nstep area = pi * r^2\nstep rim = 2 * pi * r"
-  expect scores(lines, "19.625;15.700") == [1, 2]
 }
 
 test "leaving out a term or changing a count isn't taken for rounding" {
@@ -344,13 +315,6 @@ test "a step is judged from the student's own values, however many inputs it mix
   lines = "measured d = 3.43\n{right}{short}step total = {total}"
   before = "1.14;".repeat(8) + "0.6;".repeat(8)
   expect scores(lines, "{before}9.63e3").last() == 2
-}
-
-test "an early rounding costs one mark, though a misplaced point hides it" {
-  // The second answer is ten times what -290 - 55 gives, and the third goes on from -290 too.
-  lines = "measured a = 340\nstep x = 55 - a\nstep y = x - 55\nstep z = x * 3"
-  expect scores(lines, "-290;-3500;-870") == [2, 0, 2]
-  expect scores(lines, "-290;-3400;-870") == [2, 1, 1]
 }
 
 test "an unwritten rounding is found when it reaches a step through two inputs" {
@@ -616,27 +580,6 @@ test "a rounded part costs one mark, whichever way an earlier mistake goes on be
   (alone, beside) = ("step x = ({part})^9 * k\n", "step y = ({part})^7 * w\n")
   later = answers_from("step x = a^9 * b\nstep y = a^7 * c", [rough, "3.00", used]).join(";")
   expect scores(first + alone + beside, "2.357;{shown};{later}") == [2, 1, 1, 2]
-}
-
-test "a rounding that was called a wrong value, or didn't show at first, is still paid for once" {
-  given = "measured d = 46.37\nstep r = d / 2\n"
-  expect scores("{given}step area = pi * r^2\nstep rim = pi * d", "32.19;1688;145.6") == [1, 1, 2]
-
-  // By the student's three figures, 3.14 doesn't show in the volume, but does in the mass.
-  lines = "measured d = 12.06\nmeasured a = 78.20\nstep r = d / 2\nstep h = a\n"
-    + "step volume = pi * r^2 * h\nstep rim = pi * d\nstep mass = volume * 1.0903"
-  expect scores(lines, "6.030;78.2;8.93e3;37.87;9.73e3") == [2, 1, 2, 1, 2]
-
-  // It's hidden by too few figures in the rim, and by a miscopy in the volume.
-  tin = "measured d = 17.66\nmeasured h = 90.94\nstep r = d / 2\n"
-  expect scores(
-    "{tin}step rim = pi * d\nstep base = pi * r^2\nstep side = rim * h",
-    "8.830;55.5;244.8;5.04e3",
-  ) == [2, 1, 1, 2]
-  expect scores(
-    "{tin}step volume = pi * r^2 * h\nstep rim = pi * d\nstep half = volume / 2.5000",
-    "8.830;6.222e4;55.45;8906",
-  ) == [2, 1, 1, 2]
 }
 
 test "two roundings that have been paid for may be used together" {

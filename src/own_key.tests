@@ -264,13 +264,6 @@ test "a reading that was rounded off stays free beside any miscopied answers" {
   expect lab_scores(lines, "2.124", cells)[3] == 2
 }
 
-// Made-up students found this one.
-test "3.14 for pi is paid for where a retyped answer explains the same lost mark" {
-  lines = "reading d = 12.06\nown measured m = 5123.4\nstep r = d / 2\n"
-    + "step volume = pi * r^2 * 112.8\nstep density = m / volume\nstep ball = 4 * pi * r^3 / 3"
-  expect lab_scores(lines, "11.2;5039.4", "7.86;1.11e4;0.454;735") == [1, 2, 1, 2]
-}
-
 test "right work from unconverted readings costs nothing once they've lost their marks" (
   seed: u64,
   prefixes: [u8; 3],
@@ -340,12 +333,6 @@ test "an unconverted reading may go on with any figures that a badly recorded on
   expect lab_scores(cube_in_cm, "21.24 mm", each("9582", "9.58e3", "9.53e3", "9.53")) == [2]
   expect lab_scores(cube_in_cm, "2.124 m", each("9.26", "9.5821")) == [1]
   expect lab_scores(cube_in_cm, "0.003 m", "0") != [2]
-}
-
-test "an unconverted value is paid for where an early rounding goes with it, but that isn't" {
-  lines = "own measured a = 2.50 g\nmeasured d = 3.4\nstep x = d / 3\nstep y = x * a * 2.8\n"
-    + "step z = a * 2\nstep w = x * 8"
-  expect lab_scores(lines, "2.50 mg", "1.1;7.7;5.00;8.8") == [2, 1, 2, 1]
 }
 
 test "an unconverted value that has been paid for can leave a step with no result" {

@@ -11,6 +11,12 @@ import ./quantity { Quantity }
 pub type TwoFigures = Int where 11 <= it <= 99
 pub type FourFigures = Int where 1000 <= it <= 9999
 
+// The key is 2.50 (2.5033…), 20.0 (20.026…) and 22.5 (22.53).
+pub const chain = "measured d = 7.51\nstep x = d / 3\nstep y = x * 8\nstep z = x + y"
+
+// The key is 1.1 (1.1333…), and then 7.9 (7.9333…).
+pub const hasty = "measured d = 3.4\nstep x = d / 3\nstep y = x * 7"
+
 // The key is 0.0086 (0.0085557…), and then 0.034 (0.034223…).
 pub const salt = "measured a = 0.50\nmeasured b = 58.44\nstep x = a / b\nstep y = x / 0.250"
 

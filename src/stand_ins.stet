@@ -2,6 +2,7 @@
 // 2.50 g for 2.50 mg, may do so wherever it comes. This tries such stand-ins beside all else that
 // the student has paid for.
 import ./formula { Formula }
+import ./ledger { Ledger }
 import ./number { Ties }
 import ./quantity { Certain, Quantity }
 import ./shortcuts
@@ -17,8 +18,7 @@ pub data Search {
   inputs: [Forms],
   earlier: [List<Working>],  // the `suspected` workings that each input may have come from
   readings: ReadingHabits,
-  paid: read Set<Substitution>,
-  unconverted: read Set<Substitution>,  // the student's own values, as they stand in their cells
+  ledger: read Ledger,
   ties: Ties,
 }
 
@@ -48,11 +48,11 @@ fn Search.by_part(self, stand_ins: [Substitution]) -> Map<Size, List<Substitutio
 
 // Returns none for a rounding that this value doesn't come to.
 fn Search.in_place_of(self, value: Quantity, stand_in: Substitution) -> Certain? {
-  if @unconverted.has(stand_in) and value.precision != :exact {
+  if @ledger.unconverted.has(stand_in) and value.precision != :exact {
     return Quantity.measured(stand_in.value)
   }
 
-  fits = @unconverted.has(stand_in) or shortcuts.can_give(stand_in.value, value, @ties)
+  fits = @ledger.unconverted.has(stand_in) or shortcuts.can_give(stand_in.value, value, @ties)
   if fits { value.pinned_at(stand_in.value) } else { none }
 }
 
@@ -84,15 +84,15 @@ fn Search.work_out(
 fn Search.is_stand_in(self, substitution: Substitution) -> Bool {
   // A badly recorded reading is an input. It's rounded off or left unconverted in one of its forms,
   // since it may go on with several precisions.
-  if @unconverted.has(substitution) { return @formula.has_given(substitution.name) }
+  if @ledger.unconverted.has(substitution) { return @formula.has_given(substitution.name) }
   not substitution.is_written
-    and not @readings.rounded_off.has(substitution)
+    and not @ledger.rounded_off.has(substitution)
     and @formula.spelling_of(substitution.name) is not none
 }
 
 // The workings that need all these `suspects`, and nothing else that hasn't been paid for.
 fn Search.assuming(self, suspects: [Substitution], repeated: [Substitution]) -> List<Working> {
-  allowed = Set.of(@paid.keys() + suspects)
+  allowed = Set.of(@ledger.paid.keys() + suspects)
   inputs = List.filled_by(
     @inputs.size,
     at => Forms(@inputs[at] + @earlier[at].filter(form => form.is_free(allowed))),
@@ -125,8 +125,9 @@ fn Search.may_rest_on(self, cell: Substitution) -> Bool {
 
 // `hinted` has other workings whose stand-ins are worth trying.
 pub fn Search.run(self, hinted: [Working]) -> Found {
-  repeated = @paid.filter(substitution => @is_stand_in(substitution)).keys()
-  cells = @unconverted.filter(cell => not @paid.has(cell) and @may_rest_on(cell)).keys()
+  repeated = @ledger.paid.filter(substitution => @is_stand_in(substitution)).keys()
+  cells =
+    @ledger.unconverted.filter(cell => not @ledger.paid.has(cell) and @may_rest_on(cell)).keys()
   var hints = hinted + @earlier.join([])
   if repeated.is_empty() and cells.is_empty() and hints.is_empty() {
     return Found { free: [], suspected: [] }
@@ -135,7 +136,9 @@ pub fn Search.run(self, hinted: [Working]) -> Found {
   // An answer may be retyped beside a stand-in, too.
   hints.extend(@inputs.map(forms => forms[forms.size - 1]))
   var roundings = Set.of([List<Substitution>()])
-  roundings.extend(hints.map(hint => hint.unpaid(@paid).filter(other => not cells.has(other))))
+  roundings.extend(
+    hints.map(hint => hint.unpaid(@ledger.paid).filter(other => not cells.has(other)))
+  )
 
   // Many cells come with many roundings, and trying each with each would stall the marking.
   alone = combinations(cells)
@@ -161,12 +164,12 @@ pub fn Search.run(self, hinted: [Working]) -> Found {
 
 // Whether the unconverted values that have been paid for leave the formula with no result.
 pub fn Search.is_stuck(self) -> Bool {
-  cells = @unconverted.intersection(@paid)
+  cells = @ledger.unconverted.intersection(@ledger.paid)
   if cells.is_empty() { return false }
   stand_ins = @by_part(cells.keys().filter(cell => @is_stand_in(cell)))
   forms = List.filled_by(@inputs.size, at => {
     (@inputs[at] + @earlier[at]).last_where(
-      form => form.is_free(@paid) and not form.among(cells).is_empty()
+      form => form.is_free(@ledger.paid) and not form.among(cells).is_empty()
     ) else @inputs[at][0]
   })
 
