@@ -272,42 +272,32 @@ fn Term.is_unchanged(self, values: [Quantity], before: [Quantity]) -> Bool {
   }
 }
 
-// Works the formula out again, given the `values` of its parts when nothing is rounded. `pass_on`
-// gets each part's position and value, and returns what the later parts go on from.
+// What a formula is worked out from. Starting from its parts is quicker, but it only has those if
+// it has a result with nothing replaced.
+pub type Start =
+  | inputs([Quantity])  // a result for each of its `inputs`
+  | parts([Quantity])   // the value of each part, as `values` gives them
+
+// Works the formula out with some of its parts replaced. `pass_on` gets each part's position and
+// value, and returns what the later parts go on from.
 pub fn Formula.rework(
   self,
-  unrounded: [Quantity],
+  start: Start,
   ties: Ties,
   pass_on: fn(Size, Quantity) -> Quantity,
 ) -> Quantity {
-  require unrounded.size == @parts.size
+  require if start is :parts(before) { before.size == @parts.size }
 
   var values = List<Quantity>()
   for position, part in @parts {
-    // Roots are slow, and most parts aren't touched by any one rounding.
-    value = if part.term.is_unchanged(values, unrounded) {
-      unrounded[position]
-    } else {
-      part.term.value(values, [], ties)
+    value = match start {
+      :inputs(results) => part.term.value(values, results, ties)
+      // Roots are slow, and most parts aren't touched by any one rounding.
+      :parts(before) if part.term.is_unchanged(values, before) => before[position]
+      :parts(_) => part.term.value(values, [], ties)
     }
 
     values.push(pass_on(position, value))
-  }
-
-  values.pop() else panic("a formula has at least one part")
-}
-
-// Works the formula out as `rework` does, given a result for each of the `inputs`. It needn't have
-// a result without `pass_on`.
-pub fn Formula.evaluate_with(
-  self,
-  results: [Quantity],
-  ties: Ties,
-  pass_on: fn(Size, Quantity) -> Quantity,
-) -> Quantity {
-  var values = List<Quantity>()
-  for position, part in @parts {
-    values.push(pass_on(position, part.term.value(values, results, ties)))
   }
 
   values.pop() else panic("a formula has at least one part")

@@ -32,6 +32,27 @@ test "an earlier step is one input, however often it's used" {
     == Number(8)
 }
 
+test "a part is replaced alike, whether a formula starts from its inputs or its parts" {
+  formula = parsed("(first + r) * -second")
+  results = [Quantity.exact(Number(3)), Quantity.exact(Number(2))]
+  values = formula.values(results, :up)
+  replaced = each(0..values.size)
+  seven = Quantity.exact(Number(7))
+  from_inputs = formula.rework(:inputs(results), :up, (part, value) => if part == replaced {
+    seven
+  } else {
+    value
+  })
+
+  from_parts = formula.rework(:parts(values), :up, (part, value) => if part == replaced {
+    seven
+  } else {
+    value
+  })
+
+  expect from_inputs == from_parts and from_parts != formula.evaluate(results, :up)
+}
+
 test "a bad formula says what's wrong" {
   expect parsed("r +") fails BadFormula { message: "expected a name or a number at the end" }
   expect parsed("2 r") fails BadFormula { message: "expected an operator before `r`" }

@@ -3,6 +3,7 @@ import ./formula { Formula }
 import ./number { Number, Ties }
 import ./quantity { Doubt, Precision, Quantity }
 import ./span { Span }
+import ./working { Replacement, Substitution, Working }
 
 // Exact values with no more figures than this, such as counts and exponents, aren't rounded. Longer
 // ones are rounded to it, as pi is to 3.14.
@@ -55,8 +56,26 @@ pub fn can_give(rounded: Number, value: Quantity, ties: Ties) -> Bool {
 }
 
 // Returns none if the shortcut leaves this part as it is.
-pub fn Shortcut.apply(self, part: Size, value: Quantity, ties: Ties) -> Quantity? {
+fn Shortcut.apply(self, part: Size, value: Quantity, ties: Ties) -> Quantity? {
   if @parts.has(part) { @rounding.apply(value, ties) } else { none }
+}
+
+// The working that takes this shortcut, or none if that leaves the formula with no result.
+// `unrounded` has the value that the `inputs` give each part.
+pub fn Shortcut.working(
+  self,
+  formula: Formula,
+  inputs: [Working],
+  unrounded: [Quantity],
+  ties: Ties,
+) -> Working? {
+  working.with_replacements(formula, inputs, :parts(unrounded), ties, (part, value) => {
+    rounded = try @apply(part, value, ties)
+    Replacement {
+      substitution: Substitution { name: formula.name_of(part), value: rounded.value },
+      value: rounded,
+    }
+  })
 }
 
 // A way of rounding that a student keeps up all down the paper.

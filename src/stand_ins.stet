@@ -6,7 +6,7 @@ import ./ledger { Ledger }
 import ./number { Ties }
 import ./quantity { Certain, Quantity }
 import ./shortcuts
-import ./working { Forms, ReadingHabits, Substitution, Working }
+import ./working { Forms, ReadingHabits, Replacement, Substitution, Working }
 
 // More stand-ins than this are only tried each alone, and all together.
 const most_to_combine = 4
@@ -56,28 +56,25 @@ fn Search.in_place_of(self, value: Quantity, stand_in: Substitution) -> Certain?
   if fits { value.pinned_at(stand_in.value) } else { none }
 }
 
-fn Search.work_out(
+// The workings with these stand-ins. There are several if unseen digits can move the precision.
+fn Search.workings(
   self,
   forms: [Working],
   stand_ins: Map<Size, List<Substitution>>,
 ) -> List<Working> {
-  var substitutions = Set.of(forms.flat_map(form => form.substitutions))
+  results = forms.map(form => form.result)
   var replaced = Map<Size, Certain>()
-  result = @formula.evaluate_with(forms.map(form => form.result), @ties, (part, value) => {
-    for stand_in in stand_ins.get(part) else return value {
+  found = working.with_replacements(@formula, forms, :inputs(results), @ties, (part, value) => {
+    for stand_in in try stand_ins.get(part) {
       other = @in_place_of(value, stand_in) else continue
-      substitutions.add(stand_in)
       replaced[part] = other
-      return other
+      return Replacement { value: other, substitution: stand_in }
     }
 
-    value
-  }) catch _ {
-    return []
-  }
+    none
+  }) else return []
 
-  found = Working { result, substitutions: substitutions.keys() }
-  if result.doubt is none { return [found] }
+  if found.result.doubt is none { return [found] }
   working.with_unseen_digits(@formula.with_values(replaced), forms, found, @ties)
 }
 
@@ -110,7 +107,7 @@ fn Search.assuming(self, suspects: [Substitution], repeated: [Substitution]) -> 
       is_new = not stand_ins.is_empty()
         or any at in 0..choice.size { choice[at] >= @inputs[at].size }
       if is_new {
-        found.extend(@work_out(working.chosen(inputs, choice), stand_ins))
+        found.extend(@workings(working.chosen(inputs, choice), stand_ins))
       }
     }
   }
@@ -173,5 +170,5 @@ pub fn Search.is_stuck(self) -> Bool {
     ) else @inputs[at][0]
   })
 
-  @work_out(forms, stand_ins).is_empty()
+  @workings(forms, stand_ins).is_empty()
 }

@@ -47,7 +47,7 @@ fn worked_under(
   )
   :always(habit) = cause else return working.worked_straight(formula, inputs, ties)
   values = formula.values(inputs.map(input => input.result), ties) catch _ { return none }
-  working.work_out(formula, inputs, values, habit.shortcut_in(formula, values), ties)
+  habit.shortcut_in(formula, values).working(formula, inputs, values, ties)
 }
 
 // The traces of the next step, given those of all the steps before it.
@@ -60,7 +60,7 @@ pub fn follow(formula: Formula, inputs: [Forms], earlier: [Traces], ties: Ties) 
   for input in formula.inputs { ongoing.extend(earlier[input].by_cause.keys()) }
   for index, shortcut in shortcuts.likely(formula, values, ties) {
     if shortcut.as_habit(formula, values, ties) is some(habit) { ongoing.add(:always(habit)) }
-    found = working.work_out(formula, plain, values, shortcut, ties) else continue
+    found = shortcut.working(formula, plain, values, ties) else continue
     if found.changes(values[values.size - 1]) { by_cause[:once(earlier.size, index)] = found }
   }
 

@@ -1,10 +1,10 @@
 // The ways in which a student may have worked a step. We only see what they wrote, so an earlier
 // result may have gone on as it was written, or as it stood in their calculator.
 import ./calculator
-import ./formula { Formula }
+import ./formula { Formula, Start }
 import ./number { Number, Ties }
 import ./quantity { Precision, Quantity }
-import ./shortcuts { Shortcut }
+import ./shortcuts
 import ./span { Span }
 
 // A value that the student used where the key has another. `name` is a step's, or a part's with
@@ -165,20 +165,24 @@ fn likely_choices(
   choices
 }
 
-// Returns none if the shortcut leaves the formula with no result.
-pub fn work_out(
+// What the student put in place of a part's value, and how that's recorded.
+pub data Replacement { value: Quantity, substitution: Substitution }
+
+// Works a formula out from `inputs`, asking `replacement_for` about each part's position and value.
+// Returns none if that leaves it with no result.
+pub fn with_replacements(
   formula: Formula,
   inputs: [Working],
-  unrounded: [Quantity],
-  shortcut: Shortcut,
+  start: Start,
   ties: Ties,
+  replacement_for: fn(Size, Quantity) -> Replacement?,
 ) -> Working? {
   var substitutions = Set<Substitution>()
   for input in inputs { substitutions.extend(input.substitutions) }
-  result = formula.rework(unrounded, ties, (part, value) => {
-    rounded = shortcut.apply(part, value, ties) else return value
-    _ = substitutions.add(Substitution { name: formula.name_of(part), value: rounded.value })
-    rounded
+  result = formula.rework(start, ties, (part, value) => {
+    replacement = replacement_for(part, value) else return value
+    substitutions.add(replacement.substitution)
+    replacement.value
   }) catch _ {
     return none
   }
@@ -220,7 +224,7 @@ fn with_shortcuts(formula: Formula, inputs: [Working], ties: Ties) -> List<Worki
   values = formula.values(inputs.map(input => input.result), ties) catch _ { return [] }
 
   shortcuts.likely(formula, values, ties)
-    .filter_map(shortcut => work_out(formula, inputs, values, shortcut, ties))
+    .filter_map(shortcut => shortcut.working(formula, inputs, values, ties))
     .filter(working => working.changes(values[values.size - 1]))
 }
 
