@@ -1,4 +1,5 @@
 // Decides what later steps may be built on, once a step has been marked.
+import ./forms { Forms }
 import ./judging { Trial }
 import ./ledger { Ledger }
 import ./marks { Judgement, marks_per_step }
@@ -7,7 +8,7 @@ import ./quantity { Doubt, Precision, Quantity }
 import ./span { Span }
 import ./traces { Traces }
 import ./verdict { fewest_figures_when_exact }
-import ./working { Forms, Substitution, Working, guesses }
+import ./working { Substitution, Working, guesses }
 
 // This keeps the number of forms from multiplying with each step.
 const max_likeliest = 32
@@ -36,7 +37,7 @@ fn likeliest(workings: [Working], ledger: Ledger) -> List<Working> {
 }
 
 // The results that the student may have had, if what they wrote doesn't tell us.
-pub fn unseen_forms(workings: [Working], ledger: Ledger) -> Forms {
+pub fn unseen(workings: [Working], ledger: Ledger) -> List<Working> {
   likeliest(workings.filter(working => working.is_free(ledger.paid)), ledger)
     + likeliest(workings.filter(working => not working.is_free(ledger.paid)), ledger)
 }
@@ -149,7 +150,7 @@ pub fn forms_after(name: Str, trial: Trial, ledger: Ledger) -> Forms {
 
   if judgement.marks() < marks_per_step {
     // Whatever the fault looks like, the answer may only have been miscopied from the calculator.
-    forms.append(unseen_forms(trial.workings, ledger))
+    forms.append(unseen(trial.workings, ledger))
 
     // After an earlier fault in the figures, more than one precision may have been due.
     var precisions = Set.of(trial.judgements.map(due_precision))
@@ -168,18 +169,18 @@ pub fn forms_after(name: Str, trial: Trial, ledger: Ledger) -> Forms {
 
   // After a fault in this step's figures, the student may go by the ones that they wrote. So may
   // one who misplaced the point, since that moves the last digit too.
-  var last = with_due_figures
+  var retyped = with_due_figures
   if judgement.verdict.fault is not none or judgement.verdict.slip is some(:power_of_ten(_)) {
-    forms.push(last)
+    forms.push(retyped)
     for form in held.filter(form => form.is_free(ledger.paid)) {
       forms.push(Working { result: with_precision(form.result, own.precision), substitutions })
     }
 
-    last = Working { result: own, substitutions }
+    retyped = Working { result: own, substitutions }
   }
 
   // A form that's listed twice would be tried twice in every mixture.
-  Set.of(forms).keys() + [last]
+  Forms.of_answer(Set.of(forms).keys(), retyped)
 }
 
 // What a step may have come to by the stand-ins that are being followed, now that it's been marked.

@@ -2,9 +2,11 @@
 import ./answers { Answer, Entry, Paper }
 import ./carrying
 import ./fairness
+import ./forms { Choice, Forms }
 import ./judging { Trial }
 import ./ledger { Ledger }
 import ./marks { Judgement, Outcome, marks_per_reading, marks_per_step }
+import ./mixtures { ReadingHabits }
 import ./number { Ties }
 import ./own_key { OwnKey, Standing }
 import ./problem { Problem, Step }
@@ -12,7 +14,7 @@ import ./quantity { Quantity }
 import ./stand_ins
 import ./traces { Traces }
 import ./verdict
-import ./working { Choice, Forms, ReadingHabits, Substitution, Working }
+import ./working { Substitution, Working }
 import ./written { Written }
 
 pub data MarkedAnswer { name: Text, answer: Answer, outcome: Outcome, out_of: Int }
@@ -78,7 +80,7 @@ fn has_too_few_figures(step: Step, outcome: Outcome, ties: Ties) -> Bool {
 // A step's inputs, if a rounding that's being `followed` reaches any of them.
 fn Marker.rough_inputs(self, step: Step, followed: Map<Size, Quantity>) -> List<Quantity>? {
   if not step.formula.inputs.any(input => followed.has(input)) { return none }
-  step.formula.inputs.map(input => followed.get(input) else @results[input][0].result)
+  step.formula.inputs.map(input => followed.get(input) else @results[input].held().result)
 }
 
 // An answer that was rounded too far is followed through blanks, and through answers that it gives.
@@ -116,7 +118,7 @@ fn Marker.is_stuck_unconverted(self, step: Step) -> Bool {
 // Whether the student's own mistakes leave the step with no result.
 fn Marker.is_stuck_at(self, step: Step) -> Bool {
   if @is_spotless() { return false }
-  held = step.formula.inputs.map(input => @results[input][0].result)
+  held = step.formula.inputs.map(input => @results[input].held().result)
   not working.is_workable(step.formula, held, @ties)
     or @is_stuck_by(step, @rough_results)
     or @is_stuck_by(step, @rounded_results)
@@ -187,7 +189,7 @@ fn Marker.is_long_reading(self, at: Size) -> Bool {
 // stands in for all their mixtures when there are too many to try.
 fn Marker.finest_readings(self, step: Step) -> Choice {
   step.formula.inputs.map(input => {
-    if @is_long_reading(input) { @results[input].size - 1 } else { 0 }
+    if @is_long_reading(input) { @results[input].retyped_at() } else { @results[input].held_at() }
   })
 }
 
@@ -195,7 +197,7 @@ fn Marker.finest_readings(self, step: Step) -> Choice {
 fn Marker.rounded_off_form(self, at: Size) -> Size? {
   // A student with a wrong value is likelier to go on from that.
   if @outcomes[at] is :judged(judgement, _) and not judgement.has_right_value() { return none }
-  counts = @results[at].map(form => if form.is_free(@ledger.paid) {
+  counts = @results[at].list.map(form => if form.is_free(@ledger.paid) {
     @ledger.rounded_off_in(form)
   } else {
     0
@@ -210,23 +212,19 @@ fn Marker.rounded_off_form(self, at: Size) -> Size? {
 fn Marker.rounded_off_habits(self, step: Step) -> List<Choice> {
   inputs = step.formula.inputs
   if @ledger.rounded_off.is_empty() or inputs.all(at => @rounded_off_form(at) is none) { return [] }
-  held: Choice = inputs.map(at => @rounded_off_form(at) else 0)
+  held: Choice = inputs.map(at => @rounded_off_form(at) else @results[at].held_at())
   retyped: Choice = inputs.map(
     at => if @steps[at].is_reading and @rounded_off_form(at) is some(form) {
       form
     } else {
-      @results[at].size - 1
+      @results[at].retyped_at()
     }
   )
   if held == retyped { [held] } else { [held, retyped] }
 }
 
 fn Marker.reading_habits(self, step: Step) -> ReadingHabits {
-  ReadingHabits {
-    finest: @finest_readings(step),
-    all_rounded: @rounded_off_habits(step),
-    rounded_off: @ledger.rounded_off,
-  }
+  ReadingHabits { finest: @finest_readings(step), all_rounded: @rounded_off_habits(step) }
 }
 
 fn Marker.search(self, step: Step, inputs: [Forms], earlier: [List<Working>]) -> stand_ins.Search {
@@ -245,7 +243,7 @@ fn Marker.with_stand_ins(self, step: Step, inputs: [Forms], traced: Traces) -> s
   is_mixed = @ledger.unconverted.any(cell => step.formula.has_given(cell.name))
     or step.formula.inputs.any(
       at => not @suspected[at].is_empty()
-        or @results[at].count(form => form.is_free(@ledger.paid)) > 1
+        or @results[at].list.count(form => form.is_free(@ledger.paid)) > 1
     )
   earlier = step.formula.inputs.map(at => if is_mixed {
     @traces[at].with_rounded_givens() + @suspected[at]
@@ -290,8 +288,7 @@ fn Marker.workings(
   key: List<Working> = [Working { result: step.key }]
   plain = @own_working(step, retypes: false)
   habits = @reading_habits(step)
-  var found =
-    working.candidates(step.formula, inputs, habits, @ledger.paid, @ties) + traced.workings()
+  var found = mixtures.search(step.formula, inputs, habits, @ledger, @ties) + traced.workings()
   if plain is some(own) { found.push(own) }
   if @own_working(step, retypes: true) is some(retyped)
       and (plain.map(own => retyped.changes(own.result)) else true) {
@@ -375,7 +372,7 @@ fn Marker.mark(edit self, step: Step, entry: Entry) -> Outcome {
     else panic("the key's working is free")
 
   :number(answer) = entry else {
-    @results.push(carrying.unseen_forms(workings, @ledger))
+    @results.push(Forms.of_blank(carrying.unseen(workings, @ledger)))
     @keep_traces(traced)
     @suspected.push(stood_in.suspected)
     if @excuses_blank_at(step) { return :excused_blank }
@@ -411,11 +408,7 @@ fn Marker.allow_rounding_off(edit self, at: Size) {
   rounding = Substitution { name: step.name, value }
   @ledger.allow_rounding_off(rounding)
   @rounded_results[at] = step.key.pinned_at(value)
-  edit forms = @results[at]
-  forms.insert(forms.size - 1, Working {
-    result: step.key.pinned_at(value),
-    substitutions: [rounding],
-  })
+  @results[at].add(Working { result: step.key.pinned_at(value), substitutions: [rounding] })
 }
 
 // A reading has cost its mark, so going on from its number without converting it is free. That may

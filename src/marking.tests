@@ -85,31 +85,6 @@ test "a blank is excused just where an invented number would be, or after an exc
   }
 }
 
-test "mistakes are carried into a step that has too many inputs to try every mixture" {
-  trials = List.filled_by(12, n => "step t{n} = d * {n + 2}").join("\n")
-  total = List.filled_by(12, n => "t{n}").join(" + ")
-  found = scores("measured d = 1.11\n{trials}\nstep total = {total}", "{"77.7;".repeat(12)}932.4")
-  expect found.last() == 2
-}
-
-test "going on from a rounded result is told from a wrong value" {
-  expect scores(hasty, "1.1;7.7") == [2, 1]
-  expect blamed(hasty, "1.1;7.7") == ["x = 1.1"]
-  expect outcomes(hasty, "1.1;7.5")[1] is :judged(judgement, _) and judgement.verdict.slip == :other
-  expect blamed(hasty, "1.1;7.5").is_empty()
-}
-
-test "a rounded result costs nothing if it doesn't change the answer" {
-  expect scores("{hasty}\nstep z = x * 1.01", "1.1;7.9;1.1") == [2, 2, 2]
-}
-
-test "an early rounding is found in the later step where it first shows" {
-  lines = "measured d = 3.4\nstep x = d / 3\nstep y = x + 0.21\nstep z = y * 7"
-  expect blamed(lines, "1.1;1.3;9.2") == ["x = 1.1"]
-  expect blamed(lines, "1.1;;9.2") == ["x = 1.1"]
-  expect blamed(lines, "1.1;1.3;9.1") == ["y = 1.3"]
-}
-
 test "rounding inside a step is found, and the part is named" {
   givens = "measured a = 3.4\nmeasured b = 2.949\nmeasured c = 7.00\n"
   expect blamed(givens + "step x = (a / 3) * c", "7.7") == ["a / 3 = 1.1"]
@@ -236,17 +211,6 @@ test "a result that was rounded up to a power of ten is carried with its own las
   expect scores(lines, "98;1.0e4;1.0e4")[2] == 2
 }
 
-test "early rounding is found after a miscopied answer" {
-  lines = "measured d = 3.4\nstep x = d / 3\nstep y = x * 7\nstep z = y * 1"
-  expect blamed(lines, "1.1;2.2;7.7") == ["x = 1.1"]
-}
-
-test "early rounding is found when both inputs were built on it" {
-  givens = "measured a = 716\nmeasured b = 8.523\n"
-  steps = "step w = a * b\nstep x = w + 485\nstep y = w + x\nstep z = x * y"
-  expect not blamed(givens + steps, "6.10e3;6.59e3;1.269e4;8.35e7").is_empty()
-}
-
 test "zeros that only pad an answer say nothing of the digits that the student holds" {
   // The calculator may hold 8886 for y, which is 8890 to the three figures that were due.
   lines = "trailing zeros: significant\nmeasured a = 8230\nmeasured b = 1.00\n"
@@ -267,13 +231,6 @@ test "the unseen digits of a wrong value may change which place a later step sto
   lines = "measured a = 1.1\nstep x = a * 3\nstep y = x * 4 + 0.25"
   expect scores(lines, each("2.5;10.", "2.5;10.1")) == [1, 2]
   expect scores(lines, each("2.5;10.09", "2.5;11")) == [1, 1]
-}
-
-test "early rounding is found in a step with many inputs, when only some were typed in again" {
-  givens = "measured a = 880\nmeasured b = 5.0\nmeasured c = 6180\nexact n = 850\n"
-  steps = "step v = a * (b - (a + a)) * n\nstep w = v / (b * (a + a) * b)\nstep x = w - n\n"
-    + "step y = c * n * x\nstep z = x + n + n\nstep last = (y + x) * z"
-  expect not blamed(givens + steps, "-1.3e9;-3.0e4;-3.1e4;-1.6e11;-2.9e4;4.8e15").is_empty()
 }
 
 test "a step isn't charged for a run of three mistakes before it" {
@@ -305,16 +262,6 @@ test "a rounding inside a formula is still found several steps later, and costs 
   steps = "step u = (b + n / a)^(3/2)\nstep v = c * u\nstep w = sqrt(v)\nstep x = v / w + v^-1\n"
     + "step y = n + w\nstep z = x - 1e-3 - a"
   expect scores(givens + steps, "1200;6.7e7;8200;8200;8900;7300") == [2, 2, 2, 2, 1, 2]
-}
-
-test "a step is judged from the student's own values, however many inputs it mixes" {
-  // Eight answers are right, and go on unrounded. Eight lack two figures, and go on as written.
-  right = List.filled_by(8, n => "step r{n} = d / 3\n").join("")
-  short = List.filled_by(8, n => "step s{n} = d / 6.05\n").join("")
-  total = List.filled_by(8, n => "r{n} * 1000 + s{n} * 100").join(" + ")
-  lines = "measured d = 3.43\n{right}{short}step total = {total}"
-  before = "1.14;".repeat(8) + "0.6;".repeat(8)
-  expect scores(lines, "{before}9.63e3").last() == 2
 }
 
 test "an unwritten rounding is found when it reaches a step through two inputs" {

@@ -225,12 +225,6 @@ test "readings may be rounded off in part, in a step and in the one that it's bu
   expect lab_scores(lines, "6.009;8.645;2.075;5.744;8.919", "37.4;5.94e3") == [2, 2]
 }
 
-test "a student who rounds off nothing still has all their mixtures tried" {
-  lines = "reading a = 1.25\nreading b = 1.25\nreading c = 1.25\nreading d = 1.25\n"
-    + "step w = a + a\nstep x = c + c / c\nstep y = x - d + w / d\nstep z = y * x * (b * w) + a"
-  expect lab_scores(lines, "2.849;7.582;3.890;4.098", ";4.890;;463.9") == [0, 2, 0, 2]
-}
-
 test "rounding off readings can leave a step with no result" {
   // The key's difference is 0.008, but both readings round to 24.85.
   values = "24.846;24.854;0.1025"

@@ -1,12 +1,14 @@
 // A student who puts another value in place of a name or a part of a formula, as 3.14 for pi or
 // 2.50 g for 2.50 mg, may do so wherever it comes. This tries such stand-ins beside all else that
 // the student has paid for.
+import ./forms { Forms, chosen }
 import ./formula { Formula }
 import ./ledger { Ledger }
+import ./mixtures { ReadingHabits }
 import ./number { Ties }
 import ./quantity { Certain, Quantity }
 import ./shortcuts
-import ./working { Forms, ReadingHabits, Replacement, Substitution, Working }
+import ./working { Replacement, Substitution, Working }
 
 // More stand-ins than this are only tried each alone, and all together.
 const most_to_combine = 4
@@ -92,23 +94,21 @@ fn Search.assuming(self, suspects: [Substitution], repeated: [Substitution]) -> 
   allowed = Set.of(@ledger.paid.keys() + suspects)
   inputs = List.filled_by(
     @inputs.size,
-    at => Forms(@inputs[at] + @earlier[at].filter(form => form.is_free(allowed))),
+    at => @inputs[at].followed_by(@earlier[at].filter(form => form.is_free(allowed))),
   )
   suspected = suspects.filter(suspect => @is_stand_in(suspect))
   if repeated.is_empty() and suspected.is_empty() and inputs == @inputs { return [] }
 
-  most = if suspects.is_empty() { working.max_free_mixtures } else { working.max_mixtures }
-  choices = working.free_choices(inputs, @readings, allowed, most)
+  most = if suspects.is_empty() { mixtures.max_free_mixtures } else { mixtures.max_mixtures }
+  choices = mixtures.free_choices(inputs, @readings, allowed, most)
   var found = Set<Working>()
   for combination in combinations(repeated).map(others => others + suspected) {
     stand_ins = @by_part(combination)
     for choice in choices {
       // working.stet has tried the rest.
       is_new = not stand_ins.is_empty()
-        or any at in 0..choice.size { choice[at] >= @inputs[at].size }
-      if is_new {
-        found.extend(@workings(working.chosen(inputs, choice), stand_ins))
-      }
+        or any at in 0..choice.size { choice[at] >= @inputs[at].list.size }
+      if is_new { found.extend(@workings(chosen(inputs, choice), stand_ins)) }
     }
   }
 
@@ -131,7 +131,7 @@ pub fn Search.run(self, hinted: [Working]) -> Found {
   }
 
   // An answer may be retyped beside a stand-in, too.
-  hints.extend(@inputs.map(forms => forms[forms.size - 1]))
+  hints.extend(@inputs.map(forms => forms.retyped()))
   var roundings = Set.of([List<Substitution>()])
   roundings.extend(
     hints.map(hint => hint.unpaid(@ledger.paid).filter(other => not cells.has(other)))
@@ -164,10 +164,10 @@ pub fn Search.is_stuck(self) -> Bool {
   cells = @ledger.unconverted.intersection(@ledger.paid)
   if cells.is_empty() { return false }
   stand_ins = @by_part(cells.keys().filter(cell => @is_stand_in(cell)))
-  forms = List.filled_by(@inputs.size, at => {
-    (@inputs[at] + @earlier[at]).last_where(
+  forms: List<Working> = List.filled_by(@inputs.size, at => {
+    (@inputs[at].list + @earlier[at]).last_where(
       form => form.is_free(@ledger.paid) and not form.among(cells).is_empty()
-    ) else @inputs[at][0]
+    ) else @inputs[at].held()
   })
 
   @workings(forms, stand_ins).is_empty()

@@ -1,11 +1,12 @@
 // Follows each rounding that a student may have made and not written, for as long as it fits their
 // answers. It may first show many steps later, so none is dropped to save time. Mixtures of several
 // mistakes are left to the bounded searches in working.stet and stand_ins.stet.
+import ./forms { Forms }
 import ./formula { Formula }
 import ./judging
 import ./number { Number, Ties }
 import ./shortcuts { Habit }
-import ./working { Forms, Substitution, Working }
+import ./working { Working }
 
 type Cause =
   | once(step: Size, shortcut: Size)  // a position among that step's likely shortcuts
@@ -37,13 +38,13 @@ pub fn Traces.fitting(self, answer: Number, ties: Ties) -> Traces {
 fn worked_under(
   cause: Cause,
   formula: Formula,
-  plain: [Working],
+  held: [Working],
   earlier: [Traces],
   ties: Ties,
 ) -> Working? {
   inputs = List.filled_by(
-    plain.size,
-    input => earlier[formula.inputs[input]].by_cause.get(cause) else plain[input],
+    held.size,
+    input => earlier[formula.inputs[input]].by_cause.get(cause) else held[input],
   )
   :always(habit) = cause else return working.worked_straight(formula, inputs, ties)
   values = formula.values(inputs.map(input => input.result), ties) catch _ { return none }
@@ -52,20 +53,20 @@ fn worked_under(
 
 // The traces of the next step, given those of all the steps before it.
 pub fn follow(formula: Formula, inputs: [Forms], earlier: [Traces], ties: Ties) -> Traces {
-  plain = inputs.map(forms => forms[0])
-  values = formula.values(plain.map(input => input.result), ties) catch _ { return Traces() }
+  held = inputs.map(forms => copy forms.held())
+  values = formula.values(held.map(input => input.result), ties) catch _ { return Traces() }
 
   var by_cause = Map<Cause, Working>(), ongoing = Set<Cause>()
   if not inputs.is_empty() { ongoing.add(:always(:guard_digit)) }
   for input in formula.inputs { ongoing.extend(earlier[input].by_cause.keys()) }
   for index, shortcut in shortcuts.likely(formula, values, ties) {
     if shortcut.as_habit(formula, values, ties) is some(habit) { ongoing.add(:always(habit)) }
-    found = shortcut.working(formula, plain, values, ties) else continue
+    found = shortcut.working(formula, held, values, ties) else continue
     if found.changes(values[values.size - 1]) { by_cause[:once(earlier.size, index)] = found }
   }
 
   for cause in ongoing {
-    found = worked_under(cause, formula, plain, earlier, ties) else continue
+    found = worked_under(cause, formula, held, earlier, ties) else continue
     if working.guesses(found.substitutions) > 0 { by_cause[cause] = found }
   }
 
