@@ -109,10 +109,17 @@ fn Marker.is_stuck_by(self, step: Step, followed: Map<Size, Quantity>) -> Bool {
     and not working.is_workable(step.formula, rough, @ties)
 }
 
+// Whether the unconverted values that have been paid for leave the step with no result.
 fn Marker.is_stuck_unconverted(self, step: Step) -> Bool {
-  inputs = step.formula.inputs.map(input => @results[input])
-  earlier = step.formula.inputs.map(input => @suspected[input])
-  @search(step, inputs, earlier).is_stuck()
+  cells = @ledger.unconverted.intersection(@ledger.paid)
+  if cells.is_empty() { return false }
+  inputs: List<Working> = step.formula.inputs.map(at => {
+    (@results[at].list + @suspected[at]).last_where(
+      form => form.is_free(@ledger.paid) and not form.among(cells).is_empty()
+    ) else @results[at].held()
+  })
+
+  not stand_ins.have_result(cells.keys(), step.formula, inputs, @ledger, @ties)
 }
 
 // Whether the student's own mistakes leave the step with no result.
@@ -227,17 +234,6 @@ fn Marker.reading_habits(self, step: Step) -> ReadingHabits {
   ReadingHabits { finest: @finest_readings(step), all_rounded: @rounded_off_habits(step) }
 }
 
-fn Marker.search(self, step: Step, inputs: [Forms], earlier: [List<Working>]) -> stand_ins.Search {
-  stand_ins.Search {
-    formula: step.formula,
-    inputs,
-    earlier,
-    readings: @reading_habits(step),
-    ledger: @ledger,
-    ties: @ties,
-  }
-}
-
 fn Marker.with_stand_ins(self, step: Step, inputs: [Forms], traced: Traces) -> stand_ins.Found {
   // The traces have all that a rounding can do, unless there's something else to mix it with.
   is_mixed = @ledger.unconverted.any(cell => step.formula.has_given(cell.name))
@@ -245,13 +241,23 @@ fn Marker.with_stand_ins(self, step: Step, inputs: [Forms], traced: Traces) -> s
       at => not @suspected[at].is_empty()
         or @results[at].list.count(form => form.is_free(@ledger.paid)) > 1
     )
-  earlier = step.formula.inputs.map(at => if is_mixed {
+  leads = step.formula.inputs.map(at => if is_mixed {
     @traces[at].with_rounded_givens() + @suspected[at]
   } else {
     []
   })
 
-  @search(step, inputs, earlier).run(if is_mixed { traced.with_rounded_givens() } else { [] })
+  rounded_givens: List<Working> = if is_mixed { traced.with_rounded_givens() } else { [] }
+  readings = @reading_habits(step)
+  stand_ins.Search {
+    formula: step.formula,
+    inputs,
+    leads,
+    rounded_givens,
+    readings,
+    ledger: @ledger,
+    ties: @ties,
+  }.run()
 }
 
 // Lists the ways in which the student may have worked a step, with the likeliest first. Those in

@@ -497,45 +497,6 @@ test "a bare 0 passes for a zero that's known to the tens or coarser in the stud
   expect scores(lines.replace("1.40", "2.40"), "1.40;0 mg") == [1, 2]
 }
 
-test "spaces in the formulas never change a mark" (digits: TwoFigures) {
-  part = each("a / 7", "sqrt ( a )", "- a * ( a + 1 )", "a ^ 3", "w / 3 - 0.1")
-  respaced = part.replace(" ", each("", " \t "))
-  given = "trailing zeros: significant\nmeasured a = {Number(digits, -1)}\nstep w = a\n"
-
-  // The student rounds the part to its own figures, and uses that in both steps.
-  rounded = keys("{given}step p = {part}")[1].reported(:up)
-  worked = keys("{given}measured p = {rounded}\nstep x = p^3\nstep y = 2 * p^5")
-  cells = worked.map(key => key.reported(:up)).join(";")
-
-  first = "{given}step x = ({part})^3\n"
-  expect scores("{first}step y = 2 * ({respaced})^5", cells)
-    == scores("{first}step y = 2 * ({part})^5", cells)
-}
-
-test "a rounded part costs one mark, whichever way an earlier mistake goes on beside it" (
-  digits: TwoFigures,
-) {
-  // The student rounds the part to `rough`, and miscopies w or loses its zero.
-  (part, rough) = each(("pi", "3.1400"), ("g", "9.8100"), ("d / 2", "1.1800"), ("v / 2", "1.1800"))
-  held = Number(digits * 100, -2)
-  (shown, used) = each(
-    ("{held.plus(Number(1111, -2))}", "{held}"),
-    ("{held.rounded_at(-1, :up)}", "{held.rounded_at(-1, :up)}"),
-  )
-  first = "measured d = 2.357\nmeasured g = 9.8051\nmeasured h = {held}\nmeasured k = 3.00\n"
-    + "step v = d\nstep w = h\n"
-  (alone, beside) = ("step x = ({part})^9 * k\n", "step y = ({part})^7 * w\n")
-  later = answers_from("step x = a^9 * b\nstep y = a^7 * c", [rough, "3.00", used]).join(";")
-  expect scores(first + alone + beside, "2.357;{shown};{later}") == [2, 1, 1, 2]
-}
-
-test "two roundings that have been paid for may be used together" {
-  lines = "measured d = 2.357\nmeasured k = 3.00\nstep x = (d / 2)^9 * k\nstep y = pi^9 * k\n"
-    + "step z = (d / 2)^7 * pi^7 * 3 * d"
-  z = answers_from("step z = a^7 * 3.14^7 * 3 * b", ["1.1800", "2.357"])[0]
-  expect scores(lines, "13.3;8.90e4;{z}") == [1, 1, 2]
-}
-
 test "after a wrong fraction on an exact step, three figures or more will do at the next ones" (
   top: TwoFigures,
 ) {

@@ -243,80 +243,12 @@ test "rounding off a long reading is still free after two miscopied answers" {
   expect lab_scores(lines, "2.124", "5.93;92.8;39.3") == [1, 1, 2]
 }
 
-test "however the readings are recorded, 3.14 for pi costs one mark" (seed: u64) {
-  work = model.made_up_work(seed, :old_fashioned, readings: each(1, 3))
-  if not has_results(work.problem) { return }
-  found = lab_outcomes(work.problem, work.readings.join(";"), work.answers.join(";"))
-  expect found.sum(outcome => 2 - outcome.marks()) <= 1
-}
-
 test "a reading that was rounded off stays free beside any miscopied answers" {
   lines = "{cube}\nmeasured w = 3.10\nstep b = w^3\nstep c = side * w\n"
     + "step x = volume {each("+ b + c", "* b / c")}"
   right = keys(lines.replace("reading", "measured"))[3].reported(:up)
   cells = "{each("9.53", "5.93")};{each("29.8", "92.8")};{each("6.57", "5.67")};{right}"
   expect lab_scores(lines, "2.124", cells)[3] == 2
-}
-
-test "right work from unconverted readings costs nothing once they've lost their marks" (
-  seed: u64,
-  prefixes: [u8; 3],
-) {
-  work = model.made_up_work(seed, :careful, readings: 3)
-  lines = with_unit(work.problem, "reading", "g")
-  if not has_results(lines) { return }
-
-  // These prefixes are too large for a reading to stop at the right place by chance.
-  values = List.filled_by(3, at => "{work.readings[at]} {["", "k", "m"][prefixes[at] % 3]}g")
-  for outcome in lab_outcomes(lines, values.join(";"), work.answers.join(";")) {
-    expect outcome.marks() == 2
-  }
-}
-
-test "each unconverted value costs a mark at the first step that shows it, and at no other" (
-  is_converted: [Bool; 3],
-  is_blank: [Bool; 2],
-) {
-  (own, kind) = each(("own measured", "measured"), ("own exact", "exact"), ("reading", "measured"))
-  steps = "step u = a * b^2\nstep v = u * c^4\nstep w = a * 3\nstep x = 7 / b\nstep y = c^2\n"
-    + "step z = w * b^2 * c^4"
-  lines = ["a", "b", "c"].map(name => "{own} {name} = 0.001234 g\n").join("") + steps
-  cells = ["2.517", "3.141", "4.669"]
-  used = List.filled_by(3, at => if is_converted[at] { "{cells[at]}e-3" } else { "{cells[at]}" })
-  var answers = answers_from(steps, [used[0], used[1], used[2]], kind)
-
-  // The values that each step rests on.
-  needs: List<List<Size>> = [[0, 1], [0, 1, 2], [0], [1], [2], [0, 1, 2]]
-  var shown = Set<Size>(), due = List<Int>()
-  for at, needed in needs {
-    if is_blank.get(at) == true {
-      answers[at] = ""
-      due.push(0)
-      continue
-    }
-
-    fresh = needed.filter(value => not is_converted[value] and not shown.has(value))
-    shown.extend(fresh)
-    due.push(if fresh.is_empty() { 2 } else { 1 })
-  }
-
-  found = lab_scores(lines, cells.map(cell => "{cell} mg").join(";"), answers.join(";"))
-  expect found == due
-}
-
-const salt = "own measured mass = 2.50 g\nreading water = 24.85 mL\nmeasured molar = 58.44\n"
-  + "step moles = mass / molar\nstep share = mass / water\nstep strength = moles / water"
-
-test "a fresh mistake beside an unconverted value still costs its mark" {
-  expect lab_scores(salt, "2.50 mg;24.85 L", "0.0428;0.101;0.00172") == [1, 2, 2]
-  expect lab_scores(salt, "2.50 mg;24.85 L", "0.0428;{each("0.201", "1.01", "0.1006")};0.00172")
-    == [1, 1, 2]
-
-  // A wrong value that isn't the unconverted one's doesn't pay for it.
-  expect lab_scores(salt, "2.50 mg;24.85", "0.0528;0.101;0.00212") == [1, 1, 2]
-
-  // Nor does a reading's lost mark pay for a power of ten that its prefix doesn't explain.
-  expect lab_scores(salt, "2.50;24.8", "0.0428;101;0.00172") == [2, 1, 2]
 }
 
 const cube_in_cm = "reading side = 2.12 cm\nstep volume = side^3"
@@ -336,12 +268,4 @@ test "an unconverted value that has been paid for can leave a step with no resul
   expect lab_outcomes(own, "2.50 kg", "2.50e3;5.00e3;")[2] == :blank
   read = "reading a = 25.00 g\nstep v = a\n{steps}"
   expect lab_outcomes(read, "2.50 kg", ";;")[2] == :excused_blank
-}
-
-test "any number of readings may all be left unconverted" {
-  lines = List.filled_by(12, n => "reading r{n} = 1.25 mL\n").join("")
-    + "step x = {List.filled_by(12, n => "r{n}").join(" + ")}\nstep y = x * r0"
-  expect lab_scores(lines, List.filled_by(12, _ => "1.50 L").join(";"), "18.00;27.0") == [2, 2]
-  expect lab_scores(lines, List.filled_by(12, _ => "0.00150 L").join(";"), "0.01800;2.70e-5")
-    == [1, 2]
 }

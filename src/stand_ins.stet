@@ -1,7 +1,7 @@
-// A student who puts another value in place of a name or a part of a formula, as 3.14 for pi or
-// 2.50 g for 2.50 mg, may do so wherever it comes. This tries such stand-ins beside all else that
-// the student has paid for.
-import ./forms { Forms, chosen }
+// Searches the workings that use a stand-in. A student who puts another value in place of a name or
+// a part of a formula, as 3.14 for pi or 2.50 g for 2.50 mg, may do so wherever it comes, and
+// beside all else that they've paid for.
+import ./forms { Choice, Forms, chosen }
 import ./formula { Formula }
 import ./ledger { Ledger }
 import ./mixtures { ReadingHabits }
@@ -15,19 +15,78 @@ const most_to_combine = 4
 
 const max_suspected_workings = 32
 
-pub data Search {
+// Whether a mistake is one that could be put in place of a part of this formula.
+fn is_stand_in(mistake: Substitution, formula: Formula, ledger: Ledger) -> Bool {
+  // A badly recorded reading is an input. It's rounded off or left unconverted in one of its forms,
+  // since it may go on with several precisions.
+  if ledger.unconverted.has(mistake) { return formula.has_given(mistake.name) }
+  not mistake.is_written
+    and not ledger.rounded_off.has(mistake)
+    and formula.spelling_of(mistake.name) is not none
+}
+
+// A formula with some stand-ins to put in it.
+data Altered {
   formula: read Formula,
-  inputs: [Forms],
-  earlier: [List<Working>],  // the `suspected` workings that each input may have come from
-  readings: ReadingHabits,
+  // the stand-ins that each part could take, by its position
+  by_part: Map<Size, List<Substitution>>,
   ledger: read Ledger,
   ties: Ties,
 }
 
-// The `suspected` workings are followed to later steps. Until their mistakes have cost a mark they
-// never earn or name anything, but may show what a lost mark has paid for.
-pub data Found { free: List<Working>, suspected: List<Working> }
+fn Altered.new(formula: Formula, stand_ins: [Substitution], ledger: Ledger, ties: Ties) -> Altered {
+  var by_part = Map<Size, List<Substitution>>()
+  for stand_in in stand_ins {
+    for part in formula.parts_named(stand_in.name) {
+      by_part.get_or_insert(part, []).push(stand_in)
+    }
+  }
 
+  Altered { formula, by_part, ledger, ties }
+}
+
+// Returns none for a rounding that this value doesn't come to.
+fn Altered.in_place_of(self, value: Quantity, stand_in: Substitution) -> Certain? {
+  if @ledger.unconverted.has(stand_in) and value.precision != :exact {
+    return Quantity.measured(stand_in.value)
+  }
+
+  fits = @ledger.unconverted.has(stand_in) or shortcuts.can_give(stand_in.value, value, @ties)
+  if fits { value.pinned_at(stand_in.value) } else { none }
+}
+
+// There are several workings if unseen digits can move the precision, and none if there's no
+// result.
+fn Altered.workings(self, inputs: [Working]) -> List<Working> {
+  results = inputs.map(input => input.result)
+  var replaced = Map<Size, Certain>()
+  found = working.with_replacements(@formula, inputs, :inputs(results), @ties, (part, value) => {
+    for stand_in in try @by_part.get(part) {
+      other = @in_place_of(value, stand_in) else continue
+      replaced[part] = other
+      return Replacement { value: other, substitution: stand_in }
+    }
+
+    none
+  }) else return []
+
+  if found.result.doubt is none { return [found] }
+  working.with_unseen_digits(@formula.with_values(replaced), inputs, found, @ties)
+}
+
+// Whether the formula has a result for a student who repeats these mistakes in it.
+pub fn have_result(
+  mistakes: [Substitution],
+  formula: Formula,
+  inputs: [Working],
+  ledger: Ledger,
+  ties: Ties,
+) -> Bool {
+  stand_ins = mistakes.filter(mistake => is_stand_in(mistake, formula, ledger))
+  not Altered(formula, stand_ins, ledger, ties).workings(inputs).is_empty()
+}
+
+// The groups of stand-ins to try, starting with the empty one and ending with them all.
 fn combinations(stand_ins: [Substitution]) -> List<List<Substitution>> {
   var found: List<List<Substitution>> = [[]]
   if stand_ins.size > most_to_combine {
@@ -38,137 +97,121 @@ fn combinations(stand_ins: [Substitution]) -> List<List<Substitution>> {
   found
 }
 
-// The stand-ins that each part of the formula could take, by its position.
-fn Search.by_part(self, stand_ins: [Substitution]) -> Map<Size, List<Substitution>> {
-  var found = Map<Size, List<Substitution>>()
-  for stand_in in stand_ins {
-    for part in @formula.parts_named(stand_in.name) { found.get_or_insert(part, []).push(stand_in) }
+// The groups of unpaid mistakes to suspect: some of the unconverted `cells`, with one group of
+// `roundings` or none.
+fn suspect_groups(
+  cells: [Substitution],
+  roundings: [List<Substitution>],
+) -> List<List<Substitution>> {
+  // Many cells come with many roundings, and trying each with each would stall the marking.
+  var groups = combinations(cells)
+  beside_rounding = groups.filter(group => cells.size <= most_to_combine or group.size != 1)
+  for rounding in roundings {
+    groups.append(beside_rounding.map(group => group + rounding))
   }
 
-  found
+  groups.filter(group => not group.is_empty())
 }
 
-// Returns none for a rounding that this value doesn't come to.
-fn Search.in_place_of(self, value: Quantity, stand_in: Substitution) -> Certain? {
-  if @ledger.unconverted.has(stand_in) and value.precision != :exact {
-    return Quantity.measured(stand_in.value)
-  }
+// Workings in the order that they were tried. The later ones keep up more of the stand-ins, in more
+// of the inputs.
+data Tried { workings: List<Working> }
 
-  fits = @ledger.unconverted.has(stand_in) or shortcuts.can_give(stand_in.value, value, @ties)
-  if fits { value.pinned_at(stand_in.value) } else { none }
+fn Tried.one_for_each_result(self) -> Tried {
+  Tried { workings: Map.of(@workings, found => (found.result, found)).values() }
 }
 
-// The workings with these stand-ins. There are several if unseen digits can move the precision.
-fn Search.workings(
-  self,
-  forms: [Working],
-  stand_ins: Map<Size, List<Substitution>>,
-) -> List<Working> {
-  results = forms.map(form => form.result)
-  var replaced = Map<Size, Certain>()
-  found = working.with_replacements(@formula, forms, :inputs(results), @ties, (part, value) => {
-    for stand_in in try stand_ins.get(part) {
-      other = @in_place_of(value, stand_in) else continue
-      replaced[part] = other
-      return Replacement { value: other, substitution: stand_in }
-    }
+fn Tried.most_persistent(self, count: Size) -> [Working] { @workings.last_items(count) }
 
-    none
-  }) else return []
-
-  if found.result.doubt is none { return [found] }
-  working.with_unseen_digits(@formula.with_values(replaced), forms, found, @ties)
+pub data Search {
+  formula: read Formula,
+  inputs: [Forms],
+  // for each input, what it may have come to by a stand-in, beside its forms
+  leads: [List<Working>],
+  rounded_givens: [Working],  // this step's workings in which a given value is rounded throughout
+  readings: read ReadingHabits,
+  ledger: read Ledger,
+  ties: Ties,
 }
 
-fn Search.is_stand_in(self, substitution: Substitution) -> Bool {
-  // A badly recorded reading is an input. It's rounded off or left unconverted in one of its forms,
-  // since it may go on with several precisions.
-  if @ledger.unconverted.has(substitution) { return @formula.has_given(substitution.name) }
-  not substitution.is_written
-    and not @ledger.rounded_off.has(substitution)
-    and @formula.spelling_of(substitution.name) is not none
+pub data Found {
+  free: List<Working> = [],  // those that only repeat stand-ins that have been paid for
+  // These are followed to later steps. Until their mistakes have cost a mark they never earn or
+  // name anything, but may show what a lost mark has paid for.
+  suspected: List<Working> = [],
 }
 
-// The workings that need all these `suspects`, and nothing else that hasn't been paid for.
-fn Search.assuming(self, suspects: [Substitution], repeated: [Substitution]) -> List<Working> {
+fn Search.is_stand_in(self, mistake: Substitution) -> Bool {
+  is_stand_in(mistake, @formula, @ledger)
+}
+
+// Whether any input takes a lead, and not one of its own forms.
+fn Search.follows_lead(self, choice: Choice) -> Bool {
+  any at in 0..choice.size { choice[at] >= @inputs[at].list.size }
+}
+
+// The workings that need all these `suspects`, and nothing else that hasn't been paid for. Each has
+// a stand-in in the formula or follows a lead, since any other is a plain mixture.
+fn Search.assuming(self, suspects: [Substitution], repeated: [Substitution]) -> Tried {
   allowed = Set.of(@ledger.paid.keys() + suspects)
   inputs = List.filled_by(
     @inputs.size,
-    at => @inputs[at].followed_by(@earlier[at].filter(form => form.is_free(allowed))),
+    at => @inputs[at].followed_by(@leads[at].filter(lead => lead.is_free(allowed))),
   )
-  suspected = suspects.filter(suspect => @is_stand_in(suspect))
-  if repeated.is_empty() and suspected.is_empty() and inputs == @inputs { return [] }
+  fresh = suspects.filter(suspect => @is_stand_in(suspect))
+  if repeated.is_empty() and fresh.is_empty() and inputs == @inputs {
+    return Tried { workings: [] }
+  }
 
   most = if suspects.is_empty() { mixtures.max_free_mixtures } else { mixtures.max_mixtures }
   choices = mixtures.free_choices(inputs, @readings, allowed, most)
   var found = Set<Working>()
-  for combination in combinations(repeated).map(others => others + suspected) {
-    stand_ins = @by_part(combination)
+  for group in combinations(repeated).map(others => others + fresh) {
+    altered = Altered(@formula, group, @ledger, @ties)
     for choice in choices {
-      // working.stet has tried the rest.
-      is_new = not stand_ins.is_empty()
-        or any at in 0..choice.size { choice[at] >= @inputs[at].list.size }
-      if is_new { found.extend(@workings(chosen(inputs, choice), stand_ins)) }
+      if altered.by_part.is_empty() and not @follows_lead(choice) { continue }
+      found.extend(altered.workings(chosen(inputs, choice)))
     }
   }
 
-  found.keys().filter(other => suspects.all(suspect => other.substitutions.has(suspect)))
-}
-
-// Whether the student may have gone on from an unconverted value here, or in an input.
-fn Search.may_rest_on(self, cell: Substitution) -> Bool {
-  @is_stand_in(cell) or @earlier.any(forms => forms.any(form => form.substitutions.has(cell)))
-}
-
-// `hinted` has other workings whose stand-ins are worth trying.
-pub fn Search.run(self, hinted: [Working]) -> Found {
-  repeated = @ledger.paid.filter(substitution => @is_stand_in(substitution)).keys()
-  cells =
-    @ledger.unconverted.filter(cell => not @ledger.paid.has(cell) and @may_rest_on(cell)).keys()
-  var hints = hinted + @earlier.join([])
-  if repeated.is_empty() and cells.is_empty() and hints.is_empty() {
-    return Found { free: [], suspected: [] }
+  Tried {
+    workings: found.keys()
+      .filter(other => suspects.all(suspect => other.substitutions.has(suspect))),
   }
+}
 
-  // An answer may be retyped beside a stand-in, too.
-  hints.extend(@inputs.map(forms => forms.retyped()))
-  var roundings = Set.of([List<Substitution>()])
-  roundings.extend(
-    hints.map(hint => hint.unpaid(@ledger.paid).filter(other => not cells.has(other)))
-  )
+// The unconverted values that haven't been paid for, and that this step or a lead may rest on.
+fn Search.unpaid_cells(self) -> List<Substitution> {
+  @ledger.unconverted
+    .filter(
+      cell => not @ledger.paid.has(cell)
+        and (@is_stand_in(cell)
+          or @leads.any(leads => leads.any(lead => lead.substitutions.has(cell))))
+    )
+    .keys()
+}
 
-  // Many cells come with many roundings, and trying each with each would stall the marking.
-  alone = combinations(cells)
-  beside_rounding = alone.filter(group => cells.size <= most_to_combine or group.size != 1)
+// The groups of unpaid roundings that a rounded given value, a lead or a retyped answer needs.
+fn Search.unpaid_roundings(self, cells: [Substitution]) -> List<List<Substitution>> {
+  hints = @rounded_givens + @leads.join([]) + @inputs.map(forms => copy forms.retyped())
+  groups = hints.map(hint => hint.unpaid(@ledger.paid).filter(other => not cells.has(other)))
+  Set.of(groups).keys().filter(group => not group.is_empty())
+}
+
+pub fn Search.run(self) -> Found {
+  repeated = @ledger.paid.filter(mistake => @is_stand_in(mistake)).keys()
+  cells = @unpaid_cells()
+  has_hints = not @rounded_givens.is_empty() or @leads.any(leads => not leads.is_empty())
+  if repeated.is_empty() and cells.is_empty() and not has_hints { return Found {} }
 
   var suspected = List<Working>()
-  for rounding in roundings {
-    groups = if rounding.is_empty() { alone[..] } else { beside_rounding[..] }
-    for suspects in groups.map(others => others + rounding) {
-      if suspects.is_empty() { continue }
-
-      // The last are those that keep it up in every input.
-      by_result = Map.of(@assuming(suspects, repeated), found => (found.result, found))
-      suspected.extend(by_result.values().last_items(max_suspected_workings))
-    }
+  for suspects in suspect_groups(cells, @unpaid_roundings(cells)) {
+    tried = @assuming(suspects, repeated).one_for_each_result()
+    suspected.extend(tried.most_persistent(max_suspected_workings))
   }
 
   // Blanks only keep a few free results, so the one that keeps up every stand-in is followed too.
   free = @assuming([], repeated)
-  suspected.extend(free.last_items(1))
-  Found { free, suspected }
-}
-
-// Whether the unconverted values that have been paid for leave the formula with no result.
-pub fn Search.is_stuck(self) -> Bool {
-  cells = @ledger.unconverted.intersection(@ledger.paid)
-  if cells.is_empty() { return false }
-  stand_ins = @by_part(cells.keys().filter(cell => @is_stand_in(cell)))
-  forms: List<Working> = List.filled_by(@inputs.size, at => {
-    (@inputs[at].list + @earlier[at]).last_where(
-      form => form.is_free(@ledger.paid) and not form.among(cells).is_empty()
-    ) else @inputs[at].held()
-  })
-
-  @workings(forms, stand_ins).is_empty()
+  suspected.extend(free.most_persistent(1))
+  Found { free: free.workings, suspected }
 }
