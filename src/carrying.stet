@@ -5,6 +5,7 @@ import ./ledger { Ledger }
 import ./marks { Judgement, marks_per_step }
 import ./number { Number, Ties }
 import ./quantity { Doubt, Precision, Quantity }
+import ./search { Carryover }
 import ./span { Span }
 import ./traces { Traces }
 import ./verdict { fewest_figures_when_exact }
@@ -37,7 +38,7 @@ fn likeliest(workings: [Working], ledger: Ledger) -> List<Working> {
 }
 
 // The results that the student may have had, if what they wrote doesn't tell us.
-pub fn unseen(workings: [Working], ledger: Ledger) -> List<Working> {
+fn unseen(workings: [Working], ledger: Ledger) -> List<Working> {
   likeliest(workings.filter(working => working.is_free(ledger.paid)), ledger)
     + likeliest(workings.filter(working => not working.is_free(ledger.paid)), ledger)
 }
@@ -135,7 +136,7 @@ fn due_precision(judgement: Judgement) -> Precision {
   judgement.expected.precision
 }
 
-pub fn forms_after(name: Str, trial: Trial, ledger: Ledger) -> Forms {
+fn forms_after(name: Str, trial: Trial, ledger: Ledger) -> Forms {
   judgement = trial.judgement
   own = answer_with_doubt(judgement)
   substitutions = working_of(judgement).substitutions + [Substitution.written(name, own.value)]
@@ -184,7 +185,7 @@ pub fn forms_after(name: Str, trial: Trial, ledger: Ledger) -> Forms {
 }
 
 // What a step may have come to by the stand-ins that are being followed, now that it's been marked.
-pub fn suspected_after(
+fn suspected_after(
   name: Str,
   judgement: Judgement,
   suspected: [Working],
@@ -207,4 +208,31 @@ pub fn suspected_after(
   }
 
   forms
+}
+
+// `ledger` has to have what this answer has paid for.
+pub fn after_answer(
+  name: Str,
+  trial: Trial,
+  traced: Traces,
+  suspected: [Working],
+  ledger: Ledger,
+  ties: Ties,
+) -> Carryover {
+  judgement = trial.judgement
+  Carryover {
+    forms: forms_after(name, trial, ledger),
+    traces: traced.fitting(judgement.answer.number, ties),
+    suspected: suspected_after(name, judgement, suspected, traced, ties),
+  }
+}
+
+// A blank rules nothing out.
+pub fn after_blank(
+  workings: [Working],
+  take traced: Traces,
+  take suspected: List<Working>,
+  ledger: Ledger,
+) -> Carryover {
+  Carryover { forms: Forms.of_blank(unseen(workings, ledger)), traces: traced, suspected }
 }

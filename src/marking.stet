@@ -2,7 +2,7 @@
 import ./answers { Answer, Entry, Paper }
 import ./carrying
 import ./fairness
-import ./forms { Choice, Forms }
+import ./forms { Choice }
 import ./judging { Trial }
 import ./ledger { Ledger }
 import ./marks { Judgement, Outcome, marks_per_reading, marks_per_step }
@@ -11,6 +11,7 @@ import ./number { Ties }
 import ./own_key { OwnKey, Standing }
 import ./problem { Problem, Step }
 import ./quantity { Quantity }
+import ./search { Carryover, Found }
 import ./stand_ins
 import ./traces { Traces }
 import ./verdict
@@ -32,10 +33,7 @@ type Marker {
   ties: Ties,
   ledger: Ledger,
   outcomes: List<Outcome> = [],
-  results: List<Forms> = [],  // one for each step that's been marked
-  traces: List<Traces> = [],  // likewise
-  // likewise, what the step may have come to by stand-ins, apart from its `results`
-  suspected: List<List<Working>> = [],
+  carryovers: List<Carryover> = [],  // one for each outcome
   // by step, what a student has who goes on from the answers that they rounded too far
   rough_results: Map<Size, Quantity> = Map(),
   // the same, for one who also rounds off every reading that has too many digits
@@ -80,7 +78,7 @@ fn has_too_few_figures(step: Step, outcome: Outcome, ties: Ties) -> Bool {
 // A step's inputs, if a rounding that's being `followed` reaches any of them.
 fn Marker.rough_inputs(self, step: Step, followed: Map<Size, Quantity>) -> List<Quantity>? {
   if not step.formula.inputs.any(input => followed.has(input)) { return none }
-  step.formula.inputs.map(input => followed.get(input) else @results[input].held().result)
+  step.formula.inputs.map(input => followed.get(input) else @carryovers[input].forms.held().result)
 }
 
 // An answer that was rounded too far is followed through blanks, and through answers that it gives.
@@ -114,9 +112,9 @@ fn Marker.is_stuck_unconverted(self, step: Step) -> Bool {
   cells = @ledger.unconverted.intersection(@ledger.paid)
   if cells.is_empty() { return false }
   inputs: List<Working> = step.formula.inputs.map(at => {
-    (@results[at].list + @suspected[at]).last_where(
+    (@carryovers[at].forms.list + @carryovers[at].suspected).last_where(
       form => form.is_free(@ledger.paid) and not form.among(cells).is_empty()
-    ) else @results[at].held()
+    ) else @carryovers[at].forms.held()
   })
 
   not stand_ins.have_result(cells.keys(), step.formula, inputs, @ledger, @ties)
@@ -125,15 +123,20 @@ fn Marker.is_stuck_unconverted(self, step: Step) -> Bool {
 // Whether the student's own mistakes leave the step with no result.
 fn Marker.is_stuck_at(self, step: Step) -> Bool {
   if @is_spotless() { return false }
-  held = step.formula.inputs.map(input => @results[input].held().result)
+  held = step.formula.inputs.map(input => @carryovers[input].forms.held().result)
   not working.is_workable(step.formula, held, @ties)
     or @is_stuck_by(step, @rough_results)
     or @is_stuck_by(step, @rounded_results)
     or @is_stuck_unconverted(step)
 }
 
-fn Marker.excuses_blank_at(self, step: Step) -> Bool {
-  step.formula.inputs.any(input => @outcomes[input] is :excused_blank) or @is_stuck_at(step)
+// An unreadable answer counts as a blank.
+fn Marker.outcome_of_blank(self, step: Step, entry: Entry) -> Outcome {
+  if step.formula.inputs.any(input => @outcomes[input] is :excused_blank) or @is_stuck_at(step) {
+    return :excused_blank
+  }
+
+  if entry is :unreadable(reason) { :unreadable(reason) } else { :blank }
 }
 
 // The plainest reading of an earlier step. A right answer goes on unrounded, unless the student
@@ -196,7 +199,11 @@ fn Marker.is_long_reading(self, at: Size) -> Bool {
 // stands in for all their mixtures when there are too many to try.
 fn Marker.finest_readings(self, step: Step) -> Choice {
   step.formula.inputs.map(input => {
-    if @is_long_reading(input) { @results[input].retyped_at() } else { @results[input].held_at() }
+    if @is_long_reading(input) {
+      @carryovers[input].forms.retyped_at()
+    } else {
+      @carryovers[input].forms.held_at()
+    }
   })
 }
 
@@ -204,7 +211,7 @@ fn Marker.finest_readings(self, step: Step) -> Choice {
 fn Marker.rounded_off_form(self, at: Size) -> Size? {
   // A student with a wrong value is likelier to go on from that.
   if @outcomes[at] is :judged(judgement, _) and not judgement.has_right_value() { return none }
-  counts = @results[at].list.map(form => if form.is_free(@ledger.paid) {
+  counts = @carryovers[at].forms.list.map(form => if form.is_free(@ledger.paid) {
     @ledger.rounded_off_in(form)
   } else {
     0
@@ -219,12 +226,12 @@ fn Marker.rounded_off_form(self, at: Size) -> Size? {
 fn Marker.rounded_off_habits(self, step: Step) -> List<Choice> {
   inputs = step.formula.inputs
   if @ledger.rounded_off.is_empty() or inputs.all(at => @rounded_off_form(at) is none) { return [] }
-  held: Choice = inputs.map(at => @rounded_off_form(at) else @results[at].held_at())
+  held: Choice = inputs.map(at => @rounded_off_form(at) else @carryovers[at].forms.held_at())
   retyped: Choice = inputs.map(
     at => if @steps[at].is_reading and @rounded_off_form(at) is some(form) {
       form
     } else {
-      @results[at].retyped_at()
+      @carryovers[at].forms.retyped_at()
     }
   )
   if held == retyped { [held] } else { [held, retyped] }
@@ -234,39 +241,12 @@ fn Marker.reading_habits(self, step: Step) -> ReadingHabits {
   ReadingHabits { finest: @finest_readings(step), all_rounded: @rounded_off_habits(step) }
 }
 
-fn Marker.with_stand_ins(self, step: Step, inputs: [Forms], traced: Traces) -> stand_ins.Found {
-  // The traces have all that a rounding can do, unless there's something else to mix it with.
-  is_mixed = @ledger.unconverted.any(cell => step.formula.has_given(cell.name))
-    or step.formula.inputs.any(
-      at => not @suspected[at].is_empty()
-        or @results[at].list.count(form => form.is_free(@ledger.paid)) > 1
-    )
-  leads = step.formula.inputs.map(at => if is_mixed {
-    @traces[at].with_rounded_givens() + @suspected[at]
-  } else {
-    []
-  })
-
-  rounded_givens: List<Working> = if is_mixed { traced.with_rounded_givens() } else { [] }
-  readings = @reading_habits(step)
-  stand_ins.Search {
-    formula: step.formula,
-    inputs,
-    leads,
-    rounded_givens,
-    readings,
-    ledger: @ledger,
-    ties: @ties,
-  }.run()
-}
-
 // Lists the ways in which the student may have worked a step, with the likeliest first. Those in
 // `repeated` use a stand-in that has been paid for.
 fn Marker.workings(
   self,
   step: Step,
-  inputs: [Forms],
-  traced: Traces,
+  take searched: List<Working>,
   repeated: [Working],
 ) -> List<Working> {
   proved require @is_ready_for(step)
@@ -293,8 +273,7 @@ fn Marker.workings(
 
   key: List<Working> = [Working { result: step.key }]
   plain = @own_working(step, retypes: false)
-  habits = @reading_habits(step)
-  var found = mixtures.search(step.formula, inputs, habits, @ledger, @ties) + traced.workings()
+  var found = searched
   if plain is some(own) { found.push(own) }
   if @own_working(step, retypes: true) is some(retyped)
       and (plain.map(own => retyped.changes(own.result)) else true) {
@@ -316,73 +295,50 @@ fn Marker.workings(
 }
 
 // Each step has more traces than the last, so those that no later step needs are let go.
-fn Marker.keep_traces(edit self, take traced: Traces) {
-  (step, later) = (@steps[@traces.size], @steps[@traces.size + 1..])
+fn Marker.drop_spent_traces(edit self, at: Size) {
+  (step, later) = (@steps[at], @steps[at + 1..])
   for input in step.formula.inputs {
-    if not later.any(other => other.formula.inputs.has(input)) { @traces[input] = Traces() }
+    if not later.any(other => other.formula.inputs.has(input)) {
+      @carryovers[input].traces = Traces()
+    }
   }
-
-  @traces.push(traced)
 }
 
-// Notes what a marked answer has paid for, and what later steps may be built on.
-fn Marker.carry_forward(edit self, step: Step, trial: Trial, traced: Traces, suspected: [Working]) {
-  spec marks = trial.judgement.marks()
-  claim @outcomes == old @outcomes and @steps == old @steps and @ties == old @ties
-  claim @ledger.paid.has_all(old @ledger.paid)
-  claim if marks == marks_per_step { identical(@ledger.paid, old @ledger.paid) }
-  claim if trial.judgements.has(trial.judgement) {
-    every rounding in trial.judgement.early { @ledger.paid.has(rounding) }
-  }
+data MarkedStep { outcome: Outcome, carryover: Carryover }
 
-  claim if marks < marks_per_step {
-    @ledger.paid.has(Substitution.written(step.name, trial.judgement.answer.number))
-  }
-
-  judgement = trial.judgement
-  @ledger.pay_for(step.name, trial, suspected, @ties)
-  @results.push(carrying.forms_after(step.name, trial, @ledger))
-  @suspected.push(carrying.suspected_after(step.name, judgement, suspected, traced, @ties))
-  @keep_traces(traced.fitting(judgement.answer.number, @ties))
-}
-
-fn Marker.mark(edit self, step: Step, entry: Entry) -> Outcome {
+fn Marker.mark(edit self, step: Step, entry: Entry) -> MarkedStep {
   proved require @is_ready_for(step)
-  claim if not fairness.is_mistake(result) { identical(@ledger.paid, old @ledger.paid) }
+  claim if not fairness.is_mistake(result.outcome) { identical(@ledger.paid, old @ledger.paid) }
   claim @outcomes == old @outcomes and @steps == old @steps and @ties == old @ties
-  claim is_paid_for(step, result, @ledger.paid)
-  claim fairness.judges_what_is_written(entry, result, @ties)
-  claim fairness.follows_key(step, @outcomes, entry, result, @ties)
-  claim fairness.excuses_blanks(step, @outcomes, entry, result)
-  claim fairness.credits_figures(step, entry, result)
-  claim fairness.credits_value(@steps, @outcomes, entry, result, @ties)
-  claim fairness.names_only_changes(result)
-  claim fairness.spares_rounding(@steps, @outcomes, entry, result, @ties)
-  claim fairness.charges_once(@steps, @outcomes, result)
-  claim fairness.follows_own_results(@steps, @outcomes, entry, result, @ties)
-  claim fairness.spares_retyping(@steps, @outcomes, entry, result, @ties)
+  claim is_paid_for(step, result.outcome, @ledger.paid)
+  claim fairness.judges_what_is_written(entry, result.outcome, @ties)
+  claim fairness.follows_key(step, @outcomes, entry, result.outcome, @ties)
+  claim fairness.excuses_blanks(step, @outcomes, entry, result.outcome)
+  claim fairness.credits_figures(step, entry, result.outcome)
+  claim fairness.credits_value(@steps, @outcomes, entry, result.outcome, @ties)
+  claim fairness.names_only_changes(result.outcome)
+  claim fairness.spares_rounding(@steps, @outcomes, entry, result.outcome, @ties)
+  claim fairness.charges_once(@steps, @outcomes, result.outcome)
+  claim fairness.follows_own_results(@steps, @outcomes, entry, result.outcome, @ties)
+  claim fairness.spares_retyping(@steps, @outcomes, entry, result.outcome, @ties)
 
   // An answer that loses a mark is paid for, and what's paid for is never charged.
   claim @ledger.paid.has_all(old @ledger.paid)
-  claim if result is :judged(judgement, _) {
+  claim if result.outcome is :judged(judgement, _) {
     (judgement.marks() == marks_per_step
         or @ledger.paid.has(Substitution.written(step.name, judgement.answer.number)))
       and every rounding in judgement.early { not (old @ledger.paid).has(rounding) }
   }
 
-  inputs = step.formula.inputs.map(input => @results[input])
-  traced = traces.follow(step.formula, inputs, @traces, @ties)
-  stood_in = @with_stand_ins(step, inputs, traced)
-  workings = @workings(step, inputs, traced, stood_in.free)
+  Found { workings: searched, repeated, traces: traced, suspected } =
+    search.run(step.formula, @carryovers, @reading_habits(step), @ledger, @ties)
+  workings = @workings(step, searched, repeated)
   likeliest = workings.first_where(working => working.is_free(@ledger.paid))
     else panic("the key's working is free")
 
-  :number(answer) = entry else {
-    @results.push(Forms.of_blank(carrying.unseen(workings, @ledger)))
-    @keep_traces(traced)
-    @suspected.push(stood_in.suspected)
-    if @excuses_blank_at(step) { return :excused_blank }
-    return if entry is :unreadable(reason) { :unreadable(reason) } else { :blank }
+  :number(answer) = entry else return MarkedStep {
+    outcome: @outcome_of_blank(step, entry),
+    carryover: carrying.after_blank(workings, traced, suspected, @ledger),
   }
 
   prove Working { result: step.key }.is_free(@ledger.paid)
@@ -399,9 +355,11 @@ fn Marker.mark(edit self, step: Step, entry: Entry) -> Outcome {
   prove if had_right_value { trial.judgement.has_right_value() }
   prove trial.judgement.answer == answer and trial.judgements.has(trial.judgement)
   prove every rounding in trial.judgement.early { not @ledger.paid.has(rounding) }
-  @carry_forward(step, trial, traced, stood_in.suspected)
-  if is_unworkable { return :unworkable }
-  :judged(judging.with_real_roundings(trial.judgement, @steps, @outcomes), likeliest.result)
+  @ledger.pay_for(step.name, trial, suspected, @ties)
+  carryover = carrying.after_answer(step.name, trial, traced, suspected, @ledger, @ties)
+  if is_unworkable { return MarkedStep { outcome: :unworkable, carryover } }
+  judgement = judging.with_real_roundings(trial.judgement, @steps, @outcomes)
+  MarkedStep { outcome: :judged(judgement, likeliest.result), carryover }
 }
 
 // A reading with too many digits has cost its mark, so rounding it to the instrument's place is
@@ -414,7 +372,10 @@ fn Marker.allow_rounding_off(edit self, at: Size) {
   rounding = Substitution { name: step.name, value }
   @ledger.allow_rounding_off(rounding)
   @rounded_results[at] = step.key.pinned_at(value)
-  @results[at].add(Working { result: step.key.pinned_at(value), substitutions: [rounding] })
+  @carryovers[at].forms.add(Working {
+    result: step.key.pinned_at(value),
+    substitutions: [rounding],
+  })
 }
 
 // A reading has cost its mark, so going on from its number without converting it is free. That may
@@ -434,7 +395,10 @@ fn Marker.allow_unconverted(edit self, at: Size, reading: Written) {
 
   cell = Substitution.written(@steps[at].name, number)
   @ledger.allow(cell)
-  @suspected[at].extend((results + [own]).map(result => Working { result, substitutions: [cell] }))
+  @carryovers[at].suspected.extend((results + [own]).map(result => Working {
+    result,
+    substitutions: [cell],
+  }))
 }
 
 fn Marker.follow_roundings(edit self, at: Size, outcome: Outcome) {
@@ -458,9 +422,11 @@ fn Marker.mark_next(edit self, entry: Entry) {
 
   steps = @steps
   at = @outcomes.size
-  outcome = @mark(steps[at], entry)
+  MarkedStep { outcome, carryover } = @mark(steps[at], entry)
   @follow_roundings(at, outcome)
   @outcomes.push(outcome)
+  @carryovers.push(carryover)
+  @drop_spent_traces(at)
   if @is_long_reading(at) { @allow_rounding_off(at) }
   if steps[at].is_reading and not @is_spotless() and entry is :number(reading) {
     @allow_unconverted(at, reading)

@@ -1,6 +1,5 @@
 // Follows each rounding that a student may have made and not written, for as long as it fits their
-// answers. It may first show many steps later, so none is dropped to save time. Mixtures of several
-// mistakes are left to the bounded searches in working.stet and stand_ins.stet.
+// answers. It may first show many steps later, so none is dropped to save time.
 import ./forms { Forms }
 import ./formula { Formula }
 import ./judging
@@ -39,30 +38,33 @@ fn worked_under(
   cause: Cause,
   formula: Formula,
   held: [Working],
-  earlier: [Traces],
+  earlier: [read Traces],
   ties: Ties,
 ) -> Working? {
-  inputs = List.filled_by(
-    held.size,
-    input => earlier[formula.inputs[input]].by_cause.get(cause) else held[input],
-  )
+  inputs = List.filled_by(held.size, input => earlier[input].by_cause.get(cause) else held[input])
   :always(habit) = cause else return working.worked_straight(formula, inputs, ties)
   values = formula.values(inputs.map(input => input.result), ties) catch _ { return none }
   habit.shortcut_in(formula, values).working(formula, inputs, values, ties)
 }
 
-// The traces of the next step, given those of all the steps before it.
-pub fn follow(formula: Formula, inputs: [Forms], earlier: [Traces], ties: Ties) -> Traces {
+// The traces of the step at `at`, given the `earlier` ones of each of its inputs.
+pub fn search(
+  at: Size,
+  formula: Formula,
+  inputs: [Forms],
+  earlier: [read Traces],
+  ties: Ties,
+) -> Traces {
   held = inputs.map(forms => copy forms.held())
   values = formula.values(held.map(input => input.result), ties) catch _ { return Traces() }
 
   var by_cause = Map<Cause, Working>(), ongoing = Set<Cause>()
   if not inputs.is_empty() { ongoing.add(:always(:guard_digit)) }
-  for input in formula.inputs { ongoing.extend(earlier[input].by_cause.keys()) }
+  for input in earlier { ongoing.extend(input.by_cause.keys()) }
   for index, shortcut in shortcuts.likely(formula, values, ties) {
     if shortcut.as_habit(formula, values, ties) is some(habit) { ongoing.add(:always(habit)) }
     found = shortcut.working(formula, held, values, ties) else continue
-    if found.changes(values[values.size - 1]) { by_cause[:once(earlier.size, index)] = found }
+    if found.changes(values[values.size - 1]) { by_cause[:once(at, index)] = found }
   }
 
   for cause in ongoing {
