@@ -51,7 +51,7 @@ test "a rounding that was called a wrong value, or didn't show at first, is stil
   ) == [2, 1, 1, 2]
 }
 
-// Made-up students found this one.
+// A made-up student found this one.
 test "3.14 for pi is paid for where a retyped answer explains the same lost mark" {
   lines = "reading d = 12.06\nown measured m = 5123.4\nstep r = d / 2\n"
     + "step volume = pi * r^2 * 112.8\nstep density = m / volume\nstep ball = 4 * pi * r^3 / 3"

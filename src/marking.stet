@@ -1,6 +1,7 @@
 // Marks a student's paper, a step at a time, judging each step from their own earlier results.
 import ./answers { Answer, Entry, Paper }
 import ./carrying
+import ./dead_ends { DeadEnds }
 import ./fairness
 import ./forms { Choice }
 import ./judging { Trial }
@@ -11,6 +12,7 @@ import ./number { Ties }
 import ./own_key { OwnKey, Standing }
 import ./problem { Problem, Step }
 import ./quantity { Quantity }
+import ./readings
 import ./search { Carryover, Found }
 import ./stand_ins
 import ./traces { Traces }
@@ -34,10 +36,7 @@ type Marker {
   ledger: Ledger,
   outcomes: List<Outcome> = [],
   carryovers: List<Carryover> = [],  // one for each outcome
-  // by step, what a student has who goes on from the answers that they rounded too far
-  rough_results: Map<Size, Quantity> = Map(),
-  // the same, for one who also rounds off every reading that has too many digits
-  rounded_results: Map<Size, Quantity> = Map(),
+  dead_ends: DeadEnds = DeadEnds(),
 }
   claim @outcomes.size <= @steps.size
     and every at, outcome in @outcomes { is_paid_for(@steps[at], outcome, @ledger.paid) }
@@ -61,73 +60,9 @@ fn Marker.is_spotless(self) -> Bool {
   )
 }
 
-// A reading is its own key, so one with too few figures seems only to have lost its zeros. And 1.0
-// for 0.993 has been rounded too far, even if it's put down to early rounding.
-fn has_too_few_figures(step: Step, outcome: Outcome, ties: Ties) -> Bool {
-  :judged(judgement, unrounded) = outcome else return false
-  found = if judgement.verdict == verdict.Verdict {} and not judgement.early.is_empty() {
-    verdict.judge_written(judgement.answer, unrounded, ties)
-  } else {
-    judgement.verdict
-  }
-
-  found.slip is none
-    and (found.fault == :too_few_figures or (step.is_reading and found.fault == :lost_zeros))
-}
-
-// A step's inputs, if a rounding that's being `followed` reaches any of them.
-fn Marker.rough_inputs(self, step: Step, followed: Map<Size, Quantity>) -> List<Quantity>? {
-  if not step.formula.inputs.any(input => followed.has(input)) { return none }
-  step.formula.inputs.map(input => followed.get(input) else @carryovers[input].forms.held().result)
-}
-
-// An answer that was rounded too far is followed through blanks, and through answers that it gives.
-fn Marker.rough_result(
-  self,
-  step: Step,
-  outcome: Outcome,
-  followed: Map<Size, Quantity>,
-) -> Quantity? {
-  if outcome is :judged(judgement, _) and has_too_few_figures(step, outcome, @ties) {
-    return step.quantity_for(judgement.answer.number)
-  }
-
-  rough = step.formula.evaluate(try @rough_inputs(step, followed), @ties) catch _ { return none }
-  if outcome is :blank | :unreadable(_) { return rough }
-  :judged(judged, _) = outcome else return none
-  answer = judged.answer.number
-  if not rough.value.rounded_at(answer.place, @ties).equals(answer) { return none }
-
-  // The answer shows whether the student went by their own figures or the right ones.
-  step.quantity_for(answer).pinned_at(rough.value)
-}
-
-fn Marker.is_stuck_by(self, step: Step, followed: Map<Size, Quantity>) -> Bool {
-  @rough_inputs(step, followed) is some(rough)
-    and not working.is_workable(step.formula, rough, @ties)
-}
-
-// Whether the unconverted values that have been paid for leave the step with no result.
-fn Marker.is_stuck_unconverted(self, step: Step) -> Bool {
-  cells = @ledger.unconverted.intersection(@ledger.paid)
-  if cells.is_empty() { return false }
-  inputs: List<Working> = step.formula.inputs.map(at => {
-    (@carryovers[at].forms.list + @carryovers[at].suspected).last_where(
-      form => form.is_free(@ledger.paid) and not form.among(cells).is_empty()
-    ) else @carryovers[at].forms.held()
-  })
-
-  not stand_ins.have_result(cells.keys(), step.formula, inputs, @ledger, @ties)
-}
-
 // Whether the student's own mistakes leave the step with no result.
 fn Marker.is_stuck_at(self, step: Step) -> Bool {
-  if @is_spotless() { return false }
-  held = step.formula.inputs.map(input => @carryovers[input].forms.held().result)
-  not working.is_workable(step.formula, held, @ties)
-    or @is_stuck_by(step, @rough_results)
-    or @is_stuck_by(step, @rounded_results)
-    or @is_stuck_unconverted(step)
+  not @is_spotless() and @dead_ends.is_stuck_at(step.formula, @carryovers, @ledger, @ties)
 }
 
 // An unreadable answer counts as a blank.
@@ -185,60 +120,6 @@ spec fn Marker.has_paid_only_for_mistakes(self) -> Bool {
 
 spec fn Marker.is_ready_for(self, step: Step) -> Bool {
   @steps.get(@outcomes.size) == step and @has_paid_only_for_mistakes()
-}
-
-// Whether an earlier step stands for a reading with too many digits.
-fn Marker.is_long_reading(self, at: Size) -> Bool {
-  @steps[at].is_reading
-    and @outcomes[at] is :judged(judgement, _)
-    and judgement.verdict.fault == :false_precision
-}
-
-// Takes each badly recorded reading by its own figures or the instrument's, whichever are more. A
-// result's precision is set by its weakest input, so this choice, with one exception at a time,
-// stands in for all their mixtures when there are too many to try.
-fn Marker.finest_readings(self, step: Step) -> Choice {
-  step.formula.inputs.map(input => {
-    if @is_long_reading(input) {
-      @carryovers[input].forms.retyped_at()
-    } else {
-      @carryovers[input].forms.held_at()
-    }
-  })
-}
-
-// The free form of an earlier result that has the most readings rounded off, if any has one.
-fn Marker.rounded_off_form(self, at: Size) -> Size? {
-  // A student with a wrong value is likelier to go on from that.
-  if @outcomes[at] is :judged(judgement, _) and not judgement.has_right_value() { return none }
-  counts = @carryovers[at].forms.list.map(form => if form.is_free(@ledger.paid) {
-    @ledger.rounded_off_in(form)
-  } else {
-    0
-  })
-
-  most = try counts.max()
-  if most == 0 { none } else { counts.find(most) }
-}
-
-// A student who rounds off every long reading may take their other inputs from the calculator, or
-// as they were written.
-fn Marker.rounded_off_habits(self, step: Step) -> List<Choice> {
-  inputs = step.formula.inputs
-  if @ledger.rounded_off.is_empty() or inputs.all(at => @rounded_off_form(at) is none) { return [] }
-  held: Choice = inputs.map(at => @rounded_off_form(at) else @carryovers[at].forms.held_at())
-  retyped: Choice = inputs.map(
-    at => if @steps[at].is_reading and @rounded_off_form(at) is some(form) {
-      form
-    } else {
-      @carryovers[at].forms.retyped_at()
-    }
-  )
-  if held == retyped { [held] } else { [held, retyped] }
-}
-
-fn Marker.reading_habits(self, step: Step) -> ReadingHabits {
-  ReadingHabits { finest: @finest_readings(step), all_rounded: @rounded_off_habits(step) }
 }
 
 // Lists the ways in which the student may have worked a step, with the likeliest first. Those in
@@ -330,8 +211,9 @@ fn Marker.mark(edit self, step: Step, entry: Entry) -> MarkedStep {
       and every rounding in judgement.early { not (old @ledger.paid).has(rounding) }
   }
 
+  habits = readings.habits(step.formula, @steps, @outcomes, @carryovers, @ledger)
   Found { workings: searched, repeated, traces: traced, suspected } =
-    search.run(step.formula, @carryovers, @reading_habits(step), @ledger, @ties)
+    search.run(step.formula, @carryovers, habits, @ledger, @ties)
   workings = @workings(step, searched, repeated)
   likeliest = workings.first_where(working => working.is_free(@ledger.paid))
     else panic("the key's working is free")
@@ -362,55 +244,6 @@ fn Marker.mark(edit self, step: Step, entry: Entry) -> MarkedStep {
   MarkedStep { outcome: :judged(judgement, likeliest.result), carryover }
 }
 
-// A reading with too many digits has cost its mark, so rounding it to the instrument's place is
-// free.
-fn Marker.allow_rounding_off(edit self, at: Size) {
-  step = @steps[at]
-  value = step.key.rounded(@ties)
-  if value.equals(step.key.value) { return }
-
-  rounding = Substitution { name: step.name, value }
-  @ledger.allow_rounding_off(rounding)
-  @rounded_results[at] = step.key.pinned_at(value)
-  @carryovers[at].forms.add(Working {
-    result: step.key.pinned_at(value),
-    substitutions: [rounding],
-  })
-}
-
-// A reading has cost its mark, so going on from its number without converting it is free. That may
-// go by the instrument's place in either unit, or by the student's figures.
-fn Marker.allow_unconverted(edit self, at: Size, reading: Written) {
-  number = reading.unconverted() else return
-  place = @steps[at].key.last_place() else panic("a reading is known to a place")
-  own = Quantity.measured(number)
-  var results = List<Quantity>()
-  for due in [place, place - reading.shift] {
-    result = Quantity { ..own, precision: :place(due) }
-    rounded = result.rounded(@ties)
-    if due == number.place or (rounded.is_zero() and not number.is_zero()) { continue }
-    if number.place < due { results.push(result.pinned_at(rounded)) }
-    results.push(result)
-  }
-
-  cell = Substitution.written(@steps[at].name, number)
-  @ledger.allow(cell)
-  @carryovers[at].suspected.extend((results + [own]).map(result => Working {
-    result,
-    substitutions: [cell],
-  }))
-}
-
-fn Marker.follow_roundings(edit self, at: Size, outcome: Outcome) {
-  if @rough_result(@steps[at], outcome, @rough_results) is some(rough) {
-    @rough_results[at] = rough
-  }
-
-  if @rough_result(@steps[at], outcome, @rounded_results) is some(rounded) {
-    @rounded_results[at] = rounded
-  }
-}
-
 fn Marker.mark_next(edit self, entry: Entry) {
   require @outcomes.size < @steps.size
   proved require @has_paid_only_for_mistakes()
@@ -423,13 +256,12 @@ fn Marker.mark_next(edit self, entry: Entry) {
   steps = @steps
   at = @outcomes.size
   MarkedStep { outcome, carryover } = @mark(steps[at], entry)
-  @follow_roundings(at, outcome)
+  @dead_ends.follow(steps[at], outcome, @carryovers, @ties)
   @outcomes.push(outcome)
   @carryovers.push(carryover)
   @drop_spent_traces(at)
-  if @is_long_reading(at) { @allow_rounding_off(at) }
-  if steps[at].is_reading and not @is_spotless() and entry is :number(reading) {
-    @allow_unconverted(at, reading)
+  if steps[at].is_reading and not @is_spotless() and @outcomes[at] is :judged(judgement, _) {
+    readings.allow_for(steps[at], judgement, edit @carryovers[at], edit @ledger, @ties)
   }
 }
 
@@ -498,10 +330,10 @@ fn mark_readings(problem: Problem, paper: Paper) -> List<MarkedAnswer> {
     }
   }
 
-  var readings = List<MarkedAnswer>()
+  var found = List<MarkedAnswer>()
   for at, own in problem.own_values {
     if own.kind != :reading { continue }
-    readings.push(MarkedAnswer {
+    found.push(MarkedAnswer {
       name: own.name,
       answer: paper.own_values[at],
       outcome: reading_outcome(paper.own_values[at].entry, own.sample.place),
@@ -509,7 +341,7 @@ fn mark_readings(problem: Problem, paper: Paper) -> List<MarkedAnswer> {
     })
   }
 
-  readings
+  found
 }
 
 pub fn mark(problem: Problem, paper: Paper) -> MarkedPaper {

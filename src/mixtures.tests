@@ -57,6 +57,7 @@ test "a step is judged from the student's own values, however many inputs it mix
   expect scores(lines, "{before}9.63e3").last() == 2
 }
 
+// A made-up student found this one.
 test "a student who rounds off nothing still has all their mixtures tried" {
   lines = "reading a = 1.25\nreading b = 1.25\nreading c = 1.25\nreading d = 1.25\n"
     + "step w = a + a\nstep x = c + c / c\nstep y = x - d + w / d\nstep z = y * x * (b * w) + a"

@@ -20,6 +20,9 @@ pub const hasty = "measured d = 3.4\nstep x = d / 3\nstep y = x * 7"
 // The key is 0.0086 (0.0085557…), and then 0.034 (0.034223…).
 pub const salt = "measured a = 0.50\nmeasured b = 58.44\nstep x = a / b\nstep y = x / 0.250"
 
+pub const burette = "reading start = 0.50\nreading end = 24.85\nown measured base = 0.1025\n"
+  + "step used = end - start\nstep ratio = base / used"
+
 pub fn problem_in(lines: Str) -> Problem {
   policy = if lines.starts_with("trailing") { "" } else { "trailing zeros: not significant\n" }
   problem.parse("{policy}{lines}")
