@@ -2,7 +2,7 @@
 import scan
 import ./calculator { Operation }
 import ./number { Number, Ties }
-import ./quantity { Certain, Precision, Quantity }
+import ./quantity { Certain, Quantity }
 import ./written
 
 // What a name in a formula stands for: a value that the problem gives, or an earlier step.

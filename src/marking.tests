@@ -1,10 +1,9 @@
 import ./model
 import ./number { Number }
 import ./papers {
-  FourFigures, TwoFigures, answers_from, blamed, chain, hasty, keys, outcomes, problem_in, salt,
-  scores, with_unit,
+  FourFigures, TwoFigures, chain, hasty, keys, outcomes, problem_in, salt, scores, with_unit,
 }
-import ./quantity { Precision }
+import ./quantity { Precision, Quantity }
 
 test "a wrong value costs one mark, however far it's carried" {
   expect scores(chain, "2.50;20.0;22.5") == [2, 2, 2]

@@ -1,8 +1,5 @@
 import ./model
-import ./papers {
-  answers_from, has_results, keys, lab_comments, lab_outcomes, lab_scores, outcomes, problem_in,
-  scores, with_unit,
-}
+import ./papers { has_results, lab_comments, lab_outcomes, lab_scores, outcomes, problem_in }
 import ./written
 
 test "each kind of value has its own precision" {

@@ -3,7 +3,7 @@
 import ./calculator
 import ./formula { Formula, Start }
 import ./number { Number, Ties }
-import ./quantity { Precision, Quantity }
+import ./quantity { Quantity }
 import ./span { Span }
 
 // A value that the student used where the key has another. `name` is a step's, or a part's with
