@@ -43,6 +43,14 @@ fn Ledger.hidden_mistakes(
   })
 }
 
+// The early roundings that would give the answer's digits, though not its power of ten.
+fn Ledger.hidden_by_misplaced_point(self, trial: Trial, ties: Ties) -> List<Substitution> {
+  trial.workings.flat_map(working => {
+    other = judging.against(trial.judgement.answer, working, @paid, ties)
+    if other.verdict.slip is some(:power_of_ten(_)) { other.early } else { [] }
+  })
+}
+
 // Makes sure that what cost a mark in this step can't cost another.
 pub fn Ledger.pay_for(edit self, step: Str, trial: Trial, suspected: [Working], ties: Ties) {
   claim @paid.has_all(old @paid)
@@ -67,12 +75,7 @@ pub fn Ledger.pay_for(edit self, step: Str, trial: Trial, suspected: [Working], 
   }
 
   // A misplaced point hides an early rounding. If the two cost both marks, both have been paid for.
-  if judgement.marks() > 0 { return }
-  for other in trial.workings.map(
-    working => judging.against(judgement.answer, working, @paid, ties)
-  ) {
-    if other.verdict.slip is some(:power_of_ten(_)) { @paid.extend(other.early) }
-  }
+  if judgement.marks() == 0 { @paid.extend(@hidden_by_misplaced_point(trial, ties)) }
 }
 
 // Makes a mistake free, because it follows from one that has been paid for.

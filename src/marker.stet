@@ -247,6 +247,8 @@ fn Marker.mark_next(edit self, entry: Entry) {
   @outcomes.push(outcome)
   @carryovers.push(carryover)
   @drop_spent_traces(at)
+
+  // A reading is only a step if it was badly recorded.
   if steps[at].is_reading and not @is_spotless() and @outcomes[at] is :judged(judgement, _) {
     readings.allow_for(steps[at], judgement, edit @carryovers[at], edit @ledger, @ties)
   }
