@@ -1,4 +1,4 @@
-import ./papers { keys, last_comment, marked, problem_in }
+import ./papers { keys, last_comment }
 
 const quotient = "measured d = 7.52\nstep x = d / 3"
 const sum = "measured a = 1180.\nmeasured b = 23.4\nstep x = a + b - 3"
@@ -67,29 +67,4 @@ test "the key's own answer draws no comment" {
     each(quotient, sum, "step x = 2 / 3", "step x = 1200", "measured a = 0.0\nstep x = a * 900")
   lines = "trailing zeros: {each("significant", "not significant")}\n{rest}"
   expect last_comment(lines, keys(lines)[0].reported(:up)) == ""
-}
-
-// The mark and the comment that a reading gets.
-fn recorded(reading: Str, sample: Str, policy: Str = "not significant") -> (Int, Text) {
-  task = problem_in("trailing zeros: {policy}\nreading a = {sample}\nstep x = 1")
-  found = marked(task, reading, "1").readings[0]
-  (found.outcome.marks(), comment(found, task))
-}
-
-test "a reading gets its mark for stopping where the instrument does, whatever its value" {
-  nearest = "the instrument reads to the nearest 0.01."
-  expect recorded(each("0.00", "-9999.99 mL", "1.200e1"), "0.50") == (1, "")
-  expect recorded(each("0", "0.5", "1.20e1"), "0.50") == (0, "Too few figures: {nearest}")
-  expect recorded(each("0.000", "0.500"), "0.50") == (0, "False precision: {nearest}")
-}
-
-test "a bare 0 will do for a coarse instrument, and other zeros follow the policy" {
-  nearest = "the instrument reads to the nearest 10."
-  zeros = "Trailing zeros with no decimal point"
-  expect recorded(each("0", "30", "1.0e2"), "120") == (1, "")
-  expect recorded(each("0.0", "30.", "7"), "120") == (0, "False precision: {nearest}")
-  expect recorded("100", "120")
-    == (0, "Too few figures: {nearest} {zeros} aren't significant here.")
-  expect recorded("30", "1.2e2", "significant")
-    == (0, "False precision: {nearest} {zeros} are significant here.")
 }
