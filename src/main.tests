@@ -2,6 +2,12 @@
 import server/scenarios { CommandResult, run_command, write_file }
 
 const density: Str = embed "../examples/density.txt"
+const titration: Str = embed "../examples/titration.txt"
+const readme: Str = embed "../README.md"
+const density_answers: Str = embed "../examples/answers.csv"
+const titration_answers: Str = embed "../examples/titration.csv"
+
+const no_result = "Check by hand: your earlier results leave this step with no answer."
 
 fn with_tool(scene: fn()) {
   scenarios.run(main, autostart: false, () => {
@@ -25,6 +31,8 @@ fn with_checks(stdout: Str, answers: [Str]) -> CommandResult {
   stderr = answers.map(answer => "sigfig: check {answer} by hand\n").join("")
   CommandResult { exit_code: 1, stdout, stderr }
 }
+
+// The answer key.
 
 test "the key gives each step's answer" with scenarios {
   key = """
@@ -70,6 +78,33 @@ test "the key follows the settings, and shows exact results and zeros" with scen
   })
 }
 
+test "a lab's key uses the samples, and has only the steps" with scenarios {
+  key = """
+    step   answer         figures  unrounded
+    used   24.35 mL       4        24.35
+    moles  0.002496 mol   4        0.002495875
+    acid   0.09984 mol/L  4        0.099835
+
+    """
+  with_tool(() => {
+    write_file("problem", titration)
+    expect run_command("key problem") == CommandResult { stdout: key }
+  })
+}
+
+// Files that are refused.
+
+test "a bad problem file is refused, with its name and line" with scenarios {
+  with_tool(() => {
+    write_file("bad", "trailing zeros: significant\nstep a = b\n")
+    write_file("empty", "trailing zeros: significant\n")
+    expect run_command("key bad") == refusal("bad:2: `b` isn't defined above this line")
+    expect run_command("key empty") == refusal("empty: the problem has no steps")
+    expect run_command("key absent") == refusal("absent: no such file or folder")
+    expect run_command("key").exit_code == 2
+  })
+}
+
 test "a measured exponent is refused" with scenarios {
   with_tool(() => {
     write_file(
@@ -81,14 +116,29 @@ test "a measured exponent is refused" with scenarios {
   })
 }
 
-test "a bad problem file is refused, with its name and line" with scenarios {
+test "a bad answers file is refused before anything is marked" with scenarios {
   with_tool(() => {
-    write_file("bad", "trailing zeros: significant\nstep a = b\n")
-    write_file("empty", "trailing zeros: significant\n")
-    expect run_command("key bad") == refusal("bad:2: `b` isn't defined above this line")
-    expect run_command("key empty") == refusal("empty: the problem has no steps")
-    expect run_command("key absent") == refusal("absent: no such file or folder")
-    expect run_command("key").exit_code == 2
+    write_file("answers", "name,mass,volume,density\nAna,25.0,2.8,8.8\nBen,25.0\n")
+    expect run_command("mark problem answers")
+      == refusal("answers:3: the header has 4 cells, but this row has 2")
+  })
+}
+
+test "a lab's answers are refused if a value has no column" with scenarios {
+  rows = "name,start,end,used,moles,acid\nAna,0.50,24.85,24.35,0.002496,0.09984\n"
+  with_tool(() => {
+    expect marked(titration, rows) == refusal("answers:1: no column is headed `base`")
+  })
+}
+
+// The reports.
+
+test "README.md shows its examples' files and their output in full" with scenarios {
+  (lines, rows) = each((density, density_answers), (titration, titration_answers))
+  with_tool(() => {
+    run = marked(lines, rows)
+    expect (run.exit_code, run.stderr) == (0, "")
+    for shown in [lines, rows, run.stdout[..]] { expect readme.contains("```\n{shown}```") }
   })
 }
 
@@ -108,6 +158,19 @@ test "each student gets marks and comments" with scenarios {
   with_tool(() => {
     write_file("answers", "name,mass,volume,density\nAna,25.0 g,2.8,8.8\nBen,25,,8.8\n")
     expect run_command("mark problem answers") == CommandResult { stdout: feedback }
+  })
+}
+
+test "the gradebook has a row for each student, and no name can run as a formula" with scenarios {
+  gradebook = """
+    student,mass,volume,density,total,out of,comments
+    "Ng, Ana",2,2,2,6,6,
+    "'=1+1","0","1","2","3","6","[mass] No answer. [volume] Wrong value: expected 2.8. [density] Judged from your own volume."
+
+    """
+  with_tool(() => {
+    write_file("answers", "name,mass,volume,density\n\"Ng, Ana\",25.0,2.8,8.8\n=1+1,,11,2.3\n")
+    expect run_command("mark problem answers --csv") == CommandResult { stdout: gradebook }
   })
 }
 
@@ -147,101 +210,7 @@ test "an answer may be spelled in the usual ways, but not with a decimal comma" 
   })
 }
 
-test "a bad answers file is refused before anything is marked" with scenarios {
-  with_tool(() => {
-    write_file("answers", "name,mass,volume,density\nAna,25.0,2.8,8.8\nBen,25.0\n")
-    expect run_command("mark problem answers")
-      == refusal("answers:3: the header has 4 cells, but this row has 2")
-  })
-}
-
-test "the gradebook has a row for each student, and no name can run as a formula" with scenarios {
-  gradebook = """
-    student,mass,volume,density,total,out of,comments
-    "Ng, Ana",2,2,2,6,6,
-    "'=1+1","0","1","2","3","6","[mass] No answer. [volume] Wrong value: expected 2.8. [density] Judged from your own volume."
-
-    """
-  with_tool(() => {
-    write_file("answers", "name,mass,volume,density\n\"Ng, Ana\",25.0,2.8,8.8\n=1+1,,11,2.3\n")
-    expect run_command("mark problem answers --csv") == CommandResult { stdout: gradebook }
-  })
-}
-
-const fall = """
-  trailing zeros: not significant
-  measured top = 12.5 m
-  measured bottom = 3.2 m
-  measured g = 9.81 m/s^2
-  measured mass = 2.00 kg
-  step drop = top - bottom [m]
-  step speed = sqrt(2 * g * drop) [m/s]
-  step momentum = mass * speed [kg m/s]
-  """
-
-const no_result = "Check by hand: your earlier results leave this step with no answer."
-
-test "blanks that a mistake made impossible keep their marks, and are pointed out" with scenarios {
-  feedback = """
-    Ana: 6/6
-      drop      9.3  2/2
-      speed     14   2/2
-      momentum  27   2/2
-
-    Ben: 5/6
-      drop      -9.3  1/2  Wrong sign: expected 9.3.
-      speed           2/2  {no_result}
-      momentum        2/2  {no_result}
-
-    """
-  with_tool(() => {
-    expect marked(fall, "name,drop,speed,momentum\nAna,9.3,14,27\nBen,-9.3,,\n")
-      == with_checks(feedback, ["Ben's speed", "Ben's momentum"])
-  })
-}
-
-test "other blanks get nothing, and a number after an excused one is marked" with scenarios {
-  rows = "name,drop,speed,momentum\nEli,8.3,,\nFay,,,\nGus,-9.3,5,\nHal,-9.3,,99\n"
-  gradebook = """
-    student,drop,speed,momentum,total,out of,comments
-    Eli,1,0,0,1,6,"[drop] Wrong value: expected 9.3. [speed] No answer. [momentum] No answer."
-    Fay,0,0,0,0,6,"[drop] No answer. [speed] No answer. [momentum] No answer."
-    Gus,1,2,0,3,6,"[drop] Wrong sign: expected 9.3. [speed] {no_result} [momentum] No answer."
-    Hal,1,2,1,4,6,"[drop] Wrong sign: expected 9.3. [speed] {no_result} [momentum] Wrong value: expected 27."
-
-    """
-  with_tool(() => {
-    expect marked(fall, rows, "--csv") == with_checks(gradebook, ["Gus's speed", "Hal's speed"])
-  })
-}
-
-test "an unreadable answer is excused as a blank is, as far as the chain goes" with scenarios {
-  lines = """
-    trailing zeros: significant
-    measured before = 20.0 mL
-    measured after = 22.5 mL
-    measured mass = 19.7 g
-    measured g = 9.81 N/kg
-    measured water = 0.998 g/mL
-    step volume = after - before [mL]
-    step density = mass / volume [g/mL]
-    step weight = mass / 1000 * g [N]
-    step relative = density / water
-    step percent = relative * 100 [%]
-    """
-  rows = "name,volume,density,weight,relative,percent\n"
-    + "Cai,0.0,undefined,,,none\nDara,0.0,,0.193,7.9,\n"
-  gradebook = """
-    student,volume,density,weight,relative,percent,total,out of,comments
-    Cai,1,2,0,2,2,7,10,"[volume] Wrong value: expected 2.5. [density] {no_result} [weight] No answer. [relative] {no_result} [percent] {no_result}"
-    Dara,1,2,2,2,0,7,10,"[volume] Wrong value: expected 2.5. [density] {no_result} [percent] No answer."
-
-    """
-  listed = ["Cai's density", "Cai's relative", "Cai's percent", "Dara's density"]
-  with_tool(() => {
-    expect marked(lines, rows, "--csv") == with_checks(gradebook, listed)
-  })
-}
+// Rounding too far, and advice on figures.
 
 test "a right value that's rounded too far loses one mark, unless it's gone" with scenarios {
   lines = """
@@ -329,6 +298,122 @@ test "100 isn't 62 rounded too far, if its zeros are significant" with scenarios
   })
 }
 
+test "three figures will do at an exact step that's built on a wrong value" with scenarios {
+  lines = """
+    trailing zeros: not significant
+    exact a = 1
+    exact b = 3
+    exact r = 2
+    step x = a / b
+    step y = x * 2
+    step area = pi * r^2
+    step more = area + 100
+    """
+  rows = """
+    name,x,y,area,more
+    Kim,0.667,1.33,12.6,112.6
+    Lee,0.333,0.667,6.28,106.3
+    Mo,0.667,1.3,12.6,112.6
+    """
+  gradebook = """
+    student,x,y,area,more,total,out of,comments
+    Kim,1,2,2,2,7,8,"[x] Wrong value: expected 0.3333333333. [y] Judged from your own x."
+    Lee,2,2,1,2,7,8,"[area] Wrong value: expected 12.56637061. [more] Judged from your own area."
+    Mo,1,1,2,2,6,8,"[x] Wrong value: expected 0.3333333333. [y] Too few figures: the result is exact, so write 1.334. Judged from your own x."
+
+    """
+  with_tool(() => {
+    expect marked(lines, rows, "--csv") == CommandResult { stdout: gradebook }
+  })
+}
+
+test "advice on figures goes by what the student's calculator showed" with scenarios {
+  lines = """
+    trailing zeros: not significant
+    measured a = 2.0
+    measured b = 3.0
+    measured c = 1.49
+    measured mass = 0.50
+    measured molar = 58.44
+    measured volume = 0.250
+    step x = a / b
+    step y = x * c
+    step moles = mass / molar
+    step strength = moles / volume
+    """
+  rows = """
+    name,x,y,moles,strength
+    Nia,0.67,1.0,0.0086,0.034
+    Omar,0.67,0.99,0.0021,0.008
+    Pia,0.67,1,0.0086,0.034
+    """
+  gradebook = """
+    student,x,y,moles,strength,total,out of,comments
+    Nia,2,1,2,2,7,8,"[y] Rounded too soon: 0.99333... became 0.9983 by using x = 0.67."
+    Omar,2,2,1,1,6,8,"[moles] Wrong value: expected 0.0086. [strength] Too few figures: the result has 2 significant figures, so write 0.0084. Judged from your own moles."
+    Pia,2,1,2,2,7,8,"[y] Too few figures: the result has 2 significant figures, so write 0.99."
+
+    """
+  with_tool(() => {
+    expect marked(lines, rows, "--csv") == CommandResult { stdout: gradebook }
+  })
+}
+
+test "advice is from a wrong value, even where the key rounds to the answer too" with scenarios {
+  lines = """
+    trailing zeros: not significant
+    measured a = 0.24
+    step x = a * 1
+    step y = x / 0.245
+    """
+  rows = """
+    name,x,y
+    Ana,0.23,1
+    Ben,0.24,1
+    Cy,0.23,0.9
+    """
+  gradebook = """
+    student,x,y,total,out of,comments
+    Ana,1,1,2,4,"[x] Wrong value: expected 0.24. [y] Too few figures: the result has 2 significant figures, so write 0.94. Judged from your own x."
+    Ben,2,1,3,4,"[y] Too few figures: the result has 2 significant figures, so write 0.98."
+    Cy,1,1,2,4,"[x] Wrong value: expected 0.24. [y] Too few figures: the result has 2 significant figures, so write 0.94. Judged from your own x."
+
+    """
+  with_tool(() => {
+    expect marked(lines, rows, "--csv") == CommandResult { stdout: gradebook }
+  })
+}
+
+// Early rounding.
+
+test "early rounding is named where it first shows, and is free after that" with scenarios {
+  lines = """
+    trailing zeros: not significant
+    measured d = 3.4
+    step x = d / 3
+    step y = x * 7
+    step z = x * 8
+    """
+  rows = """
+    name,x,y,z
+    Ana,1.1,7.7,8.8
+    Ben,1.1,7.9,9.0
+    Cy,1.2,8.4,9.6
+    Di,1.1,,8.8
+    """
+  gradebook = """
+    student,x,y,z,total,out of,comments
+    Ana,2,1,2,5,6,"[y] Rounded too soon: 7.9333... became 7.7 by using x = 1.1. [z] Judged from your own x."
+    Ben,2,2,1,5,6,"[z] Rounded too soon: 9.0666... became 9.04 by using d / 3 = 1.13."
+    Cy,1,2,2,5,6,"[x] Wrong last digit: 1.1333... rounds to 1.1. [y] Judged from your own x. [z] Judged from your own x."
+    Di,2,0,1,3,6,"[y] No answer. [z] Rounded too soon: 9.0666... became 8.8 by using x = 1.1."
+
+    """
+  with_tool(() => {
+    expect marked(lines, rows, "--csv") == CommandResult { stdout: gradebook }
+  })
+}
+
 test "a rounding that leaves zero as it was isn't blamed" with scenarios {
   lines = """
     trailing zeros: significant
@@ -359,31 +444,149 @@ test "a rounding that leaves zero as it was isn't blamed" with scenarios {
   })
 }
 
-test "early rounding is named where it first shows, and is free after that" with scenarios {
+test "a rounding costs one mark, however its part is spaced" with scenarios {
   lines = """
     trailing zeros: not significant
-    measured d = 3.4
-    step x = d / 3
-    step y = x * 7
-    step z = x * 8
+    measured d = 2.5
+    measured h = 3.0
+    step area = pi * (d / 2)^2
+    step vol = pi * (d/2)^2 * h
     """
   rows = """
-    name,x,y,z
-    Ana,1.1,7.7,8.8
-    Ben,1.1,7.9,9.0
-    Cy,1.2,8.4,9.6
-    Di,1.1,,8.8
+    name,area,vol
+    Cy,5.3,16
     """
   gradebook = """
-    student,x,y,z,total,out of,comments
-    Ana,2,1,2,5,6,"[y] Rounded too soon: 7.9333... became 7.7 by using x = 1.1. [z] Judged from your own x."
-    Ben,2,2,1,5,6,"[z] Rounded too soon: 9.0666... became 9.04 by using d / 3 = 1.13."
-    Cy,1,2,2,5,6,"[x] Wrong last digit: 1.1333... rounds to 1.1. [y] Judged from your own x. [z] Judged from your own x."
-    Di,2,0,1,3,6,"[y] No answer. [z] Rounded too soon: 9.0666... became 8.8 by using x = 1.1."
+    student,area,vol,total,out of,comments
+    Cy,1,2,3,4,"[area] Rounded too soon: 4.9087... became 5.3092... by using d / 2 = 1.3. [vol] Judged from your own d/2."
 
     """
   with_tool(() => {
     expect marked(lines, rows, "--csv") == CommandResult { stdout: gradebook }
+  })
+}
+
+test "3.14 for pi and a short reading cost one mark each" with scenarios {
+  lines = """
+    trailing zeros: not significant
+    reading d = 12.06 cm
+    reading h = 78.27 cm
+    step r = d / 2
+    step rim = pi * d
+    step vol = pi * r^2 * h
+    """
+  rows = """
+    name,d,h,r,rim,vol
+    Ana,12.06,78.4,6.030,37.87,8.95e3
+    Di,12.06,78.40,6.030,37.87,8.95e3
+    """
+  gradebook = """
+    student,d,h,r,rim,vol,total,out of,comments
+    Ana,1,0,2,1,2,6,8,"[h] Too few figures: the instrument reads to the nearest 0.01. [rim] Rounded too soon: 37.88760... became 37.8684 by using pi = 3.14. [vol] Judged from your own h, pi."
+    Di,1,1,2,1,1,6,8,"[rim] Rounded too soon: 37.88760... became 37.8684 by using pi = 3.14. [vol] Too few figures: the result has 4 significant figures, so write 8951. Judged from your own pi."
+
+    """
+  with_tool(() => {
+    expect marked(lines, rows, "--csv") == CommandResult { stdout: gradebook }
+  })
+}
+
+test "3.14 for pi and a miscopied answer cost one mark each" with scenarios {
+  lines = """
+    trailing zeros: not significant
+    measured d = 46.37
+    step r = d / 2
+    step rim = pi * d
+    step area = pi * r^2
+    """
+  rows = """
+    name,r,rim,area
+    Ben,32.19,145.6,1688
+    Eli,32.19,145.6,1868
+    """
+  gradebook = """
+    student,r,rim,area,total,out of,comments
+    Ben,1,1,2,4,6,"[r] Wrong value: expected 23.19. [rim] Rounded too soon: 145.6756... became 145.6018 by using pi = 3.14. [area] Judged from your own pi."
+    Eli,1,1,1,3,6,"[r] Wrong value: expected 23.19. [rim] Rounded too soon: 145.6756... became 145.6018 by using pi = 3.14. [area] Wrong value: expected 3255. Judged from your own r."
+
+    """
+  with_tool(() => {
+    expect marked(lines, rows, "--csv") == CommandResult { stdout: gradebook }
+  })
+}
+
+// Steps with no result.
+
+const fall = """
+  trailing zeros: not significant
+  measured top = 12.5 m
+  measured bottom = 3.2 m
+  measured g = 9.81 m/s^2
+  measured mass = 2.00 kg
+  step drop = top - bottom [m]
+  step speed = sqrt(2 * g * drop) [m/s]
+  step momentum = mass * speed [kg m/s]
+  """
+
+test "blanks that a mistake made impossible keep their marks, and are pointed out" with scenarios {
+  feedback = """
+    Ana: 6/6
+      drop      9.3  2/2
+      speed     14   2/2
+      momentum  27   2/2
+
+    Ben: 5/6
+      drop      -9.3  1/2  Wrong sign: expected 9.3.
+      speed           2/2  {no_result}
+      momentum        2/2  {no_result}
+
+    """
+  with_tool(() => {
+    expect marked(fall, "name,drop,speed,momentum\nAna,9.3,14,27\nBen,-9.3,,\n")
+      == with_checks(feedback, ["Ben's speed", "Ben's momentum"])
+  })
+}
+
+test "other blanks get nothing, and a number after an excused one is marked" with scenarios {
+  rows = "name,drop,speed,momentum\nEli,8.3,,\nFay,,,\nGus,-9.3,5,\nHal,-9.3,,99\n"
+  gradebook = """
+    student,drop,speed,momentum,total,out of,comments
+    Eli,1,0,0,1,6,"[drop] Wrong value: expected 9.3. [speed] No answer. [momentum] No answer."
+    Fay,0,0,0,0,6,"[drop] No answer. [speed] No answer. [momentum] No answer."
+    Gus,1,2,0,3,6,"[drop] Wrong sign: expected 9.3. [speed] {no_result} [momentum] No answer."
+    Hal,1,2,1,4,6,"[drop] Wrong sign: expected 9.3. [speed] {no_result} [momentum] Wrong value: expected 27."
+
+    """
+  with_tool(() => {
+    expect marked(fall, rows, "--csv") == with_checks(gradebook, ["Gus's speed", "Hal's speed"])
+  })
+}
+
+test "an unreadable answer is excused as a blank is, as far as the chain goes" with scenarios {
+  lines = """
+    trailing zeros: significant
+    measured before = 20.0 mL
+    measured after = 22.5 mL
+    measured mass = 19.7 g
+    measured g = 9.81 N/kg
+    measured water = 0.998 g/mL
+    step volume = after - before [mL]
+    step density = mass / volume [g/mL]
+    step weight = mass / 1000 * g [N]
+    step relative = density / water
+    step percent = relative * 100 [%]
+    """
+  rows = "name,volume,density,weight,relative,percent\n"
+    + "Cai,0.0,undefined,,,none\nDara,0.0,,0.193,7.9,\n"
+  gradebook = """
+    student,volume,density,weight,relative,percent,total,out of,comments
+    Cai,1,2,0,2,2,7,10,"[volume] Wrong value: expected 2.5. [density] {no_result} [weight] No answer. [relative] {no_result} [percent] {no_result}"
+    Dara,1,2,2,2,0,7,10,"[volume] Wrong value: expected 2.5. [density] {no_result} [percent] No answer."
+
+    """
+  listed = ["Cai's density", "Cai's relative", "Cai's percent", "Dara's density"]
+  with_tool(() => {
+    expect marked(lines, rows, "--csv") == with_checks(gradebook, listed)
   })
 }
 
@@ -419,28 +622,41 @@ test "rounding too far can leave a step with no result" with scenarios {
   })
 }
 
-const titration: Str = embed "../examples/titration.txt"
+test "a blank is excused only if the student rounded their readings' difference away"
+    with scenarios {
+  lines = """
+    trailing zeros: not significant
+    reading start = 0.50 mL
+    reading end = 24.85 mL
+    measured mass = 1.25 g
+    step used = end - start [mL]
+    step density = mass / used [g/mL]
+    """
+  rows = """
+    name,start,end,used,density
+    Ana,24.846,24.854,0.00,
+    Ben,24.846,24.854,0.01,
+    """
+  feedback = """
+    Ana: 4/6
+      start    24.846  0/1  False precision: the instrument reads to the nearest 0.01.
+      end      24.854  0/1  False precision: the instrument reads to the nearest 0.01.
+      used     0.00    2/2  Judged from your own end.
+      density          2/2  Check by hand: your earlier results leave this step with no answer.
 
-test "a lab's key uses the samples, and has only the steps" with scenarios {
-  key = """
-    step   answer         figures  unrounded
-    used   24.35 mL       4        24.35
-    moles  0.002496 mol   4        0.002495875
-    acid   0.09984 mol/L  4        0.099835
+    Ben: 2/6
+      start    24.846  0/1  False precision: the instrument reads to the nearest 0.01.
+      end      24.854  0/1  False precision: the instrument reads to the nearest 0.01.
+      used     0.01    2/2
+      density          0/2  No answer.
 
     """
   with_tool(() => {
-    write_file("problem", titration)
-    expect run_command("key problem") == CommandResult { stdout: key }
+    expect marked(lines, rows) == with_checks(feedback, ["Ana's density"])
   })
 }
 
-test "a lab's answers are refused if a value has no column" with scenarios {
-  rows = "name,start,end,used,moles,acid\nAna,0.50,24.85,24.35,0.002496,0.09984\n"
-  with_tool(() => {
-    expect marked(titration, rows) == refusal("answers:1: no column is headed `base`")
-  })
-}
+// Labs.
 
 test "each student in a lab is marked from their own values" with scenarios {
   rows = """
@@ -572,6 +788,32 @@ test "after a badly recorded reading, its own figures or the instrument's will d
   })
 }
 
+test "a reading with too many digits may be rounded off for free" with scenarios {
+  lines = """
+    trailing zeros: not significant
+    reading side = 2.12 cm
+    step volume = side^3 [cm^3]
+    """
+  rows = """
+    name,side,volume
+    Ana,2.124,9.53
+    Ben,2.124,9.58
+    Cy,2.124,9.26
+    """
+  gradebook = """
+    student,side,volume,total,out of,comments
+    Ana,0,2,2,3,"[side] False precision: the instrument reads to the nearest 0.01. [volume] Judged from your own side."
+    Ben,0,2,2,3,"[side] False precision: the instrument reads to the nearest 0.01."
+    Cy,0,1,1,3,"[side] False precision: the instrument reads to the nearest 0.01. [volume] Wrong value: expected 9.58."
+
+    """
+  with_tool(() => {
+    expect marked(lines, rows, "--csv") == CommandResult { stdout: gradebook }
+  })
+}
+
+// Metric prefixes.
+
 const worked_titration = """
   trailing zeros: not significant
   measured start = 0.50 mL
@@ -670,6 +912,38 @@ test "any other unit is ignored" with scenarios {
     student,edges,volume,water,density,total,out of,comments
     Ana,2,2,2,2,8,8,
     Ben,2,2,2,2,8,8,
+
+    """
+  with_tool(() => {
+    expect marked(lines, rows, "--csv") == CommandResult { stdout: gradebook }
+  })
+}
+
+test "a unit is converted though the substance is named after it" with scenarios {
+  lines = """
+    trailing zeros: not significant
+    measured n = 0.002496 mol
+    measured v = 0.02500 L
+    measured h = 57.3 kJ mol-1
+    measured r = 1.20 g cm-3
+    step moles = n * 1 [mol]
+    step acid = n / v [mol/L]
+    step heat = h * 1 [kJ mol-1]
+    step density = r * 1 [g cm-3]
+    """
+  rows = """
+    name,moles,acid,heat,density
+    Ana,2.496 mmol NaOH,99.84 mmol/L HCl,5.73e4 J mol-1,1.20 kg dm-3
+    Ben,0.002496 mmol NaOH,0.09984 mol/L HCl,57.3 kJ mol-1,1.20 g cm-3
+    Cy,2.496 mmol.,99.84 mmol NaOH/L,57.3,1.20
+    Di,2.496 mmol of H2SO4,0.09984,57.3,1.20
+    """
+  gradebook = """
+    student,moles,acid,heat,density,total,out of,comments
+    Ana,2,2,2,2,8,8,"[moles] Read as 0.002496 mol. [acid] Read as 0.09984 mol/L. [heat] Read as 57.3 kJ mol-1."
+    Ben,1,2,2,2,7,8,"[moles] Read as 2.496e-6 mol. Wrong value: 1000 times too small, expected 0.002496."
+    Cy,2,1,2,2,7,8,"[moles] Read as 0.002496 mol. [acid] Wrong value: 1000 times too large, expected 0.09984."
+    Di,2,2,2,2,8,8,"[moles] Read as 0.002496 mol."
 
     """
   with_tool(() => {
@@ -779,166 +1053,7 @@ test "a bare 0 is let off alike in a reading and in a step" with scenarios {
   })
 }
 
-test "a reading with too many digits may be rounded off for free" with scenarios {
-  lines = """
-    trailing zeros: not significant
-    reading side = 2.12 cm
-    step volume = side^3 [cm^3]
-    """
-  rows = """
-    name,side,volume
-    Ana,2.124,9.53
-    Ben,2.124,9.58
-    Cy,2.124,9.26
-    """
-  gradebook = """
-    student,side,volume,total,out of,comments
-    Ana,0,2,2,3,"[side] False precision: the instrument reads to the nearest 0.01. [volume] Judged from your own side."
-    Ben,0,2,2,3,"[side] False precision: the instrument reads to the nearest 0.01."
-    Cy,0,1,1,3,"[side] False precision: the instrument reads to the nearest 0.01. [volume] Wrong value: expected 9.58."
-
-    """
-  with_tool(() => {
-    expect marked(lines, rows, "--csv") == CommandResult { stdout: gradebook }
-  })
-}
-
-test "a blank is excused only if the student rounded their readings' difference away"
-    with scenarios {
-  lines = """
-    trailing zeros: not significant
-    reading start = 0.50 mL
-    reading end = 24.85 mL
-    measured mass = 1.25 g
-    step used = end - start [mL]
-    step density = mass / used [g/mL]
-    """
-  rows = """
-    name,start,end,used,density
-    Ana,24.846,24.854,0.00,
-    Ben,24.846,24.854,0.01,
-    """
-  feedback = """
-    Ana: 4/6
-      start    24.846  0/1  False precision: the instrument reads to the nearest 0.01.
-      end      24.854  0/1  False precision: the instrument reads to the nearest 0.01.
-      used     0.00    2/2  Judged from your own end.
-      density          2/2  Check by hand: your earlier results leave this step with no answer.
-
-    Ben: 2/6
-      start    24.846  0/1  False precision: the instrument reads to the nearest 0.01.
-      end      24.854  0/1  False precision: the instrument reads to the nearest 0.01.
-      used     0.01    2/2
-      density          0/2  No answer.
-
-    """
-  with_tool(() => {
-    expect marked(lines, rows) == with_checks(feedback, ["Ana's density"])
-  })
-}
-
-test "a unit is converted though the substance is named after it" with scenarios {
-  lines = """
-    trailing zeros: not significant
-    measured n = 0.002496 mol
-    measured v = 0.02500 L
-    measured h = 57.3 kJ mol-1
-    measured r = 1.20 g cm-3
-    step moles = n * 1 [mol]
-    step acid = n / v [mol/L]
-    step heat = h * 1 [kJ mol-1]
-    step density = r * 1 [g cm-3]
-    """
-  rows = """
-    name,moles,acid,heat,density
-    Ana,2.496 mmol NaOH,99.84 mmol/L HCl,5.73e4 J mol-1,1.20 kg dm-3
-    Ben,0.002496 mmol NaOH,0.09984 mol/L HCl,57.3 kJ mol-1,1.20 g cm-3
-    Cy,2.496 mmol.,99.84 mmol NaOH/L,57.3,1.20
-    Di,2.496 mmol of H2SO4,0.09984,57.3,1.20
-    """
-  gradebook = """
-    student,moles,acid,heat,density,total,out of,comments
-    Ana,2,2,2,2,8,8,"[moles] Read as 0.002496 mol. [acid] Read as 0.09984 mol/L. [heat] Read as 57.3 kJ mol-1."
-    Ben,1,2,2,2,7,8,"[moles] Read as 2.496e-6 mol. Wrong value: 1000 times too small, expected 0.002496."
-    Cy,2,1,2,2,7,8,"[moles] Read as 0.002496 mol. [acid] Wrong value: 1000 times too large, expected 0.09984."
-    Di,2,2,2,2,8,8,"[moles] Read as 0.002496 mol."
-
-    """
-  with_tool(() => {
-    expect marked(lines, rows, "--csv") == CommandResult { stdout: gradebook }
-  })
-}
-
-test "a rounding costs one mark, however its part is spaced" with scenarios {
-  lines = """
-    trailing zeros: not significant
-    measured d = 2.5
-    measured h = 3.0
-    step area = pi * (d / 2)^2
-    step vol = pi * (d/2)^2 * h
-    """
-  rows = """
-    name,area,vol
-    Cy,5.3,16
-    """
-  gradebook = """
-    student,area,vol,total,out of,comments
-    Cy,1,2,3,4,"[area] Rounded too soon: 4.9087... became 5.3092... by using d / 2 = 1.3. [vol] Judged from your own d/2."
-
-    """
-  with_tool(() => {
-    expect marked(lines, rows, "--csv") == CommandResult { stdout: gradebook }
-  })
-}
-
-test "3.14 for pi and a short reading cost one mark each" with scenarios {
-  lines = """
-    trailing zeros: not significant
-    reading d = 12.06 cm
-    reading h = 78.27 cm
-    step r = d / 2
-    step rim = pi * d
-    step vol = pi * r^2 * h
-    """
-  rows = """
-    name,d,h,r,rim,vol
-    Ana,12.06,78.4,6.030,37.87,8.95e3
-    Di,12.06,78.40,6.030,37.87,8.95e3
-    """
-  gradebook = """
-    student,d,h,r,rim,vol,total,out of,comments
-    Ana,1,0,2,1,2,6,8,"[h] Too few figures: the instrument reads to the nearest 0.01. [rim] Rounded too soon: 37.88760... became 37.8684 by using pi = 3.14. [vol] Judged from your own h, pi."
-    Di,1,1,2,1,1,6,8,"[rim] Rounded too soon: 37.88760... became 37.8684 by using pi = 3.14. [vol] Too few figures: the result has 4 significant figures, so write 8951. Judged from your own pi."
-
-    """
-  with_tool(() => {
-    expect marked(lines, rows, "--csv") == CommandResult { stdout: gradebook }
-  })
-}
-
-test "3.14 for pi and a miscopied answer cost one mark each" with scenarios {
-  lines = """
-    trailing zeros: not significant
-    measured d = 46.37
-    step r = d / 2
-    step rim = pi * d
-    step area = pi * r^2
-    """
-  rows = """
-    name,r,rim,area
-    Ben,32.19,145.6,1688
-    Eli,32.19,145.6,1868
-    """
-  gradebook = """
-    student,r,rim,area,total,out of,comments
-    Ben,1,1,2,4,6,"[r] Wrong value: expected 23.19. [rim] Rounded too soon: 145.6756... became 145.6018 by using pi = 3.14. [area] Judged from your own pi."
-    Eli,1,1,1,3,6,"[r] Wrong value: expected 23.19. [rim] Rounded too soon: 145.6756... became 145.6018 by using pi = 3.14. [area] Wrong value: expected 3255. Judged from your own r."
-
-    """
-  with_tool(() => {
-    expect marked(lines, rows, "--csv") == CommandResult { stdout: gradebook }
-  })
-}
+// Values that go on unconverted.
 
 test "going on from an unconverted reading that lost its mark is free" with scenarios {
   lines = """
@@ -1019,104 +1134,5 @@ test "an unconverted value is paid for only by an answer that it explains" with 
     """
   with_tool(() => {
     expect marked(lines, rows, "--csv") == CommandResult { stdout: gradebook }
-  })
-}
-
-test "three figures will do at an exact step that's built on a wrong value" with scenarios {
-  lines = """
-    trailing zeros: not significant
-    exact a = 1
-    exact b = 3
-    exact r = 2
-    step x = a / b
-    step y = x * 2
-    step area = pi * r^2
-    step more = area + 100
-    """
-  rows = """
-    name,x,y,area,more
-    Kim,0.667,1.33,12.6,112.6
-    Lee,0.333,0.667,6.28,106.3
-    Mo,0.667,1.3,12.6,112.6
-    """
-  gradebook = """
-    student,x,y,area,more,total,out of,comments
-    Kim,1,2,2,2,7,8,"[x] Wrong value: expected 0.3333333333. [y] Judged from your own x."
-    Lee,2,2,1,2,7,8,"[area] Wrong value: expected 12.56637061. [more] Judged from your own area."
-    Mo,1,1,2,2,6,8,"[x] Wrong value: expected 0.3333333333. [y] Too few figures: the result is exact, so write 1.334. Judged from your own x."
-
-    """
-  with_tool(() => {
-    expect marked(lines, rows, "--csv") == CommandResult { stdout: gradebook }
-  })
-}
-
-test "advice on figures goes by what the student's calculator showed" with scenarios {
-  lines = """
-    trailing zeros: not significant
-    measured a = 2.0
-    measured b = 3.0
-    measured c = 1.49
-    measured mass = 0.50
-    measured molar = 58.44
-    measured volume = 0.250
-    step x = a / b
-    step y = x * c
-    step moles = mass / molar
-    step strength = moles / volume
-    """
-  rows = """
-    name,x,y,moles,strength
-    Nia,0.67,1.0,0.0086,0.034
-    Omar,0.67,0.99,0.0021,0.008
-    Pia,0.67,1,0.0086,0.034
-    """
-  gradebook = """
-    student,x,y,moles,strength,total,out of,comments
-    Nia,2,1,2,2,7,8,"[y] Rounded too soon: 0.99333... became 0.9983 by using x = 0.67."
-    Omar,2,2,1,1,6,8,"[moles] Wrong value: expected 0.0086. [strength] Too few figures: the result has 2 significant figures, so write 0.0084. Judged from your own moles."
-    Pia,2,1,2,2,7,8,"[y] Too few figures: the result has 2 significant figures, so write 0.99."
-
-    """
-  with_tool(() => {
-    expect marked(lines, rows, "--csv") == CommandResult { stdout: gradebook }
-  })
-}
-
-test "advice is from a wrong value, even where the key rounds to the answer too" with scenarios {
-  lines = """
-    trailing zeros: not significant
-    measured a = 0.24
-    step x = a * 1
-    step y = x / 0.245
-    """
-  rows = """
-    name,x,y
-    Ana,0.23,1
-    Ben,0.24,1
-    Cy,0.23,0.9
-    """
-  gradebook = """
-    student,x,y,total,out of,comments
-    Ana,1,1,2,4,"[x] Wrong value: expected 0.24. [y] Too few figures: the result has 2 significant figures, so write 0.94. Judged from your own x."
-    Ben,2,1,3,4,"[y] Too few figures: the result has 2 significant figures, so write 0.98."
-    Cy,1,1,2,4,"[x] Wrong value: expected 0.24. [y] Too few figures: the result has 2 significant figures, so write 0.94. Judged from your own x."
-
-    """
-  with_tool(() => {
-    expect marked(lines, rows, "--csv") == CommandResult { stdout: gradebook }
-  })
-}
-
-const readme: Str = embed "../README.md"
-const density_answers: Str = embed "../examples/answers.csv"
-const titration_answers: Str = embed "../examples/titration.csv"
-
-test "README.md shows its examples' files and their output in full" with scenarios {
-  (lines, rows) = each((density, density_answers), (titration, titration_answers))
-  with_tool(() => {
-    run = marked(lines, rows)
-    expect (run.exit_code, run.stderr) == (0, "")
-    for shown in [lines, rows, run.stdout[..]] { expect readme.contains("```\n{shown}```") }
   })
 }
