@@ -278,26 +278,27 @@ pub type Start =
   | inputs([Quantity])  // a result for each of its `inputs`
   | parts([Quantity])   // the value of each part, as `values` gives them
 
-// Works the formula out with some of its parts replaced. `pass_on` gets each part's position and
-// value, and returns what the later parts go on from.
+// Works the formula out with some of its parts replaced. `replacement_for` gets each part's
+// position and value, and returns what the later parts go on from, or none to leave it as it is.
 pub fn Formula.rework(
   self,
   start: Start,
   ties: Ties,
-  pass_on: fn(Size, Quantity) -> Quantity,
+  replacement_for: fn(Size, Quantity) -> Quantity?,
 ) -> Quantity {
   require if start is :parts(before) { before.size == @parts.size }
 
   var values = List<Quantity>()
   for position, part in @parts {
-    value = match start {
+    var value = match start {
       :inputs(results) => part.term.value(values, results, ties)
       // Roots are slow, and most parts aren't touched by any one rounding.
       :parts(before) if part.term.is_unchanged(values, before) => before[position]
       :parts(_) => part.term.value(values, [], ties)
     }
 
-    values.push(pass_on(position, value))
+    if replacement_for(position, value) is some(other) { value = other }
+    values.push(value)
   }
 
   values.pop() else panic("a formula has at least one part")

@@ -36,20 +36,9 @@ test "a part is replaced alike, whether a formula starts from its inputs or its 
   formula = parsed("(first + r) * -second")
   results = [Quantity.exact(Number(3)), Quantity.exact(Number(2))]
   values = formula.values(results, :up)
-  replaced = each(0..values.size)
-  seven = Quantity.exact(Number(7))
-  from_inputs = formula.rework(:inputs(results), :up, (part, value) => if part == replaced {
-    seven
-  } else {
-    value
-  })
-
-  from_parts = formula.rework(:parts(values), :up, (part, value) => if part == replaced {
-    seven
-  } else {
-    value
-  })
-
+  replaced = Map.of_pairs([(each(0..values.size), Quantity.exact(Number(7)))])
+  from_inputs = formula.rework(:inputs(results), :up, (part, _) => replaced.get(part))
+  from_parts = formula.rework(:parts(values), :up, (part, _) => replaced.get(part))
   expect from_inputs == from_parts and from_parts != formula.evaluate(results, :up)
 }
 

@@ -60,7 +60,7 @@ pub fn with_replacements(
   var substitutions = Set<Substitution>()
   for input in inputs { substitutions.extend(input.substitutions) }
   result = formula.rework(start, ties, (part, value) => {
-    replacement = replacement_for(part, value) else return value
+    replacement = try replacement_for(part, value)
     substitutions.add(replacement.substitution)
     replacement.value
   }) catch _ {
